@@ -1,0 +1,18 @@
+# Notes
+
+## Open questions about the spec
+- **Does each byte of a sum have the sources of both operands, or only the sum as a whole?** We take
+  it that each byte does. So a sum's low byte lists the operands' high bytes, which can't change it.
+- **Is an index that chooses where to store a "table index"?** We take it that it is. With indexes
+  included, `seen[i] = 1` drops the byte's old labels, and gives it those of `i`.
+- **Does a byte that only steers a branch feed the output?** We take it that it doesn't, since the
+  spec names only copies, sums and indexes.
+
+## Rules that must always hold
+1. A copied byte has exactly the sources of its original, however wide the copy was.
+2. A sum has the sources of both its operands, and no others.
+3. A byte that's overwritten with a constant keeps none of its old sources.
+4. No source is missed: if an output byte was calculated from an input byte, it lists that byte.
+5. A byte that was used as a table index is listed if I ask for indexes, and not otherwise.
+6. Equal label sets share one stored entry, and a remembered union is the same as a fresh one.
+7. A faulty program tells me what it did wrong and where, and never crashes the one that runs it.

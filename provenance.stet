@@ -1,0 +1,4 @@
+// Follows labels from input bytes through a simulated program, and tells which input bytes fed each
+// byte of its output.
+
+pub module
