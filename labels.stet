@@ -84,10 +84,11 @@ pub fn LabelStore.single(self, label: Int) -> LabelSet {
   LabelSet { id: u32(label + 1) }
 }
 
+// A union that has been asked for before, in either order, takes one lookup.
 pub inline fn LabelStore.union(edit self, a: LabelSet, b: LabelSet) -> LabelSet fails Full {
   if a == b or b == empty { return a }
   if a == empty { return b }
-  @merge(a, b)
+  @recall_or_merge(a, b)
 }
 
 // Returns a set's labels in order, as ranges that don't touch.
@@ -117,8 +118,14 @@ inline fn LabelStore.entry(self, set: LabelSet) -> Entry {
   Entry { first: set.id - 1, last: set.id - 1 }
 }
 
+fn LabelStore.recall_or_merge(edit self, a: LabelSet, b: LabelSet) -> LabelSet fails Full {
+  if @recall(a, b) is some(known) { return known }
+  union = @merge(a, b)
+  @remember(a, b, union)
+  union
+}
+
 // Works out the union of two sets that aren't empty.
-// allow(may-not-terminate): each level is within a block of labels half as large, so 32 is the most.
 fn LabelStore.merge(edit self, a: LabelSet, b: LabelSet) -> LabelSet fails Full {
   x = @entry(a)
   y = @entry(b)
@@ -132,9 +139,19 @@ fn LabelStore.merge(edit self, a: LabelSet, b: LabelSet) -> LabelSet fails Full 
   middle = midpoint(first, last)
   (a_low, a_high) = @split(a, x, middle)
   (b_low, b_high) = @split(b, y, middle)
-  low = @union(a_low, b_low)
-  high = @union(a_high, b_high)
+  low = @union_of_halves(a_low, b_low)
+  high = @union_of_halves(a_high, b_high)
   @join(low, high)
+}
+
+// Merging a range into a set visits only a path or two of its tree, and remembering each step of
+// that would cost more than it saves. But two sets with gaps may have to be visited whole.
+inline fn LabelStore.union_of_halves(edit self, a: LabelSet, b: LabelSet) -> LabelSet fails Full {
+  if a == b or b == empty { return a }
+  if a == empty { return b }
+
+  // allow(may-not-terminate): each level is within a block of labels half as large, so there are 32.
+  if @entry(a).is_range() or @entry(b).is_range() { @merge(a, b) } else { @recall_or_merge(a, b) }
 }
 
 // Returns the number in first + 1..=last that's a multiple of the largest power of two.

@@ -86,6 +86,26 @@ test "a total of scattered labels shares its entries with its subtotals" {
   expect store.entry_count() <= 12 * 4096  // One for each level of the tree, for each label.
 }
 
+test "a union is remembered in either order, and isn't worked out again" {
+  var store = LabelStore.new(100)
+  a = store.set_of([1, 5, 70])
+  b = store.set_of([2, 40, 71])
+  union = store.union(a, b)
+  expect store.recall(a, b) == union and store.recall(b, a) == union
+
+  // Only a lookup could give this wrong answer.
+  store.remember(a, b, store.single(99))
+  expect store.union(b, a) == store.single(99)
+}
+
+test "the union of two halves with gaps is remembered too" {
+  var store = LabelStore.new(100)
+  a = store.set_of([1, 5])
+  b = store.set_of([3, 7])
+  _ = store.union(store.union(a, store.single(70)), store.union(b, store.single(90)))
+  expect store.recall(a, b) == store.set_of([1, 3, 5, 7])
+}
+
 test "a full store says so, and still has its sets" {
   var store = LabelStore.new(9, max_entries: 1)
   pair = store.set_of([0, 1])
