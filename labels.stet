@@ -9,7 +9,7 @@
 
 pub module
 
-import ./pair_map { PairMap, Value }
+import ./src/pair_map { PairMap, Value }
 
 // Ids have 32 bits, and the empty set and each single label take one.
 pub const max_sets = 0xffff_ffff
