@@ -2,3 +2,26 @@
 // byte of its output.
 
 pub module
+
+import scan
+import ./labels
+import ./src/assembler
+import ./src/machine
+import ./src/program
+
+pub type Program = program.Program
+pub type Machine = machine.Machine
+pub type Range = labels.Range
+
+pub type ParseError = scan.ParseError
+pub type InputTooLarge = machine.InputTooLarge
+
+// Reads a program in the assembly language that README.md describes.
+pub fn assemble(text: Str) -> Program fails ParseError { assembler.assemble(text) }
+
+// Runs a program until it halts, and returns the machine, which has the output and its sources.
+pub fn run(code: Program, input: [u8]) -> Machine fails InputTooLarge {
+  var finished = Machine.new(code, copy input)
+  finished.run()
+  finished
+}
