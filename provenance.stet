@@ -15,12 +15,14 @@ pub type Range = labels.Range
 
 pub type ParseError = scan.ParseError
 pub type InputTooLarge = machine.InputTooLarge
+pub type Fault = machine.Fault
+pub type Problem = machine.Problem
 
 // Reads a program in the assembly language that README.md describes.
 pub fn assemble(text: Str) -> Program fails ParseError { assembler.assemble(text) }
 
 // Runs a program until it halts, and returns the machine, which has the output and its sources.
-pub fn run(code: Program, input: [u8]) -> Machine fails InputTooLarge {
+pub fn run(code: Program, input: [u8]) -> Machine fails InputTooLarge | Fault {
   var finished = Machine.new(code, copy input)
   finished.run()
   finished

@@ -1,7 +1,7 @@
 // Turns assembly text into a Program. README.md describes the language.
 
 import scan { ParseError, Scanner }
-import ./program { Instruction, Opcode, Program, Register }
+import ./program { Instruction, Opcode, Program, Register, Segment }
 
 const word_chars = ascii_set_where(c => c is 'a'..='z' | 'A'..='Z' | '0'..='9' | '_')
 
@@ -14,6 +14,9 @@ type Assembler {
   offsets: List<Size> = [],  // Where each instruction is in the text.
   labels: Map<Text, Size> = Map(),
   jumps: List<Jump> = [],
+  addresses: Map<Text, u32> = Map(),
+  segments: List<Segment> = [],
+  memory_size: u32 = 0,
 }
 
 pub fn assemble(text: Str) -> Program fails ParseError {
@@ -23,7 +26,12 @@ pub fn assemble(text: Str) -> Program fails ParseError {
   assembler.resolve_jumps()
 
   lines = scan.LineIndex.new(text)
-  Program { code: assembler.code, lines: assembler.offsets.map(at => lines.line_at(at)) }
+  Program {
+    code: assembler.code,
+    lines: assembler.offsets.map(at => lines.line_at(at)),
+    segments: assembler.segments,
+    declared_bytes: assembler.memory_size,
+  }
 }
 
 fn Assembler.statement(edit self) fails ParseError {
@@ -35,12 +43,52 @@ fn Assembler.statement(edit self) fails ParseError {
     }
 
     @labels[word] = @code.size
+  } else if word == "data" {
+    @declare_data()
+  } else if word == "space" {
+    @declare_space()
   } else {
     opcode = Opcode.all.first_where(each_opcode => each_opcode.mnemonic == word)
       else fail @input.error_at(at, "there's no instruction called {word}")
 
     @emit(@operands(opcode), at)
   }
+}
+
+fn Assembler.declare_data(edit self) fails ParseError {
+  @name_next_address()
+  at = @next_offset()
+  var bytes = @data_item()
+  while @input.eat_token(",") { bytes.append(@data_item()) }
+  address = @memory_size
+  @reserve(bytes.size, at)
+  @segments.push(Segment { address, bytes })
+}
+
+fn Assembler.data_item(edit self) -> List<u8> fails ParseError {
+  at = @next_offset()
+  if @input.eat("\"") { return @quoted('"') }
+  byte = u8.of(@constant()) else fail @input.error_at(at, "expected a byte, from 0 to 255")
+  [byte]
+}
+
+fn Assembler.declare_space(edit self) fails ParseError {
+  @name_next_address()
+  at = @next_offset()
+  size = @constant()
+  @reserve(size, at)
+}
+
+fn Assembler.name_next_address(edit self) fails ParseError {
+  at = @next_offset()
+  name = @name("a name")
+  if @addresses.has(name) { fail @input.error_at(at, "{name} is already declared") }
+  @addresses[name] = @memory_size
+}
+
+fn Assembler.reserve(edit self, size: Size, at: Size) fails ParseError {
+  @memory_size = u32.of(size + @memory_size)
+    else fail @input.error_at(at, "the memory's size doesn't fit in 32 bits")
 }
 
 fn Assembler.emit(edit self, instruction: Instruction, at: Size) fails ParseError {
@@ -65,6 +113,7 @@ fn Assembler.operands(edit self, opcode: Opcode) -> Instruction fails ParseError
     match operand {
       :target => instruction.target = @register()
       :value => @value(edit instruction)
+      :address => @address(edit instruction)
       :label => @label()
     }
   }
@@ -84,6 +133,28 @@ fn Assembler.value(edit self, edit instruction: Instruction) fails ParseError {
   } else {
     instruction.constant = @constant()
   }
+}
+
+// Reads a sum of constants and at most one register, such as [digits + r1] or [r2 - 1].
+fn Assembler.address(edit self, edit instruction: Instruction) fails ParseError {
+  @input.expect_token("[")
+  loop {
+    at = @next_offset()
+    if @eat_register() is some(register) {
+      if instruction.base != program.zero {
+        fail @input.error_at(at, "an address can have only one register")
+      }
+
+      instruction.base = register
+    } else {
+      instruction.place = instruction.place +% @constant()
+    }
+
+    while @input.eat_token("-") { instruction.place = instruction.place -% @constant() }
+    if not @input.eat_token("+") { break }
+  }
+
+  @input.expect_token("]")
 }
 
 fn Assembler.register(edit self) -> Register fails ParseError {
@@ -108,6 +179,12 @@ fn Assembler.constant(edit self) -> u32 fails ParseError {
   if @input.eat("'") {
     [byte] = @quoted('\'') else fail @input.error_at(at, "expected one byte between the quotes")
     return byte
+  }
+
+  if @input.peek_byte() is some(first) and (first.is_letter() or first == '_') {
+    name = @name("a constant")
+    return @addresses.get(name)
+      else fail @input.error_at(at, "no data or space called {name} is declared above")
   }
 
   is_negative = @input.eat("-")

@@ -31,17 +31,30 @@ test constant_of {
   `'\xe9'`      => 233
 }
 
+test "data and space are laid out in order, and their names are their addresses" {
+  assembled = assemble(`space gap 3  data text "é;\n", 7, 'x'  load8 r1, [text + r2 - 1 + 9]`)
+  expect assembled.memory_size() == 9
+  expect assembled.segments == [Segment { address: 3, bytes: [0xc3, 0xa9, ';', '\n', 7, 'x'] }]
+  expect assembled.code[0] == Instruction { opcode: :load8, target: 1, base: 2, place: 11 }
+}
+
 test error_in {
-  ""                  => "none"
-  "halt\n  leap"      => "2:3 there's no instruction called leap"
-  "jump away"         => "1:6 there's no label called away"
-  "a: a:"             => "1:4 the label a is already defined"
-  "r1:"               => "1:1 expected an instruction or a label"
-  "halt, 1"           => "1:5 expected an instruction or a label"
-  "move r16, 0"       => "1:6 expected a register, from r0 to r15"
-  "write 4294967296"  => "1:7 expected a value that fits in 32 bits"
-  "write -2147483649" => "1:7 expected a value that fits in 32 bits"
-  "write 'é'"         => "1:7 expected one byte between the quotes"
-  "write 'a\nhalt"    => "1:9 expected a closing quote"
-  `write '\q'`        => "1:8 this isn't an escape"
+  "data a 256"                  => "1:8 expected a byte, from 0 to 255"
+  "data a 1 space a 1"          => "1:16 a is already declared"
+  "space a 4294967295 data b 1" => "1:27 the memory's size doesn't fit in 32 bits"
+  "write a data a 1"            => "1:7 no data or space called a is declared above"
+  "load8 r0, [r1 + r2]"         => "1:17 an address can have only one register"
+  "load8 r0, [1 - r2]"          => "1:16 expected a constant"
+  ""                            => "none"
+  "halt\n  leap"                => "2:3 there's no instruction called leap"
+  "jump away"                   => "1:6 there's no label called away"
+  "a: a:"                       => "1:4 the label a is already defined"
+  "r1:"                         => "1:1 expected an instruction or a label"
+  "halt, 1"                     => "1:5 expected an instruction or a label"
+  "move r16, 0"                 => "1:6 expected a register, from r0 to r15"
+  "write 4294967296"            => "1:7 expected a value that fits in 32 bits"
+  "write -2147483649"           => "1:7 expected a value that fits in 32 bits"
+  "write 'é'"                   => "1:7 expected one byte between the quotes"
+  "write 'a\nhalt"              => "1:9 expected a closing quote"
+  `write '\q'`                  => "1:8 this isn't an escape"
 }

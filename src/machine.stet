@@ -6,11 +6,28 @@ import ./words { Lanes, unlabeled }
 
 const register_count = program.zero + 1
 
+type Width = Int where 1 <= it <= 4
+
 pub data InputTooLarge { size: Int }
 
 InputTooLarge is Shown {
   fn text(self) -> Text {
     "an input of {@size} bytes has offsets that don't fit in 32 bits"
+  }
+}
+
+pub type Problem = out_of_bounds(u32)
+
+// What a program did wrong, and on which line of its text.
+pub data Fault { line: Int, problem: Problem }
+
+Fault is Shown {
+  fn text(self) -> Text {
+    reason = match @problem {
+      :out_of_bounds(address) => "the access at address {address} goes outside the declared memory"
+    }
+
+    "line {@line}: {reason}"
   }
 }
 
@@ -21,6 +38,8 @@ pub type Machine {
   next: Size = 0,  // The position of the next instruction.
   values: [u32; register_count] = [0; register_count],
   lanes: [Lanes; register_count] = [unlabeled; register_count],
+  memory: List<u8>,
+  memory_labels: List<LabelSet>,
   pub readonly output: List<u8> = [],
   output_labels: List<LabelSet> = [],
   store: LabelStore,
@@ -29,18 +48,29 @@ pub type Machine {
 // Each input byte is labeled with its offset. The registers start at zero, with no labels.
 pub fn Machine.new(take program: Program, take input: List<u8>) -> Machine fails InputTooLarge {
   label_count = labels.Count.of(input.size) else fail InputTooLarge { size: input.size }
-  Machine { program, input, store: LabelStore.new(label_count) }
+  var memory = List.filled(program.memory_size(), u8(0))
+  for segment in program.segments {
+    memory[segment.address..segment.address + segment.bytes.size].copy_from(segment.bytes)
+  }
+
+  memory_labels = List.filled(memory.size, empty)
+  Machine { program, input, memory, memory_labels, store: LabelStore.new(label_count) }
 }
 
 // Runs until the program halts, which may be never. `run_for` has a limit.
-pub fn Machine.run(edit self) {
+pub fn Machine.run(edit self) fails Fault {
   // allow(may-not-terminate): the caller's program decides that.
   while not @run_for(Int.max_value()) {}
 }
 
 // Runs at most this many instructions, and returns whether the program has halted. If it hasn't,
-// another call carries on from there.
-pub fn Machine.run_for(edit self, steps: Int) -> Bool {
+// another call carries on from there. An instruction that faults changes no register, memory or
+// output, so what was written before it can still be traced.
+pub fn Machine.run_for(edit self, steps: Int) -> Bool fails Fault {
+  @execute(steps) catch problem { fail Fault { line: @program.lines[@next], problem } }
+}
+
+fn Machine.execute(edit self, steps: Int) -> Bool fails Problem {
   var at = @next
   for _ in 0..steps {
     instruction = @program.code[at]
@@ -60,6 +90,12 @@ pub fn Machine.run_for(edit self, steps: Int) -> Bool {
         @output.push(u8.wrap(value))
         @output_labels.push(@lanes[source][0])
       }
+      :load8 => @load(instruction, 1)
+      :load16 => @load(instruction, 2)
+      :load32 => @load(instruction, 4)
+      :store8 => @save(instruction, value, 1)
+      :store16 => @save(instruction, value, 2)
+      :store32 => @save(instruction, value, 4)
       :jump => at = instruction.place
       :halt => return true
     }
@@ -73,6 +109,35 @@ pub fn Machine.run_for(edit self, steps: Int) -> Bool {
 inline fn Machine.set(edit self, register: program.Register, value: u32, lanes: Lanes) {
   @values[register] = value
   @lanes[register] = lanes
+}
+
+inline fn Machine.load(edit self, instruction: Instruction, width: Width) fails Problem {
+  address = @address(instruction, width)
+  var value: u32 = 0, lanes = unlabeled
+  for lane in 0..width {
+    value |= u32(@memory[address + lane]) << (8 * lane)
+    lanes[lane] = @memory_labels[address + lane]
+  }
+
+  @set(instruction.target, value, lanes)
+}
+
+inline fn Machine.save(edit self, instruction: Instruction, value: u32, width: Width)
+    fails Problem {
+  address = @address(instruction, width)
+  lanes = @lanes[instruction.source]
+  for lane in 0..width {
+    @memory[address + lane] = u8.wrap(value >> (8 * lane))
+    @memory_labels[address + lane] = lanes[lane]
+  }
+}
+
+inline fn Machine.address(self, instruction: Instruction, width: Width) -> Size fails Problem {
+  claim if succeeds { result + width <= @memory.size }
+
+  address = @values[instruction.base] +% instruction.place
+  if address > @memory.size - width { fail Problem.out_of_bounds(address) }
+  address
 }
 
 // Returns the offsets of the input bytes that fed a byte of the output, in order.

@@ -5,12 +5,18 @@ pub const zero = 16
 
 pub type Register = u8 where it <= zero
 
-pub type Operand = target | value | label
+pub type Operand = target | value | address | label
 
 pub table Opcode | mnemonic: Str | operands: [Operand] {
   move           | "move"        | [:target, :value]
   input          | "read"        | [:target, :label]
   output         | "write"       | [:value]
+  load8          | "load8"       | [:target, :address]
+  load16         | "load16"      | [:target, :address]
+  load32         | "load32"      | [:target, :address]
+  store8         | "store8"      | [:address, :value]
+  store16        | "store16"     | [:address, :value]
+  store32        | "store32"     | [:address, :value]
   jump           | "jump"        | [:label]
   halt           | "halt"        | []
 }
@@ -20,13 +26,23 @@ pub table Opcode | mnemonic: Str | operands: [Operand] {
 pub data Instruction {
   opcode: Opcode,
   target: Register = zero,
+  base: Register = zero,  // An address's register.
   source: Register = zero,
   constant: u32 = 0,
-  place: u32 = 0,  // The position of the instruction to jump to.
+  place: u32 = 0,  // An address's constant, or the position of the instruction to jump to.
 }
+
+// Bytes that are in memory when the program starts. All the others are 0.
+pub data Segment { address: Size, bytes: List<u8> }
 
 // The code ends with a halt, and each jump in it goes to one of its instructions.
 pub type Program {
   internal code: List<Instruction>,
   internal lines: List<Int>,  // The line of the text that each instruction came from.
+  internal segments: List<Segment>,
+  internal declared_bytes: Size,
 }
+
+// How many bytes the `data` and `space` lines declare. A machine takes five times that, with
+// labels.
+pub fn Program.memory_size(self) -> Size { @declared_bytes }
