@@ -11,6 +11,7 @@ import ./src/program
 
 pub type Program = program.Program
 pub type Machine = machine.Machine
+pub type Options = machine.Options
 pub type Range = labels.Range
 
 pub type ParseError = scan.ParseError
@@ -22,8 +23,9 @@ pub type Problem = machine.Problem
 pub fn assemble(text: Str) -> Program fails ParseError { assembler.assemble(text) }
 
 // Runs a program until it halts, and returns the machine, which has the output and its sources.
-pub fn run(code: Program, input: [u8]) -> Machine fails InputTooLarge | Fault {
-  var finished = Machine.new(code, copy input)
+pub fn run(code: Program, input: [u8], options: Options = Options {}) -> Machine
+    fails InputTooLarge | Fault {
+  var finished = Machine.new(code, copy input, options)
   finished.run()
   finished
 }

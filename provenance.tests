@@ -108,3 +108,55 @@ test "an access that goes outside memory faults, and the output so far can still
     expect faulty.output == "x" and listed(faulty) == "0..1"
   }
 }
+
+const three_reads = "read r0, end  read r1, end  read r2, end \n"
+
+test "arithmetic has the sources of both operands, and no others" {
+  (operator, answer) = each(("add", 28), ("sub", 18), ("mul", 115), ("div", 4), ("rem", 3))
+  expect_run(
+    "{three_reads} {operator} r3, r0, r2 \n write r3 \n end:",
+    [23, 9, 5],
+    [u8(answer)],
+    "0..1,2..3",
+  )
+}
+
+test "each byte of a sum has the sources of every byte of its operands" {
+  expect_word("add r0, r0, 1", [255, 255, 255, 255], [0, 0, 0, 0], "0..4 0..4 0..4 0..4")
+}
+
+test "equal sources share one stored set, however they were reached" {
+  finished = run(
+    assemble("""
+      {three_reads}
+      add r3, r0, r1   add r3, r3, r2   write r3
+      mul r4, r2, r0   write r4
+      sub r4, r1, r4   write r4
+      end:
+      """),
+    "abc",
+  )
+
+  expect listed(finished) == "0..3 0..1,2..3 0..3"
+  expect finished.label_set(0) == finished.label_set(2)
+  expect finished.label_set(0) != finished.label_set(1)
+  expect finished.label_entry_count() == 3
+}
+
+test "several output bytes can be traced together" {
+  var finished = run(assemble("{three_reads} write r2  write '-'  write r0  write r1  end:"), "abc")
+  expect "{finished.sources_between(0, 3)}" == "[0..1, 2..3]"
+  expect finished.sources_between(1, 2).is_empty() and finished.sources_between(4, 4).is_empty()
+}
+
+test "a division by zero faults" {
+  divider = assemble("move r0, 1 \n {each("div", "rem")} r0, r0, r1")
+  expect run(divider, "") fails Fault { line: 2, problem: :division_by_zero }
+}
+
+test "a caller can limit how many label sets are stored" {
+  adder = assemble("next: read r0, end \n add r1, r1, r0 \n jump next \n end:")
+  options = Options { max_label_entries: 2 }
+  expect run(adder, "abc", options) succeeds
+  expect run(adder, "abcd", options) fails Fault { line: 2, problem: :too_many_label_sets }
+}

@@ -112,6 +112,7 @@ fn Assembler.operands(edit self, opcode: Opcode) -> Instruction fails ParseError
     if index > 0 { @input.expect_token(",") }
     match operand {
       :target => instruction.target = @register()
+      :base => instruction.base = @register()
       :value => @value(edit instruction)
       :address => @address(edit instruction)
       :label => @label()

@@ -1,12 +1,18 @@
 // Runs a program, and keeps a set of labels beside each byte that it holds.
 
-import ../labels { LabelSet, LabelStore, Range, empty }
+import ../labels { Count, Full, LabelSet, LabelStore, Range, empty }
 import ./program { Instruction, Program }
 import ./words { Lanes, unlabeled }
 
 const register_count = program.zero + 1
 
 type Width = Int where 1 <= it <= 4
+
+pub data Options {
+  // A machine keeps every label set that it has made, so this limits how far its memory can grow.
+  // The default is as many as there are ids for.
+  max_label_entries: Count = labels.max_sets,
+}
 
 pub data InputTooLarge { size: Int }
 
@@ -16,7 +22,7 @@ InputTooLarge is Shown {
   }
 }
 
-pub type Problem = out_of_bounds(u32)
+pub type Problem = out_of_bounds(u32) | division_by_zero | too_many_label_sets
 
 // What a program did wrong, and on which line of its text.
 pub data Fault { line: Int, problem: Problem }
@@ -25,6 +31,8 @@ Fault is Shown {
   fn text(self) -> Text {
     reason = match @problem {
       :out_of_bounds(address) => "the access at address {address} goes outside the declared memory"
+      :division_by_zero => "division by zero"
+      :too_many_label_sets => "the label sets need more entries than max_label_entries allows"
     }
 
     "line {@line}: {reason}"
@@ -46,15 +54,20 @@ pub type Machine {
 }
 
 // Each input byte is labeled with its offset. The registers start at zero, with no labels.
-pub fn Machine.new(take program: Program, take input: List<u8>) -> Machine fails InputTooLarge {
-  label_count = labels.Count.of(input.size) else fail InputTooLarge { size: input.size }
+pub fn Machine.new(
+  take program: Program,
+  take input: List<u8>,
+  options: Options = Options {},
+) -> Machine fails InputTooLarge {
+  label_count = Count.of(input.size) else fail InputTooLarge { size: input.size }
   var memory = List.filled(program.memory_size(), u8(0))
   for segment in program.segments {
     memory[segment.address..segment.address + segment.bytes.size].copy_from(segment.bytes)
   }
 
   memory_labels = List.filled(memory.size, empty)
-  Machine { program, input, memory, memory_labels, store: LabelStore.new(label_count) }
+  store = LabelStore.new(label_count, options.max_label_entries)
+  Machine { program, input, memory, memory_labels, store }
 }
 
 // Runs until the program halts, which may be never. `run_for` has a limit.
@@ -67,15 +80,23 @@ pub fn Machine.run(edit self) fails Fault {
 // another call carries on from there. An instruction that faults changes no register, memory or
 // output, so what was written before it can still be traced.
 pub fn Machine.run_for(edit self, steps: Int) -> Bool fails Fault {
-  @execute(steps) catch problem { fail Fault { line: @program.lines[@next], problem } }
+  @execute(steps) catch e {
+    problem: Problem = match e {
+      Problem(mistake) => mistake
+      Full(_) => :too_many_label_sets
+    }
+
+    fail Fault { line: @program.lines[@next], problem }
+  }
 }
 
-fn Machine.execute(edit self, steps: Int) -> Bool fails Problem {
+fn Machine.execute(edit self, steps: Int) -> Bool fails Problem | Full {
   var at = @next
   for _ in 0..steps {
     instruction = @program.code[at]
     target = instruction.target
     source = instruction.source
+    left = @values[instruction.base]
     value = @values[source] +% instruction.constant
     at += 1
     match instruction.opcode {
@@ -96,6 +117,12 @@ fn Machine.execute(edit self, steps: Int) -> Bool fails Problem {
       :store8 => @save(instruction, value, 1)
       :store16 => @save(instruction, value, 2)
       :store32 => @save(instruction, value, 4)
+      :add => @arithmetic(instruction, left +% value)
+      :sub => @arithmetic(instruction, left -% value)
+      :mul => @arithmetic(instruction, left *% value)
+      :div | :rem if value == 0 => fail Problem.division_by_zero
+      :div => @arithmetic(instruction, left / value)
+      :rem => @arithmetic(instruction, left % value)
       :jump => at = instruction.place
       :halt => return true
     }
@@ -109,6 +136,11 @@ fn Machine.execute(edit self, steps: Int) -> Bool fails Problem {
 inline fn Machine.set(edit self, register: program.Register, value: u32, lanes: Lanes) {
   @values[register] = value
   @lanes[register] = lanes
+}
+
+inline fn Machine.arithmetic(edit self, instruction: Instruction, value: u32) fails Full {
+  lanes = words.arithmetic(edit @store, @lanes[instruction.base], @lanes[instruction.source])
+  @set(instruction.target, value, lanes)
 }
 
 inline fn Machine.load(edit self, instruction: Instruction, width: Width) fails Problem {
@@ -146,3 +178,24 @@ pub fn Machine.sources(self, at: Int) -> List<Range> {
 
   @store.ranges(@output_labels[at])
 }
+
+// Returns the sources of several output bytes together, such as the digits of one number. It edits
+// the machine only to store their union.
+pub fn Machine.sources_between(edit self, start: Int, end: Int) -> List<Range> fails Full {
+  require 0 <= start <= end <= @output.size
+
+  var all = empty
+  for at in start..end { all = @store.union(all, @output_labels[at]) }
+  @store.ranges(all)
+}
+
+// Returns the stored set itself, without listing it. Two output bytes have the same one exactly
+// when they have the same sources.
+pub fn Machine.label_set(self, at: Int) -> LabelSet {
+  require 0 <= at < @output.size
+
+  @output_labels[at]
+}
+
+// How many label sets are stored, not counting the empty set and single labels.
+pub fn Machine.label_entry_count(self) -> Size { @store.entry_count() }

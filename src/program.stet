@@ -5,7 +5,7 @@ pub const zero = 16
 
 pub type Register = u8 where it <= zero
 
-pub type Operand = target | value | address | label
+pub type Operand = target | base | value | address | label
 
 pub table Opcode | mnemonic: Str | operands: [Operand] {
   move           | "move"        | [:target, :value]
@@ -17,6 +17,11 @@ pub table Opcode | mnemonic: Str | operands: [Operand] {
   store8         | "store8"      | [:address, :value]
   store16        | "store16"     | [:address, :value]
   store32        | "store32"     | [:address, :value]
+  add            | "add"         | [:target, :base, :value]
+  sub            | "sub"         | [:target, :base, :value]
+  mul            | "mul"         | [:target, :base, :value]
+  div            | "div"         | [:target, :base, :value]
+  rem            | "rem"         | [:target, :base, :value]
   jump           | "jump"        | [:label]
   halt           | "halt"        | []
 }
@@ -26,7 +31,7 @@ pub table Opcode | mnemonic: Str | operands: [Operand] {
 pub data Instruction {
   opcode: Opcode,
   target: Register = zero,
-  base: Register = zero,  // An address's register.
+  base: Register = zero,  // The left operand, or an address's register.
   source: Register = zero,
   constant: u32 = 0,
   place: u32 = 0,  // An address's constant, or the position of the instruction to jump to.
