@@ -160,3 +160,41 @@ test "a caller can limit how many label sets are stored" {
   expect run(adder, "abc", options) succeeds
   expect run(adder, "abcd", options) fails Fault { line: 2, problem: :too_many_label_sets }
 }
+
+test "bit operators keep bytes apart" {
+  expect_word(
+    "load16 r1, [cells + 2] \n xor r0, r0, r1",
+    [1, 2, 4, 8],
+    [5, 10, 4, 8],
+    "0..1,2..3 1..2,3..4 2..3 3..4",
+  )
+}
+
+test "a constant mask clears the labels of the bytes that it decides" {
+  expect_word("and r0, r0, 0x0f00ff", "abcd", ['a', 0, 3, 0], "0..1 - 2..3 -")
+  expect_word("move r1, 0xff00 \n or r0, r1, r0", "abcd", ['a', 255, 'c', 'd'], "0..1 - 2..3 3..4")
+}
+
+test "a zero from the input isn't a constant" {
+  expect_run("{three_reads} and r0, r0, r1 \n write r0 \n end:", [7, 0, 0], [0], "0..2")
+}
+
+test "a register that's cleared with itself has no sources" {
+  expect_word("{each("xor", "sub")} r0, r0, r0", "abcd", [0, 0, 0, 0], "- - - -")
+}
+
+test "a shift moves labels with the bits" {
+  expect_word("shl r0, r0, 8", [1, 2, 3, 4], [0, 1, 2, 3], "- 0..1 1..2 2..3")
+  expect_word("shr r0, r0, 12", [1, 2, 3, 4], [0x30, 0x40, 0, 0], "1..3 2..4 3..4 -")
+  expect_word("sar r0, r0, 16", [1, 2, 3, 128], [3, 128, 255, 255], "2..3 3..4 3..4 3..4")
+  expect_word("shl r0, r0, 32", "abcd", "abcd", "0..1 1..2 2..3 3..4")
+}
+
+test "a shift's distance is a source of every byte" {
+  expect_word(
+    "read r1, end \n shr r0, r0, r1",
+    [1, 2, 3, 4, 24],
+    [4, 0, 0, 0],
+    "3..5 4..5 4..5 4..5",
+  )
+}

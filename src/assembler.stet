@@ -51,8 +51,17 @@ fn Assembler.statement(edit self) fails ParseError {
     opcode = Opcode.all.first_where(each_opcode => each_opcode.mnemonic == word)
       else fail @input.error_at(at, "there's no instruction called {word}")
 
-    @emit(@operands(opcode), at)
+    @emit(simplified(@operands(opcode)), at)
   }
+}
+
+// `xor r1, r1, r1` and `sub r1, r1, r1` are common ways to write the constant 0.
+fn simplified(instruction: Instruction) -> Instruction {
+  if instruction.opcode is :bit_xor | :sub and instruction.base == instruction.source {
+    return Instruction { opcode: :move, target: instruction.target }
+  }
+
+  instruction
 }
 
 fn Assembler.declare_data(edit self) fails ParseError {

@@ -2,7 +2,7 @@
 
 import ../labels { Count, Full, LabelSet, LabelStore, Range, empty }
 import ./program { Instruction, Program }
-import ./words { Lanes, unlabeled }
+import ./words { Lanes, Shift, unlabeled }
 
 const register_count = program.zero + 1
 
@@ -123,6 +123,15 @@ fn Machine.execute(edit self, steps: Int) -> Bool fails Problem | Full {
       :div | :rem if value == 0 => fail Problem.division_by_zero
       :div => @arithmetic(instruction, left / value)
       :rem => @arithmetic(instruction, left % value)
+      :bit_and => @set(target, left & value, @masked_lanes(instruction, value, 0))
+      :bit_or => @set(target, left | value, @masked_lanes(instruction, value, 0xff))
+      :bit_xor => {
+        lanes = words.bytewise(edit @store, @lanes[instruction.base], @lanes[source])
+        @set(target, left ^ value, lanes)
+      }
+      :shl => @shift(instruction, :left, value)
+      :shr => @shift(instruction, :right, value)
+      :sar => @shift(instruction, :signed_right, value)
       :jump => at = instruction.place
       :halt => return true
     }
@@ -143,6 +152,30 @@ inline fn Machine.arithmetic(edit self, instruction: Instruction, value: u32) fa
   @set(instruction.target, value, lanes)
 }
 
+// Returns the labels of an `and` or an `or`, where either operand may be the mask.
+inline fn Machine.masked_lanes(
+  edit self,
+  instruction: Instruction,
+  right: u32,
+  deciding: u8,
+) -> Lanes fails Full {
+  left_lanes = @lanes[instruction.base]
+  right_lanes = @lanes[instruction.source]
+  words.bytewise(
+    edit @store,
+    words.masked(left_lanes, right, right_lanes, deciding),
+    words.masked(right_lanes, @values[instruction.base], left_lanes, deciding),
+  )
+}
+
+// Only the low five bits of the distance count, so only its low byte is a source.
+inline fn Machine.shift(edit self, instruction: Instruction, shift: Shift, right: u32) fails Full {
+  distance = right % 32
+  of_distance = @lanes[instruction.source][0]
+  lanes = words.shifted(edit @store, shift, @lanes[instruction.base], distance, of_distance)
+  @set(instruction.target, shift.apply(@values[instruction.base], distance), lanes)
+}
+
 inline fn Machine.load(edit self, instruction: Instruction, width: Width) fails Problem {
   address = @address(instruction, width)
   var value: u32 = 0, lanes = unlabeled
@@ -159,7 +192,7 @@ inline fn Machine.save(edit self, instruction: Instruction, value: u32, width: W
   address = @address(instruction, width)
   lanes = @lanes[instruction.source]
   for lane in 0..width {
-    @memory[address + lane] = u8.wrap(value >> (8 * lane))
+    @memory[address + lane] = words.byte_of(value, lane)
     @memory_labels[address + lane] = lanes[lane]
   }
 }

@@ -22,6 +22,12 @@ pub table Opcode | mnemonic: Str | operands: [Operand] {
   mul            | "mul"         | [:target, :base, :value]
   div            | "div"         | [:target, :base, :value]
   rem            | "rem"         | [:target, :base, :value]
+  bit_and        | "and"         | [:target, :base, :value]
+  bit_or         | "or"          | [:target, :base, :value]
+  bit_xor        | "xor"         | [:target, :base, :value]
+  shl            | "shl"         | [:target, :base, :value]
+  shr            | "shr"         | [:target, :base, :value]
+  sar            | "sar"         | [:target, :base, :value]
   jump           | "jump"        | [:label]
   halt           | "halt"        | []
 }
