@@ -198,3 +198,51 @@ test "a shift's distance is a source of every byte" {
     "3..5 4..5 4..5 4..5",
   )
 }
+
+test "comparisons are unsigned, and a byte that only steers a branch isn't a source" {
+  (jump, answers) = each(
+    ("jump_eq", "nyn"),
+    ("jump_ne", "yny"),
+    ("jump_lt", "ynn"),
+    ("jump_le", "yyn"),
+    ("jump_gt", "nny"),
+    ("jump_ge", "nyy"),
+  )
+
+  comparer = """
+    next: read r0, end   sub r0, r0, 1   {jump} r0, 5, yes
+          write 'n'   jump next
+    yes:  write 'y'   jump next
+    end:
+    """
+
+  expect_run(comparer, [1, 6, 0], answers, "- - -")
+}
+
+test "a call comes back, and its return address has no sources" {
+  caller = """
+    read r15, end   move r0, r15
+    call r15, echo
+    write r15
+    end: halt
+    echo: write r0   return r15
+    """
+
+  expect_run(caller, "a", ['a', 3], "0..1 -")
+}
+
+test "a return to nowhere faults" {
+  returner = assemble("read r0, end \n return r0 \n end:")
+  expect run(returner, [2]) succeeds
+  expect run(returner, [3]) fails Fault { line: 2, problem: :bad_return(3) }
+}
+
+test "a fault says where it was and what went wrong" {
+  (problem, words) = each(
+    (Problem.out_of_bounds(8), "the access at address 8 goes outside the declared memory"),
+    (Problem.division_by_zero, "division by zero"),
+    (Problem.bad_return(9), "there's no instruction number 9 to return to"),
+  )
+
+  expect "{Fault { line: 4, problem }}" == "line 4: {words}"
+}

@@ -22,7 +22,7 @@ InputTooLarge is Shown {
   }
 }
 
-pub type Problem = out_of_bounds(u32) | division_by_zero | too_many_label_sets
+pub type Problem = out_of_bounds(u32) | division_by_zero | bad_return(u32) | too_many_label_sets
 
 // What a program did wrong, and on which line of its text.
 pub data Fault { line: Int, problem: Problem }
@@ -32,6 +32,7 @@ Fault is Shown {
     reason = match @problem {
       :out_of_bounds(address) => "the access at address {address} goes outside the declared memory"
       :division_by_zero => "division by zero"
+      :bad_return(place) => "there's no instruction number {place} to return to"
       :too_many_label_sets => "the label sets need more entries than max_label_entries allows"
     }
 
@@ -133,6 +134,20 @@ fn Machine.execute(edit self, steps: Int) -> Bool fails Problem | Full {
       :shr => @shift(instruction, :right, value)
       :sar => @shift(instruction, :signed_right, value)
       :jump => at = instruction.place
+      :jump_eq => if left == value { at = instruction.place }
+      :jump_ne => if left != value { at = instruction.place }
+      :jump_lt => if left < value { at = instruction.place }
+      :jump_le => if left <= value { at = instruction.place }
+      :jump_gt => if left > value { at = instruction.place }
+      :jump_ge => if left >= value { at = instruction.place }
+      :call => {
+        @set(target, u32(at), unlabeled)
+        at = instruction.place
+      }
+      :jump_back => {
+        if left >= @program.code.size { fail Problem.bad_return(left) }
+        at = left
+      }
       :halt => return true
     }
 

@@ -29,6 +29,14 @@ pub table Opcode | mnemonic: Str | operands: [Operand] {
   shr            | "shr"         | [:target, :base, :value]
   sar            | "sar"         | [:target, :base, :value]
   jump           | "jump"        | [:label]
+  jump_eq        | "jump_eq"     | [:base, :value, :label]
+  jump_ne        | "jump_ne"     | [:base, :value, :label]
+  jump_lt        | "jump_lt"     | [:base, :value, :label]
+  jump_le        | "jump_le"     | [:base, :value, :label]
+  jump_gt        | "jump_gt"     | [:base, :value, :label]
+  jump_ge        | "jump_ge"     | [:base, :value, :label]
+  call           | "call"        | [:target, :label]
+  jump_back      | "return"      | [:base]
   halt           | "halt"        | []
 }
 
