@@ -246,3 +246,41 @@ test "a fault says where it was and what went wrong" {
 
   expect "{Fault { line: 4, problem }}" == "line 4: {words}"
 }
+
+// Returns the sources of a program's output without indexes, and with them.
+fn both_ways(text: Str, input: [u8]) -> (Text, Text) {
+  code = assemble(text)
+  (listed(run(code, input)), listed(run(code, input, Options { include_indexes: true })))
+}
+
+test "a byte that was used as a table index is a source only if that's asked for" {
+  to_hex = """
+    data digits "0123456789abcdef"
+    next: read r0, end
+          shr r1, r0, 4    load8 r1, [digits + r1]   write r1
+          and r1, r0, 15   load8 r1, [digits + r1]   write r1
+          jump next
+    end:
+    """
+
+  expect run(assemble(to_hex), [0x1f, 0xa0]).output == "1fa0"
+  expect both_ways(to_hex, [0x1f, 0xa0]) == ("- - - -", "0..1 0..1 1..2 1..2")
+}
+
+// Starts a program with a table whose second cell has input byte 0. r2 has input byte 2.
+const with_table = "space t 2 {three_reads} store8 [t + 1], r0 \n"
+
+test "a table's own sources are kept beside the index's" {
+  lookup = "{with_table} load8 r3, [t + r2]  write r3  end:"
+  expect both_ways(lookup, [7, 8, 1]) == ("0..1", "0..1,2..3")
+}
+
+test "an index doesn't label the zeros above a narrow load" {
+  lookup = "{with_table} load8 r3, [t + r2]  shr r3, r3, 8  write r3  end:"
+  expect both_ways(lookup, [7, 8, 1]) == ("-", "-")
+}
+
+test "a constant that's stored by an index replaces the old sources with the index's" {
+  marker = "{with_table} store8 [t + r2], 1  load8 r3, [t + 1]  write r3  end:"
+  expect both_ways(marker, [7, 8, 1]) == ("-", "2..3")
+}

@@ -9,6 +9,10 @@ const register_count = program.zero + 1
 type Width = Int where 1 <= it <= 4
 
 pub data Options {
+  // Whether a byte that's loaded or stored also gets the sources of its address. Without this, a
+  // byte that was looked up in a constant table has none.
+  include_indexes: Bool = false,
+
   // A machine keeps every label set that it has made, so this limits how far its memory can grow.
   // The default is as many as there are ids for.
   max_label_entries: Count = labels.max_sets,
@@ -52,6 +56,7 @@ pub type Machine {
   pub readonly output: List<u8> = [],
   output_labels: List<LabelSet> = [],
   store: LabelStore,
+  include_indexes: Bool,
 }
 
 // Each input byte is labeled with its offset. The registers start at zero, with no labels.
@@ -68,7 +73,7 @@ pub fn Machine.new(
 
   memory_labels = List.filled(memory.size, empty)
   store = LabelStore.new(label_count, options.max_label_entries)
-  Machine { program, input, memory, memory_labels, store }
+  Machine { program, input, memory, memory_labels, store, include_indexes: options.include_indexes }
 }
 
 // Runs until the program halts, which may be never. `run_for` has a limit.
@@ -191,7 +196,7 @@ inline fn Machine.shift(edit self, instruction: Instruction, shift: Shift, right
   @set(instruction.target, shift.apply(@values[instruction.base], distance), lanes)
 }
 
-inline fn Machine.load(edit self, instruction: Instruction, width: Width) fails Problem {
+inline fn Machine.load(edit self, instruction: Instruction, width: Width) fails Problem | Full {
   address = @address(instruction, width)
   var value: u32 = 0, lanes = unlabeled
   for lane in 0..width {
@@ -199,17 +204,31 @@ inline fn Machine.load(edit self, instruction: Instruction, width: Width) fails 
     lanes[lane] = @memory_labels[address + lane]
   }
 
-  @set(instruction.target, value, lanes)
+  @set(instruction.target, value, @with_index(lanes, instruction, width))
 }
 
 inline fn Machine.save(edit self, instruction: Instruction, value: u32, width: Width)
-    fails Problem {
+    fails Problem | Full {
   address = @address(instruction, width)
-  lanes = @lanes[instruction.source]
+  lanes = @with_index(@lanes[instruction.source], instruction, width)
   for lane in 0..width {
     @memory[address + lane] = words.byte_of(value, lane)
     @memory_labels[address + lane] = lanes[lane]
   }
+}
+
+// Adds the sources of an instruction's address to the bytes that it moves, if they were asked for.
+inline fn Machine.with_index(
+  edit self,
+  lanes: Lanes,
+  instruction: Instruction,
+  width: Width,
+) -> Lanes fails Full {
+  if not @include_indexes { return lanes }
+  of_index = words.whole(edit @store, @lanes[instruction.base])
+  var indexed = lanes
+  for lane in 0..width { indexed[lane] = @store.union(lanes[lane], of_index) }
+  indexed
 }
 
 inline fn Machine.address(self, instruction: Instruction, width: Width) -> Size fails Problem {

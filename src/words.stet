@@ -17,7 +17,7 @@ pub inline fn arithmetic(edit store: LabelStore, left: Lanes, right: Lanes) -> L
 }
 
 // Returns the labels of all of a word's bytes.
-inline fn whole(edit store: LabelStore, lanes: Lanes) -> LabelSet fails Full {
+pub inline fn whole(edit store: LabelStore, lanes: Lanes) -> LabelSet fails Full {
   low = store.union(lanes[0], lanes[1])
   high = store.union(lanes[2], lanes[3])
   store.union(low, high)
