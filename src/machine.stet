@@ -164,7 +164,10 @@ fn Machine.execute(edit self, steps: Int) -> Bool fails Problem | Full {
 
 inline fn Machine.set(edit self, register: program.Register, value: u32, lanes: Lanes) {
   @values[register] = value
-  @lanes[register] = lanes
+
+  // Lanes were usually just written one at a time, and reading them as one vector would stall.
+  edit kept = @lanes[register]
+  (kept[0], kept[1], kept[2], kept[3]) = (lanes[0], lanes[1], lanes[2], lanes[3])
 }
 
 inline fn Machine.arithmetic(edit self, instruction: Instruction, value: u32) fails Full {

@@ -7,6 +7,9 @@
 // 0 marks a vacant slot, so it can't be stored.
 pub type Value = u32 where it != 0
 
+// Growing `first` one id at a time would take a call for nearly every pair.
+const growth_step = 256
+
 type FirstPair { partner: u32 = 0, value: u32 = 0 }
 type LaterPair { leader: u32 = 0, partner: u32 = 0, value: u32 = 0 }
 
@@ -25,7 +28,7 @@ pub inline fn PairMap.get(self, leader: u32, partner: u32) -> Value? {
 
 // Stores a pair's value, in place of any that it had. Memory grows with the largest leader.
 pub fn PairMap.put(edit self, leader: u32, partner: u32, value: Value) {
-  if leader >= @first.size { @first.grow_to(Int(leader) + 1, FirstPair {}) }
+  if leader >= @first.size { @first.grow_to(Int(leader) + growth_step, FirstPair {}) }
   edit pair = @first[leader]
   if pair.partner == partner or pair.value == 0 {
     pair = FirstPair { partner, value }

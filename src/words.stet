@@ -25,9 +25,12 @@ pub inline fn whole(edit store: LabelStore, lanes: Lanes) -> LabelSet fails Full
 
 // Each byte has the sources of the same byte of both operands.
 pub inline fn bytewise(edit store: LabelStore, left: Lanes, right: Lanes) -> Lanes fails Full {
-  var lanes = unlabeled
-  for lane in 0..4 { lanes[lane] = store.union(left[lane], right[lane]) }
-  lanes
+  // A loop here isn't unrolled, and keeps the lanes in memory.
+  a = store.union(left[0], right[0])
+  b = store.union(left[1], right[1])
+  c = store.union(left[2], right[2])
+  d = store.union(left[3], right[3])
+  [a, b, c, d]
 }
 
 // Clears the labels of the bytes that a mask decides alone. Those are where it has a constant
@@ -63,27 +66,42 @@ pub inline fn shifted(
   distance: Distance,
   of_distance: LabelSet,
 ) -> Lanes fails Full {
-  var lanes = unlabeled
-  for lane in 0..4 {
-    of_low = if shift.origin(8 * lane, distance) is some(from) { word[from] } else { empty }
-    of_high = if shift.origin(8 * lane + 7, distance) is some(from) { word[from] } else { empty }
-    of_bits = store.union(of_low, of_high)
-    lanes[lane] = store.union(of_bits, of_distance)
+  var lanes = shift.by_bytes(word, distance / 8)
+  if distance % 8 != 0 {
+    lanes = bytewise(edit store, lanes, shift.by_bytes(word, distance / 8 + 1))
   }
 
-  lanes
+  if of_distance == empty { lanes } else { bytewise(edit store, lanes, [of_distance; 4]) }
 }
 
-// Returns the byte that a bit of the result came from, or none if it's a zero that was shifted in.
-inline fn Shift.origin(self, bit: Distance, distance: Distance) -> Lane? {
-  from = if self == :left { bit - distance } else { bit + distance }
-  if 0 <= from < 32 { from / 8 } else if self == :signed_right { 3 } else { none }
+// Moves a word's labels as a shift by whole bytes would move the bytes.
+inline fn Shift.by_bytes(self, word: Lanes, count: Size) -> Lanes {
+  claim every lane in 0..4 {
+    result[lane] == if @origin(lane, count) is some(from) { word[from] } else { empty }
+  }
+
+  [a, b, c, d] = word
+  filler = if self == :signed_right { d } else { empty }
+  match count {
+    0 => word
+    1 => if self == :left { [filler, a, b, c] } else { [b, c, d, filler] }
+    2 => if self == :left { [filler, filler, a, b] } else { [c, d, filler, filler] }
+    3 => if self == :left { [filler, filler, filler, a] } else { [d, filler, filler, filler] }
+    else => [filler; 4]
+  }
 }
 
-// A shift misses no source: a byte of its result can't change unless one of its two origins does.
+// The byte that a shift by whole bytes moves to this lane, or none if it shifts in a zero.
+spec fn Shift.origin(self, lane: Lane, count: Int) -> Lane? {
+  from = if self == :left { lane - count } else { lane + count }
+  if 0 <= from < 4 { from } else if self == :signed_right { 3 } else { none }
+}
+
+// A shift misses no source: a byte of its result can't change unless one of the bytes does whose
+// labels `shifted` takes.
 pub proof fn origins_decide(shift: Shift, distance: Distance, lane: Lane, a: u32, b: u32) {
-  require if shift.origin(8 * lane, distance) is some(from) { byte_of(a, from) == byte_of(b, from) }
-  require if shift.origin(8 * lane + 7, distance) is some(from) {
+  require if shift.origin(lane, distance / 8) is some(from) { byte_of(a, from) == byte_of(b, from) }
+  require if distance % 8 != 0 and shift.origin(lane, distance / 8 + 1) is some(from) {
     byte_of(a, from) == byte_of(b, from)
   }
 
