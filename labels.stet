@@ -65,7 +65,8 @@ pub type LabelStore {
 }
 
 // Makes a store for the labels below label_count. It keeps every set that it has made, so
-// max_entries lets a caller limit its memory.
+// max_entries lets a caller limit how many that is. It also takes up to 16 bytes for each label, so
+// number them densely.
 pub fn LabelStore.new(label_count: Count, max_entries: Count = max_sets) -> LabelStore {
   LabelStore {
     label_count,

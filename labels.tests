@@ -113,6 +113,8 @@ test "a full store says so, and still has its sets" {
   expect store.set_of([1, 0]) == pair
 }
 
+expect "{Full { max_entries: 5 }}" == "the label store has reached its max_entries of 5"
+
 test "ids don't wrap around when the labels have used them all" {
   var store = LabelStore.new(max_sets)
   expect store.ranges(store.single(max_sets - 1)) == [Range { start: max_sets - 1, end: max_sets }]

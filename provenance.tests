@@ -233,7 +233,8 @@ test "a call comes back, and its return address has no sources" {
 
 test "a return to nowhere faults" {
   returner = assemble("read r0, end \n return r0 \n end:")
-  expect run(returner, [2]) succeeds
+  var returning = Machine.new(returner, [2])
+  expect returning.run_for(2)
   expect run(returner, [3]) fails Fault { line: 2, problem: :bad_return(3) }
 }
 
@@ -242,6 +243,7 @@ test "a fault says where it was and what went wrong" {
     (Problem.out_of_bounds(8), "the access at address 8 goes outside the declared memory"),
     (Problem.division_by_zero, "division by zero"),
     (Problem.bad_return(9), "there's no instruction number 9 to return to"),
+    (Problem.too_many_label_sets, "the label sets need more entries than max_label_entries allows"),
   )
 
   expect "{Fault { line: 4, problem }}" == "line 4: {words}"
@@ -250,6 +252,7 @@ test "a fault says where it was and what went wrong" {
 // Returns the sources of a program's output without indexes, and with them.
 fn both_ways(text: Str, input: [u8]) -> (Text, Text) {
   code = assemble(text)
+  expect code.memory_size() <= 16  // A damaged copy of the text may declare gigabytes.
   (listed(run(code, input)), listed(run(code, input, Options { include_indexes: true })))
 }
 

@@ -38,6 +38,11 @@ test "data and space are laid out in order, and their names are their addresses"
   expect assembled.code[0] == Instruction { opcode: :load8, target: 1, base: 2, place: 11 }
 }
 
+test "a string has these escapes" {
+  expect assemble(`data all "\n\r\t\0\\\'\"\x41"`).segments[0].bytes
+    == [10, 13, 9, 0, 92, 39, 34, 65]
+}
+
 test error_in {
   "data a 256"                  => "1:8 expected a byte, from 0 to 255"
   "data a 1 space a 1"          => "1:16 a is already declared"

@@ -13,7 +13,7 @@ pub data Options {
   // byte that was looked up in a constant table has none.
   include_indexes: Bool = false,
 
-  // A machine keeps every label set that it has made, so this limits how far its memory can grow.
+  // A machine keeps every label set that it has made, and this limits how many that is.
   // The default is as many as there are ids for.
   max_label_entries: Count = labels.max_sets,
 }
