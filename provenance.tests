@@ -233,9 +233,9 @@ test "a call comes back, and its return address has no sources" {
 
 test "a return to nowhere faults" {
   returner = assemble("read r0, end \n return r0 \n end:")
-  var returning = Machine.new(returner, [2])
+  var returning = Machine.new(returner, [2]), lost = Machine.new(returner, [3])
   expect returning.run_for(2)
-  expect run(returner, [3]) fails Fault { line: 2, problem: :bad_return(3) }
+  expect lost.run_for(2) fails Fault { line: 2, problem: :bad_return(3) }
 }
 
 test "a fault says where it was and what went wrong" {
