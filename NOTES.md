@@ -15,4 +15,15 @@
 4. No source is missed: if an output byte was calculated from an input byte, it lists that byte.
 5. A byte that was used as a table index is listed if I ask for indexes, and not otherwise.
 6. Equal label sets share one stored entry, and a remembered union is the same as a fresh one.
-7. A faulty program tells me what it did wrong and where, and never crashes the one that runs it.
+7. If my program goes outside its memory, divides by zero or returns to nowhere, I'm told on which
+   line, and can still trace what it wrote before that.
+
+## Other rules
+- `xor d, a, a` and `sub d, a, a` count as the constant 0, so they clear d's labels.
+- A mask's byte counts as constant if it has no labels, even when it's in a register.
+- An index labels only the bytes that are moved, and not the zeros above a narrow load.
+- A `read` at the end of the input leaves its register as it was.
+- Data and space are laid out from address 0, in the order they're declared. An access may cross
+  from one into the next, and needn't be aligned.
+- An instruction that faults changes no register, memory or output, and faults again if it's rerun.
+- `run_for` doesn't count the final `halt` as a step.

@@ -1,4 +1,127 @@
 # provenance
 
-Follows labels from input bytes through a simulated program, and tells which input bytes fed each
-byte of its output.
+A Stet package that tells which input bytes fed each byte of a program's output. It runs the program
+on a small invented machine, labels each input byte with its offset, and carries the labels through
+registers and memory. This is known as taint tracking.
+
+Add it with `stet add DIR me/provenance`, where DIR is this folder. Then:
+
+```stet
+import me/provenance
+
+const adder = """
+  read r0, done
+  read r1, done
+  read r2, done
+  write r1        ; A copy.
+  add r0, r0, r2
+  write r0        ; A sum.
+  write '!'       ; A constant.
+  done:
+  """
+
+fn main() {
+  machine = provenance.run(provenance.assemble(adder), [10, 20, 30])
+  for at, byte in machine.output { Console.print("{byte} came from {machine.sources(at)}") }
+}
+```
+```text
+20 came from [1..2]
+40 came from [0..1, 2..3]
+33 came from []
+```
+
+A range's end isn't included. demo/ has a converter with a bug, and finds it. Run it with
+`stet run demo/main.stet`:
+
+```text
+2083 came from input bytes [9..10, 16..17]:
+  M8 bolt,2
+   ^      ^
+```
+
+## Calls
+| Call | What it does |
+|-|-|
+| `assemble(text)` | Returns a Program, or fails with a ParseError that has the line and column. |
+| `run(program, input, options)` | Runs it until it halts, and returns the Machine. |
+| `Machine.new(program, input, options)` | Makes a machine that hasn't started. Use it to look at the output of a program that faults or never halts. |
+| `machine.run()`, `machine.run_for(steps)` | Run it. `run_for` returns whether it has halted, and can be called again. |
+| `machine.output` | The bytes that it has written. |
+| `machine.sources(at)` | The ranges of input offsets that fed one output byte. |
+| `machine.sources_between(start, end)` | The same for several bytes, such as one number's digits. |
+| `machine.label_set(at)` | An id that's equal for two bytes exactly when their sources are. |
+
+`Options { include_indexes: true }` also lists the bytes that were used as table indexes. Without
+it, a byte that was looked up in a constant table has no sources.
+
+A program that goes outside its memory, divides by zero or returns to nowhere fails with a Fault,
+which has its line. Offsets have 32 bits, so an input has to be under 4 GiB. Time and memory have no
+other limits unless you set them. For a program that you don't trust, look at
+`program.memory_size()` first, set `max_label_entries` in the options, and use `run_for`.
+
+To track labels in an emulator of your own, import `me/provenance/labels`, and use its LabelStore.
+
+## The machine
+It has 32-bit registers r0 to r15, which start at 0, and the memory that the program declares.
+Numbers are unsigned and little-endian, and arithmetic wraps. Each byte of a register or of memory
+has its own labels.
+
+Below, `d` and `a` are registers, and `v` is a register or a constant. A constant is `12`, `-1`,
+`0xff`, `'a'`, or the name of some data or space that's declared above. An address is a sum of
+constants and at most one register, such as `[digits + r1 - 48]`. `name:` labels the next
+instruction, and `;` starts a comment. The escapes are `\n \r \t \0 \\ \' \"` and `\xff`.
+
+| Write | To | The result's sources |
+|-|-|-|
+| `data name "text", 7` | Declare memory that starts with these bytes | None |
+| `space name 64` | Declare memory that starts as zeros | None |
+| `read d, label` | Read the next input byte, or jump if there are no more | That byte |
+| `write v` | Output the low byte of v | That byte's |
+| `move d, v` | Copy | Each byte's original's. A constant has none |
+| `load8 d, [address]` | Copy from memory, and fill the rest of d with zeros. Also `load16` and `load32` | The same, and optionally the address's |
+| `store8 [address], v` | Copy to memory. Also `store16` and `store32` | The same |
+| `add d, a, v` | Calculate. Also `sub`, `mul`, `div` and `rem` | Each byte has all of both operands' |
+| `and d, a, v` | Combine bits. Also `or` and `xor` | The same byte's of both operands, or none where a constant mask decides it |
+| `shl d, a, v` | Shift by v modulo 32. Also `shr`, and `sar`, which keeps the sign | Those of the bytes that its bits came from, and of v's low byte |
+| `jump label` | Jump | |
+| `jump_eq a, v, label` | Jump if a = v. Also `jump_ne`, `jump_lt`, `jump_le`, `jump_gt` and `jump_ge` | |
+| `call d, label`, `return d` | Jump with the way back in d, and go back | None |
+| `halt` | Stop, as reaching the end of the code also does | |
+
+**Labels follow data, and not decisions.** If a program compares a byte and then writes a constant,
+that constant has no sources.
+
+## Speed
+A label set is a 32-bit id, so a copy is cheap however many sources it has. A set with no gaps is
+stored as one range, and any other as a tree of ranges whose branches are shared with other sets.
+Each union is remembered. Nothing is freed until the machine is dropped.
+
+test/workloads.stet times eight programs. These are its results for 16 MiB of input, on one core:
+
+| Program | ns for each input byte | Stored sets |
+|-|-:|-:|
+| Copy | 11 | 0 |
+| Hex dump | 46 | 0 |
+| Checksum | 39 | 17 million |
+| Total of every other byte | 173 | 96 million |
+| Histogram of random bytes, and its total | 1,805 | 249 million |
+
+A stored set takes about 32 bytes with its lookup tables, so the last of those needs 8 GB.
+
+## What's proved and what's tested
+**Proved,** for every input:
+- A load or a store that passes the bounds check lies wholly inside the machine's memory.
+- A byte of a shift's result can't change unless the distance does, or one of the bytes whose labels
+  are moved to it. Joining those labels is only tested.
+- The point where a set is split in two lies inside it, and a subset with labels on both sides of
+  that point is split there too. Storing equal sets once relies on this.
+
+**Everything else is only tested,** including the rules for copies, sums and constants:
+- Random programs without branches give the same output and sources as a slow model, with and
+  without indexes. Changing all the input but an output byte's sources doesn't change that byte.
+- The label store agrees with plain sets, and stores none twice, for random sets and for every pair
+  of subsets of eight labels.
+- Branches, calls, faults and the assembler are tested by examples.
+
+Indexes and sums inside the package are checked at run time where they aren't proved.
