@@ -9,7 +9,6 @@
 
 pub module
 
-import hint
 import ./src/pair_map { PairMap, Value }
 
 // Ids have 32 bits, and the empty set and each single label take one.
@@ -121,7 +120,6 @@ inline fn LabelStore.entry(self, set: LabelSet) -> Entry {
 }
 
 fn LabelStore.recall_or_merge(edit self, a: LabelSet, b: LabelSet) -> LabelSet fails Full {
-  hint.no_inline()  // A copy in each of the machine's many unions would crowd its loop.
   if @recall(a, b) is some(known) { return known }
   union = @merge(a, b)
   @remember(a, b, union)
