@@ -1,0 +1,91 @@
+// Generates programs with loops, branches, calls and faults.
+
+import random { Rng }
+
+const operators: List<Text> = ["add", "sub", "mul", "and", "or", "xor", "shl", "shr", "sar"]
+const jumps: List<Text> = ["jump_eq", "jump_ne", "jump_lt", "jump_le", "jump_gt", "jump_ge"]
+
+const constants: List<Int> = [
+  0, 1, 2, 3, 4, 8, 10, 13, 16, 24, 31, 40, 0xff, 0xff00, 0xffff, 0xffff_00f0, 0x8000_0000,
+  0xffff_ffff,
+]
+
+// Each program has its own style, so that some have no stores, say, and some have few registers.
+type Writer { rng: Rng, registers: Int, labels: Int, weights: List<F64> }
+
+fn Writer.pick<T: Copy>(edit self, choices: [T]) -> T { choices[@rng.below(choices.size)] }
+fn Writer.register(edit self) -> Text { "r{@rng.below(@registers)}" }
+fn Writer.label(edit self) -> Text { "l{@rng.below(@labels)}" }
+
+fn Writer.value(edit self) -> Text {
+  if @rng.chance(0.5) { @register() } else { "{@pick(constants)}" }
+}
+
+// Returns any instructions that work out an address, and the address. Few are outside the memory.
+fn Writer.address(edit self) -> (Text, Text) {
+  match @rng.below(40) {
+    0 => ("", "[{@register()}]")
+    1..=12 => ("", "[{@rng.below(37)}]")
+    13..=26 => ("and r13, {@register()}, 7  shl r13, r13, 2", "[r13 + 8]")
+    else => ("and r13, {@register()}, 31", "[r13 + {@rng.below(6)}]")
+  }
+}
+
+fn Writer.line(edit self) -> Text {
+  (target, left, value, width) = (@register(), @register(), @value(), @pick([8, 16, 32]))
+  (setup, address) = @address()
+  match @rng.weighted(@weights) else 0 {
+    0 => "read {target}, {if @rng.chance(0.8) { "end" } else { @label() }}"
+    1 => "write {value}"
+    2 => "move {target}, {value}"
+    3..=5 => "{@pick(operators)} {target}, {left}, {value}"
+    6 if @rng.chance(0.2) => "{@pick(["div", "rem"])} {target}, {left}, {value}"
+    6 => "move r13, {value}  or r13, r13, 1  {@pick(["div", "rem"])} {target}, {left}, r13"
+    7 => "{setup}  load{width} {target}, {address}"
+    8 => "{setup}  store{width} {address}, {value}"
+    9 => "{setup}  load{width} r12, {address}  add r12, r12, {value}  store{width} {address}, r12"
+    10 => "{setup}  load8 {target}, {address}  write {target}"
+    11 => "{@pick(jumps)} {left}, {value}, {@label()}"
+    else => match @rng.below(12) {
+      0 => "jump {@label()}"
+      1 => "and r14, {left}, 15  return r14"
+      2..=3 => "call r14, saving"
+      else => "call r15, routine"
+    }
+  }
+}
+
+fn Writer.lines(edit self, count: Int) -> Text { List.filled_by(count, _ => @line()).join("\n") }
+
+pub fn random_program(edit rng: Rng) -> Text {
+  var weights = List.filled_by(13, kind => if kind < 2 { 2.0 } else { F64(rng.below(3)) })
+  var writer = Writer {
+    rng: random.new(rng.next()),
+    registers: 2 + rng.below(10),
+    labels: 1 + rng.below(5),
+    weights,
+  }
+
+  var text = "data table \"0123456789abcdef\"  space cells 24  space link 4\n"
+  for label in 0..writer.labels { text.add("l{label}:\n{writer.lines(rng.below(10))}\n") }
+  text.add("read r0, end  jump l0\n")
+
+  writer.weights[12] = 0.0
+  text.add("routine: {writer.lines(rng.below(4))}  return r15\n")
+  text.add("saving: store32 [link], r14  {writer.lines(2)}  load32 r14, [link]  return r14\n")
+
+  // Write out some of the registers and memory, so that a wrong label there is seen.
+  text.add("end:\n")
+  for _ in 0..4 {
+    register = writer.register()
+    if rng.chance(0.5) { text.add("load32 {register}, [{rng.below(37)}]\n") }
+    text.add("write {register}  shr {register}, {register}, 8\n".repeat(4))
+  }
+
+  text
+}
+
+// Zeros and 0xffs are common, since masks treat them specially, and so are other small numbers.
+pub fn random_input(edit rng: Rng, size: Size) -> List<u8> {
+  List.filled_by(size, _ => [0, 0xff, u8(rng.below(5)), u8(rng.below(256))][min(rng.below(7), 3)])
+}
