@@ -1,8 +1,9 @@
 // Sets of labels, where a label is a number from 0 up, such as an input byte's offset.
 //
-// Each set is stored once, and is passed around as a four-byte id. A set with no gaps is one range.
-// Any other is split in two at its midpoint, and refers to the two smaller sets. The midpoint
-// depends only on the set's labels, so equal sets have equal halves, and find the same entry.
+// Each set has just one form. A set with no gaps is passed around as its range, and takes no
+// memory. Any other is stored once, and is passed around as its entry's id. If it has few ranges,
+// that entry is a leaf that lists them. Otherwise it's split in two at its midpoint, and refers to
+// the two halves. The midpoint depends only on the set's labels, so equal sets find the same entry.
 //
 // Sets share their halves. That matters when a total grows by one scattered label at a time, since
 // a flat list of ranges for each subtotal would take quadratic time and memory.
@@ -10,19 +11,46 @@
 pub module
 
 import ./src/pair_map { PairMap, Value }
+import ./src/spans { Collector, Span, Window }
 
-// Ids have 32 bits, and the empty set and each single label take one.
+// Labels and ids have 32 bits.
 pub const max_sets = 0xffff_ffff
+
+// A larger leaf is quicker to build and list, but is copied whenever a label is added to it.
+const leaf_size = 64
 
 pub type Count = Int where 0 <= it <= max_sets
 
 // Two sets from the same store are == exactly when they have the same labels. Nothing ties a set to
 // its store, so use it only with the one that it came from.
-pub type LabelSet { id: u32 }
+//
+// The high half of `bits` is a signed size. If that's positive, the set is a range and the low half
+// is its end. If it's `stored`, the low half is an entry's id.
+pub type LabelSet { internal bits: u64 }
 
 LabelSet is Equal
 
-pub const empty: LabelSet = LabelSet { id: 0 }
+internal const stored: i32 = -1
+
+pub const empty: LabelSet = LabelSet { bits: 0 }
+
+internal inline fn pack(size: i32, end: u32) -> u64 { (u64(u32.wrap(size)) << 32) | u64(end) }
+internal inline fn size_in(bits: u64) -> i32 { i32.wrap(bits >> 32) }
+internal inline fn end_in(bits: u64) -> u32 { u32.wrap(bits) }
+
+// Returns the labels of a set whose size is positive.
+internal inline fn span_in(bits: u64) -> Span {
+  Span { start: end_in(bits) - u32(size_in(bits)), end: end_in(bits) }
+}
+
+// Returns the union of two sets if both are ranges and so is it, which needs no store.
+internal inline fn joined_range(a: u64, b: u64) -> u64? {
+  if size_in(a) <= 0 or size_in(b) <= 0 { return none }
+  end = max(end_in(a), end_in(b))
+  size = Int(end) - min(Int(end_in(a)) - size_in(a), Int(end_in(b)) - size_in(b))
+  if size > Int(size_in(a)) + size_in(b) { return none }
+  pack(try i32.of(size), end)
+}
 
 // The labels from start up to end, which isn't included.
 pub data Range { start: Int, end: Int }
@@ -39,120 +67,183 @@ Full is Shown {
   }
 }
 
-// A set whose lowest and highest labels are first and last. It has halves only if it has gaps.
-type Entry { first: u32, last: u32, low: LabelSet = empty, high: LabelSet = empty }
+// An entry's position in the store, counting from 1.
+type Id = Value
 
-fn Entry.is_range(self) -> Bool { @low == empty }
+// A leaf has the position of its first range in the store's `spans`.
+type Parts = leaf(Size) | halves(Id, Id)
 
-fn Entry.covers(self, other: Entry) -> Bool {
-  @is_range() and @first <= other.first and other.last <= @last
-}
+// A set that isn't empty, with its lowest and highest labels, and how many ranges it has. A single
+// range has an entry only if it's another set's half, or is too long for a LabelSet.
+type Entry { first: u32, last: u32, count: u32, parts: Parts }
 
-// Whether both are ranges, with no gap between them.
-fn Entry.touches(self, other: Entry) -> Bool {
-  @is_range() and other.is_range() and max(@first, other.first) <= Int(min(@last, other.last)) + 1
-}
-
-// Id 0 is the empty set. Ids 1 to label_count are the single labels, which need no memory, and the
-// ids of `entries` follow.
 pub type LabelStore {
   pub readonly label_count: Count,
   max_entries: Count,
-  entries: List<Entry>,
-  range_ids: PairMap,  // By a range's last and first labels.
-  unions: PairMap,     // By the larger and the smaller id of the two sets.
+  entries: List<Entry> = [],
+  spans: List<Span> = [],
+  leaf_ids: PairMap,                          // By roughly where a leaf ends, and its hash.
+  branch_ids: PairMap,                        // By the larger and the smaller id of the two halves.
+  unions: Map<(u64, u64), LabelSet> = Map(),  // Those that callers have asked for.
+  merges: Map<List<Id>, LabelSet> = Map(),    // Those of entries, whose ids are in order.
 }
 
 // Makes a store for the labels below label_count. It keeps every set that it has made, so
-// max_entries lets a caller limit how many that is. It also takes up to 16 bytes for each label, so
-// number them densely.
+// max_entries lets a caller limit how many that is.
 pub fn LabelStore.new(label_count: Count, max_entries: Count = max_sets) -> LabelStore {
-  LabelStore {
-    label_count,
-    max_entries: min(max_entries, max_sets - label_count),
-    entries: [],
-    range_ids: PairMap.new(),
-    unions: PairMap.new(),
-  }
+  LabelStore { label_count, max_entries, leaf_ids: PairMap.new(), branch_ids: PairMap.new() }
 }
 
-// How many sets of more than one label are stored, counting the halves of others.
+// How many sets are stored, counting the halves of others. A set with no gaps needs no entry.
 pub fn LabelStore.entry_count(self) -> Size { @entries.size }
 
 pub fn LabelStore.single(self, label: Int) -> LabelSet {
   require 0 <= label < @label_count
 
-  LabelSet { id: u32(label + 1) }
+  LabelSet { bits: pack(1, u32(label + 1)) }
 }
 
-// A union that has been asked for before, in either order, takes one lookup.
+// A union that has been asked for before, in either order, takes at most one lookup.
 pub inline fn LabelStore.union(edit self, a: LabelSet, b: LabelSet) -> LabelSet fails Full {
   if a == b or b == empty { return a }
   if a == empty { return b }
-  @recall_or_merge(a, b)
+  if joined_range(a.bits, b.bits) is some(bits) { return LabelSet { bits } }
+  @recall_or_unite(a, b)
 }
 
-// Returns a set's labels in order, as ranges that don't touch.
-pub fn LabelStore.ranges(self, set: LabelSet) -> List<Range> {
-  var found = List<Range>()
-  if set != empty { @add_ranges(set, edit found) }
-  found
-}
-
-// allow(may-not-terminate): each half is within a block of labels half as large, as in `merge`.
-fn LabelStore.add_ranges(self, set: LabelSet, edit found: List<Range>) {
-  entry = @entry(set)
-  end = Int(entry.last) + 1
-  if not entry.is_range() {
-    @add_ranges(entry.low, edit found)
-    @add_ranges(entry.high, edit found)
-  } else if edit found.last() is some(previous) and previous.end == entry.first {
-    previous.end = end  // A midpoint had cut this range in two.
-  } else {
-    found.push(Range { start: entry.first, end })
-  }
-}
-
-// Returns the entry of a set that isn't empty.
-inline fn LabelStore.entry(self, set: LabelSet) -> Entry {
-  if set.id > @label_count { return @entries[set.id - @label_count - 1] }
-  Entry { first: set.id - 1, last: set.id - 1 }
-}
-
-fn LabelStore.recall_or_merge(edit self, a: LabelSet, b: LabelSet) -> LabelSet fails Full {
-  if @recall(a, b) is some(known) { return known }
-  union = @merge(a, b)
-  @remember(a, b, union)
+fn LabelStore.recall_or_unite(edit self, a: LabelSet, b: LabelSet) -> LabelSet fails Full {
+  if @unions.get(union_key(a, b)) is some(known) { return known }
+  union = @union_all([a, b])
+  @unions[union_key(a, b)] = union
   union
 }
 
-// Works out the union of two sets that aren't empty.
-fn LabelStore.merge(edit self, a: LabelSet, b: LabelSet) -> LabelSet fails Full {
-  x = @entry(a)
-  y = @entry(b)
-  if x.covers(y) { return a }
-  if y.covers(x) { return b }
+fn union_key(a: LabelSet, b: LabelSet) -> (u64, u64) { (min(a.bits, b.bits), max(a.bits, b.bits)) }
 
-  first = min(x.first, y.first)
-  last = max(x.last, y.last)
-  if x.touches(y) { return @range(first, last) }
+// Returns the union of any number of sets, and of some spans that are in order and don't touch. It
+// stores none of the subtotals that taking them two at a time would.
+internal fn LabelStore.union_all(edit self, sets: [LabelSet], loose: [Span] = []) -> LabelSet
+    fails Full {
+  var ids = List<Id>(), ranges = List<Span>()
+  for set in sets {
+    if size_in(set.bits) == stored {
+      ids.push(Id(end_in(set.bits)))
+    } else if set != empty {
+      ranges.push(span_in(set.bits))
+    }
+  }
 
-  middle = midpoint(first, last)
-  (a_low, a_high) = @split(a, x, middle)
-  (b_low, b_high) = @split(b, y, middle)
-  low = @union_of_halves(a_low, b_low)
-  high = @union_of_halves(a_high, b_high)
-  @join(low, high)
+  if ranges.is_empty() { return @merge(ids, Window { spans: loose }) }
+  ranges.extend(loose)
+  spans.put_in_order(edit ranges)
+  @merge(ids, Window { spans: ranges })
 }
 
-// Merging a range into a set visits only a path or two of its tree, and remembering each step of
-// that would cost more than it saves. But two sets with gaps may have to be visited whole.
-inline fn LabelStore.union_of_halves(edit self, a: LabelSet, b: LabelSet) -> LabelSet fails Full {
-  if a == b or b == empty { return a }
-  if a == empty { return b }
+// Returns a set's labels in order, as ranges that don't touch.
+pub inline fn LabelStore.ranges(self, set: LabelSet) -> List<Range> {
+  size = size_in(set.bits)
+  end = Int(end_in(set.bits))
+  if size > 0 { return [Range { start: end - size, end }] }
+  if size == 0 { [] } else { @stored_ranges(Id(end)) }
+}
 
-  // allow(may-not-terminate): each level is within a block of labels half as large, so there are 32.
-  if @entry(a).is_range() or @entry(b).is_range() { @merge(a, b) } else { @recall_or_merge(a, b) }
+fn LabelStore.stored_ranges(self, id: Id) -> List<Range> {
+  var found = List<Range>()
+  found.reserve_exact(@entry(id).count)
+  @each_leaf(id, leaf => {
+    var rest = leaf
+    if edit found.last() is some(previous) and previous.end == leaf[0].start {
+      previous.end = leaf[0].end  // A midpoint had cut this range in two.
+      rest = leaf[1..]
+    }
+
+    for span in rest { found.push(Range { start: span.start, end: span.end }) }
+  })
+
+  found
+}
+
+inline fn LabelStore.entry(self, id: Id) -> Entry { @entries[id - 1] }
+
+// Visits a set's leaves in order.
+inline fn LabelStore.each_leaf(self, id: Id, visit: fn([Span])) {
+  // Each half is within a block of labels half as large, so there are at most 32 levels.
+  var waiting = [id; 33], count = 1
+
+  // allow(may-not-terminate): an entry's halves are older than it is.
+  while count > 0 {
+    entry = @entry(waiting[count - 1])
+    match entry.parts {
+      :leaf(at) => {
+        visit(@spans[at..at + entry.count])
+        count -= 1
+      }
+      :halves(low, high) => {
+        (waiting[count - 1], waiting[count]) = (high, low)
+        count += 1
+      }
+    }
+  }
+}
+
+// Returns the union of some entries and some loose spans.
+fn LabelStore.merge(edit self, take ids: List<Id>, loose: Window) -> LabelSet fails Full {
+  if ids.is_empty() { return @store_spans(loose) }
+  if ids.size > 1 {
+    ids.sort()
+    ids.dedup()
+  }
+
+  if not loose.spans.is_empty() { return @split_and_merge(ids, loose) }
+  if ids is [only] { return @set_of_entry(only) }
+  if @merges.get(ids) is some(known) { return known }
+  union = @split_and_merge(ids, loose)
+  @merges[ids] = union
+  union
+}
+
+// allow(may-not-terminate): each level is within a block of labels half as large, so there are 32.
+fn LabelStore.split_and_merge(edit self, ids: [Id], loose: Window) -> LabelSet fails Full {
+  var first = u32.max_value(), last: u32 = 0, count = 0
+  for id in ids {
+    entry = @entry(id)
+    (first, last, count) = (min(first, entry.first), max(last, entry.last), count + entry.count)
+  }
+
+  if not loose.spans.is_empty() {
+    if loose.spans.size == 1 and loose.first() <= first and last <= loose.last() {
+      return @store_spans(loose)
+    }
+
+    (first, last) = (min(first, loose.first()), max(last, loose.last()))
+  }
+
+  // There's little to share this near the leaves.
+  bounds = Span { start: first, end: last + 1 }
+  if count <= leaf_size * (2 * ids.size - 1) {
+    return @store_spans(Window { spans: @flatten(ids, loose, bounds) })
+  }
+
+  middle = midpoint(first, last)
+  var low = List<Id>(), high = List<Id>(), cut_leaves = List<Id>()
+  for id in ids {
+    entry = @entry(id)
+    match entry.parts {
+      _ if entry.last < middle => low.push(id)
+      _ if entry.first >= middle => high.push(id)
+      :leaf(_) => cut_leaves.push(id)
+      :halves(below, above) => {
+        low.push(below)
+        high.push(above)
+      }
+    }
+  }
+
+  widened = if cut_leaves.is_empty() { List<Span>() } else { @flatten(cut_leaves, loose, bounds) }
+  rest = if cut_leaves.is_empty() { loose } else { Window { spans: widened } }
+  below = @merge(low, rest.below(middle))
+  above = @merge(high, rest.from(middle))
+  @join(below, above)
 }
 
 // Returns the number in first + 1..=last that's a multiple of the largest power of two.
@@ -164,7 +255,7 @@ fn midpoint(first: u32, last: u32) -> u32 {
   (last >> low_bits) << low_bits
 }
 
-// This is why `split` can use the halves that a set already has.
+// This is why `split_and_merge` can use the halves that a set already has.
 pub proof fn midpoints_agree(first: u32, inner_first: u32, inner_last: u32, last: u32) {
   require first <= inner_first < inner_last <= last
   claim if inner_first < midpoint(first, last) <= inner_last {
@@ -172,51 +263,105 @@ pub proof fn midpoints_agree(first: u32, inner_first: u32, inner_last: u32, last
   } by bits
 }
 
-// Returns a set's labels below middle, and the rest. Middle is the midpoint of a set that has them
-// all, so if it's inside this set then it's this set's midpoint too.
-inline fn LabelStore.split(
-  edit self,
-  set: LabelSet,
-  entry: Entry,
-  middle: u32,
-) -> (LabelSet, LabelSet) fails Full {
-  if entry.last < middle { return (set, empty) }
-  if entry.first >= middle { return (empty, set) }
-  if not entry.is_range() { return (entry.low, entry.high) }
-  (@range(entry.first, middle - 1), @range(middle, entry.last))
+// Lists the labels of some entries and some loose spans, all of which lie inside `bounds`.
+fn LabelStore.flatten(self, ids: [Id], loose: Window, bounds: Span) -> List<Span> {
+  var collector = Collector.new(bounds, ids.sum(id => Int(@entry(id).count)) + loose.spans.size)
+  for id in ids {
+    @each_leaf(id, leaf => {
+      for span in leaf { collector.add(span) }
+    })
+  }
+
+  for span in loose.spans { collector.add(loose.clip(span)) }
+  collector.finish()
 }
 
 // Returns the set that has these two halves.
 fn LabelStore.join(edit self, low: LabelSet, high: LabelSet) -> LabelSet fails Full {
-  below = @entry(low)
-  above = @entry(high)
-  if below.touches(above) { return @range(below.first, above.last) }
+  if joined_range(low.bits, high.bits) is some(bits) { return LabelSet { bits } }
+  ids = [@id_of(low), @id_of(high)]
+  (below, above) = (@entry(ids[0]), @entry(ids[1]))
+  count = below.count + above.count - u32(below.last + 1 == above.first)
+  if count <= leaf_size {
+    bounds = Span { start: below.first, end: above.last + 1 }
+    return @store_spans(Window { spans: @flatten(ids, Window { spans: [] }, bounds) })
+  }
 
-  // A set is the union of its halves, so that's what it's found by.
-  if @recall(low, high) is some(known) { return known }
-  set = @add(Entry { first: below.first, last: above.last, low, high })
-  @remember(low, high, set)
-  set
+  (newer, older) = (max(ids[0], ids[1]), min(ids[0], ids[1]))
+  if @branch_ids.get(newer, older) is some(known) { return @set_of_entry(known) }
+  id = @add(Entry { first: below.first, last: above.last, count, parts: :halves(ids[0], ids[1]) })
+  @branch_ids.put(newer, older, id)
+  @set_of_entry(id)
 }
 
-fn LabelStore.range(edit self, first: u32, last: u32) -> LabelSet fails Full {
-  if first == last { return @single(first) }
-  if @range_ids.get(last, first) is some(id) { return LabelSet { id } }
-  set = @add(Entry { first, last })
-  @range_ids.put(last, first, Value(set.id))
-  set
+// allow(may-not-terminate): each level is within a block of labels half as large, so there are 32.
+fn LabelStore.store_spans(edit self, loose: Window) -> LabelSet fails Full {
+  if loose.spans.is_empty() { return empty }
+  if loose.spans.size == 1 and as_range(loose.first(), loose.last()) is some(set) { return set }
+  if loose.spans.size <= leaf_size { return @set_of_entry(@leaf(loose)) }
+
+  middle = midpoint(loose.first(), loose.last())
+  below = @store_spans(loose.below(middle))
+  above = @store_spans(loose.from(middle))
+  @join(below, above)
 }
 
-fn LabelStore.add(edit self, entry: Entry) -> LabelSet fails Full {
+fn as_range(first: u32, last: u32) -> LabelSet? {
+  LabelSet { bits: pack(try i32.of(Int(last) - first + 1), last + 1) }
+}
+
+fn LabelStore.set_of_entry(self, id: Id) -> LabelSet {
+  entry = @entry(id)
+  if entry.count == 1 and as_range(entry.first, entry.last) is some(set) { return set }
+  LabelSet { bits: pack(stored, id) }
+}
+
+// Returns the entry of a set that isn't empty, and makes one if it's a range.
+fn LabelStore.id_of(edit self, set: LabelSet) -> Id fails Full {
+  if size_in(set.bits) == stored { return Id(end_in(set.bits)) }
+  @leaf(Window { spans: [span_in(set.bits)] })
+}
+
+// Returns the leaf that has these ranges, which is a new one only if there's none yet.
+fn LabelStore.leaf(edit self, loose: Window) -> Id fails Full {
+  // They're put where a new leaf's would go, and are taken off again if they aren't needed.
+  at = @spans.size
+  loose.append_to(edit @spans)
+  (count, region) = (loose.spans.size, loose.last() / 256)
+  var hash = hash_of(@spans[at..])
+
+  // allow(may-not-terminate): a region has fewer leaves than there are hashes.
+  while @leaf_ids.get(region, hash) is some(id) {
+    entry = @entry(id)
+    if entry.parts is :leaf(other) and @spans[other..other + entry.count] == @spans[at..] {
+      @spans.truncate(at)
+      return id
+    }
+
+    hash +%= 1
+  }
+
+  entry = Entry { first: loose.first(), last: loose.last(), count: u32(count), parts: :leaf(at) }
+  id = @add(entry) catch full {
+    @spans.truncate(at)
+    fail full
+  }
+
+  @leaf_ids.put(region, hash, id)
+  id
+}
+
+fn hash_of(leaf: [Span]) -> u32 {
+  var hash: u64 = 0
+  for span in leaf {
+    hash = (hash.rotate_left(29) ^ (u64(span.start) << 32) ^ u64(span.end)) *% 0x9e37_79b9_7f4a_7c15
+  }
+
+  u32(hash >> 32)
+}
+
+fn LabelStore.add(edit self, entry: Entry) -> Id fails Full {
   if @entries.size >= @max_entries { fail Full { max_entries: @max_entries } }
   @entries.push(entry)
-  LabelSet { id: u32(@label_count + @entries.size) }
-}
-
-inline fn LabelStore.recall(self, a: LabelSet, b: LabelSet) -> LabelSet? {
-  LabelSet { id: try @unions.get(max(a.id, b.id), min(a.id, b.id)) }
-}
-
-inline fn LabelStore.remember(edit self, a: LabelSet, b: LabelSet, union: LabelSet) {
-  @unions.put(max(a.id, b.id), min(a.id, b.id), Value(union.id))
+  Id(@entries.size)
 }

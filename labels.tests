@@ -1,4 +1,4 @@
-import random
+import random { Rng }
 
 fn LabelStore.set_of(edit self, labels: [Int]) -> LabelSet {
   var set = empty
@@ -21,10 +21,10 @@ test "labels are listed in order, as ranges that don't touch" {
   expect store.ranges(empty).is_empty()
 }
 
-test "a range is one entry, however long it is" {
+test "a range needs no entry, however long it is" {
   var store = LabelStore.new(1000)
   set = store.set_of(List.filled_by(990, i => i + 5))
-  expect store.entry(set) == Entry { first: 5, last: 994 }
+  expect store.ranges(set) == [Range { start: 5, end: 995 }] and store.entry_count() == 0
 }
 
 test "every union of two sets of eight labels is the one entry for its labels" {
@@ -40,8 +40,8 @@ test "every union of two sets of eight labels is the one entry for its labels" {
     for b in 0..256 { expect store.union(sets[a], sets[b]) == sets[a | b] }
   }
 
-  // Eight labels have this many subsets of two or more.
-  expect store.entry_count() == 256 - 8 - 1
+  // Of the subsets of eight labels, one is empty and 36 are ranges.
+  expect store.entry_count() == 256 - 36 - 1
 }
 
 test "it agrees with plain sets, and stores none twice" (seed: u32) {
@@ -66,12 +66,64 @@ test "it agrees with plain sets, and stores none twice" (seed: u32) {
 
   for i, set in sets { expect store.ranges(set) == ranges_of(models[i]) }
 
-  var seen = Set<List<Range>>()
-  for id in 0..=label_count + store.entry_count() {
-    seen.add(store.ranges(LabelSet { id: u32(id) }))
+  store.expect_none_twice()
+}
+
+fn LabelStore.expect_none_twice(self) {
+  seen = Set.of(List.filled_by(@entry_count(), at => @stored_ranges(Id(at + 1))))
+  expect seen.size == @entry_count()
+}
+
+// Returns up to a few hundred ranges, which are crowded into part of the labels or spread over all.
+fn random_spans(edit rng: Rng, label_count: Int) -> List<Span> {
+  var found = List<Span>(), at = rng.below(label_count)
+  (longest, widest_gap) = (1 << rng.below(8), 1 << rng.below(6))
+  for _ in 0..rng.below(300) {
+    end = at + 1 + rng.below(longest)
+    if end > label_count { break }
+    found.push(Span { start: u32(at), end: u32(end) })
+    at = end + 1 + rng.below(widest_gap)
   }
 
-  expect seen.size == 1 + label_count + store.entry_count()
+  found
+}
+
+test "large sets have one entry, however they're put together" (seed: u32) {
+  var rng = random.new(seed), store = LabelStore.new(3000), labels = Set<Int>()
+  lists = List.filled_by(1 + rng.below(6), _ => random_spans(edit rng, 3000))
+  for span in lists.flatten() {
+    for label in span.start..span.end { labels.add(label) }
+  }
+
+  var sets = lists.map(list => store.union_all([], list))
+  all = store.union_all(sets[1..], lists[0])
+  expect store.ranges(all) == ranges_of(labels)
+
+  whole = ranges_of(labels).map(range => Span { start: u32(range.start), end: u32(range.end) })
+  expect store.union_all([], whole) == all and store.union_all(sets) == all
+
+  var total = empty
+  rng.shuffle(edit sets)
+  for set in sets { total = store.union(total, set) }
+  expect total == all
+  store.expect_none_twice()
+}
+
+test "a set whose gaps are filled is a range again" {
+  var store = LabelStore.new(1000)
+  even = store.set_of(List.filled_by(500, i => 2 * i))
+  odd = store.set_of(List.filled_by(500, i => 2 * i + 1))
+  all = store.set_of(List.filled_by(1000, i => i))
+  expect store.union(even, odd) == all and store.union(even, all) == all
+}
+
+test "leaves with the same hash are kept apart" {
+  var store = LabelStore.new(9)
+  first = store.set_of([1, 3])
+  store.leaf_ids.put(0, hash_of([Span { start: 2, end: 3 }, Span { start: 4, end: 5 }]), 1)
+  second = store.set_of([2, 4])
+  expect first != second and "{store.ranges(second)}" == "[2..3, 4..5]"
+  expect store.union_all([store.single(4), store.single(2)]) == second
 }
 
 test "a total of scattered labels shares its entries with its subtotals" {
@@ -91,32 +143,44 @@ test "a union is remembered in either order, and isn't worked out again" {
   a = store.set_of([1, 5, 70])
   b = store.set_of([2, 40, 71])
   union = store.union(a, b)
-  expect store.recall(a, b) == union and store.recall(b, a) == union
+  expect store.unions.get(union_key(a, b)) == union and store.unions.get(union_key(b, a)) == union
 
   // Only a lookup could give this wrong answer.
-  store.remember(a, b, store.single(99))
+  store.unions[union_key(a, b)] = store.single(99)
   expect store.union(b, a) == store.single(99)
 }
 
 test "the union of two halves with gaps is remembered too" {
-  var store = LabelStore.new(100)
-  a = store.set_of([1, 5])
-  b = store.set_of([3, 7])
-  _ = store.union(store.union(a, store.single(70)), store.union(b, store.single(90)))
-  expect store.recall(a, b) == store.set_of([1, 3, 5, 7])
+  var store = LabelStore.new(1024)
+  a = store.set_of(List.filled_by(128, i => 4 * i))
+  b = store.set_of(List.filled_by(128, i => 4 * i + 2))
+  _ = store.union(store.union(a, store.single(700)), store.union(b, store.single(900)))
+  ids: List<Id> = [store.id_of(a), store.id_of(b)]
+  even = store.set_of(List.filled_by(256, i => 2 * i))
+  expect store.merges.get(ids) == even
 }
 
 test "a full store says so, and still has its sets" {
   var store = LabelStore.new(9, max_entries: 1)
-  pair = store.set_of([0, 1])
+  pair = store.set_of([0, 2])
   expect store.set_of([4, 8]) fails Full { max_entries: 1 }
-  expect store.set_of([1, 0]) == pair
+  expect store.set_of([2, 0]) == pair
 }
 
 expect "{Full { max_entries: 5 }}" == "the label store has reached its max_entries of 5"
 
-test "ids don't wrap around when the labels have used them all" {
+test "the highest label doesn't wrap around" {
   var store = LabelStore.new(max_sets)
-  expect store.ranges(store.single(max_sets - 1)) == [Range { start: max_sets - 1, end: max_sets }]
-  expect store.set_of([0, max_sets - 1]) fails Full { max_entries: 0 }
+  last = Range { start: max_sets - 1, end: max_sets }
+  expect store.ranges(store.single(max_sets - 1)) == [last]
+  expect store.ranges(store.set_of([0, max_sets - 1])) == [Range { start: 0, end: 1 }, last]
+}
+
+test "a range that's too long for a LabelSet is stored once" {
+  var store = LabelStore.new(max_sets)
+  end = u32(each(1 << 31, max_sets))
+  low = store.union_all([], [Span { start: 0, end: (1 << 31) - 1 }])
+  high = store.union_all([], [Span { start: 1 << 30, end }])
+  expect store.ranges(store.union(low, high)) == [Range { start: 0, end }]
+  expect store.union(low, high) == store.union_all([], [Span { start: 0, end }])
 }

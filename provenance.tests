@@ -140,7 +140,7 @@ test "equal sources share one stored set, however they were reached" {
   expect listed(finished) == "0..3 0..1,2..3 0..3"
   expect finished.label_set(0) == finished.label_set(2)
   expect finished.label_set(0) != finished.label_set(1)
-  expect finished.label_entry_count() == 3
+  expect finished.label_entry_count() == 1  // Only the set with a gap needs one.
 }
 
 test "several output bytes can be traced together" {
@@ -155,10 +155,11 @@ test "a division by zero faults" {
 }
 
 test "a caller can limit how many label sets are stored" {
-  adder = assemble("next: read r0, end \n add r1, r1, r0 \n jump next \n end:")
+  adder =
+    assemble("next: read r0, end \n add r1, r1, r0  write r1 \n read r0, end  jump next  end:")
   options = Options { max_label_entries: 2 }
-  expect run(adder, "abc", options) succeeds
-  expect run(adder, "abcd", options) fails Fault { line: 2, problem: :too_many_label_sets }
+  expect run(adder, "a-b-c", options) succeeds
+  expect run(adder, "a-b-c-d", options) fails Fault { line: 2, problem: :too_many_label_sets }
 }
 
 test "bit operators keep bytes apart" {

@@ -254,9 +254,7 @@ pub fn Machine.sources(self, at: Int) -> List<Range> {
 pub fn Machine.sources_between(edit self, start: Int, end: Int) -> List<Range> fails Full {
   require 0 <= start <= end <= @output.size
 
-  var all = empty
-  for at in start..end { all = @store.union(all, @output_labels[at]) }
-  @store.ranges(all)
+  @store.ranges(@store.union_all(@output_labels[start..end]))
 }
 
 // Returns the stored set itself, without listing it. Two output bytes have the same one exactly
@@ -267,5 +265,5 @@ pub fn Machine.label_set(self, at: Int) -> LabelSet {
   @output_labels[at]
 }
 
-// How many label sets are stored, not counting the empty set and single labels.
+// How many label sets are stored. A set with no gaps needs no entry.
 pub fn Machine.label_entry_count(self) -> Size { @store.entry_count() }

@@ -62,6 +62,6 @@ pub type Program {
   internal declared_bytes: Size,
 }
 
-// How many bytes the `data` and `space` lines declare. A machine takes five times that, with
+// How many bytes the `data` and `space` lines declare. A machine takes nine times that, with
 // labels.
 pub fn Program.memory_size(self) -> Size { @declared_bytes }

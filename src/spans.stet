@@ -10,6 +10,10 @@ pub data Window { spans: [Span], start: u32 = 0, end: u32 = u32.max_value() }
 pub fn Window.first(self) -> u32 { max(@spans[0].start, @start) }
 pub fn Window.last(self) -> u32 { min(@spans[@spans.size - 1].end, @end) - 1 }
 
+pub fn Window.clip(self, span: Span) -> Span {
+  Span { start: max(span.start, @start), end: min(span.end, @end) }
+}
+
 pub fn Window.below(self, middle: u32) -> Window {
   Window {
     ..self,
@@ -87,7 +91,7 @@ fn add_runs(bits: [u64], base: u32, edit spans: List<Span>) {
 }
 
 // Sorts spans, and joins those that touch.
-fn put_in_order(edit spans: List<Span>) {
+pub fn put_in_order(edit spans: List<Span>) {
   if not spans.is_sorted_by(span => span.start) { spans.sort_by_int(span => span.start) }
   var kept = 0
   for at in 1..spans.size {
