@@ -1,0 +1,286 @@
+// Unions that have been asked for, but haven't been worked out yet.
+//
+// Most sets with gaps are only subtotals, and nobody ever sees them. So a union is just noted here,
+// and is settled, which means worked out and stored, when its labels are needed.
+//
+// A note has two operands, and room for ranges that are added to them later, in rising order.
+// That's how a total grows as a program reads its input, and it takes two bytes for each label.
+
+import ../labels { Full, LabelSet, LabelStore, end_in, pack, size_in }
+import ./spans { Collector, Span }
+
+// A LabelSet, or a pending union. That has a size below `labels.stored`, which is minus the
+// position of its last word. Its end is its last range's, or 0 if it can't be added to.
+//
+// Equal taints have the same labels, but so may two that aren't equal, until they're settled.
+pub data Taint { bits: u64 }
+
+pub const clean: Taint = Taint { bits: 0 }
+
+pub inline fn Taint.is_pending(self) -> Bool { size_in(@bits) < labels.stored }
+inline fn Taint.position(self) -> Int { 0 - Int(size_in(@bits)) }
+
+// The taint of `size` input bytes that end at `end`.
+pub inline fn of_input(size: i32, end: u32) -> Taint { Taint { bits: pack(size, end) } }
+
+// A word up to `longer` moves the end on by that much, and adds the label before it. One above that
+// makes the last range longer by the difference. A note's words begin with a wall.
+const vacant: u16 = 0
+const longer: u16 = 0x8000
+const wall: u16 = 0xffff
+
+// Settling a union from the middle of a note reads its earlier words again, so a note is kept
+// short.
+const max_room = 511
+
+const recent_count = 256
+
+type Note {
+  left: Taint,
+  right: Taint,
+  position: u32,  // Where its wall is.
+  origin: u32,    // The end that its first word counts from.
+
+  // The last of its unions to be settled, by position, and what that came to.
+  settled_at: u32 = 0,
+  settled: LabelSet = labels.empty,
+
+  // The last search that came here, and the longest of its unions that it needed.
+  search: Int = 0,
+  needed: Taint = clean,
+}
+
+type Recent { left: Taint = clean, right: Taint = clean, union: Taint = clean }
+
+pub type Pending {
+  pub words: List<u16> = [],
+  notes: List<Note> = [],  // In the order of their words.
+  recent: List<Recent> = [],
+  searches: Int = 0,
+}
+
+pub fn Pending.new() -> Pending { Pending {} }
+
+pub fn Pending.note_count(self) -> Size { @notes.size }
+
+// Forgets every union, so any pending taint that's still wanted has to be settled first.
+pub fn Pending.clear(edit self) {
+  @words.clear()
+  @notes.clear()
+  @recent.clear()
+}
+
+pub inline fn Pending.union(edit self, a: Taint, b: Taint) -> Taint {
+  quick_union(edit @words, a, b) else @recall_or_note(a, b)
+}
+
+// Returns a union if it needs no new note.
+pub inline fn quick_union(edit words: [u16], a: Taint, b: Taint) -> Taint? {
+  if a == b or b == clean { return a }
+  if size_in(b.bits) > 0 { return quick_add(edit words, a, b) }
+  if size_in(a.bits) > 0 { return quick_add(edit words, b, a) }
+  if a == clean { b } else { none }
+}
+
+// The same, where the second operand is known to be a range.
+pub inline fn quick_add(edit words: [u16], total: Taint, range: Taint) -> Taint? {
+  if not total.is_pending() {
+    return if total == clean {
+      range
+    } else {
+      Taint { bits: try labels.joined_range(total.bits, range.bits) }
+    }
+  }
+
+  extra = Int(size_in(range.bits)) - 1
+  step = Int(end_in(range.bits)) - extra - end_in(total.bits)
+  if not 0 < step <= longer {
+    return if step == 0 and extra == 0 { total } else { none }
+  }
+
+  var position = total.position() + 1
+  if not put(edit words, position, u16(step)) { return none }
+  if extra != 0 {
+    position += 1
+    if extra >= wall - longer or not put(edit words, position, u16(longer + extra)) { return none }
+  }
+
+  Taint { bits: pack(i32(-position), end_in(range.bits)) }
+}
+
+// Returns whether a word is now at this position. It may have been already, if this same union has
+// been asked for before.
+inline fn put(edit words: [u16], position: Int, word: u16) -> Bool {
+  edit there = words.get(position) else return false
+  if there != vacant { return there == word }
+  there = word
+  true
+}
+
+pub fn Pending.recall_or_note(edit self, a: Taint, b: Taint) -> Taint {
+  if @notes.is_empty() {
+    @words.grow_to(2, wall)  // Positions 0 and 1 would look like LabelSets.
+    @recent.grow_to(recent_count, Recent {})
+  }
+
+  // If there's a range, it goes on the right. If there are two, the later one does.
+  is_reversed = (size_in(a.bits) > 0, end_in(a.bits)) > (size_in(b.bits) > 0, end_in(b.bits))
+  (left, right) = if is_reversed { (b, a) } else { (a, b) }
+  slot = Int(((left.bits +% right.bits.rotate_left(17)) *% 0x9e37_79b9_7f4a_7c15) >> 56)
+  if @recent[slot].left == left and @recent[slot].right == right { return @recent[slot].union }
+
+  position = @words.size
+  origin = if size_in(right.bits) > 0 { end_in(right.bits) } else { 0 }
+  room = @room_after(left, origin)
+  @notes.push(Note { left, right, position: u32(position), origin })
+  @words.push(wall)
+  if room > 0 { @words.grow_by(room, vacant) }
+  union = Taint { bits: pack(i32(-position), origin) }
+  @recent[slot] = Recent { left, right, union }
+  union
+}
+
+// A total that's still growing gets twice the room that it used in its last note.
+fn Pending.room_after(self, total: Taint, origin: u32) -> Size {
+  if not total.is_pending() or not 0 < Int(origin) - end_in(total.bits) <= longer { return 0 }
+  min(2 * (total.position() - @notes[@note_of(total)].position) + 3, max_room)
+}
+
+inline fn Pending.note_of(self, taint: Taint) -> Int {
+  position = taint.position()
+  if @notes[@notes.size - 1].position <= position { return @notes.size - 1 }
+  @notes.partition_point(note => note.position <= position) - 1
+}
+
+// Visits the ranges in a note's words, as far as one of its unions goes.
+inline fn Pending.each_span(self, note: Note, union: Taint, visit: fn(Span)) {
+  var end = note.origin
+  for word in @words[note.position + 1..union.position() + 1] {
+    (step, size) = if word <= longer { (word, u16(1)) } else { (word - longer, word - longer) }
+    end += step
+    visit(Span { start: end - size, end })
+  }
+}
+
+// Works out a taint's labels, and stores them.
+pub fn Pending.settle(edit self, taint: Taint, edit store: LabelStore) -> LabelSet fails Full {
+  if not taint.is_pending() { return LabelSet { bits: taint.bits } }
+  index = @note_of(taint)
+  if @notes[index].settled_at == taint.position() { return @notes[index].settled }
+
+  var found = @search(taint)
+  loose = @spans_of(found)
+  for shared in found.shared { found.sets.push(@settle_operands(shared, edit store)) }
+  set = store.union_all(found.sets, loose)
+  (@notes[index].settled_at, @notes[index].settled) = (u32(taint.position()), set)
+
+  // If this total grows again, it will do so in a new note, which can start from the stored set.
+  if edit @words.get(taint.position() + 1) is some(next) and next == vacant { next = wall }
+  set
+}
+
+// What a union is made of: some sets, the words of some notes, and the operands of those notes that
+// an earlier search has been through.
+type Found { sets: List<LabelSet> = [], notes: List<Int> = [], shared: List<Int> = [] }
+
+fn Pending.search(edit self, root: Taint) -> Found {
+  @searches += 1
+  var found = Found {}, waiting: List<Taint> = [root]
+
+  // allow(may-not-terminate): a note's operands are only added the first time that it's reached.
+  while waiting.pop() is some(taint) {
+    if not taint.is_pending() {
+      found.sets.push(LabelSet { bits: taint.bits })
+      continue
+    }
+
+    (index, position) = (@note_of(taint), u32(taint.position()))
+    edit note = @notes[index]
+    if note.settled_at == position {
+      found.sets.push(note.settled)
+    } else if note.search == @searches {
+      if position > note.needed.position() { note.needed = taint }
+    } else {
+      // Going through the same notes for each of many unions would take quadratic time.
+      if note.search != 0 {
+        found.shared.push(index)
+      } else {
+        waiting.extend([note.left, note.right])
+      }
+
+      (note.search, note.needed) = (@searches, taint)
+      found.notes.push(index)
+    }
+  }
+
+  found
+}
+
+// Returns the labels in the words that a search found.
+fn Pending.spans_of(self, found: Found) -> List<Span> {
+  var bounds = Span { start: u32.max_value(), end: 0 }, count = 0
+  for index in found.notes {
+    note = @notes[index]
+    if note.needed.position() == note.position { continue }
+    count += note.needed.position() - note.position
+    bounds = Span {
+      start: min(bounds.start, note.origin),
+      end: max(bounds.end, end_in(note.needed.bits)),
+    }
+  }
+
+  if count == 0 { return [] }
+
+  // A search goes from new to old, so this order often needs no sorting.
+  var collector = Collector.new(bounds, count)
+  for index in reverse found.notes {
+    @each_span(@notes[index], @notes[index].needed, span => collector.add(span))
+  }
+
+  collector.finish()
+}
+
+// Replaces a note's operands with their stored union, and does so for all the notes behind it.
+fn Pending.settle_operands(edit self, root: Int, edit store: LabelStore) -> LabelSet fails Full {
+  var waiting: List<Int> = [root]
+
+  // allow(may-not-terminate): a note's operands are older than it is.
+  while waiting.last() is some(index) {
+    (left, right) = (@notes[index].left, @notes[index].right)
+    if (@unready_note(left) else @unready_note(right)) is some(earlier) {
+      waiting.push(earlier)
+      continue
+    }
+
+    of_left = @settle_ready(left, edit store)
+    of_right = @settle_ready(right, edit store)
+    union = store.union(of_left, of_right)
+    (@notes[index].left, @notes[index].right) = (Taint { bits: union.bits }, clean)
+    _ = waiting.pop()
+  }
+
+  LabelSet { bits: @notes[root].left.bits }
+}
+
+// Returns a taint's note, if its operands are needed and haven't been replaced.
+fn Pending.unready_note(self, taint: Taint) -> Int? {
+  if not taint.is_pending() { return none }
+  index = @note_of(taint)
+  if @notes[index].right == clean or @notes[index].settled_at == taint.position() {
+    none
+  } else {
+    index
+  }
+}
+
+fn Pending.settle_ready(self, taint: Taint, edit store: LabelStore) -> LabelSet fails Full {
+  if not taint.is_pending() { return LabelSet { bits: taint.bits } }
+  note = @notes[@note_of(taint)]
+  if note.settled_at == taint.position() { return note.settled }
+
+  var loose = List<Span>()
+  @each_span(note, taint, span => loose.push(span))
+  if loose.is_empty() { return LabelSet { bits: note.left.bits } }
+  spans.put_in_order(edit loose)
+  store.union_all([LabelSet { bits: note.left.bits }], loose)
+}

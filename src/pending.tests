@@ -1,0 +1,67 @@
+import random
+import ../labels { Range }
+
+fn single(label: Int) -> Taint { of_input(1, u32(label + 1)) }
+
+test "a settled union is the set that the store would have made at once" (seed: u32) {
+  var rng = random.new(seed), pending = Pending.new(), store = LabelStore.new(labels.max_sets)
+  var taints: List<Taint> = [clean], sets: List<LabelSet> = [labels.empty]
+  var end = if rng.chance(0.2) { labels.max_sets - 20_000_000 } else { 0 }
+  for _ in 0..rng.below(150) {
+    // Most steps add a later range to a recent union. Some are too far or too long for a word.
+    a = max(taints.size - 1 - rng.below(1 << rng.below(7)), 0)
+    b = rng.below(taints.size)
+    if rng.chance(0.8) {
+      lengths = [1, 1, 1, 2, 3, 0x7ffe, 0x7fff, 0x8000, 0x8001]
+      choices = if rng.chance(0.1) { 9 } else { 5 }
+      size = lengths[rng.below(choices)]
+      end += lengths[rng.below(choices)]
+        - 1
+        + (if end > size and rng.chance(0.1) { 0 } else { size })
+      range = of_input(i32(size), u32(end))
+      taints.push(pending.union(taints[a], range))
+      sets.push(store.union(sets[a], LabelSet { bits: range.bits }))
+    } else {
+      taints.push(pending.union(taints[a], taints[b]))
+      sets.push(store.union(sets[a], sets[b]))
+    }
+
+    if rng.chance(0.05) { expect pending.settle(taints[b], edit store) == sets[b] }
+  }
+
+  var order = List.filled_by(taints.size, at => at)
+  rng.shuffle(edit order)
+  for at in order { expect pending.settle(taints[at], edit store) == sets[at] }
+}
+
+test "a growing total takes a word for each label, and stores no subtotal" {
+  var pending = Pending.new(), store = LabelStore.new(20_000), even = clean, odd = clean
+  for half in 0..10_000 {
+    even = pending.union(even, single(2 * half))
+    odd = pending.union(single(2 * half + 1), odd)
+  }
+
+  expect pending.words.size < 21_100 and pending.note_count() < 60
+  all = pending.settle(pending.union(even, odd), edit store)
+  expect store.ranges(all) == [Range { start: 0, end: 20_000 }] and store.entry_count() == 0
+}
+
+test "a union that's asked for again is remembered" {
+  var pending = Pending.new(), total = clean
+  for label in 0..100 {
+    grown = pending.union(total, single(3 * label))
+    expect pending.union(single(3 * label), total) == grown
+    expect pending.union(grown, single(3 * label)) == grown
+    total = grown
+  }
+}
+
+test "unions that share a long history go through it only twice" {
+  var pending = Pending.new(), store = LabelStore.new(1000), total = clean
+  for label in reverse 0..200 { total = pending.union(total, single(2 * label)) }
+  for label in 500..502 {
+    _ = pending.settle(pending.union(total, single(label)), edit store)
+  }
+
+  expect pending.search(pending.union(total, single(600))).notes.size == 2
+}
