@@ -1,10 +1,14 @@
 // Runs a program, and keeps a set of labels beside each byte that it holds.
 
-import ../labels { Count, Full, LabelSet, LabelStore, Range, empty }
+import ../labels { Count, Full, LabelSet, LabelStore, Range }
+import ./pending { Pending, Taint, clean }
 import ./program { Instruction, Program }
 import ./words { Lanes, Shift, unlabeled }
 
 const register_count = program.zero + 1
+
+// The machine tidies up between bursts of this many instructions.
+const burst_steps = 1 << 14
 
 type Width = Int where 1 <= it <= 4
 
@@ -13,7 +17,7 @@ pub data Options {
   // byte that was looked up in a constant table has none.
   include_indexes: Bool = false,
 
-  // A machine keeps every label set that it has made, and this limits how many that is.
+  // A machine keeps every label set that it has stored, and this limits how many that is.
   // The default is as many as there are ids for.
   max_label_entries: Count = labels.max_sets,
 }
@@ -52,10 +56,12 @@ pub type Machine {
   values: [u32; register_count] = [0; register_count],
   lanes: [Lanes; register_count] = [unlabeled; register_count],
   memory: List<u8>,
-  memory_labels: List<LabelSet>,
+  memory_labels: List<Taint>,
   pub readonly output: List<u8> = [],
   output_labels: List<LabelSet> = [],
   store: LabelStore,
+  pending: Pending,
+  max_notes: Int,
   include_indexes: Bool,
 }
 
@@ -71,9 +77,21 @@ pub fn Machine.new(
     memory[segment.address..segment.address + segment.bytes.size].copy_from(segment.bytes)
   }
 
-  memory_labels = List.filled(memory.size, empty)
+  memory_labels = List.filled(memory.size, clean)
   store = LabelStore.new(label_count, options.max_label_entries)
-  Machine { program, input, memory, memory_labels, store, include_indexes: options.include_indexes }
+
+  // Settling visits all the memory, and a total of all the input takes a note for every 500 bytes.
+  max_notes = (1 << 14) + memory.size + input.size / 256
+  Machine {
+    program,
+    input,
+    memory,
+    memory_labels,
+    store,
+    pending: Pending.new(),
+    max_notes,
+    include_indexes: options.include_indexes,
+  }
 }
 
 // Runs until the program halts, which may be never. `run_for` has a limit.
@@ -86,7 +104,7 @@ pub fn Machine.run(edit self) fails Fault {
 // another call carries on from there. An instruction that faults changes no register, memory or
 // output, so what was written before it can still be traced.
 pub fn Machine.run_for(edit self, steps: Int) -> Bool fails Fault {
-  @execute(steps) catch e {
+  @run_in_bursts(steps) catch e {
     problem: Problem = match e {
       Problem(mistake) => mistake
       Full(_) => :too_many_label_sets
@@ -94,6 +112,31 @@ pub fn Machine.run_for(edit self, steps: Int) -> Bool fails Fault {
 
     fail Fault { line: @program.lines[@next], problem }
   }
+}
+
+fn Machine.run_in_bursts(edit self, steps: Int) -> Bool fails Problem | Full {
+  var left = steps
+  while left > 0 {
+    if @is_crowded() { @settle_all() }
+    burst = min(left, burst_steps)
+    if @execute(burst) { return true }
+    left -= burst
+  }
+
+  @program.code[@next].opcode == :halt
+}
+
+// Whether the pending unions take more memory than this input and this program call for.
+fn Machine.is_crowded(self) -> Bool {
+  @pending.note_count() > @max_notes
+    or @pending.words.size > min(512 * @max_notes, pending.max_words)
+}
+
+// Stores the pending unions that the registers and memory still have, and forgets the others.
+fn Machine.settle_all(edit self) fails Full {
+  for edit lanes in @lanes { @pending.settle_each(edit lanes, edit @store) }
+  @pending.settle_each(edit @memory_labels, edit @store)
+  @pending.clear()
 }
 
 fn Machine.execute(edit self, steps: Int) -> Bool fails Problem | Full {
@@ -108,14 +151,14 @@ fn Machine.execute(edit self, steps: Int) -> Bool fails Problem | Full {
     match instruction.opcode {
       :move => @set(target, value, @lanes[source])
       :input => if @input.get(@input_at) is some(byte) {
-        @set(target, byte, [@store.single(@input_at), empty, empty, empty])
+        @set(target, byte, [pending.of_input(1, u32(@input_at + 1)), clean, clean, clean])
         @input_at += 1
       } else {
         at = instruction.place
       }
       :output => {
+        @output_labels.push(@pending.settle(@lanes[source][0], edit @store))
         @output.push(u8.wrap(value))
-        @output_labels.push(@lanes[source][0])
       }
       :load8 => @load(instruction, 1)
       :load16 => @load(instruction, 2)
@@ -132,7 +175,7 @@ fn Machine.execute(edit self, steps: Int) -> Bool fails Problem | Full {
       :bit_and => @set(target, left & value, @masked_lanes(instruction, value, 0))
       :bit_or => @set(target, left | value, @masked_lanes(instruction, value, 0xff))
       :bit_xor => {
-        lanes = words.bytewise(edit @store, @lanes[instruction.base], @lanes[source])
+        lanes = words.bytewise(edit @pending, @lanes[instruction.base], @lanes[source])
         @set(target, left ^ value, lanes)
       }
       :shl => @shift(instruction, :left, value)
@@ -170,8 +213,8 @@ inline fn Machine.set(edit self, register: program.Register, value: u32, lanes: 
   (kept[0], kept[1], kept[2], kept[3]) = (lanes[0], lanes[1], lanes[2], lanes[3])
 }
 
-inline fn Machine.arithmetic(edit self, instruction: Instruction, value: u32) fails Full {
-  lanes = words.arithmetic(edit @store, @lanes[instruction.base], @lanes[instruction.source])
+inline fn Machine.arithmetic(edit self, instruction: Instruction, value: u32) {
+  lanes = words.arithmetic(edit @pending, @lanes[instruction.base], @lanes[instruction.source])
   @set(instruction.target, value, lanes)
 }
 
@@ -181,25 +224,25 @@ inline fn Machine.masked_lanes(
   instruction: Instruction,
   right: u32,
   deciding: u8,
-) -> Lanes fails Full {
+) -> Lanes {
   left_lanes = @lanes[instruction.base]
   right_lanes = @lanes[instruction.source]
   words.bytewise(
-    edit @store,
+    edit @pending,
     words.masked(left_lanes, right, right_lanes, deciding),
     words.masked(right_lanes, @values[instruction.base], left_lanes, deciding),
   )
 }
 
 // Only the low five bits of the distance count, so only its low byte is a source.
-inline fn Machine.shift(edit self, instruction: Instruction, shift: Shift, right: u32) fails Full {
+inline fn Machine.shift(edit self, instruction: Instruction, shift: Shift, right: u32) {
   distance = right % 32
   of_distance = @lanes[instruction.source][0]
-  lanes = words.shifted(edit @store, shift, @lanes[instruction.base], distance, of_distance)
+  lanes = words.shifted(edit @pending, shift, @lanes[instruction.base], distance, of_distance)
   @set(instruction.target, shift.apply(@values[instruction.base], distance), lanes)
 }
 
-inline fn Machine.load(edit self, instruction: Instruction, width: Width) fails Problem | Full {
+inline fn Machine.load(edit self, instruction: Instruction, width: Width) fails Problem {
   address = @address(instruction, width)
   var value: u32 = 0, lanes = unlabeled
   for lane in 0..width {
@@ -211,7 +254,7 @@ inline fn Machine.load(edit self, instruction: Instruction, width: Width) fails 
 }
 
 inline fn Machine.save(edit self, instruction: Instruction, value: u32, width: Width)
-    fails Problem | Full {
+    fails Problem {
   address = @address(instruction, width)
   lanes = @with_index(@lanes[instruction.source], instruction, width)
   for lane in 0..width {
@@ -226,11 +269,11 @@ inline fn Machine.with_index(
   lanes: Lanes,
   instruction: Instruction,
   width: Width,
-) -> Lanes fails Full {
+) -> Lanes {
   if not @include_indexes { return lanes }
-  of_index = words.whole(edit @store, @lanes[instruction.base])
+  of_index = words.whole(edit @pending, @lanes[instruction.base])
   var indexed = lanes
-  for lane in 0..width { indexed[lane] = @store.union(lanes[lane], of_index) }
+  for lane in 0..width { indexed[lane] = @pending.union(lanes[lane], of_index) }
   indexed
 }
 

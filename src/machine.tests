@@ -9,6 +9,7 @@ const real_programs = embed "../test/programs/"
 fn expect_as_plain(text: Str, input: List<u8>, steps: Int, edit rng: Rng) {
   include_indexes = rng.chance(0.7)
   var fast = Machine.new(assemble(text), input, Options { include_indexes })
+  if rng.chance(0.3) { fast.max_notes = rng.below(5) }
   var slow = PlainMachine.new(assemble(text), input, include_indexes), left = steps
   while left > 0 {
     count = rng.below(min(left, if rng.chance(0.5) { 10 } else { 1000 }) + 1)
@@ -43,4 +44,18 @@ test "real programs run as on the plain machine" {
     n => "{Char(u8('a' + n % 3))},bolt {n},{rng.below(1 << (n % 14))}\n",
   )
   expect_as_plain(text.utf8_lossy(), copy lines.join("").bytes, 20_000, edit rng)
+}
+
+test "unions that are never written don't pile up" {
+  churner = """
+    space cells 400
+    fill:  read r0, pairs   store8 [cells + r1], r0   add r1, r1, 1   jump fill
+    pairs: add r2, r2, 1   rem r3, r2, 397   rem r4, r2, 389
+           load8 r3, [cells + r3]   load8 r4, [cells + r4]   add r5, r3, r4   jump pairs
+    """
+
+  var machine = Machine.new(assemble(churner), List.filled(400, 1))
+  machine.max_notes = 100
+  expect not machine.run_for(10 * burst_steps)
+  expect machine.pending.note_count() < burst_steps / 6 and machine.label_entry_count() < 30
 }

@@ -33,6 +33,9 @@ const wall: u16 = 0xffff
 // short.
 const max_room = 511
 
+// A position has 31 bits. This leaves room for a burst of instructions to go over the limit.
+pub const max_words = 1 << 30
+
 const recent_count = 256
 
 type Note {
@@ -177,6 +180,13 @@ pub fn Pending.settle(edit self, taint: Taint, edit store: LabelStore) -> LabelS
   // If this total grows again, it will do so in a new note, which can start from the stored set.
   if edit @words.get(taint.position() + 1) is some(next) and next == vacant { next = wall }
   set
+}
+
+// Replaces each pending union with its stored set.
+pub fn Pending.settle_each(edit self, edit taints: [Taint], edit store: LabelStore) fails Full {
+  for edit taint in taints {
+    if taint.is_pending() { taint = Taint { bits: @settle(taint, edit store).bits } }
+  }
 }
 
 // What a union is made of: some sets, the words of some notes, and the operands of those notes that

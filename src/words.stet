@@ -1,35 +1,35 @@
 // How labels pass through the machine's 32-bit words.
 
-import ../labels { Full, LabelSet, LabelStore, empty }
+import ./pending { Pending, Taint, clean }
 
 // The labels of each of a word's bytes, lowest first. With only one set for a whole word, bytes
 // that were copied together would get each other's sources.
-pub type Lanes = [LabelSet; 4]
+pub type Lanes = [Taint; 4]
 
-pub const unlabeled: Lanes = [empty; 4]
+pub const unlabeled: Lanes = [clean; 4]
 
 // Carries cross from byte to byte, so each byte of a sum, or of any other arithmetic, has the
 // sources of all of both operands.
-pub inline fn arithmetic(edit store: LabelStore, left: Lanes, right: Lanes) -> Lanes fails Full {
-  of_left = whole(edit store, left)
-  of_right = whole(edit store, right)
-  [store.union(of_left, of_right); 4]
+pub inline fn arithmetic(edit unions: Pending, left: Lanes, right: Lanes) -> Lanes {
+  of_left = whole(edit unions, left)
+  of_right = whole(edit unions, right)
+  [unions.union(of_left, of_right); 4]
 }
 
 // Returns the labels of all of a word's bytes.
-pub inline fn whole(edit store: LabelStore, lanes: Lanes) -> LabelSet fails Full {
-  low = store.union(lanes[0], lanes[1])
-  high = store.union(lanes[2], lanes[3])
-  store.union(low, high)
+pub inline fn whole(edit unions: Pending, lanes: Lanes) -> Taint {
+  low = unions.union(lanes[0], lanes[1])
+  high = unions.union(lanes[2], lanes[3])
+  unions.union(low, high)
 }
 
 // Each byte has the sources of the same byte of both operands.
-pub inline fn bytewise(edit store: LabelStore, left: Lanes, right: Lanes) -> Lanes fails Full {
+pub inline fn bytewise(edit unions: Pending, left: Lanes, right: Lanes) -> Lanes {
   // A loop here isn't unrolled, and keeps the lanes in memory.
-  a = store.union(left[0], right[0])
-  b = store.union(left[1], right[1])
-  c = store.union(left[2], right[2])
-  d = store.union(left[3], right[3])
+  a = unions.union(left[0], right[0])
+  b = unions.union(left[1], right[1])
+  c = unions.union(left[2], right[2])
+  d = unions.union(left[3], right[3])
   [a, b, c, d]
 }
 
@@ -38,7 +38,7 @@ pub inline fn bytewise(edit store: LabelStore, left: Lanes, right: Lanes) -> Lan
 pub inline fn masked(lanes: Lanes, mask: u32, mask_lanes: Lanes, deciding: u8) -> Lanes {
   var kept = lanes
   for lane in 0..4 {
-    if byte_of(mask, lane) == deciding and mask_lanes[lane] == empty { kept[lane] = empty }
+    if byte_of(mask, lane) == deciding and mask_lanes[lane] == clean { kept[lane] = clean }
   }
 
   kept
@@ -60,28 +60,28 @@ pub inline fn Shift.apply(self, word: u32, distance: Distance) -> u32 {
 
 // Each byte has the sources of the one or two bytes that its bits came from, and of the distance.
 pub inline fn shifted(
-  edit store: LabelStore,
+  edit unions: Pending,
   shift: Shift,
   word: Lanes,
   distance: Distance,
-  of_distance: LabelSet,
-) -> Lanes fails Full {
+  of_distance: Taint,
+) -> Lanes {
   var lanes = shift.by_bytes(word, distance / 8)
   if distance % 8 != 0 {
-    lanes = bytewise(edit store, lanes, shift.by_bytes(word, distance / 8 + 1))
+    lanes = bytewise(edit unions, lanes, shift.by_bytes(word, distance / 8 + 1))
   }
 
-  if of_distance == empty { lanes } else { bytewise(edit store, lanes, [of_distance; 4]) }
+  if of_distance == clean { lanes } else { bytewise(edit unions, lanes, [of_distance; 4]) }
 }
 
 // Moves a word's labels as a shift by whole bytes would move the bytes.
 inline fn Shift.by_bytes(self, word: Lanes, count: Size) -> Lanes {
   claim every lane in 0..4 {
-    result[lane] == if @origin(lane, count) is some(from) { word[from] } else { empty }
+    result[lane] == if @origin(lane, count) is some(from) { word[from] } else { clean }
   }
 
   [a, b, c, d] = word
-  filler = if self == :signed_right { d } else { empty }
+  filler = if self == :signed_right { d } else { clean }
   match count {
     0 => word
     1 => if self == :left { [filler, a, b, c] } else { [b, c, d, filler] }
