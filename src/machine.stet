@@ -3,6 +3,7 @@
 import ../labels { Count, Full, LabelSet, LabelStore, Range }
 import ./pending { Pending, Taint, clean }
 import ./program { Instruction, Program }
+import ./trail { Trail }
 import ./words { Lanes, Shift, unlabeled }
 
 const register_count = program.zero + 1
@@ -58,7 +59,7 @@ pub type Machine {
   memory: List<u8>,
   memory_labels: List<Taint>,
   pub readonly output: List<u8> = [],
-  output_labels: List<LabelSet> = [],
+  trail: Trail = Trail.new(),
   store: LabelStore,
   pending: Pending,
   max_notes: Int,
@@ -157,7 +158,7 @@ fn Machine.execute(edit self, steps: Int) -> Bool fails Problem | Full {
         at = instruction.place
       }
       :output => {
-        @output_labels.push(@pending.settle(@lanes[source][0], edit @store))
+        @trail.push(@pending.settle(@lanes[source][0], edit @store))
         @output.push(u8.wrap(value))
       }
       :load8 => @load(instruction, 1)
@@ -286,10 +287,10 @@ inline fn Machine.address(self, instruction: Instruction, width: Width) -> Size 
 }
 
 // Returns the offsets of the input bytes that fed a byte of the output, in order.
-pub fn Machine.sources(self, at: Int) -> List<Range> {
+pub inline fn Machine.sources(self, at: Int) -> List<Range> {
   require 0 <= at < @output.size
 
-  @store.ranges(@output_labels[at])
+  @store.ranges(@trail.get(at))
 }
 
 // Returns the sources of several output bytes together, such as the digits of one number. It edits
@@ -297,7 +298,8 @@ pub fn Machine.sources(self, at: Int) -> List<Range> {
 pub fn Machine.sources_between(edit self, start: Int, end: Int) -> List<Range> fails Full {
   require 0 <= start <= end <= @output.size
 
-  @store.ranges(@store.union_all(@output_labels[start..end]))
+  sets = List.filled_by(end - start, at => @trail.get(start + at))
+  @store.ranges(@store.union_all(sets))
 }
 
 // Returns the stored set itself, without listing it. Two output bytes have the same one exactly
@@ -305,7 +307,7 @@ pub fn Machine.sources_between(edit self, start: Int, end: Int) -> List<Range> f
 pub fn Machine.label_set(self, at: Int) -> LabelSet {
   require 0 <= at < @output.size
 
-  @output_labels[at]
+  @trail.get(at)
 }
 
 // How many label sets are stored. A set with no gaps needs no entry.

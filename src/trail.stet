@@ -1,0 +1,72 @@
+// The label sets of the output, in about two bytes each.
+//
+// Most output bytes come from a few input bytes in a row, near those of their neighbors. So the
+// sets are packed in blocks, where such a range is a code for its size and its distance from the
+// block's base. Any other set is kept whole.
+
+import ../labels { LabelSet, end_in, pack, size_in }
+
+pub const block_size = 256
+
+// A code is a distance times 16, plus a size. If the size is 0, it's the empty set or else the
+// block's nth whole set, where n is in place of the distance.
+const max_size = 15
+const max_distance = 4095
+
+type Block { base: u32, first_whole: Size }
+
+pub type Trail {
+  codes: List<u16> = [],
+  blocks: List<Block> = [],
+  wholes: List<LabelSet> = [],
+  unpacked: List<LabelSet> = [],  // The last few, which don't fill a block.
+}
+
+pub fn Trail.new() -> Trail { Trail {} }
+
+pub inline fn Trail.get(self, at: Size) -> LabelSet {
+  code = @codes.get(at) else return @unpacked[at - @codes.size]
+  block = @blocks[at / block_size]
+  (distance, size) = (code / 16, code % 16)
+  if size != 0 { return LabelSet { bits: pack(size, block.base + distance) } }
+  if distance == 0 { labels.empty } else { @wholes[block.first_whole + distance - 1] }
+}
+
+pub inline fn Trail.push(edit self, set: LabelSet) {
+  @unpacked.push(set)
+  if @unpacked.size == block_size { @pack_block() }
+}
+
+simd fn Trail.pack_block(edit self) {
+  sets = @unpacked[..block_size]
+  var top: u32 = 0
+  for set in sets {
+    top = max(top, if is_short(set) { end_in(set.bits) } else { 0 })
+  }
+
+  block = Block { base: max(top, max_distance) - max_distance, first_whole: @wholes.size }
+
+  var codes = [u16(0); block_size], missed: u64 = 0
+  for at, set in sets {
+    distance = end_in(set.bits) -% block.base
+    fits = is_short(set) & (distance <= max_distance)
+    codes[at] = if fits { u16.wrap((distance <<% 4) | u32.wrap(size_in(set.bits))) } else { 0 }
+    missed |= if fits { 0 } else { set.bits }
+  }
+
+  if missed != 0 {
+    for at, set in sets {
+      if codes[at] != 0 or set == labels.empty { continue }
+      if @wholes.size == block.first_whole or @wholes.last() != set { @wholes.push(set) }
+      codes[at] = u16(16 * (@wholes.size - block.first_whole))
+    }
+  }
+
+  @codes.extend(codes)
+  @blocks.push(block)
+  @unpacked.clear()
+}
+
+inline fn is_short(set: LabelSet) -> Bool {
+  (0 < size_in(set.bits)) & (size_in(set.bits) <= max_size)
+}

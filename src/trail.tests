@@ -1,0 +1,27 @@
+import random
+
+test "each set comes back as it was put in" (seed: u32) {
+  var rng = random.new(seed), trail = Trail.new(), sets = List<LabelSet>()
+  (spread, oddness) = (4090 + rng.below(10), [0.0, 0.05, 1.0][rng.below(3)])
+  lowest = [16, 5000, labels.max_sets - spread][rng.below(3)]
+  for _ in 0..rng.below(4 * block_size) {
+    end = u32(lowest + [0, spread, rng.below(spread)][rng.below(3)])
+    size = if rng.chance(oddness) { [labels.stored, 16][rng.below(2)] } else { i32(rng.below(16)) }
+    set = if size == 0 { labels.empty } else { LabelSet { bits: pack(size, end) } }
+    trail.push(set)
+    sets.push(set)
+  }
+
+  for at, set in sets { expect trail.get(at) == set }
+}
+
+test "nearby ranges aren't kept whole, and a set that repeats is kept once" {
+  var trail = Trail.new()
+  for at in 0..2 * block_size {
+    trail.push(LabelSet { bits: pack(2, u32(1_000_000 + 3 * at)) })
+  }
+
+  expect trail.wholes.is_empty()
+  for _ in 0..block_size { trail.push(LabelSet { bits: pack(labels.stored, 7) }) }
+  expect trail.wholes.size == 1
+}
