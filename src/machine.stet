@@ -4,14 +4,12 @@ import ../labels { Count, Full, LabelSet, LabelStore, Range }
 import ./pending { Pending, Taint, clean }
 import ./program { Instruction, Program }
 import ./trail { Trail }
-import ./words { Lanes, Shift, unlabeled }
+import ./words { Lanes, Shift, Width, unlabeled }
 
 const register_count = program.zero + 1
 
 // The machine tidies up between bursts of this many instructions.
 const burst_steps = 1 << 14
-
-type Width = Int where 1 <= it <= 4
 
 pub data Options {
   // Whether a byte that's loaded or stored also gets the sources of its address. Without this, a
@@ -176,7 +174,7 @@ fn Machine.execute(edit self, steps: Int) -> Bool fails Problem | Full {
       :bit_and => @set(target, left & value, @masked_lanes(instruction, value, 0))
       :bit_or => @set(target, left | value, @masked_lanes(instruction, value, 0xff))
       :bit_xor => {
-        lanes = words.bytewise(edit @pending, @lanes[instruction.base], @lanes[source])
+        lanes = @bytewise(@lanes[instruction.base], @lanes[source])
         @set(target, left ^ value, lanes)
       }
       :shl => @shift(instruction, :left, value)
@@ -215,8 +213,16 @@ inline fn Machine.set(edit self, register: program.Register, value: u32, lanes: 
 }
 
 inline fn Machine.arithmetic(edit self, instruction: Instruction, value: u32) {
-  lanes = words.arithmetic(edit @pending, @lanes[instruction.base], @lanes[instruction.source])
+  lanes = words.arithmetic(
+    @lanes[instruction.base],
+    @lanes[instruction.source],
+    (a, b) => @pending.union(a, b),
+  )
   @set(instruction.target, value, lanes)
+}
+
+inline fn Machine.bytewise(edit self, left: Lanes, right: Lanes) -> Lanes {
+  words.bytewise(left, right, (a, b) => @pending.union(a, b))
 }
 
 // Returns the labels of an `and` or an `or`, where either operand may be the mask.
@@ -228,8 +234,7 @@ inline fn Machine.masked_lanes(
 ) -> Lanes {
   left_lanes = @lanes[instruction.base]
   right_lanes = @lanes[instruction.source]
-  words.bytewise(
-    edit @pending,
+  @bytewise(
     words.masked(left_lanes, right, right_lanes, deciding),
     words.masked(right_lanes, @values[instruction.base], left_lanes, deciding),
   )
@@ -239,7 +244,9 @@ inline fn Machine.masked_lanes(
 inline fn Machine.shift(edit self, instruction: Instruction, shift: Shift, right: u32) {
   distance = right % 32
   of_distance = @lanes[instruction.source][0]
-  lanes = words.shifted(edit @pending, shift, @lanes[instruction.base], distance, of_distance)
+  var lanes =
+    words.shifted(shift, @lanes[instruction.base], distance, clean, (a, b) => @pending.union(a, b))
+  if of_distance != clean { lanes = @bytewise(lanes, [of_distance; 4]) }
   @set(instruction.target, shift.apply(@values[instruction.base], distance), lanes)
 }
 
@@ -272,7 +279,7 @@ inline fn Machine.with_index(
   width: Width,
 ) -> Lanes {
   if not @include_indexes { return lanes }
-  of_index = words.whole(edit @pending, @lanes[instruction.base])
+  of_index = words.whole(@lanes[instruction.base], (a, b) => @pending.union(a, b))
   var indexed = lanes
   for lane in 0..width { indexed[lane] = @pending.union(lanes[lane], of_index) }
   indexed
@@ -282,8 +289,7 @@ inline fn Machine.address(self, instruction: Instruction, width: Width) -> Size 
   claim if succeeds { result + width <= @memory.size }
 
   address = @values[instruction.base] +% instruction.place
-  if address > @memory.size - width { fail Problem.out_of_bounds(address) }
-  address
+  words.inside(@memory, address, width) else fail Problem.out_of_bounds(address)
 }
 
 // Returns the offsets of the input bytes that fed a byte of the output, in order.

@@ -1,6 +1,9 @@
 // How labels pass through the machine's 32-bit words.
+//
+// The interpreter applies these rules to taints, and the compiler to symbols that stand for them.
+// So each rule is told how to unite two of its sets.
 
-import ./pending { Pending, Taint, clean }
+import ./pending { Taint, clean }
 
 // The labels of each of a word's bytes, lowest first. With only one set for a whole word, bytes
 // that were copied together would get each other's sources.
@@ -10,40 +13,46 @@ pub const unlabeled: Lanes = [clean; 4]
 
 // Carries cross from byte to byte, so each byte of a sum, or of any other arithmetic, has the
 // sources of all of both operands.
-pub inline fn arithmetic(edit unions: Pending, left: Lanes, right: Lanes) -> Lanes {
-  of_left = whole(edit unions, left)
-  of_right = whole(edit unions, right)
-  [unions.union(of_left, of_right); 4]
+pub inline fn arithmetic<T: Plain>(left: [T; 4], right: [T; 4], unite: fn(T, T) -> T) -> [T; 4] {
+  of_left = whole(left, unite)
+  of_right = whole(right, unite)
+  [unite(of_left, of_right); 4]
 }
 
 // Returns the labels of all of a word's bytes.
-pub inline fn whole(edit unions: Pending, lanes: Lanes) -> Taint {
-  low = unions.union(lanes[0], lanes[1])
-  high = unions.union(lanes[2], lanes[3])
-  unions.union(low, high)
+pub inline fn whole<T: Plain>(lanes: [T; 4], unite: fn(T, T) -> T) -> T {
+  low = unite(lanes[0], lanes[1])
+  high = unite(lanes[2], lanes[3])
+  unite(low, high)
 }
 
 // Each byte has the sources of the same byte of both operands.
-pub inline fn bytewise(edit unions: Pending, left: Lanes, right: Lanes) -> Lanes {
+pub inline fn bytewise<T: Plain>(left: [T; 4], right: [T; 4], unite: fn(T, T) -> T) -> [T; 4] {
   // A loop here isn't unrolled, and keeps the lanes in memory.
-  a = unions.union(left[0], right[0])
-  b = unions.union(left[1], right[1])
-  c = unions.union(left[2], right[2])
-  d = unions.union(left[3], right[3])
+  a = unite(left[0], right[0])
+  b = unite(left[1], right[1])
+  c = unite(left[2], right[2])
+  d = unite(left[3], right[3])
   [a, b, c, d]
 }
 
-// Clears the labels of the bytes that a mask decides alone. Those are where it has a constant
-// `deciding` byte, which is 0 for `and` and 0xff for `or`.
+// Whether a mask decides a byte alone, so that the other operand's labels don't reach it. That's
+// where it has a constant `deciding` byte, which is 0 for `and` and 0xff for `or`.
+pub inline fn decides(mask_byte: u8, of_mask: Taint, deciding: u8) -> Bool {
+  mask_byte == deciding and of_mask == clean
+}
+
+// Clears the labels of the bytes that a mask decides.
 pub inline fn masked(lanes: Lanes, mask: u32, mask_lanes: Lanes, deciding: u8) -> Lanes {
   var kept = lanes
   for lane in 0..4 {
-    if byte_of(mask, lane) == deciding and mask_lanes[lane] == clean { kept[lane] = clean }
+    if decides(byte_of(mask, lane), mask_lanes[lane], deciding) { kept[lane] = clean }
   }
 
   kept
 }
 
+pub type Width = Int where 1 <= it <= 4
 pub type Lane = Int where 0 <= it < 4
 pub type Distance = Int where 0 <= it < 32
 pub type Shift = left | right | signed_right
@@ -58,30 +67,28 @@ pub inline fn Shift.apply(self, word: u32, distance: Distance) -> u32 {
   }
 }
 
-// Each byte has the sources of the one or two bytes that its bits came from, and of the distance.
-pub inline fn shifted(
-  edit unions: Pending,
+// Each byte has the sources of the one or two bytes that its bits came from. The caller adds those
+// of the distance.
+pub inline fn shifted<T: Plain + Equal>(
   shift: Shift,
-  word: Lanes,
+  word: [T; 4],
   distance: Distance,
-  of_distance: Taint,
-) -> Lanes {
-  var lanes = shift.by_bytes(word, distance / 8)
-  if distance % 8 != 0 {
-    lanes = bytewise(edit unions, lanes, shift.by_bytes(word, distance / 8 + 1))
-  }
-
-  if of_distance == clean { lanes } else { bytewise(edit unions, lanes, [of_distance; 4]) }
+  blank: T,
+  unite: fn(T, T) -> T,
+) -> [T; 4] {
+  lanes = shift.by_bytes(word, distance / 8, blank)
+  if distance % 8 == 0 { return lanes }
+  bytewise(lanes, shift.by_bytes(word, distance / 8 + 1, blank), unite)
 }
 
 // Moves a word's labels as a shift by whole bytes would move the bytes.
-inline fn Shift.by_bytes(self, word: Lanes, count: Size) -> Lanes {
+inline fn Shift.by_bytes<T: Plain + Equal>(self, word: [T; 4], count: Size, blank: T) -> [T; 4] {
   claim every lane in 0..4 {
-    result[lane] == if @origin(lane, count) is some(from) { word[from] } else { clean }
+    result[lane] == if @origin(lane, count) is some(from) { word[from] } else { blank }
   }
 
   [a, b, c, d] = word
-  filler = if self == :signed_right { d } else { clean }
+  filler = if self == :signed_right { d } else { blank }
   match count {
     0 => word
     1 => if self == :left { [filler, a, b, c] } else { [b, c, d, filler] }
@@ -106,4 +113,12 @@ pub proof fn origins_decide(shift: Shift, distance: Distance, lane: Lane, a: u32
   }
 
   claim byte_of(shift.apply(a, distance), lane) == byte_of(shift.apply(b, distance), lane)
+}
+
+// Returns where an access starts, if all of it is inside the memory.
+pub inline fn inside(memory: [u8], address: u32, width: Width) -> Size? {
+  claim (result is not none) == (Int(address) + width <= memory.size)
+  claim if result is some(start) { start == address }
+
+  if address > memory.size - width { none } else { address }
 }
