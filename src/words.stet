@@ -122,3 +122,19 @@ pub inline fn inside(memory: [u8], address: u32, width: Width) -> Size? {
 
   if address > memory.size - width { none } else { address }
 }
+
+pub inline fn load(memory: [u8], start: Size, width: Width) -> u32 {
+  match width {
+    1 => memory[start]
+    2 => memory.load_le16(start)
+    else => memory.load_le32(start)
+  }
+}
+
+pub inline fn store(edit memory: [u8], start: Size, width: Width, value: u32) {
+  match width {
+    1 => memory[start] = u8.wrap(value)
+    2 => memory.store_le16(start, u16.wrap(value))
+    else => memory.store_le32(start, value)
+  }
+}

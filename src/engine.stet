@@ -1,0 +1,254 @@
+// Runs compiled code.
+
+import arrays
+import ./ops { Jump, Load, Op, Store, Sum, InWindow, slot_count, window_size, window_slot }
+import ./pending { Pending, Taint, clean }
+import ./term { Term }
+import ./words { Width }
+
+// The engine stops for its output to be taken once it has this much.
+const output_batch = 1024
+const output_room = output_batch + ops.max_trace_steps
+
+pub data Engine {
+  values: [u32; slot_count] = [0; slot_count],
+  taints: [Taint; slot_count] = [clean; slot_count],
+
+  // What has been written since the output was last taken. None of these taints is pending.
+  written: Size = 0,
+  bytes: [u8; output_room] = [0; output_room],
+  byte_taints: [Taint; output_room] = [clean; output_room],
+
+  next: Size = 0,      // The position of the next op.
+  last: u32 = 0,       // The value that was calculated last.
+  input_at: Size = 0,  // Where the window starts.
+  steps: Int = 0,      // How many more the machine may take, from the start of this trace.
+}
+
+// Runs ops until it comes to one that it can't finish, and leaves that as the next. It makes no
+// calls, so that its state can stay in the processor's registers.
+//
+// It stops at a jump if there are too few steps or input bytes for another trace, or too little
+// room for its output. It has counted that jump's steps and reads by then.
+pub simd fn Engine.run(
+  edit self,
+  code: [Op],
+  input: [u8],
+  edit memory: [u8],
+  edit memory_taints: [Taint],
+  edit pending_words: [u16],
+) {
+  require memory_taints.size == memory.size
+
+  var next = @next, last = @last, written = @written
+
+  // allow(may-not-terminate): each jump uses up steps.
+  loop {
+    match code[next] {
+      :set(op) => last = @put(op.target, @term(op.right))
+      :add(op) => last = @put(op.target, @sum(op.left) +% @term(op.right))
+      :sub(op) => last = @put(op.target, @sum(op.left) -% @term(op.right))
+      :mul(op) => last = @put(op.target, @sum(op.left) *% @term(op.right))
+      :bit_and(op) => last = @put(op.target, @sum(op.left) & @term(op.right))
+      :bit_or(op) => last = @put(op.target, @sum(op.left) | @term(op.right))
+      :bit_xor(op) => last = @put(op.target, @sum(op.left) ^ @term(op.right))
+      :shl(op) => last = @put(op.target, @shift(:left, op))
+      :shr(op) => last = @put(op.target, @shift(:right, op))
+      :sar(op) => last = @put(op.target, @shift(:signed_right, op))
+      :div(op) => last = @put(op.target, @sum(op.left).checked_div(@sum(op.right)) else break)
+      :rem(op) => {
+        divisor = @sum(op.right)
+        if divisor == 0 { break }
+        last = @put(op.target, @sum(op.left) % divisor)
+      }
+      :div_by_constant(op) => last = @put(op.target, op.quotient(@term(op.left)))
+      :rem_by_constant(op) => last = @put(op.target, op.remainder(@term(op.left)))
+      :load8(op) => last = @load(op, @term(op.address), memory, 1) else break
+      :load16(op) => last = @load(op, @term(op.address), memory, 2) else break
+      :load32(op) => last = @load(op, @term(op.address), memory, 4) else break
+      :load8_tainted(op) => last = @load_tainted(op, memory, memory_taints, 1) else break
+      :load32_tainted(op) => last = @load_tainted(op, memory, memory_taints, 4) else break
+      :then_add(op) => last = @put(op.target, last +% @term(op.right))
+      :then_mul(op) => last = @put(op.target, last *% @term(op.right))
+      :then_and(op) => last = @put(op.target, last & @term(op.right))
+      :then_or(op) => last = @put(op.target, last | @term(op.right))
+      :then_xor(op) => last = @put(op.target, last ^ @term(op.right))
+      :then_load8(op) => last = @load(op, op.address.apply(last), memory, 1) else break
+      :then_load32(op) => last = @load(op, op.address.apply(last), memory, 4) else break
+      :store8(op) => _ = @store(op, edit memory, 1) else break
+      :store16(op) => _ = @store(op, edit memory, 2) else break
+      :store32(op) => _ = @store(op, edit memory, 4) else break
+      :store8_tainted(op) => if not @store_tainted(op, edit memory, edit memory_taints, 1) { break }
+      :store16_tainted(op) => if not @store_tainted(op, edit memory, edit memory_taints, 2) {
+        break
+      }
+      :store32_tainted(op) => if not @store_tainted(op, edit memory, edit memory_taints, 4) {
+        break
+      }
+      :load_lanes(op) => {
+        address = Int(@term(op.address))
+        for lane in 0..op.width { @taints[op.first + lane] = memory_taints[address + lane] }
+      }
+      :store_lane(op) => memory_taints[@term(op.address)] = @taints[op.taint]
+      :copy_taint(op) => @taints[op.target] = @taints[op.left]
+      :input_taint(op) => @taints[op.target] = @taint_of(op.input)
+      :union(op) => {
+        union = pending.quick_union(edit pending_words, @taints[op.left], @taints[op.right])
+        @taints[op.target] = union else break
+      }
+      :add_input(op) => {
+        union = pending.quick_add(edit pending_words, @taints[op.left], @taint_of(op.input))
+        @taints[op.target] = union else break
+      }
+      :mask(op) => {
+        is_decided = words.decides(u8.wrap(@term(op.mask)), @taints[op.of_mask], op.deciding)
+        @taints[op.target] = if is_decided { clean } else { @taints[op.kept] }
+      }
+      :write(op) => {
+        if @taints[op.taint].is_pending() { break }
+        written = @write(written, @sum(op.value), @taints[op.taint])
+      }
+      :write_input(op) => written = @write(written, @sum(op.value), @taint_of(op.input))
+      :if_within(op) => if @sum(op.value) <= op.limit {
+        next = op.to
+        continue
+      }
+      :if_equal(op) => if @sum(op.left) == @sum(op.right) {
+        next = op.to
+        continue
+      }
+      :if_unequal(op) => if @sum(op.left) != @sum(op.right) {
+        next = op.to
+        continue
+      }
+      :if_less(op) => if @sum(op.left) < @sum(op.right) {
+        next = op.to
+        continue
+      }
+      :if_at_most(op) => if @sum(op.left) <= @sum(op.right) {
+        next = op.to
+        continue
+      }
+      :jump_to_read(op) => {
+        if not @count(op, written) or @input_at > input.size - window_size { break }
+        for at in 0..window_size { @values[window_slot + at] = input[@input_at + at] }
+        next = op.to
+        continue
+      }
+      :jump(op) => {
+        if not @count(op, written) { break }
+        next = op.to
+        continue
+      }
+      :arrive(op) => {
+        _ = @count(op, written)
+        break
+      }
+      :shift_lanes(_) | :unlinked(_) => break
+    }
+
+    next += 1
+  }
+
+  (@next, @last, @written) = (next, last, written)
+}
+
+pub inline fn Engine.term(self, term: Term) -> u32 { term.apply(@values[term.slot]) }
+pub inline fn Engine.sum(self, sum: Sum) -> u32 { @values[sum.slot] +% sum.offset }
+
+inline fn Engine.taint_of(self, input: InWindow) -> Taint {
+  Taint { bits: input.bits + u64(@input_at) }
+}
+
+inline fn Engine.put(edit self, target: term.Slot, value: u32) -> u32 {
+  @values[target] = value
+  value
+}
+
+inline fn Engine.shift(self, shift: words.Shift, op: ops.Binary) -> u32 {
+  shift.apply(@sum(op.left), @term(op.right) % 32)
+}
+
+inline fn Engine.load(edit self, op: Load, address: u32, memory: [u8], width: Width) -> u32? {
+  start = try words.inside(memory, address, width)
+  @put(op.target, words.load(memory, start, width))
+}
+
+// This leaves bytes with different taints for `finish`.
+inline fn Engine.load_tainted(
+  edit self,
+  op: Load,
+  memory: [u8],
+  taints: [Taint],
+  width: Width,
+) -> u32? {
+  start = try words.inside(memory, @term(op.address), width)
+  taint = taints[start]
+  for lane in 1..width {
+    if taints[start + lane] != taint { return none }
+  }
+
+  @taints[op.taint] = taint
+  @put(op.target, words.load(memory, start, width))
+}
+
+inline fn Engine.store(self, op: Store, edit memory: [u8], width: Width) -> Size? {
+  start = try words.inside(memory, @term(op.address), width)
+  words.store(edit memory, start, width, @sum(op.value))
+  start
+}
+
+inline fn Engine.store_tainted(
+  self,
+  op: Store,
+  edit memory: [u8],
+  edit taints: [Taint],
+  width: Width,
+) -> Bool {
+  start = @store(op, edit memory, width) else return false
+  taint = @taints[op.taint]
+  for lane in 0..width { taints[start + lane] = taint }
+  true
+}
+
+inline fn Engine.write(edit self, written: Size, value: u32, taint: Taint) -> Size {
+  (@bytes[written], @byte_taints[written]) = (u8.wrap(value), taint)
+  written + 1
+}
+
+// Counts a finished trace, and returns whether there are the steps and the room for another.
+inline fn Engine.count(edit self, jump: Jump, written: Size) -> Bool {
+  @steps -= jump.steps
+  @input_at += jump.reads
+  @steps >= ops.max_trace_steps and written <= output_batch
+}
+
+// Finishes the next op, and returns true, if `run` only stopped there to leave a union to it.
+pub fn Engine.finish(
+  edit self,
+  op: Op,
+  memory: [u8],
+  memory_taints: [Taint],
+  edit unions: Pending,
+) -> Bool {
+  match op {
+    :union(union) => @taints[union.target] = unions.union(@taints[union.left], @taints[union.right])
+    :add_input(add) => @taints[add.target] = unions.union(@taints[add.left], @taint_of(add.input))
+    :load32_tainted(load) => {
+      start = words.inside(memory, @term(load.address), 4) else return false
+      lanes = arrays.map([0, 1, 2, 3], lane => memory_taints[start + lane])
+      @taints[load.taint] = words.whole(lanes, (a, b) => unions.union(a, b))
+      @last = @put(load.target, memory.load_le32(start))
+    }
+    :shift_lanes(shift) => {
+      word = arrays.map(shift.lanes, slot => @taints[slot])
+      distance = @term(shift.distance) % 32
+      lanes = words.shifted(shift.shift, word, distance, clean, (a, b) => unions.union(a, b))
+      for lane, taint in lanes { @taints[shift.first + lane] = taint }
+    }
+    else => return false
+  }
+
+  @next += 1
+  true
+}

@@ -1,0 +1,132 @@
+// The operations that compiled code is made of.
+//
+// They work on slots. Each register has a slot for its value and one for each of its lanes, which
+// hold it between traces. Inside a trace those are only read, and each result gets a new slot.
+
+import ./term { Slot, Term }
+import ./words { Shift }
+
+pub const slot_count = 256
+
+// A trace starts with this much of the input in consecutive slots, so a `read` needs no op.
+pub const window_size = 16
+pub const window_slot = 32
+
+// The taint in this slot is always clean. It's a lane of the register that's always 0.
+pub const clean_slot: Slot = 64
+
+// The most instructions that one trace stands for.
+pub const max_trace_steps = 128
+
+// A slot's value plus an offset, which is quicker than a whole term.
+pub data Sum { slot: Slot, offset: u32 = 0 }
+
+// The taint of some bytes in the window, as if that began at offset 0.
+pub data InWindow { bits: u64 }
+
+// `at` is always the position of the instruction that a fault is reported for.
+pub data Binary { target: Slot, left: Sum, right: Term }
+pub data Chained { target: Slot, right: Term }
+pub data Division { target: Slot, left: Sum, right: Sum, at: u32 }
+pub data ByConstant { target: Slot, left: Term, divisor: u32, reciprocal: u64 }
+pub data Load { target: Slot, taint: Slot = clean_slot, address: Term, at: u32 }
+pub data LoadLanes { first: Slot, width: u8, address: Term }
+pub data Store { taint: Slot, address: Term, value: Sum, at: u32 }
+pub data Union { target: Slot, left: Slot, right: Slot }
+pub data AddInput { target: Slot, left: Slot, input: InWindow }
+pub data Mask { target: Slot, kept: Slot, of_mask: Slot, deciding: u8, mask: Term }
+pub data ShiftLanes { first: Slot, shift: Shift, lanes: [Slot; 4], distance: Term }
+pub data Write { taint: Slot, value: Sum, at: u32 }
+pub data WriteInput { value: Sum, input: InWindow }
+
+// A branch goes to the op at `to`. This one does if its value is at most `limit`.
+pub data Within { value: Sum, limit: u32, to: u32 = 0 }
+pub data Comparison { left: Sum, right: Sum, to: u32 = 0 }
+
+// Ends a trace, which has come this many steps and reads, and goes to the first op of an entry's.
+pub data Jump { entry: u32, steps: u8, reads: u8, to: u32 = 0 }
+
+pub type Op =
+  // These calculate a value.
+  | set(Chained)
+  | add(Binary)
+  | sub(Binary)
+  | mul(Binary)
+  | bit_and(Binary)
+  | bit_or(Binary)
+  | bit_xor(Binary)
+  | shl(Binary)
+  | shr(Binary)
+  | sar(Binary)
+  | div(Division)
+  | rem(Division)
+  | div_by_constant(ByConstant)
+  | rem_by_constant(ByConstant)
+  | load8(Load)
+  | load16(Load)
+  | load32(Load)
+
+  // These also give `taint` the labels of all the bytes that they load.
+  | load8_tainted(Load)
+  | load32_tainted(Load)
+
+  // These take the value that was calculated last, as the left operand or as the address's slot.
+  // It's still in one of the processor's registers, so they needn't wait for its slot.
+  | then_add(Chained)
+  | then_mul(Chained)
+  | then_and(Chained)
+  | then_or(Chained)
+  | then_xor(Chained)
+  | then_load8(Load)
+  | then_load32(Load)
+
+  // These leave the memory's labels alone, which is right while it has none.
+  | store8(Store)
+  | store16(Store)
+  | store32(Store)
+
+  // These give `taint` to every byte that they store.
+  | store8_tainted(Store)
+  | store16_tainted(Store)
+  | store32_tainted(Store)
+
+  // These work on taints alone. An op before them has checked any address.
+  | load_lanes(LoadLanes)
+  | store_lane(Store)
+  | copy_taint(Union)
+  | input_taint(AddInput)
+  | union(Union)
+  | add_input(AddInput)
+  | mask(Mask)
+  | shift_lanes(ShiftLanes)
+
+  | write(Write)
+  | write_input(WriteInput)
+
+  | if_within(Within)
+  | if_equal(Comparison)
+  | if_unequal(Comparison)
+  | if_less(Comparison)
+  | if_at_most(Comparison)
+
+  // The first is for a trace that reads, and fills the window. The last is for one that may not
+  // have been compiled yet.
+  | jump_to_read(Jump)
+  | jump(Jump)
+  | arrive(Jump)
+
+  // Stands for an exit from a trace, by its number, until it's first taken.
+  | unlinked(u32)
+
+// Dividing by a constant above 1 is done by multiplying.
+pub fn by_constant(target: Slot, left: Term, divisor: u32) -> ByConstant {
+  require divisor > 1
+
+  ByConstant { target, left, divisor, reciprocal: u64.max_value() / divisor + 1 }
+}
+
+pub inline fn ByConstant.quotient(self, value: u32) -> u32 { u32.wrap(@reciprocal.mul_high(value)) }
+
+pub inline fn ByConstant.remainder(self, value: u32) -> u32 {
+  u32.wrap((@reciprocal *% u64(value)).mul_high(@divisor))
+}
