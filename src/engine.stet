@@ -101,7 +101,8 @@ pub simd fn Engine.run(
         @taints[op.target] = union else break
       }
       :mask(op) => {
-        is_decided = words.decides(u8.wrap(@term(op.mask)), @taints[op.of_mask], op.deciding)
+        is_decided =
+          words.decides(words.byte_of(@term(op.mask), op.lane), @taints[op.of_mask], op.deciding)
         @taints[op.target] = if is_decided { clean } else { @taints[op.kept] }
       }
       :write(op) => {

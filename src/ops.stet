@@ -4,7 +4,7 @@
 // hold it between traces. Inside a trace those are only read, and each result gets a new slot.
 
 import ./term { Slot, Term }
-import ./words { Shift }
+import ./words { Lane, Shift }
 
 pub const slot_count = 256
 
@@ -34,7 +34,7 @@ pub data LoadLanes { first: Slot, width: u8, address: Term }
 pub data Store { taint: Slot, address: Term, value: Sum, at: u32 }
 pub data Union { target: Slot, left: Slot, right: Slot }
 pub data AddInput { target: Slot, left: Slot, input: InWindow }
-pub data Mask { target: Slot, kept: Slot, of_mask: Slot, deciding: u8, mask: Term }
+pub data Mask { target: Slot, kept: Slot, of_mask: Slot, deciding: u8, lane: Lane, mask: Term }
 pub data ShiftLanes { first: Slot, shift: Shift, lanes: [Slot; 4], distance: Term }
 pub data Write { taint: Slot, value: Sum, at: u32 }
 pub data WriteInput { value: Sum, input: InWindow }
