@@ -25,7 +25,5 @@ pub fn assemble(text: Str) -> Program fails ParseError { assembler.assemble(text
 // Runs a program until it halts, and returns the machine, which has the output and its sources.
 pub fn run(code: Program, input: [u8], options: Options = Options {}) -> Machine
     fails InputTooLarge | Fault {
-  var finished = Machine.new(code, copy input, options)
-  finished.run()
-  finished
+  machine.run(code, input, options)
 }

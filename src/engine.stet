@@ -1,6 +1,7 @@
 // Runs compiled code.
 
 import arrays
+import ../labels { LabelSet }
 import ./ops { Jump, Load, Op, Store, Sum, InWindow, slot_count, window_size, window_slot }
 import ./pending { Pending, Taint, clean }
 import ./term { Term }
@@ -14,10 +15,10 @@ pub data Engine {
   values: [u32; slot_count] = [0; slot_count],
   taints: [Taint; slot_count] = [clean; slot_count],
 
-  // What has been written since the output was last taken. None of these taints is pending.
+  // What has been written since the output was last taken.
   written: Size = 0,
   bytes: [u8; output_room] = [0; output_room],
-  byte_taints: [Taint; output_room] = [clean; output_room],
+  sets: [LabelSet; output_room] = [labels.empty; output_room],
 
   next: Size = 0,      // The position of the next op.
   last: u32 = 0,       // The value that was calculated last.
@@ -213,7 +214,7 @@ inline fn Engine.store_tainted(
 }
 
 inline fn Engine.write(edit self, written: Size, value: u32, taint: Taint) -> Size {
-  (@bytes[written], @byte_taints[written]) = (u8.wrap(value), taint)
+  (@bytes[written], @sets[written]) = (u8.wrap(value), LabelSet { bits: taint.bits })
   written + 1
 }
 

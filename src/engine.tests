@@ -20,7 +20,7 @@ test "a loop stops when its steps, its input or its room for output run low" {
   var engine = Engine { steps }, unions = Pending.new()
   engine.run_on(code, List.filled_by(size, at => u8.wrap(at)), edit unions)
   expect (engine.next, engine.written, engine.input_at) == (3, passes, passes)
-  expect engine.bytes[2] == 3 and engine.byte_taints[2] == pending.of_input(1, 3)
+  expect engine.bytes[2] == 3 and engine.sets[2].bits == pending.of_input(1, 3).bits
 }
 
 test "it stops at a union that needs a note, at a write of one, and outside the memory" {

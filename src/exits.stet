@@ -61,6 +61,9 @@ fn Tracer.leave_if(edit self, a: Term, relation: Relation, b: Term) -> Often {
   :sometimes
 }
 
+// Forgets the ops so far, which have been compiled already, so that only the exit's own are left.
+pub fn Tracer.start_exit(edit self) { (@code, @exits) = ([], []) }
+
 // Goes through the return that the trace has stopped at, to the place that it has turned out to
 // lead to. This adds a branch that's taken if it leads anywhere else.
 pub fn Tracer.return_to(edit self, link: Register, place: u32) {

@@ -1,5 +1,15 @@
 // Runs a program, and keeps a set of labels beside each byte that it holds.
+//
+// A machine starts by interpreting one instruction at a time. Once it has run for long enough to
+// pay for it, it compiles the program, and only interprets what the compiled code leaves to it.
 
+part compiled
+
+import ./compiler { Compiler, Entry }
+import ./engine { Engine }
+import ./liveness { Needs }
+import ./ops { Op }
+import ./shape { Held, Shape }
 import ../labels { Count, Full, LabelSet, LabelStore, Range }
 import ./pending { Pending, Taint, clean }
 import ./program { Instruction, Program }
@@ -8,8 +18,12 @@ import ./words { Lanes, Shift, Width, unlabeled }
 
 const register_count = program.zero + 1
 
-// The machine tidies up between bursts of this many instructions.
-const burst_steps = 1 << 14
+// The machine runs in bursts of this many instructions, and tidies up between them.
+const interpreted_burst = 1 << 10
+const compiled_burst = 1 << 17
+
+// Compiling an instruction takes about as long as interpreting this many.
+const compile_price = 32
 
 pub data Options {
   // Whether a byte that's loaded or stored also gets the sources of its address. Without this, a
@@ -49,7 +63,7 @@ Fault is Shown {
 
 pub type Machine {
   program: Program,
-  input: List<u8>,
+  input: List<u8> = [],
   input_at: Size = 0,
   next: Size = 0,  // The position of the next instruction.
   values: [u32; register_count] = [0; register_count],
@@ -61,6 +75,11 @@ pub type Machine {
   store: LabelStore,
   pending: Pending,
   max_notes: Int,
+  is_memory_tainted: Bool = false,  // If it's false, no byte of memory has labels.
+  compiled: Box<Compiled>? = none,
+  compile_price: Int = compile_price,
+  steps_taken: Int = 0,
+  fault: Fault? = none,
   include_indexes: Bool,
 }
 
@@ -70,7 +89,14 @@ pub fn Machine.new(
   take input: List<u8>,
   options: Options = Options {},
 ) -> Machine fails InputTooLarge {
-  label_count = Count.of(input.size) else fail InputTooLarge { size: input.size }
+  var machine = Machine.for_input(program, input.size, options)
+  machine.input = input
+  machine
+}
+
+fn Machine.for_input(take program: Program, size: Size, options: Options) -> Machine
+    fails InputTooLarge {
+  label_count = Count.of(size) else fail InputTooLarge { size }
   var memory = List.filled(program.memory_size(), u8(0))
   for segment in program.segments {
     memory[segment.address..segment.address + segment.bytes.size].copy_from(segment.bytes)
@@ -80,10 +106,9 @@ pub fn Machine.new(
   store = LabelStore.new(label_count, options.max_label_entries)
 
   // Settling visits all the memory, and a total of all the input takes a note for every 500 bytes.
-  max_notes = (1 << 14) + memory.size + input.size / 256
+  max_notes = (1 << 14) + memory.size + size / 256
   Machine {
     program,
-    input,
     memory,
     memory_labels,
     store,
@@ -91,6 +116,16 @@ pub fn Machine.new(
     max_notes,
     include_indexes: options.include_indexes,
   }
+}
+
+// Returns a machine that has halted. It won't read again, so it needs no copy of its input.
+pub fn run(take program: Program, input: [u8], options: Options) -> Machine
+    fails InputTooLarge | Fault {
+  var machine = Machine.for_input(program, input.size, options)
+
+  // allow(may-not-terminate): the caller's program decides that.
+  while not machine.run_on(input, Int.max_value()) {}
+  machine
 }
 
 // Runs until the program halts, which may be never. `run_for` has a limit.
@@ -103,26 +138,61 @@ pub fn Machine.run(edit self) fails Fault {
 // another call carries on from there. An instruction that faults changes no register, memory or
 // output, so what was written before it can still be traced.
 pub fn Machine.run_for(edit self, steps: Int) -> Bool fails Fault {
-  @run_in_bursts(steps) catch e {
+  input = @input.take()
+  is_halted = @run_on(input, steps) catch fault {
+    @input = input
+    fail fault
+  }
+
+  @input = input
+  is_halted
+}
+
+fn Machine.run_on(edit self, input: [u8], steps: Int) -> Bool fails Fault {
+  // Compiled code doesn't bring the registers up to date when it faults, so it can't be run again.
+  if @fault is some(fault) and steps > 0 { fail fault }
+  @run_in_bursts(input, steps) catch e {
     problem: Problem = match e {
       Problem(mistake) => mistake
       Full(_) => :too_many_label_sets
     }
 
-    fail Fault { line: @program.lines[@next], problem }
+    fault = Fault { line: @program.lines[@next], problem }
+    @fault = fault
+    fail fault
+  }
+
+  if @is_halted() { (@compiled, @pending) = (none, Pending.new()) }
+  @is_halted()
+}
+
+fn Machine.is_halted(self) -> Bool { @program.code[@next].opcode == :halt }
+
+fn Machine.run_in_bursts(edit self, input: [u8], steps: Int) fails Problem | Full {
+  var left = steps
+  while left > 0 and not @is_halted() {
+    if @is_crowded() { @settle_all() }
+    var ran = 0
+    if left >= ops.max_trace_steps and @can_afford(@compiled?.compiler.work else 0, 0) {
+      var compiled = @compiled.take()
+        else Box.of(Compiled { compiler: Compiler.new(@program.code, @include_indexes) })
+      ran = @run_compiled(edit compiled.value, input, min(left, compiled_burst))
+      @compiled = compiled
+    }
+
+    if ran == 0 {
+      ran = min(left, interpreted_burst)
+      @interpret(input, ran)
+    }
+
+    (left, @steps_taken) = (left - ran, @steps_taken + ran)
   }
 }
 
-fn Machine.run_in_bursts(edit self, steps: Int) -> Bool fails Problem | Full {
-  var left = steps
-  while left > 0 {
-    if @is_crowded() { @settle_all() }
-    burst = min(left, burst_steps)
-    if @execute(burst) { return true }
-    left -= burst
-  }
-
-  @program.code[@next].opcode == :halt
+// Whether the program has run for long enough to pay for the compiler's work so far, and for its
+// start. So compiling never takes much longer than interpreting would have.
+fn Machine.can_afford(self, work: Int, steps_since: Int) -> Bool {
+  (work + @program.code.size + 256) * @compile_price <= @steps_taken + steps_since
 }
 
 // Whether the pending unions take more memory than this input and this program call for.
@@ -138,7 +208,8 @@ fn Machine.settle_all(edit self) fails Full {
   @pending.clear()
 }
 
-fn Machine.execute(edit self, steps: Int) -> Bool fails Problem | Full {
+// Runs this many instructions, or fewer if it halts.
+fn Machine.interpret(edit self, input: [u8], steps: Int) fails Problem | Full {
   var at = @next
   for _ in 0..steps {
     instruction = @program.code[at]
@@ -149,7 +220,7 @@ fn Machine.execute(edit self, steps: Int) -> Bool fails Problem | Full {
     at += 1
     match instruction.opcode {
       :move => @set(target, value, @lanes[source])
-      :input => if @input.get(@input_at) is some(byte) {
+      :input => if input.get(@input_at) is some(byte) {
         @set(target, byte, [pending.of_input(1, u32(@input_at + 1)), clean, clean, clean])
         @input_at += 1
       } else {
@@ -195,13 +266,11 @@ fn Machine.execute(edit self, steps: Int) -> Bool fails Problem | Full {
         if left >= @program.code.size { fail Problem.bad_return(left) }
         at = left
       }
-      :halt => return true
+      :halt => return
     }
 
     @next = at
   }
-
-  @program.code[at].opcode == :halt
 }
 
 inline fn Machine.set(edit self, register: program.Register, value: u32, lanes: Lanes) {
@@ -252,12 +321,9 @@ inline fn Machine.shift(edit self, instruction: Instruction, shift: Shift, right
 
 inline fn Machine.load(edit self, instruction: Instruction, width: Width) fails Problem {
   address = @address(instruction, width)
-  var value: u32 = 0, lanes = unlabeled
-  for lane in 0..width {
-    value |= u32(@memory[address + lane]) << (8 * lane)
-    lanes[lane] = @memory_labels[address + lane]
-  }
-
+  value = words.load(@memory, address, width)
+  var lanes = unlabeled
+  for lane in 0..width { lanes[lane] = @memory_labels[address + lane] }
   @set(instruction.target, value, @with_index(lanes, instruction, width))
 }
 
@@ -265,8 +331,9 @@ inline fn Machine.save(edit self, instruction: Instruction, value: u32, width: W
     fails Problem {
   address = @address(instruction, width)
   lanes = @with_index(@lanes[instruction.source], instruction, width)
+  words.store(edit @memory, address, width, value)
   for lane in 0..width {
-    @memory[address + lane] = words.byte_of(value, lane)
+    if lanes[lane] != clean { @is_memory_tainted = true }
     @memory_labels[address + lane] = lanes[lane]
   }
 }

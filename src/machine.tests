@@ -10,6 +10,7 @@ fn expect_as_plain(text: Str, input: List<u8>, steps: Int, edit rng: Rng) {
   include_indexes = rng.chance(0.7)
   var fast = Machine.new(assemble(text), input, Options { include_indexes })
   if rng.chance(0.3) { fast.max_notes = rng.below(5) }
+  fast.compile_price = [0, 0, 0, 1, compile_price][rng.below(5)]
   var slow = PlainMachine.new(assemble(text), input, include_indexes), left = steps
   while left > 0 {
     count = rng.below(min(left, if rng.chance(0.5) { 10 } else { 1000 }) + 1)
@@ -55,7 +56,11 @@ test "unions that are never written don't pile up" {
     """
 
   var machine = Machine.new(assemble(churner), List.filled(400, 1))
-  machine.max_notes = 100
-  expect not machine.run_for(10 * burst_steps)
-  expect machine.pending.note_count() < burst_steps / 6 and machine.label_entry_count() < 30
+  (price, burst) = each((0, compiled_burst), (1_000_000, interpreted_burst))
+  (machine.max_notes, machine.compile_price) = (100, price)
+  expect not machine.run_for(3 * compiled_burst)
+
+  // A lap of seven instructions makes one note, and only r5 has a set to store after each burst.
+  expect machine.pending.note_count() <= burst / 7 + 101
+  expect machine.label_entry_count() <= 3 * compiled_burst / burst + 1
 }

@@ -130,3 +130,12 @@ pub inline fn ByConstant.quotient(self, value: u32) -> u32 { u32.wrap(@reciproca
 pub inline fn ByConstant.remainder(self, value: u32) -> u32 {
   u32.wrap((@reciprocal *% u64(value)).mul_high(@divisor))
 }
+
+pub fn Op.lead_to(edit self, to: u32) {
+  match edit self {
+    :if_within(branch) => branch.to = to
+    :if_equal(branch) | :if_unequal(branch) | :if_less(branch) | :if_at_most(branch) =>
+      branch.to = to
+    else => panic("only a branch leads to an exit")
+  }
+}

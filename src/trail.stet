@@ -34,11 +34,36 @@ pub inline fn Trail.get(self, at: Size) -> LabelSet {
 
 pub inline fn Trail.push(edit self, set: LabelSet) {
   @unpacked.push(set)
-  if @unpacked.size == block_size { @pack_block() }
+  if @unpacked.size == block_size { @pack_unpacked() }
 }
 
-simd fn Trail.pack_block(edit self) {
-  sets = @unpacked[..block_size]
+pub fn Trail.extend(edit self, sets: [LabelSet]) {
+  var at = 0
+  if not @unpacked.is_empty() {
+    at = min(block_size - @unpacked.size, sets.size)
+    @unpacked.extend(sets[..at])
+    if @unpacked.size < block_size { return }
+    @pack_unpacked()
+  }
+
+  while at + block_size <= sets.size {
+    @pack_block(sets[at..at + block_size])
+    at += block_size
+  }
+
+  @unpacked.extend(sets[at..])
+}
+
+fn Trail.pack_unpacked(edit self) {
+  var sets = @unpacked.take()
+  @pack_block(sets)
+  sets.clear()
+  @unpacked = sets
+}
+
+simd fn Trail.pack_block(edit self, sets: [LabelSet]) {
+  require sets.size == block_size
+
   var top: u32 = 0
   for set in sets {
     top = max(top, if is_short(set) { end_in(set.bits) } else { 0 })
@@ -64,7 +89,6 @@ simd fn Trail.pack_block(edit self) {
 
   @codes.extend(codes)
   @blocks.push(block)
-  @unpacked.clear()
 }
 
 inline fn is_short(set: LabelSet) -> Bool {

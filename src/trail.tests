@@ -8,8 +8,12 @@ test "each set comes back as it was put in" (seed: u32) {
     end = u32(lowest + [0, spread, rng.below(spread)][rng.below(3)])
     size = if rng.chance(oddness) { [labels.stored, 16][rng.below(2)] } else { i32(rng.below(16)) }
     set = if size == 0 { labels.empty } else { LabelSet { bits: pack(size, end) } }
-    trail.push(set)
     sets.push(set)
+  }
+
+  for batch in sets.chunks(1 + rng.below(3 * block_size)) {
+    trail.push(batch[0])
+    trail.extend(batch[1..])
   }
 
   for at, set in sets { expect trail.get(at) == set }
