@@ -150,17 +150,34 @@ pub inline fn LabelStore.ranges(self, set: LabelSet) -> List<Range> {
 fn LabelStore.stored_ranges(self, id: Id) -> List<Range> {
   var found = List<Range>()
   found.reserve_exact(@entry(id).count)
-  @each_leaf(id, leaf => {
-    var rest = leaf
-    if edit found.last() is some(previous) and previous.end == leaf[0].start {
-      previous.end = leaf[0].end  // A midpoint had cut this range in two.
-      rest = leaf[1..]
-    }
+  @each_stored_range(id, range => found.push(range))
+  found
+}
 
-    for span in rest { found.push(Range { start: span.start, end: span.end }) }
+// Visits what `ranges` would return, without making a list.
+pub inline fn LabelStore.each_range(self, set: LabelSet, visit: fn(Range)) {
+  size = size_in(set.bits)
+  end = Int(end_in(set.bits))
+  if size > 0 {
+    visit(Range { start: end - size, end })
+  } else if size != 0 {
+    @each_stored_range(Id(end), visit)
+  }
+}
+
+fn LabelStore.each_stored_range(self, id: Id, visit: fn(Range)) {
+  // A midpoint may have cut a range in two, so a leaf's last range waits for the next leaf.
+  var open = Span { start: @entry(id).first, end: @entry(id).first }
+  @each_leaf(id, leaf => {
+    is_cut = leaf[0].start == open.end
+    if is_cut { open.end = leaf[0].end }
+    for span in leaf[Int(is_cut)..] {
+      visit(Range { start: open.start, end: open.end })
+      open = span
+    }
   })
 
-  found
+  visit(Range { start: open.start, end: open.end })
 }
 
 inline fn LabelStore.entry(self, id: Id) -> Entry { @entries[id - 1] }

@@ -366,6 +366,14 @@ pub inline fn Machine.sources(self, at: Int) -> List<Range> {
   @store.ranges(@trail.get(at))
 }
 
+// Visits what `sources` would return. It makes no list, so it's quicker for a pass over all the
+// output.
+pub inline fn Machine.each_source(self, at: Int, visit: fn(Range)) {
+  require 0 <= at < @output.size
+
+  @store.each_range(@trail.get(at), visit)
+}
+
 // Returns the sources of several output bytes together, such as the digits of one number. It edits
 // the machine only to store their union.
 pub fn Machine.sources_between(edit self, start: Int, end: Int) -> List<Range> fails Full {

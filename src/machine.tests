@@ -24,6 +24,9 @@ fn expect_as_plain(text: Str, input: List<u8>, steps: Int, edit rng: Rng) {
   for at, byte in slow.output {
     sources = slow.sources(at)
     expect fast.output[at] == byte.value and fast.sources(at) == sources
+    var visited = List<Range>()
+    fast.each_source(at, range => visited.push(range))
+    expect visited == sources
     expect sets.get_or_insert(sources, fast.label_set(at)) == fast.label_set(at)
   }
 

@@ -40,7 +40,7 @@ const recent_count = 256
 
 type Note {
   left: Taint,
-  right: Taint,
+  right: Taint,   // Clean once the two have been replaced by their union.
   position: u32,  // Where its wall is.
   origin: u32,    // The end that its first word counts from.
 
@@ -57,7 +57,8 @@ type Recent { left: Taint = clean, right: Taint = clean, union: Taint = clean }
 
 pub type Pending {
   pub words: List<u16> = [],
-  notes: List<Note> = [],  // In the order of their words.
+  notes: List<Note> = [],     // In the order of their words.
+  positions: List<u32> = [],  // A copy of each note's position, which is quicker to search.
   recent: List<Recent> = [],
   searches: Int = 0,
 }
@@ -70,6 +71,7 @@ pub fn Pending.note_count(self) -> Size { @notes.size }
 pub fn Pending.clear(edit self) {
   @words.clear()
   @notes.clear()
+  @positions.clear()
   @recent.clear()
 }
 
@@ -136,6 +138,7 @@ pub fn Pending.recall_or_note(edit self, a: Taint, b: Taint) -> Taint {
   origin = if size_in(right.bits) > 0 { end_in(right.bits) } else { 0 }
   room = @room_after(left, origin)
   @notes.push(Note { left, right, position: u32(position), origin })
+  @positions.push(u32(position))
   @words.push(wall)
   if room > 0 { @words.grow_by(room, vacant) }
   union = Taint { bits: pack(i32(-position), origin) }
@@ -151,17 +154,21 @@ fn Pending.room_after(self, total: Taint, origin: u32) -> Size {
 
 inline fn Pending.note_of(self, taint: Taint) -> Int {
   position = taint.position()
-  if @notes[@notes.size - 1].position <= position { return @notes.size - 1 }
-  @notes.partition_point(note => note.position <= position) - 1
+  if @positions[@positions.size - 1] <= position { return @positions.size - 1 }
+  @positions.partition_point(start => start <= position) - 1
 }
 
 // Visits the ranges in a note's words, as far as one of its unions goes.
 inline fn Pending.each_span(self, note: Note, union: Taint, visit: fn(Span)) {
   var end = note.origin
   for word in @words[note.position + 1..union.position() + 1] {
-    (step, size) = if word <= longer { (word, u16(1)) } else { (word - longer, word - longer) }
-    end += step
-    visit(Span { start: end - size, end })
+    if word <= longer {
+      end += word
+      visit(Span { start: end - 1, end })
+    } else {
+      visit(Span { start: end, end: end + (word - longer) })
+      end += word - longer
+    }
   }
 }
 
@@ -172,7 +179,7 @@ pub fn Pending.settle(edit self, taint: Taint, edit store: LabelStore) -> LabelS
   if @notes[index].settled_at == taint.position() { return @notes[index].settled }
 
   var found = @search(taint)
-  loose = @spans_of(found)
+  loose = @spans_of(take found.notes)
   for shared in found.shared { found.sets.push(@settle_operands(shared, edit store)) }
   set = store.union_all(found.sets, loose)
   (@notes[index].settled_at, @notes[index].settled) = (u32(taint.position()), set)
@@ -189,8 +196,9 @@ pub fn Pending.settle_each(edit self, edit taints: [Taint], edit store: LabelSto
   }
 }
 
-// What a union is made of: some sets, the words of some notes, and the operands of those notes that
-// an earlier search has been through.
+// What a union is made of: some sets, the ranges in some notes, and the operands of those notes
+// that an earlier search has been through. A note's ranges are its words, and its right operand if
+// that's one.
 type Found { sets: List<LabelSet> = [], notes: List<Int> = [], shared: List<Int> = [] }
 
 fn Pending.search(edit self, root: Taint) -> Found {
@@ -215,7 +223,8 @@ fn Pending.search(edit self, root: Taint) -> Found {
       if note.search != 0 {
         found.shared.push(index)
       } else {
-        waiting.extend([note.left, note.right])
+        waiting.push(note.left)
+        if size_in(note.right.bits) <= 0 { waiting.push(note.right) }
       }
 
       (note.search, note.needed) = (@searches, taint)
@@ -226,25 +235,26 @@ fn Pending.search(edit self, root: Taint) -> Found {
   found
 }
 
-// Returns the labels in the words that a search found.
-fn Pending.spans_of(self, found: Found) -> List<Span> {
+// Returns the ranges in the notes that a search found.
+fn Pending.spans_of(self, take indexes: List<Int>) -> List<Span> {
+  // Older notes mostly have lower labels, so this order needs less sorting and misses the cache
+  // less.
+  indexes.sort_by_int(index => index)
   var bounds = Span { start: u32.max_value(), end: 0 }, count = 0
-  for index in found.notes {
+  for index in indexes {
     note = @notes[index]
-    if note.needed.position() == note.position { continue }
-    count += note.needed.position() - note.position
-    bounds = Span {
-      start: min(bounds.start, note.origin),
-      end: max(bounds.end, end_in(note.needed.bits)),
-    }
+    if note.origin == 0 { continue }
+    count += note.needed.position() - note.position + 1
+    bounds.start = min(bounds.start, note.origin - u32(size_in(note.right.bits)))
+    bounds.end = max(bounds.end, end_in(note.needed.bits))
   }
 
   if count == 0 { return [] }
-
-  // A search goes from new to old, so this order often needs no sorting.
   var collector = Collector.new(bounds, count)
-  for index in reverse found.notes {
-    @each_span(@notes[index], @notes[index].needed, span => collector.add(span))
+  for index in indexes {
+    note = @notes[index]
+    if size_in(note.right.bits) > 0 { collector.add(labels.span_in(note.right.bits)) }
+    @each_span(note, note.needed, span => collector.add(span))
   }
 
   collector.finish()

@@ -46,24 +46,27 @@ pub type Collector { base: u32, bits: List<u64>, listed: List<Span> }
 pub fn Collector.new(bounds: Span, count: Size) -> Collector {
   words = Int(bounds.end - bounds.start) / 64 + 2
   is_dense = count > 16 and words <= 2 * count
-  Collector {
-    base: bounds.start,
-    bits: List.filled(if is_dense { words } else { 0 }, 0),
-    listed: [],
-  }
+  var listed = List<Span>()
+  if not is_dense { listed.reserve_exact(count) }
+  Collector { base: bounds.start, bits: List.filled(if is_dense { words } else { 0 }, 0), listed }
 }
 
 pub inline fn Collector.add(edit self, span: Span) {
   size = span.end - span.start
-  if @bits.is_empty() or size >= 64 {
-    @listed.push(span)
-    return
-  }
+  if @bits.is_empty() or size >= 64 { return @list(span) }
 
   at = span.start - @base
   ones = (u64(1) << size) - 1
   @bits[at / 64] |= ones <<% (at % 64)
-  if at % 64 + size > 64 { @bits[at / 64 + 1] |= ones >> (64 - at % 64) }
+  if size > 1 and at % 64 + size > 64 { @bits[at / 64 + 1] |= ones >> (64 - at % 64) }
+}
+
+inline fn Collector.list(edit self, span: Span) {
+  if edit @listed.last() is some(last) and last.end == span.start {
+    last.end = span.end
+  } else {
+    @listed.push(span)
+  }
 }
 
 // Returns the labels that were added, in order, as spans that don't touch.

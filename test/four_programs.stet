@@ -4,7 +4,7 @@
 // Its arguments are the input's size in KiB, which is 1024 if it's left out, and optionally one
 // program's name. With a name nothing is checked, so that the peak memory is the package's own.
 import codec
-import provenance { Options, Range }
+import provenance { Machine, Options, Range }
 import random
 
 type Kib = Int where 1 <= it < 1 << 22
@@ -46,15 +46,29 @@ fn Load.input(self, size: Size) -> List<u8> {
 // The output, and a checksum of each byte's position and sources.
 data Answer { output: List<u8> = [], checksum: Int = 0 }
 
-inline fn checksum_of(at: Int, sources: [Range]) -> Int {
-  var sum = 0
-  for range in sources { sum +%= (range.start ^ at) *% range.end }
-  sum
+fn mixed(at: Int, range: Range) -> Int { (range.start ^ at) *% range.end }
+
+fn list_sources(machine: Machine) -> Int {
+  var checksum = 0
+  for at in 0..machine.output.size {
+    for range in machine.sources(at) { checksum +%= mixed(at, range) }
+  }
+
+  checksum
+}
+
+fn visit_sources(machine: Machine) -> Int {
+  var checksum = 0
+  for at in 0..machine.output.size {
+    machine.each_source(at, range => { checksum +%= mixed(at, range) })
+  }
+
+  checksum
 }
 
 fn Answer.add(edit self, bytes: [u8], sources: [Range]) {
   for byte in bytes {
-    @checksum +%= checksum_of(@output.size, sources)
+    for range in sources { @checksum +%= mixed(@output.size, range) }
     @output.push(byte)
   }
 }
@@ -135,13 +149,16 @@ fn Load.measure(self, size: Size, is_checked: Bool) -> Bool {
   start = Clock.monotonic()
   machine = provenance.run(provenance.assemble(@code()), input, Options { include_indexes: true })
   halted = Clock.monotonic()
-  var checksum = 0
-  for at in 0..machine.output.size { checksum +%= checksum_of(at, machine.sources(at)) }
+  checksum = list_sources(machine)
   listed = Clock.monotonic()
+  is_same = visit_sources(machine) == checksum
+  visited = Clock.monotonic()
 
-  is_wrong = is_checked and @expected(input) != Answer { output: machine.output, checksum }
+  is_wrong =
+    not is_same or (is_checked and @expected(input) != Answer { output: machine.output, checksum })
   times = "{milliseconds(halted - start)} ms to run {milliseconds(listed - halted)} ms to list"
-  Console.print("{@name.pad_end(10)} {times}  {checksum}{if is_wrong { "  WRONG" } else { "" }}")
+  instead = "(or {milliseconds(visited - listed)} to visit)"
+  Console.print("{@name.pad_end(10)} {times} {instead}{if is_wrong { "  WRONG" } else { "" }}")
   not is_wrong
 }
 
