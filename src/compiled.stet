@@ -50,7 +50,7 @@ fn Machine.run_compiled(edit self, edit compiled: Compiled, input: [u8], steps: 
         engine.next += 1
       }
       else => {
-        (at, problem) = fault_of(op, engine)
+        (at, problem) = fault_of(op.unfused(), engine)
         @next = at
         fail problem
       }

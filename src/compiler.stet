@@ -6,6 +6,7 @@
 // lap.
 
 import ./engine { Engine }
+import ./fusing
 import ./liveness { Needs }
 import ./ops { Jump, Op }
 import ./program { Instruction }
@@ -109,6 +110,7 @@ fn Compiler.end_with_jump(edit self, edit tracer: Tracer) {
 fn Compiler.add_code(edit self, code: [Op], exits: [Exit]) {
   start = @code.size
   @code.extend(code)
+  fusing.fuse(edit @code[start..])
   for exit in exits {
     @code[start + exit.branch].lead_to(u32(@code.size))
     @code.push(:unlinked(u32(@exits.size)))

@@ -131,19 +131,50 @@ pub simd fn Engine.run(
         next = op.to
         continue
       }
+      :write_from_table(op) => {
+        last = @load(op.load, @term(op.load.address), memory, 1) else break
+        written = @write(written, last, @taint_of(op.input))
+        next += 1
+      }
+      :write_from_memory(op) => {
+        last = @load_tainted(op, memory, memory_taints, 1) else break
+        taint = @taints[op.taint]
+        if not taint.is_pending() { (written, next) = (@write(written, last, taint), next + 1) }
+      }
+      :load8_indexed(op) => {
+        last = @load_tainted(op.load, memory, memory_taints, 1) else break
+        if @taints[op.load.taint] == clean {
+          (@taints[op.target], next) = (@taints[op.index], next + 1)
+        }
+      }
+      :write_and_test(op) => {
+        value = @values[op.tested.slot]
+        written = @write(written, value, @taint_of(op.input))
+        if value +% op.tested.offset > op.limit { next += 1 }
+      }
+      :count(op) => {
+        start = Int(@term(op.load.address))
+        last = @load_tainted(op.load, memory, memory_taints, 4) else break
+        if pending.quick_append(edit pending_words, memory_taints[start], @input_at + op.end)
+            is some(total) {
+          memory.store_le32(start, last +% op.amount)
+          for lane in 0..4 { memory_taints[start + lane] = total }
+          (@taints[op.target], next) = (total, next + 2)
+        }
+      }
       :jump_to_read(op) => {
-        if not @count(op, written) or @input_at > input.size - window_size { break }
+        if not @end_trace(op, written) or @input_at > input.size - window_size { break }
         for at in 0..window_size { @values[window_slot + at] = input[@input_at + at] }
         next = op.to
         continue
       }
       :jump(op) => {
-        if not @count(op, written) { break }
+        if not @end_trace(op, written) { break }
         next = op.to
         continue
       }
       :arrive(op) => {
-        _ = @count(op, written)
+        _ = @end_trace(op, written)
         break
       }
       :shift_lanes(_) | :unlinked(_) => break
@@ -219,7 +250,7 @@ inline fn Engine.write(edit self, written: Size, value: u32, taint: Taint) -> Si
 }
 
 // Counts a finished trace, and returns whether there are the steps and the room for another.
-inline fn Engine.count(edit self, jump: Jump, written: Size) -> Bool {
+inline fn Engine.end_trace(edit self, jump: Jump, written: Size) -> Bool {
   @steps -= jump.steps
   @input_at += jump.reads
   @steps >= ops.max_trace_steps and written <= output_batch
@@ -233,7 +264,7 @@ pub fn Engine.finish(
   memory_taints: [Taint],
   edit unions: Pending,
 ) -> Bool {
-  match op {
+  match op.unfused() {
     :union(union) => @taints[union.target] = unions.union(@taints[union.left], @taints[union.right])
     :add_input(add) => @taints[add.target] = unions.union(@taints[add.left], @taint_of(add.input))
     :load32_tainted(load) => {

@@ -43,6 +43,13 @@ pub data WriteInput { value: Sum, input: InWindow }
 pub data Within { value: Sum, limit: u32, to: u32 = 0 }
 pub data Comparison { left: Sum, right: Sum, to: u32 = 0 }
 
+// These are for joined ops. `target` is that of the union, and `end` is that of the byte in the
+// window.
+pub data WriteFromTable { load: Load, input: InWindow }
+pub data IndexedLoad { load: Load, index: Slot, target: Slot }
+pub data WriteAndTest { tested: Sum, limit: u32, input: InWindow }
+pub data Count { load: Load, amount: u32, end: u8, target: Slot }
+
 // Ends a trace, which has come this many steps and reads, and goes to the first op of an entry's.
 pub data Jump { entry: u32, steps: u8, reads: u8, to: u32 = 0 }
 
@@ -109,6 +116,13 @@ pub type Op =
   | if_less(Comparison)
   | if_at_most(Comparison)
 
+  // These stand for the ops that follow them too. fusing.stet says which.
+  | write_from_table(WriteFromTable)
+  | write_from_memory(Load)
+  | load8_indexed(IndexedLoad)
+  | write_and_test(WriteAndTest)
+  | count(Count)
+
   // The first is for a trace that reads, and fills the window. The last is for one that may not
   // have been compiled yet.
   | jump_to_read(Jump)
@@ -137,5 +151,16 @@ pub fn Op.lead_to(edit self, to: u32) {
     :if_equal(branch) | :if_unequal(branch) | :if_less(branch) | :if_at_most(branch) =>
       branch.to = to
     else => panic("only a branch leads to an exit")
+  }
+}
+
+// The engine only stops at a joined op where it would have stopped at the first one.
+pub fn Op.unfused(self) -> Op {
+  match self {
+    :write_from_table(op) => :load8(op.load)
+    :write_from_memory(load) => :load8_tainted(load)
+    :load8_indexed(op) => :load8_tainted(op.load)
+    :count(op) => :load32_tainted(op.load)
+    else => self
   }
 }

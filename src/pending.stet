@@ -113,6 +113,16 @@ pub inline fn quick_add(edit words: [u16], total: Taint, range: Taint) -> Taint?
   Taint { bits: pack(i32(-position), end_in(range.bits)) }
 }
 
+// Returns a total with one more label, which ends at `end`, if its note has a vacant word for it.
+pub inline fn quick_append(edit words: [u16], total: Taint, end: Int) -> Taint? {
+  // For anything but a pending union, this is out of range or is one of the first three walls.
+  edit word = words.get(total.position() + 1) else return none
+  step = end - end_in(total.bits)
+  if word != vacant or not 0 < step <= longer { return none }
+  word = u16(step)
+  Taint { bits: pack(size_in(total.bits) - 1, u32(end)) }
+}
+
 // Returns whether a word is now at this position. It may have been already, if this same union has
 // been asked for before.
 inline fn put(edit words: [u16], position: Int, word: u16) -> Bool {
