@@ -5,6 +5,8 @@ import random
 
 type Kib = Int where 1 <= it < 1 << 22
 
+const with_indexes = Options { include_indexes: true }
+
 const checksum = "next: read r0, end  mul r1, r1, 31  add r1, r1, r0  jump next  end: write r1"
 
 const table_checksum = """
@@ -40,6 +42,26 @@ const hex_dump = """
   end:
   """
 
+const running_total = "next: read r0, end  add r1, r1, r0  write r1  read r0, end  jump next  end:"
+
+// Hashes only the even bytes, and mixes them so that nearly every instruction is a new union.
+const mixer = """
+  next: read r0, end   xor r1, r1, r0
+        shl r3, r1, 5   shr r4, r2, 3   xor r3, r3, r4   xor r2, r2, r3
+        shl r3, r2, 13  shr r4, r1, 19  xor r3, r3, r4   xor r1, r1, r3
+        read r0, end   jump next
+  end:  add r1, r1, r2   write r1
+  """
+
+// Its returns go to places that were loaded from memory, and its shift is by an input byte.
+const nested_calls = """
+  space link 4
+  next:  read r0, end   call r15, outer   jump next
+  outer: store32 [link], r15   call r15, inner   call r15, inner   load32 r15, [link]   return r15
+  inner: shr r1, r0, r0   write r1   return r15
+  end:
+  """
+
 const copier = "next: read r0, end  write r0  jump next  end:"
 
 fn backward_even_total(size: Int) -> Text {
@@ -51,18 +73,44 @@ fn backward_even_total(size: Int) -> Text {
     """
 }
 
+fn xor_of_halves(size: Int) -> Text {
+  """
+    space half {size / 2}
+    fill: read r0, end   store8 [half + r2], r0   add r2, r2, 1   jump_lt r2, {size / 2}, fill
+    next: read r0, end   load8 r1, [half + r3]   xor r0, r0, r1   write r0   add r3, r3, 1   jump next
+    end:
+    """
+}
+
+// A caller may run a program on many tiny inputs, or one instruction at a time.
+fn measure_small_runs(input: [u8]) {
+  program = provenance.assemble(hex_dump)
+  for size in [4, 256, 4096] {
+    start = Clock.monotonic()
+    for chunk in input.chunks(size) { _ = provenance.run(program, chunk, with_indexes) }
+    report("hex dumps of {size}", start, input, "")
+  }
+
+  start = Clock.monotonic()
+  var machine = provenance.Machine.new(program, copy input, with_indexes)
+  while not machine.run_for(1) {}
+  report("hex dump by steps", start, input, "")
+}
+
+fn report(name: Str, start: MonotonicTime, input: [u8], remark: Str) {
+  seconds = (Clock.monotonic() - start).float_seconds()
+  per_byte = (seconds * 1e9 / F64(input.size)).to_fixed(1).pad_start(7)
+  Console.print("{name.pad_end(20)} {per_byte} ns a byte {remark}")
+}
+
 // Returns whether the last output byte had the expected sources.
 fn measure(name: Str, code: Str, input: [u8], expected: [Range]) -> Bool {
   program = provenance.assemble(code)
   start = Clock.monotonic()
-  machine = provenance.run(program, input, Options { include_indexes: true })
-  seconds = (Clock.monotonic() - start).float_seconds()
-
-  per_byte = (seconds * 1e9 / F64(input.size)).to_fixed(1).pad_start(7)
-  entries = machine.label_entry_count().with_commas().pad_start(12)
+  machine = provenance.run(program, input, with_indexes)
+  report(name, start, input, "{machine.label_entry_count().with_commas().pad_start(12)} entries")
   is_right = machine.sources(machine.output.size - 1) == expected
-  verdict = if is_right { "" } else { "  WRONG SOURCES" }
-  Console.print("{name.pad_end(20)} {per_byte} ns a byte {entries} entries{verdict}")
+  if not is_right { Console.print("WRONG SOURCES") }
   is_right
 }
 
@@ -88,7 +136,18 @@ fn main() -> u8 {
     measure("the same, backward", backward_even_total(size), input, even),
     measure("two totals", two_totals, input, even),
     measure("histogram", histogram, input, all),
+    measure("running total", running_total, input, even),
+    measure("mixer", mixer, input, even),
+    measure("nested calls", nested_calls, input, last),
+    measure(
+      "xor of halves",
+      xor_of_halves(size),
+      input,
+      [Range { start: size / 2 - 1, end: size / 2 }] + last,
+    ),
   ]
+
+  measure_small_runs(input)
 
   if results.has(false) { 1 } else { 0 }
 }
