@@ -82,10 +82,14 @@ pub type LabelStore {
   max_entries: Count,
   entries: List<Entry> = [],
   spans: List<Span> = [],
-  leaf_ids: PairMap,                          // By roughly where a leaf ends, and its hash.
-  branch_ids: PairMap,                        // By the larger and the smaller id of the two halves.
+
+  // A program that reads its input in order mostly makes leaves that end later than any before.
+  // Those are listed in order with their last labels, which is quicker than hashing them.
+  rising_leaves: List<(u32, Id)> = [],
+  leaf_ids: PairMap,  // The other leaves, by roughly where they end, and their hashes.
+  branch_ids: PairMap,  // By the larger and the smaller id of the two halves.
   unions: Map<(u64, u64), LabelSet> = Map(),  // Those that callers have asked for.
-  merges: Map<List<Id>, LabelSet> = Map(),    // Those of entries, whose ids are in order.
+  merges: Map<List<Id>, LabelSet> = Map(),  // Those of entries, whose ids are in order.
 }
 
 // Makes a store for the labels below label_count. It keeps every set that it has made, so
@@ -113,9 +117,22 @@ pub inline fn LabelStore.union(edit self, a: LabelSet, b: LabelSet) -> LabelSet 
 
 fn LabelStore.recall_or_unite(edit self, a: LabelSet, b: LabelSet) -> LabelSet fails Full {
   if @unions.get(union_key(a, b)) is some(known) { return known }
-  union = @union_all([a, b])
+  union = @unite(a, b)
   @unions[union_key(a, b)] = union
   union
+}
+
+// Works out the union of two sets, and doesn't remember it.
+internal fn LabelStore.unite(edit self, a: LabelSet, b: LabelSet) -> LabelSet fails Full {
+  if size_in(a.bits) > 0 and size_in(b.bits) > 0 {
+    (x, y) = (span_in(a.bits), span_in(b.bits))
+    if x.end < y.start { return @store_spans(Window { spans: [x, y] }) }
+    if y.end < x.start { return @store_spans(Window { spans: [y, x] }) }
+  } else if size_in(a.bits) == stored and size_in(b.bits) > 0 {
+    return @add_spans(Id(end_in(a.bits)), Window { spans: [span_in(b.bits)] })
+  }
+
+  @union_all([a, b])
 }
 
 fn union_key(a: LabelSet, b: LabelSet) -> (u64, u64) { (min(a.bits, b.bits), max(a.bits, b.bits)) }
@@ -211,12 +228,46 @@ fn LabelStore.merge(edit self, take ids: List<Id>, loose: Window) -> LabelSet fa
     ids.dedup()
   }
 
+  if ids is [only] { return @add_spans(only, loose) }
   if not loose.spans.is_empty() { return @split_and_merge(ids, loose) }
-  if ids is [only] { return @set_of_entry(only) }
   if @merges.get(ids) is some(known) { return known }
   union = @split_and_merge(ids, loose)
   @merges[ids] = union
   union
+}
+
+// This is `merge` for one entry or none, which needs no lists of ids.
+// allow(may-not-terminate): each level is within a block of labels half as large, so there are 32.
+fn LabelStore.add_spans(edit self, id: Id?, loose: Window) -> LabelSet fails Full {
+  only = id else return @store_spans(loose)
+  if loose.spans.is_empty() { return @set_of_entry(only) }
+  entry = @entry(only)
+  if loose.covers(entry.first, entry.last) { return @store_spans(loose) }
+
+  match entry.parts {
+    :leaf(at) => {
+      var both = List<Span>()
+      both.reserve_exact(entry.count + loose.spans.size)
+      both.extend(@spans[at..at + entry.count])
+      loose.append_to(edit both)
+      if loose.first() <= Int(entry.last) + 1 { spans.put_in_order(edit both) }
+      @store_spans(Window { spans: both })
+    }
+    :halves(low, high) => {
+      middle = midpoint(min(entry.first, loose.first()), max(entry.last, loose.last()))
+      (lower, upper): (Id?, Id?) = if entry.last < middle {
+        (only, none)
+      } else if entry.first >= middle {
+        (none, only)
+      } else {
+        (low, high)
+      }
+
+      below = @add_spans(lower, loose.below(middle))
+      above = @add_spans(upper, loose.from(middle))
+      @join(below, above)
+    }
+  }
 }
 
 // allow(may-not-terminate): each level is within a block of labels half as large, so there are 32.
@@ -228,10 +279,7 @@ fn LabelStore.split_and_merge(edit self, ids: [Id], loose: Window) -> LabelSet f
   }
 
   if not loose.spans.is_empty() {
-    if loose.spans.size == 1 and loose.first() <= first and last <= loose.last() {
-      return @store_spans(loose)
-    }
-
+    if loose.covers(first, last) { return @store_spans(loose) }
     (first, last) = (min(first, loose.first()), max(last, loose.last()))
   }
 
@@ -344,28 +392,49 @@ fn LabelStore.leaf(edit self, loose: Window) -> Id fails Full {
   // They're put where a new leaf's would go, and are taken off again if they aren't needed.
   at = @spans.size
   loose.append_to(edit @spans)
-  (count, region) = (loose.spans.size, loose.last() / 256)
+  entry = Entry {
+    first: loose.first(),
+    last: loose.last(),
+    count: u32(loose.spans.size),
+    parts: :leaf(at),
+  }
+
+  if @rising_leaves.last().map(((last, _)) => last < entry.last) else true {
+    id = @add_leaf(entry, at)
+    @rising_leaves.push((entry.last, id))
+    return id
+  }
+
+  (_, rising) = @rising_leaves[@rising_leaves.partition_point(((last, _)) => last < entry.last)]
+  if @reuse_leaf(rising, at) { return rising }
+
+  region = entry.last / 256
   var hash = hash_of(@spans[at..])
 
   // allow(may-not-terminate): a region has fewer leaves than there are hashes.
   while @leaf_ids.get(region, hash) is some(id) {
-    entry = @entry(id)
-    if entry.parts is :leaf(other) and @spans[other..other + entry.count] == @spans[at..] {
-      @spans.truncate(at)
-      return id
-    }
-
+    if @reuse_leaf(id, at) { return id }
     hash +%= 1
   }
 
-  entry = Entry { first: loose.first(), last: loose.last(), count: u32(count), parts: :leaf(at) }
-  id = @add(entry) catch full {
+  id = @add_leaf(entry, at)
+  @leaf_ids.put(region, hash, id)
+  id
+}
+
+// If a leaf has the same spans as those from `at` on, this takes those off and returns true.
+fn LabelStore.reuse_leaf(edit self, id: Id, at: Size) -> Bool {
+  entry = @entry(id)
+  is_same = entry.parts is :leaf(start) and @spans[start..start + entry.count] == @spans[at..]
+  if is_same { @spans.truncate(at) }
+  is_same
+}
+
+fn LabelStore.add_leaf(edit self, entry: Entry, at: Size) -> Id fails Full {
+  @add(entry) catch full {
     @spans.truncate(at)
     fail full
   }
-
-  @leaf_ids.put(region, hash, id)
-  id
 }
 
 fn hash_of(leaf: [Span]) -> u32 {

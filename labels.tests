@@ -119,7 +119,7 @@ test "a set whose gaps are filled is a range again" {
 
 test "leaves with the same hash are kept apart" {
   var store = LabelStore.new(9)
-  first = store.set_of([1, 3])
+  first = store.set_of([1, 8])
   store.leaf_ids.put(0, hash_of([Span { start: 2, end: 3 }, Span { start: 4, end: 5 }]), 1)
   second = store.set_of([2, 4])
   expect first != second and "{store.ranges(second)}" == "[2..3, 4..5]"

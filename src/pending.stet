@@ -164,8 +164,12 @@ fn Pending.room_after(self, total: Taint, origin: u32) -> Size {
 
 inline fn Pending.note_of(self, taint: Taint) -> Int {
   position = taint.position()
-  if @positions[@positions.size - 1] <= position { return @positions.size - 1 }
-  @positions.partition_point(start => start <= position) - 1
+
+  // It's most often a recent one, so look among the last few first.
+  var count = 4
+  while count < @positions.size and @positions[@positions.size - count] > position { count *= 16 }
+  start = max(@positions.size - count, 0)
+  start + @positions[start..].partition_point(wall_at => wall_at <= position) - 1
 }
 
 // Visits the ranges in a note's words, as far as one of its unions goes.
@@ -188,15 +192,34 @@ pub fn Pending.settle(edit self, taint: Taint, edit store: LabelStore) -> LabelS
   index = @note_of(taint)
   if @notes[index].settled_at == taint.position() { return @notes[index].settled }
 
-  var found = @search(taint)
-  loose = @spans_of(take found.notes)
-  for shared in found.shared { found.sets.push(@settle_operands(shared, edit store)) }
-  set = store.union_all(found.sets, loose)
+  set = @work_out(taint, @notes[index], edit store)
   (@notes[index].settled_at, @notes[index].settled) = (u32(taint.position()), set)
 
   // If this total grows again, it will do so in a new note, which can start from the stored set.
   if edit @words.get(taint.position() + 1) is some(next) and next == vacant { next = wall }
   set
+}
+
+fn Pending.work_out(edit self, taint: Taint, note: Note, edit store: LabelStore) -> LabelSet
+    fails Full {
+  // There's nothing to search for if a program writes each union as soon as it has made it.
+  if taint.position() == note.position
+      and @settled(note.left) is some(left)
+      and @settled(note.right) is some(right) {
+    return store.unite(left, right)
+  }
+
+  var found = @search(taint)
+  loose = @spans_of(take found.notes)
+  for shared in found.shared { found.sets.push(@settle_operands(shared, edit store)) }
+  store.union_all(found.sets, loose)
+}
+
+// Returns a taint's set, if it has one already.
+inline fn Pending.settled(self, taint: Taint) -> LabelSet? {
+  if not taint.is_pending() { return LabelSet { bits: taint.bits } }
+  note = @notes[@note_of(taint)]
+  if note.settled_at == taint.position() { note.settled } else { none }
 }
 
 // Replaces each pending union with its stored set.
@@ -304,10 +327,9 @@ fn Pending.unready_note(self, taint: Taint) -> Int? {
 }
 
 fn Pending.settle_ready(self, taint: Taint, edit store: LabelStore) -> LabelSet fails Full {
-  if not taint.is_pending() { return LabelSet { bits: taint.bits } }
-  note = @notes[@note_of(taint)]
-  if note.settled_at == taint.position() { return note.settled }
+  if @settled(taint) is some(set) { return set }
 
+  note = @notes[@note_of(taint)]
   var loose = List<Span>()
   @each_span(note, taint, span => loose.push(span))
   if loose.is_empty() { return LabelSet { bits: note.left.bits } }

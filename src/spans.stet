@@ -10,6 +10,10 @@ pub data Window { spans: [Span], start: u32 = 0, end: u32 = u32.max_value() }
 pub fn Window.first(self) -> u32 { max(@spans[0].start, @start) }
 pub fn Window.last(self) -> u32 { min(@spans[@spans.size - 1].end, @end) - 1 }
 
+pub fn Window.covers(self, first: u32, last: u32) -> Bool {
+  @spans.size == 1 and @first() <= first and last <= @last()
+}
+
 pub fn Window.clip(self, span: Span) -> Span {
   Span { start: max(span.start, @start), end: min(span.end, @end) }
 }
