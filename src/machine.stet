@@ -363,7 +363,7 @@ inline fn Machine.address(self, instruction: Instruction, width: Width) -> Size 
 pub inline fn Machine.sources(self, at: Int) -> List<Range> {
   require 0 <= at < @output.size
 
-  @store.ranges(@trail.get(at))
+  if @trail.short_range(at) is some(range) { [range] } else { @store.ranges(@trail.get(at)) }
 }
 
 // Visits what `sources` would return. It makes no list, so it's quicker for a pass over all the
@@ -371,7 +371,11 @@ pub inline fn Machine.sources(self, at: Int) -> List<Range> {
 pub inline fn Machine.each_source(self, at: Int, visit: fn(Range)) {
   require 0 <= at < @output.size
 
-  @store.each_range(@trail.get(at), visit)
+  if @trail.short_range(at) is some(range) {
+    visit(range)
+  } else {
+    @store.each_range(@trail.get(at), visit)
+  }
 }
 
 // Returns the sources of several output bytes together, such as the digits of one number. It edits

@@ -4,7 +4,7 @@
 // sets are packed in blocks, where such a range is a code for its size and its distance from the
 // block's base. Any other set is kept whole.
 
-import ../labels { LabelSet, end_in, pack, size_in }
+import ../labels { LabelSet, Range, end_in, pack, size_in }
 
 pub const block_size = 256
 
@@ -30,6 +30,14 @@ pub inline fn Trail.get(self, at: Size) -> LabelSet {
   (distance, size) = (code / 16, code % 16)
   if size != 0 { return LabelSet { bits: pack(size, block.base + distance) } }
   if distance == 0 { labels.empty } else { @wholes[block.first_whole + distance - 1] }
+}
+
+// Returns a set's one range if it has a code for that, as most do.
+pub inline fn Trail.short_range(self, at: Size) -> Range? {
+  code = Int(try @codes.get(at))
+  if code % 16 == 0 { return none }
+  end = code / 16 + @blocks[at / block_size].base
+  Range { start: end - code % 16, end }
 }
 
 pub inline fn Trail.push(edit self, set: LabelSet) {

@@ -16,7 +16,12 @@ test "each set comes back as it was put in" (seed: u32) {
     trail.extend(batch[1..])
   }
 
-  for at, set in sets { expect trail.get(at) == set }
+  for at, set in sets {
+    expect trail.get(at) == set
+    if trail.short_range(at) is some(range) {
+      expect pack(i32(range.end - range.start), u32(range.end)) == set.bits
+    }
+  }
 }
 
 test "nearby ranges aren't kept whole, and a set that repeats is kept once" {
