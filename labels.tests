@@ -115,6 +115,16 @@ test "a set whose gaps are filled is a range again" {
   odd = store.set_of(List.filled_by(500, i => 2 * i + 1))
   all = store.set_of(List.filled_by(1000, i => i))
   expect store.union(even, odd) == all and store.union(even, all) == all
+  expect store.union_all([even, odd, all]) == all
+}
+
+test "a half that's one range is the same set as that range" {
+  var store = LabelStore.new(1000)
+  lower = List.filled_by(100, i => 2 * i)
+  with_far_label = store.set_of(lower + [999])
+  filler = store.union_all([], [Span { start: 0, end: 999 }])
+  expect store.set_of_entry(store.id_of(store.single(999))) == store.single(999)
+  expect store.union(with_far_label, filler) == store.union_all([], [Span { start: 0, end: 1000 }])
 }
 
 test "leaves with the same hash are kept apart" {

@@ -48,6 +48,115 @@ test "real programs run as on the plain machine" {
     n => "{Char(u8('a' + n % 3))},bolt {n},{rng.below(1 << (n % 14))}\n",
   )
   expect_as_plain(text.utf8_lossy(), copy lines.join("").bytes, 20_000, edit rng)
+  expect_compiled_as_plain(text.utf8_lossy(), copy lines.join("").bytes)
+}
+
+// Expects one long run of compiled code to end as the plain machine's does.
+fn expect_compiled_as_plain(text: Str, input: List<u8>) {
+  var fast = Machine.new(assemble(text), input, Options { include_indexes: true })
+  var slow = PlainMachine.new(assemble(text), input, true)
+  fast.compile_price = 0
+  for _ in 0..2 {
+    expected = "{slow.run_for(3000)}" catch fault { "{fault}" }
+    expect ("{fast.run_for(3000)}" catch fault { "{fault}" }) == expected
+  }
+
+  expect fast.output == slow.output.map(byte => u8(byte.value))
+  for at in 0..fast.output.size { expect fast.sources(at) == slow.sources(at) }
+}
+
+test "compiled code faults where the plain machine does, after the same output" {
+  prologue = each("", "read r1, next  store8 [1], r1")
+  risky = each(
+    "load8 r1, [r0]  write r1",
+    "load8 r1, [r2]  write r1",
+    "add r1, r0, r2  load8 r1, [r1]  add r3, r3, r1  write r3",
+    "add r3, r3, r0  load8 r1, [r3]  write r1",
+    "load16 r1, [r0]",
+    "load32 r1, [r0]  add r3, r3, r1",
+    "mul r1, r0, 3  load32 r1, [r1]  write r1",
+    "load32 r1, [r0]  add r1, r1, 1  store32 [r0], r1",
+    "store8 [r2], 1",
+    "store16 [r2], 1",
+    "store32 [r2], 1",
+    "store8 [r0], r0",
+    "store16 [r0], r0",
+    "store32 [r0], r0",
+    "sub r1, r0, 20  div r1, r0, r1",
+    "sub r1, r0, 20  rem r1, r0, r1",
+    "div r1, r0, 21  mul r1, r1, 1000  add r1, r1, 1  jump_eq r1, 1, next  return r1",
+  )
+
+  text = """
+    space cells 24  {prologue}
+    next: read r0, end  write r0  add r2, r2, 1
+          {risky}
+          jump next
+    end:
+    """
+
+  expect run(assemble(text), List.filled_by(60, at => u8(at)), Options {}) fails Fault {
+    line: 3,
+    ..,
+  }
+
+  expect_compiled_as_plain(text, List.filled_by(60, at => u8(at)))
+}
+
+test "compiled code compares and combines two registers as the plain machine does" {
+  jump = each("jump_eq", "jump_ne", "jump_lt", "jump_le", "jump_gt", "jump_ge")
+  (left, right) = each(("r1", "r1"), ("r2", "2"), ("r2", "0"))
+  text = """
+    move r2, 2
+    next: read r0, end  read r1, end  {jump} {left}, r0, next
+          mul r3, r0, r1  and r3, r3, r0  write r3  {jump} r0, {right}, skip  write 'x'
+    skip: jump next
+    end:
+    """
+
+  var rng = random.new(1)
+  expect_compiled_as_plain(text, List.filled_by(100, _ => u8(rng.below(4))))
+}
+
+test "a trace doesn't run out of slots when every lane of every register is in use" {
+  form = each("move D, S", "xor D, D, S", "and D, D, S", "shr D, S, D", "add D, D, S")
+  var text = "space cells 4\n", lap = "", ending = ""
+  for register in 0..16 {
+    for lane in 0..4 {
+      text.add("read r{register}, end  store8 [{lane}], r{register}\n")
+    }
+
+    text.add("load32 r{register}, [0]\n")
+    lap.add(form.replace("D", "r{register}").replace("S", "r{(register + 3) % 16}") + "\n")
+    ending.add("write r{register}  shr r{register}, r{register}, 8\n".repeat(4))
+  }
+
+  var rng = random.new(1)
+  text.add("again: {lap.repeat(3)} read r0, end  jump again  end: {ending}")
+  expect_compiled_as_plain(text, random_input(edit rng, 64 + each(17, 19, 30)))
+}
+
+test "a histogram's counters have the sources of the bytes that they counted" (seed: u32) {
+  counter = """
+    space counts 16
+    next: read r0, show   and r0, r0, 3   shl r0, r0, 2
+          load32 r1, [counts + r0]   add r1, r1, 1   store32 [counts + r0], r1   jump next
+    show: load32 r1, [counts + r2]   write r1   add r2, r2, 4   jump_lt r2, 16, show
+    """
+
+  var rng = random.new(seed)
+  expect_compiled_as_plain(counter, random_input(edit rng, rng.below(200)))
+}
+
+test "compiled code stops at the write that needs one set too many" {
+  adder =
+    assemble("next: read r0, end  add r1, r1, r0 \n write r1 \n read r0, end  jump next  end:")
+  var machine = Machine.new(adder, List.filled(99, 1), Options { max_label_entries: 9 })
+  machine.compile_price = each(0, compile_price)
+  for _ in 0..2 {
+    expect machine.run() fails Fault { line: 2, problem: :too_many_label_sets }
+    expect machine.output.size == 10 and machine.sources(9).size == 10
+  }
 }
 
 test "unions that are never written don't pile up" {
