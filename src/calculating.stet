@@ -166,7 +166,7 @@ fn Tracer.shift(edit self, shift: Shift, word: Word, by: Word) -> Word {
   if distance is some(known) {
     lanes = words.shifted(shift, lanes, known, blank, (a, b) => @symbols.unite(a, b))
   } else if lanes != [blank; 4] {
-    slots = arrays.map(lanes, lane => @taint_slot(lane))
+    slots = words.by_lane(lane => @taint_slot(lanes[lane]))
     first = @symbols.new_slots(4)
     @code.push(:shift_lanes(ops.ShiftLanes { first, shift, lanes: slots, distance: by.term }))
     for lane in 0..4 { lanes[lane] = @symbols.of_slot(Slot(first + lane)) }

@@ -1,6 +1,5 @@
 // Runs compiled code.
 
-import arrays
 import ../labels { LabelSet }
 import ./ops { Jump, Load, Op, Store, Sum, InWindow, slot_count, window_size, window_slot }
 import ./pending { Pending, Taint, clean }
@@ -269,12 +268,12 @@ pub fn Engine.finish(
     :add_input(add) => @taints[add.target] = unions.union(@taints[add.left], @taint_of(add.input))
     :load32_tainted(load) => {
       start = words.inside(memory, @term(load.address), 4) else return false
-      lanes = arrays.map([0, 1, 2, 3], lane => memory_taints[start + lane])
+      lanes = words.by_lane(lane => memory_taints[start + lane])
       @taints[load.taint] = words.whole(lanes, (a, b) => unions.union(a, b))
       @last = @put(load.target, memory.load_le32(start))
     }
     :shift_lanes(shift) => {
-      word = arrays.map(shift.lanes, slot => @taints[slot])
+      word = words.by_lane(lane => @taints[shift.lanes[lane]])
       distance = @term(shift.distance) % 32
       lanes = words.shifted(shift.shift, word, distance, clean, (a, b) => unions.union(a, b))
       for lane, taint in lanes { @taints[shift.first + lane] = taint }

@@ -1,6 +1,6 @@
 // What compiled code may assume about the machine's state where a trace starts.
 
-import arrays
+import ./words
 
 // A lane that's clean has this in place of the lane that holds its taint.
 pub const no_lane: u8 = 4
@@ -16,10 +16,8 @@ pub data Held { is_constant: Bool = true, bits: u32 = 0, layout: Layout = [no_la
 pub data Shape { registers: [Held; 16] = [Held {}; 16], is_memory_tainted: Bool }
 
 pub inline fn layout_of<T: Plain + Equal>(lanes: [T; 4], blank: T) -> Layout {
-  arrays.map(lanes, lane => if lane == blank {
-    no_lane
-  } else {
-    u8(lanes.find(lane) else panic("it's one of them"))
+  words.by_lane(lane => {
+    if lanes[lane] == blank { no_lane } else { u8(lanes[..lane].find(lanes[lane]) else lane) }
   })
 }
 
@@ -35,7 +33,7 @@ pub fn Shape.join(self, other: Shape) -> Shape {
 
 fn Held.join(self, other: Held) -> Held {
   if self == other { return self }
-  pairs = arrays.map([0, 1, 2, 3], lane => (@layout[lane], other.layout[lane]))
+  pairs = words.by_lane(lane => (@layout[lane], other.layout[lane]))
   Held {
     is_constant: @is_constant and other.is_constant and @bits == other.bits,
     bits: @bits | other.bits,

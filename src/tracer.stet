@@ -6,7 +6,6 @@
 
 part calculating, exits
 
-import arrays
 import ./liveness { Needs }
 import ./ops {
   Binary, Chained, Comparison, Load, Op, Store, Sum, Within, clean_slot, window_size, window_slot,

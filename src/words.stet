@@ -57,6 +57,10 @@ pub type Lane = Int where 0 <= it < 4
 pub type Distance = Int where 0 <= it < 32
 pub type Shift = left | right | signed_right
 
+pub inline fn by_lane<T: Plain>(of_lane: fn(Lane) -> T) -> [T; 4] {
+  [of_lane(0), of_lane(1), of_lane(2), of_lane(3)]
+}
+
 pub inline fn byte_of(word: u32, lane: Lane) -> u8 { u8.wrap(word >> (8 * lane)) }
 
 pub inline fn Shift.apply(self, word: u32, distance: Distance) -> u32 {
