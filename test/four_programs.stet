@@ -1,8 +1,8 @@
 // Times the programs in programs/, each with a caller that lists the sources of every output byte.
 // It checks their output and sources against ones that are worked out without the package.
 //
-// Its arguments are the input's size in KiB, which is 1024 if it's left out, and optionally one
-// program's name. With a name nothing is checked, so that the peak memory is the package's own.
+// Its arguments are the input's size in KiB, which is 16 MiB if it's left out, and optionally one
+// program's name. With a name they aren't checked, so that the peak memory is the package's own.
 import codec
 import provenance { Machine, Options, Range }
 import random
@@ -164,7 +164,7 @@ fn Load.measure(self, size: Size, is_checked: Bool) -> Bool {
 
 fn main() -> u8 {
   args = Env.args()
-  asked = if args.first() is some(arg) { arg.to_int() } else { some(1024) }
+  asked = if args.first() is some(arg) { arg.to_int() } else { some(16 * 1024) }
   kib = Kib.of(asked else 0) else {
     Log.line("give the input's size in KiB, from 1 to 4194303")
     return 2
