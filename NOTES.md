@@ -7,6 +7,10 @@
   included, `seen[i] = 1` drops the byte's old labels, and gives it those of `i`.
 - **Does a byte that only steers a branch feed the output?** We take it that it doesn't, since the
   spec names only copies, sums and indexes.
+- **Does a union have to be stored as soon as it's made?** We take it that "equal label sets always
+  share one stored entry" is about the sets that are stored, which include every one that a caller
+  can see. A union with gaps waits as a note until it's written, and two notes may have the same
+  labels.
 
 ## Rules that must always hold
 1. A copied byte has exactly the sources of its original, however wide the copy was.
@@ -26,4 +30,9 @@
 - Data and space are laid out from address 0, in the order they're declared. An access may cross
   from one into the next, and needn't be aligned.
 - An instruction that faults changes no register, memory or output, and faults again if it's rerun.
+- `label_entry_count` and `max_label_entries` count only stored sets. A set with no gaps takes no
+  entry, and nor does a union that's still a note, so the limit is usually reached at a `write`. It
+  can also be reached at any other line, when the machine stores what its notes hold.
+- The notes' memory has no option, but stays in proportion to the input and the declared memory,
+  plus what about 130,000 instructions can add.
 - `run_for` doesn't count the final `halt` as a step.

@@ -49,6 +49,7 @@ A range's end isn't included. demo/ has a converter with a bug, and finds it. Ru
 | `machine.run()`, `machine.run_for(steps)` | Run it. `run_for` returns whether it has halted, and can be called again. |
 | `machine.output` | The bytes that it has written. |
 | `machine.sources(at)` | The ranges of input offsets that fed one output byte. |
+| `machine.each_source(at, visit)` | Calls `visit` with each of those ranges. It makes no list, so it's two or three times as fast. |
 | `machine.sources_between(start, end)` | The same for several bytes, such as one number's digits. |
 | `machine.label_set(at)` | An id that's equal for two bytes exactly when their sources are. |
 
@@ -93,35 +94,54 @@ instruction, and `;` starts a comment. The escapes are `\n \r \t \0 \\ \' \"` an
 that constant has no sources.
 
 ## Speed
-A label set is a 32-bit id, so a copy is cheap however many sources it has. A set with no gaps is
-stored as one range, and any other as a tree of ranges whose branches are shared with other sets.
-Each union is remembered. Nothing is freed until the machine is dropped.
+test/four_programs.stet runs four programs on 16 MiB of input, with indexes included, and then asks
+for the sources of every output byte. These are its results on one core. The peak includes the
+input.
 
-test/workloads.stet times eight programs. These are its results for 16 MiB of input, on one core:
+| Program | ms to run | ms for `sources` | or for `each_source` | Peak MB |
+|-|-:|-:|-:|-:|
+| Converter of a million lines, with 26 totals | 250 | 200 | 95 | 165 |
+| Base64 | 95 | 110 | 35 | 88 |
+| CRC-32 | 70 | 0 | 0 | 17 |
+| Histogram, and its sum | 140 | 0 | 0 | 57 |
 
-| Program | ns for each input byte | Stored sets |
-|-|-:|-:|
-| Copy | 11 | 0 |
-| Hex dump | 46 | 0 |
-| Checksum | 39 | 17 million |
-| Total of every other byte | 173 | 96 million |
-| Histogram of random bytes, and its total | 1,805 | 249 million |
+test/workloads.stet times other loads, in ns for each input byte. Simple loops take 3 to 10. What's
+slow is making a new set with gaps for every output byte, which takes 50 to 200, or for nearly every
+instruction, as a hash of scattered bytes does, which takes about 700.
 
-A stored set takes about 32 bytes with its lookup tables, so the last of those needs 8 GB.
+- **A set with no gaps takes no memory,** since its id is its range. Any other is stored once, as a
+  tree whose leaves list ranges and whose branches are shared with other sets. Nothing that's stored
+  is freed until the machine is dropped. (labels.stet)
+- **A union with gaps is only noted** until a byte that has it is written. A total then takes two
+  bytes for each label, and its subtotals are never stored. If too many notes pile up, the machine
+  stores the sets that it still holds, and drops the rest. (src/pending.stet)
+- **A program is interpreted at first, and compiled once it has run long enough to pay for that.**
+  The compiler follows the likeliest paths, and works out most of their unions beforehand. It makes
+  operations for a second, faster interpreter, and no machine code. (src/tracer.stet,
+  src/engine.stet)
+
+An output byte's labels take 2 bytes, or 10 if they aren't a short range near its neighbors'. Each
+byte of the program's memory takes 9, and a stored set from 40 to 600.
 
 ## What's proved and what's tested
 **Proved,** for every input:
-- A load or a store that passes the bounds check lies wholly inside the machine's memory.
+- A load or a store passes the bounds check exactly when it lies wholly inside the machine's memory.
 - A byte of a shift's result can't change unless the distance does, or one of the bytes whose labels
-  are moved to it. Joining those labels is only tested.
+  are moved to it. Joining those labels is only tested, and so is the way that compiled code folds a
+  shift by a constant into the next instruction.
 - The point where a set is split in two lies inside it, and a subset with labels on both sides of
   that point is split there too. Storing equal sets once relies on this.
 
 **Everything else is only tested,** including the rules for copies, sums and constants:
 - Random programs without branches give the same output and sources as a slow model, with and
   without indexes. Changing all the input but an output byte's sources doesn't change that byte.
+- Random programs with loops, calls and faults, and the four above, give the same output, sources
+  and faults as a plain machine, whether they're interpreted or compiled, and wherever they're
+  paused.
+- On 16 MiB, the four give the output, and the checksum of sources, that are worked out without the
+  package.
 - The label store agrees with plain sets, and stores none twice, for random sets and for every pair
-  of subsets of eight labels.
-- Branches, calls, faults and the assembler are tested by examples.
+  of subsets of eight labels. A union that was noted comes to the same set as one that wasn't.
+- The assembler is tested by examples.
 
 Indexes and sums inside the package are checked at run time where they aren't proved.
