@@ -40,6 +40,31 @@ test "programs with loops, calls and faults run as on the plain machine" (seed: 
   expect_as_plain(text, random_input(edit rng, rng.below(100)), 600, edit rng)
 }
 
+// The plain machine would take too long on these, so the interpreter stands in for it.
+test "compiled code agrees with the interpreter on long inputs" (seed: u32) {
+  var rng = random.new(seed), input = List<u8>()
+  code = assemble(random_program(edit rng))
+  for _ in 0..3 {
+    input.append(random_input(edit rng, rng.below(2000)))
+    input.grow_by(rng.below(1 << (10 + rng.below(7))), u8(rng.below(3)))
+  }
+
+  options = Options { include_indexes: rng.chance(0.7) }
+  var fast = Machine.new(code, input, options), slow = Machine.new(code, input, options)
+  slow.compile_price = 1 << 40
+  steps = 2 * compiled_burst
+  expected = "{slow.run_for(steps)}" catch fault { "{fault}" }
+  expect ("{fast.run_for(steps)}" catch fault { "{fault}" }) == expected
+  expect slow.compiled is none and fast.output == slow.output
+
+  // Listing every byte's sources could take quadratic time, so this takes 100 and the last 16.
+  for at in 0..slow.output.size {
+    if at % (slow.output.size / 100 + 1) == 0 or at >= slow.output.size - 16 {
+      expect fast.sources(at) == slow.sources(at)
+    }
+  }
+}
+
 test "real programs run as on the plain machine" {
   (_, text) = real_programs[each(0..real_programs.size)]
   var rng = random.new(1)
