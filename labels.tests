@@ -177,6 +177,26 @@ test "a full store says so, and still has its sets" {
   expect store.set_of([2, 0]) == pair
 }
 
+test "a store that fills partway through a union can carry on, given more room" (seed: u32) {
+  var rng = random.new(seed), store = LabelStore.new(3000), labels = Set<Int>()
+  lists = List.filled_by(2 + rng.below(3), _ => random_spans(edit rng, 3000))
+  for span in lists.flatten() {
+    for label in span.start..span.end { labels.add(label) }
+  }
+
+  sets = lists.map(list => store.union_all([], list))
+  before = sets.map(set => store.ranges(set))
+  store.max_entries = Count(store.entry_count())
+  while (some(store.union_all(sets)) catch _ { none }) is none {
+    expect store.entry_count() == store.max_entries
+    expect sets.map(set => store.ranges(set)) == before
+    store.max_entries += 1
+  }
+
+  expect store.ranges(store.union_all(sets)) == ranges_of(labels)
+  store.expect_none_twice()
+}
+
 expect "{Full { max_entries: 5 }}" == "the label store has reached its max_entries of 5"
 
 test "the highest label doesn't wrap around" {

@@ -20,10 +20,16 @@ fn expect_as_plain(text: Str, input: List<u8>, steps: Int, edit rng: Rng) {
     expect fast.output.size == slow.output.size
   }
 
+  expect_plain_output(fast, slow)
+}
+
+// Expects each byte that a machine has written to be the plain one's, with the same sources, and
+// equal sources to have one set.
+fn expect_plain_output(fast: Machine, slow: PlainMachine) {
   var sets = Map<List<Range>, LabelSet>()
-  for at, byte in slow.output {
+  for at, byte in fast.output {
     sources = slow.sources(at)
-    expect fast.output[at] == byte.value and fast.sources(at) == sources
+    expect byte == slow.output[at].value and fast.sources(at) == sources
     var visited = List<Range>()
     fast.each_source(at, range => visited.push(range))
     expect visited == sources
@@ -182,6 +188,105 @@ test "compiled code stops at the write that needs one set too many" {
     expect machine.run() fails Fault { line: 2, problem: :too_many_label_sets }
     expect machine.output.size == 10 and machine.sources(9).size == 10
   }
+}
+
+// A run that has a limit on its notes, and is paused so that it often finds itself over that.
+data CrowdedRun {
+  code: Program,
+  input: List<u8>,
+  max_notes: Int,
+  compile_price: Int,
+  pauses: List<Int>,  // How many steps it takes before each.
+}
+
+// Returns the machine as it was left, whether or not it faulted.
+fn CrowdedRun.with_limit(self, max_label_entries: Count) -> Machine {
+  options = Options { include_indexes: true, max_label_entries }
+  var machine = Machine.new(@code, @input, options)
+  (machine.max_notes, machine.compile_price) = (@max_notes, @compile_price)
+  for steps in @pauses {
+    _ = machine.run_for(steps) catch _ { break }
+  }
+
+  machine
+}
+
+// Lets the store fill at some of its entries, or at each if there are few. Returns how often it did
+// so while the notes were being stored, and not at a write.
+fn CrowdedRun.expect_traceable_when_full(self) -> Int {
+  // Each line that the plain machine comes to, with how much it has written by then.
+  var slow = PlainMachine.new(@code, @input, true), visits = Set<(Int, Int)>()
+  for _ in 0..@pauses.sum() {
+    visits.add((@code.lines[slow.next], slow.output.size))
+    if (slow.run_for(1) catch _ { true }) { break }
+  }
+
+  unlimited = @with_limit(labels.max_sets)
+  needed = unlimited.label_entry_count()
+  just_enough = @with_limit(Count(needed))
+  expect just_enough.fault == unlimited.fault and just_enough.output.size == slow.output.size
+  expect_plain_output(just_enough, slow)
+
+  var while_storing = 0
+  for limit in List.filled_by(min(needed, 20), at => at * needed / min(needed, 20)) {
+    var full = @with_limit(Count(limit))
+    (fault, written) = (full.fault else panic("it needed more entries"), full.output.size)
+    expect fault.problem == :too_many_label_sets and visits.has((fault.line, written))
+    expect full.run_for(1000) fails Fault { line: fault.line, problem: :too_many_label_sets }
+    expect full.output.size == written and full.label_entry_count() == limit
+    if @code.code[full.next].opcode != :output { while_storing += 1 }
+
+    // This may need an entry too, but mustn't give a wrong answer or harm the other sets.
+    all = slow.output[..written].flat_map(byte => byte.sources.keys())
+    if (some(full.sources_between(0, written)) catch _ { none }) is some(ranges) {
+      expect ranges == plain.ranges_of(Set.of(all))
+    }
+
+    expect_plain_output(full, slow)
+  }
+
+  while_storing
+}
+
+test "what a random program wrote before the store filled can still be traced" (seed: u32) {
+  var rng = random.new(seed)
+  crowded = CrowdedRun {
+    code: assemble(random_program(edit rng)),
+    input: random_input(edit rng, rng.below(100)),
+    max_notes: [0, 0, 3, 1000][rng.below(4)],
+    compile_price: [0, compile_price][rng.below(2)],
+    pauses: List.filled_by(6, _ => rng.below([10, 300][rng.below(2)])),
+  }
+
+  _ = crowded.expect_traceable_when_full()
+}
+
+test "the store may fill while totals of many leaves are being stored" {
+  totals = """
+    space totals 16
+    next: read r0, end
+          and r1, r0, 12
+          load32 r2, [totals + r1]
+          add r2, r2, r0
+          store32 [totals + r1], r2
+          jump_gt r0, 9, next
+          load32 r3, [totals + 4]
+          add r3, r3, r2
+          write r3
+          jump next
+    end:
+    """
+
+  var rng = random.new(1)
+  crowded = CrowdedRun {
+    code: assemble(totals),
+    input: rng.bytes(600),
+    max_notes: 0,
+    compile_price: each(0, 1 << 40),
+    pauses: List.filled(10, 400),
+  }
+
+  expect 0 < crowded.expect_traceable_when_full() < 20
 }
 
 test "unions that are never written don't pile up" {

@@ -102,9 +102,11 @@ fn PlainMachine.access(self, instruction: Instruction) -> (Byte, Int) fails Prob
   (Byte { value: address, sources: if @include_indexes { sources_of(base) } else { Set() } }, width)
 }
 
-pub fn PlainMachine.sources(self, at: Int) -> List<Range> {
+pub fn PlainMachine.sources(self, at: Int) -> List<Range> { ranges_of(@output[at].sources) }
+
+pub fn ranges_of(offsets: Set<Int>) -> List<Range> {
   var ranges = List<Range>()
-  for offset in @output[at].sources.keys().sorted() {
+  for offset in offsets.keys().sorted() {
     if edit ranges.last() is some(last) and last.end == offset {
       last.end += 1
     } else {
