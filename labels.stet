@@ -34,17 +34,52 @@ internal const stored: i32 = -1
 
 pub const empty: LabelSet = LabelSet { bits: 0 }
 
-internal inline fn pack(size: i32, end: u32) -> u64 { (u64(u32.wrap(size)) << 32) | u64(end) }
+internal inline fn pack(size: i32, end: u32) -> u64 {
+  claim size_in(result) == size and end_in(result) == end
+
+  (u64(u32.wrap(size)) << 32) | u64(end)
+}
+
 internal inline fn size_in(bits: u64) -> i32 { i32.wrap(bits >> 32) }
 internal inline fn end_in(bits: u64) -> u32 { u32.wrap(bits) }
 
+internal spec fn start_in(bits: u64) -> Int { Int(end_in(bits)) - size_in(bits) }
+
+// Whether a set is a range that has this label.
+internal spec fn in_range(bits: u64, label: Int) -> Bool { start_in(bits) <= label < end_in(bits) }
+
 // Returns the labels of a set whose size is positive.
 internal inline fn span_in(bits: u64) -> Span {
+  claim if size_in(bits) > 0 {
+    every label: Int {
+      (result.start <= label < result.end) == in_range(bits, label)
+    }
+  }
+
   Span { start: end_in(bits) - u32(size_in(bits)), end: end_in(bits) }
 }
 
 // Returns the union of two sets if both are ranges and so is it, which needs no store.
 internal inline fn joined_range(a: u64, b: u64) -> u64? {
+  spec first = min(start_in(a), start_in(b))
+  spec after = max(end_in(a), end_in(b))
+
+  claim if result is some(bits) {
+    every label: Int {
+      in_range(bits, label) == (in_range(a, label) or in_range(b, label))
+    }
+  }
+
+  claim if result is some(bits) { size_in(bits) == after - first and end_in(bits) == after }
+
+  // It never leaves a short enough range to the store, where it would have a second form.
+  claim (result is not none)
+    == (size_in(a) > 0
+      and size_in(b) > 0
+      and start_in(a) <= end_in(b)
+      and start_in(b) <= end_in(a)
+      and after - first <= i32.max_value())
+
   if size_in(a) <= 0 or size_in(b) <= 0 { return none }
   end = max(end_in(a), end_in(b))
   size = Int(end) - min(Int(end_in(a)) - size_in(a), Int(end_in(b)) - size_in(b))
