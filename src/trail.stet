@@ -19,12 +19,36 @@ pub type Trail {
   codes: List<u16> = [],
   blocks: List<Block> = [],
   wholes: List<LabelSet> = [],
-  unpacked: List<LabelSet> = [],  // The last few, which don't fill a block.
+  unpacked: List<LabelSet> = [],                       // The last few, which don't fill a block.
+  packed: ProofOnly<List<LabelSet>> = proof_only([]),  // The sets that the codes were made from.
+}
+  claim @codes.size == @packed.size and @codes.size == @blocks.size * block_size
+  claim every at in 0..@codes.size {
+    stands_for(@codes[at], @blocks[at / block_size], @wholes, @packed[at])
+  }
+
+spec fn stands_for(code: u16, block: Block, wholes: [LabelSet], set: LabelSet) -> Bool {
+  if code % 16 != 0 {
+    size_in(set.bits) == code % 16 and end_in(set.bits) == block.base + code / 16
+  } else if code == 0 {
+    set == labels.empty
+  } else {
+    wholes.get(block.first_whole + code / 16 - 1) == set
+  }
 }
 
-pub fn Trail.new() -> Trail { Trail {} }
+// Every set that has been put in.
+pub spec fn Trail.sets(self) -> [LabelSet] { @packed + @unpacked }
+
+pub fn Trail.new() -> Trail {
+  claim result.sets().is_empty()
+
+  Trail {}
+}
 
 pub inline fn Trail.get(self, at: Size) -> LabelSet {
+  claim @sets().get(at) == result
+
   code = @codes.get(at) else return @unpacked[at - @codes.size]
   block = @blocks[at / block_size]
   (distance, size) = (code / 16, code % 16)
@@ -34,6 +58,13 @@ pub inline fn Trail.get(self, at: Size) -> LabelSet {
 
 // Returns a set's one range if it has a code for that, as most do.
 pub inline fn Trail.short_range(self, at: Size) -> Range? {
+  claim if result is some(range) {
+    @sets().get(at) is some(set)
+      and range.start < range.end
+      and range.start == labels.start_in(set.bits)
+      and range.end == end_in(set.bits)
+  }
+
   code = Int(try @codes.get(at))
   if code % 16 == 0 { return none }
   end = code / 16 + @blocks[at / block_size].base
@@ -41,11 +72,15 @@ pub inline fn Trail.short_range(self, at: Size) -> Range? {
 }
 
 pub inline fn Trail.push(edit self, set: LabelSet) {
+  claim @sets() == (old self).sets() + [set]
+
   @unpacked.push(set)
   if @unpacked.size == block_size { @pack_unpacked() }
 }
 
 pub fn Trail.extend(edit self, sets: [LabelSet]) {
+  claim @sets() == (old self).sets() + sets
+
   var at = 0
   if not @unpacked.is_empty() {
     at = min(block_size - @unpacked.size, sets.size)
@@ -55,6 +90,8 @@ pub fn Trail.extend(edit self, sets: [LabelSet]) {
   }
 
   while at + block_size <= sets.size {
+    invariant @unpacked.is_empty() and @packed == (old self).sets() + sets[..at]
+
     @pack_block(sets[at..at + block_size])
     at += block_size
   }
@@ -63,6 +100,8 @@ pub fn Trail.extend(edit self, sets: [LabelSet]) {
 }
 
 fn Trail.pack_unpacked(edit self) {
+  claim @packed == (old self).sets() and @unpacked.is_empty()
+
   var sets = @unpacked.take()
   @pack_block(sets)
   sets.clear()
@@ -71,6 +110,7 @@ fn Trail.pack_unpacked(edit self) {
 
 simd fn Trail.pack_block(edit self, sets: [LabelSet]) {
   require sets.size == block_size
+  claim @packed == old @packed + sets and @unpacked == old @unpacked
 
   var top: u32 = 0
   for set in sets {
@@ -81,6 +121,11 @@ simd fn Trail.pack_block(edit self, sets: [LabelSet]) {
 
   var codes = [u16(0); block_size], missed: u64 = 0
   for at, set in sets {
+    invariant every done in 0..at {
+      (codes[done] % 16 != 0 and stands_for(codes[done], block, [], sets[done]))
+        or (codes[done] == 0 and (missed != 0 or sets[done] == labels.empty))
+    }
+
     distance = end_in(set.bits) -% block.base
     fits = is_short(set) & (distance <= max_distance)
     codes[at] = if fits { u16.wrap((distance <<% 4) | u32.wrap(size_in(set.bits))) } else { 0 }
@@ -89,6 +134,13 @@ simd fn Trail.pack_block(edit self, sets: [LabelSet]) {
 
   if missed != 0 {
     for at, set in sets {
+      invariant (old @wholes).is_prefix_of(@wholes) and @wholes.size <= block.first_whole + at
+      invariant every done in 0..at { stands_for(codes[done], block, @wholes, sets[done]) }
+      invariant every later in at..block_size {
+        codes[later] == 0
+          or (codes[later] % 16 != 0 and stands_for(codes[later], block, [], sets[later]))
+      }
+
       if codes[at] != 0 or set == labels.empty { continue }
       if @wholes.size == block.first_whole or @wholes.last() != set { @wholes.push(set) }
       codes[at] = u16(16 * (@wholes.size - block.first_whole))
@@ -97,6 +149,7 @@ simd fn Trail.pack_block(edit self, sets: [LabelSet]) {
 
   @codes.extend(codes)
   @blocks.push(block)
+  @packed = proof_only(@packed + sets)
 }
 
 inline fn is_short(set: LabelSet) -> Bool {
