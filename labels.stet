@@ -220,39 +220,46 @@ pub inline fn LabelStore.each_range(self, set: LabelSet, visit: fn(Range)) {
 fn LabelStore.each_stored_range(self, id: Id, visit: fn(Range)) {
   // A midpoint may have cut a range in two, so a leaf's last range waits for the next leaf.
   var open = Span { start: @entry(id).first, end: @entry(id).first }
-  @each_leaf(id, leaf => {
+  var leaves = Leaves.of(id)
+
+  // allow(may-not-terminate): a set has only so many leaves.
+  while leaves.next(self) is some(leaf) {
     is_cut = leaf[0].start == open.end
     if is_cut { open.end = leaf[0].end }
     for span in leaf[Int(is_cut)..] {
       visit(Range { start: open.start, end: open.end })
-      open = span
+      open = copy span
     }
-  })
+  }
 
   visit(Range { start: open.start, end: open.end })
 }
 
 inline fn LabelStore.entry(self, id: Id) -> Entry { @entries[id - 1] }
 
-// Visits a set's leaves in order.
-inline fn LabelStore.each_leaf(self, id: Id, visit: fn([Span])) {
-  // Each half is within a block of labels half as large, so there are at most 32 levels.
-  var waiting = [id; 33], count = 1
+// A walk through a set's leaves, in order. The last of the entries that are waiting comes first.
+// Each half is within a block of labels half as large, so there are at most 32 levels.
+type Leaves { waiting: [Id; 33], count: Size }
 
+inline fn Leaves.of(id: Id) -> Leaves { Leaves { waiting: [id; 33], count: 1 } }
+
+inline fn Leaves.next(edit self, store: LabelStore) -> [Span]? {
   // allow(may-not-terminate): an entry's halves are older than it is.
-  while count > 0 {
-    entry = @entry(waiting[count - 1])
+  while @count > 0 {
+    entry = store.entry(@waiting[@count - 1])
     match entry.parts {
       :leaf(at) => {
-        visit(@spans[at..at + entry.count])
-        count -= 1
+        @count -= 1
+        return store.spans[at..at + entry.count]
       }
       :halves(low, high) => {
-        (waiting[count - 1], waiting[count]) = (high, low)
-        count += 1
+        (@waiting[@count - 1], @waiting[@count]) = (high, low)
+        @count += 1
       }
     }
   }
+
+  none
 }
 
 // Returns the union of some entries and some loose spans.
@@ -367,9 +374,12 @@ pub proof fn midpoints_agree(first: u32, inner_first: u32, inner_last: u32, last
 fn LabelStore.flatten(self, ids: [Id], loose: Window, bounds: Span) -> List<Span> {
   var collector = Collector.new(bounds, ids.sum(id => Int(@entry(id).count)) + loose.spans.size)
   for id in ids {
-    @each_leaf(id, leaf => {
+    var leaves = Leaves.of(id)
+
+    // allow(may-not-terminate): a set has only so many leaves.
+    while leaves.next(self) is some(leaf) {
       for span in leaf { collector.add(span) }
-    })
+    }
   }
 
   for span in loose.spans { collector.add(loose.clip(span)) }
@@ -389,7 +399,8 @@ fn LabelStore.join(edit self, low: LabelSet, high: LabelSet) -> LabelSet fails F
 
   (newer, older) = (max(ids[0], ids[1]), min(ids[0], ids[1]))
   if @branch_ids.get(newer, older) is some(known) { return @set_of_entry(known) }
-  id = @add(Entry { first: below.first, last: above.last, count, parts: :halves(ids[0], ids[1]) })
+  entry = Entry { first: below.first, last: above.last, count, parts: :halves(ids[0], ids[1]) }
+  id = add(edit @entries, entry, @max_entries)
   @branch_ids.put(newer, older, id)
   @set_of_entry(id)
 }
@@ -427,50 +438,53 @@ fn LabelStore.leaf(edit self, loose: Window) -> Id fails Full {
   // They're put where a new leaf's would go, and are taken off again if they aren't needed.
   at = @spans.size
   loose.append_to(edit @spans)
-  entry = Entry {
-    first: loose.first(),
-    last: loose.last(),
-    count: u32(loose.spans.size),
-    parts: :leaf(at),
-  }
-
-  if @rising_leaves.last().map(((last, _)) => last < entry.last) else true {
-    id = @add_leaf(entry, at)
-    @rising_leaves.push((entry.last, id))
+  (first, last) = (loose.first(), loose.last())
+  place = @find_leaf(@spans[at..], last)
+  if place is :taken(id) {
+    @spans.truncate(at)
     return id
   }
 
-  (_, rising) = @rising_leaves[@rising_leaves.partition_point(((last, _)) => last < entry.last)]
-  if @reuse_leaf(rising, at) { return rising }
-
-  region = entry.last / 256
-  var hash = hash_of(@spans[at..])
-
-  // allow(may-not-terminate): a region has fewer leaves than there are hashes.
-  while @leaf_ids.get(region, hash) is some(id) {
-    if @reuse_leaf(id, at) { return id }
-    hash +%= 1
-  }
-
-  id = @add_leaf(entry, at)
-  @leaf_ids.put(region, hash, id)
-  id
-}
-
-// If a leaf has the same spans as those from `at` on, this takes those off and returns true.
-fn LabelStore.reuse_leaf(edit self, id: Id, at: Size) -> Bool {
-  entry = @entry(id)
-  is_same = entry.parts is :leaf(start) and @spans[start..start + entry.count] == @spans[at..]
-  if is_same { @spans.truncate(at) }
-  is_same
-}
-
-fn LabelStore.add_leaf(edit self, entry: Entry, at: Size) -> Id fails Full {
-  @add(entry) catch full {
+  entry = Entry { first, last, count: u32(loose.spans.size), parts: :leaf(at) }
+  id = add(edit @entries, entry, @max_entries) catch full {
     @spans.truncate(at)
     fail full
   }
+
+  if place is :hashed(hash) {
+    @leaf_ids.put(region_of(last), hash, id)
+  } else {
+    @rising_leaves.push((last, id))
+  }
+
+  id
 }
+
+// The entry that a leaf has, or else where a new one is to be listed.
+type Place = taken(Id) | rising | hashed(u32)
+
+inline fn LabelStore.find_leaf(self, leaf: [Span], last: u32) -> Place {
+  if @rising_leaves.last().map(((other, _)) => other < last) else true { return :rising }
+  (_, rising) = @rising_leaves[@rising_leaves.partition_point(((other, _)) => other < last)]
+  if @is_leaf_of(rising, leaf) { return :taken(rising) }
+
+  var hash = hash_of(leaf)
+
+  // allow(may-not-terminate): a region has fewer leaves than there are hashes.
+  while @leaf_ids.get(region_of(last), hash) is some(id) {
+    if @is_leaf_of(id, leaf) { return :taken(id) }
+    hash +%= 1
+  }
+
+  :hashed(hash)
+}
+
+fn LabelStore.is_leaf_of(self, id: Id, leaf: [Span]) -> Bool {
+  entry = @entry(id)
+  entry.parts is :leaf(at) and @spans[at..at + entry.count] == leaf
+}
+
+inline fn region_of(last: u32) -> u32 { last / 256 }
 
 fn hash_of(leaf: [Span]) -> u32 {
   var hash: u64 = 0
@@ -481,8 +495,8 @@ fn hash_of(leaf: [Span]) -> u32 {
   u32(hash >> 32)
 }
 
-fn LabelStore.add(edit self, entry: Entry) -> Id fails Full {
-  if @entries.size >= @max_entries { fail Full { max_entries: @max_entries } }
-  @entries.push(entry)
-  Id(@entries.size)
+fn add(edit entries: List<Entry>, entry: Entry, max_entries: Count) -> Id fails Full {
+  if entries.size >= max_entries { fail Full { max_entries } }
+  entries.push(entry)
+  Id(entries.size)
 }
