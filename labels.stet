@@ -10,6 +10,8 @@
 
 pub module
 
+part proofs/labels
+
 import ./src/pair_map { PairMap, Value }
 import ./src/spans { Collector, Span, Window }
 
@@ -125,6 +127,44 @@ pub type LabelStore {
   branch_ids: PairMap,  // By the larger and the smaller id of the two halves.
   unions: Map<(u64, u64), LabelSet> = Map(),  // Those that callers have asked for.
   merges: Map<List<Id>, LabelSet> = Map(),  // Those of entries, whose ids are in order.
+  contents: ProofOnly<List<List<Span>>> = proof_only([]),  // All the ranges of each entry.
+}
+  // No set is stored twice.
+  claim are_distinct(@contents)
+
+  claim are_described(@entries, @contents)
+  claim have_their_parts(@entries, @contents, @spans)
+  claim leaves_are_listed(@entries, @contents, @rising_leaves, @leaf_ids)
+  claim branches_are_listed(@entries, @branch_ids)
+
+  // A union that's remembered is right.
+  claim every key, union in @unions {
+    is_union(@contents, LabelSet { bits: key.0 }, LabelSet { bits: key.1 }, union)
+  }
+  claim every ids, union in @merges { is_merger(@contents, ids, union) }
+
+  claim every method { @extends(old self) }
+
+// Whether a set has a label.
+pub spec fn LabelStore.has(self, set: LabelSet, label: Int) -> Bool {
+  set_has(@contents, set, label)
+}
+
+// Whether a set is one that this store may have returned.
+pub spec fn LabelStore.knows(self, set: LabelSet) -> Bool { is_known(@contents, set) }
+
+// Whether it still has all the sets that it had earlier, with the same labels.
+pub spec fn LabelStore.extends(self, earlier: LabelStore) -> Bool {
+  earlier.contents.is_prefix_of(@contents) and earlier.entries.is_prefix_of(@entries)
+}
+
+// Whether a set is in the one form that this store has for its labels.
+fn LabelStore.is_own(self, set: LabelSet) -> Bool {
+  claim result == @knows(set)
+
+  (size, end) = (size_in(set.bits), end_in(set.bits))
+  if size != stored { return set == empty or 0 < size <= Int(end) }
+  0 < end <= @entries.size and @set_of_entry(Id(end)) == set
 }
 
 // Makes a store for the labels below label_count. It keeps every set that it has made, so
@@ -138,12 +178,19 @@ pub fn LabelStore.entry_count(self) -> Size { @entries.size }
 
 pub fn LabelStore.single(self, label: Int) -> LabelSet {
   require 0 <= label < @label_count
+  claim @knows(result) and every other: Int { @has(result, other) == (other == label) }
 
   LabelSet { bits: pack(1, u32(label + 1)) }
 }
 
 // A union that has been asked for before, in either order, takes at most one lookup.
 pub inline fn LabelStore.union(edit self, a: LabelSet, b: LabelSet) -> LabelSet fails Full {
+  claim if succeeds and (old self).knows(a) and (old self).knows(b) {
+    @knows(result) and every label: Int {
+      @has(result, label) == ((old self).has(a, label) or (old self).has(b, label))
+    }
+  }
+
   if a == b or b == empty { return a }
   if a == empty { return b }
   if joined_range(a.bits, b.bits) is some(bits) { return LabelSet { bits } }
@@ -151,6 +198,8 @@ pub inline fn LabelStore.union(edit self, a: LabelSet, b: LabelSet) -> LabelSet 
 }
 
 fn LabelStore.recall_or_unite(edit self, a: LabelSet, b: LabelSet) -> LabelSet fails Full {
+  claim if succeeds { is_union(@contents, a, b, result) }
+
   if @unions.get(union_key(a, b)) is some(known) { return known }
   union = @unite(a, b)
   @unions[union_key(a, b)] = union
@@ -159,6 +208,9 @@ fn LabelStore.recall_or_unite(edit self, a: LabelSet, b: LabelSet) -> LabelSet f
 
 // Works out the union of two sets, and doesn't remember it.
 internal fn LabelStore.unite(edit self, a: LabelSet, b: LabelSet) -> LabelSet fails Full {
+  require @is_own(a) and @is_own(b)
+  claim if succeeds { is_union(@contents, a, b, result) }
+
   if size_in(a.bits) > 0 and size_in(b.bits) > 0 {
     (x, y) = (span_in(a.bits), span_in(b.bits))
     if x.end < y.start { return @store_spans(Window { spans: [x, y] }) }
@@ -176,8 +228,23 @@ fn union_key(a: LabelSet, b: LabelSet) -> (u64, u64) { (min(a.bits, b.bits), max
 // stores none of the subtotals that taking them two at a time would.
 internal fn LabelStore.union_all(edit self, sets: [LabelSet], loose: [Span] = []) -> LabelSet
     fails Full {
+  require every set in sets { @is_own(set) }
+  require spans.check_tidy(loose)
+  claim if succeeds {
+    @knows(result) and every label: Int {
+      @has(result, label)
+        == (spans.has(loose, label) or any at in 0..sets.size { (old self).has(sets[at], label) })
+    }
+  }
+
   var ids = List<Id>(), ranges = List<Span>()
-  for set in sets {
+  for done, set in sets {
+    invariant are_inside(@contents, ids, 0, max_sets) and spans.none_is_empty(ranges)
+    invariant every label: Int {
+      (any_has(@contents, ids, label) or spans.has(ranges, label))
+        == any at in 0..done { @has(sets[at], label) }
+    }
+
     if size_in(set.bits) == stored {
       ids.push(Id(end_in(set.bits)))
     } else if set != empty {
@@ -186,6 +253,7 @@ internal fn LabelStore.union_all(edit self, sets: [LabelSet], loose: [Span] = []
   }
 
   if ranges.is_empty() { return @merge(ids, Window { spans: loose }) }
+  proof spans.has_joined(ranges, loose)
   ranges.extend(loose)
   spans.put_in_order(edit ranges)
   @merge(ids, Window { spans: ranges })
@@ -224,6 +292,8 @@ fn LabelStore.each_stored_range(self, id: Id, visit: fn(Range)) {
 
   // allow(may-not-terminate): a set has only so many leaves.
   while leaves.next(self) is some(leaf) {
+    invariant leaves.is_in_order(self)
+
     is_cut = leaf[0].start == open.end
     if is_cut { open.end = leaf[0].end }
     for span in leaf[Int(is_cut)..] {
@@ -241,11 +311,42 @@ inline fn LabelStore.entry(self, id: Id) -> Entry { @entries[id - 1] }
 // Each half is within a block of labels half as large, so there are at most 32 levels.
 type Leaves { waiting: [Id; 33], count: Size }
 
+// Whether a leaf that's still to come has this label.
+spec fn Leaves.has(self, store: LabelStore, label: Int) -> Bool {
+  any at in 0..min(@count, 33) { entry_has(store.contents, @waiting[at], label) }
+}
+
+spec fn Leaves.is_in_order(self, store: LabelStore) -> Bool {
+  @count <= 33
+    and (every at in 0..@count { @waiting[at] <= store.entries.size })
+    and every sooner in 0..@count {
+      every later in 0..sooner {
+        store.entries[@waiting[sooner] - 1].last < store.entries[@waiting[later] - 1].first
+      }
+    }
+}
+
 inline fn Leaves.of(id: Id) -> Leaves { Leaves { waiting: [id; 33], count: 1 } }
 
 inline fn Leaves.next(edit self, store: LabelStore) -> [Span]? {
+  proved require @is_in_order(store)
+  claim @is_in_order(store)
+  claim if result is none {
+    every label: Int { not (old self).has(store, label) }
+  }
+
+  claim if result is some(leaf) {
+    not leaf.is_empty() and spans.is_tidy(leaf) and every label: Int {
+      (old self).has(store, label) == (spans.has(leaf, label) or @has(store, label))
+        and (if @has(store, label) { leaf[leaf.size - 1].end <= label })
+    }
+  }
+
   // allow(may-not-terminate): an entry's halves are older than it is.
   while @count > 0 {
+    invariant @is_in_order(store)
+      and every label: Int { @has(store, label) == (old self).has(store, label) }
+
     entry = store.entry(@waiting[@count - 1])
     match entry.parts {
       :leaf(at) => {
@@ -264,12 +365,25 @@ inline fn Leaves.next(edit self, store: LabelStore) -> [Span]? {
 
 // Returns the union of some entries and some loose spans.
 fn LabelStore.merge(edit self, take ids: List<Id>, loose: Window) -> LabelSet fails Full {
+  proved require loose.is_tidy() and are_inside(@contents, ids, loose.start, loose.end)
+  claim if succeeds {
+    @knows(result) and every label: Int {
+      @has(result, label) == (any_has(old @contents, old ids, label) or loose.has(label))
+    }
+  }
+
   if ids.is_empty() { return @store_spans(loose) }
   if ids.size > 1 {
     ids.sort()
     ids.dedup()
   }
 
+  prove every id: Id { ids.has(id) == (old ids).has(id) }
+  prove every label: Int {
+    any_has(@contents, ids, label) == any_has(@contents, old ids, label)
+  }
+
+  prove are_inside(@contents, ids, loose.start, loose.end)
   if ids is [only] { return @add_spans(only, loose) }
   if not loose.spans.is_empty() { return @split_and_merge(ids, loose) }
   if @merges.get(ids) is some(known) { return known }
@@ -281,6 +395,14 @@ fn LabelStore.merge(edit self, take ids: List<Id>, loose: Window) -> LabelSet fa
 // This is `merge` for one entry or none, which needs no lists of ids.
 // allow(may-not-terminate): each level is within a block of labels half as large, so there are 32.
 fn LabelStore.add_spans(edit self, id: Id?, loose: Window) -> LabelSet fails Full {
+  proved require loose.is_tidy()
+  proved require if id is some(only) { is_inside(@contents, only, loose.start, loose.end) }
+  claim if succeeds {
+    @knows(result) and every label: Int {
+      @has(result, label) == (entry_has(old @contents, id else 0, label) or loose.has(label))
+    }
+  }
+
   only = id else return @store_spans(loose)
   if loose.spans.is_empty() { return @set_of_entry(only) }
   entry = @entry(only)
@@ -292,11 +414,19 @@ fn LabelStore.add_spans(edit self, id: Id?, loose: Window) -> LabelSet fails Ful
       both.reserve_exact(entry.count + loose.spans.size)
       both.extend(@spans[at..at + entry.count])
       loose.append_to(edit both)
+      proof spans.has_joined(@contents[only - 1], loose.clipped())
+      prove both == @contents[only - 1] + loose.clipped()
+      prove if loose.has(loose.clipped()[0].start) and entry.last + 1 < loose.clipped()[0].start {
+        spans.is_tidy(both)
+      }
+
       if loose.first() <= Int(entry.last) + 1 { spans.put_in_order(edit both) }
       @store_spans(Window { spans: both })
     }
     :halves(low, high) => {
-      middle = midpoint(min(entry.first, loose.first()), max(entry.last, loose.last()))
+      (first, last) = (min(entry.first, loose.first()), max(entry.last, loose.last()))
+      middle = midpoint(first, last)
+      proof midpoints_agree(first, entry.first, entry.last, last)
       (lower, upper): (Id?, Id?) = if entry.last < middle {
         (only, none)
       } else if entry.first >= middle {
@@ -305,8 +435,16 @@ fn LabelStore.add_spans(edit self, id: Id?, loose: Window) -> LabelSet fails Ful
         (low, high)
       }
 
+      prove every label: Int {
+        entry_has(@contents, lower else 0, label)
+            == (entry_has(@contents, only, label) and label < middle)
+          and entry_has(@contents, upper else 0, label)
+            == (entry_has(@contents, only, label) and label >= middle)
+      }
+
       below = @add_spans(lower, loose.below(middle))
       above = @add_spans(upper, loose.from(middle))
+      prove are_halves(@contents, below, above, first, last)
       @join(below, above)
     }
   }
@@ -314,8 +452,23 @@ fn LabelStore.add_spans(edit self, id: Id?, loose: Window) -> LabelSet fails Ful
 
 // allow(may-not-terminate): each level is within a block of labels half as large, so there are 32.
 fn LabelStore.split_and_merge(edit self, ids: [Id], loose: Window) -> LabelSet fails Full {
+  proved require not ids.is_empty()
+  proved require loose.is_tidy() and are_inside(@contents, ids, loose.start, loose.end)
+  claim if succeeds {
+    @knows(result) and every label: Int {
+      @has(result, label) == (any_has(old @contents, ids, label) or loose.has(label))
+    }
+  }
+
   var first = u32.max_value(), last: u32 = 0, count = 0
-  for id in ids {
+  for done, id in ids {
+    invariant are_inside(@contents, ids[..done], first, last + 1)
+    invariant if done == 0 {
+      first == max_sets and last == 0
+    } else {
+      any_has(@contents, ids, first) and any_has(@contents, ids, last)
+    }
+
     entry = @entry(id)
     (first, last, count) = (min(first, entry.first), max(last, entry.last), count + entry.count)
   }
@@ -327,19 +480,31 @@ fn LabelStore.split_and_merge(edit self, ids: [Id], loose: Window) -> LabelSet f
 
   // There's little to share this near the leaves.
   bounds = Span { start: first, end: last + 1 }
+  prove are_inside(@contents, ids, first, last + 1) and loose.start <= first and last < loose.end
   if count <= leaf_size * (2 * ids.size - 1) {
     return @store_spans(Window { spans: @flatten(ids, loose, bounds) })
   }
 
   middle = midpoint(first, last)
   var low = List<Id>(), high = List<Id>(), cut_leaves = List<Id>()
-  for id in ids {
+  for done, id in ids {
+    invariant are_inside(@contents, low, first, middle)
+      and are_inside(@contents, high, middle, last + 1)
+    invariant are_inside(@contents, cut_leaves, first, last + 1)
+    invariant every label: Int {
+      any_has(@contents, ids[..done], label)
+        == (any_has(@contents, low, label)
+          or any_has(@contents, high, label)
+          or any_has(@contents, cut_leaves, label))
+    }
+
     entry = @entry(id)
     match entry.parts {
       _ if entry.last < middle => low.push(id)
       _ if entry.first >= middle => high.push(id)
       :leaf(_) => cut_leaves.push(id)
       :halves(below, above) => {
+        proof midpoints_agree(first, entry.first, entry.last, last)
         low.push(below)
         high.push(above)
       }
@@ -350,6 +515,7 @@ fn LabelStore.split_and_merge(edit self, ids: [Id], loose: Window) -> LabelSet f
   rest = if cut_leaves.is_empty() { loose } else { Window { spans: widened } }
   below = @merge(low, rest.below(middle))
   above = @merge(high, rest.from(middle))
+  prove are_halves(@contents, below, above, first, last)
   @join(below, above)
 }
 
@@ -372,48 +538,110 @@ pub proof fn midpoints_agree(first: u32, inner_first: u32, inner_last: u32, last
 
 // Lists the labels of some entries and some loose spans, all of which lie inside `bounds`.
 fn LabelStore.flatten(self, ids: [Id], loose: Window, bounds: Span) -> List<Span> {
+  proved require are_inside(@contents, ids, bounds.start, bounds.end) and loose.is_tidy()
+  proved require every label: Int {
+    if loose.has(label) { bounds.start <= label < bounds.end }
+  }
+
+  claim spans.is_tidy(result)
+  claim every label: Int {
+    spans.has(result, label) == (any_has(@contents, ids, label) or loose.has(label))
+  }
+
   var collector = Collector.new(bounds, ids.sum(id => Int(@entry(id).count)) + loose.spans.size)
-  for id in ids {
+  for done, id in ids {
+    invariant collector.is_for(bounds)
+    invariant every label: Int {
+      collector.has(label) == any_has(@contents, ids[..done], label)
+    }
+
     var leaves = Leaves.of(id)
 
     // allow(may-not-terminate): a set has only so many leaves.
     while leaves.next(self) is some(leaf) {
-      for span in leaf { collector.add(span) }
+      invariant collector.is_for(bounds) and leaves.is_in_order(self)
+      invariant every label: Int {
+        if leaves.has(self, label) { entry_has(@contents, id, label) }
+      }
+
+      invariant every label: Int {
+        (collector.has(label) or leaves.has(self, label))
+          == any_has(@contents, ids[..done + 1], label)
+      }
+
+      collector.add_all(Window { spans: leaf })
     }
   }
 
-  for span in loose.spans { collector.add(loose.clip(span)) }
+  collector.add_all(loose)
   collector.finish()
 }
 
 // Returns the set that has these two halves.
 fn LabelStore.join(edit self, low: LabelSet, high: LabelSet) -> LabelSet fails Full {
+  proved require any first: u32 {
+    any last: u32 { are_halves(@contents, low, high, first, last) }
+  }
+
+  claim if succeeds { is_union(@contents, low, high, result) }
+
   if joined_range(low.bits, high.bits) is some(bits) { return LabelSet { bits } }
   ids = [@id_of(low), @id_of(high)]
   (below, above) = (@entry(ids[0]), @entry(ids[1]))
   count = below.count + above.count - u32(below.last + 1 == above.first)
+  prove below.first < above.last and below.last < middle_of(below.first, above.last) <= above.first
   if count <= leaf_size {
     bounds = Span { start: below.first, end: above.last + 1 }
     return @store_spans(Window { spans: @flatten(ids, Window { spans: [] }, bounds) })
   }
 
-  (newer, older) = (max(ids[0], ids[1]), min(ids[0], ids[1]))
-  if @branch_ids.get(newer, older) is some(known) { return @set_of_entry(known) }
   entry = Entry { first: below.first, last: above.last, count, parts: :halves(ids[0], ids[1]) }
+  spec all = spans.chained(@contents[ids[0] - 1], @contents[ids[1] - 1])
+  @set_of_entry(@branch(entry, ids[0], ids[1], proof_only(all)))
+}
+
+// Returns the branch that has these halves, which is a new one only if there's none yet.
+inline fn LabelStore.branch(
+  edit self,
+  entry: Entry,
+  low: Id,
+  high: Id,
+  all: ProofOnly<List<Span>>,
+) -> Id fails Full {
+  proved require entry.parts == :halves(low, high)
+  proved require describes(entry, all) and has_its_parts(entry, all, @contents, @spans)
+  claim if succeeds {
+    result <= @entries.size
+      and every label: Int { entry_has(@contents, result, label) == spans.has(all, label) }
+  }
+
+  (newer, older) = (max(low, high), min(low, high))
+  if @branch_ids.get(newer, older) is some(known) { return known }
+  proof branch_is_new(self, entry, low, high, all)
   id = add(edit @entries, entry, @max_entries)
   @branch_ids.put(newer, older, id)
-  @set_of_entry(id)
+  @contents = proof_only(@contents + [all])
+  proof sets_are_kept(old @contents, @contents)
+  proof leaves_stay_listed(old @entries, old @contents, @rising_leaves, @leaf_ids, entry, all)
+  id
 }
 
 // allow(may-not-terminate): each level is within a block of labels half as large, so there are 32.
 fn LabelStore.store_spans(edit self, loose: Window) -> LabelSet fails Full {
+  proved require loose.is_tidy()
+  claim if succeeds {
+    @knows(result) and every label: Int { @has(result, label) == loose.has(label) }
+  }
+
   if loose.spans.is_empty() { return empty }
   if loose.spans.size == 1 and as_range(loose.first(), loose.last()) is some(set) { return set }
   if loose.spans.size <= leaf_size { return @set_of_entry(@leaf(loose)) }
 
-  middle = midpoint(loose.first(), loose.last())
+  (first, last) = (loose.first(), loose.last())
+  middle = midpoint(first, last)
   below = @store_spans(loose.below(middle))
   above = @store_spans(loose.from(middle))
+  prove are_halves(@contents, below, above, first, last)
   @join(below, above)
 }
 
@@ -422,6 +650,9 @@ fn as_range(first: u32, last: u32) -> LabelSet? {
 }
 
 fn LabelStore.set_of_entry(self, id: Id) -> LabelSet {
+  claim @knows(result)
+    and every label: Int { @has(result, label) == entry_has(@contents, id, label) }
+
   entry = @entry(id)
   if entry.count == 1 and as_range(entry.first, entry.last) is some(set) { return set }
   LabelSet { bits: pack(stored, id) }
@@ -429,16 +660,27 @@ fn LabelStore.set_of_entry(self, id: Id) -> LabelSet {
 
 // Returns the entry of a set that isn't empty, and makes one if it's a range.
 fn LabelStore.id_of(edit self, set: LabelSet) -> Id fails Full {
+  proved require @knows(set) and set != empty
+  claim if succeeds {
+    result <= @entries.size and every label: Int {
+      entry_has(@contents, result, label) == (old self).has(set, label)
+    }
+  }
+
   if size_in(set.bits) == stored { return Id(end_in(set.bits)) }
   @leaf(Window { spans: [span_in(set.bits)] })
 }
 
 // Returns the leaf that has these ranges, which is a new one only if there's none yet.
 fn LabelStore.leaf(edit self, loose: Window) -> Id fails Full {
+  proved require loose.is_tidy() and 0 < loose.spans.size <= leaf_size
+  claim if succeeds { @contents.get(result - 1) == loose.clipped() }
+
   // They're put where a new leaf's would go, and are taken off again if they aren't needed.
   at = @spans.size
   loose.append_to(edit @spans)
   (first, last) = (loose.first(), loose.last())
+  spec before = self
   place = @find_leaf(@spans[at..], last)
   if place is :taken(id) {
     @spans.truncate(at)
@@ -457,6 +699,8 @@ fn LabelStore.leaf(edit self, loose: Window) -> Id fails Full {
     @rising_leaves.push((last, id))
   }
 
+  @contents = proof_only(@contents + [loose.clipped()])
+  proof sets_are_kept(before.contents, @contents)
   id
 }
 
@@ -464,6 +708,15 @@ fn LabelStore.leaf(edit self, loose: Window) -> Id fails Full {
 type Place = taken(Id) | rising | hashed(u32)
 
 inline fn LabelStore.find_leaf(self, leaf: [Span], last: u32) -> Place {
+  proved require 0 < leaf.size <= leaf_size and last + 1 == leaf[leaf.size - 1].end
+  claim if result is :taken(id) { @contents.get(id - 1) == leaf } else { not @contents.has(leaf) }
+  claim (result is :rising) == (every at in 0..@rising_leaves.size { @rising_leaves[at].0 < last })
+    or result is :taken(_)
+  claim if result is :hashed(hash) {
+    @leaf_ids.value(region_of(last), hash) == 0
+      and is_reached(@leaf_ids, region_of(last), home_of(leaf), hash)
+  }
+
   if @rising_leaves.last().map(((other, _)) => other < last) else true { return :rising }
   (_, rising) = @rising_leaves[@rising_leaves.partition_point(((other, _)) => other < last)]
   if @is_leaf_of(rising, leaf) { return :taken(rising) }
@@ -472,6 +725,13 @@ inline fn LabelStore.find_leaf(self, leaf: [Span], last: u32) -> Place {
 
   // allow(may-not-terminate): a region has fewer leaves than there are hashes.
   while @leaf_ids.get(region_of(last), hash) is some(id) {
+    invariant is_reached(@leaf_ids, region_of(last), home_of(leaf), hash)
+    invariant every other: u32 {
+      if other -% home_of(leaf) < hash -% home_of(leaf) {
+        @contents.get(@leaf_ids.value(region_of(last), other) - 1) != leaf
+      }
+    }
+
     if @is_leaf_of(id, leaf) { return :taken(id) }
     hash +%= 1
   }
@@ -480,6 +740,9 @@ inline fn LabelStore.find_leaf(self, leaf: [Span], last: u32) -> Place {
 }
 
 fn LabelStore.is_leaf_of(self, id: Id, leaf: [Span]) -> Bool {
+  proved require leaf.size <= leaf_size
+  claim result == (@contents.get(id - 1) == leaf)
+
   entry = @entry(id)
   entry.parts is :leaf(at) and @spans[at..at + entry.count] == leaf
 }

@@ -20,6 +20,18 @@ pub spec fn is_tidy(spans: [Span]) -> Bool {
   }
 }
 
+pub fn check_tidy(spans: [Span]) -> Bool {
+  claim result == is_tidy(spans)
+
+  for at, span in spans {
+    invariant is_tidy(spans[..at])
+
+    if span.start >= span.end or (at > 0 and spans[at - 1].end >= span.start) { return false }
+  }
+
+  true
+}
+
 // The part of some ordered spans that lies from start up to end. The first and last spans may reach
 // outside it, which lets a long list be cut in two without a copy.
 pub data Window { spans: [Span], start: u32 = 0, end: u32 = u32.max_value() }
@@ -152,7 +164,7 @@ pub inline fn Collector.add(edit self, span: Span) {
   }
 
   claim if none_is_empty(old @listed) and span.start < span.end {
-    every label: Int {
+    none_is_empty(@listed) and every label: Int {
       @has(label) == ((old self).has(label) or span.start <= label < span.end)
     }
   }
@@ -161,6 +173,47 @@ pub inline fn Collector.add(edit self, span: Span) {
   if @bits.is_empty() or size >= 64 { return @list(span) }
 
   mark(edit @bits, span.start - @base, size)
+}
+
+pub inline fn Collector.add_all(edit self, window: Window) {
+  spec is_sound = window.is_tidy() and none_is_empty(old @listed)
+  claim every bounds: Span {
+    if window.is_tidy()
+        and (old self).is_for(bounds)
+        and (every label: Int {
+          if window.has(label) { bounds.start <= label < bounds.end }
+        }) {
+      @is_for(bounds)
+    }
+  }
+
+  claim if is_sound {
+    every label: Int { @has(label) == ((old self).has(label) or window.has(label)) }
+  }
+
+  for done, span in window.spans {
+    invariant every bounds: Span {
+      if window.is_tidy()
+          and (old self).is_for(bounds)
+          and (every label: Int {
+            if window.has(label) { bounds.start <= label < bounds.end }
+          }) {
+        @is_for(bounds)
+      }
+    }
+
+    invariant if is_sound {
+      none_is_empty(@listed) and every label: Int {
+        @has(label) == ((old self).has(label) or has(window.clipped()[..done], label))
+      }
+    }
+
+    prove if window.is_tidy() {
+      window.has(window.clip(span).start) and window.has(window.clip(span).end - 1)
+    }
+
+    @add(window.clip(span))
+  }
 }
 
 inline fn mark(edit bits: [u64], at: u32, size: u32) {

@@ -79,3 +79,60 @@ proof fn run_ends(bits: [u64], base: u32, count: Int, runs: [Span], start: u32, 
 
   has_joined(runs, [Span { start, end: at }])
 }
+
+// Returns the spans of two sets, the second of which comes after the first, and may touch it.
+pub spec fn chained(low: [Span], high: [Span]) -> [Span] {
+  opaque
+
+  claim if is_tidy(low)
+      and is_tidy(high)
+      and low.last() is some(a)
+      and high.first() is some(b)
+      and a.end <= b.start {
+    is_tidy(result)
+      and result.size == low.size + high.size - (if a.end == b.start { 1 } else { 0 })
+      and every label: Int { has(result, label) == (has(low, label) or has(high, label)) }
+  }
+
+  proof has_joined(low, high)
+
+  if low.last() is some(a) and high.first() is some(b) and a.end == b.start {
+    (before, middle, after) =
+      (low[..low.size - 1], [Span { start: a.start, end: b.end }], high[1..])
+    proof has_joined(before, [a])
+    proof has_joined([b], after)
+    proof has_joined(before, middle)
+    proof has_joined(before + middle, after)
+    return before + middle + after
+  }
+
+  low + high
+}
+
+// A set can be written as tidy spans in only one way.
+pub proof fn tidy_is_unique(a: [Span], b: [Span]) {
+  require is_tidy(a), is_tidy(b), every label: Int { has(a, label) == has(b, label) }
+  claim a == b
+  decreases a.size
+
+  if a.last() is some(x) {
+    prove has(a, x.start) and has(a, x.end - 1) and not has(a, x.start - 1)
+  }
+
+  if b.last() is some(y) {
+    prove has(b, y.start) and has(b, y.end - 1) and not has(b, y.start - 1)
+  }
+
+  if a.last() is some(x) and b.last() is some(y) {
+    prove x == y
+    prove every label: Int {
+      has(a[..a.size - 1], label) == (has(a, label) and label < x.start)
+    }
+
+    prove every label: Int {
+      has(b[..b.size - 1], label) == (has(b, label) and label < y.start)
+    }
+
+    tidy_is_unique(a[..a.size - 1], b[..b.size - 1])
+  }
+}

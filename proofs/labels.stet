@@ -1,0 +1,242 @@
+// What's always true of a LabelStore's fields, and the lemmas that keep it so.
+
+part of labels
+
+spec fn entry_has(contents: [List<Span>], id: Int, label: Int) -> Bool {
+  0 < id <= contents.size and spans.has(contents[id - 1], label)
+}
+
+spec fn any_has(contents: [List<Span>], ids: [Id], label: Int) -> Bool {
+  any at in 0..ids.size { entry_has(contents, ids[at], label) }
+}
+
+spec fn set_has(contents: [List<Span>], set: LabelSet, label: Int) -> Bool {
+  if size_in(set.bits) == stored {
+    entry_has(contents, end_in(set.bits), label)
+  } else {
+    in_range(set.bits, label)
+  }
+}
+
+// A set is passed around as an id only if it can't be as a range.
+spec fn is_known(contents: [List<Span>], set: LabelSet) -> Bool {
+  (size, end) = (size_in(set.bits), end_in(set.bits))
+  if size != stored { return set == empty or 0 < size <= Int(end) }
+  0 < end <= contents.size
+    and not (contents[end - 1].size == 1
+      and contents[end - 1][0].end - contents[end - 1][0].start <= i32.max_value())
+}
+
+spec fn is_union(contents: [List<Span>], a: LabelSet, b: LabelSet, union: LabelSet) -> Bool {
+  is_known(contents, a)
+    and is_known(contents, b)
+    and is_known(contents, union)
+    and every label: Int {
+      set_has(contents, union, label)
+        == (set_has(contents, a, label) or set_has(contents, b, label))
+    }
+}
+
+spec fn is_merger(contents: [List<Span>], ids: [Id], union: LabelSet) -> Bool {
+  (every at in 0..ids.size { ids[at] <= contents.size })
+    and is_known(contents, union)
+    and every label: Int {
+      set_has(contents, union, label) == any_has(contents, ids, label)
+    }
+}
+
+// Whether there's such an entry, and its labels are all from start up to end.
+spec fn is_inside(contents: [List<Span>], id: Id, start: Int, end: Int) -> Bool {
+  id <= contents.size and every label: Int {
+    if entry_has(contents, id, label) { start <= label < end }
+  }
+}
+
+spec fn are_inside(contents: [List<Span>], ids: [Id], start: Int, end: Int) -> Bool {
+  every at in 0..ids.size { is_inside(contents, ids[at], start, end) }
+}
+
+spec fn middle_of(first: u32, last: u32) -> Int {
+  claim if first < last { first < result <= last }
+
+  if first < last { midpoint(first, last) } else { 0 }
+}
+
+// Whether these are what a set from first to last is split into.
+spec fn are_halves(
+  contents: [List<Span>],
+  low: LabelSet,
+  high: LabelSet,
+  first: u32,
+  last: u32,
+) -> Bool {
+  is_known(contents, low)
+    and is_known(contents, high)
+    and set_has(contents, low, first)
+    and set_has(contents, high, last)
+    and (every label: Int {
+      if set_has(contents, low, label) { first <= label < middle_of(first, last) }
+    })
+    and (every label: Int {
+      if set_has(contents, high, label) { middle_of(first, last) <= label <= last }
+    })
+}
+
+spec fn are_distinct(contents: [List<Span>]) -> Bool {
+  opaque
+  every later in 0..contents.size {
+    every earlier in 0..later { contents[earlier] != contents[later] }
+  }
+}
+
+spec fn describes(entry: Entry, all: [Span]) -> Bool {
+  spans.is_tidy(all)
+    and 0 < all.size
+    and entry.count == all.size
+    and entry.first == all[0].start
+    and entry.last + 1 == all[all.size - 1].end
+    and spans.has(all, entry.first)
+    and spans.has(all, entry.last)
+    and every label: Int {
+      if spans.has(all, label) { entry.first <= label <= entry.last }
+    }
+}
+
+spec fn are_described(entries: [Entry], contents: [List<Span>]) -> Bool {
+  entries.size == contents.size
+    and every at in 0..entries.size { describes(entries[at], contents[at]) }
+}
+
+// A set's form depends only on its labels.
+spec fn has_its_parts(entry: Entry, all: [Span], contents: [List<Span>], leaves: [Span]) -> Bool {
+  match entry.parts {
+    :leaf(at) =>
+      all.size <= leaf_size and at + all.size <= leaves.size and leaves[at..at + all.size] == all
+    :halves(low, high) => all.size > leaf_size
+      and entry.first < entry.last
+      and low <= contents.size
+      and high <= contents.size
+      and every label: Int {
+        entry_has(contents, low, label)
+            == (spans.has(all, label) and label < middle_of(entry.first, entry.last))
+          and entry_has(contents, high, label)
+            == (spans.has(all, label) and label >= middle_of(entry.first, entry.last))
+      }
+  }
+}
+
+spec fn have_their_parts(entries: [Entry], contents: [List<Span>], leaves: [Span]) -> Bool {
+  entries.size == contents.size
+    and every at in 0..entries.size { has_its_parts(entries[at], contents[at], contents, leaves) }
+}
+
+spec fn home_of(leaf: [Span]) -> u32 {
+  opaque
+  if leaf.size <= leaf_size { hash_of(leaf) } else { 0 }
+}
+
+// Whether every hash from `home` up to this one, wrapping around, is taken.
+spec fn is_reached(leaf_ids: PairMap, region: u32, home: u32, hash: u32) -> Bool {
+  every other: u32 {
+    if other -% home < hash -% home { leaf_ids.value(region, other) != 0 }
+  }
+}
+
+spec fn is_listed(id: Int, last: u32, home: u32, rising: [(u32, Id)], leaf_ids: PairMap) -> Bool {
+  rising.last() is some((top, _))
+    and last <= top
+    and ((any at in 0..rising.size { rising[at].0 == last and rising[at].1 == id })
+      or any hash: u32 {
+        leaf_ids.value(region_of(last), hash) == id
+          and is_reached(leaf_ids, region_of(last), home, hash)
+      })
+}
+
+// Whether `find_leaf` would come to each leaf.
+spec fn leaves_are_listed(
+  entries: [Entry],
+  contents: [List<Span>],
+  rising: [(u32, Id)],
+  leaf_ids: PairMap,
+) -> Bool {
+  opaque
+  entries.size == contents.size
+    and (every later in 0..rising.size {
+      every earlier in 0..later { rising[earlier].0 < rising[later].0 }
+    })
+    and every at in 0..entries.size {
+      entries[at].parts is not :leaf(_)
+        or is_listed(at + 1, entries[at].last, home_of(contents[at]), rising, leaf_ids)
+    }
+}
+
+// Whether the map has every branch, and nothing else.
+spec fn branches_are_listed(entries: [Entry], branch_ids: PairMap) -> Bool {
+  opaque
+  (every at in 0..entries.size {
+    if entries[at].parts is :halves(low, high) {
+      branch_ids.value(max(low, high), min(low, high)) == at + 1
+    }
+  })
+    and every newer: u32 {
+      every older: u32 {
+        branch_ids.value(newer, older) == 0
+          or (entries.get(branch_ids.value(newer, older) - 1) is some(entry)
+            and entry.parts is :halves(low, high)
+            and newer == max(low, high)
+            and older == min(low, high))
+      }
+    }
+}
+
+proof fn sets_are_kept(earlier: [List<Span>], later: [List<Span>]) {
+  require earlier.is_prefix_of(later)
+  claim every id in 0..=earlier.size {
+    every label: Int { entry_has(later, id, label) == entry_has(earlier, id, label) }
+  }
+
+  claim every set: LabelSet {
+    if is_known(earlier, set) {
+      is_known(later, set)
+        and every label: Int { set_has(later, set, label) == set_has(earlier, set, label) }
+    }
+  }
+}
+
+// An equal set would have had the same halves, and so would have been found by them.
+proof fn branch_is_new(store: LabelStore, entry: Entry, low: Id, high: Id, all: List<Span>) {
+  require entry.parts == :halves(low, high),
+    describes(entry, all),
+    has_its_parts(entry, all, store.contents, store.spans)
+  require store.branch_ids.value(max(low, high), min(low, high)) == 0
+  claim every at in 0..store.contents.size { store.contents[at] != all } by {
+    if store.contents[at] == all and store.entries[at].parts is :halves(below, above) {
+      prove store.entries[at].first == entry.first and store.entries[at].last == entry.last
+      entries_are_unique(store, low, below)
+      entries_are_unique(store, high, above)
+    }
+  }
+}
+
+proof fn entries_are_unique(store: LabelStore, a: Id, b: Id) {
+  require a <= store.contents.size, b <= store.contents.size
+  require every label: Int {
+    entry_has(store.contents, a, label) == entry_has(store.contents, b, label)
+  }
+
+  claim a == b
+
+  spans.tidy_is_unique(store.contents[a - 1], store.contents[b - 1])
+}
+
+proof fn leaves_stay_listed(
+  entries: [Entry],
+  contents: [List<Span>],
+  rising: [(u32, Id)],
+  leaf_ids: PairMap,
+  branch: Entry,
+  all: List<Span>,
+) {
+  require leaves_are_listed(entries, contents, rising, leaf_ids), branch.parts is :halves(_, _)
+  claim leaves_are_listed(entries + [branch], contents + [all], rising, leaf_ids)
+}
