@@ -145,6 +145,12 @@ pub type LabelStore {
 
   claim every method { @extends(old self) }
 
+  // A union is only refused when the store really is full.
+  claim every method {
+    if fails { @entries.size >= @max_entries }
+  }
+  claim every method { @max_entries == old @max_entries }
+
 // Whether a set has a label.
 pub spec fn LabelStore.has(self, set: LabelSet, label: Int) -> Bool {
   set_has(@contents, set, label)
@@ -156,6 +162,25 @@ pub spec fn LabelStore.knows(self, set: LabelSet) -> Bool { is_known(@contents, 
 // Whether it still has all the sets that it had earlier, with the same labels.
 pub spec fn LabelStore.extends(self, earlier: LabelStore) -> Bool {
   earlier.contents.is_prefix_of(@contents) and earlier.entries.is_prefix_of(@entries)
+}
+
+// Equal sets always share one entry, or one range.
+pub proof fn equal_sets_are_one(store: LabelStore, a: LabelSet, b: LabelSet) {
+  require store.knows(a), store.knows(b)
+  claim (a == b) == every label: Int { store.has(a, label) == store.has(b, label) }
+
+  if every label: Int { store.has(a, label) == store.has(b, label) } {
+    spans.tidy_is_unique(spans_of(store.contents, a), spans_of(store.contents, b))
+  }
+}
+
+// Whether these are just a set's labels, in order, as ranges that don't touch.
+pub spec fn LabelStore.is_listing(self, set: LabelSet, ranges: [Range]) -> Bool {
+  (every at in 0..ranges.size { ranges[at].start < ranges[at].end })
+    and (every at in 1..ranges.size { ranges[at - 1].end < ranges[at].start })
+    and every label: Int {
+      @has(set, label) == any at in 0..ranges.size { ranges[at].start <= label < ranges[at].end }
+    }
 }
 
 // Whether a set is in the one form that this store has for its labels.
@@ -261,6 +286,8 @@ internal fn LabelStore.union_all(edit self, sets: [LabelSet], loose: [Span] = []
 
 // Returns a set's labels in order, as ranges that don't touch.
 pub inline fn LabelStore.ranges(self, set: LabelSet) -> List<Range> {
+  claim if @knows(set) { @is_listing(set, result) }
+
   size = size_in(set.bits)
   end = Int(end_in(set.bits))
   if size > 0 { return [Range { start: end - size, end }] }
@@ -268,9 +295,17 @@ pub inline fn LabelStore.ranges(self, set: LabelSet) -> List<Range> {
 }
 
 fn LabelStore.stored_ranges(self, id: Id) -> List<Range> {
+  claim id <= @contents.size and are_ranges_of(result, @contents[id - 1])
+
   var found = List<Range>()
   found.reserve_exact(@entry(id).count)
-  @each_stored_range(id, range => found.push(range))
+  @each_stored_range(id, range => {
+    invariant found.size <= @contents[id - 1].size
+      and are_ranges_of(found, @contents[id - 1][..found.size])
+
+    found.push(range)
+  })
+
   found
 }
 
@@ -289,19 +324,47 @@ fn LabelStore.each_stored_range(self, id: Id, visit: fn(Range)) {
   // A midpoint may have cut a range in two, so a leaf's last range waits for the next leaf.
   var open = Span { start: @entry(id).first, end: @entry(id).first }
   var leaves = Leaves.of(id)
+  spec all = @contents[id - 1]
+  spec var visited = 0
 
   // allow(may-not-terminate): a set has only so many leaves.
   while leaves.next(self) is some(leaf) {
-    invariant leaves.is_in_order(self)
+    invariant leaves.is_in_order(self) and is_partway(all, visited, open)
+    invariant every label: Int {
+      leaves.has(self, label) == (spans.has(all, label) and label >= open.end)
+    }
 
+    invariant open.end > open.start or visited == 0
+
+    spec after = leaf[leaf.size - 1].end
+    prove every label: Int {
+      spans.has(leaf, label) == (spans.has(all, label) and open.end <= label < after)
+    }
+
+    proof first_span_follows(all, visited, open, leaf)
     is_cut = leaf[0].start == open.end
     if is_cut { open.end = leaf[0].end }
-    for span in leaf[Int(is_cut)..] {
+    spec from = if is_cut { 1 } else { 0 }
+    for at, span in leaf[Int(is_cut)..] {
+      invariant is_partway(all, visited, open) and open.start < open.end
+      invariant if at + from > 0 {
+        open.end == leaf[at + from - 1].end
+      } else {
+        open.end < leaf[0].start
+      }
+
+      invariant every label: Int {
+        spans.has(leaf[at + from..], label) == (spans.has(all, label) and open.end <= label < after)
+      }
+
+      proof first_span_follows(all, visited, open, leaf[at + from..])
       visit(Range { start: open.start, end: open.end })
+      spec visited += 1
       open = copy span
     }
   }
 
+  proof nothing_follows(all, visited, open)
   visit(Range { start: open.start, end: open.end })
 }
 

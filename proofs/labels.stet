@@ -240,3 +240,61 @@ proof fn leaves_stay_listed(
   require leaves_are_listed(entries, contents, rising, leaf_ids), branch.parts is :halves(_, _)
   claim leaves_are_listed(entries + [branch], contents + [all], rising, leaf_ids)
 }
+
+spec fn spans_of(contents: [List<Span>], set: LabelSet) -> [Span] {
+  if size_in(set.bits) == stored { return contents.get(end_in(set.bits) - 1) else [] }
+  if 0 <= start_in(set.bits) < end_in(set.bits) {
+    [Span { start: u32(start_in(set.bits)), end: end_in(set.bits) }]
+  } else {
+    []
+  }
+}
+
+spec fn are_ranges_of(ranges: [Range], all: [Span]) -> Bool {
+  ranges.size == all.size and every at in 0..all.size {
+    ranges[at].start == all[at].start and ranges[at].end == all[at].end
+  }
+}
+
+// Whether `open` is the first part of the span at this position.
+spec fn is_partway(all: [Span], at: Int, open: Span) -> Bool {
+  0 <= at < all.size and open.start == all[at].start and open.start <= open.end <= all[at].end
+}
+
+proof fn first_span_follows(all: [Span], at: Int, open: Span, leaf: [Span]) {
+  require spans.is_tidy(all), is_partway(all, at, open), spans.is_tidy(leaf), leaf.size > 0
+  require every label: Int {
+    spans.has(leaf, label)
+      == (spans.has(all, label) and open.end <= label < leaf[leaf.size - 1].end)
+  }
+
+  claim open.end <= leaf[0].start
+  claim if leaf[0].start == open.end {
+    leaf[0].end <= all[at].end
+  } else {
+    open == all[at] and is_partway(all, at + 1, leaf[0])
+  }
+
+  prove spans.has(leaf, leaf[0].start) and not spans.has(leaf, leaf[0].start - 1)
+  prove not spans.has(all, all[at].end)
+  prove spans.has(leaf, all[at].end) == false
+
+  if leaf[0].start != open.end {
+    prove not spans.has(leaf, open.end)
+    prove open == all[at] and at + 1 < all.size
+    prove spans.has(all, all[at + 1].start) and not spans.has(all, all[at + 1].end)
+    prove spans.has(leaf, all[at + 1].start)
+    prove not spans.has(leaf, all[at + 1].end)
+  }
+}
+
+proof fn nothing_follows(all: [Span], at: Int, open: Span) {
+  require spans.is_tidy(all), is_partway(all, at, open)
+  require every label: Int {
+    if spans.has(all, label) { label < open.end }
+  }
+
+  claim open == all[at] and at == all.size - 1
+
+  prove spans.has(all, all[all.size - 1].end - 1)
+}
