@@ -174,6 +174,15 @@ pub proof fn equal_sets_are_one(store: LabelStore, a: LabelSet, b: LabelSet) {
   }
 }
 
+pub proof fn extending_keeps_sets(earlier: LabelStore, later: LabelStore) {
+  require later.extends(earlier)
+  claim every set: LabelSet {
+    if earlier.knows(set) {
+      later.knows(set) and every label: Int { later.has(set, label) == earlier.has(set, label) }
+    }
+  }
+}
+
 // Whether these are just a set's labels, in order, as ranges that don't touch.
 pub spec fn LabelStore.is_listing(self, set: LabelSet, ranges: [Range]) -> Bool {
   (every at in 0..ranges.size { ranges[at].start < ranges[at].end })

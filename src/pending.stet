@@ -6,6 +6,8 @@
 // A note has two operands, and room for ranges that are added to them later, in rising order.
 // That's how a total grows as a program reads its input, and it takes two bytes for each label.
 
+part proofs/pending
+
 import ../labels { Full, LabelSet, LabelStore, end_in, pack, size_in }
 import ./spans { Collector, Span }
 
@@ -60,15 +62,70 @@ pub type Pending {
   notes: List<Note> = [],     // In the order of their words.
   positions: List<u32> = [],  // A copy of each note's position, which is quicker to search.
   recent: List<Recent> = [],
-  searches: Int = 0,
+  searches: Size = 0,
 }
 
-pub fn Pending.new() -> Pending { Pending {} }
+// Whether a taint has a label.
+pub spec fn Pending.has(self, taint: Taint, label: Int, store: LabelStore) -> Bool {
+  decreases depth(taint)
+
+  if not taint.is_pending() { return store.has(LabelSet { bits: taint.bits }, label) }
+  note = @notes.get(@index_of(taint)) else return false
+  words_have(@words, taint.position(), note.origin, label)
+    or (depth(note.left) < depth(taint) and @has(note.left, label, store))
+    or (depth(note.right) < depth(taint) and @has(note.right, label, store))
+}
+
+// Whether a taint is one of the store's sets, or a union that's noted here.
+pub spec fn Pending.knows(self, taint: Taint, store: LabelStore) -> Bool {
+  if taint.is_pending() { @is_noted(taint) } else { store.knows(LabelSet { bits: taint.bits }) }
+}
+
+pub spec fn Pending.is_union(self, a: Taint, b: Taint, union: Taint, store: LabelStore) -> Bool {
+  @knows(a, store) and @knows(b, store) and @knows(union, store) and every label: Int {
+    @has(union, label, store) == (@has(a, label, store) or @has(b, label, store))
+  }
+}
+
+// Whether every taint that it knew earlier still has the same labels.
+pub spec fn Pending.keeps(
+  self,
+  store: LabelStore,
+  earlier: Pending,
+  earlier_store: LabelStore,
+) -> Bool {
+  every taint: Taint {
+    if earlier.knows(taint, earlier_store) {
+      @knows(taint, store) and every label: Int {
+        @has(taint, label, store) == earlier.has(taint, label, earlier_store)
+      }
+    }
+  }
+}
+
+// What the claims below assume, and keep true. It can't be a claim on the type, since compiled code
+// writes to `words` too, and isn't proved to keep it.
+pub spec fn Pending.is_sound(self, store: LabelStore) -> Bool {
+  opaque
+  @is_laid_out()
+    and (every index in 0..@notes.size { @is_sound_note(@notes[index], store) })
+    and every slot in 0..@recent.size {
+      @is_union(@recent[slot].left, @recent[slot].right, @recent[slot].union, store)
+    }
+}
+
+pub fn Pending.new() -> Pending {
+  claim every store: LabelStore { result.is_sound(store) }
+
+  Pending {}
+}
 
 pub fn Pending.note_count(self) -> Size { @notes.size }
 
 // Forgets every union, so any pending taint that's still wanted has to be settled first.
 pub fn Pending.clear(edit self) {
+  claim every store: LabelStore { @is_sound(store) }
+
   @words.clear()
   @notes.clear()
   @positions.clear()
@@ -76,11 +133,26 @@ pub fn Pending.clear(edit self) {
 }
 
 pub inline fn Pending.union(edit self, a: Taint, b: Taint) -> Taint {
-  quick_union(edit @words, a, b) else @recall_or_note(a, b)
+  claim every store: LabelStore {
+    if (old self).is_sound(store) and (old self).knows(a, store) and (old self).knows(b, store) {
+      @is_sound(store) and @keeps(store, old self, store) and @is_union(a, b, result, store)
+    }
+  }
+
+  quick = quick_union(edit @words, a, b)
+  proof quick_union_is_right(old self, self, a, b, quick)
+  quick else @recall_or_note(a, b)
 }
 
 // Returns a union if it needs no new note.
 pub inline fn quick_union(edit words: [u16], a: Taint, b: Taint) -> Taint? {
+  claim only_fills(old words, words)
+  claim if result is some(union) {
+    is_quick_union(old words, words, a, b, union)
+  } else {
+    a != clean and b != clean
+  }
+
   if a == b or b == clean { return a }
   if size_in(b.bits) > 0 { return quick_add(edit words, a, b) }
   if size_in(a.bits) > 0 { return quick_add(edit words, b, a) }
@@ -89,6 +161,11 @@ pub inline fn quick_union(edit words: [u16], a: Taint, b: Taint) -> Taint? {
 
 // The same, where the second operand is known to be a range.
 pub inline fn quick_add(edit words: [u16], total: Taint, range: Taint) -> Taint? {
+  claim only_fills(old words, words)
+  claim if size_in(range.bits) > 0 and result is some(union) {
+    is_quick_sum(old words, words, total, range, union)
+  }
+
   if not total.is_pending() {
     return if total == clean {
       range
@@ -100,6 +177,7 @@ pub inline fn quick_add(edit words: [u16], total: Taint, range: Taint) -> Taint?
   extra = Int(size_in(range.bits)) - 1
   step = Int(end_in(range.bits)) - extra - end_in(total.bits)
   if not 0 < step <= longer {
+    proof has_last_label(words, total.position())
     return if step == 0 and extra == 0 { total } else { none }
   }
 
@@ -110,16 +188,24 @@ pub inline fn quick_add(edit words: [u16], total: Taint, range: Taint) -> Taint?
     if extra >= wall - longer or not put(edit words, position, u16(longer + extra)) { return none }
   }
 
+  proof filling_keeps_words(old words, words, total.position())
   Taint { bits: pack(i32(-position), end_in(range.bits)) }
 }
 
 // Returns a total with one more label, which ends at `end`, if its note has a vacant word for it.
 pub inline fn quick_append(edit words: [u16], total: Taint, end: Int) -> Taint? {
+  claim only_fills(old words, words)
+  claim if starts_with_walls(old words) and result is some(union) {
+    0 < end <= u32.max_value()
+      and is_quick_sum(old words, words, total, of_input(1, u32(end)), union)
+  }
+
   // For anything but a pending union, this is out of range or is one of the first three walls.
   edit word = words.get(total.position() + 1) else return none
   step = end - end_in(total.bits)
   if word != vacant or not 0 < step <= longer { return none }
   word = u16(step)
+  proof filling_keeps_words(old words, words, total.position())
   Taint { bits: pack(size_in(total.bits) - 1, u32(end)) }
 }
 
@@ -132,7 +218,14 @@ inline fn put(edit words: [u16], position: Int, word: u16) -> Bool {
   true
 }
 
-pub fn Pending.recall_or_note(edit self, a: Taint, b: Taint) -> Taint {
+fn Pending.recall_or_note(edit self, a: Taint, b: Taint) -> Taint {
+  proved require a != clean and b != clean
+  claim every store: LabelStore {
+    if (old self).is_sound(store) and (old self).knows(a, store) and (old self).knows(b, store) {
+      @is_sound(store) and @keeps(store, old self, store) and @is_union(a, b, result, store)
+    }
+  }
+
   if @notes.is_empty() {
     @words.grow_to(2, wall)  // Positions 0 and 1 would look like LabelSets.
     @recent.grow_to(recent_count, Recent {})
@@ -153,11 +246,21 @@ pub fn Pending.recall_or_note(edit self, a: Taint, b: Taint) -> Taint {
   if room > 0 { @words.grow_by(room, vacant) }
   union = Taint { bits: pack(i32(-position), origin) }
   @recent[slot] = Recent { left, right, union }
+  prove every store: LabelStore {
+    if (old self).is_sound(store) and (old self).knows(a, store) and (old self).knows(b, store) {
+      @is_sound(store) and @keeps(store, old self, store) and @is_union(left, right, union, store)
+    }
+  } by {
+    new_note_is_right(old self, self, Recent { left, right, union }, store)
+  }
+
   union
 }
 
 // A total that's still growing gets twice the room that it used in its last note.
 fn Pending.room_after(self, total: Taint, origin: u32) -> Size {
+  claim if origin == 0 { result == 0 }
+
   if not total.is_pending() or not 0 < Int(origin) - end_in(total.bits) <= longer { return 0 }
   min(2 * (total.position() - @notes[@note_of(total)].position) + 3, max_room)
 }
