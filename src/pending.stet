@@ -6,7 +6,7 @@
 // A note has two operands, and room for ranges that are added to them later, in rising order.
 // That's how a total grows as a program reads its input, and it takes two bytes for each label.
 
-part proofs/pending
+part proofs/pending, proofs/settling
 
 import ../labels { Full, LabelSet, LabelStore, end_in, pack, size_in }
 import ./spans { Collector, Span }
@@ -112,6 +112,18 @@ pub spec fn Pending.is_sound(self, store: LabelStore) -> Bool {
     and every slot in 0..@recent.size {
       @is_union(@recent[slot].left, @recent[slot].right, @recent[slot].union, store)
     }
+}
+
+// Whether a stored set has just a taint's labels.
+pub spec fn Pending.comes_to(
+  self,
+  taint: Taint,
+  store: LabelStore,
+  set: LabelSet,
+  later_store: LabelStore,
+) -> Bool {
+  later_store.knows(set)
+    and every label: Int { later_store.has(set, label) == @has(taint, label, store) }
 }
 
 pub fn Pending.new() -> Pending {
@@ -266,6 +278,8 @@ fn Pending.room_after(self, total: Taint, origin: u32) -> Size {
 }
 
 inline fn Pending.note_of(self, taint: Taint) -> Int {
+  claim if @is_laid_out() and @is_noted(taint) { result == @index_of(taint) }
+
   position = taint.position()
 
   // It's most often a recent one, so look among the last few first.
@@ -275,51 +289,129 @@ inline fn Pending.note_of(self, taint: Taint) -> Int {
   start + @positions[start..].partition_point(wall_at => wall_at <= position) - 1
 }
 
-// Visits the ranges in a note's words, as far as one of its unions goes.
-inline fn Pending.each_span(self, note: Note, union: Taint, visit: fn(Span)) {
-  var end = note.origin
-  for word in @words[note.position + 1..union.position() + 1] {
-    if word <= longer {
-      end += word
-      visit(Span { start: end - 1, end })
-    } else {
-      visit(Span { start: end, end: end + (word - longer) })
-      end += word - longer
-    }
+// Returns the range that a word adds to a total that ends here.
+inline fn span_after(end: u32, word: u16) -> Span {
+  if word <= longer {
+    Span { start: end + word - 1, end: end + word }
+  } else {
+    Span { start: end, end: end + (word - longer) }
   }
+}
+
+// A note's words, as far as one of its unions goes.
+inline fn Pending.words_of(self, note: Note, union: Taint) -> [u16] {
+  @words[note.position + 1..union.position() + 1]
 }
 
 // Works out a taint's labels, and stores them.
 pub fn Pending.settle(edit self, taint: Taint, edit store: LabelStore) -> LabelSet fails Full {
+  spec is_right = (old self).is_sound(old store) and (old self).knows(taint, old store)
+
+  claim store.extends(old store)
+  claim if is_right and succeeds {
+    @is_sound(store)
+      and @keeps(store, old self, old store)
+      and (old self).comes_to(taint, old store, result, store)
+  }
+
   if not taint.is_pending() { return LabelSet { bits: taint.bits } }
   index = @note_of(taint)
+  proof note_is_sound(self, taint, store)
   if @notes[index].settled_at == taint.position() { return @notes[index].settled }
 
   set = @work_out(taint, @notes[index], edit store)
+  spec worked_out = self
   (@notes[index].settled_at, @notes[index].settled) = (u32(taint.position()), set)
 
   // If this total grows again, it will do so in a new note, which can start from the stored set.
   if edit @words.get(taint.position() + 1) is some(next) and next == vacant { next = wall }
+  proof if is_right { settling_is_sound(worked_out, self, taint, set, store) }
   set
 }
 
 fn Pending.work_out(edit self, taint: Taint, note: Note, edit store: LabelStore) -> LabelSet
     fails Full {
+  spec is_right = (old self).is_sound(old store) and (old self).knows(taint, old store)
+
+  proved require taint.is_pending()
+  proved require if is_right { @notes.get(@index_of(taint)) == note }
+  claim store.extends(old store)
+  claim if is_right and succeeds {
+    @is_sound(store)
+      and @keeps(store, old self, old store)
+      and (old self).comes_to(taint, old store, result, store)
+      and @has_same_words(old self)
+  }
+
+  proof note_is_sound(self, taint, store)
+
   // There's nothing to search for if a program writes each union as soon as it has made it.
   if taint.position() == note.position
       and @settled(note.left) is some(left)
       and @settled(note.right) is some(right) {
-    return store.unite(left, right)
+    union = store.unite(left, right)
+    proof if is_right { storing_is_sound(self, old store, store) }
+    return union
   }
 
-  var found = @search(taint)
-  loose = @spans_of(take found.notes)
-  for shared in found.shared { found.sets.push(@settle_operands(shared, edit store)) }
-  store.union_all(found.sets, loose)
+  found = @search(taint, proof_only(store))
+  spec searched = self
+  spec all = found
+  var sets = take found.sets
+  proof if is_right { marking_is_sound(old self, self, store) }
+  loose = @spans_of(take found.notes, proof_only(store))
+  prove if is_right {
+    every label: Int {
+      spans.has(loose, label) == (old self).marked_have(searched.notes, all.notes, label)
+    }
+  }
+
+  for done, shared in found.shared {
+    invariant store.extends(old store)
+    invariant if is_right {
+      @grew_from(store, old self, old store) and are_known(sets, store)
+    }
+
+    invariant if is_right {
+      every label: Int {
+        sets_have(sets, label, store)
+          == (sets_have(all.sets, label, old store)
+            or (old self).shared_have(all.shared[..done], label, old store))
+      }
+    }
+
+    spec (before, before_store, before_sets) = (self, store, sets)
+    set = @settle_operands(shared, edit store)
+    sets.push(set)
+    proof if is_right {
+      growth_adds_up(old self, old store, before, before_store, self, store)
+    }
+
+    proof sets_are_kept(before_sets, before_store, store)
+  }
+
+  spec before_store = store
+  union = store.union_all(sets, loose)
+  proof if is_right { storing_is_sound(self, before_store, store) }
+  union
 }
 
 // Returns a taint's set, if it has one already.
 inline fn Pending.settled(self, taint: Taint) -> LabelSet? {
+  claim every store: LabelStore {
+    if @is_sound(store) and @knows(taint, store) and result is some(set) {
+      @comes_to(taint, store, set, store)
+    }
+  } by {
+    note_is_sound(self, taint, store)
+  }
+
+  claim if @is_laid_out() and @is_noted(taint) and taint.is_pending() and result is none {
+    @notes[@index_of(taint)].settled_at != taint.position()
+  }
+
+  claim if result is none { taint.is_pending() }
+
   if not taint.is_pending() { return LabelSet { bits: taint.bits } }
   note = @notes[@note_of(taint)]
   if note.settled_at == taint.position() { note.settled } else { none }
@@ -327,8 +419,28 @@ inline fn Pending.settled(self, taint: Taint) -> LabelSet? {
 
 // Replaces each pending union with its stored set.
 pub fn Pending.settle_each(edit self, edit taints: [Taint], edit store: LabelStore) fails Full {
-  for edit taint in taints {
+  spec is_right = (old self).is_sound(old store)
+    and every taint in old taints { (old self).knows(taint, old store) }
+
+  claim store.extends(old store) and taints.size == old taints.size
+  claim if is_right and succeeds {
+    @is_sound(store) and @keeps(store, old self, old store) and every at in 0..taints.size {
+      (old self).comes_to((old taints)[at], old store, LabelSet { bits: taints[at].bits }, store)
+    }
+  }
+
+  for done, edit taint in taints {
+    invariant store.extends(old store)
+      and every at in done..taints.size { taints[at] == (old taints)[at] }
+    invariant if is_right {
+      @is_sound(store) and @keeps(store, old self, old store) and every at in 0..done {
+        (old self).comes_to((old taints)[at], old store, LabelSet { bits: taints[at].bits }, store)
+      }
+    }
+
+    spec before_store = store
     if taint.is_pending() { taint = Taint { bits: @settle(taint, edit store).bits } }
+    proof labels.extending_keeps_sets(before_store, store)
   }
 }
 
@@ -337,18 +449,33 @@ pub fn Pending.settle_each(edit self, edit taints: [Taint], edit store: LabelSto
 // that's one.
 type Found { sets: List<LabelSet> = [], notes: List<Int> = [], shared: List<Int> = [] }
 
-fn Pending.search(edit self, root: Taint) -> Found {
+fn Pending.search(edit self, root: Taint, store: ProofOnly<LabelStore>) -> Found {
+  spec is_right = (old self).is_sound(store) and (old self).knows(root, store)
+
+  claim if is_right {
+    @differs_by_marks(old self) and (old self).is_made_of(root, result, @notes, store)
+  }
+
   @searches += 1
   var found = Found {}, waiting: List<Taint> = [root]
 
   // allow(may-not-terminate): a note's operands are only added the first time that it's reached.
   while waiting.pop() is some(taint) {
+    invariant @searches == old @searches + 1
+    invariant if is_right { @differs_by_marks(old self) }
+    invariant if is_right { (old self).finds_only(root, found, waiting, @notes, store) }
+    invariant if is_right {
+      (old self).misses_nothing(root, found, waiting, @notes, store)
+    }
+
+    proof note_is_sound(old self, taint, store)
     if not taint.is_pending() {
       found.sets.push(LabelSet { bits: taint.bits })
       continue
     }
 
     (index, position) = (@note_of(taint), u32(taint.position()))
+    prove if is_right { index == (old self).index_of(taint) }
     edit note = @notes[index]
     if note.settled_at == position {
       found.sets.push(note.settled)
@@ -368,17 +495,43 @@ fn Pending.search(edit self, root: Taint) -> Found {
     }
   }
 
+  proof if is_right { search_is_complete(old self, root, found, @notes, store) }
   found
 }
 
 // Returns the ranges in the notes that a search found.
-fn Pending.spans_of(self, take indexes: List<Int>) -> List<Span> {
+fn Pending.spans_of(self, take indexes: List<Int>, store: ProofOnly<LabelStore>) -> List<Span> {
+  spec is_right = @is_sound(store) and every index in old indexes { @is_marked(@notes, index) }
+
+  claim if is_right {
+    every label: Int {
+      spans.has(result, label) == @marked_have(@notes, old indexes, label)
+    }
+  }
+
   // Older notes mostly have lower labels, so this order needs less sorting and misses the cache
   // less.
   indexes.sort_by_int(index => index)
   var bounds = Span { start: u32.max_value(), end: 0 }, count = 0
-  for index in indexes {
+  prove every label: Int {
+    @marked_have(@notes, indexes, label) == @marked_have(@notes, old indexes, label)
+  }
+
+  prove if is_right {
+    every index in indexes { @is_marked(@notes, index) }
+  }
+
+  for done, index in indexes {
+    invariant if is_right {
+      count >= 0 and every label: Int {
+        if @marked_have(@notes, indexes[..done], label) {
+          count > 0 and bounds.start <= label < bounds.end
+        }
+      }
+    }
+
     note = @notes[index]
+    proof if is_right { note_is_sound(self, note.needed, store) }
     if note.origin == 0 { continue }
     count += note.needed.position() - note.position + 1
     bounds.start = min(bounds.start, note.origin - u32(size_in(note.right.bits)))
@@ -387,39 +540,121 @@ fn Pending.spans_of(self, take indexes: List<Int>) -> List<Span> {
 
   if count == 0 { return [] }
   var collector = Collector.new(bounds, count)
-  for index in indexes {
+  for done, index in indexes {
+    invariant if is_right {
+      collector.is_for(bounds) and every label: Int {
+        collector.has(label) == @marked_have(@notes, indexes[..done], label)
+      }
+    }
+
     note = @notes[index]
-    if size_in(note.right.bits) > 0 { collector.add(labels.span_in(note.right.bits)) }
-    @each_span(note, note.needed, span => collector.add(span))
+    proof if is_right { note_is_sound(self, note.needed, store) }
+    prove every label: Int {
+      @marked_have(@notes, indexes[..done + 1], label)
+        == (@marked_have(@notes, indexes[..done], label) or @ranges_have(note, label))
+    }
+
+    @collect(note, edit collector, proof_only(bounds))
   }
 
   collector.finish()
 }
 
+inline fn Pending.collect(self, note: Note, edit collector: Collector, bounds: ProofOnly<Span>) {
+  spec is_right = (old collector).is_for(bounds)
+    and wall_of(@words, note.needed.position()) == note.position
+    and every label: Int {
+      if @ranges_have(note, label) { bounds.start <= label < bounds.end }
+    }
+
+  claim if is_right {
+    collector.is_for(bounds) and every label: Int {
+      collector.has(label) == ((old collector).has(label) or @ranges_have(note, label))
+    }
+  }
+
+  prove if size_in(note.right.bits) > 0 {
+    @ranges_have(note, labels.start_in(note.right.bits))
+      and @ranges_have(note, end_in(note.right.bits) - 1)
+  }
+
+  if size_in(note.right.bits) > 0 { collector.add(labels.span_in(note.right.bits)) }
+  spec before = collector
+  var end = note.origin
+  for done, word in @words_of(note, note.needed) {
+    invariant if is_right {
+      collector.is_for(bounds)
+        and end == note.origin + distance(@words, note.position + done)
+        and every label: Int {
+          collector.has(label)
+            == (before.has(label) or words_have(@words, note.position + done, note.origin, label))
+        }
+    }
+
+    span = span_after(end, word)
+    proof if is_right {
+      word_adds_span(@words, note.position + done + 1, note.needed.position(), note.origin, span)
+    }
+
+    collector.add(span)
+    end = span.end
+  }
+}
+
 // Replaces a note's operands with their stored union, and does so for all the notes behind it.
 fn Pending.settle_operands(edit self, root: Int, edit store: LabelStore) -> LabelSet fails Full {
+  spec is_right = (old self).is_sound(old store) and 0 <= root < old @notes.size
+
+  claim store.extends(old store)
+  claim if is_right and succeeds {
+    @grew_from(store, old self, old store) and store.knows(result) and every label: Int {
+      store.has(result, label) == (old self).operands_have((old @notes)[root], label, old store)
+    }
+  }
+
   var waiting: List<Int> = [root]
+  proof if is_right { storing_is_sound(self, store, store) }
 
   // allow(may-not-terminate): a note's operands are older than it is.
   while waiting.last() is some(index) {
+    invariant store.extends(old store)
+    invariant if is_right { @grew_from(store, old self, old store) }
+    invariant if is_right { waiting.first() == root or @notes[root].right == clean }
+
+    spec (before, before_store) = (self, store)
     (left, right) = (@notes[index].left, @notes[index].right)
+    prove if is_right { @is_laid_out() and @is_sound_note(@notes[index], store) }
     if (@unready_note(left) else @unready_note(right)) is some(earlier) {
       waiting.push(earlier)
       continue
     }
 
     of_left = @settle_ready(left, edit store)
+    spec left_store = store
+    proof if is_right { storing_is_sound(self, before_store, store) }
     of_right = @settle_ready(right, edit store)
+    proof labels.extending_keeps_sets(left_store, store)
+    spec right_store = store
     union = store.union(of_left, of_right)
     (@notes[index].left, @notes[index].right) = (Taint { bits: union.bits }, clean)
+    proof if is_right {
+      replacing_is_sound(before, before_store, self, store, index, union)
+      growth_adds_up(old self, old store, before, before_store, self, store)
+    }
+
     _ = waiting.pop()
   }
 
+  prove if is_right { @is_sound_note(@notes[root], store) }
   LabelSet { bits: @notes[root].left.bits }
 }
 
 // Returns a taint's note, if its operands are needed and haven't been replaced.
 fn Pending.unready_note(self, taint: Taint) -> Int? {
+  claim if @is_laid_out() and (not taint.is_pending() or @is_noted(taint)) and result is none {
+    @is_ready(taint)
+  }
+
   if not taint.is_pending() { return none }
   index = @note_of(taint)
   if @notes[index].right == clean or @notes[index].settled_at == taint.position() {
@@ -430,11 +665,35 @@ fn Pending.unready_note(self, taint: Taint) -> Int? {
 }
 
 fn Pending.settle_ready(self, taint: Taint, edit store: LabelStore) -> LabelSet fails Full {
+  spec is_right = @is_sound(old store) and @knows(taint, old store) and @is_ready(taint)
+
+  claim store.extends(old store)
+  claim if is_right and succeeds { @comes_to(taint, old store, result, store) }
+
+  proof note_is_sound(self, taint, store)
   if @settled(taint) is some(set) { return set }
 
   note = @notes[@note_of(taint)]
-  var loose = List<Span>()
-  @each_span(note, taint, span => loose.push(span))
+  var loose = List<Span>(), end = note.origin
+  for done, word in @words_of(note, taint) {
+    invariant if is_right {
+      spans.none_is_empty(loose)
+        and end == note.origin + distance(@words, note.position + done)
+        and every label: Int {
+          spans.has(loose, label) == words_have(@words, note.position + done, note.origin, label)
+        }
+    }
+
+    span = span_after(end, word)
+    proof if is_right {
+      word_adds_span(@words, note.position + done + 1, taint.position(), note.origin, span)
+    }
+
+    proof spans.has_joined(loose, [span])
+    loose.push(span)
+    end = span.end
+  }
+
   if loose.is_empty() { return LabelSet { bits: note.left.bits } }
   spans.put_in_order(edit loose)
   store.union_all([LabelSet { bits: note.left.bits }], loose)

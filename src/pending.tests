@@ -63,5 +63,5 @@ test "unions that share a long history go through it only twice" {
     _ = pending.settle(pending.union(total, single(label)), edit store)
   }
 
-  expect pending.search(pending.union(total, single(600))).notes.size == 2
+  expect pending.search(pending.union(total, single(600)), proof_only(store)).notes.size == 2
 }

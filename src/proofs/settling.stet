@@ -1,0 +1,413 @@
+// Why settling a union stores just its labels, and changes no other.
+
+part of pending
+
+// What's known of a union's note.
+proof fn note_is_sound(unions: Pending, taint: Taint, store: LabelStore) {
+  claim if unions.is_sound(store) { unions.is_laid_out() }
+  claim if unions.is_sound(store) and taint.is_pending() and unions.is_noted(taint) {
+    note = unions.notes[unions.index_of(taint)]
+    unions.is_sound_note(note, store)
+      and wall_of(unions.words, taint.position()) == note.position
+      and (if note.origin == 0 { taint.position() == note.position })
+      and every label: Int {
+        unions.has(taint, label, store)
+          == (words_have(unions.words, taint.position(), note.origin, label)
+            or unions.operands_have(note, label, store))
+      }
+  }
+}
+
+// A union has the labels of the earlier ones in its note.
+proof fn words_grow(words: [u16], from: Int, to: Int, origin: Int) {
+  claim if wall_of(words, to) <= from <= to {
+    every label: Int {
+      if words_have(words, from, origin, label) { words_have(words, to, origin, label) }
+    }
+  }
+
+  decreases to - from
+
+  if from < to { words_grow(words, from, to - 1, origin) }
+}
+
+proof fn word_adds_span(words: [u16], at: Int, last: Int, origin: Int, span: Span) {
+  require wall_of(words, last) < at <= last
+  require span.end == origin + distance(words, at),
+    span.end - span.start == if words[at] <= longer { 1 } else { words[at] - longer }
+  claim span.start < span.end
+    and words_have(words, last, origin, span.start)
+    and words_have(words, last, origin, span.end - 1)
+  claim every label: Int {
+    words_have(words, at, origin, label)
+      == (words_have(words, at - 1, origin, label) or span.start <= label < span.end)
+  }
+
+  words_grow(words, at, last, origin)
+  prove words_have(words, at, origin, span.start) and words_have(words, at, origin, span.end - 1)
+}
+
+spec fn Pending.has_same_words(self, earlier: Pending) -> Bool {
+  @words == earlier.words and @positions == earlier.positions
+}
+
+// Whether it differs only in how much of it has been stored.
+spec fn Pending.grew_from(
+  self,
+  store: LabelStore,
+  earlier: Pending,
+  earlier_store: LabelStore,
+) -> Bool {
+  @is_sound(store)
+    and @keeps(store, earlier, earlier_store)
+    and @has_same_words(earlier)
+    and @notes.size == earlier.notes.size
+    and every index in 0..@notes.size {
+      every label: Int {
+        @operands_have(@notes[index], label, store)
+          == earlier.operands_have(earlier.notes[index], label, earlier_store)
+      }
+    }
+}
+
+proof fn growth_adds_up(
+  first: Pending,
+  first_store: LabelStore,
+  second: Pending,
+  second_store: LabelStore,
+  third: Pending,
+  third_store: LabelStore,
+) {
+  require second.grew_from(second_store, first, first_store),
+    third.grew_from(third_store, second, second_store)
+  claim third.grew_from(third_store, first, first_store)
+}
+
+proof fn grows(before: Pending, before_store: LabelStore, after: Pending, store: LabelStore) {
+  require before.is_sound(before_store), after.follows(store, before, before_store)
+  require after.has_same_words(before),
+    after.recent == before.recent,
+    after.notes.size == before.notes.size
+  require every index in 0..after.notes.size {
+    (note, was) = (after.notes[index], before.notes[index])
+    note.settled_at == was.settled_at
+      and note.settled == was.settled
+      and 0 <= note.search <= after.searches
+  }
+
+  claim after.grew_from(store, before, before_store)
+
+  keeps_all(before, before_store, after, store)
+  prove after.is_laid_out()
+  prove every index in 0..after.notes.size {
+    every label: Int {
+      after.operands_have(after.notes[index], label, store)
+        == before.operands_have(before.notes[index], label, before_store)
+    }
+  } by {
+    keeps_note(before, before_store, after, store, before.notes[index], after.notes[index])
+  }
+}
+
+proof fn storing_is_sound(unions: Pending, before_store: LabelStore, store: LabelStore) {
+  require unions.is_sound(before_store), store.extends(before_store)
+  claim unions.grew_from(store, unions, before_store)
+
+  grows(unions, before_store, unions, store)
+}
+
+proof fn replacing_is_sound(
+  before: Pending,
+  before_store: LabelStore,
+  after: Pending,
+  store: LabelStore,
+  index: Int,
+  union: LabelSet,
+) {
+  require before.is_sound(before_store), store.extends(before_store), 0 <= index < before.notes.size
+  require store.knows(union),
+    every label: Int {
+      store.has(union, label) == before.operands_have(before.notes[index], label, before_store)
+    }
+
+  require after.has_same_words(before),
+    after.recent == before.recent,
+    after.searches == before.searches
+  require after.notes == before.notes.with_item_at(index, Note {
+    ..before.notes[index],
+    left: Taint { bits: union.bits },
+    right: clean,
+  })
+
+  claim after.grew_from(store, before, before_store)
+
+  grows(before, before_store, after, store)
+}
+
+proof fn settling_is_sound(
+  before: Pending,
+  after: Pending,
+  taint: Taint,
+  set: LabelSet,
+  store: LabelStore,
+) {
+  require before.is_sound(store),
+    taint.is_pending(),
+    before.is_noted(taint),
+    before.comes_to(taint, store, set, store)
+  require only_fills(before.words, after.words),
+    after.positions == before.positions,
+    after.recent == before.recent,
+    after.searches == before.searches
+  require after.notes == before.notes.with_item_at(before.index_of(taint), Note {
+    ..before.notes[before.index_of(taint)],
+    settled_at: u32(taint.position()),
+    settled: set,
+  })
+
+  claim after.is_sound(store) and after.keeps(store, before, store)
+
+  index = before.index_of(taint)
+  note_is_sound(before, taint, store)
+  keeps_all(before, store, after, store)
+  keeps_note(before, store, after, store, before.notes[index], before.notes[index])
+  filling_keeps_words(before.words, after.words, taint.position())
+  prove after.is_laid_out()
+  prove after.is_sound_note(after.notes[index], store)
+}
+
+// Whether `settle_ready` can work out a taint from its own note.
+spec fn Pending.is_ready(self, taint: Taint) -> Bool {
+  not taint.is_pending()
+    or (@notes.get(@index_of(taint)) is some(note)
+      and (note.right == clean or note.settled_at == taint.position()))
+}
+
+// Whether it differs only in what a search writes.
+spec fn Pending.differs_by_marks(self, earlier: Pending) -> Bool {
+  @has_same_words(earlier)
+    and @recent == earlier.recent
+    and @notes.size == earlier.notes.size
+    and every index in 0..@notes.size {
+      note = @notes[index]
+      note == Note { ..earlier.notes[index], search: note.search, needed: note.needed }
+        and 0 <= note.search <= @searches
+    }
+}
+
+proof fn marking_is_sound(before: Pending, after: Pending, store: LabelStore) {
+  require before.is_sound(store), after.differs_by_marks(before)
+  claim after.grew_from(store, before, store)
+
+  grows(before, store, after, store)
+}
+
+spec fn are_known(sets: [LabelSet], store: LabelStore) -> Bool {
+  every at in 0..sets.size { store.knows(sets[at]) }
+}
+
+spec fn sets_have(sets: [LabelSet], label: Int, store: LabelStore) -> Bool {
+  any at in 0..sets.size { store.has(sets[at], label) }
+}
+
+proof fn sets_are_kept(sets: [LabelSet], earlier: LabelStore, later: LabelStore) {
+  claim if later.extends(earlier) and are_known(sets, earlier) {
+    are_known(sets, later) and every label: Int {
+      sets_have(sets, label, later) == sets_have(sets, label, earlier)
+    }
+  } by {
+    labels.extending_keeps_sets(earlier, later)
+  }
+}
+
+// From here on, `marked` is a copy of the notes that a search has written to.
+
+// Whether a note's `needed` is one of its own unions.
+spec fn Pending.is_marked(self, marked: [Note], index: Int) -> Bool {
+  0 <= index < marked.size
+    and marked[index].needed.is_pending()
+    and @is_noted(marked[index].needed)
+    and @index_of(marked[index].needed) == index
+}
+
+spec fn Pending.ranges_have(self, note: Note, label: Int) -> Bool {
+  labels.in_range(note.right.bits, label)
+    or words_have(@words, note.needed.position(), note.origin, label)
+}
+
+spec fn Pending.marked_have(self, marked: [Note], indexes: [Int], label: Int) -> Bool {
+  any at in 0..indexes.size {
+    0 <= indexes[at] < marked.size and @ranges_have(marked[indexes[at]], label)
+  }
+}
+
+spec fn Pending.shared_have(self, indexes: [Int], label: Int, store: LabelStore) -> Bool {
+  any at in 0..indexes.size {
+    0 <= indexes[at] < @notes.size and @operands_have(@notes[indexes[at]], label, store)
+  }
+}
+
+spec fn Pending.found_has(
+  self,
+  found: Found,
+  marked: [Note],
+  label: Int,
+  store: LabelStore,
+) -> Bool {
+  sets_have(found.sets, label, store)
+    or @marked_have(marked, found.notes, label)
+    or @shared_have(found.shared, label, store)
+}
+
+spec fn Pending.is_made_of(
+  self,
+  root: Taint,
+  found: Found,
+  marked: [Note],
+  store: LabelStore,
+) -> Bool {
+  are_known(found.sets, store)
+    and (every index in found.notes { @is_marked(marked, index) })
+    and (every index in found.shared { 0 <= index < @notes.size })
+    and every label: Int {
+      @has(root, label, store) == @found_has(found, marked, label, store)
+    }
+}
+
+spec fn Pending.is_part(self, part: Taint, root: Taint, store: LabelStore) -> Bool {
+  @knows(part, store) and every label: Int {
+    if @has(part, label, store) { @has(root, label, store) }
+  }
+}
+
+// Whether all that a search has found, or has still to look at, is part of its root.
+spec fn Pending.finds_only(
+  self,
+  root: Taint,
+  found: Found,
+  waiting: [Taint],
+  marked: [Note],
+  store: LabelStore,
+) -> Bool {
+  (every at in 0..waiting.size { @is_part(waiting[at], root, store) })
+    and are_known(found.sets, store)
+    and (every label: Int {
+      if sets_have(found.sets, label, store) { @has(root, label, store) }
+    })
+    and (every index in found.notes {
+      @is_marked(marked, index)
+        and @is_part(marked[index].needed, root, store)
+        and marked[index].search == @searches + 1
+    })
+    and (every index in 0..marked.size {
+      if marked[index].search == @searches + 1 { found.notes.has(index) }
+    })
+    and (every index in found.shared { found.notes.has(index) })
+}
+
+// Whether a search has come to a taint, or will.
+spec fn Pending.is_seen(
+  self,
+  taint: Taint,
+  found: Found,
+  waiting: [Taint],
+  marked: [Note],
+  store: LabelStore,
+) -> Bool {
+  waiting.has(taint)
+    or (any at in 0..found.sets.size { @comes_to(taint, store, found.sets[at], store) })
+    or (taint.is_pending()
+      and marked.get(@index_of(taint)) is some(note)
+      and note.search == @searches + 1
+      and taint.position() <= note.needed.position())
+}
+
+spec fn Pending.misses_nothing(
+  self,
+  root: Taint,
+  found: Found,
+  waiting: [Taint],
+  marked: [Note],
+  store: LabelStore,
+) -> Bool {
+  @is_seen(root, found, waiting, marked, store)
+    and every index in 0..min(@notes.size, marked.size) {
+      note = @notes[index]
+      marked[index].search != @searches + 1
+        or found.shared.has(index)
+        or (@is_seen(note.left, found, waiting, marked, store)
+          and (size_in(note.right.bits) > 0 or @is_seen(note.right, found, waiting, marked, store)))
+    }
+}
+
+spec fn Pending.has_searched(
+  self,
+  root: Taint,
+  found: Found,
+  marked: [Note],
+  store: LabelStore,
+) -> Bool {
+  @is_sound(store)
+    and @knows(root, store)
+    and marked.size == @notes.size
+    and (every index in 0..marked.size {
+      marked[index].right == @notes[index].right and marked[index].origin == @notes[index].origin
+    })
+    and @finds_only(root, found, [], marked, store)
+    and @misses_nothing(root, found, [], marked, store)
+}
+
+proof fn search_is_complete(
+  unions: Pending,
+  root: Taint,
+  found: Found,
+  marked: [Note],
+  store: LabelStore,
+) {
+  require unions.has_searched(root, found, marked, store)
+  claim unions.is_made_of(root, found, marked, store)
+
+  seen_is_found(unions, root, found, marked, store, root)
+  prove every index in found.notes {
+    every label: Int {
+      if unions.ranges_have(marked[index], label)
+          or unions.operands_have(unions.notes[index], label, store) {
+        unions.has(root, label, store)
+      }
+    }
+  } by {
+    note_is_sound(unions, marked[index].needed, store)
+  }
+}
+
+proof fn seen_is_found(
+  unions: Pending,
+  root: Taint,
+  found: Found,
+  marked: [Note],
+  store: LabelStore,
+  taint: Taint,
+) {
+  require unions.has_searched(root, found, marked, store)
+  require unions.knows(taint, store), unions.is_seen(taint, found, [], marked, store)
+  claim every label: Int {
+    if unions.has(taint, label, store) { unions.found_has(found, marked, label, store) }
+  }
+
+  decreases depth(taint)
+
+  if not any at in 0..found.sets.size { unions.comes_to(taint, store, found.sets[at], store) } {
+    index = unions.index_of(taint)
+    note = unions.notes[index]
+    prove found.notes.has(index) and unions.is_marked(marked, index)
+    note_is_sound(unions, taint, store)
+    note_is_sound(unions, marked[index].needed, store)
+    words_grow(unions.words, taint.position(), marked[index].needed.position(), note.origin)
+    if not found.shared.has(index) {
+      seen_is_found(unions, root, found, marked, store, note.left)
+      if size_in(note.right.bits) <= 0 {
+        seen_is_found(unions, root, found, marked, store, note.right)
+      }
+    }
+  }
+}
