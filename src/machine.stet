@@ -3,7 +3,7 @@
 // A machine starts by interpreting one instruction at a time. Once it has run for long enough to
 // pay for it, it compiles the program, and only interprets what the compiled code leaves to it.
 
-part compiled
+part compiled, rules
 
 import ./compiler { Compiler, Entry }
 import ./engine { Engine }
@@ -12,9 +12,9 @@ import ./ops { Op }
 import ./shape { Held, Shape }
 import ../labels { Count, Full, LabelSet, LabelStore, Range }
 import ./pending { Pending, Taint, clean }
-import ./program { Instruction, Program }
+import ./program { Instruction, Opcode, Program, spare_zero }
 import ./trail { Trail }
-import ./words { Lanes, Shift, Width, unlabeled }
+import ./words { Lane, Lanes, Shift, Width, unlabeled }
 
 const register_count = program.zero + 1
 
@@ -89,6 +89,8 @@ pub fn Machine.new(
   take input: List<u8>,
   options: Options = Options {},
 ) -> Machine fails InputTooLarge {
+  claim if succeeds and spare_zero(old program.code) { result.is_sound() }
+
   var machine = Machine.for_input(program, input.size, options)
   machine.input = input
   machine
@@ -96,6 +98,8 @@ pub fn Machine.new(
 
 fn Machine.for_input(take program: Program, size: Size, options: Options) -> Machine
     fails InputTooLarge {
+  claim if succeeds and spare_zero(old program.code) { result.is_sound() }
+
   label_count = Count.of(size) else fail InputTooLarge { size }
   var memory = List.filled(program.memory_size(), u8(0))
   for segment in program.segments {
@@ -203,74 +207,119 @@ fn Machine.is_crowded(self) -> Bool {
 
 // Stores the pending unions that the registers and memory still have, and forgets the others.
 fn Machine.settle_all(edit self) fails Full {
-  for edit lanes in @lanes { @pending.settle_each(edit lanes, edit @store) }
+  spec before = old self
+
+  claim @has_written(before)
+  claim if before.is_sound() and succeeds {
+    @is_sound() and @keeps_registers(before, -1) and @keeps_memory(before, 0, 0)
+  }
+
+  for done, edit lanes in @lanes {
+    invariant @store.extends(before.store)
+      and every register in done..register_count { @lanes[register] == before.lanes[register] }
+    invariant if before.is_sound() {
+      @lanes[program.zero] == unlabeled and @keeps_notes(before) and every register in 0..done {
+        before.are_stored(before.lanes[register], @lanes[register], @store)
+      }
+    }
+
+    spec store = @store
+    @pending.settle_each(edit lanes, edit @store)
+    proof labels.extending_keeps_sets(store, @store)
+  }
+
+  spec store = @store
   @pending.settle_each(edit @memory_labels, edit @store)
+  proof labels.extending_keeps_sets(store, @store)
+  proof labels.extending_keeps_sets(before.store, @store)
   @pending.clear()
 }
 
 // Runs this many instructions, or fewer if it halts.
 fn Machine.interpret(edit self, input: [u8], steps: Int) fails Problem | Full {
+  claim @has_written(old self)
+  claim if (old self).is_sound() and succeeds { @is_sound() }
+
   var at = @next
   for _ in 0..steps {
-    instruction = @program.code[at]
-    target = instruction.target
-    source = instruction.source
-    left = @values[instruction.base]
-    value = @values[source] +% instruction.constant
-    at += 1
-    match instruction.opcode {
-      :move => @set(target, value, @lanes[source])
-      :input => if input.get(@input_at) is some(byte) {
-        @set(target, byte, [pending.of_input(1, u32(@input_at + 1)), clean, clean, clean])
-        @input_at += 1
-      } else {
-        at = instruction.place
-      }
-      :output => {
-        @trail.push(@pending.settle(@lanes[source][0], edit @store))
-        @output.push(u8.wrap(value))
-      }
-      :load8 => @load(instruction, 1)
-      :load16 => @load(instruction, 2)
-      :load32 => @load(instruction, 4)
-      :store8 => @save(instruction, value, 1)
-      :store16 => @save(instruction, value, 2)
-      :store32 => @save(instruction, value, 4)
-      :add => @arithmetic(instruction, left +% value)
-      :sub => @arithmetic(instruction, left -% value)
-      :mul => @arithmetic(instruction, left *% value)
-      :div | :rem if value == 0 => fail Problem.division_by_zero
-      :div => @arithmetic(instruction, left / value)
-      :rem => @arithmetic(instruction, left % value)
-      :bit_and => @set(target, left & value, @masked_lanes(instruction, value, 0))
-      :bit_or => @set(target, left | value, @masked_lanes(instruction, value, 0xff))
-      :bit_xor => {
-        lanes = @bytewise(@lanes[instruction.base], @lanes[source])
-        @set(target, left ^ value, lanes)
-      }
-      :shl => @shift(instruction, :left, value)
-      :shr => @shift(instruction, :right, value)
-      :sar => @shift(instruction, :signed_right, value)
-      :jump => at = instruction.place
-      :jump_eq => if left == value { at = instruction.place }
-      :jump_ne => if left != value { at = instruction.place }
-      :jump_lt => if left < value { at = instruction.place }
-      :jump_le => if left <= value { at = instruction.place }
-      :jump_gt => if left > value { at = instruction.place }
-      :jump_ge => if left >= value { at = instruction.place }
-      :call => {
-        @set(target, u32(at), unlabeled)
-        at = instruction.place
-      }
-      :jump_back => {
-        if left >= @program.code.size { fail Problem.bad_return(left) }
-        at = left
-      }
-      :halt => return
-    }
+    invariant @has_written(old self) and if (old self).is_sound() { @is_sound() }
 
+    at = @step(at, input) else return
     @next = at
   }
+}
+
+// Runs the instruction at this position, and returns that of the next one, unless it's a halt.
+inline fn Machine.step(edit self, at: Size, input: [u8]) -> Size? fails Problem | Full {
+  spec before = old self
+  spec ran = before.program.code.get(at) else Instruction { opcode: :halt }
+  spec is_right = before.is_sound() and succeeds
+
+  claim @has_written(before)
+  claim if is_right { @has_run(before, ran) }
+  claim @input_at
+    == before.input_at + if ran.opcode == :input and before.input_at < input.size { 1 } else { 0 }
+
+  // An instruction that faults changes nothing.
+  claim if fails {
+    @values == before.values
+      and @lanes == before.lanes
+      and @output == before.output
+      and @memory == before.memory
+      and @memory_labels == before.memory_labels
+  }
+
+  instruction = @program.code[at]
+  target = instruction.target
+  source = instruction.source
+  left = @values[instruction.base]
+  value = @values[source] +% instruction.constant
+  match instruction.opcode {
+    :move => @set(target, value, @lanes[source])
+    :input => if input.get(@input_at) is some(byte) {
+      @set(target, byte, [pending.of_input(1, u32(@input_at + 1)), clean, clean, clean])
+      @input_at += 1
+    } else {
+      return instruction.place
+    }
+    :output => @write(instruction, value)
+    :load8 => @load(instruction, 1)
+    :load16 => @load(instruction, 2)
+    :load32 => @load(instruction, 4)
+    :store8 => @save(instruction, value, 1)
+    :store16 => @save(instruction, value, 2)
+    :store32 => @save(instruction, value, 4)
+    :add => @arithmetic(instruction, left +% value)
+    :sub => @arithmetic(instruction, left -% value)
+    :mul => @arithmetic(instruction, left *% value)
+    :div | :rem if value == 0 => fail Problem.division_by_zero
+    :div => @arithmetic(instruction, left / value)
+    :rem => @arithmetic(instruction, left % value)
+    :bit_and => @combine_masked(instruction, left & value, value, 0)
+    :bit_or => @combine_masked(instruction, left | value, value, 0xff)
+    :bit_xor => @combine(instruction, left ^ value)
+    :shl => @shift(instruction, :left, value)
+    :shr => @shift(instruction, :right, value)
+    :sar => @shift(instruction, :signed_right, value)
+    :jump => return instruction.place
+    :jump_eq => if left == value { return instruction.place }
+    :jump_ne => if left != value { return instruction.place }
+    :jump_lt => if left < value { return instruction.place }
+    :jump_le => if left <= value { return instruction.place }
+    :jump_gt => if left > value { return instruction.place }
+    :jump_ge => if left >= value { return instruction.place }
+    :call => {
+      @set(target, u32(at + 1), unlabeled)
+      return instruction.place
+    }
+    :jump_back => {
+      if left >= @program.code.size { fail Problem.bad_return(left) }
+      return left
+    }
+    :halt => return none
+  }
+
+  at + 1
 }
 
 inline fn Machine.set(edit self, register: program.Register, value: u32, lanes: Lanes) {
@@ -281,45 +330,137 @@ inline fn Machine.set(edit self, register: program.Register, value: u32, lanes: 
   (kept[0], kept[1], kept[2], kept[3]) = (lanes[0], lanes[1], lanes[2], lanes[3])
 }
 
+inline fn Machine.write(edit self, instruction: Instruction, value: u32) fails Full {
+  proved require instruction.opcode == :output
+  claim @has_written(old self)
+  claim if fails {
+    @output == old @output
+  } else if (old self).can_run(instruction) {
+    @has_run(old self, instruction)
+  }
+
+  @trail.push(@pending.settle(@lanes[instruction.source][0], edit @store))
+  @output.push(u8.wrap(value))
+  proof labels.extending_keeps_sets(old @store, @store)
+}
+
 inline fn Machine.arithmetic(edit self, instruction: Instruction, value: u32) {
-  lanes = words.arithmetic(
-    @lanes[instruction.base],
-    @lanes[instruction.source],
-    (a, b) => @pending.union(a, b),
+  proved require instruction.opcode is :add | :sub | :mul | :div | :rem
+  claim if (old self).can_run(instruction) { @has_run(old self, instruction) }
+
+  lanes = @sum_lanes(@lanes[instruction.base], @lanes[instruction.source])
+  @set(instruction.target, value, lanes)
+}
+
+inline fn Machine.sum_lanes(edit self, left: Lanes, right: Lanes) -> Lanes {
+  claim if (old self).can_unite(left, right) {
+    @keeps_notes(old self) and @knows_all(result) and every lane in 0..4 {
+      every label: Int {
+        @has(result[lane], label)
+          == ((old self).any_has(left, label) or (old self).any_has(right, label))
+      }
+    }
+  }
+
+  words.arithmetic(left, right, (a, b) => {
+    union = @pending.union(a, b)
+    prove if (old self).can_unite(left, right) {
+      @keeps_notes(old self) and @pending.is_union(a, b, union, @store)
+    }
+
+    union
+  })
+}
+
+inline fn Machine.bytewise(edit self, left: Lanes, right: Lanes) -> Lanes {
+  claim if (old self).can_unite(left, right) {
+    @keeps_notes(old self) and @knows_all(result) and every lane in 0..4 {
+      every label: Int {
+        @has(result[lane], label)
+          == ((old self).has(left[lane], label) or (old self).has(right[lane], label))
+      }
+    }
+  }
+
+  words.bytewise(left, right, (a, b) => @pending.union(a, b))
+}
+
+inline fn Machine.combine(edit self, instruction: Instruction, value: u32) {
+  proved require instruction.opcode == :bit_xor
+  claim if (old self).can_run(instruction) { @has_run(old self, instruction) }
+
+  lanes = @bytewise(@lanes[instruction.base], @lanes[instruction.source])
+  @set(instruction.target, value, lanes)
+}
+
+// This is for an `and` or an `or`, where either operand may be the mask.
+inline fn Machine.combine_masked(
+  edit self,
+  instruction: Instruction,
+  value: u32,
+  right: u32,
+  deciding: u8,
+) {
+  proved require deciding_byte(instruction.opcode) == deciding and right == @value_of(instruction)
+  claim if (old self).can_run(instruction) { @has_run(old self, instruction) }
+
+  left_lanes = @lanes[instruction.base]
+  right_lanes = @lanes[instruction.source]
+  lanes = @bytewise(
+    words.masked(left_lanes, right, right_lanes, deciding),
+    words.masked(right_lanes, @values[instruction.base], left_lanes, deciding),
   )
   @set(instruction.target, value, lanes)
 }
 
-inline fn Machine.bytewise(edit self, left: Lanes, right: Lanes) -> Lanes {
-  words.bytewise(left, right, (a, b) => @pending.union(a, b))
-}
-
-// Returns the labels of an `and` or an `or`, where either operand may be the mask.
-inline fn Machine.masked_lanes(
-  edit self,
-  instruction: Instruction,
-  right: u32,
-  deciding: u8,
-) -> Lanes {
-  left_lanes = @lanes[instruction.base]
-  right_lanes = @lanes[instruction.source]
-  @bytewise(
-    words.masked(left_lanes, right, right_lanes, deciding),
-    words.masked(right_lanes, @values[instruction.base], left_lanes, deciding),
-  )
-}
-
 // Only the low five bits of the distance count, so only its low byte is a source.
 inline fn Machine.shift(edit self, instruction: Instruction, shift: Shift, right: u32) {
+  proved require shift_of(instruction.opcode) == shift and right == @value_of(instruction)
+  claim if (old self).can_run(instruction) { @has_run(old self, instruction) }
+
   distance = right % 32
   of_distance = @lanes[instruction.source][0]
-  var lanes =
-    words.shifted(shift, @lanes[instruction.base], distance, clean, (a, b) => @pending.union(a, b))
+  var lanes = @shifted_lanes(shift, @lanes[instruction.base], distance)
   if of_distance != clean { lanes = @bytewise(lanes, [of_distance; 4]) }
   @set(instruction.target, shift.apply(@values[instruction.base], distance), lanes)
 }
 
+inline fn Machine.shifted_lanes(
+  edit self,
+  shift: Shift,
+  lanes: Lanes,
+  distance: words.Distance,
+) -> Lanes {
+  claim if (old self).can_unite(lanes, lanes) {
+    @keeps_notes(old self) and @knows_all(result) and every lane in 0..4 {
+      every label: Int {
+        @has(result[lane], label) == (old self).shifted_has(shift, lanes, distance, lane, label)
+      }
+    }
+  }
+
+  prove @knows(clean) and every label: Int { not @has(clean, label) }
+  words.shifted(shift, lanes, distance, clean, (a, b) => {
+    prove if (old self).can_unite(lanes, lanes) { (old self).knows(a) and (old self).knows(b) }
+    union = @pending.union(a, b)
+    prove if (old self).can_unite(lanes, lanes) {
+      @keeps_notes(old self) and @knows(union) and every label: Int {
+        @has(union, label) == ((old self).has(a, label) or (old self).has(b, label))
+      }
+    }
+
+    union
+  })
+}
+
 inline fn Machine.load(edit self, instruction: Instruction, width: Width) fails Problem {
+  proved require loaded_width(instruction.opcode) == width
+  claim if fails {
+    identical(self, old self)
+  } else if (old self).can_run(instruction) {
+    @has_run(old self, instruction)
+  }
+
   address = @address(instruction, width)
   value = words.load(@memory, address, width)
   var lanes = unlabeled
@@ -329,10 +470,27 @@ inline fn Machine.load(edit self, instruction: Instruction, width: Width) fails 
 
 inline fn Machine.save(edit self, instruction: Instruction, value: u32, width: Width)
     fails Problem {
+  proved require stored_width(instruction.opcode) == width
+  claim if fails {
+    identical(self, old self)
+  } else if (old self).can_run(instruction) {
+    @has_run(old self, instruction)
+  }
+
   address = @address(instruction, width)
   lanes = @with_index(@lanes[instruction.source], instruction, width)
   words.store(edit @memory, address, width, value)
   for lane in 0..width {
+    invariant @memory_labels.size == old @memory_labels.size
+      and every other in 0..@memory_labels.size {
+        @memory_labels[other]
+          == if address <= other < address + lane {
+            lanes[other - address]
+          } else {
+            (old @memory_labels)[other]
+          }
+      }
+
     if lanes[lane] != clean { @is_memory_tainted = true }
     @memory_labels[address + lane] = lanes[lane]
   }
@@ -345,15 +503,47 @@ inline fn Machine.with_index(
   instruction: Instruction,
   width: Width,
 ) -> Lanes {
+  claim if (old self).can_unite(lanes, old @lanes[instruction.base]) {
+    @keeps_notes(old self) and @knows_all(result) and every lane in 0..4 {
+      every label: Int {
+        @has(result[lane], label)
+          == ((old self).has(lanes[lane], label)
+            or (lane < width and (old self).index_has(instruction, label)))
+      }
+    }
+  }
+
   if not @include_indexes { return lanes }
   of_index = words.whole(@lanes[instruction.base], (a, b) => @pending.union(a, b))
   var indexed = lanes
-  for lane in 0..width { indexed[lane] = @pending.union(lanes[lane], of_index) }
+  for lane in 0..width {
+    invariant if (old self).can_unite(lanes, old @lanes[instruction.base]) {
+      @keeps_notes(old self)
+        and @knows_all(indexed)
+        and @knows(of_index)
+        and (every label: Int {
+          @has(of_index, label) == (old self).index_has(instruction, label)
+        })
+        and every other in 0..4 {
+          every label: Int {
+            @has(indexed[other], label)
+              == ((old self).has(lanes[other], label)
+                or (other < lane and (old self).index_has(instruction, label)))
+          }
+        }
+    }
+
+    indexed[lane] = @pending.union(lanes[lane], of_index)
+  }
+
   indexed
 }
 
 inline fn Machine.address(self, instruction: Instruction, width: Width) -> Size fails Problem {
-  claim if succeeds { result + width <= @memory.size }
+  claim fails == (@address_of(instruction) + width > @memory.size)
+  claim if succeeds {
+    result == @address_of(instruction) and result + width <= @memory.size
+  }
 
   address = @values[instruction.base] +% instruction.place
   words.inside(@memory, address, width) else fail Problem.out_of_bounds(address)

@@ -67,6 +67,8 @@ pub type Pending {
 
 // Whether a taint has a label.
 pub spec fn Pending.has(self, taint: Taint, label: Int, store: LabelStore) -> Bool {
+  opaque
+
   decreases depth(taint)
 
   if not taint.is_pending() { return store.has(LabelSet { bits: taint.bits }, label) }
@@ -78,6 +80,7 @@ pub spec fn Pending.has(self, taint: Taint, label: Int, store: LabelStore) -> Bo
 
 // Whether a taint is one of the store's sets, or a union that's noted here.
 pub spec fn Pending.knows(self, taint: Taint, store: LabelStore) -> Bool {
+  opaque
   if taint.is_pending() { @is_noted(taint) } else { store.knows(LabelSet { bits: taint.bits }) }
 }
 
@@ -423,6 +426,10 @@ pub fn Pending.settle_each(edit self, edit taints: [Taint], edit store: LabelSto
     and every taint in old taints { (old self).knows(taint, old store) }
 
   claim store.extends(old store) and taints.size == old taints.size
+  claim every at in 0..taints.size {
+    (old taints)[at].is_pending() or taints[at] == (old taints)[at]
+  }
+
   claim if is_right and succeeds {
     @is_sound(store) and @keeps(store, old self, old store) and every at in 0..taints.size {
       (old self).comes_to((old taints)[at], old store, LabelSet { bits: taints[at].bits }, store)
@@ -430,6 +437,10 @@ pub fn Pending.settle_each(edit self, edit taints: [Taint], edit store: LabelSto
   }
 
   for done, edit taint in taints {
+    invariant every at in 0..done {
+      (old taints)[at].is_pending() or taints[at] == (old taints)[at]
+    }
+
     invariant store.extends(old store)
       and every at in done..taints.size { taints[at] == (old taints)[at] }
     invariant if is_right {

@@ -51,6 +51,15 @@ pub data Instruction {
   place: u32 = 0,  // An address's constant, or the position of the instruction to jump to.
 }
 
+pub spec fn Instruction.has_target(self) -> Bool { @opcode.operands.has(:target) }
+
+// Whether it leaves alone the register that's always 0.
+pub spec fn Instruction.spares_zero(self) -> Bool { not @has_target() or @target != zero }
+
+pub spec fn spare_zero(code: [Instruction]) -> Bool {
+  every at in 0..code.size { code[at].spares_zero() }
+}
+
 // Bytes that are in memory when the program starts. All the others are 0.
 pub data Segment { address: Size, bytes: List<u8> }
 

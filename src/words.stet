@@ -44,6 +44,15 @@ pub inline fn decides(mask_byte: u8, of_mask: Taint, deciding: u8) -> Bool {
 
 // Clears the labels of the bytes that a mask decides.
 pub inline fn masked(lanes: Lanes, mask: u32, mask_lanes: Lanes, deciding: u8) -> Lanes {
+  claim every lane in 0..4 {
+    result[lane]
+      == if byte_of(mask, lane) == deciding and mask_lanes[lane] == clean {
+        clean
+      } else {
+        lanes[lane]
+      }
+  }
+
   var kept = lanes
   for lane in 0..4 {
     if decides(byte_of(mask, lane), mask_lanes[lane], deciding) { kept[lane] = clean }
@@ -103,7 +112,7 @@ inline fn Shift.by_bytes<T: Plain + Equal>(self, word: [T; 4], count: Size, blan
 }
 
 // The byte that a shift by whole bytes moves to this lane, or none if it shifts in a zero.
-spec fn Shift.origin(self, lane: Lane, count: Int) -> Lane? {
+pub spec fn Shift.origin(self, lane: Lane, count: Int) -> Lane? {
   from = if self == :left { lane - count } else { lane + count }
   if 0 <= from < 4 { from } else if self == :signed_right { 3 } else { none }
 }

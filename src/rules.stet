@@ -1,0 +1,194 @@
+// The rules for labels, which the interpreter is proved to follow. None of this is ever run.
+
+part of machine
+
+spec fn Machine.has(self, taint: Taint, label: Int) -> Bool { @pending.has(taint, label, @store) }
+
+spec fn Machine.any_has(self, lanes: Lanes, label: Int) -> Bool {
+  @has(lanes[0], label) or @has(lanes[1], label) or @has(lanes[2], label) or @has(lanes[3], label)
+}
+
+spec fn Machine.memory_has(self, address: Int, label: Int) -> Bool {
+  0 <= address < @memory_labels.size and @has(@memory_labels[address], label)
+}
+
+spec fn Machine.output_has(self, at: Int, label: Int) -> Bool {
+  0 <= at < @trail.sets().size and @store.has(@trail.sets()[at], label)
+}
+
+spec fn Machine.index_has(self, instruction: Instruction, label: Int) -> Bool {
+  @include_indexes and @any_has(@lanes[instruction.base], label)
+}
+
+spec fn Machine.address_of(self, instruction: Instruction) -> Int {
+  @values[instruction.base] +% instruction.place
+}
+
+spec fn Machine.value_of(self, instruction: Instruction) -> u32 {
+  @values[instruction.source] +% instruction.constant
+}
+
+spec fn loaded_width(opcode: Opcode) -> Int {
+  match opcode {
+    :load8 => 1
+    :load16 => 2
+    :load32 => 4
+    else => 0
+  }
+}
+
+spec fn stored_width(opcode: Opcode) -> Int {
+  match opcode {
+    :store8 => 1
+    :store16 => 2
+    :store32 => 4
+    else => 0
+  }
+}
+
+spec fn shift_of(opcode: Opcode) -> Shift? {
+  match opcode {
+    :shl => Shift.left
+    :shr => Shift.right
+    :sar => Shift.signed_right
+    else => none
+  }
+}
+
+spec fn deciding_byte(opcode: Opcode) -> u8? {
+  match opcode {
+    :bit_and => 0
+    :bit_or => 0xff
+    else => none
+  }
+}
+
+// Whether a byte of an instruction's target gets a label. This is the table in README.md.
+spec fn Machine.result_has(self, instruction: Instruction, lane: Lane, label: Int) -> Bool {
+  (opcode, left, right) = (instruction.opcode, @lanes[instruction.base], @lanes[instruction.source])
+  if shift_of(opcode) is some(shift) {
+    return @has(right[0], label)
+      or @shifted_has(shift, left, @value_of(instruction) % 32, lane, label)
+  }
+
+  match opcode {
+    :input => lane == 0 and label == @input_at
+    :move => @has(right[lane], label)
+    :load8 | :load16 | :load32 => lane < loaded_width(opcode)
+      and (@memory_has(@address_of(instruction) + lane, label) or @index_has(instruction, label))
+    :add | :sub | :mul | :div | :rem => @any_has(left, label) or @any_has(right, label)
+    :bit_and | :bit_or | :bit_xor => (@has(left[lane], label) or @has(right[lane], label))
+      and not (left[lane] == clean
+        and deciding_byte(opcode) == words.byte_of(@values[instruction.base], lane))
+      and not (right[lane] == clean
+        and deciding_byte(opcode) == words.byte_of(@value_of(instruction), lane))
+    else => false
+  }
+}
+
+spec fn Machine.shifted_has(
+  self,
+  shift: Shift,
+  lanes: Lanes,
+  distance: Int,
+  lane: Lane,
+  label: Int,
+) -> Bool {
+  (shift.origin(lane, distance / 8) is some(near) and @has(lanes[near], label))
+    or (distance % 8 != 0
+      and shift.origin(lane, distance / 8 + 1) is some(far)
+      and @has(lanes[far], label))
+}
+
+// Whether every byte has the labels that the rules give it, after one instruction.
+spec fn Machine.has_run(self, before: Machine, instruction: Instruction) -> Bool {
+  is_set =
+    instruction.has_target() and (instruction.opcode != :input or @input_at != before.input_at)
+  (address, width) = (before.address_of(instruction), stored_width(instruction.opcode))
+  (source, written) = (before.lanes[instruction.source], before.output.size)
+  @is_sound()
+    and @keeps_registers(before, if is_set { instruction.target } else { -1 })
+    and (if is_set {
+      every lane in 0..4 {
+        every label: Int {
+          @has(@lanes[instruction.target][lane], label)
+            == before.result_has(instruction, lane, label)
+        }
+      }
+    })
+    and @keeps_memory(before, address, address + width)
+    and (every lane in 0..width {
+      every label: Int {
+        @memory_has(address + lane, label)
+          == (before.has(source[lane], label) or before.index_has(instruction, label))
+      }
+    })
+    and if instruction.opcode == :output {
+      @output.size == written + 1
+        and every label: Int { @output_has(written, label) == before.has(source[0], label) }
+    } else {
+      @output.size == written
+    }
+}
+
+spec fn Machine.keeps_registers(self, before: Machine, apart_from: Int) -> Bool {
+  every register in 0..register_count {
+    register == apart_from or every lane in 0..4 {
+      every label: Int {
+        @has(@lanes[register][lane], label) == before.has(before.lanes[register][lane], label)
+      }
+    }
+  }
+}
+
+// Whether the memory has the labels that it had, apart from start up to end.
+spec fn Machine.keeps_memory(self, before: Machine, start: Int, end: Int) -> Bool {
+  every address in 0..@memory_labels.size {
+    start <= address < end or every label: Int {
+      @memory_has(address, label) == before.memory_has(address, label)
+    }
+  }
+}
+
+// Whether it still has all that it had written, with the same sets.
+spec fn Machine.has_written(self, earlier: Machine) -> Bool {
+  earlier.output.is_prefix_of(@output)
+    and earlier.trail.sets().is_prefix_of(@trail.sets())
+    and @store.extends(earlier.store)
+}
+
+spec fn Machine.knows(self, taint: Taint) -> Bool { @pending.knows(taint, @store) }
+
+spec fn Machine.knows_all(self, lanes: Lanes) -> Bool {
+  every lane in 0..4 { @knows(lanes[lane]) }
+}
+
+// What the interpreter's claims assume. A new machine has it, and the interpreter keeps it, but
+// it's only tested that compiled code does.
+spec fn Machine.is_sound(self) -> Bool {
+  @pending.is_sound(@store)
+    and spare_zero(@program.code)
+    and @lanes[program.zero] == unlabeled
+    and (every register in 0..register_count { @knows_all(@lanes[register]) })
+    and (every address in 0..@memory_labels.size { @knows(@memory_labels[address]) })
+    and @trail.sets().size == @output.size
+    and every at in 0..@output.size { @store.knows(@trail.sets()[at]) }
+}
+
+spec fn Machine.can_run(self, instruction: Instruction) -> Bool {
+  @is_sound() and instruction.spares_zero()
+}
+
+spec fn Machine.can_unite(self, left: Lanes, right: Lanes) -> Bool {
+  @pending.is_sound(@store) and @knows_all(left) and @knows_all(right)
+}
+
+spec fn Machine.keeps_notes(self, before: Machine) -> Bool {
+  @pending.is_sound(@store) and @pending.keeps(@store, before.pending, before.store)
+}
+
+spec fn Machine.are_stored(self, lanes: Lanes, settled: Lanes, store: LabelStore) -> Bool {
+  every lane in 0..4 {
+    @pending.comes_to(lanes[lane], @store, LabelSet { bits: settled[lane].bits }, store)
+  }
+}
