@@ -607,7 +607,13 @@ inline fn Pending.collect(self, note: Note, edit collector: Collector, bounds: P
       word_adds_span(@words, note.position + done + 1, note.needed.position(), note.origin, span)
     }
 
-    collector.add(span)
+    // Most words add one label, and the inlined `add` is quicker where it can see that.
+    if word <= longer {
+      collector.add(Span { start: span.end - 1, end: span.end })
+    } else {
+      collector.add(span)
+    }
+
     end = span.end
   }
 }
