@@ -1,7 +1,7 @@
 // Turns assembly text into a Program. README.md describes the language.
 
 import scan { ParseError, Scanner }
-import ./program { Instruction, Opcode, Program, Register, Segment }
+import ./program { Instruction, Opcode, Program, Register, Segment, spare_zero }
 
 const word_chars = ascii_set_where(c => c is 'a'..='z' | 'A'..='Z' | '0'..='9' | '_')
 
@@ -20,8 +20,15 @@ type Assembler {
 }
 
 pub fn assemble(text: Str) -> Program fails ParseError {
+  claim if succeeds { spare_zero(result.code) }
+
   var assembler = Assembler { input: scan.new(text, scan.Comments { line: ";" }) }
-  while assembler.input.skip_to_token() is not none { assembler.statement() }
+  while assembler.input.skip_to_token() is not none {
+    invariant spare_zero(assembler.code)
+
+    assembler.statement()
+  }
+
   assembler.emit(Instruction { opcode: :halt }, text.size)
   assembler.resolve_jumps()
 
@@ -35,6 +42,8 @@ pub fn assemble(text: Str) -> Program fails ParseError {
 }
 
 fn Assembler.statement(edit self) fails ParseError {
+  claim if spare_zero(old @code) { spare_zero(@code) }
+
   at = @next_offset()
   word = @name("an instruction or a label")
   if @input.eat(":") {
@@ -107,7 +116,11 @@ fn Assembler.emit(edit self, instruction: Instruction, at: Size) fails ParseErro
 }
 
 fn Assembler.resolve_jumps(edit self) fails ParseError {
+  claim if spare_zero(old @code) { spare_zero(@code) }
+
   for jump in @jumps {
+    invariant if spare_zero(old @code) { spare_zero(@code) }
+
     place = @labels.get(jump.label)
       else fail @input.error_at(jump.offset, "there's no label called {jump.label}")
 
@@ -116,8 +129,15 @@ fn Assembler.resolve_jumps(edit self) fails ParseError {
 }
 
 fn Assembler.operands(edit self, opcode: Opcode) -> Instruction fails ParseError {
+  claim if succeeds {
+    result.spares_zero() and (opcode is not :bit_xor | :sub or result.target != program.zero)
+  }
+
   var instruction = Instruction { opcode }
   for index, operand in opcode.operands {
+    invariant instruction.opcode == opcode
+    invariant if opcode.operands[..index].has(:target) { instruction.target != program.zero }
+
     if index > 0 { @input.expect_token(",") }
     match operand {
       :target => instruction.target = @register()
@@ -168,6 +188,8 @@ fn Assembler.address(edit self, edit instruction: Instruction) fails ParseError 
 }
 
 fn Assembler.register(edit self) -> Register fails ParseError {
+  claim if succeeds { result != program.zero }
+
   @eat_register() else fail @input.error("expected a register, from r0 to r15")
 }
 

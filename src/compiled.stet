@@ -8,6 +8,8 @@ type Compiled { compiler: Compiler, engine: Engine = Engine {} }
 // interpreter has to take over, such as near the end of the input, and so may run none.
 fn Machine.run_compiled(edit self, edit compiled: Compiled, input: [u8], steps: Int) -> Int
     fails Problem | Full {
+  claim @has_written(old self)
+
   edit compiler = compiled.compiler
   edit engine = compiled.engine
   entry = compiler.entry_for(@next, @shape(compiler.needs[@next]))
@@ -20,6 +22,8 @@ fn Machine.run_compiled(edit self, edit compiled: Compiled, input: [u8], steps: 
 
   // allow(may-not-terminate): each trace uses up steps.
   loop {
+    invariant @has_written(old self)
+
     engine.run(compiler.code, input, edit @memory, edit @memory_labels, edit @pending.words)
     op = compiler.code[engine.next]
     if engine.finish(op, @memory, @memory_labels, edit @pending) { continue }

@@ -134,14 +134,20 @@ pub fn run(take program: Program, input: [u8], options: Options) -> Machine
 
 // Runs until the program halts, which may be never. `run_for` has a limit.
 pub fn Machine.run(edit self) fails Fault {
+  claim @has_written(old self)
+
   // allow(may-not-terminate): the caller's program decides that.
-  while not @run_for(Int.max_value()) {}
+  while not @run_for(Int.max_value()) {
+    invariant @has_written(old self)
+  }
 }
 
 // Runs at most this many instructions, and returns whether the program has halted. If it hasn't,
 // another call carries on from there. An instruction that faults changes no register, memory or
 // output, so what was written before it can still be traced.
 pub fn Machine.run_for(edit self, steps: Int) -> Bool fails Fault {
+  claim @has_written(old self)
+
   input = @input.take()
   is_halted = @run_on(input, steps) catch fault {
     @input = input
@@ -153,6 +159,8 @@ pub fn Machine.run_for(edit self, steps: Int) -> Bool fails Fault {
 }
 
 fn Machine.run_on(edit self, input: [u8], steps: Int) -> Bool fails Fault {
+  claim @has_written(old self)
+
   // Compiled code doesn't bring the registers up to date when it faults, so it can't be run again.
   if @fault is some(fault) and steps > 0 { fail fault }
   @run_in_bursts(input, steps) catch e {
@@ -173,8 +181,12 @@ fn Machine.run_on(edit self, input: [u8], steps: Int) -> Bool fails Fault {
 fn Machine.is_halted(self) -> Bool { @program.code[@next].opcode == :halt }
 
 fn Machine.run_in_bursts(edit self, input: [u8], steps: Int) fails Problem | Full {
+  claim @has_written(old self)
+
   var left = steps
   while left > 0 and not @is_halted() {
+    invariant @has_written(old self)
+
     if @is_crowded() { @settle_all() }
     var ran = 0
     if left >= ops.max_trace_steps and @can_afford(@compiled?.compiler.work else 0, 0) {
@@ -552,6 +564,7 @@ inline fn Machine.address(self, instruction: Instruction, width: Width) -> Size 
 // Returns the offsets of the input bytes that fed a byte of the output, in order.
 pub inline fn Machine.sources(self, at: Int) -> List<Range> {
   require 0 <= at < @output.size
+  claim if @is_sound() { @store.is_listing(@trail.sets()[at], result) }
 
   if @trail.short_range(at) is some(range) { [range] } else { @store.ranges(@trail.get(at)) }
 }
@@ -572,8 +585,16 @@ pub inline fn Machine.each_source(self, at: Int, visit: fn(Range)) {
 // the machine only to store their union.
 pub fn Machine.sources_between(edit self, start: Int, end: Int) -> List<Range> fails Full {
   require 0 <= start <= end <= @output.size
+  claim @has_written(old self)
+  claim if succeeds {
+    every label: Int {
+      (any range in result { range.start <= label < range.end })
+        == any at in start..end { (old self).output_has(at, label) }
+    }
+  }
 
   sets = List.filled_by(end - start, at => @trail.get(start + at))
+  prove every at in start..end { @trail.sets().get(at) == sets[at - start] }
   @store.ranges(@store.union_all(sets))
 }
 
@@ -581,6 +602,7 @@ pub fn Machine.sources_between(edit self, start: Int, end: Int) -> List<Range> f
 // when they have the same sources.
 pub fn Machine.label_set(self, at: Int) -> LabelSet {
   require 0 <= at < @output.size
+  claim @trail.sets().get(at) == result
 
   @trail.get(at)
 }

@@ -192,3 +192,79 @@ spec fn Machine.are_stored(self, lanes: Lanes, settled: Lanes, store: LabelStore
     @pending.comes_to(lanes[lane], @store, LabelSet { bits: settled[lane].bits }, store)
   }
 }
+
+// The rules in SPEC.md follow from those above.
+
+pub proof fn a_copy_has_the_sources_of_its_original(
+  before: Machine,
+  after: Machine,
+  ran: Instruction,
+  lane: Lane,
+  label: Int,
+) {
+  spec address = before.address_of(ran) + lane
+  spec is_in_target = after.has(after.lanes[ran.target][lane], label)
+  spec was_in_source = before.has(before.lanes[ran.source][lane], label)
+
+  require after.has_run(before, ran)
+
+  claim if ran.opcode == :move { is_in_target == was_in_source }
+  claim if ran.opcode == :output and lane == 0 {
+    after.output_has(before.output.size, label) == was_in_source
+  }
+
+  claim if not before.include_indexes and lane < loaded_width(ran.opcode) {
+    is_in_target == before.memory_has(address, label)
+  }
+
+  claim if not before.include_indexes and lane < stored_width(ran.opcode) {
+    after.memory_has(address, label) == was_in_source
+  }
+}
+
+pub proof fn a_sum_has_the_sources_of_both_operands(
+  before: Machine,
+  after: Machine,
+  ran: Instruction,
+  lane: Lane,
+  label: Int,
+) {
+  require after.has_run(before, ran), ran.opcode == :add
+  claim after.has(after.lanes[ran.target][lane], label) == any from in 0..4 {
+    before.has(before.lanes[ran.base][from], label)
+      or before.has(before.lanes[ran.source][from], label)
+  }
+}
+
+// An operand is a constant when its register is the one that's always 0.
+pub proof fn a_constant_clears_all_labels(
+  before: Machine,
+  after: Machine,
+  ran: Instruction,
+  lane: Lane,
+  label: Int,
+) {
+  require before.is_sound(), after.has_run(before, ran), ran.source == program.zero
+  claim if ran.opcode == :move { not after.has(after.lanes[ran.target][lane], label) }
+  claim if ran.opcode == :output { not after.output_has(before.output.size, label) }
+  claim if lane < stored_width(ran.opcode)
+      and (ran.base == program.zero or not before.include_indexes) {
+    not after.memory_has(before.address_of(ran) + lane, label)
+  }
+}
+
+pub proof fn equal_sources_share_one_set(machine: Machine, a: Size, b: Size) {
+  require machine.is_sound(), a < machine.output.size, b < machine.output.size
+  claim (machine.trail.sets()[a] == machine.trail.sets()[b])
+    == every label: Int { machine.output_has(a, label) == machine.output_has(b, label) }
+
+  labels.equal_sets_are_one(machine.store, machine.trail.sets()[a], machine.trail.sets()[b])
+}
+
+// Whatever a machine does later, even if it faults or its store fills, a byte keeps its sources.
+pub proof fn sources_never_change(earlier: Machine, later: Machine, at: Size, label: Int) {
+  require later.has_written(earlier), earlier.is_sound(), at < earlier.output.size
+  claim later.output_has(at, label) == earlier.output_has(at, label)
+
+  labels.extending_keeps_sets(earlier.store, later.store)
+}
