@@ -43,146 +43,172 @@ pub simd fn Engine.run(
   var next = @next, last = @last, written = @written
 
   // allow(may-not-terminate): each jump uses up steps.
-  loop {
-    match code[next] {
-      :set(op) => last = @put(op.target, @term(op.right))
-      :add(op) => last = @put(op.target, @sum(op.left) +% @term(op.right))
-      :sub(op) => last = @put(op.target, @sum(op.left) -% @term(op.right))
-      :mul(op) => last = @put(op.target, @sum(op.left) *% @term(op.right))
-      :bit_and(op) => last = @put(op.target, @sum(op.left) & @term(op.right))
-      :bit_or(op) => last = @put(op.target, @sum(op.left) | @term(op.right))
-      :bit_xor(op) => last = @put(op.target, @sum(op.left) ^ @term(op.right))
-      :shl(op) => last = @put(op.target, @shift(:left, op))
-      :shr(op) => last = @put(op.target, @shift(:right, op))
-      :sar(op) => last = @put(op.target, @shift(:signed_right, op))
-      :div(op) => last = @put(op.target, @sum(op.left).checked_div(@sum(op.right)) else break)
-      :rem(op) => {
-        divisor = @sum(op.right)
-        if divisor == 0 { break }
-        last = @put(op.target, @sum(op.left) % divisor)
-      }
-      :div_by_constant(op) => last = @put(op.target, op.quotient(@term(op.left)))
-      :rem_by_constant(op) => last = @put(op.target, op.remainder(@term(op.left)))
-      :load8(op) => last = @load(op, @term(op.address), memory, 1) else break
-      :load16(op) => last = @load(op, @term(op.address), memory, 2) else break
-      :load32(op) => last = @load(op, @term(op.address), memory, 4) else break
-      :load8_tainted(op) => last = @load_tainted(op, memory, memory_taints, 1) else break
-      :load32_tainted(op) => last = @load_tainted(op, memory, memory_taints, 4) else break
-      :then_add(op) => last = @put(op.target, last +% @term(op.right))
-      :then_mul(op) => last = @put(op.target, last *% @term(op.right))
-      :then_and(op) => last = @put(op.target, last & @term(op.right))
-      :then_or(op) => last = @put(op.target, last | @term(op.right))
-      :then_xor(op) => last = @put(op.target, last ^ @term(op.right))
-      :then_load8(op) => last = @load(op, op.address.apply(last), memory, 1) else break
-      :then_load32(op) => last = @load(op, op.address.apply(last), memory, 4) else break
-      :store8(op) => _ = @store(op, edit memory, 1) else break
-      :store16(op) => _ = @store(op, edit memory, 2) else break
-      :store32(op) => _ = @store(op, edit memory, 4) else break
-      :store8_tainted(op) => if not @store_tainted(op, edit memory, edit memory_taints, 1) { break }
-      :store16_tainted(op) => if not @store_tainted(op, edit memory, edit memory_taints, 2) {
-        break
-      }
-      :store32_tainted(op) => if not @store_tainted(op, edit memory, edit memory_taints, 4) {
-        break
-      }
-      :load_lanes(op) => {
-        address = Int(@term(op.address))
-        for lane in 0..op.width { @taints[op.first + lane] = memory_taints[address + lane] }
-      }
-      :store_lane(op) => memory_taints[@term(op.address)] = @taints[op.taint]
-      :copy_taint(op) => @taints[op.target] = @taints[op.left]
-      :input_taint(op) => @taints[op.target] = @taint_of(op.input)
-      :union(op) => {
-        union = pending.quick_union(edit pending_words, @taints[op.left], @taints[op.right])
-        @taints[op.target] = union else break
-      }
-      :add_input(op) => {
-        union = pending.quick_add(edit pending_words, @taints[op.left], @taint_of(op.input))
-        @taints[op.target] = union else break
-      }
-      :mask(op) => {
-        is_decided =
-          words.decides(words.byte_of(@term(op.mask), op.lane), @taints[op.of_mask], op.deciding)
-        @taints[op.target] = if is_decided { clean } else { @taints[op.kept] }
-      }
-      :write(op) => {
-        if @taints[op.taint].is_pending() { break }
-        written = @write(written, @sum(op.value), @taints[op.taint])
-      }
-      :write_input(op) => written = @write(written, @sum(op.value), @taint_of(op.input))
-      :if_within(op) => if @sum(op.value) <= op.limit {
-        next = op.to
-        continue
-      }
-      :if_equal(op) => if @sum(op.left) == @sum(op.right) {
-        next = op.to
-        continue
-      }
-      :if_unequal(op) => if @sum(op.left) != @sum(op.right) {
-        next = op.to
-        continue
-      }
-      :if_less(op) => if @sum(op.left) < @sum(op.right) {
-        next = op.to
-        continue
-      }
-      :if_at_most(op) => if @sum(op.left) <= @sum(op.right) {
-        next = op.to
-        continue
-      }
-      :write_from_table(op) => {
-        last = @load(op.load, @term(op.load.address), memory, 1) else break
-        written = @write(written, last, @taint_of(op.input))
-        next += 1
-      }
-      :write_from_memory(op) => {
-        last = @load_tainted(op, memory, memory_taints, 1) else break
-        taint = @taints[op.taint]
-        if not taint.is_pending() { (written, next) = (@write(written, last, taint), next + 1) }
-      }
-      :load8_indexed(op) => {
-        last = @load_tainted(op.load, memory, memory_taints, 1) else break
-        if @taints[op.load.taint] == clean {
-          (@taints[op.target], next) = (@taints[op.index], next + 1)
-        }
-      }
-      :write_and_test(op) => {
-        value = @values[op.tested.slot]
-        written = @write(written, value, @taint_of(op.input))
-        if value +% op.tested.offset > op.limit { next += 1 }
-      }
-      :count(op) => {
-        start = Int(@term(op.load.address))
-        last = @load_tainted(op.load, memory, memory_taints, 4) else break
-        if pending.quick_append(edit pending_words, memory_taints[start], @input_at + op.end)
-            is some(total) {
-          memory.store_le32(start, last +% op.amount)
-          for lane in 0..4 { memory_taints[start + lane] = total }
-          (@taints[op.target], next) = (total, next + 2)
-        }
-      }
-      :jump_to_read(op) => {
-        if not @end_trace(op, written) or @input_at > input.size - window_size { break }
-        for at in 0..window_size { @values[window_slot + at] = input[@input_at + at] }
-        next = op.to
-        continue
-      }
-      :jump(op) => {
-        if not @end_trace(op, written) { break }
-        next = op.to
-        continue
-      }
-      :arrive(op) => {
-        _ = @end_trace(op, written)
-        break
-      }
-      :shift_lanes(_) | :unlinked(_) => break
-    }
-
-    next += 1
-  }
+  while @step(
+    code[next],
+    edit next,
+    edit last,
+    edit written,
+    input,
+    edit memory,
+    edit memory_taints,
+    edit pending_words,
+  ) {}
 
   (@next, @last, @written) = (next, last, written)
+}
+
+// Runs one op, and returns false if it stops there. `next`, `last` and `written` stand in for the
+// fields of the same names.
+pub inline fn Engine.step(
+  edit self,
+  current: Op,
+  edit next: Size,
+  edit last: u32,
+  edit written: Size,
+  input: [u8],
+  edit memory: [u8],
+  edit memory_taints: [Taint],
+  edit pending_words: [u16],
+) -> Bool {
+  match current {
+    :set(op) => last = @put(op.target, @term(op.right))
+    :add(op) => last = @put(op.target, @sum(op.left) +% @term(op.right))
+    :sub(op) => last = @put(op.target, @sum(op.left) -% @term(op.right))
+    :mul(op) => last = @put(op.target, @sum(op.left) *% @term(op.right))
+    :bit_and(op) => last = @put(op.target, @sum(op.left) & @term(op.right))
+    :bit_or(op) => last = @put(op.target, @sum(op.left) | @term(op.right))
+    :bit_xor(op) => last = @put(op.target, @sum(op.left) ^ @term(op.right))
+    :shl(op) => last = @put(op.target, @shift(:left, op))
+    :shr(op) => last = @put(op.target, @shift(:right, op))
+    :sar(op) => last = @put(op.target, @shift(:signed_right, op))
+    :div(op) => last = @put(op.target, @sum(op.left).checked_div(@sum(op.right)) else return false)
+    :rem(op) => {
+      divisor = @sum(op.right)
+      if divisor == 0 { return false }
+      last = @put(op.target, @sum(op.left) % divisor)
+    }
+    :div_by_constant(op) => last = @put(op.target, op.quotient(@term(op.left)))
+    :rem_by_constant(op) => last = @put(op.target, op.remainder(@term(op.left)))
+    :load8(op) => last = @load(op, @term(op.address), memory, 1) else return false
+    :load16(op) => last = @load(op, @term(op.address), memory, 2) else return false
+    :load32(op) => last = @load(op, @term(op.address), memory, 4) else return false
+    :load8_tainted(op) => last = @load_tainted(op, memory, memory_taints, 1) else return false
+    :load32_tainted(op) => last = @load_tainted(op, memory, memory_taints, 4) else return false
+    :then_add(op) => last = @put(op.target, last +% @term(op.right))
+    :then_mul(op) => last = @put(op.target, last *% @term(op.right))
+    :then_and(op) => last = @put(op.target, last & @term(op.right))
+    :then_or(op) => last = @put(op.target, last | @term(op.right))
+    :then_xor(op) => last = @put(op.target, last ^ @term(op.right))
+    :then_load8(op) => last = @load(op, op.address.apply(last), memory, 1) else return false
+    :then_load32(op) => last = @load(op, op.address.apply(last), memory, 4) else return false
+    :store8(op) => _ = @store(op, edit memory, 1) else return false
+    :store16(op) => _ = @store(op, edit memory, 2) else return false
+    :store32(op) => _ = @store(op, edit memory, 4) else return false
+    :store8_tainted(op) => if not @store_tainted(op, edit memory, edit memory_taints, 1) {
+      return false
+    }
+    :store16_tainted(op) => if not @store_tainted(op, edit memory, edit memory_taints, 2) {
+      return false
+    }
+    :store32_tainted(op) => if not @store_tainted(op, edit memory, edit memory_taints, 4) {
+      return false
+    }
+    :load_lanes(op) => {
+      address = Int(@term(op.address))
+      for lane in 0..op.width { @taints[op.first + lane] = memory_taints[address + lane] }
+    }
+    :store_lane(op) => memory_taints[@term(op.address)] = @taints[op.taint]
+    :copy_taint(op) => @taints[op.target] = @taints[op.left]
+    :input_taint(op) => @taints[op.target] = @taint_of(op.input)
+    :union(op) => {
+      union = pending.quick_union(edit pending_words, @taints[op.left], @taints[op.right])
+      @taints[op.target] = union else return false
+    }
+    :add_input(op) => {
+      union = pending.quick_add(edit pending_words, @taints[op.left], @taint_of(op.input))
+      @taints[op.target] = union else return false
+    }
+    :mask(op) => {
+      is_decided =
+        words.decides(words.byte_of(@term(op.mask), op.lane), @taints[op.of_mask], op.deciding)
+      @taints[op.target] = if is_decided { clean } else { @taints[op.kept] }
+    }
+    :write(op) => {
+      if @taints[op.taint].is_pending() { return false }
+      written = @write(written, @sum(op.value), @taints[op.taint])
+    }
+    :write_input(op) => written = @write(written, @sum(op.value), @taint_of(op.input))
+    :if_within(op) => if @sum(op.value) <= op.limit {
+      next = op.to
+      return true
+    }
+    :if_equal(op) => if @sum(op.left) == @sum(op.right) {
+      next = op.to
+      return true
+    }
+    :if_unequal(op) => if @sum(op.left) != @sum(op.right) {
+      next = op.to
+      return true
+    }
+    :if_less(op) => if @sum(op.left) < @sum(op.right) {
+      next = op.to
+      return true
+    }
+    :if_at_most(op) => if @sum(op.left) <= @sum(op.right) {
+      next = op.to
+      return true
+    }
+    :write_from_table(op) => {
+      last = @load(op.load, @term(op.load.address), memory, 1) else return false
+      written = @write(written, last, @taint_of(op.input))
+      next += 1
+    }
+    :write_from_memory(op) => {
+      last = @load_tainted(op, memory, memory_taints, 1) else return false
+      taint = @taints[op.taint]
+      if not taint.is_pending() { (written, next) = (@write(written, last, taint), next + 1) }
+    }
+    :load8_indexed(op) => {
+      last = @load_tainted(op.load, memory, memory_taints, 1) else return false
+      if @taints[op.load.taint] == clean {
+        (@taints[op.target], next) = (@taints[op.index], next + 1)
+      }
+    }
+    :write_and_test(op) => {
+      value = @values[op.tested.slot]
+      written = @write(written, value, @taint_of(op.input))
+      if value +% op.tested.offset > op.limit { next += 1 }
+    }
+    :count(op) => {
+      start = Int(@term(op.load.address))
+      last = @load_tainted(op.load, memory, memory_taints, 4) else return false
+      if pending.quick_append(edit pending_words, memory_taints[start], @input_at + op.end)
+          is some(total) {
+        memory.store_le32(start, last +% op.amount)
+        for lane in 0..4 { memory_taints[start + lane] = total }
+        (@taints[op.target], next) = (total, next + 2)
+      }
+    }
+    :jump_to_read(op) => {
+      if not @end_trace(op, written) or @input_at > input.size - window_size { return false }
+      for at in 0..window_size { @values[window_slot + at] = input[@input_at + at] }
+      next = op.to
+      return true
+    }
+    :jump(op) => {
+      if not @end_trace(op, written) { return false }
+      next = op.to
+      return true
+    }
+    :arrive(op) => {
+      _ = @end_trace(op, written)
+      return false
+    }
+    :shift_lanes(_) | :unlinked(_) => return false
+  }
+
+  next += 1
+  true
 }
 
 pub inline fn Engine.term(self, term: Term) -> u32 { term.apply(@values[term.slot]) }

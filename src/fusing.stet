@@ -3,8 +3,12 @@
 // A joined op takes the first one's place, and skips the rest. They stay behind it, so no op moves,
 // and in an uncommon case it can do just the first one's job and leave the rest to them.
 
+part proofs/fusing
+
 import ../labels
+import ./engine { Engine }
 import ./ops { Op }
+import ./pending { Taint }
 
 pub fn fuse(edit code: [Op]) {
   for at in 0..code.size {

@@ -51,7 +51,7 @@ spec fn Pending.is_noted(self, taint: Taint) -> Bool {
     and end_in(taint.bits) == note.origin + distance(@words, taint.position())
 }
 
-spec fn starts_with_walls(words: [u16]) -> Bool {
+pub spec fn starts_with_walls(words: [u16]) -> Bool {
   every at in 0..min(words.size, 3) { words[at] == wall }
 }
 
