@@ -3,7 +3,7 @@
 // They work on slots. Each register has a slot for its value and one for each of its lanes, which
 // hold it between traces. Inside a trace those are only read, and each result gets a new slot.
 
-import ./term { Slot, Term }
+import ./term { Slot, Term, Values }
 import ./words { Lane, Shift }
 
 pub const slot_count = 256
@@ -139,10 +139,41 @@ pub fn by_constant(target: Slot, left: Term, divisor: u32) -> ByConstant {
   ByConstant { target, left, divisor, reciprocal: u64.max_value() / divisor + 1 }
 }
 
-pub inline fn ByConstant.quotient(self, value: u32) -> u32 { u32.wrap(@reciprocal.mul_high(value)) }
+pub spec fn ByConstant.is_exact(self) -> Bool {
+  @divisor > 1 and @reciprocal == u64.max_value() / @divisor + 1
+}
+
+pub inline fn ByConstant.quotient(self, value: u32) -> u32 {
+  claim if @is_exact() { result == value / @divisor } by {
+    reciprocal_is_exact(@divisor, @reciprocal, value)
+  }
+
+  u32.wrap(@reciprocal.mul_high(value))
+}
 
 pub inline fn ByConstant.remainder(self, value: u32) -> u32 {
+  claim if @is_exact() { result == value % @divisor } by {
+    reciprocal_is_exact(@divisor, @reciprocal, value)
+  }
+
   u32.wrap((@reciprocal *% u64(value)).mul_high(@divisor))
+}
+
+// The reciprocal is rounded up by so little that the error never reaches the quotient.
+proof fn reciprocal_is_exact(divisor: u32, reciprocal: u64, value: u32) {
+  require divisor > 1, reciprocal == u64.max_value() / divisor + 1
+  claim reciprocal * value / (1 << 64) == value / divisor
+  claim reciprocal * value % (1 << 64) * divisor / (1 << 64) == value % divisor
+
+  (quotient, remainder) = (value / divisor, value % divisor)
+  error = reciprocal * divisor - (1 << 64)
+  prove 0 <= error < divisor
+  prove 0 <= error * value < 1 << 64
+  fraction = reciprocal * value - quotient * (1 << 64)
+  prove fraction * divisor == remainder * (1 << 64) + error * value
+  prove 0 <= fraction * divisor < divisor * (1 << 64)
+  prove 0 <= fraction < 1 << 64
+  prove reciprocal * value % (1 << 64) == fraction
 }
 
 pub fn Op.lead_to(edit self, to: u32) {
