@@ -70,6 +70,29 @@ pub inline fn Engine.step(
   edit memory_taints: [Taint],
   edit pending_words: [u16],
 ) -> Bool {
+  claim if current.result(old @values, old last) is some(value) and current.target() is some(slot) {
+    result and last == value and @values[..] == (old @values)[..].with_item_at(slot, value)
+  }
+
+  // A load or a store reaches just its own address, and only if that's inside the memory.
+  claim if current.access(old @values, old last) is some(access) {
+    (start, end) = (Int(access.address), access.address + access.width)
+    if end > memory.size {
+      not result and memory == old memory
+    } else if access.stored is some(value) {
+      result and every at in 0..memory.size {
+        memory[at]
+          == if start <= at < end { words.byte_of(value, at - start) } else { (old memory)[at] }
+      }
+    } else {
+      memory == old memory
+        and (result or current is :load32_tainted(_))
+        and if result {
+          last == little_endian(memory[start..end]) and @values[current.target() else 0] == last
+        }
+    }
+  }
+
   match current {
     :set(op) => last = @put(op.target, @term(op.right))
     :add(op) => last = @put(op.target, @sum(op.left) +% @term(op.right))

@@ -7,6 +7,8 @@ type Relation = equal | unequal | less | at_most
 // Follows a conditional jump to `place` the likelier way, and returns the other way if it may be
 // taken.
 fn Tracer.branch(edit self, a: Term, relation: Relation, b: Term, place: Size) -> Size? {
+  claim if (old self).knows_last() { @continues(old self) }
+
   is_loop = place < @at
   (onward, elsewhere) = if is_loop { (place, @at) } else { (@at, place) }
   may_leave = match relation {
@@ -25,6 +27,8 @@ type Often = not_once | sometimes | always
 
 // Adds a branch, unless it would always go the same way.
 fn Tracer.leave_if(edit self, a: Term, relation: Relation, b: Term) -> Often {
+  claim if (old self).knows_last() { @continues(old self) }
+
   // A comparison with a constant holds for `count` values in a row, which may wrap around.
   all = 1 << 32
   (value, first, count) = match (a.as_constant(), relation, b.as_constant()) {

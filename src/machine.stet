@@ -466,7 +466,7 @@ inline fn Machine.shifted_lanes(
 }
 
 inline fn Machine.load(edit self, instruction: Instruction, width: Width) fails Problem {
-  proved require loaded_width(instruction.opcode) == width
+  proved require instruction.opcode.loaded_width() == width
   claim if fails {
     identical(self, old self)
   } else if (old self).can_run(instruction) {
@@ -482,7 +482,7 @@ inline fn Machine.load(edit self, instruction: Instruction, width: Width) fails 
 
 inline fn Machine.save(edit self, instruction: Instruction, value: u32, width: Width)
     fails Problem {
-  proved require stored_width(instruction.opcode) == width
+  proved require instruction.opcode.stored_width() == width
   claim if fails {
     identical(self, old self)
   } else if (old self).can_run(instruction) {

@@ -3,6 +3,8 @@
 // They work on slots. Each register has a slot for its value and one for each of its lanes, which
 // hold it between traces. Inside a trace those are only read, and each result gets a new slot.
 
+part meaning
+
 import ./term { Slot, Term, Values }
 import ./words { Lane, Shift }
 

@@ -40,6 +40,43 @@ pub table Opcode | mnemonic: Str | operands: [Operand] {
   halt           | "halt"        | []
 }
 
+pub spec fn Opcode.loaded_width(self) -> Int {
+  match self {
+    :load8 => 1
+    :load16 => 2
+    :load32 => 4
+    else => 0
+  }
+}
+
+pub spec fn Opcode.stored_width(self) -> Int {
+  match self {
+    :store8 => 1
+    :store16 => 2
+    :store32 => 4
+    else => 0
+  }
+}
+
+// What an instruction calculates from its base and its value, if it's one that does.
+pub spec fn Opcode.calculate(self, a: u32, b: u32) -> u32? {
+  match self {
+    :move => b
+    :add => a +% b
+    :sub => a -% b
+    :mul => a *% b
+    :div if b != 0 => a / b
+    :rem if b != 0 => a % b
+    :bit_and => a & b
+    :bit_or => a | b
+    :bit_xor => a ^ b
+    :shl => a <<% (b % 32)
+    :shr => a >> (b % 32)
+    :sar => u32.wrap(i32.wrap(a) >> (b % 32))
+    else => none
+  }
+}
+
 // An operand that may be a register or a constant is `source` plus `constant`, one of which is
 // zero. So the machine never has to test which kind it is.
 pub data Instruction {

@@ -28,24 +28,6 @@ spec fn Machine.value_of(self, instruction: Instruction) -> u32 {
   @values[instruction.source] +% instruction.constant
 }
 
-spec fn loaded_width(opcode: Opcode) -> Int {
-  match opcode {
-    :load8 => 1
-    :load16 => 2
-    :load32 => 4
-    else => 0
-  }
-}
-
-spec fn stored_width(opcode: Opcode) -> Int {
-  match opcode {
-    :store8 => 1
-    :store16 => 2
-    :store32 => 4
-    else => 0
-  }
-}
-
 spec fn shift_of(opcode: Opcode) -> Shift? {
   match opcode {
     :shl => Shift.left
@@ -74,7 +56,7 @@ spec fn Machine.result_has(self, instruction: Instruction, lane: Lane, label: In
   match opcode {
     :input => lane == 0 and label == @input_at
     :move => @has(right[lane], label)
-    :load8 | :load16 | :load32 => lane < loaded_width(opcode)
+    :load8 | :load16 | :load32 => lane < opcode.loaded_width()
       and (@memory_has(@address_of(instruction) + lane, label) or @index_has(instruction, label))
     :add | :sub | :mul | :div | :rem => @any_has(left, label) or @any_has(right, label)
     :bit_and | :bit_or | :bit_xor => (@has(left[lane], label) or @has(right[lane], label))
@@ -104,7 +86,7 @@ spec fn Machine.shifted_has(
 spec fn Machine.has_run(self, before: Machine, instruction: Instruction) -> Bool {
   is_set =
     instruction.has_target() and (instruction.opcode != :input or @input_at != before.input_at)
-  (address, width) = (before.address_of(instruction), stored_width(instruction.opcode))
+  (address, width) = (before.address_of(instruction), instruction.opcode.stored_width())
   (source, written) = (before.lanes[instruction.source], before.output.size)
   @is_sound()
     and @keeps_registers(before, if is_set { instruction.target } else { -1 })
@@ -213,11 +195,11 @@ pub proof fn a_copy_has_the_sources_of_its_original(
     after.output_has(before.output.size, label) == was_in_source
   }
 
-  claim if not before.include_indexes and lane < loaded_width(ran.opcode) {
+  claim if not before.include_indexes and lane < ran.opcode.loaded_width() {
     is_in_target == before.memory_has(address, label)
   }
 
-  claim if not before.include_indexes and lane < stored_width(ran.opcode) {
+  claim if not before.include_indexes and lane < ran.opcode.stored_width() {
     after.memory_has(address, label) == was_in_source
   }
 }
@@ -247,7 +229,7 @@ pub proof fn a_constant_clears_all_labels(
   require before.is_sound(), after.has_run(before, ran), ran.source == program.zero
   claim if ran.opcode == :move { not after.has(after.lanes[ran.target][lane], label) }
   claim if ran.opcode == :output { not after.output_has(before.output.size, label) }
-  claim if lane < stored_width(ran.opcode)
+  claim if lane < ran.opcode.stored_width()
       and (ran.base == program.zero or not before.include_indexes) {
     not after.memory_has(before.address_of(ran) + lane, label)
   }

@@ -75,6 +75,8 @@ pub fn Symbols.known_slot(self, symbol: Symbol) -> Slot? {
 // Returns a slot that has a symbol's taint, and adds any ops that it takes to put it there.
 // allow(may-not-terminate): a node's operands are older than it is.
 pub fn Symbols.slot_of(edit self, symbol: Symbol, edit code: List<Op>) -> Slot {
+  claim ops.is_quiet(old code, code)
+
   if @known_slot(symbol) is some(slot) { return slot }
   slot = @new_slots(1)
   @compute(symbol, slot, edit code)
@@ -84,6 +86,8 @@ pub fn Symbols.slot_of(edit self, symbol: Symbol, edit code: List<Op>) -> Slot {
 
 // Adds ops that put a symbol's taint in this slot.
 pub fn Symbols.compute(edit self, symbol: Symbol, target: Slot, edit code: List<Op>) {
+  claim ops.is_quiet(old code, code)
+
   // Start from the same node with some of these reads, if that has been worked out.
   start = @computed.last_where(
     ((known, _)) => known.node == symbol.node and known.reads & ~symbol.reads == 0
@@ -103,6 +107,8 @@ pub fn Symbols.compute(edit self, symbol: Symbol, target: Slot, edit code: List<
 
   // allow(may-not-terminate): each pass clears at least one bit.
   while reads != 0 {
+    invariant ops.is_quiet(old code, code)
+
     run = lowest_run(reads)
     op = AddInput { target, left, input: in_window(run) }
     code.push(if left == clean_slot { :input_taint(op) } else { :add_input(op) })

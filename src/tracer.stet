@@ -10,10 +10,10 @@ import ./liveness { Needs }
 import ./ops {
   Binary, Chained, Comparison, Load, Op, Store, Sum, Within, clean_slot, window_size, window_slot,
 }
-import ./program { Instruction, Register }
+import ./program { Instruction, Opcode, Register }
 import ./shape { Held, Shape, no_lane }
 import ./symbols { Symbol, Symbols, blank }
-import ./term { Slot, Term, constant }
+import ./term { Slot, Term, Values, constant }
 import ./words { Shift, Width }
 
 // A trace ends while it still has the slots for one more instruction, and then for an exit.
@@ -39,7 +39,62 @@ pub type Tracer {
   last: Slot? = none,  // The slot of the value that the engine has calculated last.
 }
 
+// The claims below assume this. It holds until a trace's exit is started.
+spec fn Tracer.knows_last(self) -> Bool { @last == ops.last_slot(@code) }
+
+spec fn Tracer.value(self, register: Register, values: Values) -> u32 {
+  @registers[register].term.value(values)
+}
+
+spec fn Tracer.operand_value(self, instruction: Instruction, values: Values) -> u32 {
+  @value(instruction.source, values) +% instruction.constant
+}
+
+// Whether its ops go on from the earlier ones, with no access but these.
+spec fn Tracer.adds(self, earlier: Tracer, added: [ops.Access], values: Values) -> Bool {
+  ops.is_run(earlier.code, values)
+    and ops.accesses(@code, values) == ops.accesses(earlier.code, values) + added
+}
+
+spec fn Tracer.keeps_registers(self, earlier: Tracer, apart_from: Int, values: Values) -> Bool {
+  every register in 0..=program.zero {
+    register == apart_from
+      or @value(Register(register), values) == earlier.value(Register(register), values)
+  }
+}
+
+spec fn Tracer.continues(self, earlier: Tracer) -> Bool {
+  @knows_last() and every values: Values {
+    if ops.is_run(@code, values) {
+      @adds(earlier, [], values) and @keeps_registers(earlier, -1, values)
+    }
+  }
+}
+
+// The load or store that an instruction makes.
+spec fn Tracer.access(self, instruction: Instruction, values: Values) -> [ops.Access] {
+  address = @value(instruction.base, values) +% instruction.place
+  (loaded, stored) = (instruction.opcode.loaded_width(), instruction.opcode.stored_width())
+  if loaded > 0 { return [ops.Access { address, width: loaded }] }
+  if stored > 0 {
+    [ops.Access { address, width: stored, stored: @operand_value(instruction, values) }]
+  } else {
+    []
+  }
+}
+
+spec fn Tracer.has_accessed(self, earlier: Tracer, instruction: Instruction) -> Bool {
+  @knows_last() and every values: Values {
+    if ops.is_run(@code, values) {
+      @adds(earlier, earlier.access(instruction, values), values)
+        and @keeps_registers(earlier, -1, values)
+    }
+  }
+}
+
 pub fn Tracer.new(at: Size, start: Shape, include_indexes: Bool) -> Tracer {
+  claim result.knows_last()
+
   var tracer = Tracer { at, is_memory_tainted: start.is_memory_tainted, include_indexes }
   tracer.possible[window_slot..window_slot + window_size].fill(0xff)
   for register, held in start.registers {
@@ -61,10 +116,14 @@ pub fn Tracer.new(at: Size, start: Shape, include_indexes: Bool) -> Tracer {
 // Follows the path to its end, or else takes the exit that has this number. It doesn't go through a
 // halt, or through a return to a place that isn't known.
 pub fn Tracer.follow(edit self, instructions: [Instruction], needs: [Needs], exit: Int? = none) {
+  claim if (old self).knows_last() { @knows_last() }
+
   var lap_start = (@steps, @reads)
 
   // allow(may-not-terminate): each pass takes a step.
   while @has_room() {
+    invariant if (old self).knows_last() { @knows_last() }
+
     (from, instruction) = (@at, instructions[@at])
     match instruction.opcode {
       :halt => return
@@ -102,6 +161,27 @@ fn Tracer.has_room(self) -> Bool {
 
 // Compiles one instruction. If that ends with a branch, it returns where the branch leads.
 fn Tracer.step(edit self, instruction: Instruction, after: Needs) -> Size? {
+  spec before = old self
+
+  // However values are folded, the ops reach the program's own address, and calculate its own
+  // value.
+  claim if before.knows_last() {
+    @knows_last() and every values: Values {
+      if ops.is_run(@code, values) {
+        (a, b) = (before.value(instruction.base, values), before.operand_value(instruction, values))
+        @adds(before, before.access(instruction, values), values)
+          and @keeps_registers(
+            before,
+            if instruction.has_target() { instruction.target } else { -1 },
+            values,
+          )
+          and if instruction.opcode.calculate(a, b) is some(value) {
+            @value(instruction.target, values) == value
+          }
+      }
+    }
+  }
+
   (target, at) = (instruction.target, u32(@at))
   (left, right) = (@registers[instruction.base], @operand(instruction))
   (@at, @steps) = (@at + 1, @steps + 1)
@@ -158,6 +238,8 @@ fn Tracer.operand(self, instruction: Instruction) -> Word {
 }
 
 fn Tracer.write(edit self, word: Word, at: u32) {
+  claim if (old self).knows_last() { @continues(old self) }
+
   value = @sum_of(word.term)
   if word.lanes[0].as_input() is some(input) {
     @code.push(:write_input(ops.WriteInput { value, input }))
@@ -183,6 +265,10 @@ fn Tracer.address(edit self, instruction: Instruction) -> (Term, Symbol) {
 
 // If its bytes won't be told apart, a loaded word can have their union in every lane.
 fn Tracer.load(edit self, instruction: Instruction, width: Width, by_byte: Bool, at: u32) -> Word {
+  proved require instruction.opcode.loaded_width() == width and (by_byte or width == 4)
+  claim if (old self).knows_last() { @has_accessed(old self, instruction) }
+  claim @last is some(slot) and result.term == Term { slot }
+
   (address, index) = @address(instruction)
   is_chained = address.slot == @last
   load = Load { target: @new_value(u32.max_value() >> (32 - 8 * width)), address, at }
@@ -210,10 +296,15 @@ fn Tracer.load(edit self, instruction: Instruction, width: Width, by_byte: Bool,
 }
 
 fn Tracer.store(edit self, instruction: Instruction, width: Width, at: u32) {
+  proved require instruction.opcode.stored_width() == width
+  claim if (old self).knows_last() { @has_accessed(old self, instruction) }
+
   (address, index) = @address(instruction)
   word = @operand(instruction)
   var taints = [clean_slot; 4]
   for lane in 0..width {
+    invariant ops.is_quiet(old @code, @code)
+
     taints[lane] = @taint_slot(@symbols.unite(word.lanes[lane], index))
     if taints[lane] != clean_slot { @is_memory_tainted = true }
   }
@@ -225,7 +316,10 @@ fn Tracer.store(edit self, instruction: Instruction, width: Width, at: u32) {
     else => if @is_memory_tainted { :store32_tainted(store) } else { :store32(store) }
   })
 
+  spec stored = @code
   for lane in 1..width {
+    invariant ops.is_quiet(stored, @code)
+
     if taints[lane] == taints[0] { continue }
     @code.push(:store_lane(Store {
       ..store,
