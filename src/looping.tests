@@ -89,3 +89,40 @@ pub fn random_program(edit rng: Rng) -> Text {
 pub fn random_input(edit rng: Rng, size: Size) -> List<u8> {
   List.filled_by(size, _ => [0, 0xff, u8(rng.below(5)), u8(rng.below(256))][min(rng.below(7), 3)])
 }
+
+// A loop that never faults, and ends by writing every byte of every register and of the memory. It
+// starts with other labels in each lane, so that one that's put in the wrong place is seen.
+pub fn random_loop(edit rng: Rng) -> Text {
+  var registers = List.filled_by(15, at => "r{at + 1}"), text = "space cells 12\n"
+  rng.shuffle(edit registers)
+  registers.truncate(2 + rng.below(3))
+  for register in registers {
+    for lane in 0..4 { text.add("read r0, end  store8 [{lane}], r0\n") }
+    text.add("load{[8, 16, 32, 32][rng.below(4)]} {register}, [0]\n")
+  }
+
+  var writer = Writer { rng: random.new(rng.next()), registers: 1, labels: 1, weights: [] }
+  text.add("again: {"read r0, end\n".repeat([1, 1, 3][rng.below(3)])}")
+  for _ in 0..1 + rng.below(8) { text.add("{writer.loop_line(registers)}\n") }
+  text.add("jump again\nend:\n")
+  for register in registers {
+    text.add("write {register}  shr {register}, {register}, 8\n".repeat(4))
+  }
+
+  for at in 0..12 { text.add("load8 r0, [{at}]  write r0\n") }
+  text
+}
+
+fn Writer.loop_line(edit self, registers: [Text]) -> Text {
+  (target, other) = (@pick(registers), @pick(registers))
+  (left, width) = (@pick(registers + ["r0"]), @pick([8, 16, 32]))
+  value = if @rng.chance(0.6) { @pick(registers + ["r0"]) } else { "{@pick(constants)}" }
+  match @rng.below(10) {
+    0 => "move {target}, {value}"
+    1 => "move r0, {target}  move {target}, {other}  move {other}, r0"
+    2 => "load{width} {target}, [{@rng.below(9)}]"
+    3 => "store{width} [{@rng.below(9)}], {value}"
+    4 => "shr r0, {other}, {8 * @rng.below(4)}  write r0"
+    else => "{@pick(operators + ["and", "or", "xor"])} {target}, {left}, {value}"
+  }
+}

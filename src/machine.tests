@@ -1,6 +1,6 @@
 import random { Rng }
 import ./assembler { assemble }
-import ./looping { random_input, random_program }
+import ./looping { random_input, random_loop, random_program }
 import ./plain { PlainMachine }
 
 const real_programs = embed "../test/programs/"
@@ -44,6 +44,15 @@ test "programs with loops, calls and faults run as on the plain machine" (seed: 
   var rng = random.new(seed)
   text = random_program(edit rng)
   expect_as_plain(text, random_input(edit rng, rng.below(100)), 600, edit rng)
+}
+
+test "loops that write every byte at the end run as on the plain machine" (seed: u32) {
+  var rng = random.new(seed)
+  for _ in 0..4 {
+    text = random_loop(edit rng)
+    expect_compiled_as_plain(text, random_input(edit rng, 33 + rng.below(30)))
+    expect_as_plain(text, random_input(edit rng, 60), 1500, edit rng)
+  }
 }
 
 // The plain machine would take too long on these, so the interpreter stands in for it.
@@ -165,6 +174,53 @@ test "a trace doesn't run out of slots when every lane of every register is in u
   var rng = random.new(1)
   text.add("again: {lap.repeat(3)} read r0, end  jump again  end: {ending}")
   expect_compiled_as_plain(text, random_input(edit rng, 64 + each(17, 19, 30)))
+}
+
+test "registers that trade places on each lap are handed on to the next trace" {
+  text = """
+    read r1, end  read r2, end
+    next: {"read r0, end ".repeat(each(1, 3, 9))}  move r3, r1  move r1, r2  move r2, r3  write r1
+          jump next
+    end:
+    """
+
+  expect_compiled_as_plain(text, List.filled_by(99, at => u8(at)))
+}
+
+test "compiled code tells which bytes a calculated mask decides" {
+  operator = each("and", "or")
+  mask = each(
+    "mul r2, r0, 256",  // Its low byte is known, but came from the input.
+    "mul r2, r0, 0x80000000  mul r2, r2, 2  sub r2, r2, 1",
+    "or r2, r2, 0xff",  // These are constants that aren't folded.
+    "xor r2, r2, 0xff",
+    "or r2, r2, 1",
+    "xor r2, r2, 1",
+  )
+
+  text = """
+    read r0, end  {mask}
+    next: read r1, end  {operator} r1, r1, r2  write r1  jump next
+    end:
+    """
+
+  expect_compiled_as_plain(text, List.filled(60, 0))
+}
+
+test "compiled code takes no more steps than it was given, even where a trace ends at a return" {
+  (writes, steps) = (each(124..130), each(127..132))
+  text = "read r1, end  {"write 1 ".repeat(writes)} return r1  end:"
+  var fast = Machine.new(assemble(text), List.filled(40, 0))
+  var slow = PlainMachine.new(assemble(text), List.filled(40, 0), false)
+  fast.compile_price = 0
+  for _ in 0..3 {
+    expect fast.run_for(steps) == slow.run_for(steps) and fast.next == slow.next
+  }
+}
+
+test "compiled code can return to the last instruction, and not past it" {
+  place = u8(each(2, 3))
+  expect_compiled_as_plain("read r0, end  return r0  end:", List.filled(20, place))
 }
 
 test "a histogram's counters have the sources of the bytes that they counted" (seed: u32) {
@@ -305,4 +361,11 @@ test "unions that are never written don't pile up" {
   // A lap of seven instructions makes one note, and only r5 has a set to store after each burst.
   expect machine.pending.note_count() <= burst / 7 + 101
   expect machine.label_entry_count() <= 3 * compiled_burst / burst + 1
+}
+
+test "the notes' words don't pile up, even in few notes" {
+  var machine = Machine.new(assemble("halt"), [])
+  machine.max_notes = 10
+  machine.pending.words.grow_to(512 * 10 + each(0, 1), 0)
+  expect machine.is_crowded() == (machine.pending.words.size > 512 * 10)
 }

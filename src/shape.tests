@@ -3,6 +3,12 @@ type Few = u8 where it < 3
 
 expect layout_of([7, 0, 9, 7], 0) == [0, no_lane, 2, 0]
 
+test "a join is constant only if both are the same constant" {
+  (first, second) = (each(true, false), each(true, false))
+  joined = Held { is_constant: first, bits: 7 }.join(Held { is_constant: second, bits: 7 })
+  expect joined.is_constant == (first and second)
+}
+
 test "a join holds for both states" (a: [Few; 4], b: [Few; 4], first: u32, second: u32) {
   held = Held { bits: first, layout: layout_of(a, 0) }
   other = Held { bits: each(first, second), layout: layout_of(b, 0) }
