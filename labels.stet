@@ -287,7 +287,6 @@ internal fn LabelStore.union_all(edit self, sets: [LabelSet], loose: [Span] = []
   }
 
   if ranges.is_empty() { return @merge(ids, Window { spans: loose }) }
-  proof spans.has_joined(ranges, loose)
   ranges.extend(loose)
   spans.put_in_order(edit ranges)
   @merge(ids, Window { spans: ranges })
@@ -343,8 +342,6 @@ fn LabelStore.each_stored_range(self, id: Id, visit: fn(Range)) {
       leaves.has(self, label) == (spans.has(all, label) and label >= open.end)
     }
 
-    invariant open.end > open.start or visited == 0
-
     spec after = leaf[leaf.size - 1].end
     prove every label: Int {
       spans.has(leaf, label) == (spans.has(all, label) and open.end <= label < after)
@@ -355,15 +352,10 @@ fn LabelStore.each_stored_range(self, id: Id, visit: fn(Range)) {
     if is_cut { open.end = leaf[0].end }
     spec from = if is_cut { 1 } else { 0 }
     for at, span in leaf[Int(is_cut)..] {
-      invariant is_partway(all, visited, open) and open.start < open.end
       invariant if at + from > 0 {
         open.end == leaf[at + from - 1].end
       } else {
         open.end < leaf[0].start
-      }
-
-      invariant every label: Int {
-        spans.has(leaf[at + from..], label) == (spans.has(all, label) and open.end <= label < after)
       }
 
       proof first_span_follows(all, visited, open, leaf[at + from..])
@@ -373,7 +365,6 @@ fn LabelStore.each_stored_range(self, id: Id, visit: fn(Range)) {
     }
   }
 
-  proof nothing_follows(all, visited, open)
   visit(Range { start: open.start, end: open.end })
 }
 
@@ -488,9 +479,6 @@ fn LabelStore.add_spans(edit self, id: Id?, loose: Window) -> LabelSet fails Ful
       loose.append_to(edit both)
       proof spans.has_joined(@contents[only - 1], loose.clipped())
       prove both == @contents[only - 1] + loose.clipped()
-      prove if loose.has(loose.clipped()[0].start) and entry.last + 1 < loose.clipped()[0].start {
-        spans.is_tidy(both)
-      }
 
       if loose.first() <= Int(entry.last) + 1 { spans.put_in_order(edit both) }
       @store_spans(Window { spans: both })
@@ -534,7 +522,6 @@ fn LabelStore.split_and_merge(edit self, ids: [Id], loose: Window) -> LabelSet f
 
   var first = u32.max_value(), last: u32 = 0, count = 0
   for done, id in ids {
-    invariant are_inside(@contents, ids[..done], first, last + 1)
     invariant if done == 0 {
       first == max_sets and last == 0
     } else {
@@ -622,7 +609,6 @@ fn LabelStore.flatten(self, ids: [Id], loose: Window, bounds: Span) -> List<Span
 
   var collector = Collector.new(bounds, ids.sum(id => Int(@entry(id).count)) + loose.spans.size)
   for done, id in ids {
-    invariant collector.is_for(bounds)
     invariant every label: Int {
       collector.has(label) == any_has(@contents, ids[..done], label)
     }
@@ -797,7 +783,7 @@ inline fn LabelStore.find_leaf(self, leaf: [Span], last: u32) -> Place {
 
   // allow(may-not-terminate): a region has fewer leaves than there are hashes.
   while @leaf_ids.get(region_of(last), hash) is some(id) {
-    invariant is_reached(@leaf_ids, region_of(last), home_of(leaf), hash)
+    // None of the leaves that it has tried is this one.
     invariant every other: u32 {
       if other -% home_of(leaf) < hash -% home_of(leaf) {
         @contents.get(@leaf_ids.value(region_of(last), other) - 1) != leaf

@@ -211,7 +211,6 @@ proof fn branch_is_new(store: LabelStore, entry: Entry, low: Id, high: Id, all: 
   require store.branch_ids.value(max(low, high), min(low, high)) == 0
   claim every at in 0..store.contents.size { store.contents[at] != all } by {
     if store.contents[at] == all and store.entries[at].parts is :halves(below, above) {
-      prove store.entries[at].first == entry.first and store.entries[at].last == entry.last
       entries_are_unique(store, low, below)
       entries_are_unique(store, high, above)
     }
@@ -277,24 +276,8 @@ proof fn first_span_follows(all: [Span], at: Int, open: Span, leaf: [Span]) {
 
   prove spans.has(leaf, leaf[0].start) and not spans.has(leaf, leaf[0].start - 1)
   prove not spans.has(all, all[at].end)
-  prove spans.has(leaf, all[at].end) == false
 
   if leaf[0].start != open.end {
-    prove not spans.has(leaf, open.end)
-    prove open == all[at] and at + 1 < all.size
     prove spans.has(all, all[at + 1].start) and not spans.has(all, all[at + 1].end)
-    prove spans.has(leaf, all[at + 1].start)
-    prove not spans.has(leaf, all[at + 1].end)
   }
-}
-
-proof fn nothing_follows(all: [Span], at: Int, open: Span) {
-  require spans.is_tidy(all), is_partway(all, at, open)
-  require every label: Int {
-    if spans.has(all, label) { label < open.end }
-  }
-
-  claim open == all[at] and at == all.size - 1
-
-  prove spans.has(all, all[all.size - 1].end - 1)
 }

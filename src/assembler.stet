@@ -119,8 +119,6 @@ fn Assembler.resolve_jumps(edit self) fails ParseError {
   claim if spare_zero(old @code) { spare_zero(@code) }
 
   for jump in @jumps {
-    invariant if spare_zero(old @code) { spare_zero(@code) }
-
     place = @labels.get(jump.label)
       else fail @input.error_at(jump.offset, "there's no label called {jump.label}")
 

@@ -144,14 +144,7 @@ fn Tracer.multiply(edit self, a: Term, b: Term) -> Term {
   }
 
   if factor is some(value) {
-    prove every values: Values {
-      a.value(values) *% b.value(values) == other.value(values) *% value
-    }
-
-    if other.as_constant() is some(second) {
-      prove every values: Values { other.value(values) *% value == value *% second }
-      return constant(value *% second)
-    }
+    if other.as_constant() is some(second) { return constant(value *% second) }
 
     if value.count_ones() == 1 {
       shifted = other.shifted_left(term.Rotation(value.trailing_zeros()))
@@ -163,12 +156,7 @@ fn Tracer.multiply(edit self, a: Term, b: Term) -> Term {
     }
   }
 
-  product = @commutative(:mul, a, b, any_bits)
-  prove every values: Values {
-    Commutative.mul.apply(a.value(values), b.value(values)) == a.value(values) *% b.value(values)
-  }
-
-  product
+  @commutative(:mul, a, b, any_bits)
 }
 
 type Wanted = quotient | remainder
@@ -256,8 +244,6 @@ fn Tracer.masked(edit self, word: Word, mask: Word, deciding: u8) -> [Symbol; 4]
 
   var lanes = word.lanes
   for lane in 0..4 {
-    invariant ops.is_quiet(old @code, @code)
-
     bits = words.byte_of(@possible_bits(mask.term), lane)
     is_known = mask.term.mask == 0 or bits == 0
     may_be_deciding = if is_known { bits == deciding } else { bits & deciding == deciding }

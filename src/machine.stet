@@ -137,9 +137,7 @@ pub fn Machine.run(edit self) fails Fault {
   claim @has_written(old self)
 
   // allow(may-not-terminate): the caller's program decides that.
-  while not @run_for(Int.max_value()) {
-    invariant @has_written(old self)
-  }
+  while not @run_for(Int.max_value()) {}
 }
 
 // Runs at most this many instructions, and returns whether the program has halted. If it hasn't,
@@ -227,8 +225,6 @@ fn Machine.settle_all(edit self) fails Full {
   }
 
   for done, edit lanes in @lanes {
-    invariant @store.extends(before.store)
-      and every register in done..register_count { @lanes[register] == before.lanes[register] }
     invariant if before.is_sound() {
       @lanes[program.zero] == unlabeled and @keeps_notes(before) and every register in 0..done {
         before.are_stored(before.lanes[register], @lanes[register], @store)
@@ -254,8 +250,6 @@ fn Machine.interpret(edit self, input: [u8], steps: Int) fails Problem | Full {
 
   var at = @next
   for _ in 0..steps {
-    invariant @has_written(old self) and if (old self).is_sound() { @is_sound() }
-
     at = @step(at, input) else return
     @next = at
   }
@@ -594,7 +588,6 @@ pub fn Machine.sources_between(edit self, start: Int, end: Int) -> List<Range> f
   }
 
   sets = List.filled_by(end - start, at => @trail.get(start + at))
-  prove every at in start..end { @trail.sets().get(at) == sets[at - start] }
   @store.ranges(@store.union_all(sets))
 }
 

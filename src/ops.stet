@@ -169,12 +169,9 @@ proof fn reciprocal_is_exact(divisor: u32, reciprocal: u64, value: u32) {
 
   (quotient, remainder) = (value / divisor, value % divisor)
   error = reciprocal * divisor - (1 << 64)
-  prove 0 <= error < divisor
   prove 0 <= error * value < 1 << 64
   fraction = reciprocal * value - quotient * (1 << 64)
   prove fraction * divisor == remainder * (1 << 64) + error * value
-  prove 0 <= fraction * divisor < divisor * (1 << 64)
-  prove 0 <= fraction < 1 << 64
   prove reciprocal * value % (1 << 64) == fraction
 }
 

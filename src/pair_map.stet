@@ -82,6 +82,7 @@ fn find_slot(slots: [LaterPair], leader: u32, partner: u32) -> Int {
   mask = slots.size - 1
   var at = hash(leader, partner) & mask
   loop {
+    // Every slot that the search has passed has another pair.
     invariant 0 <= at < slots.size and is_reached(slots, leader, partner, at)
 
     proof wraps_around(at, slots.size)
@@ -107,20 +108,8 @@ fn doubled(slots: [LaterPair]) -> List<LaterPair> {
   }
 
   var larger = List.filled(slots.size * 2, LaterPair {})
-  proof doubles(slots.size)
-  for done, pair in slots {
-    invariant is_probed(larger)
-    invariant every at in 0..larger.size { larger[at].value == 0 or slots.has(larger[at]) }
-    invariant every leader: u32 {
-      every partner: u32 {
-        value_in(larger, leader, partner) == value_in(slots[..done], leader, partner)
-      }
-    }
-
-    if pair.value == 0 { continue }
-    slot = find_slot(larger, pair.leader, pair.partner)
-    proof fills_slot(larger, slot, pair)
-    larger[slot] = pair
+  for pair in slots {
+    if pair.value != 0 { larger[find_slot(larger, pair.leader, pair.partner)] = pair }
   }
 
   larger

@@ -192,7 +192,6 @@ pub inline fn quick_add(edit words: [u16], total: Taint, range: Taint) -> Taint?
   extra = Int(size_in(range.bits)) - 1
   step = Int(end_in(range.bits)) - extra - end_in(total.bits)
   if not 0 < step <= longer {
-    proof has_last_label(words, total.position())
     return if step == 0 and extra == 0 { total } else { none }
   }
 
@@ -203,7 +202,6 @@ pub inline fn quick_add(edit words: [u16], total: Taint, range: Taint) -> Taint?
     if extra >= wall - longer or not put(edit words, position, u16(longer + extra)) { return none }
   }
 
-  proof filling_keeps_words(old words, words, total.position())
   Taint { bits: pack(i32(-position), end_in(range.bits)) }
 }
 
@@ -319,7 +317,6 @@ pub fn Pending.settle(edit self, taint: Taint, edit store: LabelStore) -> LabelS
 
   if not taint.is_pending() { return LabelSet { bits: taint.bits } }
   index = @note_of(taint)
-  proof note_is_sound(self, taint, store)
   if @notes[index].settled_at == taint.position() { return @notes[index].settled }
 
   set = @work_out(taint, @notes[index], edit store)
@@ -346,8 +343,6 @@ fn Pending.work_out(edit self, taint: Taint, note: Note, edit store: LabelStore)
       and @has_same_words(old self)
   }
 
-  proof note_is_sound(self, taint, store)
-
   // There's nothing to search for if a program writes each union as soon as it has made it.
   if taint.position() == note.position
       and @settled(note.left) is some(left)
@@ -370,7 +365,6 @@ fn Pending.work_out(edit self, taint: Taint, note: Note, edit store: LabelStore)
   }
 
   for done, shared in found.shared {
-    invariant store.extends(old store)
     invariant if is_right {
       @grew_from(store, old self, old store) and are_known(sets, store)
     }
@@ -386,9 +380,6 @@ fn Pending.work_out(edit self, taint: Taint, note: Note, edit store: LabelStore)
     spec (before, before_store, before_sets) = (self, store, sets)
     set = @settle_operands(shared, edit store)
     sets.push(set)
-    proof if is_right {
-      growth_adds_up(old self, old store, before, before_store, self, store)
-    }
 
     proof sets_are_kept(before_sets, before_store, store)
   }
@@ -405,8 +396,6 @@ inline fn Pending.settled(self, taint: Taint) -> LabelSet? {
     if @is_sound(store) and @knows(taint, store) and result is some(set) {
       @comes_to(taint, store, set, store)
     }
-  } by {
-    note_is_sound(self, taint, store)
   }
 
   claim if @is_laid_out() and @is_noted(taint) and taint.is_pending() and result is none {
@@ -437,10 +426,6 @@ pub fn Pending.settle_each(edit self, edit taints: [Taint], edit store: LabelSto
   }
 
   for done, edit taint in taints {
-    invariant every at in 0..done {
-      (old taints)[at].is_pending() or taints[at] == (old taints)[at]
-    }
-
     invariant store.extends(old store)
       and every at in done..taints.size { taints[at] == (old taints)[at] }
     invariant if is_right {
@@ -524,9 +509,6 @@ fn Pending.spans_of(self, take indexes: List<Int>, store: ProofOnly<LabelStore>)
   // less.
   indexes.sort_by_int(index => index)
   var bounds = Span { start: u32.max_value(), end: 0 }, count = 0
-  prove every label: Int {
-    @marked_have(@notes, indexes, label) == @marked_have(@notes, old indexes, label)
-  }
 
   prove if is_right {
     every index in indexes { @is_marked(@notes, index) }
@@ -560,10 +542,6 @@ fn Pending.spans_of(self, take indexes: List<Int>, store: ProofOnly<LabelStore>)
 
     note = @notes[index]
     proof if is_right { note_is_sound(self, note.needed, store) }
-    prove every label: Int {
-      @marked_have(@notes, indexes[..done + 1], label)
-        == (@marked_have(@notes, indexes[..done], label) or @ranges_have(note, label))
-    }
 
     @collect(note, edit collector, proof_only(bounds))
   }
@@ -702,11 +680,7 @@ fn Pending.settle_ready(self, taint: Taint, edit store: LabelStore) -> LabelSet 
     }
 
     span = span_after(end, word)
-    proof if is_right {
-      word_adds_span(@words, note.position + done + 1, taint.position(), note.origin, span)
-    }
 
-    proof spans.has_joined(loose, [span])
     loose.push(span)
     end = span.end
   }

@@ -247,6 +247,4 @@ pub proof fn equal_sources_share_one_set(machine: Machine, a: Size, b: Size) {
 pub proof fn sources_never_change(earlier: Machine, later: Machine, at: Size, label: Int) {
   require later.has_written(earlier), earlier.is_sound(), at < earlier.output.size
   claim later.output_has(at, label) == earlier.output_has(at, label)
-
-  labels.extending_keeps_sets(earlier.store, later.store)
 }

@@ -24,8 +24,6 @@ pub fn check_tidy(spans: [Span]) -> Bool {
   claim result == is_tidy(spans)
 
   for at, span in spans {
-    invariant is_tidy(spans[..at])
-
     if span.start >= span.end or (at > 0 and spans[at - 1].end >= span.start) { return false }
   }
 
@@ -192,16 +190,6 @@ pub inline fn Collector.add_all(edit self, window: Window) {
   }
 
   for done, span in window.spans {
-    invariant every bounds: Span {
-      if window.is_tidy()
-          and (old self).is_for(bounds)
-          and (every label: Int {
-            if window.has(label) { bounds.start <= label < bounds.end }
-          }) {
-        @is_for(bounds)
-      }
-    }
-
     invariant if is_sound {
       none_is_empty(@listed) and every label: Int {
         @has(label) == ((old self).has(label) or has(window.clipped()[..done], label))
@@ -225,10 +213,7 @@ inline fn mark(edit bits: [u64], at: u32, size: u32) {
   ones = (u64(1) << size) - 1
   bits[at / 64] |= ones <<% (at % 64)
   proof marks_low_word((old bits)[at / 64], at % 64, size)
-  if size > 1 and at % 64 + size > 64 {
-    bits[at / 64 + 1] |= ones >> (64 - at % 64)
-    proof marks_high_word((old bits)[at / 64 + 1], at % 64, size)
-  }
+  if size > 1 and at % 64 + size > 64 { bits[at / 64 + 1] |= ones >> (64 - at % 64) }
 }
 
 inline fn Collector.list(edit self, span: Span) {
@@ -279,7 +264,6 @@ fn add_runs(bits: [u64], base: u32, edit spans: List<Span>) {
     var edges = word ^ ((word <<% 1) | inside)
     spec all_edges = edges
     spec var done = 0
-    proof edges_differ(word, inside)
     prove every at in 64 * index..64 * index + 64 {
       has_bit(all_edges, at - 64 * index) == (is_marked(bits, at) != is_marked(bits, at - 1))
     }
@@ -291,7 +275,6 @@ fn add_runs(bits: [u64], base: u32, edit spans: List<Span>) {
       }
 
       invariant inside == if is_marked(bits, 64 * index + done - 1) { 1 } else { 0 }
-      invariant spans == old spans + runs
       invariant are_runs(bits, base, 64 * index + done, runs, start)
 
       spec edge = Int(edges.trailing_zeros())
@@ -302,7 +285,6 @@ fn add_runs(bits: [u64], base: u32, edit spans: List<Span>) {
         proof run_starts(bits, base, 64 * index + edge, runs, start, at)
         start = at
       } else {
-        proof run_ends(bits, base, 64 * index + edge, runs, start, at)
         spans.push(Span { start, end: at })
         spec runs = runs + [Span { start, end: at }]
       }
@@ -312,11 +294,8 @@ fn add_runs(bits: [u64], base: u32, edit spans: List<Span>) {
       spec done = edge + 1
     }
 
-    proof zero_has_no_bits()
     proof runs_go_on(bits, base, 64 * index + done, 64 * index + 64, runs, start)
   }
-
-  proof has_joined(old spans, runs)
 }
 
 // Sorts spans, and joins those that touch.
@@ -327,15 +306,11 @@ pub fn put_in_order(edit spans: List<Span>) {
 
   if not spans.is_sorted_by(span => span.start) { spans.sort_by_int(span => span.start) }
   spec sorted = spans
-  prove every later in 0..sorted.size {
-    every earlier in 0..later { sorted[earlier].start <= sorted[later].start }
-  }
 
   prove every label: Int { has(sorted, label) == has(old spans, label) }
   prove if none_is_empty(old spans) { none_is_empty(sorted) }
   var kept = 0
   for at in 1..spans.size {
-    invariant 0 <= kept < at and spans.size == sorted.size
     invariant every later in at..spans.size {
       spans[later] == sorted[later] and spans[kept].start <= sorted[later].start
     }

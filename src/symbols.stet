@@ -107,8 +107,6 @@ pub fn Symbols.compute(edit self, symbol: Symbol, target: Slot, edit code: List<
 
   // allow(may-not-terminate): each pass clears at least one bit.
   while reads != 0 {
-    invariant ops.is_quiet(old code, code)
-
     run = lowest_run(reads)
     op = AddInput { target, left, input: in_window(run) }
     code.push(if left == clean_slot { :input_taint(op) } else { :add_input(op) })

@@ -123,7 +123,7 @@ proof fn left_shift_folds(value: u32, rotation: Rotation, mask: u32, distance: R
 }
 
 proof fn left_shift_distributes(a: u32, b: u32, distance: Rotation) {
-  claim (a +% b) <<% distance == (a <<% distance) +% (b <<% distance) by { cases distance }
+  claim (a +% b) <<% distance == (a <<% distance) +% (b <<% distance)
 }
 
 proof fn right_shift_folds(value: u32, rotation: Rotation, mask: u32, distance: Rotation) {

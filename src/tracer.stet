@@ -122,8 +122,6 @@ pub fn Tracer.follow(edit self, instructions: [Instruction], needs: [Needs], exi
 
   // allow(may-not-terminate): each pass takes a step.
   while @has_room() {
-    invariant if (old self).knows_last() { @knows_last() }
-
     (from, instruction) = (@at, instructions[@at])
     match instruction.opcode {
       :halt => return

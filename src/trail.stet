@@ -90,6 +90,7 @@ pub fn Trail.extend(edit self, sets: [LabelSet]) {
   }
 
   while at + block_size <= sets.size {
+    // Nothing is left unpacked, so the sets stay in order.
     invariant @unpacked.is_empty() and @packed == (old self).sets() + sets[..at]
 
     @pack_block(sets[at..at + block_size])
@@ -134,12 +135,7 @@ simd fn Trail.pack_block(edit self, sets: [LabelSet]) {
 
   if missed != 0 {
     for at, set in sets {
-      invariant (old @wholes).is_prefix_of(@wholes) and @wholes.size <= block.first_whole + at
       invariant every done in 0..at { stands_for(codes[done], block, @wholes, sets[done]) }
-      invariant every later in at..block_size {
-        codes[later] == 0
-          or (codes[later] % 16 != 0 and stands_for(codes[later], block, [], sets[later]))
-      }
 
       if codes[at] != 0 or set == labels.empty { continue }
       if @wholes.size == block.first_whole or @wholes.last() != set { @wholes.push(set) }

@@ -45,11 +45,6 @@ proof fn wraps_around(at: Int, size: Size) {
   claim (at + 1) & (size - 1) == if at + 1 == size { 0 } else { at + 1 } by bits
 }
 
-proof fn doubles(size: Size) {
-  require is_power_of_two(size), size <= 1 << 55
-  claim is_power_of_two(2 * size)
-}
-
 proof fn fills_slot(slots: [LaterPair], at: Int, pair: LaterPair) {
   require is_probed(slots), 0 <= at < slots.size, is_reached(slots, pair.leader, pair.partner, at)
   require pair.value != 0, slots[at].value == 0 or slots[at].is_of(pair.leader, pair.partner)

@@ -168,12 +168,6 @@ proof fn filling_keeps_words(before: [u16], after: [u16], at: Int) {
   if is_filled(before, at) { filling_keeps_words(before, after, at - 1) }
 }
 
-proof fn has_last_label(words: [u16], at: Int) {
-  claim every origin: Int {
-    distance(words, at) == 0 or words_have(words, at, origin, origin + distance(words, at) - 1)
-  }
-}
-
 // Whether it has the notes and words that it had earlier, though a note's operands may have been
 // replaced by their union.
 spec fn Pending.follows(
@@ -225,7 +219,6 @@ proof fn keeps_taint(
 
   decreases depth(taint)
 
-  labels.extending_keeps_sets(earlier_store, store)
   if taint.is_pending() {
     index = earlier.index_of(taint)
     note = earlier.notes[index]
@@ -291,7 +284,6 @@ proof fn keeps_note(
     later.is_sound_note(kept, store)
   }
 
-  labels.extending_keeps_sets(earlier_store, store)
   filling_keeps_words(earlier.words, later.words, note.settled_at)
 }
 
@@ -351,9 +343,6 @@ proof fn quick_sum_is_right(
     note = before.notes[before.index_of(total)]
     prove before.is_sound_note(note, store) and is_in_note(before.words, total.position())
     prove after.index_of(union) == before.index_of(total)
-    prove every label: Int {
-      after.operands_have(note, label, store) == before.operands_have(note, label, store)
-    }
   }
 }
 
@@ -385,9 +374,7 @@ proof fn new_note_is_right(before: Pending, after: Pending, added: Recent, store
   claim after.is_union(added.left, added.right, added.union, store)
 
   keeps_all(before, store, after, store)
-  prove after.is_laid_out()
   prove depth(added.left) < added.union.position() and depth(added.right) < added.union.position()
   prove after.index_of(added.union) == before.notes.size
   prove after.is_union(added.left, added.right, added.union, store)
-  prove after.is_sound_note(after.notes[before.notes.size], store)
 }

@@ -42,9 +42,6 @@ proof fn word_adds_span(words: [u16], at: Int, last: Int, origin: Int, span: Spa
     words_have(words, at, origin, label)
       == (words_have(words, at - 1, origin, label) or span.start <= label < span.end)
   }
-
-  words_grow(words, at, last, origin)
-  prove words_have(words, at, origin, span.start) and words_have(words, at, origin, span.end - 1)
 }
 
 spec fn Pending.has_same_words(self, earlier: Pending) -> Bool {
@@ -98,15 +95,6 @@ proof fn grows(before: Pending, before_store: LabelStore, after: Pending, store:
   claim after.grew_from(store, before, before_store)
 
   keeps_all(before, before_store, after, store)
-  prove after.is_laid_out()
-  prove every index in 0..after.notes.size {
-    every label: Int {
-      after.operands_have(after.notes[index], label, store)
-        == before.operands_have(before.notes[index], label, before_store)
-    }
-  } by {
-    keeps_note(before, before_store, after, store, before.notes[index], after.notes[index])
-  }
 }
 
 proof fn storing_is_sound(unions: Pending, before_store: LabelStore, store: LabelStore) {
@@ -167,13 +155,9 @@ proof fn settling_is_sound(
 
   claim after.is_sound(store) and after.keeps(store, before, store)
 
-  index = before.index_of(taint)
   note_is_sound(before, taint, store)
   keeps_all(before, store, after, store)
-  keeps_note(before, store, after, store, before.notes[index], before.notes[index])
   filling_keeps_words(before.words, after.words, taint.position())
-  prove after.is_laid_out()
-  prove after.is_sound_note(after.notes[index], store)
 }
 
 // Whether `settle_ready` can work out a taint from its own note.
@@ -215,8 +199,6 @@ proof fn sets_are_kept(sets: [LabelSet], earlier: LabelStore, later: LabelStore)
     are_known(sets, later) and every label: Int {
       sets_have(sets, label, later) == sets_have(sets, label, earlier)
     }
-  } by {
-    labels.extending_keeps_sets(earlier, later)
   }
 }
 

@@ -14,22 +14,6 @@ proof fn marks_low_word(word: u64, at: u32, size: u32) {
   } by bits
 }
 
-proof fn marks_high_word(word: u64, at: u32, size: u32) {
-  require 0 < at < 64, size < 64
-  claim every bit in 0..64 {
-    has_bit(word | (u64((u64(1) << size) - 1) >> (64 - at)), bit)
-      == (has_bit(word, bit) or bit < at + size - 64)
-  } by bits
-}
-
-proof fn edges_differ(word: u64, inside: u64) {
-  require inside <= 1
-  claim every bit in 0..64 {
-    has_bit(word ^ ((word <<% 1) | inside), bit)
-      == (has_bit(word, bit) != if bit == 0 { inside == 1 } else { has_bit(word, bit - 1) })
-  } by bits
-}
-
 proof fn lowest_bit(word: u64) {
   require word != 0
   claim has_bit(word, word.trailing_zeros())
@@ -70,14 +54,6 @@ proof fn run_starts(bits: [u64], base: u32, count: Int, runs: [Span], start: u32
   require are_runs(bits, base, count, runs, start), at == base + count
   require is_marked(bits, count), not is_marked(bits, count - 1)
   claim are_runs(bits, base, count + 1, runs, at)
-}
-
-proof fn run_ends(bits: [u64], base: u32, count: Int, runs: [Span], start: u32, at: u32) {
-  require are_runs(bits, base, count, runs, start), at == base + count
-  require not is_marked(bits, count), is_marked(bits, count - 1)
-  claim are_runs(bits, base, count + 1, runs + [Span { start, end: at }], start)
-
-  has_joined(runs, [Span { start, end: at }])
 }
 
 // Returns the spans of two sets, the second of which comes after the first, and may touch it.
@@ -124,15 +100,6 @@ pub proof fn tidy_is_unique(a: [Span], b: [Span]) {
   }
 
   if a.last() is some(x) and b.last() is some(y) {
-    prove x == y
-    prove every label: Int {
-      has(a[..a.size - 1], label) == (has(a, label) and label < x.start)
-    }
-
-    prove every label: Int {
-      has(b[..b.size - 1], label) == (has(b, label) and label < y.start)
-    }
-
     tidy_is_unique(a[..a.size - 1], b[..b.size - 1])
   }
 }
