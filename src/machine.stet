@@ -246,7 +246,9 @@ fn Machine.settle_all(edit self) fails Full {
 // Runs this many instructions, or fewer if it halts.
 fn Machine.interpret(edit self, input: [u8], steps: Int) fails Problem | Full {
   claim @has_written(old self)
-  claim if (old self).is_sound() and succeeds { @is_sound() }
+  claim if (old self).is_sound() {
+    if succeeds { @is_sound() } else { @knows_output() }
+  }
 
   var at = @next
   for _ in 0..steps {
@@ -266,9 +268,13 @@ inline fn Machine.step(edit self, at: Size, input: [u8]) -> Size? fails Problem 
   claim @input_at
     == before.input_at + if ran.opcode == :input and before.input_at < input.size { 1 } else { 0 }
 
+  // Only a write can fill the store. Any other instruction faults just when it should.
+  claim if ran.opcode != :output { fails == before.should_fault(ran) }
+
   // An instruction that faults changes nothing.
   claim if fails {
-    @values == before.values
+    @trail.sets() == before.trail.sets()
+      and @values == before.values
       and @lanes == before.lanes
       and @output == before.output
       and @memory == before.memory
@@ -340,7 +346,7 @@ inline fn Machine.write(edit self, instruction: Instruction, value: u32) fails F
   proved require instruction.opcode == :output
   claim @has_written(old self)
   claim if fails {
-    @output == old @output
+    @output == old @output and @trail.sets() == (old self).trail.sets()
   } else if (old self).can_run(instruction) {
     @has_run(old self, instruction)
   }
@@ -461,6 +467,7 @@ inline fn Machine.shifted_lanes(
 
 inline fn Machine.load(edit self, instruction: Instruction, width: Width) fails Problem {
   proved require instruction.opcode.loaded_width() == width
+  claim fails == (old self).should_fault(instruction)
   claim if fails {
     identical(self, old self)
   } else if (old self).can_run(instruction) {
@@ -477,6 +484,7 @@ inline fn Machine.load(edit self, instruction: Instruction, width: Width) fails 
 inline fn Machine.save(edit self, instruction: Instruction, value: u32, width: Width)
     fails Problem {
   proved require instruction.opcode.stored_width() == width
+  claim fails == (old self).should_fault(instruction)
   claim if fails {
     identical(self, old self)
   } else if (old self).can_run(instruction) {
@@ -558,7 +566,7 @@ inline fn Machine.address(self, instruction: Instruction, width: Width) -> Size 
 // Returns the offsets of the input bytes that fed a byte of the output, in order.
 pub inline fn Machine.sources(self, at: Int) -> List<Range> {
   require 0 <= at < @output.size
-  claim if @is_sound() { @store.is_listing(@trail.sets()[at], result) }
+  claim if @knows_output() { @store.is_listing(@trail.sets()[at], result) }
 
   if @trail.short_range(at) is some(range) { [range] } else { @store.ranges(@trail.get(at)) }
 }

@@ -45,6 +45,15 @@ spec fn deciding_byte(opcode: Opcode) -> u8? {
   }
 }
 
+spec fn Machine.should_fault(self, instruction: Instruction) -> Bool {
+  width = instruction.opcode.loaded_width() + instruction.opcode.stored_width()
+  match instruction.opcode {
+    :div | :rem => @value_of(instruction) == 0
+    :jump_back => @values[instruction.base] >= @program.code.size
+    else => width > 0 and @address_of(instruction) + width > @memory.size
+  }
+}
+
 // Whether a byte of an instruction's target gets a label. This is the table in README.md.
 spec fn Machine.result_has(self, instruction: Instruction, lane: Lane, label: Int) -> Bool {
   (opcode, left, right) = (instruction.opcode, @lanes[instruction.base], @lanes[instruction.source])
@@ -153,7 +162,13 @@ spec fn Machine.is_sound(self) -> Bool {
     and @lanes[program.zero] == unlabeled
     and (every register in 0..register_count { @knows_all(@lanes[register]) })
     and (every address in 0..@memory_labels.size { @knows(@memory_labels[address]) })
-    and @trail.sets().size == @output.size
+    and @knows_output()
+}
+
+// Whether each output byte has one of the store's sets. This is all that tracing needs, so it still
+// holds once a machine has faulted, or has halted and dropped its notes.
+spec fn Machine.knows_output(self) -> Bool {
+  @trail.sets().size == @output.size
     and every at in 0..@output.size { @store.knows(@trail.sets()[at]) }
 }
 
@@ -236,7 +251,7 @@ pub proof fn a_constant_clears_all_labels(
 }
 
 pub proof fn equal_sources_share_one_set(machine: Machine, a: Size, b: Size) {
-  require machine.is_sound(), a < machine.output.size, b < machine.output.size
+  require machine.knows_output(), a < machine.output.size, b < machine.output.size
   claim (machine.trail.sets()[a] == machine.trail.sets()[b])
     == every label: Int { machine.output_has(a, label) == machine.output_has(b, label) }
 
@@ -245,6 +260,6 @@ pub proof fn equal_sources_share_one_set(machine: Machine, a: Size, b: Size) {
 
 // Whatever a machine does later, even if it faults or its store fills, a byte keeps its sources.
 pub proof fn sources_never_change(earlier: Machine, later: Machine, at: Size, label: Int) {
-  require later.has_written(earlier), earlier.is_sound(), at < earlier.output.size
+  require later.has_written(earlier), earlier.knows_output(), at < earlier.output.size
   claim later.output_has(at, label) == earlier.output_has(at, label)
 }
