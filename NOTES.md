@@ -33,6 +33,8 @@
 - `label_entry_count` and `max_label_entries` count only stored sets. A set with no gaps takes no
   entry, and nor does a union that's still a note, so the limit is usually reached at a `write`. It
   can also be reached at any other line, when the machine stores what its notes hold.
+- `sources_between` stores the union that it lists, so it may fail with Full. `sources` never does.
+- A LabelStore may panic if it's given a set that came from another store.
 - The notes' memory has no option, but stays in proportion to the input and the declared memory,
   plus what about 130,000 instructions can add.
 - `run_for` doesn't count the final `halt` as a step.

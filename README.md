@@ -124,24 +124,63 @@ An output byte's labels take 2 bytes, or 10 if they aren't a short range near it
 byte of the program's memory takes 9, and a stored set from 40 to 600.
 
 ## What's proved and what's tested
-**Proved,** for every input:
-- A load or a store passes the bounds check exactly when it lies wholly inside the machine's memory.
-- A byte of a shift's result can't change unless the distance does, or one of the bytes whose labels
-  are moved to it. Joining those labels is only tested, and so is the way that compiled code folds a
-  shift by a constant into the next instruction.
-- The point where a set is split in two lies inside it, and a subset with labels on both sides of
-  that point is split there too. Storing equal sets once relies on this.
+The proofs hold for every input, in calls that return. Indexes and sums inside the package are
+checked at run time where they aren't proved, and nothing is proved to end.
 
-**Everything else is only tested,** including the rules for copies, sums and constants:
+**The label store is proved** (labels.stet):
+- A union has exactly the labels of its operands, whether it's remembered or new. It's refused only
+  when the store is full, and the sets that were there stay as they were.
+- No set is stored twice, and two of a store's sets are equal exactly when their labels are.
+- `ranges` lists exactly a set's labels, in order, as ranges that don't touch.
+
+That's for sets which came from the same store. Before it works out a union that needs an entry, the
+store checks at run time that they could have.
+
+**The interpreter is proved, an instruction at a time** (src/rules.stet):
+- A copy has exactly the sources of its original, a sum has those of both operands, and a constant
+  clears all labels. Every other instruction follows the table above, with or without indexes, and
+  none changes the labels of a byte that it doesn't write.
+- That includes the notes and the packed output. Noting a union, settling it and storing all the
+  notes change no byte's labels, and the packed codes give back the sets that were put in.
+- `sources` and `sources_between` list exactly those labels, and two bytes have the same `label_set`
+  exactly when they have the same sources.
+- An instruction other than `write` faults exactly when it goes outside the memory, divides by zero
+  or returns to nowhere. One that faults changes no register, memory or output.
+- A byte of a shift's result can't change unless the distance does, or one of the bytes whose labels
+  are moved to it.
+
+The claims about labels assume that the machine's state is sound. A new machine's is, and the
+interpreter keeps it so, but it's only tested that compiled code does. So **a run that's long enough
+to be compiled has its sources tested, and not proved.** Also only tested are the values that the
+interpreter calculates, where it jumps, a fault's line, and `each_source`.
+
+**Parts of compiled code are proved:**
+- The ops that are made for an instruction calculate its value, and load or store at its own
+  address, however shifts, masks and constants were folded. The engine's ops do just that, and touch
+  no memory if the access is outside it. This assumes that a trace writes each slot only once.
+  (src/meaning.stet)
+- A joined op does what the ops that it stands for do. This assumes three facts about the code and
+  the notes that it's given, which src/proofs/fusing.stet lists.
+- The shortcuts that add to a note's words give the exact union.
+- Running on, interpreted or compiled, never changes a byte that has been written or its set, even
+  if the program faults or the store fills.
+
+Which unions the compiler asks for, its branches, and what one trace hands on to the next are only
+tested, and so are those assumptions.
+
+**The tests:**
 - Random programs without branches give the same output and sources as a slow model, with and
   without indexes. Changing all the input but an output byte's sources doesn't change that byte.
 - Random programs with loops, calls and faults, and the four above, give the same output, sources
   and faults as a plain machine, whether they're interpreted or compiled, and wherever they're
   paused.
-- On 16 MiB, the four give the output, and the checksum of sources, that are worked out without the
-  package.
+- On inputs of up to about 200,000 bytes, random programs give the same answers compiled as
+  interpreted, and counters whose labels lie far apart have the sources that are worked out without
+  the package. So do the four programs on 16 MiB, by a checksum.
+- With too low a `max_label_entries`, random programs stop on a line that they did reach, and what
+  they wrote has the plain machine's sources. That's so whether the store fills at a `write` or
+  while the notes are being stored.
+- Random ops do the same joined as apart.
 - The label store agrees with plain sets, and stores none twice, for random sets and for every pair
   of subsets of eight labels. A union that was noted comes to the same set as one that wasn't.
-- The assembler is tested by examples.
-
-Indexes and sums inside the package are checked at run time where they aren't proved.
+- The assembler is tested by examples, including its rule that `xor d, a, a` is a constant.
