@@ -114,7 +114,8 @@ instruction, as a hash of scattered bytes does, which takes about 700.
   is freed until the machine is dropped. (labels.stet)
 - **A union with gaps is only noted** until a byte that has it is written. A total then takes two
   bytes for each label, and its subtotals are never stored. If too many notes pile up, the machine
-  stores the sets that it still holds, and drops the rest. (src/pending.stet)
+  stores the sets that it still holds, and drops the rest. But once more than 32 of the sets that it
+  has stored go back to the same notes, it stores every subtotal in those. (src/pending.stet)
 - **A program is interpreted at first, and compiled once it has run long enough to pay for that.**
   The compiler follows the likeliest paths, and works out most of their unions beforehand. It makes
   operations for a second, faster interpreter, and no machine code. (src/tracer.stet,

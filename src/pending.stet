@@ -40,6 +40,10 @@ pub const max_words = 1 << 30
 
 const recent_count = 256
 
+// Storing a note's operands takes about as long as this many searches through it, and takes memory
+// for good. So it's put off until they've been made.
+const max_visits = 32
+
 type Note {
   left: Taint,
   right: Taint,   // Clean once the two have been replaced by their union.
@@ -53,6 +57,7 @@ type Note {
   // The last search that came here, and the longest of its unions that it needed.
   search: Int = 0,
   needed: Taint = clean,
+  visits: u8 = 0,  // How many searches have gone on to its operands.
 }
 
 type Recent { left: Taint = clean, right: Taint = clean, union: Taint = clean }
@@ -441,8 +446,8 @@ pub fn Pending.settle_each(edit self, edit taints: [Taint], edit store: LabelSto
 }
 
 // What a union is made of: some sets, the ranges in some notes, and the operands of those notes
-// that an earlier search has been through. A note's ranges are its words, and its right operand if
-// that's one.
+// that many earlier searches have been through. A note's ranges are its words, and its right
+// operand if that's one.
 type Found { sets: List<LabelSet> = [], notes: List<Int> = [], shared: List<Int> = [] }
 
 fn Pending.search(edit self, root: Taint, store: ProofOnly<LabelStore>) -> Found {
@@ -479,9 +484,10 @@ fn Pending.search(edit self, root: Taint, store: ProofOnly<LabelStore>) -> Found
       if position > note.needed.position() { note.needed = taint }
     } else {
       // Going through the same notes for each of many unions would take quadratic time.
-      if note.search != 0 {
+      if note.visits >= max_visits {
         found.shared.push(index)
       } else {
+        note.visits += 1
         waiting.push(note.left)
         if size_in(note.right.bits) <= 0 { waiting.push(note.right) }
       }

@@ -29,6 +29,12 @@ test "a settled union is the set that the store would have made at once" (seed: 
     if rng.chance(0.05) { expect pending.settle(taints[b], edit store) == sets[b] }
   }
 
+  // Few notes here would be visited so often that their operands are stored.
+  share = rng.float()
+  for edit note in pending.notes {
+    if rng.chance(share) { note.visits = max_visits }
+  }
+
   var order = List.filled_by(taints.size, at => at)
   rng.shuffle(edit order)
   for at in order { expect pending.settle(taints[at], edit store) == sets[at] }
@@ -56,10 +62,10 @@ test "a union that's asked for again is remembered" {
   }
 }
 
-test "unions that share a long history go through it only twice" {
+test "unions that share a long history go through it only so many times" {
   var pending = Pending.new(), store = LabelStore.new(1000), total = clean
   for label in reverse 0..200 { total = pending.union(total, single(2 * label)) }
-  for label in 500..502 {
+  for label in 500..=500 + Int(max_visits) {
     _ = pending.settle(pending.union(total, single(label)), edit store)
   }
 

@@ -174,8 +174,12 @@ spec fn Pending.differs_by_marks(self, earlier: Pending) -> Bool {
     and @notes.size == earlier.notes.size
     and every index in 0..@notes.size {
       note = @notes[index]
-      note == Note { ..earlier.notes[index], search: note.search, needed: note.needed }
-        and 0 <= note.search <= @searches
+      note == Note {
+        ..earlier.notes[index],
+        search: note.search,
+        needed: note.needed,
+        visits: note.visits,
+      } and 0 <= note.search <= @searches
     }
 }
 
