@@ -2,6 +2,8 @@
 
 import provenance { Options, Range }
 import random { Rng }
+import tasks
+import ../src/plain { ranges_of }
 
 const crc32: [u8] = embed "../test/programs/crc32.asm"
 
@@ -54,4 +56,37 @@ test "a hash stores the sets that it holds, and not all that led to them" (seed:
 
   // There are about 5,000 bytes. Each set is one entry, and the notes are stored only a few times.
   expect machine.label_entry_count() < 200
+}
+
+// Sorts the input's bytes by counting them.
+fn counting_sort(size: Size) -> Text {
+  """
+    space places 1024   space bytes {size}   space sorted {size}
+    count: read r0, sum   store8 [bytes + r5], r0   add r5, r5, 1   shl r0, r0, 2
+           load32 r1, [places + r0]   add r1, r1, 1   store32 [places + r0], r1   jump count
+    sum:   load32 r1, [places + r2]   store32 [places + r2], r3   add r3, r3, r1
+           add r2, r2, 4   jump_lt r2, 1024, sum
+    place: load8 r0, [bytes + r6]   shl r2, r0, 2   load32 r1, [places + r2]
+           store8 [sorted + r1], r0   add r1, r1, 1   store32 [places + r2], r1
+           add r6, r6, 1   jump_lt r6, r5, place
+    show:  load8 r0, [sorted + r7]   write r0   add r7, r7, 1   jump_lt r7, r5, show
+    """
+}
+
+// In a test, a limit on CPU time counts calls and loop passes, so it's the same on any machine.
+test "a counting sort doesn't go through hundreds of labels for each byte that it writes" {
+  var rng = random.new(1)
+  input = List.filled_by(32_000, _ => u8(rng.below(32)))
+  code = provenance.assemble(counting_sort(input.size))
+  machine = tasks.isolated(limits: tasks.Limits { cpu: :total(1200ms) }, () => {
+    provenance.run(code, input, Options { include_indexes: true })
+  })
+
+  expect machine.output == input.sorted()
+
+  // A byte's place was worked out from itself and the bytes that come before it in the output.
+  offsets = List.filled_by(input.size, at => at).sorted_by(at => input[at])
+  for at in 0..input.size by 997 {
+    expect machine.sources(at) == ranges_of(Set.of(offsets[..=at]))
+  }
 }
