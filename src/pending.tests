@@ -1,4 +1,5 @@
 import random
+import tasks
 import ../labels { Range }
 
 fn single(label: Int) -> Taint { of_input(1, u32(label + 1)) }
@@ -70,4 +71,40 @@ test "unions that share a long history go through it only so many times" {
   }
 
   expect pending.search(pending.union(total, single(600)), proof_only(store)).notes.size == 2
+}
+
+// In a test, a limit on CPU time counts calls and loop passes, so it's the same on any machine.
+test "settling a subtotal doesn't redo the ones before it, in whatever order" (seed: u32) {
+  // The total starts as the even labels, and each that's added to it is in another of its leaves.
+  var rng = random.new(seed), pending = Pending.new(), store = LabelStore.new(1 << 20)
+  even = List.filled_by(64 * 1200, half => Span { start: u32(2 * half), end: u32(2 * half + 1) })
+  var total = Taint { bits: store.union_all([], even).bits }, unions = List<Taint>()
+  var expected = List<LabelSet>(), set = LabelSet { bits: total.bits }
+
+  // A subtotal may be wanted for itself, or for a union that's made from it.
+  extras = List.filled_by(rng.below(3), at => 2 * even.size + 2 * (3 - at))
+  for leaf in 0..1200 {
+    label = 128 * leaf + 2 * rng.below(64) + 1
+    (total, set) = (pending.union(total, single(label)), store.union(set, store.single(label)))
+    unions.push(total)
+    expected.push(set)
+    for extra in extras {
+      unions[leaf] = pending.union(unions[leaf], pending.union(single(0), single(extra)))
+      expected[leaf] = store.union(expected[leaf], store.single(extra))
+    }
+  }
+
+  var order = List.filled_by(unions.size, at => at)
+  match rng.below(3) {
+    0 => order.reverse()
+    1 => rng.shuffle(edit order)
+    else => {}
+  }
+
+  is_right = tasks.isolated(limits: tasks.Limits { cpu: :total(600ms) }, () => {
+    var (notes, sets) = (copy pending, copy store)
+    order.all(at => notes.settle(unions[at], edit sets) == expected[at])
+  })
+
+  expect is_right
 }
