@@ -44,6 +44,11 @@ const recent_count = 256
 // for good. So it's put off until they've been made.
 const max_visits = 32
 
+// Each of a note's words may change another leaf of a large set. So once they've been read a few
+// times more than that, the union at the end of each block of them is stored, and is started from.
+const max_reads = max_visits + 4
+const block_size = 16
+
 type Note {
   left: Taint,
   right: Taint,   // Clean once the two have been replaced by their union.
@@ -57,7 +62,7 @@ type Note {
   // The last search that came here, and the longest of its unions that it needed.
   search: Int = 0,
   needed: Taint = clean,
-  visits: u8 = 0,  // How many searches have gone on to its operands.
+  visits: u8 = 0,  // How many times its words have been read, up to `max_reads`.
 }
 
 type Recent { left: Taint = clean, right: Taint = clean, union: Taint = clean }
@@ -67,6 +72,7 @@ pub type Pending {
   notes: List<Note> = [],     // In the order of their words.
   positions: List<u32> = [],  // A copy of each note's position, which is quicker to search.
   recent: List<Recent> = [],
+  blocks: Map<Taint, LabelSet> = Map(),  // The stored unions at the ends of blocks.
   searches: Size = 0,
 }
 
@@ -117,6 +123,7 @@ pub spec fn Pending.is_sound(self, store: LabelStore) -> Bool {
   opaque
   @is_laid_out()
     and (every index in 0..@notes.size { @is_sound_note(@notes[index], store) })
+    and @has_sound_blocks(store)
     and every slot in 0..@recent.size {
       @is_union(@recent[slot].left, @recent[slot].right, @recent[slot].union, store)
     }
@@ -150,6 +157,7 @@ pub fn Pending.clear(edit self) {
   @notes.clear()
   @positions.clear()
   @recent.clear()
+  @blocks.clear()
 }
 
 pub inline fn Pending.union(edit self, a: Taint, b: Taint) -> Taint {
@@ -362,31 +370,31 @@ fn Pending.work_out(edit self, taint: Taint, note: Note, edit store: LabelStore)
   spec all = found
   var sets = take found.sets
   proof if is_right { marking_is_sound(old self, self, store) }
-  loose = @spans_of(take found.notes, proof_only(store))
+  var loose = @spans_of(take found.notes, proof_only(store))
   prove if is_right {
     every label: Int {
       spans.has(loose, label) == (old self).marked_have(searched.notes, all.notes, label)
     }
   }
 
-  for done, shared in found.shared {
-    invariant if is_right {
-      @grew_from(store, old self, old store) and are_known(sets, store)
-    }
-
-    invariant if is_right {
+  if not found.shared.is_empty() {
+    shared = found.shared.map(index => @notes[index].needed)
+    prove if is_right {
       every label: Int {
-        sets_have(sets, label, store)
-          == (sets_have(all.sets, label, old store)
-            or (old self).shared_have(all.shared[..done], label, old store))
+        @any_has(shared, label, store)
+          == (old self).shared_have(searched.notes, all.shared, label, store)
       }
     }
 
-    spec (before, before_store, before_sets) = (self, store, sets)
-    set = @settle_operands(shared, edit store)
-    sets.push(set)
+    @settle_shared(shared, edit sets, edit loose, edit store)
+  }
 
-    proof sets_are_kept(before_sets, before_store, store)
+  prove if is_right { @grew_from(store, old self, old store) }
+  prove if is_right {
+    every label: Int {
+      (sets_have(sets, label, store) or spans.has(loose, label))
+        == (old self).has(taint, label, old store)
+    }
   }
 
   spec before_store = store
@@ -445,9 +453,9 @@ pub fn Pending.settle_each(edit self, edit taints: [Taint], edit store: LabelSto
   }
 }
 
-// What a union is made of: some sets, the ranges in some notes, and the operands of those notes
-// that many earlier searches have been through. A note's ranges are its words, and its right
-// operand if that's one.
+// What a union is made of: some sets, the ranges in some notes, and a union from each note that
+// many earlier searches have been through. A note's ranges are its words, and its right operand if
+// that's one.
 type Found { sets: List<LabelSet> = [], notes: List<Int> = [], shared: List<Int> = [] }
 
 fn Pending.search(edit self, root: Taint, store: ProofOnly<LabelStore>) -> Found {
@@ -488,12 +496,12 @@ fn Pending.search(edit self, root: Taint, store: ProofOnly<LabelStore>) -> Found
         found.shared.push(index)
       } else {
         note.visits += 1
+        found.notes.push(index)
         waiting.push(note.left)
         if size_in(note.right.bits) <= 0 { waiting.push(note.right) }
       }
 
       (note.search, note.needed) = (@searches, taint)
-      found.notes.push(index)
     }
   }
 
@@ -506,7 +514,7 @@ fn Pending.spans_of(self, take indexes: List<Int>, store: ProofOnly<LabelStore>)
   spec is_right = @is_sound(store) and every index in old indexes { @is_marked(@notes, index) }
 
   claim if is_right {
-    every label: Int {
+    spans.none_is_empty(result) and every label: Int {
       spans.has(result, label) == @marked_have(@notes, old indexes, label)
     }
   }
@@ -602,15 +610,65 @@ inline fn Pending.collect(self, note: Note, edit collector: Collector, bounds: P
   }
 }
 
+// Adds some pending unions to `sets` and `loose`, without searching through their notes.
+fn Pending.settle_shared(
+  edit self,
+  unions: [Taint],
+  edit sets: List<LabelSet>,
+  edit loose: List<Span>,
+  edit store: LabelStore,
+) fails Full {
+  spec is_right = (old self).is_sound(old store)
+    and (every union in unions { union.is_pending() and (old self).knows(union, old store) })
+    and are_known(old sets, old store)
+    and spans.none_is_empty(old loose)
+
+  claim store.extends(old store)
+  claim if is_right and succeeds {
+    @grew_from(store, old self, old store) and every label: Int {
+      (sets_have(sets, label, store) or spans.has(loose, label))
+        == (sets_have(old sets, label, old store)
+          or spans.has(old loose, label)
+          or (old self).any_has(unions, label, old store))
+    }
+  }
+
+  proof if is_right { storing_is_sound(self, store, store) }
+  for done, union in unions {
+    invariant store.extends(old store)
+    invariant if is_right {
+      @grew_from(store, old self, old store)
+        and are_known(sets, store)
+        and spans.none_is_empty(loose)
+    }
+
+    invariant if is_right {
+      every label: Int {
+        (sets_have(sets, label, store) or spans.has(loose, label))
+          == (sets_have(old sets, label, old store)
+            or spans.has(old loose, label)
+            or (old self).any_has(unions[..done], label, old store))
+      }
+    }
+
+    spec (before_store, before_sets) = (store, sets)
+    @settle_operands(@note_of(union), edit store)
+    set = @settle_most(union, edit loose, edit store)
+    sets.push(set)
+
+    proof sets_are_kept(before_sets, before_store, store)
+  }
+
+  spans.put_in_order(edit loose)
+}
+
 // Replaces a note's operands with their stored union, and does so for all the notes behind it.
-fn Pending.settle_operands(edit self, root: Int, edit store: LabelStore) -> LabelSet fails Full {
+fn Pending.settle_operands(edit self, root: Int, edit store: LabelStore) fails Full {
   spec is_right = (old self).is_sound(old store) and 0 <= root < old @notes.size
 
   claim store.extends(old store)
   claim if is_right and succeeds {
-    @grew_from(store, old self, old store) and store.knows(result) and every label: Int {
-      store.has(result, label) == (old self).operands_have((old @notes)[root], label, old store)
-    }
+    @grew_from(store, old self, old store) and @notes[root].right == clean
   }
 
   var waiting: List<Int> = [root]
@@ -632,22 +690,19 @@ fn Pending.settle_operands(edit self, root: Int, edit store: LabelStore) -> Labe
 
     of_left = @settle_ready(left, edit store)
     spec left_store = store
-    proof if is_right { storing_is_sound(self, before_store, store) }
     of_right = @settle_ready(right, edit store)
     proof labels.extending_keeps_sets(left_store, store)
     spec right_store = store
+    spec read = self
     union = store.union(of_left, of_right)
     (@notes[index].left, @notes[index].right) = (Taint { bits: union.bits }, clean)
     proof if is_right {
-      replacing_is_sound(before, before_store, self, store, index, union)
-      growth_adds_up(old self, old store, before, before_store, self, store)
+      replacing_is_sound(read, right_store, self, store, index, union)
+      growth_adds_up(old self, old store, read, right_store, self, store)
     }
 
     _ = waiting.pop()
   }
-
-  prove if is_right { @is_sound_note(@notes[root], store) }
-  LabelSet { bits: @notes[root].left.bits }
 }
 
 // Returns a taint's note, if its operands are needed and haven't been replaced.
@@ -665,33 +720,125 @@ fn Pending.unready_note(self, taint: Taint) -> Int? {
   }
 }
 
-fn Pending.settle_ready(self, taint: Taint, edit store: LabelStore) -> LabelSet fails Full {
-  spec is_right = @is_sound(old store) and @knows(taint, old store) and @is_ready(taint)
+fn Pending.settle_ready(edit self, taint: Taint, edit store: LabelStore) -> LabelSet fails Full {
+  spec is_right = (old self).is_sound(old store)
+    and (old self).knows(taint, old store)
+    and (old self).is_ready(taint)
 
   claim store.extends(old store)
-  claim if is_right and succeeds { @comes_to(taint, old store, result, store) }
+  claim if is_right and succeeds {
+    @grew_from(store, old self, old store)
+      and @differs_by_marks(old self)
+      and (old self).comes_to(taint, old store, result, store)
+  }
 
-  proof note_is_sound(self, taint, store)
+  proof if is_right { storing_is_sound(self, store, store) }
   if @settled(taint) is some(set) { return set }
 
-  note = @notes[@note_of(taint)]
-  var loose = List<Span>(), end = note.origin
-  for done, word in @words_of(note, taint) {
+  var loose = List<Span>()
+  most = @settle_most(taint, edit loose, edit store)
+  if loose.is_empty() { return most }
+  spans.put_in_order(edit loose)
+  spec before_store = store
+  union = store.union_all([most], loose)
+  proof if is_right { storing_is_sound(self, before_store, store) }
+  union
+}
+
+// Returns a stored part of a union whose note's operands have been replaced, and adds the rest of
+// it to `loose`.
+fn Pending.settle_most(
+  edit self,
+  taint: Taint,
+  edit loose: List<Span>,
+  edit store: LabelStore,
+) -> LabelSet fails Full {
+  spec is_right = (old self).is_sound(old store)
+    and taint.is_pending()
+    and (old self).knows(taint, old store)
+    and (old @notes)[(old self).index_of(taint)].right == clean
+    and spans.none_is_empty(old loose)
+
+  claim store.extends(old store)
+  claim if is_right and succeeds {
+    @grew_from(store, old self, old store)
+      and @differs_by_marks(old self)
+      and store.knows(result)
+      and spans.none_is_empty(loose)
+      and every label: Int {
+        (store.has(result, label) or spans.has(loose, label))
+          == ((old self).has(taint, label, old store) or spans.has(old loose, label))
+      }
+  }
+
+  proof note_is_sound(self, taint, store)
+  index = @note_of(taint)
+  note = copy @notes[index]
+  if note.visits < max_reads { @notes[index].visits += 1 }
+  proof if is_right { marking_is_sound(old self, self, store) }
+
+  var set = LabelSet { bits: note.left.bits }, rest = List<Span>(), end = note.origin
+  for position in Int(note.position) + 1..taint.position() + 1 {
+    invariant store.extends(old store)
     invariant if is_right {
-      spans.none_is_empty(loose)
-        and end == note.origin + distance(@words, note.position + done)
+      @grew_from(store, old self, old store) and @differs_by_marks(old self)
+    }
+
+    invariant if is_right {
+      store.knows(set)
+        and spans.none_is_empty(rest)
+        and end == note.origin + distance(old @words, position - 1)
         and every label: Int {
-          spans.has(loose, label) == words_have(@words, note.position + done, note.origin, label)
+          (store.has(set, label) or spans.has(rest, label))
+            == (words_have(old @words, position - 1, note.origin, label)
+              or (old self).operands_have(note, label, old store))
         }
     }
 
-    span = span_after(end, word)
-
-    loose.push(span)
+    span = span_after(end, @words[position])
+    rest.push(span)
     end = span.end
+    if note.visits >= max_reads and rest.size == block_size {
+      so_far = Taint { bits: pack(i32(-position), end) }
+      proof note_is_sound(old self, so_far, old store)
+      set = @settle_block(so_far, set, edit rest, edit store)
+      rest.clear()
+    }
   }
 
-  if loose.is_empty() { return LabelSet { bits: note.left.bits } }
-  spans.put_in_order(edit loose)
-  store.union_all([LabelSet { bits: note.left.bits }], loose)
+  loose.extend(rest)
+  set
+}
+
+// Returns the set of the union at a block's end, given the set before that block and its ranges.
+fn Pending.settle_block(
+  edit self,
+  taint: Taint,
+  earlier: LabelSet,
+  edit block: List<Span>,
+  edit store: LabelStore,
+) -> LabelSet fails Full {
+  spec is_right = (old self).is_sound(old store)
+    and (old self).knows(taint, old store)
+    and (old store).knows(earlier)
+    and spans.none_is_empty(old block)
+    and every label: Int {
+      (old self).has(taint, label, old store)
+        == ((old store).has(earlier, label) or spans.has(old block, label))
+    }
+
+  claim store.extends(old store)
+  claim if is_right and succeeds {
+    @grew_from(store, old self, old store)
+      and @differs_by_marks(old self)
+      and (old self).comes_to(taint, old store, result, store)
+  }
+
+  proof if is_right { storing_is_sound(self, store, store) }
+  if @blocks.get(taint) is some(known) { return known }
+  spans.put_in_order(edit block)
+  set = store.union_all([earlier], block)
+  @blocks[taint] = set
+  proof if is_right { grows(old self, old store, self, store) }
+  set
 }

@@ -30,10 +30,12 @@ test "a settled union is the set that the store would have made at once" (seed: 
     if rng.chance(0.05) { expect pending.settle(taints[b], edit store) == sets[b] }
   }
 
-  // Few notes here would be visited so often that their operands are stored.
+  // Few notes here would be visited so often that their operands or their blocks are stored.
   share = rng.float()
   for edit note in pending.notes {
-    if rng.chance(share) { note.visits = max_visits }
+    if rng.chance(share) {
+      note.visits = if rng.chance(0.5) { max_visits } else { max_reads }
+    }
   }
 
   var order = List.filled_by(taints.size, at => at)
@@ -70,7 +72,8 @@ test "unions that share a long history go through it only so many times" {
     _ = pending.settle(pending.union(total, single(label)), edit store)
   }
 
-  expect pending.search(pending.union(total, single(600)), proof_only(store)).notes.size == 2
+  found = pending.search(pending.union(total, single(600)), proof_only(store))
+  expect found.notes.size + found.shared.size == 2
 }
 
 // In a test, a limit on CPU time counts calls and loop passes, so it's the same on any machine.

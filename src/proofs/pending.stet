@@ -99,6 +99,10 @@ spec fn Pending.is_sound_note(self, note: Note, store: LabelStore) -> Bool {
         }))
 }
 
+spec fn Pending.has_sound_blocks(self, store: LabelStore) -> Bool {
+  every taint, set in @blocks { @knows(taint, store) and @comes_to(taint, store, set, store) }
+}
+
 // Whether only vacant words have changed.
 pub spec fn only_fills(before: [u16], after: [u16]) -> Bool {
   before.size == after.size and keeps_words(before, after)
@@ -243,6 +247,7 @@ proof fn keeps_all(earlier: Pending, earlier_store: LabelStore, later: Pending, 
     )
   }
 
+  claim if identical(later.blocks, earlier.blocks) { later.has_sound_blocks(store) }
   claim every index in 0..earlier.notes.size {
     if later.notes[index].settled_at == earlier.notes[index].settled_at
         and later.notes[index].settled == earlier.notes[index].settled {
@@ -358,6 +363,7 @@ spec fn adds_note(before: Pending, after: Pending, added: Recent) -> Bool {
         + [Note { left: added.left, right: added.right, position: u32(position), origin }]
     and after.positions == before.positions + [u32(position)]
     and after.searches == before.searches
+    and identical(after.blocks, before.blocks)
     and before.words.is_prefix_of(after.words)
     and position < after.words.size
     and (every at in before.words.size..position + 1 { after.words[at] == wall })
