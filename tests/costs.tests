@@ -90,3 +90,15 @@ test "a counting sort doesn't go through hundreds of labels for each byte that i
     expect machine.sources(at) == ranges_of(Set.of(offsets[..=at]))
   }
 }
+
+test "a routine that's called from a thousand places returns without trying each of them" {
+  code = provenance.assemble("""
+    again: {"call r15, wait ".repeat(1000)}
+           add r9, r9, 1   jump_lt r9, 1000, again   write 7   halt
+    wait:  add r2, r1, 20
+    lap:   add r1, r1, 1   jump_lt r1, r2, lap   return r15
+    """)
+
+  limits = tasks.Limits { cpu: :total(2400ms) }
+  expect tasks.isolated(limits: limits, () => provenance.run(code, [])).output == [7]
+}
