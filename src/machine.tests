@@ -1,4 +1,5 @@
 import random { Rng }
+import tasks
 import ./assembler { assemble }
 import ./looping { random_input, random_loop, random_program }
 import ./plain { PlainMachine }
@@ -368,4 +369,46 @@ test "the notes' words don't pile up, even in few notes" {
   machine.max_notes = 10
   machine.pending.words.grow_to(512 * 10 + each(0, 1), 0)
   expect machine.is_crowded() == (machine.pending.words.size > 512 * 10)
+}
+
+// A loop whose one return leads to any of some places, which its input chooses among. Each place
+// writes its own number and a register. Their addresses come from a table or a sum.
+fn random_dispatcher(edit rng: Rng, places: Int, has_table: Bool) -> Text {
+  address = if has_table { "load32 r1, [table + r1]" } else { "add r1, r1, 1" }
+  var text = "space table {4 * places}  jump start\n"
+  for place in 0..places {
+    text.add("write {place}  move r{2 + rng.below(3)}, r0  write r{2 + rng.below(3)}  jump next\n")
+  }
+
+  text + """
+    start: add r1, r5, 1   store32 [table + r5], r1   add r5, r5, 4   jump_lt r5, {4 * places}, start
+    next:  read r0, end   read r1, end   shl r1, r1, 8   or r1, r1, r0   rem r1, r1, {places}
+           shl r1, r1, 2   {address}   return r1
+    end:
+    """
+}
+
+test "a return that leads to many places runs as on the plain machine" (seed: u32) {
+  var rng = random.new(seed)
+  text = random_dispatcher(edit rng, 1 + rng.below(40), seed % 2 == 0)
+
+  // Now and then it goes somewhere else, which may be outside the code.
+  risky =
+    text.replace("return r1", "jump_ne r0, 255, go  add r1, r1, {rng.below(400)}  go: return r1")
+  expect_compiled_as_plain(risky, rng.bytes(rng.below(600)))
+}
+
+// In a test, a limit on CPU time counts calls and loop passes, so it's the same on any machine.
+test "a compiled return takes little longer for leading to many places" {
+  var rng = random.new(1)
+  code = assemble(random_dispatcher(edit rng, each(1, 20, 2000), each(false, true)))
+  input = rng.bytes(1_000_000)
+  written = tasks.isolated(limits: tasks.Limits { cpu: :total(4s) }, () => {
+    var machine = Machine.new(code, input)
+    machine.compile_price = 0
+    machine.run()
+    machine.output.size
+  })
+
+  expect written == input.size
 }
