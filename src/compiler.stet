@@ -11,11 +11,14 @@ import ./liveness { Needs }
 import ./ops { Jump, Op }
 import ./program { Instruction }
 import ./shape { Shape }
-import ./term
+import ./term { Term }
 import ./tracer { Tracer }
 
 // Starting a trace or a link takes about as long as tracing this many instructions.
 const setup_work = 32
+
+// A return tests for this many places in turn, which takes about as long as looking one up.
+const max_tested_places = 8
 
 pub data Entry {
   at: Size,
@@ -27,7 +30,10 @@ pub data Entry {
 
 // The branch is the op that leads to it. The number says which of its trace's exits it is, and is
 // none for a return that ends the trace.
-type Exit { entry: u32, number: Int?, branch: Size }
+type Exit { entry: u32, number: Int?, branch: Size, tested_places: Int = 0 }
+
+// Where a return's other places are: the term that has its place, and the first op for each.
+type Places { place: Term, starts: Map<u32, Size> = Map() }
 
 pub type Compiler {
   pub readonly code: List<Op> = [],
@@ -36,6 +42,7 @@ pub type Compiler {
   pub readonly work: Int = 0,  // About how many instructions it has traced.
   latest: Map<Size, u32> = Map(),
   exits: List<Exit> = [],
+  other_places: Map<u32, Places> = Map(),  // By exit.
   include_indexes: Bool,
 }
 
@@ -122,23 +129,44 @@ fn Compiler.add_code(edit self, code: [Op], exits: [Exit]) {
 pub data Lost { at: Size, place: u32 }
 
 // Compiles an exit that the engine has just taken, and returns the position of its first op. A
-// return is compiled for the place that it leads to now, with another exit for any other.
+// return is compiled for the place that it leads to now, with another exit for any other. After a
+// few of those, the exit is left unlinked, and its places are looked up here.
 pub fn Compiler.link(edit self, id: u32, engine: Engine, instructions: [Instruction]) -> Size
     fails Lost {
-  exit = @exits[id]
-  var tracer = @trace(exit.entry, exit.number, instructions), exits = List<Exit>()
-  tracer.start_exit()
-  if exit.number is none {
-    link = instructions[tracer.at].base
-    place = engine.term(tracer.term_of(link))
-    if place >= instructions.size { fail Lost { at: tracer.at, place } }
-    tracer.return_to(link, place)
-    exits = tracer.exits.map(branch => Exit { ..exit, branch })
+  if @other_places.get(id) is some(others)
+      and others.starts.get(engine.term(others.place)) is some(start) {
+    return start
   }
 
+  exit = @exits[id]
+  var tracer = @trace(exit.entry, exit.number, instructions)
+  tracer.start_exit()
+  if exit.number is not none {
+    start = @add_exit(edit tracer, exit)
+    @code[exit.branch].lead_to(u32(start))
+    return start
+  }
+
+  link = instructions[tracer.at].base
+  of_place = tracer.term_of(link)
+  place = engine.term(of_place)
+  if place >= instructions.size { fail Lost { at: tracer.at, place } }
+  tracer.return_to(link, place)
+  start = @add_exit(edit tracer, exit)
+  if exit.tested_places < max_tested_places {
+    @code[exit.branch].lead_to(u32(start))
+  } else {
+    @other_places.get_or_insert(id, Places { place: of_place }).starts[place] = start
+  }
+
+  start
+}
+
+// Adds the ops of an exit that a tracer has taken, and returns the position of the first.
+fn Compiler.add_exit(edit self, edit tracer: Tracer, exit: Exit) -> Size {
+  exits = tracer.exits.map(branch => Exit { ..exit, branch, tested_places: exit.tested_places + 1 })
   @end_with_jump(edit tracer)
   start = @code.size
   @add_code(tracer.code, exits)
-  @code[exit.branch].lead_to(u32(start))
   start
 }
