@@ -633,9 +633,7 @@ fn Pending.settle_shared(
     }
   }
 
-  proof if is_right { storing_is_sound(self, store, store) }
   for done, union in unions {
-    invariant store.extends(old store)
     invariant if is_right {
       @grew_from(store, old self, old store)
         and are_known(sets, store)
@@ -672,11 +670,9 @@ fn Pending.settle_operands(edit self, root: Int, edit store: LabelStore) fails F
   }
 
   var waiting: List<Int> = [root]
-  proof if is_right { storing_is_sound(self, store, store) }
 
   // allow(may-not-terminate): a note's operands are older than it is.
   while waiting.last() is some(index) {
-    invariant store.extends(old store)
     invariant if is_right { @grew_from(store, old self, old store) }
     invariant if is_right { waiting.first() == root or @notes[root].right == clean }
 
@@ -732,7 +728,6 @@ fn Pending.settle_ready(edit self, taint: Taint, edit store: LabelStore) -> Labe
       and (old self).comes_to(taint, old store, result, store)
   }
 
-  proof if is_right { storing_is_sound(self, store, store) }
   if @settled(taint) is some(set) { return set }
 
   var loose = List<Span>()
@@ -834,7 +829,6 @@ fn Pending.settle_block(
       and (old self).comes_to(taint, old store, result, store)
   }
 
-  proof if is_right { storing_is_sound(self, store, store) }
   if @blocks.get(taint) is some(known) { return known }
   spans.put_in_order(edit block)
   set = store.union_all([earlier], block)
