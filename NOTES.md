@@ -11,6 +11,12 @@
   share one stored entry" is about the sets that are stored, which include every one that a caller
   can see. A union with gaps waits as a note until it's written, and two notes may have the same
   labels.
+- **Does a set have to know which store it came from?** We take it that it doesn't, since a store's
+  id wouldn't fit in a set's 8 bytes. So two stores' sets, or two machines', can be `==` with
+  different labels, and one store may take the other's set for one of its own, with no warning.
+- **Does every output byte need its set stored when it's written?** We take it that it does, so that
+  `sources` can't fail. Where each has a large scattered set, that takes 1 to 3 GB for each MiB of
+  input. Storing only those that a caller asks for would be far cheaper for a few questions.
 
 ## Rules that must always hold
 1. A copied byte has exactly the sources of its original, however wide the copy was.
@@ -32,9 +38,9 @@
 - An instruction that faults changes no register, memory or output, and faults again if it's rerun.
 - `label_entry_count` and `max_label_entries` count only stored sets. A set with no gaps takes no
   entry, and nor does a union that's still a note, so the limit is usually reached at a `write`. It
-  can also be reached at any other line, when the machine stores what its notes hold.
+  can also be reached at any other line, when the machine stores what its notes hold. Subtotals that
+  are stored on the way count too, even if what's written has no gaps. Remembered unions don't.
 - `sources_between` stores the union that it lists, so it may fail with Full. `sources` never does.
-- A LabelStore may panic if it's given a set that came from another store.
 - The notes' memory has no option, but stays in proportion to the input and the declared memory,
   plus what about 130,000 instructions can add.
 - `run_for` doesn't count the final `halt` as a step.

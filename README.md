@@ -51,7 +51,7 @@ A range's end isn't included. demo/ has a converter with a bug, and finds it. Ru
 | `machine.sources(at)` | The ranges of input offsets that fed one output byte. |
 | `machine.each_source(at, visit)` | Calls `visit` with each of those ranges. It makes no list, so it's two or three times as fast. |
 | `machine.sources_between(start, end)` | The same for several bytes, such as one number's digits. |
-| `machine.label_set(at)` | An id that's equal for two bytes exactly when their sources are. |
+| `machine.label_set(at)` | An id that's equal for two of this machine's bytes exactly when their sources are. To compare two machines, use `sources`. |
 
 `Options { include_indexes: true }` also lists the bytes that were used as table indexes. Without
 it, a byte that was looked up in a constant table has no sources.
@@ -105,17 +105,22 @@ input.
 | CRC-32 | 70 | 0 | 0 | 17 |
 | Histogram, and its sum | 140 | 0 | 0 | 57 |
 
-test/workloads.stet times other loads, in ns for each input byte. Simple loops take 3 to 10. What's
-slow is making a new set with gaps for every output byte, which takes 50 to 200, or for nearly every
-instruction, as a hash of scattered bytes does, which takes about 700.
+test/workloads.stet times other loads, in ns for each input byte. Simple loops take 3 to 10. Sets
+with gaps are what's slow. A hash that skips some bytes takes 200 to 2,000, and making a new set for
+every output byte takes 50 to 200 if it just adds a label to the last one.
+
+**If every output byte has its own large set of scattered sources, that costs far more.** With
+indexes included, a counting sort takes 15 to 25 s and 1 GB for each MiB of input. Writing the sum
+of two of a histogram's counters for each byte takes 25 s and 3 GB.
 
 - **A set with no gaps takes no memory,** since its id is its range. Any other is stored once, as a
   tree whose leaves list ranges and whose branches are shared with other sets. Nothing that's stored
   is freed until the machine is dropped. (labels.stet)
 - **A union with gaps is only noted** until a byte that has it is written. A total then takes two
   bytes for each label, and its subtotals are never stored. If too many notes pile up, the machine
-  stores the sets that it still holds, and drops the rest. But once more than 32 of the sets that it
-  has stored go back to the same notes, it stores every subtotal in those. (src/pending.stet)
+  stores the sets that it still holds, and drops the rest. The exception is a history that more than
+  32 stored sets share, whose subtotals are stored too. So a hash with more than 32 bytes of state
+  may take 700 bytes of memory for each input byte, if it skips some. (src/pending.stet)
 - **A program is interpreted at first, and compiled once it has run long enough to pay for that.**
   The compiler follows the likeliest paths, and works out most of their unions beforehand. It makes
   operations for a second, faster interpreter, and no machine code. (src/tracer.stet,
@@ -134,8 +139,8 @@ checked at run time where they aren't proved, and nothing is proved to end.
 - No set is stored twice, and two of a store's sets are equal exactly when their labels are.
 - `ranges` lists exactly a set's labels, in order, as ranges that don't touch.
 
-That's for sets which came from the same store. Before it works out a union that needs an entry, the
-store checks at run time that they could have.
+That's for sets which came from the same store. **Given another store's set, it may return wrong
+labels with no warning,** or panic.
 
 **The interpreter is proved, an instruction at a time** (src/rules.stet):
 - A copy has exactly the sources of its original, a sum has those of both operands, and a constant
@@ -151,8 +156,9 @@ store checks at run time that they could have.
   are moved to it.
 
 The claims about labels assume that the machine's state is sound. A new machine's is, and the
-interpreter keeps it so, but it's only tested that compiled code does. So **a run that's long enough
-to be compiled has its sources tested, and not proved.** Also only tested are the values that the
+interpreter keeps it so. It's only tested that compiled code does, or the loop in `run` and
+`run_for` that calls them both. Compiling starts after about 10,000 instructions, so **for most real
+inputs, a run's sources are tested, and not proved.** Also only tested are the values that the
 interpreter calculates, where it jumps, a fault's line, and `each_source`.
 
 **Parts of compiled code are proved:**
@@ -181,6 +187,8 @@ tested, and so are those assumptions.
 - With too low a `max_label_entries`, random programs stop on a line that they did reach, and what
   they wrote has the plain machine's sources. That's so whether the store fills at a `write` or
   while the notes are being stored.
+- A CRC and random hashes that skip line ends store few sets. A counting sort, subtotals that are
+  settled in any order, and returns with up to 2,000 places stay within a count of steps.
 - Random ops do the same joined as apart.
 - The label store agrees with plain sets, and stores none twice, for random sets and for every pair
   of subsets of eight labels. A union that was noted comes to the same set as one that wasn't.

@@ -599,8 +599,8 @@ pub fn Machine.sources_between(edit self, start: Int, end: Int) -> List<Range> f
   @store.ranges(@store.union_all(sets))
 }
 
-// Returns the stored set itself, without listing it. Two output bytes have the same one exactly
-// when they have the same sources.
+// Returns the stored set itself, without listing it. Two of this machine's output bytes have the
+// same one exactly when they have the same sources.
 pub fn Machine.label_set(self, at: Int) -> LabelSet {
   require 0 <= at < @output.size
   claim @trail.sets().get(at) == result
