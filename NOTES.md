@@ -1,22 +1,7 @@
 # Notes
 
 ## Open questions about the spec
-- **Does each byte of a sum have the sources of both operands, or only the sum as a whole?** We take
-  it that each byte does. So a sum's low byte lists the operands' high bytes, which can't change it.
-- **Is an index that chooses where to store a "table index"?** We take it that it is. With indexes
-  included, `seen[i] = 1` drops the byte's old labels, and gives it those of `i`.
-- **Does a byte that only steers a branch feed the output?** We take it that it doesn't, since the
-  spec names only copies, sums and indexes.
-- **Does a union have to be stored as soon as it's made?** We take it that "equal label sets always
-  share one stored entry" is about the sets that are stored, which include every one that a caller
-  can see. A union with gaps waits as a note until it's written, and two notes may have the same
-  labels.
-- **Does a set have to know which store it came from?** We take it that it doesn't, since a store's
-  id wouldn't fit in a set's 8 bytes. So two stores' sets, or two machines', can be `==` with
-  different labels, and one store may take the other's set for one of its own, with no warning.
-- **Does every output byte need its set stored when it's written?** We take it that it does, so that
-  `sources` can't fail. Where each has a large scattered set, that takes 1 to 3 GB for each MiB of
-  input. Storing only those that a caller asks for would be far cheaper for a few questions.
+None.
 
 ## Rules that must always hold
 1. A copied byte has exactly the sources of its original, however wide the copy was.
@@ -27,8 +12,25 @@
 6. Equal label sets share one stored entry, and a remembered union is the same as a fresh one.
 7. If my program goes outside its memory, divides by zero or returns to nowhere, I'm told on which
    line, and can still trace what it wrote before that.
+8. An input byte has a route to an output byte, and reaches it, exactly when it's among that byte's
+   sources.
+9. Every step of a route really ran, with the result shown, and handed the label to the next.
+10. Asking for a route or a reach changes nothing: it stores no label set, never fails for want of
+    room for one, and a paused machine carries on as it would have.
 
 ## Other rules
+- Each byte of a sum has the sources of both operands. So a sum's low byte lists the operands' high
+  bytes, which can't change it.
+- An index that chooses where to store is a table index. With indexes included, `seen[i] = 1` drops
+  the byte's old labels, and gives it those of `i`.
+- A byte that only steers a branch doesn't feed the output.
+- "Equal label sets always share one stored entry" is about the sets that are stored, which include
+  every one that a caller can see. A union with gaps waits as a note until it's written, and two
+  notes may have the same labels.
+- A set doesn't know which store it came from. So two stores' sets, or two machines', can be `==`
+  with different labels, and one store may take the other's set for one of its own, with no warning.
+- Every output byte's set is stored when it's written, so that `sources` can't fail, even though
+  large scattered sets then take 1 to 3 GB for each MiB of input.
 - `xor d, a, a` and `sub d, a, a` count as the constant 0, so they clear d's labels.
 - A mask's byte counts as constant if it has no labels, even when it's in a register.
 - An index labels only the bytes that are moved, and not the zeros above a narrow load.
@@ -44,3 +46,16 @@
 - The notes' memory has no option, but stays in proportion to the input and the declared memory,
   plus what about 130,000 instructions can add.
 - `run_for` doesn't count the final `halt` as a step.
+- A reach and a route are about what has been written so far, whether the machine has halted, paused
+  or faulted. Input that hasn't been read, or is past the end, reaches nothing and has no route.
+- A route has the fewest steps. Of several that tie it's always the same one, however many steps are
+  listed and however far the machine has run on.
+- A step isn't marked as an index if the label also came in as data, by a route that's as short.
+- A step shows its instruction with the spacing that it was written with. If it was spread over
+  several lines, each break and its comment become one space, and its line is the first of them.
+- An output position that hasn't been written, a negative offset or count, and a backward range are
+  a caller's mistakes, and panic, as `sources` does.
+- A run that's never asked for a route or a reach pays only for keeping its input and its
+  instructions' text. On the four timed programs, with 16 MiB, a question takes under a minute.
+- A route's memory may grow with the program, its declared memory and the steps listed, but not with
+  the length of the run or the route.
