@@ -4,6 +4,8 @@ import scan { ParseError, Scanner }
 import ./program { Instruction, Opcode, Program, Register, Segment, spare_zero }
 
 const word_chars = ascii_set_where(c => c is 'a'..='z' | 'A'..='Z' | '0'..='9' | '_')
+const line_ends = ascii_set("\r\n")
+const comments = scan.Comments { line: ";" }
 
 // A use of a label, which may be defined further down.
 type Jump { label: Text, offset: Size, instruction: Size }
@@ -12,6 +14,7 @@ type Assembler {
   input: Scanner,
   code: List<Instruction> = [],
   offsets: List<Size> = [],  // Where each instruction is in the text.
+  listing: Text = "",
   labels: Map<Text, Size> = Map(),
   jumps: List<Jump> = [],
   addresses: Map<Text, u32> = Map(),
@@ -22,7 +25,7 @@ type Assembler {
 pub fn assemble(text: Str) -> Program fails ParseError {
   claim if succeeds { spare_zero(result.code) }
 
-  var assembler = Assembler { input: scan.new(text, scan.Comments { line: ";" }) }
+  var assembler = Assembler { input: scan.new(text, comments) }
   while assembler.input.skip_to_token() is not none {
     invariant spare_zero(assembler.code)
 
@@ -36,6 +39,7 @@ pub fn assemble(text: Str) -> Program fails ParseError {
   Program {
     code: assembler.code,
     lines: assembler.offsets.map(at => lines.line_at(at)),
+    listing: assembler.listing + "halt",
     segments: assembler.segments,
     declared_bytes: assembler.memory_size,
   }
@@ -61,8 +65,36 @@ fn Assembler.statement(edit self) fails ParseError {
       else fail @input.error_at(at, "there's no instruction called {word}")
 
     @emit(simplified(@operands(opcode)), at)
+    written = @input.text_since(at)
+    if has_break(written) { @listing.add(joined(written)) } else { @listing.add(written) }
+    @listing.push('\n')
   }
 }
+
+// Puts an instruction on one line, with a space in place of each break and its comment.
+fn joined(instruction: Str) -> Text {
+  var input = scan.new(instruction, comments), line = ""
+  while not input.is_at_end() {
+    start = input.offset()
+    _ = input.skip_to_token()
+    gap = input.text_since(start)
+    line.add(if has_break(gap) { " " } else { gap })
+
+    // A semicolon between quotes doesn't start a comment.
+    at = input.offset()
+    if input.next() == '\'' {
+      _ = input.eat("\\'")
+      _ = input.eat_until('\'')
+      _ = input.next()
+    }
+
+    line.add(input.text_since(at))
+  }
+
+  line
+}
+
+fn has_break(text: Str) -> Bool { text.find_in(line_ends) is not none }
 
 // `xor r1, r1, r1` and `sub r1, r1, r1` are common ways to write the constant 0.
 fn simplified(instruction: Instruction) -> Instruction {

@@ -43,6 +43,18 @@ test "a string has these escapes" {
     == [10, 13, 9, 0, 92, 39, 34, 65]
 }
 
+fn listing_of(text: Str) -> Text { assemble(text).listing }
+
+test listing_of {
+  ""                                        => "halt"
+  "data d 1  a: b: move  r1,\t0x0F  ; Why." => "move  r1,\t0x0F\nhalt"
+  "read r0, end  write ';' halt ; Done.\nend:" => "read r0, end\nwrite ';'\nhalt\nhalt"
+  "xor r1, r1, r1\r\nload8 r1, [r1]\r\n"    => "xor r1, r1, r1\nload8 r1, [r1]\nhalt"
+  "add r1,  ; It's r1.\r\n\n  r1,  2"       => "add r1, r1,  2\nhalt"
+  "store8\n[' ' + ';' - '\\''], ; A ; B\n';'" => "store8 [' ' + ';' - '\\''], ';'\nhalt"
+  "store8 ['\\\\' + ; A\n'\\x3b'], 1"       => "store8 ['\\\\' + '\\x3b'], 1\nhalt"
+}
+
 test error_in {
   "data a 256"                  => "1:8 expected a byte, from 0 to 255"
   "data a 1 space a 1"          => "1:16 a is already declared"

@@ -104,6 +104,7 @@ pub data Segment { address: Size, bytes: List<u8> }
 pub type Program {
   internal code: List<Instruction>,
   internal lines: List<Int>,  // The line of the text that each instruction came from.
+  internal listing: Text,     // Each instruction as it was written, on a line of its own.
   internal segments: List<Segment>,
   internal declared_bytes: Size,
 }
