@@ -13,6 +13,8 @@ import ./shape { Held, Shape }
 import ../labels { Count, Full, LabelSet, LabelStore, Range }
 import ./pending { Pending, Taint, clean }
 import ./program { Instruction, Opcode, Program, spare_zero }
+import ./replay { Run }
+import ./routes
 import ./trail { Trail }
 import ./words { Lane, Lanes, Shift, Width, unlabeled }
 
@@ -101,11 +103,7 @@ fn Machine.for_input(take program: Program, size: Size, options: Options) -> Mac
   claim if succeeds and spare_zero(old program.code) { result.is_sound() }
 
   label_count = Count.of(size) else fail InputTooLarge { size }
-  var memory = List.filled(program.memory_size(), u8(0))
-  for segment in program.segments {
-    memory[segment.address..segment.address + segment.bytes.size].copy_from(segment.bytes)
-  }
-
+  memory = program.starting_memory()
   memory_labels = List.filled(memory.size, clean)
   store = LabelStore.new(label_count, options.max_label_entries)
 
@@ -122,13 +120,14 @@ fn Machine.for_input(take program: Program, size: Size, options: Options) -> Mac
   }
 }
 
-// Returns a machine that has halted. It won't read again, so it needs no copy of its input.
+// Returns a machine that has halted. It keeps the input that it read, so that it can be replayed.
 pub fn run(take program: Program, input: [u8], options: Options) -> Machine
     fails InputTooLarge | Fault {
   var machine = Machine.for_input(program, input.size, options)
 
   // allow(may-not-terminate): the caller's program decides that.
   while not machine.run_on(input, Int.max_value()) {}
+  machine.input = copy input[..machine.input_at]
   machine
 }
 
@@ -597,6 +596,18 @@ pub fn Machine.sources_between(edit self, start: Int, end: Int) -> List<Range> f
 
   sets = List.filled_by(end - start, at => @trail.get(start + at))
   @store.ranges(@store.union_all(sets))
+}
+
+// Returns the output bytes that have a source from start up to end, as ranges that are in order and
+// don't touch. It runs the program again, as far as the last byte that was written.
+pub fn Machine.reach(self, start: Int, end: Int) -> List<Range> {
+  require 0 <= start <= end
+
+  routes.reach(@as_run(), Range { start, end }, @output.size)
+}
+
+fn Machine.as_run(self) -> Run {
+  Run { program: @program, input: @input, include_indexes: @include_indexes }
 }
 
 // Returns the stored set itself, without listing it. Two of this machine's output bytes have the

@@ -112,3 +112,12 @@ pub type Program {
 // How many bytes the `data` and `space` lines declare. A machine takes nine times that, with
 // labels.
 pub fn Program.memory_size(self) -> Size { @declared_bytes }
+
+internal fn Program.starting_memory(self) -> List<u8> {
+  var memory = List.filled(@declared_bytes, u8(0))
+  for segment in @segments {
+    memory[segment.address..segment.address + segment.bytes.size].copy_from(segment.bytes)
+  }
+
+  memory
+}

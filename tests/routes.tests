@@ -1,0 +1,83 @@
+// Asks where input bytes went, as a caller would.
+
+import provenance { Fault, Machine, Options }
+import sim
+import tasks
+
+const converter: [u8] = embed "../demo/inches_to_mm.asm"
+
+// In these programs, " | " separates lines.
+fn started(text: Str, input: [u8], options: Options = Options {}) -> Machine {
+  code = provenance.assemble(text.replace(" | ", "\n"))
+  expect code.memory_size() <= 64  // A damaged copy of the text may declare gigabytes.
+  Machine.new(code, copy input, options)
+}
+
+fn halted(text: Str, input: [u8], options: Options = Options {}) -> Machine {
+  var machine = started(text, input, options)
+  expect machine.run_for(10_000)
+  machine
+}
+
+const with_indexes = Options { include_indexes: true }
+
+const lookup = `data digits "0123456789" | read r0, end | sub r0, r0, '0' ; Its value. | `
+  + "look: load8 r1, [digits + r0] | write r1 | end:"
+
+test "a byte goes through a table only if indexes are included" {
+  expect halted(lookup, "7").reach(0, 1).is_empty()
+  expect "{halted(lookup, "7", with_indexes).reach(0, 1)}" == "[0..1]"
+}
+
+fn demo() -> Machine {
+  code = provenance.assemble(converter.utf8_lossy())
+  provenance.run(code, "hinge,3\nM8 bolt,2\nshelf,24\n", with_indexes)
+}
+
+fn demo_reach(start: Int, end: Int) -> Text { "{demo().reach(start, end)}" }
+
+test demo_reach {
+  9, 10               => "[10..11, 17..21]"
+  8, 17               => "[9..21]"
+  17, 18              => "[]"
+  9, 9                => "[]"
+  27, Int.max_value() => "[]"
+}
+
+const masking = "read r0, end | read r1, end | and r2, r0, r1 | write r2 | move r1, 0 | "
+  + "and r2, r0, r1 | write r2 | end:"
+
+test "a constant mask stops a label, and a zero from the input doesn't" {
+  machine = halted(masking, [9, 0])
+  expect "{machine.reach(0, 1)}" == "[0..1]"
+}
+
+const running_total =
+  "next: read r0, end | add r1, r1, r0 | write r1 | jump next | " + "end: div r1, r1, r2"
+
+test "a machine can be asked when it's paused, and after a fault" {
+  var machine = started(running_total, [1, 2, 3])
+  expect machine.reach(0, 3).is_empty()
+
+  expect not machine.run_for(7)
+  expect "{machine.reach(0, 3)}" == "[0..2]" and machine.reach(2, 3).is_empty()
+
+  expect machine.run() fails Fault { line: 5, problem: :division_by_zero }
+  expect machine.output == [1, 3, 6] and "{machine.reach(2, 3)}" == "[2..3]"
+}
+
+test "a program that never halts can be asked about what it has written" {
+  var machine = started("read r0, again | write r0 | again: jump again", "a")
+  expect not machine.run_for(1000)
+  expect "{machine.reach(0, 1)}" == "[0..1]"
+}
+
+test "a negative offset and a backward range are refused" {
+  (start, end) = each((-1, 1), (1, 0))
+  machine = demo()
+  sim.allow_panics(1)
+  expect tasks.isolated(() => machine.reach(start, end)) fails tasks.StopReport {
+    reason: :panic,
+    ..,
+  }
+}
