@@ -8,11 +8,13 @@ import ./labels
 import ./src/assembler
 import ./src/machine
 import ./src/program
+import ./src/routes
 
 pub type Program = program.Program
 pub type Machine = machine.Machine
 pub type Options = machine.Options
 pub type Range = labels.Range
+pub type Route = routes.Route
 
 pub type ParseError = scan.ParseError
 pub type InputTooLarge = machine.InputTooLarge

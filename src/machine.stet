@@ -14,7 +14,7 @@ import ../labels { Count, Full, LabelSet, LabelStore, Range }
 import ./pending { Pending, Taint, clean }
 import ./program { Instruction, Opcode, Program, spare_zero }
 import ./replay { Run }
-import ./routes
+import ./routes { Route }
 import ./trail { Trail }
 import ./words { Lane, Lanes, Shift, Width, unlabeled }
 
@@ -604,6 +604,14 @@ pub fn Machine.reach(self, start: Int, end: Int) -> List<Range> {
   require 0 <= start <= end
 
   routes.reach(@as_run(), Range { start, end }, @output.size)
+}
+
+// Returns how an input byte got to an output byte, or none if it isn't one of that byte's sources.
+pub fn Machine.route(self, offset: Int, at: Int) -> Route? {
+  require 0 <= offset, 0 <= at < @output.size
+
+  if offset >= @input.size { return none }
+  routes.route(@as_run(), offset, at)
 }
 
 fn Machine.as_run(self) -> Run {

@@ -12,31 +12,42 @@ const register_count = program.zero + 1
 // All that decides what a machine does.
 pub data Run { program: read Program, input: [u8], include_indexes: Bool }
 
-// Of the tags that meet in a byte, the one with the highest rank wins.
-pub type Tag { rank: Int }
+// A byte that has a followed label is tagged with the length of that label's shortest route to it,
+// and with a note for the caller's own use.
+//
+// The rank is higher the shorter that route is, and is lowest for a byte that has no route.
+pub type Tag { rank: Int, pub readonly note: u64 = 0 }
 
 // This is all zeros, so memory that's declared and never used takes no room.
 const unlabeled = Tag { rank: 0 }
 
 // Other labels matter because a mask's byte only counts as a constant if it has none at all.
 const not_followed = Tag { rank: 1 }
-const followed = Tag { rank: 2 }
+
+// A followed byte that's still in the input, and so has taken no steps.
+const unread = Tag { rank: Int.max_value() }
 
 type Tags = [Tag; 4]
 
 inline fn Tag.is_labeled(self) -> Bool { @rank > unlabeled.rank }
 inline fn Tag.is_followed(self) -> Bool { @rank > not_followed.rank }
+pub inline fn Tag.length(self) -> Int { unread.rank - @rank }
 
-inline fn unite(a: Tag, b: Tag) -> Tag {
-  if b.rank > a.rank { b } else { a }
+// What becomes of notes where routes meet: only the shortest one's is kept, or all of their bits.
+pub type Notes = shortest | merged
+
+// A tie goes to the first, whatever the notes are. So every replay picks the same routes.
+inline fn Notes.unite(self, first: Tag, second: Tag) -> Tag {
+  best = if second.rank > first.rank { second } else { first }
+  if self == :merged { Tag { rank: best.rank, note: first.note | second.note } } else { best }
 }
 
 pub type Replay {
   run: Run,
   offsets: Range,  // The input bytes whose labels are followed.
   input_at: Size = 0,
-  next: Size = 0,  // The position of the next instruction.
-  pub readonly written: Size = 0,
+  pub readonly next: Size = 0,  // The position of the next instruction.
+  written: Size = 0,
   values: [u32; register_count] = [0; register_count],
   tags: [Tags; register_count] = [[unlabeled; 4]; register_count],
   memory: List<u8>,
@@ -46,30 +57,45 @@ pub type Replay {
 // Runs until it has written this many bytes. A machine has to have got that far, so there's no
 // fault on the way.
 //
-// It calls `visit` for each byte that a step is about to give a followed label to.
-pub inline fn follow(run: Run, offsets: Range, output_size: Size, visit: fn(Replay)) {
+// It calls `visit` for each byte that a step is about to give a followed label to. That's given the
+// byte's tag, whose length counts this step, and returns its new note.
+pub inline fn follow(
+  run: Run,
+  offsets: Range,
+  output_size: Size,
+  notes: Notes,
+  visit: fn(Replay, Tag) -> u64,
+) {
   memory = run.program.starting_memory()
   var replay = Replay { run, offsets, memory, memory_tags: List.filled(memory.size, unlabeled) }
 
   // allow(may-not-terminate): the machine wrote that many.
-  while replay.written < output_size { replay.step(visit) }
+  while replay.written < output_size { replay.step(notes, visit) }
 }
 
-pub inline fn Replay.instruction(self) -> Instruction { @run.program.code[@next] }
+inline fn Replay.instruction(self) -> Instruction { @run.program.code[@next] }
 
-inline fn Replay.step(edit self, visit: fn(Replay)) {
+// The position of the output byte that this step writes, if it's a write.
+pub inline fn Replay.writing(self) -> Size? {
+  if @instruction().opcode == :output { @written } else { none }
+}
+
+inline fn Replay.step(edit self, notes: Notes, visit: fn(Replay, Tag) -> u64) {
   instruction = @instruction()
   next = @next_after(instruction)
   if @result(instruction) is some(value) {
-    tags = @incoming(instruction)
-    for tag in tags {
-      if tag.is_followed() { visit(self) }
-    }
-
+    incoming = @incoming(instruction, notes)
+    tags = words.by_lane(lane => @handed_on(incoming[lane], visit))
     @put(instruction, value, tags)
   }
 
   @next = next
+}
+
+inline fn Replay.handed_on(self, tag: Tag, visit: fn(Replay, Tag) -> u64) -> Tag {
+  if not tag.is_followed() { return tag }
+  longer = Tag { rank: tag.rank - 1, note: tag.note }
+  Tag { rank: longer.rank, note: visit(self, longer) }
 }
 
 inline fn Replay.left(self, instruction: Instruction) -> u32 { @values[instruction.base] }
@@ -130,28 +156,28 @@ inline fn Replay.result(self, instruction: Instruction) -> u32? {
 }
 
 // Returns the tags that each byte of that result takes from the operands.
-inline fn Replay.incoming(self, instruction: Instruction) -> Tags {
+inline fn Replay.incoming(self, instruction: Instruction, notes: Notes) -> Tags {
   (left, right) = (@tags[instruction.base], @tags[instruction.source])
   match instruction.opcode {
     :move => right
     :input => {
-      tag = if @offsets.start <= @input_at < @offsets.end { followed } else { not_followed }
+      tag = if @offsets.start <= @input_at < @offsets.end { unread } else { not_followed }
       [tag, unlabeled, unlabeled, unlabeled]
     }
     :output => [right[0], unlabeled, unlabeled, unlabeled]
-    :load8 => @moved(instruction, 1, lane => @memory_tags[@address(instruction) + lane])
-    :load16 => @moved(instruction, 2, lane => @memory_tags[@address(instruction) + lane])
-    :load32 => @moved(instruction, 4, lane => @memory_tags[@address(instruction) + lane])
-    :store8 => @moved(instruction, 1, lane => right[lane])
-    :store16 => @moved(instruction, 2, lane => right[lane])
-    :store32 => @moved(instruction, 4, lane => right[lane])
-    :add | :sub | :mul | :div | :rem => words.arithmetic(left, right, unite)
-    :bit_and => @masked(instruction, 0)
-    :bit_or => @masked(instruction, 0xff)
-    :bit_xor => words.bytewise(left, right, unite)
-    :shl => @shifted(instruction, :left)
-    :shr => @shifted(instruction, :right)
-    :sar => @shifted(instruction, :signed_right)
+    :load8 => @moved(instruction, notes, 1, lane => @memory_tags[@address(instruction) + lane])
+    :load16 => @moved(instruction, notes, 2, lane => @memory_tags[@address(instruction) + lane])
+    :load32 => @moved(instruction, notes, 4, lane => @memory_tags[@address(instruction) + lane])
+    :store8 => @moved(instruction, notes, 1, lane => right[lane])
+    :store16 => @moved(instruction, notes, 2, lane => right[lane])
+    :store32 => @moved(instruction, notes, 4, lane => right[lane])
+    :add | :sub | :mul | :div | :rem => words.arithmetic(left, right, (a, b) => notes.unite(a, b))
+    :bit_and => @masked(instruction, notes, 0)
+    :bit_or => @masked(instruction, notes, 0xff)
+    :bit_xor => words.bytewise(left, right, (a, b) => notes.unite(a, b))
+    :shl => @shifted(instruction, notes, :left)
+    :shr => @shifted(instruction, notes, :right)
+    :sar => @shifted(instruction, notes, :signed_right)
     :jump | :jump_eq | :jump_ne | :jump_lt | :jump_le | :jump_gt | :jump_ge => [unlabeled; 4]
     :call | :jump_back | :halt => [unlabeled; 4]
   }
@@ -160,25 +186,37 @@ inline fn Replay.incoming(self, instruction: Instruction) -> Tags {
 inline fn Replay.moved(
   self,
   instruction: Instruction,
+  notes: Notes,
   width: words.Width,
   original: fn(Lane) -> Tag,
 ) -> Tags {
-  index = if @run.include_indexes { words.whole(@tags[instruction.base], unite) } else { unlabeled }
-  words.by_lane(lane => if lane < width { unite(original(lane), index) } else { unlabeled })
+  index = if @run.include_indexes {
+    words.whole(@tags[instruction.base], (a, b) => notes.unite(a, b))
+  } else {
+    unlabeled
+  }
+
+  words.by_lane(lane => if lane < width { notes.unite(original(lane), index) } else { unlabeled })
 }
 
-inline fn Replay.masked(self, instruction: Instruction, deciding: u8) -> Tags {
+inline fn Replay.masked(self, instruction: Instruction, notes: Notes, deciding: u8) -> Tags {
   words.by_lane(lane => {
     (left, right) = (@tags[instruction.base][lane], @tags[instruction.source][lane])
     is_decided = (not left.is_labeled() and words.byte_of(@left(instruction), lane) == deciding)
       or (not right.is_labeled() and words.byte_of(@right(instruction), lane) == deciding)
-    if is_decided { unlabeled } else { unite(left, right) }
+    if is_decided { unlabeled } else { notes.unite(left, right) }
   })
 }
 
-inline fn Replay.shifted(self, instruction: Instruction, shift: Shift) -> Tags {
-  tags = words.shifted(shift, @tags[instruction.base], @right(instruction) % 32, unlabeled, unite)
-  words.bytewise(tags, [@tags[instruction.source][0]; 4], unite)
+inline fn Replay.shifted(self, instruction: Instruction, notes: Notes, shift: Shift) -> Tags {
+  tags = words.shifted(
+    shift,
+    @tags[instruction.base],
+    @right(instruction) % 32,
+    unlabeled,
+    (a, b) => notes.unite(a, b),
+  )
+  words.bytewise(tags, [@tags[instruction.source][0]; 4], (a, b) => notes.unite(a, b))
 }
 
 inline fn Replay.put(edit self, instruction: Instruction, value: u32, tags: Tags) {

@@ -1,5 +1,6 @@
 import random { Rng }
 import ./assembler { assemble }
+import ./history { History }
 import ./looping { random_input, random_loop, random_program }
 import ./machine { Machine, Options }
 import ./plain { ranges_of }
@@ -31,4 +32,44 @@ test "a range reaches just the bytes that have a source in it" (seed: u32) {
 
     expect machine.reach(start, end) == ranges_of(expected)
   }
+}
+
+// Asks about sources of a few bytes, and about other offsets, and expects the model's answers.
+fn expect_routes_as_modeled(code: Program, input: List<u8>, steps: Int, edit rng: Rng) {
+  include_indexes = rng.chance(0.7)
+  var machine = Machine.new(code, input, Options { include_indexes })
+  _ = machine.run_for(steps) catch _ { false }
+  if machine.output.is_empty() { return }
+
+  model = History.of(code, input, include_indexes, steps)
+  for _ in 0..8 {
+    at = rng.below(machine.output.size)
+    sources = machine.sources(at)
+    offset = if rng.chance(0.8) and rng.choice(sources) is some(range) {
+      range.start + rng.below(range.end - range.start)
+    } else {
+      rng.below(input.size + 1)
+    }
+
+    found = machine.route(offset, at)
+    expect (found is not none) == has_source_in(machine, at, offset, offset + 1)
+    expect found?.length == model.shortest(offset, at)
+    if found is some(route) { expect route.lines == model.lines_between(offset, at) }
+  }
+}
+
+test "routes are those of a model that keeps every step" (seed: u32) {
+  var rng = random.new(seed)
+  code = random_code(edit rng)
+  expect_routes_as_modeled(code, random_input(edit rng, 20 + rng.below(40)), 600, edit rng)
+}
+
+test "a route's lines are found when the label passes more than 64" (seed: u32) {
+  var rng = random.new(seed), text = "read r0, end  move r1, r0\n"
+  for _ in 0..50 + rng.below(150) {
+    (target, left, right) = (rng.below(4), rng.below(4), rng.below(4))
+    text.add("add r{target}, r{left}, r{right}{if rng.chance(0.9) { "\n" } else { " " }}")
+  }
+
+  expect_routes_as_modeled(assemble("{text} write r0  write r1  end:"), [1], 600, edit rng)
 }

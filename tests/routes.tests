@@ -26,12 +26,24 @@ const lookup = `data digits "0123456789" | read r0, end | sub r0, r0, '0' ; Its 
 
 test "a byte goes through a table only if indexes are included" {
   expect halted(lookup, "7").reach(0, 1).is_empty()
-  expect "{halted(lookup, "7", with_indexes).reach(0, 1)}" == "[0..1]"
+  expect halted(lookup, "7").route(0, 0) is none
+
+  machine = halted(lookup, "7", with_indexes)
+  expect "{machine.reach(0, 1)}" == "[0..1]"
+  route = try machine.route(0, 0)
+  expect route.length == 4 and route.lines == [2, 3, 4, 5]
 }
 
 fn demo() -> Machine {
   code = provenance.assemble(converter.utf8_lossy())
   provenance.run(code, "hinge,3\nM8 bolt,2\nshelf,24\n", with_indexes)
+}
+
+test "the demo's wrong digit has a route from the part's name" {
+  route = try demo().route(9, 17)
+  expect route.length == 16
+  expect route.lines == [9, 16, 18, 19, 23, 24, 25, 33, 34, 35, 37, 41, 42]
+  expect demo().route(6, 17) is none and demo().route(Int.max_value(), 17) is none
 }
 
 fn demo_reach(start: Int, end: Int) -> Text { "{demo().reach(start, end)}" }
@@ -44,12 +56,20 @@ test demo_reach {
   27, Int.max_value() => "[]"
 }
 
+const two_ways =
+  "read r0, end | move r1, r0 | move r2, r1 | add r3, r0, r2 | mul r4, r3, 2 | " + "write r3 | end:"
+
+test "the shorter of two ways is shown, and the lines cover both" {
+  route = try halted(two_ways, [5]).route(0, 0)
+  expect route.length == 3 and route.lines == [1, 2, 3, 4, 6]
+}
+
 const masking = "read r0, end | read r1, end | and r2, r0, r1 | write r2 | move r1, 0 | "
   + "and r2, r0, r1 | write r2 | end:"
 
 test "a constant mask stops a label, and a zero from the input doesn't" {
   machine = halted(masking, [9, 0])
-  expect "{machine.reach(0, 1)}" == "[0..1]"
+  expect "{machine.reach(0, 1)}" == "[0..1]" and machine.route(0, 1) is none
 }
 
 const running_total =
@@ -77,6 +97,16 @@ test "a negative offset and a backward range are refused" {
   machine = demo()
   sim.allow_panics(1)
   expect tasks.isolated(() => machine.reach(start, end)) fails tasks.StopReport {
+    reason: :panic,
+    ..,
+  }
+}
+
+test "a route from a negative offset, or to a byte that hasn't been written, is refused" {
+  machine = demo()
+  (offset, at) = each((-1, 0), (0, -1), (0, machine.output.size), (99, machine.output.size))
+  sim.allow_panics(1)
+  expect tasks.isolated(() => machine.route(offset, at)) fails tasks.StopReport {
     reason: :panic,
     ..,
   }
