@@ -15,6 +15,7 @@ pub type Machine = machine.Machine
 pub type Options = machine.Options
 pub type Range = labels.Range
 pub type Route = routes.Route
+pub type Step = routes.Step
 
 pub type ParseError = scan.ParseError
 pub type InputTooLarge = machine.InputTooLarge

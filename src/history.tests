@@ -6,9 +6,19 @@
 import ../tests/byte_model { Byte, sources_of, value_of }
 import ./plain { PlainMachine }
 import ./program { Program }
+import ./routes { Step }
 
 // One labeled byte of a step's result. Its id is its position in the history.
-data Node { line: Int, from: Set<Int> }
+data Node {
+  number: Int,
+  line: Int,
+  instruction: Text,
+  address: u32? = none,
+  result: Int = 0,
+  from: Set<Int> = Set(),
+  from_index: Set<Int> = Set(),  // Those of `from` that were in the address's register.
+  from_data: Set<Int> = Set(),   // And those that were in the operands or the byte that was moved.
+}
 
 pub type History {
   nodes: List<Node> = [],
@@ -19,39 +29,57 @@ pub type History {
 // Runs this many steps, or until the program halts or faults.
 pub fn History.of(code: Program, input: List<u8>, include_indexes: Bool, steps: Int) -> History {
   var history = History {}, plain = PlainMachine.new(code, input, include_indexes)
-  for _ in 0..steps {
-    (instruction, line) = (code.code[plain.next], code.lines[plain.next])
-    address = (value_of(plain.registers[instruction.base]) + instruction.place) % (1 << 32)
+  texts = code.listing.lines()
+  for number in 1..=steps {
+    instruction = code.code[plain.next]
+    var node = Node { number, line: code.lines[plain.next], instruction: texts[plain.next] }
+    (index, source) =
+      (copy plain.registers[instruction.base], copy plain.registers[instruction.source])
+    address = (value_of(index) + instruction.place) % (1 << 32)
+    if instruction.opcode.operands.has(:address) {
+      node.address = u32(address)
+      if include_indexes { node.from_index = sources_of(index) }
+    }
+
     input_at = plain.input_at
     _ = plain.run_for(1) catch _ { break }
 
-    node = Node { line, from: Set() }
     edit target = plain.registers[instruction.target]
     match instruction.opcode {
       :input => if plain.input_at > input_at {
         history.reads.push(history.nodes.size)
         target[0].sources = Set.of([history.nodes.size])
-        history.nodes.push(node)
+        history.nodes.push(Node { ..node, result: target[0].value })
       }
       :output => {
         edit written = plain.output[plain.output.size - 1..]
-        history.add(edit written, node)
+        history.add(edit written, source, node)
         history.writes.push(written[0].sources.keys().first())
       }
-      :store8 => history.add(edit plain.memory[address..address + 1], node)
-      :store16 => history.add(edit plain.memory[address..address + 2], node)
-      :store32 => history.add(edit plain.memory[address..address + 4], node)
-      else => history.add(edit target, node)
+      :store8 => history.add(edit plain.memory[address..address + 1], source, node)
+      :store16 => history.add(edit plain.memory[address..address + 2], source, node)
+      :store32 => history.add(edit plain.memory[address..address + 4], source, node)
+      :load8 | :load16 | :load32 => history.add(edit target, plain.memory[address..], node)
+      else => history.add(edit target, copy target, node)
     }
   }
 
   history
 }
 
-fn History.add(edit self, edit bytes: [Byte], node: Node) {
-  for edit byte in bytes {
+// Adds a step's result. `originals` are its bytes as they were before an index was added to them.
+fn History.add(edit self, edit bytes: [Byte], originals: [Byte], node: Node) {
+  var value = 0
+  for lane, byte in bytes { value += byte.value << (8 * lane) }
+  for lane, edit byte in bytes {
     if byte.sources.is_empty() { continue }
-    @nodes.push(Node { ..node, from: byte.sources })
+    @nodes.push(Node {
+      ..node,
+      result: value,
+      from: byte.sources,
+      from_data: originals[lane].sources,
+    })
+
     byte.sources = Set.of([@nodes.size - 1])
   }
 }
@@ -84,4 +112,30 @@ pub fn History.lines_between(self, offset: Int, at: Int) -> List<Int> {
   }
 
   lines.keys().sorted()
+}
+
+// Whether these steps ran as they say, and handed the label from byte to byte between these two.
+pub fn History.has_route(self, offset: Int, at: Int, steps: [Step]) -> Bool {
+  var holders = Set<Int>()
+  for nth, step in steps {
+    var next = Set<Int>()
+    for id, node in @nodes {
+      if node.number != step.number { continue }
+      is_as_shown = (node.line, node.instruction, node.result, node.address)
+        == (step.line, step.instruction, Int(step.result), step.address)
+      is_handed = if nth == 0 {
+        @reads[offset] == id and not step.is_index
+      } else if step.is_index {
+        node.from_index.has_any(holders)
+      } else {
+        node.from_data.has_any(holders)
+      }
+
+      if is_as_shown and is_handed { next.add(id) }
+    }
+
+    holders = next
+  }
+
+  @writes[at] is some(write) and holders.has(write)
 }

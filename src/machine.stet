@@ -607,11 +607,12 @@ pub fn Machine.reach(self, start: Int, end: Int) -> List<Range> {
 }
 
 // Returns how an input byte got to an output byte, or none if it isn't one of that byte's sources.
-pub fn Machine.route(self, offset: Int, at: Int) -> Route? {
-  require 0 <= offset, 0 <= at < @output.size
+// It lists at most `each_end` steps from each end, and runs the program again several times.
+pub fn Machine.route(self, offset: Int, at: Int, each_end: Int = 50) -> Route? {
+  require 0 <= offset, 0 <= at < @output.size, 0 <= each_end
 
   if offset >= @input.size { return none }
-  routes.route(@as_run(), offset, at)
+  routes.route(@as_run(), offset, at, each_end)
 }
 
 fn Machine.as_run(self) -> Run {

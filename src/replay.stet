@@ -46,7 +46,8 @@ pub type Replay {
   run: Run,
   offsets: Range,  // The input bytes whose labels are followed.
   input_at: Size = 0,
-  pub readonly next: Size = 0,  // The position of the next instruction.
+  pub readonly next: Size = 0,   // The position of the next instruction.
+  pub readonly number: Int = 1,  // Its number in the run.
   written: Size = 0,
   values: [u32; register_count] = [0; register_count],
   tags: [Tags; register_count] = [[unlabeled; 4]; register_count],
@@ -58,13 +59,13 @@ pub type Replay {
 // fault on the way.
 //
 // It calls `visit` for each byte that a step is about to give a followed label to. That's given the
-// byte's tag, whose length counts this step, and returns its new note.
+// byte's lane and its tag, whose length counts this step, and returns its new note.
 pub inline fn follow(
   run: Run,
   offsets: Range,
   output_size: Size,
   notes: Notes,
-  visit: fn(Replay, Tag) -> u64,
+  visit: fn(Replay, Lane, Tag) -> u64,
 ) {
   memory = run.program.starting_memory()
   var replay = Replay { run, offsets, memory, memory_tags: List.filled(memory.size, unlabeled) }
@@ -80,22 +81,40 @@ pub inline fn Replay.writing(self) -> Size? {
   if @instruction().opcode == :output { @written } else { none }
 }
 
-inline fn Replay.step(edit self, notes: Notes, visit: fn(Replay, Tag) -> u64) {
+// What a step does, as far as one byte of its result goes.
+pub data Effect { result: u32, address: u32?, is_index: Bool }
+
+// This is for a step that's being visited, and so has a result.
+pub fn Replay.effect(self, lane: Lane) -> Effect {
+  instruction = @instruction()
+  value = @result(instruction) else panic("a step that hands on a label has a result")
+  address = @address(instruction)
+  original = match instruction.opcode {
+    :load8 | :load16 | :load32 => @memory_tags[address + lane]
+    :store8 | :store16 | :store32 => @tags[instruction.source][lane]
+    else => return Effect { result: value, address: none, is_index: false }
+  }
+
+  is_index = @incoming(instruction, :shortest)[lane].rank > original.rank
+  Effect { result: value, address, is_index }
+}
+
+inline fn Replay.step(edit self, notes: Notes, visit: fn(Replay, Lane, Tag) -> u64) {
   instruction = @instruction()
   next = @next_after(instruction)
   if @result(instruction) is some(value) {
     incoming = @incoming(instruction, notes)
-    tags = words.by_lane(lane => @handed_on(incoming[lane], visit))
+    tags = words.by_lane(lane => @handed_on(lane, incoming[lane], visit))
     @put(instruction, value, tags)
   }
 
-  @next = next
+  (@next, @number) = (next, @number + 1)
 }
 
-inline fn Replay.handed_on(self, tag: Tag, visit: fn(Replay, Tag) -> u64) -> Tag {
+inline fn Replay.handed_on(self, lane: Lane, tag: Tag, visit: fn(Replay, Lane, Tag) -> u64) -> Tag {
   if not tag.is_followed() { return tag }
   longer = Tag { rank: tag.rank - 1, note: tag.note }
-  Tag { rank: longer.rank, note: visit(self, longer) }
+  Tag { rank: longer.rank, note: visit(self, lane, longer) }
 }
 
 inline fn Replay.left(self, instruction: Instruction) -> u32 { @values[instruction.base] }

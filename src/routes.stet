@@ -1,18 +1,32 @@
 // Tells where an input byte went, by running the program again.
 
 import ../labels { Range }
-import ./replay { Run }
+import ./replay { Replay, Run }
+import ./words { Lane }
 
-// How an input byte's label got to an output byte.
+// How an input byte's label got to an output byte, by the fewest steps.
 pub data Route {
-  length: Int,       // The fewest steps that it took, from the `read` to the `write`.
-  lines: List<Int>,  // In order, each line that's on any route between the two, however long.
+  length: Int,        // How many steps it has, from the `read` to the `write`.
+  steps: List<Step>,  // In the order that they ran. Any that are left out are from the very middle.
+  lines: List<Int>,   // In order, each line that's on any route between the two, however long.
 }
+
+// One instruction that ran, and handed the label on.
+pub data Step {
+  number: Int,  // The run's first instruction is 1.
+  line: Int,
+  instruction: Text,
+  result: u32,     // The register's whole new value, the number stored, or the byte written.
+  address: u32?,   // Only a load or a store has one.
+  is_index: Bool,  // Whether the label came in by that address.
+}
+
+pub fn Route.left_out(self) -> Int { @length - @steps.size }
 
 // Lists those of the first `output_size` bytes that have a source among these offsets.
 pub fn reach(run: Run, offsets: Range, output_size: Size) -> List<Range> {
   var reached = List<Range>()
-  replay.follow(run, offsets, output_size, :shortest, (now, _) => {
+  replay.follow(run, offsets, output_size, :shortest, (now, _, _) => {
     if now.writing() is some(at) { add_position(edit reached, at) }
     0
   })
@@ -29,21 +43,44 @@ fn add_position(edit ranges: List<Range>, at: Size) {
 }
 
 // Returns the route from the input byte at `offset` to the output byte `at`, if there is one.
-pub fn route(run: Run, offset: Size, at: Size) -> Route? {
-  offsets = Range { start: offset, end: offset + 1 }
-  var length = 0, lines = List<Int>()
+pub fn route(run: Run, offset: Size, at: Size, each_end: Int) -> Route? {
+  ends = Ends { run, offset, at }
+  (length, last, lines) = try ends.measure()
+  listed = Listed.of(length, each_end)
+  steps = if listed.count == 0 { [] } else { ends.steps(ends.marks(listed, last)) }
+  Route { length, steps, lines }
+}
+
+// The two bytes that a route is asked for.
+type Ends { run: Run, offset: Size, at: Size }
+
+inline fn Ends.follow(self, notes: replay.Notes, visit: fn(Replay, Lane, replay.Tag) -> u64) {
+  replay.follow(@run, Range { start: @offset, end: @offset + 1 }, @at + 1, notes, visit)
+}
+
+// Names one byte of one step's result.
+type Mark = u64
+
+inline fn mark_of(now: Replay, lane: Lane) -> Mark { u64(4 * now.number + lane) }
+
+// Returns the route's length, the mark of its last step, and the lines.
+fn Ends.measure(self) -> (Int, Mark, List<Int>)? {
+  var length = 0, last: Mark = 0, lines = List<Int>()
 
   // A note has a bit for each of 64 lines, so it takes a replay for every 64 that the label passes.
-  var passed = PassedLines { indexes: List.filled(run.program.lines.max() else 0, none) }
+  var passed = PassedLines { indexes: List.filled(@run.program.lines.max() else 0, none) }
   var batch = 0
 
   // allow(may-not-terminate): only the first replay adds lines.
   while batch == 0 or 64 * batch < passed.lines.size {
     var bits: u64 = 0
-    replay.follow(run, offsets, at + 1, :merged, (now, tag) => {
-      index = passed.index_of(run.program.lines[now.next])
+    @follow(:merged, (now, lane, tag) => {
+      index = passed.index_of(@run.program.lines[now.next])
       note = if index / 64 == batch { tag.note | (u64(1) << (index % 64)) } else { tag.note }
-      if now.writing() == at { (length, bits) = (tag.length(), note) }
+      if now.writing() == @at {
+        (length, last, bits) = (tag.length(), mark_of(now, lane), note)
+      }
+
       note
     })
 
@@ -55,7 +92,7 @@ pub fn route(run: Run, offset: Size, at: Size) -> Route? {
     batch += 1
   }
 
-  Route { length, lines: lines.sorted() }
+  (length, last, lines.sorted())
 }
 
 // The lines that a label has passed, in the order that it first did, and where each is among them.
@@ -66,4 +103,69 @@ inline fn PassedLines.index_of(edit self, line: Int) -> Size {
   @indexes[line - 1] = @lines.size
   @lines.push(line)
   @lines.size - 1
+}
+
+// Which of a route's steps are listed. They're given places, counting back from 0 at the last.
+type Listed { length: Int, count: Int }
+
+fn Listed.of(length: Int, each_end: Int) -> Listed {
+  Listed { length, count: if each_end > length / 2 { length } else { 2 * each_end } }
+}
+
+// Returns the place of the route's nth step, if that's listed.
+inline fn Listed.place(self, nth: Int) -> Int? {
+  if nth <= @count / 2 { return @count - nth }
+  if 0 <= @length - nth < @count - @count / 2 { @length - nth } else { none }
+}
+
+// Returns the mark of each listed step, by its place.
+//
+// Any byte may turn out to be on the route, and keeping a list of steps for each would take far too
+// much memory. So a byte's note has just one step of its route, the latest whose place is a
+// multiple of `stride`. A step that's already known then tells which is `stride` places before it,
+// and each replay doubles the number that are known.
+fn Ends.marks(self, listed: Listed, last: Mark) -> List<Mark> {
+  var marks = List.filled(listed.count, last), stride = 1
+  while 2 * stride < listed.count { stride *= 2 }
+  while stride > 0 {
+    var known = (listed.count - 1 - stride) / (2 * stride) * (2 * stride)
+    @follow(:shortest, (now, lane, tag) => {
+      mark = mark_of(now, lane)
+      if marks.get(known) == mark {
+        marks[known + stride] = tag.note
+        known -= 2 * stride
+      }
+
+      // The stride is a power of two, and a mask is much quicker than a remainder.
+      is_noted = listed.place(tag.length()) is some(place) and (place & (stride - 1)) == 0
+      if is_noted { mark } else { tag.note }
+    })
+
+    stride /= 2
+  }
+
+  marks
+}
+
+fn Ends.steps(self, marks: [Mark]) -> List<Step> {
+  instructions = @run.program.listing.lines()
+  var steps = List<Step>()
+  steps.reserve_exact(marks.size)
+  @follow(:shortest, (now, lane, _) => {
+    if marks.get(marks.size - 1 - steps.size) == mark_of(now, lane) {
+      effect = now.effect(lane)
+      steps.push(Step {
+        number: now.number,
+        line: @run.program.lines[now.next],
+        instruction: instructions[now.next],
+        result: effect.result,
+        address: effect.address,
+        is_index: effect.is_index,
+      })
+    }
+
+    0
+  })
+
+  steps
 }

@@ -51,10 +51,18 @@ fn expect_routes_as_modeled(code: Program, input: List<u8>, steps: Int, edit rng
       rng.below(input.size + 1)
     }
 
-    found = machine.route(offset, at)
+    found = machine.route(offset, at, Int.max_value())
     expect (found is not none) == has_source_in(machine, at, offset, offset + 1)
     expect found?.length == model.shortest(offset, at)
-    if found is some(route) { expect route.lines == model.lines_between(offset, at) }
+    whole = found else continue
+    expect whole.lines == model.lines_between(offset, at)
+    expect whole.steps.size == whole.length and model.has_route(offset, at, whole.steps)
+
+    // Listing fewer steps shows the ends of the same route.
+    each_end = rng.below(whole.length / 2 + 2)
+    var ends = copy whole
+    if 2 * each_end < whole.length { ends.steps.remove_range(each_end, whole.length - each_end) }
+    expect machine.route(offset, at, each_end) == ends
   }
 }
 
@@ -72,4 +80,31 @@ test "a route's lines are found when the label passes more than 64" (seed: u32) 
   }
 
   expect_routes_as_modeled(assemble("{text} write r0  write r1  end:"), [1], 600, edit rng)
+}
+
+// Everything that a caller can see of a machine, once it has run on.
+fn outcome(edit machine: Machine, steps: Int) -> Text {
+  ending = "{machine.run_for(steps)}" catch fault { "{fault}" }
+  sources = List.filled_by(machine.output.size, at => machine.sources(at))
+  "{ending} {machine.output.map(byte => Int(byte))} {sources} {machine.label_entry_count()}"
+}
+
+test "asking changes nothing, and running on doesn't change an answer" (seed: u32) {
+  var rng = random.new(seed)
+  options = Options { include_indexes: rng.chance(0.7), max_label_entries: rng.below(20) }
+  (code, input) = (random_code(edit rng), random_input(edit rng, 60))
+  var asked = Machine.new(code, input, options), unasked = Machine.new(code, input, options)
+  var answers = List<(Int, Int, Route?)>()
+  for _ in 0..4 {
+    steps = rng.below(200)
+    expect outcome(edit asked, steps) == outcome(edit unasked, steps)
+    for (offset, at, answer) in answers { expect asked.route(offset, at) == answer }
+    if asked.output.is_empty() { continue }
+
+    at = rng.below(asked.output.size)
+    offset = asked.sources(at).first()?.start else 0
+    answers.push((offset, at, asked.route(offset, at)))
+    _ = asked.reach(0, offset + 1)
+    expect asked.label_entry_count() == unasked.label_entry_count()
+  }
 }

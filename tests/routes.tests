@@ -1,6 +1,6 @@
 // Asks where input bytes went, as a caller would.
 
-import provenance { Fault, Machine, Options }
+import provenance { Fault, Machine, Options, Route }
 import sim
 import tasks
 
@@ -18,6 +18,9 @@ fn halted(text: Str, input: [u8], options: Options = Options {}) -> Machine {
   expect machine.run_for(10_000)
   machine
 }
+
+fn numbers(route: Route) -> List<Int> { route.steps.map(step => step.number) }
+fn results(route: Route) -> List<u32> { route.steps.map(step => step.result) }
 
 const with_indexes = Options { include_indexes: true }
 
@@ -43,6 +46,11 @@ test "the demo's wrong digit has a route from the part's name" {
   route = try demo().route(9, 17)
   expect route.length == 16
   expect route.lines == [9, 16, 18, 19, 23, 24, 25, 33, 34, 35, 37, 41, 42]
+  expect numbers(route)
+    == [93, 98, 101, 151, 152, 156, 157, 158, 165, 171, 177, 179, 180, 181, 186, 187]
+  expect results(route) == [56, 8, 8, 80, 82, 20828, 20833, 2083, 208, 20, 2, 2, 50, 50, 50, 50]
+  expect route.steps.filter(step => step.is_index).map(step => step.number) == [180]
+  expect route.steps.filter_map(step => step.address) == [2, 13, 13]
   expect demo().route(6, 17) is none and demo().route(Int.max_value(), 17) is none
 }
 
@@ -62,6 +70,26 @@ const two_ways =
 test "the shorter of two ways is shown, and the lines cover both" {
   route = try halted(two_ways, [5]).route(0, 0)
   expect route.length == 3 and route.lines == [1, 2, 3, 4, 6]
+  expect numbers(route) == [1, 4, 6] and results(route) == [5, 10, 10]
+}
+
+const pairing = "space pair 2 | read r0, end | read r1, end | store8 [pair], r0 | "
+  + "store8 [pair + 1], r1 | load16 r2, [pair] | write r2 | shr r2, r2, 8 | write r2 | end:"
+
+test "a route goes from byte to byte, and not from register to register" {
+  machine = halted(pairing, [1, 2])
+  route = try machine.route(1, 1)
+  expect numbers(route) == [2, 4, 5, 7, 8] and results(route) == [2, 2, 513, 2, 2]
+  expect route.steps.map(step => step.address) == [none, 1, 0, none, none]
+  expect machine.route(1, 0) is none and machine.route(0, 1) is none
+}
+
+test "a label that comes in both ways is an index only if that way is shorter" {
+  (original, is_index) = each(("r0", false), ("r1", true))
+  text = "space t 4 | read r0, end | move r1, r0 | store8 [r0], {original} | load8 r2, [1] | "
+    + "write r2 | end:"
+  route = try halted(text, [1], with_indexes).route(0, 0)
+  expect numbers(route) == [1, 3, 4, 5] and route.steps[1].is_index == is_index
 }
 
 const masking = "read r0, end | read r1, end | and r2, r0, r1 | write r2 | move r1, 0 | "
@@ -70,6 +98,7 @@ const masking = "read r0, end | read r1, end | and r2, r0, r1 | write r2 | move 
 test "a constant mask stops a label, and a zero from the input doesn't" {
   machine = halted(masking, [9, 0])
   expect "{machine.reach(0, 1)}" == "[0..1]" and machine.route(0, 1) is none
+  expect numbers(try machine.route(0, 0)) == [1, 3, 4]
 }
 
 const running_total =
@@ -81,9 +110,22 @@ test "a machine can be asked when it's paused, and after a fault" {
 
   expect not machine.run_for(7)
   expect "{machine.reach(0, 3)}" == "[0..2]" and machine.reach(2, 3).is_empty()
+  route = try machine.route(0, 1)
+  expect numbers(route) == [1, 2, 6, 7] and machine.route(2, 1) is none
 
   expect machine.run() fails Fault { line: 5, problem: :division_by_zero }
   expect machine.output == [1, 3, 6] and "{machine.reach(2, 3)}" == "[2..3]"
+  expect machine.route(0, 1) == route
+}
+
+const total = "next: read r0, end | add r1, r1, r0 | jump next | end: write r1"
+
+test "a long route lists some steps from each end" {
+  machine = halted(total, List.filled(1000, u8(1)))
+  (each_end, left_out) = each((0, 1002), (2, 998), (500, 2), (501, 0), (Int.max_value(), 0))
+  route = try machine.route(0, 0, each_end)
+  expect route.length == 1002 and route.lines == [1, 2, 4] and route.left_out() == left_out
+  expect machine.route(0, 0) == machine.route(0, 0, 50)
 }
 
 test "a program that never halts can be asked about what it has written" {
@@ -102,11 +144,12 @@ test "a negative offset and a backward range are refused" {
   }
 }
 
-test "a route from a negative offset, or to a byte that hasn't been written, is refused" {
+test "a route is refused for a negative offset or count, or a byte that hasn't been written" {
   machine = demo()
-  (offset, at) = each((-1, 0), (0, -1), (0, machine.output.size), (99, machine.output.size))
+  size = machine.output.size
+  (offset, at, each_end) = each((-1, 0, 1), (0, -1, 1), (0, size, 1), (99, size, 1), (99, 0, -1))
   sim.allow_panics(1)
-  expect tasks.isolated(() => machine.route(offset, at)) fails tasks.StopReport {
+  expect tasks.isolated(() => machine.route(offset, at, each_end)) fails tasks.StopReport {
     reason: :panic,
     ..,
   }
