@@ -30,4 +30,10 @@ fn main() {
   sources = machine.sources_between(at, at + wrong_number.size)
   Console.print("{wrong_number} came from input bytes {sources}:")
   print_marked(sources)
+
+  // The first of them is in the part's name, and has no business in its length.
+  stray = sources[0].start
+  route = machine.route(stray, at) else panic("a byte has a route from each of its sources")
+  Console.print("\nInput byte {stray} got to its first digit like this:\n{route}")
+  Console.print("\nIt reached output bytes {machine.reach(stray, stray + 1)}.")
 }

@@ -23,6 +23,24 @@ pub data Step {
 
 pub fn Route.left_out(self) -> Int { @length - @steps.size }
 
+// It has a line for each step, and one for any that are left out.
+Route is Shown {
+  fn text(self) -> Text {
+    var lines = @steps.map(step => "{step}")
+    if @left_out() > 0 { lines.insert(lines.size / 2, "... {@left_out()} left out") }
+    lines.join("\n")
+  }
+}
+
+Step is Shown {
+  fn text(self) -> Text {
+    var line = "step {@number}, line {@line}: {@instruction} = {@result}"
+    if @address is some(address) { line.add(" at address {address}") }
+    if @is_index { line.add(" (index)") }
+    line
+  }
+}
+
 // Lists those of the first `output_size` bytes that have a source among these offsets.
 pub fn reach(run: Run, offsets: Range, output_size: Size) -> List<Range> {
   var reached = List<Range>()

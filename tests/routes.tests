@@ -35,6 +35,12 @@ test "a byte goes through a table only if indexes are included" {
   expect "{machine.reach(0, 1)}" == "[0..1]"
   route = try machine.route(0, 0)
   expect route.length == 4 and route.lines == [2, 3, 4, 5]
+  expect "{route}" == """
+    step 1, line 2: read r0, end = 55
+    step 2, line 3: sub r0, r0, '0' = 7
+    step 3, line 4: load8 r1, [digits + r0] = 55 at address 7 (index)
+    step 4, line 5: write r1 = 55
+    """
 }
 
 fn demo() -> Machine {
@@ -126,6 +132,30 @@ test "a long route lists some steps from each end" {
   route = try machine.route(0, 0, each_end)
   expect route.length == 1002 and route.lines == [1, 2, 4] and route.left_out() == left_out
   expect machine.route(0, 0) == machine.route(0, 0, 50)
+}
+
+test "a route prints how many steps are left out" {
+  machine = halted(total, List.filled(1000, u8(1)))
+  expect "{try machine.route(0, 0, 0)}" == "... 1002 left out"
+  expect "{try machine.route(0, 0, 2)}" == """
+    step 1, line 1: read r0, end = 1
+    step 2, line 2: add r1, r1, r0 = 1
+    ... 998 left out
+    step 2999, line 2: add r1, r1, r0 = 1000
+    step 3002, line 4: write r1 = 232
+    """
+}
+
+test "a step prints a register's whole value unsigned, and only the bytes that are stored" {
+  text = "space s 4 | read r0, end  sub r0, | r0, 3 ; Wraps. | store16 [s + 2], r0 | "
+    + "load8 r1, [3] | write r1 | end:"
+  expect "{try halted(text, [1]).route(0, 0)}" == """
+    step 1, line 2: read r0, end = 1
+    step 2, line 2: sub r0, r0, 3 = 4294967294
+    step 3, line 4: store16 [s + 2], r0 = 65534 at address 2
+    step 4, line 5: load8 r1, [3] = 255 at address 3
+    step 5, line 6: write r1 = 255
+    """
 }
 
 test "a program that never halts can be asked about what it has written" {
