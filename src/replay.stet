@@ -246,7 +246,13 @@ inline fn Replay.put(edit self, instruction: Instruction, value: u32, tags: Tags
     :store32 => @save(@address(instruction), 4, value, tags)
     else => {
       if instruction.opcode == :input { @input_at += 1 }
-      (@values[instruction.target], @tags[instruction.target]) = (value, tags)
+      @values[instruction.target] = value
+
+      // The tags were just written one at a time, and reading them as vectors would stall.
+      edit kept = @tags[instruction.target]
+      for lane in 0..4 {
+        (kept[lane].rank, kept[lane].note) = (tags[lane].rank, tags[lane].note)
+      }
     }
   }
 }

@@ -4,6 +4,10 @@ import ../labels { Range }
 import ./replay { Replay, Run }
 import ./words { Lane }
 
+// A total logs its four bytes for each step of its route, and a CRC logs about seven.
+const log_entries_per_step = 8
+const spare_log_entries = 1 << 16
+
 // How an input byte's label got to an output byte, by the fewest steps.
 pub data Route {
   length: Int,        // How many steps it has, from the `read` to the `write`.
@@ -65,8 +69,10 @@ pub fn route(run: Run, offset: Size, at: Size, each_end: Int) -> Route? {
   ends = Ends { run, offset, at }
   (length, last, lines) = try ends.measure()
   listed = Listed.of(length, each_end)
-  steps = if listed.count == 0 { [] } else { ends.steps(ends.marks(listed, last)) }
-  Route { length, steps, lines }
+  if listed.count == 0 { return Route { length, steps: [], lines } }
+
+  marks = ends.marks_by_log(listed, last) else ends.marks_by_halves(listed, last)
+  Route { length, steps: ends.steps(marks), lines }
 }
 
 // The two bytes that a route is asked for.
@@ -136,13 +142,34 @@ inline fn Listed.place(self, nth: Int) -> Int? {
   if 0 <= @length - nth < @count - @count / 2 { @length - nth } else { none }
 }
 
-// Returns the mark of each listed step, by its place.
+// Returns the mark of each listed step, by its place, in one replay.
 //
-// Any byte may turn out to be on the route, and keeping a list of steps for each would take far too
-// much memory. So a byte's note has just one step of its route, the latest whose place is a
-// multiple of `stride`. A step that's already known then tells which is `stride` places before it,
-// and each replay doubles the number that are known.
-fn Ends.marks(self, listed: Listed, last: Mark) -> List<Mark> {
+// Any byte may turn out to be on the route. So this logs each that would then be listed, with the
+// entry before it on its own route. It gives up if the log outgrows the steps that are listed.
+fn Ends.marks_by_log(self, listed: Listed, last: Mark) -> List<Mark>? {
+  room = spare_log_entries + log_entries_per_step * listed.count
+  var log = List<(Mark, u64)>()
+  @follow(:shortest, (now, lane, tag) => {
+    if listed.place(tag.length()) is none or log.size == room { return tag.note }
+    log.push((mark_of(now, lane), tag.note))
+    u64(log.size - 1)
+  })
+
+  var entry = try log.last(), marks = List<Mark>()
+  if entry.0 != last { return none }
+  for _ in 0..listed.count {
+    marks.push(entry.0)
+    entry = log[Int(entry.1)]
+  }
+
+  marks
+}
+
+// Returns the same marks with no log, in a replay for each doubling of their number.
+//
+// A byte's note has just one step of its route, the latest whose place is a multiple of `stride`.
+// So a step that's already known tells which is `stride` places before it.
+fn Ends.marks_by_halves(self, listed: Listed, last: Mark) -> List<Mark> {
   var marks = List.filled(listed.count, last), stride = 1
   while 2 * stride < listed.count { stride *= 2 }
   while stride > 0 {

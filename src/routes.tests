@@ -63,6 +63,12 @@ fn expect_routes_as_modeled(code: Program, input: List<u8>, steps: Int, edit rng
     var ends = copy whole
     if 2 * each_end < whole.length { ends.steps.remove_range(each_end, whole.length - each_end) }
     expect machine.route(offset, at, each_end) == ends
+
+    // These runs are too short to fill the log, so the other way has to be asked for.
+    asked = Ends { run: Run { program: code, input, include_indexes }, offset, at }
+    (length, last, _) = asked.measure() else panic("there is a route")
+    listed = Listed.of(length, each_end + 1)
+    expect asked.marks_by_log(listed, last) == asked.marks_by_halves(listed, last)
   }
 }
 
@@ -80,6 +86,22 @@ test "a route's lines are found when the label passes more than 64" (seed: u32) 
   }
 
   expect_routes_as_modeled(assemble("{text} write r0  write r1  end:"), [1], 600, edit rng)
+}
+
+test "a route is found when a great many others start out from the same byte" {
+  code = assemble("""
+    read r0, end
+    next: add r1, r0, r2   mul r1, r1, 3   add r2, r2, 1   jump_lt r2, 20000, next
+    xor r1, r1, 1   write r1
+    end:
+    """)
+
+  asked = Ends { run: Run { program: code, input: [5], include_indexes: false }, offset: 0, at: 0 }
+  (length, last, _) = try asked.measure()
+  expect asked.marks_by_log(Listed.of(length, 50), last) is none
+
+  found = try machine.run(code, [5], Options {}).route(0, 0)
+  expect found.steps.map(step => step.number) == [1, 79_998, 79_999, 80_002, 80_003]
 }
 
 // Everything that a caller can see of a machine, once it has run on.
