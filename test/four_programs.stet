@@ -1,11 +1,14 @@
 // Times the programs in programs/, each with a caller that lists the sources of every output byte.
-// It checks their output and sources against ones that are worked out without the package.
+// It checks their output and sources against ones that are worked out without the package. Then
+// it times a reach and a route, and checks those against the sources.
 //
 // Its arguments are the input's size in KiB, which is 16 MiB if it's left out, and optionally one
-// program's name. With a name they aren't checked, so that the peak memory is the package's own.
+// program's name. With a name nothing is checked or asked, so that the peak memory is the run's
+// own.
 import codec
 import provenance { Machine, Options, Range }
 import random
+import tasks
 
 type Kib = Int where 1 <= it < 1 << 22
 type Load = converter | base64 | crc32 | histogram
@@ -159,7 +162,53 @@ fn Load.measure(self, size: Size, is_checked: Bool) -> Bool {
   times = "{milliseconds(halted - start)} ms to run {milliseconds(listed - halted)} ms to list"
   instead = "(or {milliseconds(visited - listed)} to visit)"
   Console.print("{@name.pad_end(10)} {times} {instead}{if is_wrong { "  WRONG" } else { "" }}")
-  not is_wrong
+  not is_wrong and (not is_checked or ask_about(machine, input))
+}
+
+// Asks about the last byte that has sources, and the first of those, which is far from it.
+// Returns false if an answer is wrong or late. It's stopped if it takes more than a little memory.
+fn ask_about(machine: Machine, input: [u8]) -> Bool {
+  var at = machine.output.size - 1
+  while machine.sources(at).is_empty() { at -= 1 }
+  offset = machine.sources(at)[0].start
+
+  limits = tasks.Limits { memory: 4 << 20 }
+  start = Clock.monotonic()
+  reached = tasks.isolated(limits: limits, () => machine.reach(offset, offset + 1))
+  between = Clock.monotonic()
+  found = tasks.isolated(limits: limits, () => machine.route(offset, at))
+  (reach_time, route_time) = (between - start, Clock.monotonic() - between)
+
+  is_right = reached == reached_by_sources(machine, offset)
+    and found is some(route)
+    and route.steps.size == min(route.length, 100)
+    and route.steps.first()?.result == u32(input[offset])
+    and route.steps.last()?.result == u32(machine.output[at])
+  verdict = if not is_right {
+    "  WRONG"
+  } else if max(reach_time, route_time) >= 1m {
+    "  LATE"
+  } else {
+    ""
+  }
+
+  times = "{milliseconds(reach_time)} ms to reach {milliseconds(route_time)} ms for a route"
+  Console.print("{"".pad_end(10)} {times} of {found?.length else 0} steps{verdict}")
+  verdict.is_empty()
+}
+
+fn reached_by_sources(machine: Machine, offset: Int) -> List<Range> {
+  var reached = List<Range>()
+  for at in 0..machine.output.size {
+    if not machine.sources(at).any(range => range.start <= offset < range.end) { continue }
+    if edit reached.last() is some(last) and last.end == at {
+      last.end += 1
+    } else {
+      reached.push(Range { start: at, end: at + 1 })
+    }
+  }
+
+  reached
 }
 
 fn main() -> u8 {
