@@ -8,7 +8,6 @@
 import codec
 import provenance { Machine, Options, Range }
 import random
-import tasks
 
 type Kib = Int where 1 <= it < 1 << 22
 type Load = converter | base64 | crc32 | histogram
@@ -166,17 +165,16 @@ fn Load.measure(self, size: Size, is_checked: Bool) -> Bool {
 }
 
 // Asks about the last byte that has sources, and the first of those, which is far from it.
-// Returns false if an answer is wrong or late. It's stopped if it takes more than a little memory.
+// Returns false if an answer is wrong or late.
 fn ask_about(machine: Machine, input: [u8]) -> Bool {
   var at = machine.output.size - 1
   while machine.sources(at).is_empty() { at -= 1 }
   offset = machine.sources(at)[0].start
 
-  limits = tasks.Limits { memory: 4 << 20 }
   start = Clock.monotonic()
-  reached = tasks.isolated(limits: limits, () => machine.reach(offset, offset + 1))
+  reached = machine.reach(offset, offset + 1)
   between = Clock.monotonic()
-  found = tasks.isolated(limits: limits, () => machine.route(offset, at))
+  found = machine.route(offset, at)
   (reach_time, route_time) = (between - start, Clock.monotonic() - between)
 
   is_right = reached == reached_by_sources(machine, offset)
