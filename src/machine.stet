@@ -13,7 +13,7 @@ import ./shape { Held, Shape }
 import ../labels { Count, Full, LabelSet, LabelStore, Range }
 import ./pending { Pending, Taint, clean }
 import ./program { Instruction, Opcode, Program, spare_zero }
-import ./replay { Run }
+import ./replay { Replay, Run, Tag }
 import ./routes { Route }
 import ./trail { Trail }
 import ./words { Lane, Lanes, Shift, Width, unlabeled }

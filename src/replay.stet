@@ -27,10 +27,10 @@ const not_followed = Tag { rank: 1 }
 // A followed byte that's still in the input, and so has taken no steps.
 const unread = Tag { rank: Int.max_value() }
 
-type Tags = [Tag; 4]
+pub type Tags = [Tag; 4]
 
-inline fn Tag.is_labeled(self) -> Bool { @rank > unlabeled.rank }
-inline fn Tag.is_followed(self) -> Bool { @rank > not_followed.rank }
+pub inline fn Tag.is_labeled(self) -> Bool { @rank > unlabeled.rank }
+pub inline fn Tag.is_followed(self) -> Bool { @rank > not_followed.rank }
 pub inline fn Tag.length(self) -> Int { unread.rank - @rank }
 
 // What becomes of notes where routes meet: only the shortest one's is kept, or all of their bits.
@@ -43,16 +43,16 @@ inline fn Notes.unite(self, first: Tag, second: Tag) -> Tag {
 }
 
 pub type Replay {
-  run: Run,
-  offsets: Range,  // The input bytes whose labels are followed.
-  input_at: Size = 0,
+  pub readonly run: Run,
+  pub readonly offsets: Range,  // The input bytes whose labels are followed.
+  pub readonly input_at: Size = 0,
   pub readonly next: Size = 0,   // The position of the next instruction.
   pub readonly number: Int = 1,  // Its number in the run.
   written: Size = 0,
-  values: [u32; register_count] = [0; register_count],
-  tags: [Tags; register_count] = [[unlabeled; 4]; register_count],
+  pub readonly values: [u32; register_count] = [0; register_count],
+  pub readonly tags: [Tags; register_count] = [[unlabeled; 4]; register_count],
   memory: List<u8>,
-  memory_tags: List<Tag>,
+  pub readonly memory_tags: List<Tag>,
 }
 
 // Runs until it has written this many bytes. A machine has to have got that far, so there's no
@@ -87,7 +87,7 @@ pub data Effect { result: u32, address: u32?, is_index: Bool }
 // This is for a step that's being visited, and so has a result.
 pub fn Replay.effect(self, lane: Lane) -> Effect {
   instruction = @instruction()
-  value = @result(instruction) else panic("a step that hands on a label has a result")
+  value = @outcome(instruction) else panic("a step that hands on a label has a result")
   address = @address(instruction)
   original = match instruction.opcode {
     :load8 | :load16 | :load32 => @memory_tags[address + lane]
@@ -102,7 +102,7 @@ pub fn Replay.effect(self, lane: Lane) -> Effect {
 inline fn Replay.step(edit self, notes: Notes, visit: fn(Replay, Lane, Tag) -> u64) {
   instruction = @instruction()
   next = @next_after(instruction)
-  if @result(instruction) is some(value) {
+  if @outcome(instruction) is some(value) {
     incoming = @incoming(instruction, notes)
     tags = words.by_lane(lane => @handed_on(lane, incoming[lane], visit))
     @put(instruction, value, tags)
@@ -147,7 +147,11 @@ inline fn Replay.next_after(self, instruction: Instruction) -> Size {
 }
 
 // Returns what an instruction is about to put in its target, store or write, if anything.
-inline fn Replay.result(self, instruction: Instruction) -> u32? {
+inline fn Replay.outcome(self, instruction: Instruction) -> u32? {
+  claim if instruction.opcode.calculate(@left(instruction), @right(instruction)) is some(value) {
+    result == value
+  }
+
   (left, right) = (@left(instruction), @right(instruction))
   match instruction.opcode {
     :move | :store32 => right
@@ -175,7 +179,7 @@ inline fn Replay.result(self, instruction: Instruction) -> u32? {
 }
 
 // Returns the tags that each byte of that result takes from the operands.
-inline fn Replay.incoming(self, instruction: Instruction, notes: Notes) -> Tags {
+pub inline fn Replay.incoming(self, instruction: Instruction, notes: Notes) -> Tags {
   (left, right) = (@tags[instruction.base], @tags[instruction.source])
   match instruction.opcode {
     :move => right

@@ -263,3 +263,74 @@ pub proof fn sources_never_change(earlier: Machine, later: Machine, at: Size, la
   require later.has_written(earlier), earlier.knows_output(), at < earlier.output.size
   claim later.output_has(at, label) == earlier.output_has(at, label)
 }
+
+// Whether a byte's tag says if it has labels, and if one of them is among these offsets.
+spec fn Machine.is_tagged(self, taint: Taint, tag: Tag, offsets: Range) -> Bool {
+  tag.is_labeled() == (taint != clean)
+    and tag.is_labeled() == (any label: Int { @has(taint, label) })
+    and tag.is_followed() == any label in offsets.start..offsets.end { @has(taint, label) }
+}
+
+// Whether a replay has come to the same point as this machine, with the right tags.
+spec fn Machine.is_mirrored(self, again: Replay) -> Bool {
+  (again.values, again.input_at, again.run.include_indexes)
+      == (@values, @input_at, @include_indexes)
+    and again.memory_tags.size == @memory_labels.size == @memory.size
+    and (every register in 0..register_count {
+      every lane in 0..4 {
+        @is_tagged(@lanes[register][lane], again.tags[register][lane], again.offsets)
+      }
+    })
+    and every address in 0..@memory_labels.size {
+      @is_tagged(@memory_labels[address], again.memory_tags[address], again.offsets)
+    }
+}
+
+// Whether the rules give a label to a byte that an instruction sets, stores or writes.
+spec fn Machine.hands_on(self, instruction: Instruction, lane: Lane, label: Int) -> Bool {
+  is_in_source = @has(@lanes[instruction.source][lane], label)
+  match instruction.opcode {
+    :output => lane == 0 and is_in_source
+    :store8 | :store16 | :store32 =>
+      lane < instruction.opcode.stored_width() and (is_in_source or @index_has(instruction, label))
+    else => @result_has(instruction, lane, label)
+  }
+}
+
+// A replay follows a label into just the bytes that the rules give it to.
+pub proof fn a_replay_follows_the_rules(
+  machine: Machine,
+  again: Replay,
+  ran: Instruction,
+  notes: replay.Notes,
+  lane: Lane,
+) {
+  require machine.is_mirrored(again), not machine.should_fault(ran)
+
+  claim again.incoming(ran, notes)[lane].is_followed()
+      == any label in again.offsets.start..again.offsets.end {
+        machine.hands_on(ran, lane, label)
+      } by {
+    cases ran.opcode
+  }
+
+  claim again.incoming(ran, notes)[lane].is_labeled()
+      == any label: Int { machine.hands_on(ran, lane, label) } by {
+    cases ran.opcode
+  }
+
+  address = machine.address_of(ran) + lane
+  prove if ran.opcode == :input and lane == 0 { machine.hands_on(ran, lane, machine.input_at) }
+  prove if address < machine.memory_labels.size {
+    machine.is_tagged(machine.memory_labels[address], again.memory_tags[address], again.offsets)
+  }
+
+  prove every from in 0..4 {
+    machine.is_tagged(machine.lanes[ran.base][from], again.tags[ran.base][from], again.offsets)
+      and machine.is_tagged(
+        machine.lanes[ran.source][from],
+        again.tags[ran.source][from],
+        again.offsets,
+      )
+  }
+}
