@@ -158,6 +158,26 @@ test "a step prints a register's whole value unsigned, and only the bytes that a
     """
 }
 
+test "a question takes the branches that the run did" {
+  jump = each("jump_eq", "jump_ne", "jump_lt", "jump_le", "jump_gt", "jump_ge")
+  text = "next: read r0, end | sub r1, r0, 1 | {jump} r1, 5, next | write r0 | jump next | end:"
+  input = [u8(1), 6, 0]
+  machine = halted(text, input)
+  for offset, byte in input {
+    expect machine.reach(offset, offset + 1).map(range => range.start)
+      == if machine.output.find(byte) is some(at) { [at] } else { [] }
+  }
+}
+
+test "a long run that stops before the end of its input can be asked about all that it read" {
+  code = provenance.assemble("next: read r0, end  write r0  jump_ne r0, 0, next  end:")
+  size = each(20_000, 20_001, 20_007)
+  machine =
+    provenance.run(code, List.filled_by(30_000, at => if at == size - 1 { u8(0) } else { 1 }))
+  expect "{machine.reach(5, 30_000)}" == "[5..{size}]"
+  expect numbers(try machine.route(size - 1, size - 1)) == [3 * size - 2, 3 * size - 1]
+}
+
 test "a program that never halts can be asked about what it has written" {
   var machine = started("read r0, again | write r0 | again: jump again", "a")
   expect not machine.run_for(1000)
