@@ -38,7 +38,14 @@ A range's end isn't included. demo/ has a converter with a bug, and finds it. Ru
 2083 came from input bytes [9..10, 16..17]:
   M8 bolt,2
    ^      ^
+
+Input byte 9 got to its first digit like this:
+step 93, line 9: read r0, done = 56
+step 98, line 16: sub r0, r0, '0' = 8
+step 101, line 19: add r1, r1, r0 = 8
 ```
+
+It goes on to the `write`, and ends with the output bytes that byte 9 reached.
 
 ## Calls
 | Call | What it does |
@@ -52,6 +59,8 @@ A range's end isn't included. demo/ has a converter with a bug, and finds it. Ru
 | `machine.each_source(at, visit)` | Calls `visit` with each of those ranges. It makes no list, so it's two or three times as fast. |
 | `machine.sources_between(start, end)` | The same for several bytes, such as one number's digits. |
 | `machine.label_set(at)` | An id that's equal for two of this machine's bytes exactly when their sources are. To compare two machines, use `sources`. |
+| `machine.reach(start, end)` | The output bytes that have a source in that range of the input, as ranges that are in order and don't touch. |
+| `machine.route(offset, at, each_end)` | A Route from an input byte to an output byte, or none if it isn't one of that byte's sources. |
 
 `Options { include_indexes: true }` also lists the bytes that were used as table indexes. Without
 it, a byte that was looked up in a constant table has no sources.
@@ -62,6 +71,38 @@ other limits unless you set them. For a program that you don't trust, look at
 `program.memory_size()` first, set `max_label_entries` in the options, and use `run_for`.
 
 To track labels in an emulator of your own, import `me/provenance/labels`, and use its LabelStore.
+
+## Routes
+A route follows a label from the `read` of an input byte to the `write` of an output byte, by the
+fewest steps. Like a reach, it can be asked of a machine that has halted, paused or faulted, and
+asking changes nothing. A negative offset or count, a backward range and an output position that
+hasn't been written all panic.
+
+For a program that adds up 1,000 ones:
+
+```stet
+if machine.route(0, 0, each_end: 2) is some(route) { Console.print("{route}") }
+```
+```text
+step 1, line 1: read r0, end = 1
+step 2, line 2: add r1, r1, r0 = 1
+... 998 left out
+step 2999, line 2: add r1, r1, r0 = 1000
+step 3002, line 4: write r1 = 232
+```
+
+| Of a Route | What it is |
+|-|-|
+| `length` | How many steps it has. |
+| `steps` | The first and last `each_end` of them, which is 50 unless you say. `left_out()` counts the rest. |
+| `lines` | Every line that's on any route between the two bytes, in order, since a bug may be on a longer one. |
+
+| Of a Step | What it is |
+|-|-|
+| `number` | Its place in the run, where the first instruction is 1 and jumps count. |
+| `line`, `instruction` | Where it is, and how it was written, without its label or comment. |
+| `result` | The register's whole new value, the number stored, or the byte written. |
+| `address`, `is_index` | A load's or a store's address, and whether the label came in as an index. They print as `at address 7 (index)`. |
 
 ## The machine
 It has 32-bit registers r0 to r15, which start at 0, and the memory that the program declares.
@@ -96,13 +137,13 @@ that constant has no sources.
 ## Speed
 test/four_programs.stet runs four programs on 16 MiB of input, with indexes included, and then asks
 for the sources of every output byte. These are its results on one core. The peak includes the
-input.
+input, and the copy of it that `run` keeps for questions, which takes about 10 ms to make.
 
 | Program | ms to run | ms for `sources` | or for `each_source` | Peak MB |
 |-|-:|-:|-:|-:|
-| Converter of a million lines, with 26 totals | 250 | 200 | 95 | 165 |
-| Base64 | 95 | 110 | 35 | 88 |
-| CRC-32 | 70 | 0 | 0 | 17 |
+| Converter of a million lines, with 26 totals | 250 | 200 | 95 | 170 |
+| Base64 | 95 | 110 | 35 | 104 |
+| CRC-32 | 80 | 0 | 0 | 33 |
 | Histogram, and its sum | 140 | 0 | 0 | 57 |
 
 test/workloads.stet times other loads, in ns for each input byte. Simple loops take 3 to 10. Sets
@@ -128,6 +169,14 @@ of two of a histogram's counters for each byte takes 25 s and 3 GB.
 
 An output byte's labels take 2 bytes, or 10 if they aren't a short range near its neighbors'. Each
 byte of the program's memory takes 9, and a stored set from 40 to 600.
+
+**A question runs the program again,** as far as the output that it's about, and takes 17 bytes for
+each byte of the program's memory while it does. On the four programs, a reach takes 1 to 1.5 s and
+a route 3 to 4.5 s. Listing all 46 million steps of CRC-32's takes 13 s.
+
+A reach is one replay, and a route is usually three. It takes another for each further 64 lines that
+the label passes. If very many other routes start from the same byte, it takes one more for each
+doubling of the steps listed, so that its memory stays small. (src/replay.stet, src/routes.stet)
 
 ## What's proved and what's tested
 The proofs hold for every input, in calls that return. Indexes and sums inside the package are
@@ -175,6 +224,14 @@ interpreter calculates, where it jumps, a fault's line, and `each_source`.
 Which unions the compiler asks for, its branches, and what one trace hands on to the next are only
 tested, and so are those assumptions.
 
+**One step of a replay is partly proved,** and routes and reach are otherwise tested:
+- If a replay agrees with a machine before an instruction that doesn't fault, it works out that the
+  labels it follows go to just the bytes that the rules give them to. (src/rules.stet)
+- The result that it calculates for a move, arithmetic, a bit operator or a shift is the right one.
+
+That it then stores those and goes on agreeing is only tested. So are a route's length, steps and
+lines, and a reach's ranges. Neither question can change a machine, since they only read it.
+
 **The tests:**
 - Random programs without branches give the same output and sources as a slow model, with and
   without indexes. Changing all the input but an output byte's sources doesn't change that byte.
@@ -189,6 +246,12 @@ tested, and so are those assumptions.
   while the notes are being stored.
 - A CRC and random hashes that skip line ends store few sets. A counting sort, subtotals that are
   settled in any order, and returns with up to 2,000 places stay within a count of steps.
+- For random programs that have halted, paused, faulted or filled their store, a range reaches just
+  the bytes that have a source in it.
+- Their routes exist exactly for a byte's sources, and have the length and lines of a slow model
+  that keeps every step. Each step ran as shown, and handed the label to the next. Listing fewer
+  steps, or running on, gives the same route.
+- A route of 16 million steps takes under 1 MiB, and one among 65,536 other long ones under 8 MiB.
 - Random ops do the same joined as apart.
 - The label store agrees with plain sets, and stores none twice, for random sets and for every pair
   of subsets of eight labels. A union that was noted comes to the same set as one that wasn't.
