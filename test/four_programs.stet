@@ -161,12 +161,14 @@ fn Load.measure(self, size: Size, is_checked: Bool) -> Bool {
   times = "{milliseconds(halted - start)} ms to run {milliseconds(listed - halted)} ms to list"
   instead = "(or {milliseconds(visited - listed)} to visit)"
   Console.print("{@name.pad_end(10)} {times} {instead}{if is_wrong { "  WRONG" } else { "" }}")
-  not is_wrong and (not is_checked or ask_about(machine, input))
+  not is_wrong
 }
 
 // Asks about the last byte that has sources, and the first of those, which is far from it.
 // Returns false if an answer is wrong or late.
-fn ask_about(machine: Machine, input: [u8]) -> Bool {
+fn Load.ask(self, size: Size) -> Bool {
+  input = @input(size)
+  machine = provenance.run(provenance.assemble(@code()), input, Options { include_indexes: true })
   var at = machine.output.size - 1
   while machine.sources(at).is_empty() { at -= 1 }
   offset = machine.sources(at)[0].start
@@ -191,7 +193,7 @@ fn ask_about(machine: Machine, input: [u8]) -> Bool {
   }
 
   times = "{milliseconds(reach_time)} ms to reach {milliseconds(route_time)} ms for a route"
-  Console.print("{"".pad_end(10)} {times} of {found?.length else 0} steps{verdict}")
+  Console.print("{@name.pad_end(10)} {times} of {found?.length else 0} steps{verdict}")
   verdict.is_empty()
 }
 
@@ -227,5 +229,9 @@ fn main() -> u8 {
     return 0
   }
 
-  if Load.all.map(load => load.measure(kib * 1024, true)).has(false) { 1 } else { 0 }
+  // Questions take far longer than runs, so by default they get less. slow/ gives them all 16 MiB.
+  question_size = if args.is_empty() { 2 << 20 } else { kib * 1024 }
+  runs = Load.all.map(load => load.measure(kib * 1024, true))
+  questions = Load.all.map(load => load.ask(question_size))
+  if runs.has(false) or questions.has(false) { 1 } else { 0 }
 }
