@@ -171,9 +171,9 @@ An output byte's labels take 2 bytes, or 10 if they aren't a short range near it
 byte of the program's memory takes 9, and a stored set from 40 to 600.
 
 **A question runs the program again,** as far as the output that it's about, and takes 17 bytes for
-each byte of the program's memory while it does. On the four programs, a reach takes 1 to 1.5 s and
-a route 3 to 4.5 s. Listing all 46 million steps of CRC-32's takes 13 s.
-slow/questions.sh times the first two.
+each byte of the program's memory while it does. On the four programs, a reach takes 1 to 2 s and
+a route 3 to 8 s. Listing all 46 million steps of CRC-32's takes 13 s.
+slow/questions.sh times a reach and a route of each.
 
 A reach is one replay, and a route is usually three. It takes another for each further 64 lines that
 the label passes. If very many other routes start from the same byte, it takes one more for each
