@@ -1,7 +1,10 @@
 # Notes
 
 ## Open questions about the spec
-None.
+- Should a patched byte keep its sources? The request for patches says that one sets values, "and
+  everything else stays as it was". But its bytes are fixed, and rule 3 and SPEC.md say that
+  overwriting with a constant clears all labels. Those come first, so **a patched byte has no
+  sources,** even if its value is the same as before.
 
 ## Rules that must always hold
 1. A copied byte has exactly the sources of its original, however wide the copy was.
@@ -17,6 +20,11 @@ None.
 9. Every step of a route really ran, with the result shown, and handed the label to the next.
 10. Asking for a route or a reach changes nothing: it stores no label set, never fails for want of
     room for one, and a paused machine carries on as it would have.
+11. After a patch, the program finds those values in its memory, until it or another patch
+    overwrites them.
+12. A patch never changes a byte that has already been written to the output, or that byte's
+    sources.
+13. A patch that's refused changes nothing, not even the bytes that would have fitted.
 
 ## Other rules
 - Each byte of a sum has the sources of both operands. So a sum's low byte lists the operands' high
@@ -59,3 +67,14 @@ None.
   instructions' text. On the four timed programs, with 16 MiB, a question takes under a minute.
 - A route's memory may grow with the program, its declared memory and the steps listed, but not with
   the length of the run or the route.
+- A patch takes no step, and belongs to one machine. It may cross from one declaration into the
+  next, and where patches overlap, the later one wins.
+- A patch is refused, with an error that can be caught, if its address is negative, if it would end
+  past the declared memory, or if the machine has halted or faulted. If several apply, the error is
+  the first of those. A patch of no bytes does nothing, but is refused for the same reasons.
+- A machine has halted once `run_for` has said so. So a new one can be patched even if its program
+  has nothing to run, and so can one that's paused just before an instruction that would fault.
+- A reach and a route are about the run as it happened, with each patch at the pause where it was
+  made. A patch is never a step of a route.
+- A patch takes no longer because the run has been long or the memory is large, and a run that's
+  never patched pays nothing for them.
