@@ -21,6 +21,7 @@ pub type ParseError = scan.ParseError
 pub type InputTooLarge = machine.InputTooLarge
 pub type Fault = machine.Fault
 pub type Problem = machine.Problem
+pub type PatchError = machine.PatchError
 
 // Reads a program in the assembly language that README.md describes.
 pub fn assemble(text: Str) -> Program fails ParseError { assembler.assemble(text) }

@@ -63,6 +63,20 @@ Fault is Shown {
   }
 }
 
+// Why a patch was refused. If several of these apply, it's the first.
+pub type PatchError = negative_address | past_memory | halted | faulted
+
+PatchError is Shown {
+  fn text(self) -> Text {
+    match self {
+      :negative_address => "the patch's address is negative"
+      :past_memory => "the patch would end past the declared memory"
+      :halted => "a machine that has halted can't be patched"
+      :faulted => "a machine that has faulted can't be patched"
+    }
+  }
+}
+
 pub type Machine {
   program: Program,
   input: List<u8> = [],
@@ -81,6 +95,7 @@ pub type Machine {
   compiled: Box<Compiled>? = none,
   compile_price: Int = compile_price,
   steps_taken: Int = 0,
+  is_started: Bool = false,
   fault: Fault? = none,
   include_indexes: Bool,
 }
@@ -160,6 +175,7 @@ fn Machine.run_on(edit self, input: [u8], steps: Int) -> Bool fails Fault {
 
   // Compiled code doesn't bring the registers up to date when it faults, so it can't be run again.
   if @fault is some(fault) and steps > 0 { fail fault }
+  @is_started = true
   @run_in_bursts(input, steps) catch e {
     problem: Problem = match e {
       Problem(mistake) => mistake
@@ -560,6 +576,19 @@ inline fn Machine.address(self, instruction: Instruction, width: Width) -> Size 
 
   address = @values[instruction.base] +% instruction.place
   words.inside(@memory, address, width) else fail Problem.out_of_bounds(address)
+}
+
+// Puts bytes in the memory of a machine that's paused or hasn't started, from this address on. They
+// are constants, so they have no sources. It takes no step, and changes nothing if it's refused.
+pub fn Machine.patch(edit self, address: Int, bytes: [u8]) fails PatchError {
+  if address < 0 { fail :negative_address }
+  if address > @memory.size - bytes.size { fail :past_memory }
+  if @is_started and @is_halted() { fail :halted }
+  if @fault is not none { fail :faulted }
+
+  // Compiled code assumes nothing about the values in memory, so it can be kept.
+  @memory[address..address + bytes.size].copy_from(bytes)
+  @memory_labels[address..address + bytes.size].fill(clean)
 }
 
 // Returns the offsets of the input bytes that fed a byte of the output, in order.

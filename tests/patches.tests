@@ -1,0 +1,150 @@
+// Patches machines, as a caller would.
+
+import provenance { Fault, Machine, Options, PatchError, Program }
+
+// In these programs, " | " separates lines.
+fn assembled(text: Str) -> Program {
+  code = provenance.assemble(text.replace(" | ", "\n"))
+  expect code.memory_size() <= 64  // A damaged copy of the text may declare gigabytes.
+  code
+}
+
+fn paused(text: Str, input: [u8], steps: Int, options: Options = Options {}) -> Machine {
+  var machine = Machine.new(assembled(text), copy input, options)
+  expect not machine.run_for(steps)
+  machine
+}
+
+fn finish(edit machine: Machine) -> List<u8> {
+  expect machine.run_for(10_000_000)
+  machine.output
+}
+
+fn all_sources(machine: Machine) -> Text {
+  "{List.filled_by(machine.output.size, at => machine.sources(at))}"
+}
+
+// The table's last entry is wrong.
+const lookup = `data digits "0123456780" | next: read r0, end | sub r0, r0, '0' | `
+  + "load8 r1, [digits + r0] | write r1 | jump next | end:"
+
+test "a table can be mended partway through a run" {
+  (include_indexes, sources) = each((true, "[[0..1], [1..2]]"), (false, "[[], []]"))
+  var machine = paused(lookup, "99", 5, Options { include_indexes })
+  expect machine.output == "0"
+  machine.patch(9, "9")
+  expect finish(edit machine) == "09" and all_sources(machine) == sources
+}
+
+test "a patch before the start belongs to that one machine" {
+  code = assembled(lookup)
+  var mended = Machine.new(code, copy "99".bytes)
+  mended.patch(9, "9")
+  expect finish(edit mended) == "99"
+
+  var second = Machine.new(code, copy "99".bytes)
+  expect finish(edit second) == "00"
+}
+
+test "a patch is seen by the next load, and not by one that has run" {
+  (steps, output) = each((2, "99"), (3, "09"))
+  var machine = paused(lookup, "99", steps)
+  machine.patch(9, "9")
+  expect finish(edit machine) == output
+}
+
+const four_bytes = "data a 1, 2 | data b 3, 4 | load32 r0, [a] | write r0 | shr r0, r0, 8 | "
+  + "write r0 | shr r0, r0, 8 | write r0 | shr r0, r0, 8 | write r0"
+
+test "a patch may cross declarations, and the later of two wins" {
+  var machine = Machine.new(assembled(four_bytes), [])
+  machine.patch(1, [7, 8])
+  machine.patch(2, [9])
+  expect finish(edit machine) == [1, 7, 9, 4]
+}
+
+test "a patch outside the memory or after the halt is refused, and changes nothing" {
+  var machine = Machine.new(assembled(four_bytes), [])
+  expect machine.patch(3, [9, 9]) fails :past_memory
+  expect machine.patch(-1, [9]) fails :negative_address
+  expect machine.patch(5, []) fails :past_memory
+  machine.patch(4, [])
+
+  expect machine.patch(-1, []) fails :negative_address
+  expect machine.patch(0, [9, 9, 9, 9, 9]) fails :past_memory
+  expect machine.patch(Int.max_value(), [9]) fails :past_memory
+  expect machine.patch(Int.min_value(), [9]) fails :negative_address
+  expect finish(edit machine) == [1, 2, 3, 4]
+
+  expect machine.patch(0, [9]) fails :halted
+  expect machine.patch(0, []) fails :halted
+  expect machine.patch(4, [9]) fails :past_memory
+}
+
+test "a machine hasn't halted until it's run, even if it has no instructions" {
+  var machine = Machine.new(assembled("data a 1"), [])
+  machine.patch(0, [2])
+  expect machine.run_for(0)
+  expect machine.patch(0, [2]) fails :halted
+}
+
+const divider = "data by 0 | load8 r1, [by] | div r0, r0, r1 | write 7"
+
+test "a patch can prevent a fault, but is refused after one" {
+  var mended = Machine.new(assembled(divider), [])
+  mended.patch(0, [1])
+  expect finish(edit mended) == [7]
+
+  var faulty = Machine.new(assembled(divider), [])
+  for _ in 0..2 {
+    expect faulty.run_for(9) fails Fault { line: 3, problem: :division_by_zero }
+    expect faulty.patch(0, [1]) fails :faulted
+    expect faulty.patch(0, []) fails :faulted
+  }
+}
+
+test "a machine that's about to fault can be patched, though its registers stay as they are" {
+  var machine = paused(divider, [], 1)
+  machine.patch(0, [1])
+  expect machine.run_for(9) fails Fault { line: 3, problem: :division_by_zero }
+}
+
+test "a refusal says which it was" {
+  (refusal, words) = each(
+    (PatchError.negative_address, "the patch's address is negative"),
+    (PatchError.past_memory, "the patch would end past the declared memory"),
+    (PatchError.halted, "a machine that has halted can't be patched"),
+    (PatchError.faulted, "a machine that has faulted can't be patched"),
+  )
+
+  expect "{refusal}" == words
+}
+
+// In 8 steps, it saves three input bytes and writes the second. Then it writes all three.
+const saver = "space s 3 | read r0, end | store8 [0], r0 | read r0, end | store8 [1], r0 | "
+  + "read r0, end | store8 [2], r0 | load8 r1, [1] | write r1 | "
+  + "load8 r1, [0] | write r1 | load8 r1, [1] | write r1 | load8 r1, [2] | write r1 | end:"
+
+test "a patched byte loses its sources, even if its value is the same, and no other byte does" {
+  byte = each("x", "b")
+  var machine = paused(saver, "abc", 8)
+  machine.patch(1, byte)
+  expect finish(edit machine) == "ba{byte}c"
+  expect all_sources(machine) == "[[1..2], [0..1], [], [2..3]]"
+}
+
+test "a patch is seen after a long run" {
+  var machine = paused(lookup, "9".repeat(1_000_000), 2_500_000)
+  machine.patch(9, "9")
+  expect finish(edit machine) == "0".repeat(500_000) + "9".repeat(500_000)
+}
+
+test "a machine can be patched at every turn" {
+  var machine = Machine.new(assembled(lookup), List.filled(100_000, '9'))
+  for turn in 0..100_000 {
+    machine.patch(9, if turn % 2 == 0 { "a" } else { "b" })
+    expect not machine.run_for(5)
+  }
+
+  expect finish(edit machine) == "ab".repeat(50_000)
+}
