@@ -13,7 +13,7 @@ import ./shape { Held, Shape }
 import ../labels { Count, Full, LabelSet, LabelStore, Range }
 import ./pending { Pending, Taint, clean }
 import ./program { Instruction, Opcode, Program, spare_zero }
-import ./replay { Replay, Run, Tag }
+import ./replay { Patch, Replay, Run, Tag }
 import ./routes { Route }
 import ./trail { Trail }
 import ./words { Lane, Lanes, Shift, Width, unlabeled }
@@ -94,8 +94,9 @@ pub type Machine {
   is_memory_tainted: Bool = false,  // If it's false, no byte of memory has labels.
   compiled: Box<Compiled>? = none,
   compile_price: Int = compile_price,
-  steps_taken: Int = 0,
+  steps_taken: Int = 0,  // It's exact until the machine halts or faults.
   is_started: Bool = false,
+  patches: List<Patch> = [],  // A replay has to make them again.
   fault: Fault? = none,
   include_indexes: Bool,
 }
@@ -585,10 +586,12 @@ pub fn Machine.patch(edit self, address: Int, bytes: [u8]) fails PatchError {
   if address > @memory.size - bytes.size { fail :past_memory }
   if @is_started and @is_halted() { fail :halted }
   if @fault is not none { fail :faulted }
+  if bytes.is_empty() { return }
 
   // Compiled code assumes nothing about the values in memory, so it can be kept.
   @memory[address..address + bytes.size].copy_from(bytes)
   @memory_labels[address..address + bytes.size].fill(clean)
+  @patches.push(Patch { after_steps: @steps_taken, address, bytes })
 }
 
 // Returns the offsets of the input bytes that fed a byte of the output, in order.
@@ -645,7 +648,7 @@ pub fn Machine.route(self, offset: Int, at: Int, each_end: Int = 50) -> Route? {
 }
 
 fn Machine.as_run(self) -> Run {
-  Run { program: @program, input: @input, include_indexes: @include_indexes }
+  Run { program: @program, input: @input, include_indexes: @include_indexes, patches: @patches }
 }
 
 // Returns the stored set itself, without listing it. Two of this machine's output bytes have the

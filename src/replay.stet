@@ -9,8 +9,11 @@ import ./words { Lane, Shift }
 
 const register_count = program.zero + 1
 
-// All that decides what a machine does.
-pub data Run { program: read Program, input: [u8], include_indexes: Bool }
+// Bytes that a caller put in a machine's memory, once it had taken this many steps.
+pub data Patch { after_steps: Int, address: Size, bytes: List<u8> }
+
+// All that decides what a machine does. The patches are in the order that they were made.
+pub data Run { program: read Program, input: [u8], include_indexes: Bool, patches: [Patch] }
 
 // A byte that has a followed label is tagged with the length of that label's shortest route to it,
 // and with a note for the caller's own use.
@@ -69,9 +72,21 @@ pub inline fn follow(
 ) {
   memory = run.program.starting_memory()
   var replay = Replay { run, offsets, memory, memory_tags: List.filled(memory.size, unlabeled) }
+  for made in 0..=run.patches.size {
+    patch = run.patches.get(made)
+    pause = patch?.after_steps else Int.max_value()
 
-  // allow(may-not-terminate): the machine wrote that many.
-  while replay.written < output_size { replay.step(notes, visit) }
+    // allow(may-not-terminate): the machine wrote that many.
+    while replay.written < output_size and replay.number <= pause { replay.step(notes, visit) }
+    if replay.written == output_size { return }
+    if patch is some(due) { replay.apply(due) }
+  }
+}
+
+fn Replay.apply(edit self, patch: Patch) {
+  (start, end) = (patch.address, patch.address + patch.bytes.size)
+  @memory[start..end].copy_from(patch.bytes)
+  @memory_tags[start..end].fill(unlabeled)
 }
 
 inline fn Replay.instruction(self) -> Instruction { @run.program.code[@next] }

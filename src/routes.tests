@@ -65,7 +65,7 @@ fn expect_routes_as_modeled(code: Program, input: List<u8>, steps: Int, edit rng
     expect machine.route(offset, at, each_end) == ends
 
     // These runs are too short to fill the log, so the other way has to be asked for.
-    asked = Ends { run: Run { program: code, input, include_indexes }, offset, at }
+    asked = Ends { run: Run { program: code, input, include_indexes, patches: [] }, offset, at }
     (length, last, _) = asked.measure() else panic("there is a route")
     listed = Listed.of(length, each_end + 1)
     expect asked.marks_by_log(listed, last) == asked.marks_by_halves(listed, last)
@@ -96,7 +96,12 @@ test "a route is found when a great many others start out from the same byte" {
     end:
     """)
 
-  asked = Ends { run: Run { program: code, input: [5], include_indexes: false }, offset: 0, at: 0 }
+  asked = Ends {
+    run: Run { program: code, input: [5], include_indexes: false, patches: [] },
+    offset: 0,
+    at: 0,
+  }
+
   (length, last, _) = try asked.measure()
   expect asked.marks_by_log(Listed.of(length, 50), last) is none
 

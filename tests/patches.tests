@@ -133,6 +133,46 @@ test "a patched byte loses its sources, even if its value is the same, and no ot
   expect all_sources(machine) == "[[1..2], [0..1], [], [2..3]]"
 }
 
+test "a patch cuts a label's route, and leaves those to earlier bytes" {
+  var machine = paused(saver, "abc", 8)
+  before = try machine.route(1, 0)
+  machine.patch(1, each("x", "b"))
+  _ = finish(edit machine)
+  expect machine.route(1, 0) == before and machine.route(1, 2) is none
+  expect "{machine.reach(1, 2)}" == "[0..1]" and "{machine.reach(0, 3)}" == "[0..2, 3..4]"
+}
+
+test "a route shows the value that was in memory when each step ran" {
+  var machine = paused(lookup, "99", 3, Options { include_indexes: true })
+  machine.patch(9, "x")
+  expect not machine.run_for(4)
+  machine.patch(9, "y")
+  machine.patch(8, "89")
+  expect finish(edit machine) == "09"
+  expect (try machine.route(0, 0)).steps.map(step => step.result) == [57, 9, 48, 48]
+  expect "{try machine.route(1, 1)}" == """
+    step 6, line 2: read r0, end = 57
+    step 7, line 3: sub r0, r0, '0' = 9
+    step 8, line 4: load8 r1, [digits + r0] = 57 at address 9 (index)
+    step 9, line 5: write r1 = 57
+    """
+}
+
+test "a question gets past a fault or a wait that a patch got the run past" {
+  stuck = each("div r2, r2, r1", "jump_eq r1, 0, wait")
+  text = "data go 0 | read r0, end | wait: load8 r1, [go] | {stuck} | write r0 | end:"
+  var machine = paused(text, "a", 1)
+  machine.patch(0, [1])
+  expect finish(edit machine) == "a" and "{machine.reach(0, 1)}" == "[0..1]"
+  expect (try machine.route(0, 0)).steps.map(step => step.number) == [1, 4]
+}
+
+test "a question doesn't see a patch that was refused" {
+  var machine = paused(saver, "abc", 8)
+  expect machine.patch(1, "xyz") fails :past_memory
+  expect finish(edit machine) == "babc" and "{machine.reach(1, 2)}" == "[0..1, 2..3]"
+}
+
 test "a patch is seen after a long run" {
   var machine = paused(lookup, "9".repeat(1_000_000), 2_500_000)
   machine.patch(9, "9")
@@ -147,4 +187,15 @@ test "a machine can be patched at every turn" {
   }
 
   expect finish(edit machine) == "ab".repeat(50_000)
+}
+
+// The last result on the route from an input byte to the output byte at the same position.
+fn routed_byte(machine: Machine, at: Int) -> u32? { machine.route(at, at)?.steps.last()?.result }
+
+test "a route sees a patch at just the step where a compiled run was paused" {
+  (steps, first_mended) = each((50_002, 10_000), (50_003, 10_001))
+  var machine = paused(lookup, "9".repeat(20_000), steps, Options { include_indexes: true })
+  machine.patch(9, "9")
+  expect finish(edit machine).find('9') == first_mended
+  expect routed_byte(machine, first_mended - 1) == 48 and routed_byte(machine, first_mended) == 57
 }
