@@ -6,6 +6,7 @@
 import ../tests/byte_model { Byte, sources_of, value_of }
 import ./plain { PlainMachine }
 import ./program { Program }
+import ./replay { Patch }
 import ./routes { Step }
 
 // One labeled byte of a step's result. Its id is its position in the history.
@@ -27,10 +28,20 @@ pub type History {
 }
 
 // Runs this many steps, or until the program halts or faults.
-pub fn History.of(code: Program, input: List<u8>, include_indexes: Bool, steps: Int) -> History {
+pub fn History.of(
+  code: Program,
+  input: List<u8>,
+  include_indexes: Bool,
+  steps: Int,
+  patches: [Patch],
+) -> History {
   var history = History {}, plain = PlainMachine.new(code, input, include_indexes)
   texts = code.listing.lines()
   for number in 1..=steps {
+    for patch in patches {
+      if patch.after_steps == number - 1 { plain.patch(patch.address, patch.bytes) }
+    }
+
     instruction = code.code[plain.next]
     var node = Node { number, line: code.lines[plain.next], instruction: texts[plain.next] }
     (index, source) =

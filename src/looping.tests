@@ -90,6 +90,12 @@ pub fn random_input(edit rng: Rng, size: Size) -> List<u8> {
   List.filled_by(size, _ => [0, 0xff, u8(rng.below(5)), u8(rng.below(256))][min(rng.below(7), 3)])
 }
 
+// Returns an address and a few bytes, or none at all, that fit in a memory of this size.
+pub fn random_patch(edit rng: Rng, memory_size: Size) -> (Size, List<u8>) {
+  bytes = random_input(edit rng, rng.below(min(memory_size, 6) + 1))
+  (rng.below(memory_size - bytes.size + 1), bytes)
+}
+
 // A loop that never faults, and ends by writing every byte of every register and of the memory. It
 // starts with other labels in each lane, so that one that's put in the wrong place is seen.
 pub fn random_loop(edit rng: Rng) -> Text {

@@ -1,7 +1,7 @@
 import random { Rng }
 import tasks
 import ./assembler { assemble }
-import ./looping { random_input, random_loop, random_program }
+import ./looping { random_input, random_loop, random_patch, random_program }
 import ./plain { PlainMachine }
 
 const real_programs = embed "../test/programs/"
@@ -54,6 +54,43 @@ test "loops that write every byte at the end run as on the plain machine" (seed:
     expect_compiled_as_plain(text, random_input(edit rng, 33 + rng.below(30)))
     expect_as_plain(text, random_input(edit rng, 60), 1500, edit rng)
   }
+}
+
+test "patched programs run as on the plain machine, interpreted or compiled" (seed: u32) {
+  var rng = random.new(seed)
+  code = assemble(if rng.chance(0.5) { random_program(edit rng) } else { random_loop(edit rng) })
+  (input, include_indexes) = (random_input(edit rng, 40 + rng.below(100)), rng.chance(0.7))
+  var fast = Machine.new(code, input, Options { include_indexes })
+  var slow = PlainMachine.new(code, input, include_indexes), taken = 0
+  fast.compile_price = [0, 0, compile_price][rng.below(3)]
+  if rng.chance(0.3) { fast.max_notes = rng.below(5) }
+  for _ in 0..10 {
+    for _ in 0..rng.below(3) {
+      (address, bytes) = random_patch(edit rng, code.memory_size())
+      fast.patch(address, bytes)
+      slow.patch(address, bytes)
+      expect fast.patch(code.memory_size() - bytes.size, bytes + [1]) fails :past_memory
+    }
+
+    // A replay makes each patch after this many steps.
+    expect fast.steps_taken == taken
+    count = rng.below(if rng.chance(0.3) { 10 } else { 400 })
+    taken += count
+    expected = "{slow.run_for(count)}" catch fault { "{fault}" }
+    expect ("{fast.run_for(count)}" catch fault { "{fault}" }) == expected
+    if expected == "false" { continue }
+
+    if expected == "true" {
+      expect fast.patch(0, [1]) fails :halted
+    } else {
+      expect fast.patch(0, [1]) fails :faulted
+    }
+
+    break
+  }
+
+  expect fast.output.size == slow.output.size
+  expect_plain_output(fast, slow)
 }
 
 // The plain machine would take too long on these, so the interpreter stands in for it.

@@ -41,6 +41,11 @@ pub fn PlainMachine.run_for(edit self, steps: Int) -> Bool fails Fault {
   @program.code[@next].opcode == :halt
 }
 
+// The bytes have to fit. They're constants, and so have no sources.
+pub fn PlainMachine.patch(edit self, address: Int, bytes: [u8]) {
+  for at, value in bytes { @memory[address + at] = Byte { value, sources: Set() } }
+}
+
 // Returns the position of the next instruction.
 fn PlainMachine.step(edit self, instruction: Instruction) -> Int fails Problem {
   Instruction { opcode, target, base, source, constant, place } = instruction

@@ -1,10 +1,11 @@
 import random { Rng }
 import ./assembler { assemble }
 import ./history { History }
-import ./looping { random_input, random_loop, random_program }
+import ./looping { random_input, random_loop, random_patch, random_program }
 import ./machine { Machine, Options }
 import ./plain { ranges_of }
 import ./program { Program }
+import ./replay { Patch }
 
 fn random_code(edit rng: Rng) -> Program {
   assemble(if rng.chance(0.6) { random_program(edit rng) } else { random_loop(edit rng) })
@@ -34,14 +35,59 @@ test "a range reaches just the bytes that have a source in it" (seed: u32) {
   }
 }
 
+// Takes this many steps, with that many patches on the way. Returns those that weren't refused.
+fn run_patched(
+  edit machine: Machine,
+  memory_size: Size,
+  steps: Int,
+  count: Size,
+  edit rng: Rng,
+) -> List<Patch> {
+  var patches = List<Patch>(), taken = 0
+  for after_steps in List.filled_by(count, _ => rng.below(steps + 1)).sorted() {
+    _ = machine.run_for(after_steps - taken) catch _ { false }
+    taken = after_steps
+    (address, bytes) = random_patch(edit rng, memory_size)
+    machine.patch(address, bytes) catch :halted | :faulted { break }
+    patches.push(Patch { after_steps, address, bytes })
+  }
+
+  _ = machine.run_for(steps - taken) catch _ { false }
+  patches
+}
+
+// The runs between patches are long enough to be compiled, and a replay has to stop at each pause.
+test "after patches, a range still reaches just the bytes that have a source in it" (seed: u32) {
+  var rng = random.new(seed)
+  (code, input) = (random_code(edit rng), random_input(edit rng, 3000))
+  var machine = Machine.new(code, input, Options { include_indexes: rng.chance(0.7) })
+  _ = run_patched(edit machine, code.memory_size(), 25_000, 1 + rng.below(60), edit rng)
+
+  start = rng.below(input.size)
+  end = start + rng.below(input.size)
+  reached = machine.reach(start, end)
+
+  // Listing every byte's sources could take quadratic time, so this takes about 100.
+  for at in 0..machine.output.size by machine.output.size / 100 + 1 {
+    expect reached.any(range => range.start <= at < range.end)
+      == has_source_in(machine, at, start, end)
+  }
+}
+
 // Asks about sources of a few bytes, and about other offsets, and expects the model's answers.
-fn expect_routes_as_modeled(code: Program, input: List<u8>, steps: Int, edit rng: Rng) {
+fn expect_routes_as_modeled(
+  code: Program,
+  input: List<u8>,
+  steps: Int,
+  edit rng: Rng,
+  patch_count: Size = 0,
+) {
   include_indexes = rng.chance(0.7)
   var machine = Machine.new(code, input, Options { include_indexes })
-  _ = machine.run_for(steps) catch _ { false }
+  patches = run_patched(edit machine, code.memory_size(), steps, patch_count, edit rng)
   if machine.output.is_empty() { return }
 
-  model = History.of(code, input, include_indexes, steps)
+  model = History.of(code, input, include_indexes, steps, patches)
   for _ in 0..8 {
     at = rng.below(machine.output.size)
     sources = machine.sources(at)
@@ -65,7 +111,7 @@ fn expect_routes_as_modeled(code: Program, input: List<u8>, steps: Int, edit rng
     expect machine.route(offset, at, each_end) == ends
 
     // These runs are too short to fill the log, so the other way has to be asked for.
-    asked = Ends { run: Run { program: code, input, include_indexes, patches: [] }, offset, at }
+    asked = Ends { run: Run { program: code, input, include_indexes, patches }, offset, at }
     (length, last, _) = asked.measure() else panic("there is a route")
     listed = Listed.of(length, each_end + 1)
     expect asked.marks_by_log(listed, last) == asked.marks_by_halves(listed, last)
@@ -76,6 +122,12 @@ test "routes are those of a model that keeps every step" (seed: u32) {
   var rng = random.new(seed)
   code = random_code(edit rng)
   expect_routes_as_modeled(code, random_input(edit rng, 20 + rng.below(40)), 600, edit rng)
+}
+
+test "a patched run's routes are those of the model" (seed: u32) {
+  var rng = random.new(seed)
+  (code, input) = (random_code(edit rng), random_input(edit rng, 20 + rng.below(40)))
+  expect_routes_as_modeled(code, input, 600, edit rng, patch_count: 1 + rng.below(100))
 }
 
 test "a route's lines are found when the label passes more than 64" (seed: u32) {
