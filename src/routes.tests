@@ -1,4 +1,5 @@
 import random { Rng }
+import ../labels
 import ./assembler { assemble }
 import ./history { History }
 import ./looping { random_input, random_loop, random_patch, random_program }
@@ -62,6 +63,13 @@ test "after patches, a range still reaches just the bytes that have a source in 
   (code, input) = (random_code(edit rng), random_input(edit rng, 3000))
   var machine = Machine.new(code, input, Options { include_indexes: rng.chance(0.7) })
   _ = run_patched(edit machine, code.memory_size(), 25_000, 1 + rng.below(60), edit rng)
+
+  var labeled = Set<Int>()
+  for at in 0..machine.output.size {
+    if machine.label_set(at) != labels.empty { labeled.add(at) }
+  }
+
+  expect machine.reach(0, input.size) == ranges_of(labeled)
 
   start = rng.below(input.size)
   end = start + rng.below(input.size)
