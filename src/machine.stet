@@ -582,6 +582,26 @@ inline fn Machine.address(self, instruction: Instruction, width: Width) -> Size 
 // Puts bytes in the memory of a machine that's paused or hasn't started, from this address on. They
 // are constants, so they have no sources. It takes no step, and changes nothing if it's refused.
 pub fn Machine.patch(edit self, address: Int, bytes: [u8]) fails PatchError {
+  spec before = old self
+  spec end = address + bytes.size
+
+  claim if address < 0 {
+    fails :negative_address
+  } else if end > before.memory.size {
+    fails :past_memory
+  } else if before.is_started and before.is_halted() {
+    fails :halted
+  } else if before.fault is not none {
+    fails :faulted
+  } else {
+    succeeds
+  }
+
+  claim if fails or bytes.is_empty() { identical(self, before) }
+  claim @has_written(before)
+  claim if succeeds { @has_patched(before, address, bytes) }
+  claim if before.is_sound() { @is_sound() }
+
   if address < 0 { fail :negative_address }
   if address > @memory.size - bytes.size { fail :past_memory }
   if @is_started and @is_halted() { fail :halted }

@@ -141,6 +141,27 @@ spec fn Machine.keeps_memory(self, before: Machine, start: Int, end: Int) -> Boo
   }
 }
 
+// Whether these bytes are in memory with no labels, and all that the program can see is otherwise
+// as it was.
+spec fn Machine.has_patched(self, before: Machine, start: Int, bytes: [u8]) -> Bool {
+  end = start + bytes.size
+  identical(self, Machine {
+    ..before,
+    memory: @memory,
+    memory_labels: @memory_labels,
+    patches: @patches,
+  })
+    and @memory.size == before.memory.size
+    and (every address in 0..@memory.size {
+      @memory[address]
+        == if start <= address < end { bytes[address - start] } else { before.memory[address] }
+    })
+    and @keeps_memory(before, start, end)
+    and every address in start..end {
+      every label: Int { not @memory_has(address, label) }
+    }
+}
+
 // Whether it still has all that it had written, with the same sets.
 spec fn Machine.has_written(self, earlier: Machine) -> Bool {
   earlier.output.is_prefix_of(@output)
