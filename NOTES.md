@@ -77,4 +77,4 @@
 - A reach and a route are about the run as it happened, with each patch at the pause where it was
   made. A patch is never a step of a route.
 - A patch takes no longer because the run has been long or the memory is large, and a run that's
-  never patched pays nothing for them.
+  never patched is as fast and as small as if there were no patches.

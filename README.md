@@ -54,6 +54,7 @@ It goes on to the `write`, and ends with the output bytes that byte 9 reached.
 | `run(program, input, options)` | Runs it until it halts, and returns the Machine. |
 | `Machine.new(program, input, options)` | Makes a machine that hasn't started. Use it to look at the output of a program that faults or never halts. |
 | `machine.run()`, `machine.run_for(steps)` | Run it. `run_for` returns whether it has halted, and can be called again. |
+| `machine.patch(address, bytes)` | Puts bytes in the memory of a machine that's paused or hasn't started, or fails with a PatchError. |
 | `machine.output` | The bytes that it has written. |
 | `machine.sources(at)` | The ranges of input offsets that fed one output byte. |
 | `machine.each_source(at, visit)` | Calls `visit` with each of those ranges. It makes no list, so it's two or three times as fast. |
@@ -103,6 +104,31 @@ step 3002, line 4: write r1 = 232
 | `line`, `instruction` | Where it is, and how it was written, without its label or comment. |
 | `result` | The register's whole new value, the number stored, or the byte written. |
 | `address`, `is_index` | A load's or a store's address, and whether the label came in as an index. They print as `at address 7 (index)`. |
+
+## Patches
+A patch tries other values in memory partway through a run. Here the table's last entry is wrong:
+
+```stet
+lookup = provenance.assemble("""
+  data digits "0123456780"
+  next: read r0, end  sub r0, r0, '0'  load8 r1, [digits + r0]  write r1  jump next
+  end:
+  """)
+
+var machine = provenance.Machine.new(lookup, copy "99".bytes)
+_ = machine.run_for(5)
+machine.patch(9, "9") catch refusal { Console.print("{refusal}") }
+machine.run()
+Console.print(machine.output.utf8_lossy())  // 09
+```
+
+Addresses count from 0, through the declarations in order. A patch takes no step, and belongs to
+that one machine. **Its bytes are constants, so they have no sources,** whatever they overwrote.
+Output that's already written keeps its own. A route or a reach is about the run as it happened,
+patches included.
+
+A patch that's refused changes nothing. Its PatchError is `:negative_address`, `:past_memory`,
+`:halted` or `:faulted`, whichever is the first to apply.
 
 ## The machine
 It has 32-bit registers r0 to r15, which start at 0, and the memory that the program declares.
@@ -179,6 +205,10 @@ A reach is one replay, and a route is usually three. It takes another for each f
 the label passes. If very many other routes start from the same byte, it takes one more for each
 doubling of the steps listed, so that its memory stays small. (src/replay.stet, src/routes.stet)
 
+**A patch's time depends on its own size,** and not on the run's or the memory's. Patching a byte
+and running four steps takes under 100 ns (test/many_patches.stet). The machine keeps every patch,
+so that a question can make it again, which takes about 55 bytes for a small one.
+
 ## What's proved and what's tested
 The proofs hold for every input, in calls that return. Indexes and sums inside the package are
 checked at run time where they aren't proved, and nothing is proved to end.
@@ -210,6 +240,16 @@ interpreter keeps it so. It's only tested that compiled code does, or the loop i
 `run_for` that calls them both. Compiling starts after about 10,000 instructions, so **for most real
 inputs, a run's sources are tested, and not proved.** Also only tested are the values that the
 interpreter calculates, where it jumps, a fault's line, and `each_source`.
+
+**A patch is proved** (src/machine.stet):
+- It's refused exactly when its address is negative, it would end past the memory, or the machine
+  has halted or faulted, and the error says which. A refused or empty patch changes nothing.
+- Otherwise the memory has its bytes, with no labels. The rest of the memory, the registers, the
+  output and its sources, and the machine's place in the run stay as they were.
+- A machine whose state was sound still is.
+
+It's only tested that the program then loads those values, and that routes and reach see each patch
+at the right step.
 
 **Parts of compiled code are proved:**
 - The ops that are made for an instruction calculate its value, and load or store at its own
@@ -252,6 +292,8 @@ lines, and a reach's ranges. Neither question can change a machine, since they o
 - Their routes exist exactly for a byte's sources, and have the length and lines of a slow model
   that keeps every step. Each step ran as shown, and handed the label to the next. Listing fewer
   steps, or running on, gives the same route.
+- With random patches at their pauses, random programs still have the plain machine's output,
+  sources and faults, the model's routes, and a reach that agrees with their sources.
 - A route of 16 million steps takes under 1 MiB, and one among 65,536 other long ones under 8 MiB.
 - Random ops do the same joined as apart.
 - The label store agrees with plain sets, and stores none twice, for random sets and for every pair
