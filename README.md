@@ -248,8 +248,8 @@ interpreter calculates, where it jumps, a fault's line, and `each_source`.
   output and its sources, and the machine's place in the run stay as they were.
 - A machine whose state was sound still is.
 
-It's only tested that the program then loads those values, and that routes and reach see each patch
-at the right step.
+It's only tested that a run records its halt or its fault, that the program loads the patched
+values, and that routes and reach see each patch at the right step.
 
 **Parts of compiled code are proved:**
 - The ops that are made for an instruction calculate its value, and load or store at its own
