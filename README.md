@@ -210,8 +210,11 @@ and running four steps takes under 100 ns (test/many_patches.stet). The machine 
 so that a question can make it again, which takes about 55 bytes for a small one.
 
 ## What's proved and what's tested
-The proofs hold for every input, in calls that return. Indexes and sums inside the package are
-checked at run time where they aren't proved, and nothing is proved to end.
+The rules for labels are proved of the interpreter, but a program is compiled after about 10,000
+instructions. So **for most real inputs, a run's sources are tested, and not proved.**
+
+The proofs hold for every input, but don't say that a call ends, or that it never panics. They start
+from an assembled program, so it's only tested that your text becomes the right instructions.
 
 **The label store is proved** (labels.stet):
 - A union has exactly the labels of its operands, whether it's remembered or new. It's refused only
@@ -224,54 +227,57 @@ labels with no warning,** or panic.
 
 **The interpreter is proved, an instruction at a time** (src/rules.stet):
 - A copy has exactly the sources of its original, a sum has those of both operands, and a constant
-  clears all labels. Every other instruction follows the table above, with or without indexes, and
-  none changes the labels of a byte that it doesn't write.
-- That includes the notes and the packed output. Noting a union, settling it and storing all the
-  notes change no byte's labels, and the packed codes give back the sets that were put in.
+  clears all labels. With indexes included, a load or a store adds its address's sources, even to a
+  constant.
+- Every other instruction follows the table above, and none changes the labels of a byte that it
+  doesn't write.
+- Putting a union off, working it out later and packing the output's sets change no byte's labels.
 - `sources` and `sources_between` list exactly those labels, and two bytes have the same `label_set`
   exactly when they have the same sources.
 - An instruction other than `write` faults exactly when it goes outside the memory, divides by zero
   or returns to nowhere. One that faults changes no register, memory or output.
-- A byte of a shift's result can't change unless the distance does, or one of the bytes whose labels
-  are moved to it.
+- A shift misses no source: a byte of its result depends only on the distance, and on the bytes
+  whose labels it gets.
 
-The claims about labels assume that the machine's state is sound. A new machine's is, and the
-interpreter keeps it so. It's only tested that compiled code does, or the loop in `run` and
-`run_for` that calls them both. Compiling starts after about 10,000 instructions, so **for most real
-inputs, a run's sources are tested, and not proved.** Also only tested are the values that the
-interpreter calculates, where it jumps, a fault's line, and `each_source`.
+**A run can also fault on any line when it reaches `max_label_entries`.** That's only tested. So are
+a fault's line and reason, the values that the interpreter calculates, where it jumps, and
+`each_source`.
+
+The proofs about labels assume that the machine's records of them are consistent. That's proved of a
+new machine, and after each patch and each interpreted instruction. It's only tested of compiled
+code, and of the loop in `run` and `run_for` that switches between the two.
 
 **A patch is proved** (src/machine.stet):
 - It's refused exactly when its address is negative, it would end past the memory, or the machine
   has halted or faulted, and the error says which. A refused or empty patch changes nothing.
 - Otherwise the memory has its bytes, with no labels. The rest of the memory, the registers, the
   output and its sources, and the machine's place in the run stay as they were.
-- A machine whose state was sound still is.
 
 It's only tested that a run records its halt or its fault, that the program loads the patched
 values, and that routes and reach see each patch at the right step.
 
 **Parts of compiled code are proved:**
-- The ops that are made for an instruction calculate its value, and load or store at its own
-  address, however shifts, masks and constants were folded. The engine's ops do just that, and touch
-  no memory if the access is outside it. This assumes that a trace writes each slot only once.
-  (src/meaning.stet)
-- A joined op does what the ops that it stands for do. This assumes three facts about the code and
-  the notes that it's given, which src/proofs/fusing.stet lists.
-- The shortcuts that add to a note's words give the exact union.
-- Running on, interpreted or compiled, never changes a byte that has been written or its set, even
-  if the program faults or the store fills.
+- Running on, interpreted or compiled, never changes a byte that has been written or its sources,
+  even if the program faults or the store fills.
+- A move, arithmetic, a bit operator or a shift calculates the right value. A load or a store uses
+  the right address, and touches nothing if that's outside the memory. This assumes that a compiled
+  path never overwrites one of its own results. (src/meaning.stet)
+- Joining several operations into one doesn't change what they do. This assumes three facts, which
+  src/proofs/fusing.stet lists.
+- The shortcuts for adding labels to a total give the exact union.
 
-Which unions the compiler asks for, its branches, and what one trace hands on to the next are only
-tested, and so are those assumptions.
+Those assumptions are only tested. So is the rest of compiled code: which labels each byte gets,
+what it reads and writes, where it jumps, its faults, and what one path hands on to the next.
 
-**One step of a replay is partly proved,** and routes and reach are otherwise tested:
-- If a replay agrees with a machine before an instruction that doesn't fault, it works out that the
-  labels it follows go to just the bytes that the rules give them to. (src/rules.stet)
-- The result that it calculates for a move, arithmetic, a bit operator or a shift is the right one.
+**Routes and reach are mostly tested.** They run the program again, and two things are proved of
+each step of that replay, if it has been right so far:
+- It works out that the labels it follows go to just the bytes that the rules give them to.
+  (src/rules.stet)
+- It calculates the right value for a move, arithmetic, a bit operator or a shift.
 
-That it then stores those and goes on agreeing is only tested. So are a route's length, steps and
-lines, and a reach's ranges. Neither question can change a machine, since they only read it.
+It's only tested that the replay then keeps those, and so stays right. So are a route's length,
+steps and lines, and a reach's ranges. Neither question can change a machine, since they only read
+it.
 
 **The tests:**
 - Random programs without branches give the same output and sources as a slow model, with and
@@ -295,7 +301,7 @@ lines, and a reach's ranges. Neither question can change a machine, since they o
 - With random patches at their pauses, random programs still have the plain machine's output,
   sources and faults, the model's routes, and a reach that agrees with their sources.
 - A route of 16 million steps takes under 1 MiB, and one among 65,536 other long ones under 8 MiB.
-- Random ops do the same joined as apart.
+- Random compiled operations do the same joined as apart.
 - The label store agrees with plain sets, and stores none twice, for random sets and for every pair
   of subsets of eight labels. A union that was noted comes to the same set as one that wasn't.
 - The assembler is tested by examples, including its rule that `xor d, a, a` is a constant.
