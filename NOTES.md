@@ -1,10 +1,7 @@
 # Notes
 
 ## Open questions about the spec
-- Should a patched byte keep its sources? The request for patches says that one sets values, "and
-  everything else stays as it was". But its bytes are fixed, and rule 3 and SPEC.md say that
-  overwriting with a constant clears all labels. Those come first, so **a patched byte has no
-  sources,** even if its value is the same as before.
+None.
 
 ## Rules that must always hold
 1. A copied byte has exactly the sources of its original, however wide the copy was.
@@ -67,6 +64,7 @@
   instructions' text. On the four timed programs, with 16 MiB, a question takes under a minute.
 - A route's memory may grow with the program, its declared memory and the steps listed, but not with
   the length of the run or the route.
+- A patched byte has no sources, even if its value is the same as before.
 - A patch takes no step, and belongs to one machine. It may cross from one declaration into the
   next, and where patches overlap, the later one wins.
 - A patch is refused, with an error that can be caught, if its address is negative, if it would end
