@@ -149,6 +149,23 @@ test "several output bytes can be traced together" {
   expect finished.sources_between(1, 2).is_empty() and finished.sources_between(4, 4).is_empty()
 }
 
+// It needs an entry for its third byte, and none for the first two, which don't touch.
+const pairs = "{three_reads} read r3, end  write r0  write r2  add r1, r1, r3  write r1  end:"
+
+test "asking for several bytes' sources at a pause takes no entry" {
+  var paused = Machine.new(assemble(pairs), copy "abcd".bytes, Options { max_label_entries: 1 })
+  expect not paused.run_for(6)
+  expect "{paused.sources_between(0, 2)}" == "[0..1, 2..3]" and paused.label_entry_count() == 0
+  paused.run()
+  expect paused.output == ['a', 'c', 198] and listed(paused) == "0..1 2..3 1..2,3..4"
+}
+
+test "several bytes' sources can be asked for when the store is full" {
+  var full = run(assemble(pairs), "abcd", Options { max_label_entries: 1 })
+  expect "{full.sources_between(0, 2)}" == "[0..1, 2..3]"
+  expect "{full.sources_between(0, 3)}" == "[0..4]" and full.label_entry_count() == 1
+}
+
 test "a division by zero faults" {
   divider = assemble("move r0, 1 \n {each("div", "rem")} r0, r0, r1")
   expect run(divider, "") fails Fault { line: 2, problem: :division_by_zero }
