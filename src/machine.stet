@@ -639,6 +639,10 @@ pub inline fn Machine.each_source(self, at: Int, visit: fn(Range)) {
 pub fn Machine.sources_between(edit self, start: Int, end: Int) -> List<Range> fails Full {
   require 0 <= start <= end <= @output.size
   claim @has_written(old self)
+
+  // It's never refused, it takes no entry, and the run is left as it was.
+  claim succeeds and @store.entry_count() == (old self).store.entry_count()
+  claim identical(self, Machine { ..old self, store: @store })
   claim if succeeds {
     every label: Int {
       (any range in result { range.start <= label < range.end })

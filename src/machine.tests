@@ -330,12 +330,8 @@ fn CrowdedRun.expect_traceable_when_full(self) -> Int {
     expect full.output.size == written and full.label_entry_count() == limit
     if @code.code[full.next].opcode != :output { while_storing += 1 }
 
-    // This may need an entry too, but mustn't give a wrong answer or harm the other sets.
     all = slow.output[..written].flat_map(byte => byte.sources.keys())
-    if (some(full.sources_between(0, written)) catch _ { none }) is some(ranges) {
-      expect ranges == plain.ranges_of(Set.of(all))
-    }
-
+    expect full.sources_between(0, written) == plain.ranges_of(Set.of(all))
     expect_plain_output(full, slow)
   }
 
@@ -353,6 +349,48 @@ test "what a random program wrote before the store filled can still be traced" (
   }
 
   _ = crowded.expect_traceable_when_full()
+}
+
+// Asks every kind of question about some of the output.
+fn Machine.ask_at_random(edit self, edit rng: Rng) {
+  start = rng.below(@output.size + 1)
+  end = start + rng.below(@output.size - start + 1)
+  var offsets = Set<Int>()
+  for at in start..end {
+    for range in @sources(at) {
+      for offset in range.start..range.end { offsets.add(offset) }
+    }
+  }
+
+  expect @sources_between(start, end) == plain.ranges_of(offsets)
+  if start == end { return }
+  @each_source(start, _ => {})
+  _ = (@label_set(start), @reach(0, rng.below(9)), @route(rng.below(9), start))
+}
+
+test "a machine that's asked questions carries on as one that isn't" (seed: u32) {
+  var rng = random.new(seed)
+  code = assemble(if rng.chance(0.5) { random_program(edit rng) } else { random_loop(edit rng) })
+  options = Options {
+    include_indexes: true,
+    max_label_entries: Count(rng.below(1 << rng.below(9))),
+  }
+
+  var asked = Machine.new(code, random_input(edit rng, rng.below(300)), options)
+  asked.compile_price = [0, compile_price][rng.below(2)]
+  var unasked = copy asked
+  for _ in 0..8 {
+    steps = rng.below([10, 500][rng.below(2)])
+    expected = "{unasked.run_for(steps)}" catch fault { "{fault}" }
+    expect ("{asked.run_for(steps)}" catch fault { "{fault}" }) == expected
+    asked.ask_at_random(edit rng)
+    expect asked.label_entry_count() == unasked.label_entry_count()
+  }
+
+  expect asked.output == unasked.output
+  for at in 0..asked.output.size {
+    expect asked.label_set(at) == unasked.label_set(at) and asked.sources(at) == unasked.sources(at)
+  }
 }
 
 test "the store may fill while totals of many leaves are being stored" {
