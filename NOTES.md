@@ -22,6 +22,8 @@ None.
 12. A patch never changes a byte that has already been written to the output, or that byte's
     sources.
 13. A patch that's refused changes nothing, not even the bytes that would have fitted.
+14. Asking for sources, of one byte or of several, changes nothing, and a paused machine carries on
+    as it would have. It takes no entry, and is never refused for want of one.
 
 ## Other rules
 - Each byte of a sum has the sources of both operands. So a sum's low byte lists the operands' high
@@ -30,7 +32,7 @@ None.
   the byte's old labels, and gives it those of `i`.
 - A byte that only steers a branch doesn't feed the output.
 - "Equal label sets always share one stored entry" is about the sets that are stored, which include
-  every one that a caller can see. A union with gaps waits as a note until it's written, and two
+  every output byte's. A union with gaps waits as a note until it's written, and two
   notes may have the same labels.
 - A set doesn't know which store it came from. So two stores' sets, or two machines', can be `==`
   with different labels, and one store may take the other's set for one of its own, with no warning.
@@ -47,7 +49,6 @@ None.
   entry, and nor does a union that's still a note, so the limit is usually reached at a `write`. It
   can also be reached at any other line, when the machine stores what its notes hold. Subtotals that
   are stored on the way count too, even if what's written has no gaps. Remembered unions don't.
-- `sources_between` stores the union that it lists, so it may fail with Full. `sources` never does.
 - The notes' memory has no option, but stays in proportion to the input and the declared memory,
   plus what about 130,000 instructions can add.
 - `run_for` doesn't count the final `halt` as a step.

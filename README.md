@@ -58,7 +58,7 @@ It goes on to the `write`, and ends with the output bytes that byte 9 reached.
 | `machine.output` | The bytes that it has written. |
 | `machine.sources(at)` | The ranges of input offsets that fed one output byte. |
 | `machine.each_source(at, visit)` | Calls `visit` with each of those ranges. It makes no list, so it's two or three times as fast. |
-| `machine.sources_between(start, end)` | The same for several bytes, such as one number's digits. |
+| `machine.sources_between(start, end)` | The same for several bytes, such as one number's digits. It takes no entry in the store, and never fails. |
 | `machine.label_set(at)` | An id that's equal for two of this machine's bytes exactly when their sources are. To compare two machines, use `sources`. |
 | `machine.reach(start, end)` | The output bytes that have a source in that range of the input, as ranges that are in order and don't touch. |
 | `machine.route(offset, at, each_end)` | A Route from an input byte to an output byte, or none if it isn't one of that byte's sources. |
@@ -234,6 +234,7 @@ labels with no warning,** or panic.
 - Putting a union off, working it out later and packing the output's sets change no byte's labels.
 - `sources` and `sources_between` list exactly those labels, and two bytes have the same `label_set`
   exactly when they have the same sources.
+- `sources_between` takes no entry, and changes nothing but its own record of earlier answers.
 - An instruction other than `write` faults exactly when it goes outside the memory, divides by zero
   or returns to nowhere. One that faults changes no register, memory or output.
 - A shift misses no source: a byte of its result depends only on the distance, and on the bytes
@@ -291,6 +292,7 @@ it.
 - With too low a `max_label_entries`, random programs stop on a line that they did reach, and what
   they wrote has the plain machine's sources. That's so whether the store fills at a `write` or
   while the notes are being stored.
+- A random program that's asked every kind of question at its pauses carries on as one that isn't.
 - A CRC and random hashes that skip line ends store few sets. A counting sort, subtotals that are
   settled in any order, and returns with up to 2,000 places stay within a count of steps.
 - For random programs that have halted, paused, faulted or filled their store, a range reaches just

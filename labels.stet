@@ -127,6 +127,7 @@ pub type LabelStore {
   branch_ids: PairMap,  // By the larger and the smaller id of the two halves.
   unions: Map<(u64, u64), LabelSet> = Map(),  // Those that callers have asked for.
   merges: Map<List<Id>, LabelSet> = Map(),  // Those of entries, whose ids are in order.
+  listings: Map<List<Id>, List<Span>> = Map(),  // Short unions that were listed, and not stored.
   contents: ProofOnly<List<List<Span>>> = proof_only([]),  // All the ranges of each entry.
 }
   // No set is stored twice.
@@ -142,6 +143,7 @@ pub type LabelStore {
     is_union(@contents, LabelSet { bits: key.0 }, LabelSet { bits: key.1 }, union)
   }
   claim every ids, union in @merges { is_merger(@contents, ids, union) }
+  claim every ids, listed in @listings { lists_merger(@contents, ids, listed) }
 
   claim every method { @extends(old self) }
 
@@ -162,6 +164,11 @@ pub spec fn LabelStore.knows(self, set: LabelSet) -> Bool { is_known(@contents, 
 // Whether it still has all the sets that it had earlier, with the same labels.
 pub spec fn LabelStore.extends(self, earlier: LabelStore) -> Bool {
   earlier.contents.is_prefix_of(@contents) and earlier.entries.is_prefix_of(@entries)
+}
+
+// Whether it differs only in the listings that it remembers, which nothing but `list` reads.
+internal spec fn LabelStore.has_only_listed(self, earlier: LabelStore) -> Bool {
+  identical(self, LabelStore { ..earlier, listings: @listings })
 }
 
 // Equal sets always share one entry, or one range.
@@ -185,11 +192,16 @@ pub proof fn extending_keeps_sets(earlier: LabelStore, later: LabelStore) {
 
 // Whether these are just a set's labels, in order, as ranges that don't touch.
 pub spec fn LabelStore.is_listing(self, set: LabelSet, ranges: [Range]) -> Bool {
+  are_in_order(ranges) and every label: Int { @has(set, label) == ranges_have(ranges, label) }
+}
+
+internal spec fn are_in_order(ranges: [Range]) -> Bool {
   (every at in 0..ranges.size { ranges[at].start < ranges[at].end })
-    and (every at in 1..ranges.size { ranges[at - 1].end < ranges[at].start })
-    and every label: Int {
-      @has(set, label) == any at in 0..ranges.size { ranges[at].start <= label < ranges[at].end }
-    }
+    and every at in 1..ranges.size { ranges[at - 1].end < ranges[at].start }
+}
+
+internal spec fn ranges_have(ranges: [Range], label: Int) -> Bool {
+  any at in 0..ranges.size { ranges[at].start <= label < ranges[at].end }
 }
 
 // Whether a set is in the one form that this store has for its labels.
@@ -271,6 +283,22 @@ internal fn LabelStore.union_all(edit self, sets: [LabelSet], loose: [Span] = []
     }
   }
 
+  var (ids, ranges) = @sort_out(sets)
+  if ranges.is_empty() { return @merge(ids, Window { spans: loose }) }
+  ranges.extend(loose)
+  spans.put_in_order(edit ranges)
+  @merge(ids, Window { spans: ranges })
+}
+
+// Returns the entries of the sets that are stored, and the ranges of the others.
+inline fn LabelStore.sort_out(self, sets: [LabelSet]) -> (List<Id>, List<Span>) {
+  proved require every set in sets { @knows(set) }
+  claim are_inside(@contents, result.0, 0, max_sets) and spans.none_is_empty(result.1)
+  claim every label: Int {
+    (any_has(@contents, result.0, label) or spans.has(result.1, label))
+      == any at in 0..sets.size { @has(sets[at], label) }
+  }
+
   var ids = List<Id>(), ranges = List<Span>()
   for done, set in sets {
     invariant are_inside(@contents, ids, 0, max_sets) and spans.none_is_empty(ranges)
@@ -286,10 +314,28 @@ internal fn LabelStore.union_all(edit self, sets: [LabelSet], loose: [Span] = []
     }
   }
 
-  if ranges.is_empty() { return @merge(ids, Window { spans: loose }) }
-  ranges.extend(loose)
+  (ids, ranges)
+}
+
+// Returns the ranges that the union of any number of sets would have, without storing it.
+internal fn LabelStore.ranges_of_all(edit self, sets: [LabelSet]) -> List<Range> {
+  require every set in sets { @is_own(set) }
+  claim @has_only_listed(old self) and are_in_order(result)
+  claim every label: Int {
+    ranges_have(result, label) == any at in 0..sets.size { (old self).has(sets[at], label) }
+  }
+
+  var (ids, ranges) = @sort_out(sets)
   spans.put_in_order(edit ranges)
-  @merge(ids, Window { spans: ranges })
+  if ids.is_empty() { return as_ranges(ranges) }
+  as_ranges(@list(ids, Window { spans: ranges }))
+}
+
+fn as_ranges(all: [Span]) -> List<Range> {
+  claim if spans.is_tidy(all) { are_in_order(result) }
+  claim every label: Int { ranges_have(result, label) == spans.has(all, label) }
+
+  all.map(span => Range { start: span.start, end: span.end })
 }
 
 // Returns a set's labels in order, as ranges that don't touch.
@@ -436,23 +482,29 @@ fn LabelStore.merge(edit self, take ids: List<Id>, loose: Window) -> LabelSet fa
   }
 
   if ids.is_empty() { return @store_spans(loose) }
-  if ids.size > 1 {
-    ids.sort()
-    ids.dedup()
-  }
-
-  prove every id: Id { ids.has(id) == (old ids).has(id) }
-  prove every label: Int {
-    any_has(@contents, ids, label) == any_has(@contents, old ids, label)
-  }
-
-  prove are_inside(@contents, ids, loose.start, loose.end)
+  @put_in_order(edit ids, loose)
   if ids is [only] { return @add_spans(only, loose) }
   if not loose.spans.is_empty() { return @split_and_merge(ids, loose) }
   if @merges.get(ids) is some(known) { return known }
   union = @split_and_merge(ids, loose)
   @merges[ids] = union
   union
+}
+
+// Sorts some ids, and drops those that are repeated.
+inline fn LabelStore.put_in_order(self, edit ids: List<Id>, loose: Window) {
+  proved require not ids.is_empty() and are_inside(@contents, ids, loose.start, loose.end)
+  claim not ids.is_empty() and are_inside(@contents, ids, loose.start, loose.end)
+  claim every label: Int {
+    any_has(@contents, ids, label) == any_has(@contents, old ids, label)
+  }
+
+  if ids.size > 1 {
+    ids.sort()
+    ids.dedup()
+  }
+
+  prove every id: Id { ids.has(id) == (old ids).has(id) }
 }
 
 // This is `merge` for one entry or none, which needs no lists of ids.
@@ -520,6 +572,105 @@ fn LabelStore.split_and_merge(edit self, ids: [Id], loose: Window) -> LabelSet f
     }
   }
 
+  extent = @extent_of(ids, loose) else return @store_spans(loose)
+  if extent.is_small {
+    return @store_spans(Window { spans: @flatten(ids, loose, extent.bounds()) })
+  }
+
+  middle = midpoint(extent.first, extent.last)
+  (low, high, cut_leaves) = @split(ids, extent)
+  widened = if cut_leaves.is_empty() {
+    List<Span>()
+  } else {
+    @flatten(cut_leaves, loose, extent.bounds())
+  }
+
+  rest = if cut_leaves.is_empty() { loose } else { Window { spans: widened } }
+  below = @merge(low, rest.below(middle))
+  above = @merge(high, rest.from(middle))
+  prove are_halves(@contents, below, above, extent.first, extent.last)
+  @join(below, above)
+}
+
+// This is `merge` for a union that's only to be listed. Large sets may fill each other's gaps, so a
+// short list is remembered, and the parts that later unions share aren't read again.
+// allow(may-not-terminate): each level is within a block of labels half as large, so there are 32.
+fn LabelStore.list(edit self, take ids: List<Id>, loose: Window) -> List<Span> {
+  proved require loose.is_tidy() and are_inside(@contents, ids, loose.start, loose.end)
+  claim @has_only_listed(old self) and spans.is_tidy(result)
+  claim every label: Int {
+    spans.has(result, label) == (any_has(old @contents, old ids, label) or loose.has(label))
+  }
+
+  if ids.is_empty() { return loose.listed() }
+  @put_in_order(edit ids, loose)
+  if loose.spans.is_empty() and ids is [only] { return @spans_of(only) }
+  extent = @extent_of(ids, loose) else return loose.listed()
+  if extent.is_small { return @flatten(ids, loose, extent.bounds()) }
+
+  if loose.spans.is_empty() and @listings.get(ids) is some(known) { return known }
+  middle = midpoint(extent.first, extent.last)
+  (low, high, cut_leaves) = @split(ids, extent)
+  widened = if cut_leaves.is_empty() {
+    List<Span>()
+  } else {
+    @flatten(cut_leaves, loose, extent.bounds())
+  }
+
+  rest = if cut_leaves.is_empty() { loose } else { Window { spans: widened } }
+  var listed = @list(low, rest.below(middle))
+  above = @list(high, rest.from(middle))
+  prove spans.all_precede(listed, above)
+  spans.chain(edit listed, above)
+  if loose.spans.is_empty() and listed.size <= leaf_size { @listings[ids] = listed }
+  listed
+}
+
+fn LabelStore.spans_of(self, id: Id) -> List<Span> {
+  proved require id <= @contents.size
+  claim spans.is_tidy(result)
+  claim every label: Int { spans.has(result, label) == entry_has(@contents, id, label) }
+
+  var all = List<Span>(), leaves = Leaves.of(id)
+  all.reserve(@entry(id).count)
+
+  // allow(may-not-terminate): a set has only so many leaves.
+  while leaves.next(self) is some(leaf) {
+    invariant leaves.is_in_order(self) and spans.is_tidy(all)
+    invariant every label: Int {
+      (spans.has(all, label) or leaves.has(self, label)) == entry_has(@contents, id, label)
+    }
+
+    invariant every done: Int {
+      every label: Int {
+        if spans.has(all, done) and leaves.has(self, label) { done < label }
+      }
+    }
+
+    spans.chain(edit all, leaf)
+  }
+
+  all
+}
+
+// A union's lowest and highest labels, and whether it's so near the leaves that there's little to
+// share.
+type Extent { first: u32, last: u32, is_small: Bool }
+
+inline fn Extent.bounds(self) -> Span { Span { start: @first, end: @last + 1 } }
+
+// Returns none if the loose spans cover all of the entries.
+inline fn LabelStore.extent_of(self, ids: [Id], loose: Window) -> Extent? {
+  proved require not ids.is_empty()
+  proved require loose.is_tidy() and are_inside(@contents, ids, loose.start, loose.end)
+  claim if result is some(extent) {
+    is_extent(@contents, ids, loose, extent.first, extent.last)
+  } else {
+    every label: Int {
+      if any_has(@contents, ids, label) { loose.has(label) }
+    }
+  }
+
   var first = u32.max_value(), last: u32 = 0, count = 0
   for done, id in ids {
     invariant if done == 0 {
@@ -533,17 +684,28 @@ fn LabelStore.split_and_merge(edit self, ids: [Id], loose: Window) -> LabelSet f
   }
 
   if not loose.spans.is_empty() {
-    if loose.covers(first, last) { return @store_spans(loose) }
+    if loose.covers(first, last) { return none }
     (first, last) = (min(first, loose.first()), max(last, loose.last()))
   }
 
-  // There's little to share this near the leaves.
-  bounds = Span { start: first, end: last + 1 }
-  prove are_inside(@contents, ids, first, last + 1) and loose.start <= first and last < loose.end
-  if count <= leaf_size * (2 * ids.size - 1) {
-    return @store_spans(Window { spans: @flatten(ids, loose, bounds) })
+  Extent { first, last, is_small: count <= leaf_size * (2 * ids.size - 1) }
+}
+
+// Returns the entries below a union's midpoint, those above it, and the leaves that it cuts.
+inline fn LabelStore.split(self, ids: [Id], extent: Extent) -> (List<Id>, List<Id>, List<Id>) {
+  proved require are_inside(@contents, ids, extent.first, extent.last + 1)
+  claim extent.first < extent.last
+    and are_inside(@contents, result.0, extent.first, middle_of(extent.first, extent.last))
+    and are_inside(@contents, result.1, middle_of(extent.first, extent.last), extent.last + 1)
+    and are_inside(@contents, result.2, extent.first, extent.last + 1)
+  claim every label: Int {
+    any_has(@contents, ids, label)
+      == (any_has(@contents, result.0, label)
+        or any_has(@contents, result.1, label)
+        or any_has(@contents, result.2, label))
   }
 
+  (first, last) = (extent.first, extent.last)
   middle = midpoint(first, last)
   var low = List<Id>(), high = List<Id>(), cut_leaves = List<Id>()
   for done, id in ids {
@@ -570,12 +732,7 @@ fn LabelStore.split_and_merge(edit self, ids: [Id], loose: Window) -> LabelSet f
     }
   }
 
-  widened = if cut_leaves.is_empty() { List<Span>() } else { @flatten(cut_leaves, loose, bounds) }
-  rest = if cut_leaves.is_empty() { loose } else { Window { spans: widened } }
-  below = @merge(low, rest.below(middle))
-  above = @merge(high, rest.from(middle))
-  prove are_halves(@contents, below, above, first, last)
-  @join(below, above)
+  (low, high, cut_leaves)
 }
 
 // Returns the number in first + 1..=last that's a multiple of the largest power of two.

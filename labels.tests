@@ -96,6 +96,10 @@ test "large sets have one entry, however they're put together" (seed: u32) {
   }
 
   var sets = lists.map(list => store.union_all([], list))
+  entry_count = store.entry_count()
+  for _ in 0..2 { expect store.ranges_of_all(sets) == ranges_of(labels) }
+  expect store.entry_count() == entry_count
+
   all = store.union_all(sets[1..], lists[0])
   expect store.ranges(all) == ranges_of(labels)
 

@@ -45,6 +45,12 @@ spec fn is_merger(contents: [List<Span>], ids: [Id], union: LabelSet) -> Bool {
     }
 }
 
+spec fn lists_merger(contents: [List<Span>], ids: [Id], listed: [Span]) -> Bool {
+  (every at in 0..ids.size { ids[at] <= contents.size })
+    and spans.is_tidy(listed)
+    and every label: Int { spans.has(listed, label) == any_has(contents, ids, label) }
+}
+
 // Whether there's such an entry, and its labels are all from start up to end.
 spec fn is_inside(contents: [List<Span>], id: Id, start: Int, end: Int) -> Bool {
   id <= contents.size and every label: Int {
@@ -54,6 +60,18 @@ spec fn is_inside(contents: [List<Span>], id: Id, start: Int, end: Int) -> Bool 
 
 spec fn are_inside(contents: [List<Span>], ids: [Id], start: Int, end: Int) -> Bool {
   every at in 0..ids.size { is_inside(contents, ids[at], start, end) }
+}
+
+// Whether these are the lowest and highest labels of some entries and some loose spans.
+spec fn is_extent(contents: [List<Span>], ids: [Id], loose: Window, first: u32, last: u32) -> Bool {
+  are_inside(contents, ids, first, last + 1)
+    and (every label: Int {
+      if loose.has(label) { first <= label <= last }
+    })
+    and (any_has(contents, ids, first) or loose.has(first))
+    and (any_has(contents, ids, last) or loose.has(last))
+    and loose.start <= first
+    and last < loose.end
 }
 
 spec fn middle_of(first: u32, last: u32) -> Int {

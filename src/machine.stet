@@ -635,23 +635,18 @@ pub inline fn Machine.each_source(self, at: Int, visit: fn(Range)) {
 }
 
 // Returns the sources of several output bytes together, such as the digits of one number. It edits
-// the machine only to store their union.
-pub fn Machine.sources_between(edit self, start: Int, end: Int) -> List<Range> fails Full {
+// the machine only to remember parts of its answer, which makes later ones quicker.
+pub fn Machine.sources_between(edit self, start: Int, end: Int) -> List<Range> {
   require 0 <= start <= end <= @output.size
-  claim @has_written(old self)
 
-  // It's never refused, it takes no entry, and the run is left as it was.
-  claim succeeds and @store.entry_count() == (old self).store.entry_count()
+  // It takes no entry, and the run is left as it was.
+  claim @has_written(old self) and @store.has_only_listed((old self).store)
   claim identical(self, Machine { ..old self, store: @store })
-  claim if succeeds {
-    every label: Int {
-      (any range in result { range.start <= label < range.end })
-        == any at in start..end { (old self).output_has(at, label) }
-    }
+  claim labels.are_in_order(result) and every label: Int {
+    labels.ranges_have(result, label) == any at in start..end { (old self).output_has(at, label) }
   }
 
-  sets = List.filled_by(end - start, at => @trail.get(start + at))
-  @store.ranges(@store.union_all(sets))
+  @store.ranges_of_all(List.filled_by(end - start, at => @trail.get(start + at)))
 }
 
 // Returns the output bytes that have a source from start up to end, as ranges that are in order and

@@ -123,6 +123,41 @@ pub fn Window.append_to(self, edit out: List<Span>) {
   out[out.size - 1].end = @last() + 1
 }
 
+pub fn Window.listed(self) -> List<Span> {
+  claim if @is_tidy() { result == @clipped() }
+
+  var listed = List<Span>()
+  @append_to(edit listed)
+  listed
+}
+
+pub spec fn all_precede(low: [Span], high: [Span]) -> Bool {
+  every a: Int {
+    every b: Int {
+      if has(low, a) and has(high, b) { a < b }
+    }
+  }
+}
+
+// Adds spans that come after all those that are there, and may touch the last.
+pub fn chain(edit low: List<Span>, high: [Span]) {
+  claim if is_tidy(old low) and is_tidy(high) and all_precede(old low, high) {
+    is_tidy(low)
+      and every label: Int { has(low, label) == (has(old low, label) or has(high, label)) }
+  }
+
+  if edit low.last() is some(last) and high.first() is some(first) and last.end == first.start {
+    last.end = first.end
+    low.extend(high[1..])
+  } else {
+    low.extend(high)
+  }
+
+  prove low == chained(old low, high)
+  prove if is_tidy(old low) and (old low).last() is some(last) { has(old low, last.end - 1) }
+  prove if is_tidy(high) and high.first() is some(first) { has(high, first.start) }
+}
+
 // Collects spans that come in any order, and may overlap. Sorting them takes much longer than
 // marking their bits, so it's only for those that are long or far apart.
 pub type Collector { base: u32, bits: List<u64>, listed: List<Span> }

@@ -102,3 +102,22 @@ test "a routine that's called from a thousand places returns without trying each
   limits = tasks.Limits { cpu: :total(2400ms) }
   expect tasks.isolated(limits: limits, () => provenance.run(code, [])).output == [7]
 }
+
+test "asking for several bytes' sources doesn't go through what earlier answers shared" {
+  // Each of two running totals has half of the input so far, and together they have all of it.
+  code = provenance.assemble("""
+    next: read r0, end  add r1, r1, r0  write r1  read r0, end  add r2, r2, r0  write r2  jump next
+    end:
+    """)
+
+  stereo = provenance.run(code, List.filled(20_000, 1))
+  is_right = tasks.isolated(limits: tasks.Limits { cpu: :total(300ms) }, () => {
+    var asked = copy stereo
+    asked.sources_between(0, 20_000) == [Range { start: 0, end: 20_000 }]
+      and List.filled_by(10_000, frame => 2 * frame + 2).all(end => {
+        asked.sources_between(end - 2, end) == [Range { start: 0, end }]
+      })
+  })
+
+  expect is_right
+}
