@@ -237,6 +237,20 @@ test "comparisons are unsigned, and a byte that only steers a branch isn't a sou
   expect_run(comparer, [1, 6, 0], answers, "- - -")
 }
 
+test "a comment ends with its line, whichever way that ends" {
+  lines = ["; copy", "next: read r0, end", "write r0", "jump next", "end:", ""]
+  finished = run(assemble(lines.join(each("\r", "\n", "\r\n"))), "ab")
+  expect finished.output == "ab"
+  route = finished.route(1, 1) else panic("a copy has a route")
+  expect route.steps.map(step => (step.number, step.line)) == [(4, 2), (5, 3)]
+}
+
+test "a fault's line counts all three line ends" {
+  var faulty = Machine.new(assemble("move r1, 0\rwrite 7\r\nwrite 8\ndiv r0, r0, r1"), [])
+  expect faulty.run() fails Fault { line: 4, problem: :division_by_zero }
+  expect faulty.output == [7, 8]
+}
+
 test "a call comes back, and its return address has no sources" {
   caller = """
     read r15, end   move r0, r15

@@ -27,6 +27,7 @@ test constant_of {
   "'A'"         => 65
   "';'"         => 59
   `'\n'`        => 10
+  `'\r'`        => 13
   `'\''`        => 39
   `'\xe9'`      => 233
 }
@@ -73,5 +74,9 @@ test error_in {
   "write -2147483649"           => "1:7 expected a value that fits in 32 bits"
   "write 'é'"                   => "1:7 expected one byte between the quotes"
   "write 'a\nhalt"              => "1:9 expected a closing quote"
+  "write 1\rwrite 2\rbogus"     => "3:1 there's no instruction called bogus"
+  "data a \"x\ny\""             => "1:10 expected a closing quote"
+  "data a \"x\ry\""             => "1:10 expected a closing quote"
+  "data a \"x\r\ny\""           => "1:10 expected a closing quote"
   `write '\q'`                  => "1:8 this isn't an escape"
 }
