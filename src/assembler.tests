@@ -1,3 +1,6 @@
+import random
+import ./looping { random_program }
+
 fn error_in(text: Str) -> Text {
   _ = assemble(text) catch e { return "{e.line}:{e.column} {e.message}" }
   "none"
@@ -79,4 +82,24 @@ test error_in {
   "data a \"x\ry\""             => "1:10 expected a closing quote"
   "data a \"x\r\ny\""           => "1:10 expected a closing quote"
   `write '\q'`                  => "1:8 this isn't an escape"
+}
+
+test "a program means the same, on the same lines, whichever line ends it has" (seed: u32) {
+  // A line may end anywhere, even in a comment, a quote or an instruction that it spoils.
+  var rng = random.new(seed), text = random_program(edit rng)
+  for _ in 0..rng.below(6) {
+    pieces = [" ; Why.\n", "\n", "\n\n", "\nwrite\n';'\n", "\ndata a \"x\n", "\nwrite '\\\n"]
+    text.insert(rng.below(text.size + 1), pieces[rng.below(pieces.size)])
+  }
+
+  ends = List.filled_by(1 + rng.below(3), _ => Text(["\r", "\r\n", "\n"][rng.below(3)]))
+  var other = ""
+  for byte in text.bytes {
+    // An LF straight after a CR would be part of the same line end.
+    end = if other.ends_with("\r") { "\r" } else { ends[rng.below(ends.size)] }
+    other.add(if byte == '\n' { end } else { "{Char(byte)}" })
+  }
+
+  expect error_in(other) == error_in(text)
+  if error_in(text) == "none" { expect assemble(other) == assemble(text) }
 }
