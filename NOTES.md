@@ -24,6 +24,8 @@ None.
 13. A patch that's refused changes nothing, not even the bytes that would have fitted.
 14. Asking for sources, of one byte or of several, changes nothing, and a paused machine carries on
     as it would have. It takes no entry, and is never refused for want of one.
+15. A program means the same, and has the same line numbers, whichever of the three line ends it
+    uses.
 
 ## Other rules
 - Each byte of a sum has the sources of both operands. So a sum's low byte lists the operands' high

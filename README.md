@@ -138,7 +138,8 @@ has its own labels.
 Below, `d` and `a` are registers, and `v` is a register or a constant. A constant is `12`, `-1`,
 `0xff`, `'a'`, or the name of some data or space that's declared above. An address is a sum of
 constants and at most one register, such as `[digits + r1 - 48]`. `name:` labels the next
-instruction, and `;` starts a comment. The escapes are `\n \r \t \0 \\ \' \"` and `\xff`.
+instruction, and `;` starts a comment. A line ends with LF, CR LF or a bare CR, and a quote has to be
+closed before then. The escapes are `\n \r \t \0 \\ \' \"` and `\xff`.
 
 | Write | To | The result's sources |
 |-|-|-|
@@ -307,3 +308,4 @@ it.
 - The label store agrees with plain sets, and stores none twice, for random sets and for every pair
   of subsets of eight labels. A union that was noted comes to the same set as one that wasn't.
 - The assembler is tested by examples, including its rule that `xor d, a, a` is a constant.
+  Random programs come to the same code and lines, or the same error, with any mix of line ends.

@@ -22,9 +22,10 @@ type Assembler {
   memory_size: u32 = 0,
 }
 
-pub fn assemble(text: Str) -> Program fails ParseError {
+pub fn assemble(source: Str) -> Program fails ParseError {
   claim if succeeds { spare_zero(result.code) }
 
+  text = without_bare_returns(source)
   var assembler = Assembler { input: scan.new(text, comments) }
   while assembler.input.skip_to_token() is not none {
     invariant spare_zero(assembler.code)
@@ -43,6 +44,12 @@ pub fn assemble(text: Str) -> Program fails ParseError {
     segments: assembler.segments,
     declared_bytes: assembler.memory_size,
   }
+}
+
+// The scanner only ends a line at an LF, so this puts one in place of each CR that has none after
+// it. Every offset stays as it was.
+fn without_bare_returns(source: Str) -> Text {
+  source.split_text("\r\n").map(part => part.replace("\r", "\n")).join("\r\n")
 }
 
 fn Assembler.statement(edit self) fails ParseError {
@@ -271,7 +278,7 @@ fn Assembler.quoted(edit self, quote: Char) -> List<u8> fails ParseError {
   loop {
     at = @input.offset()
     match @input.next() {
-      none | some('\n') => fail @input.error_at(at, "expected a closing quote")
+      none | some('\n' | '\r') => fail @input.error_at(at, "expected a closing quote")
       some('\\') => bytes.push(@escape() else fail @input.error_at(at, "this isn't an escape"))
       some(c) if c == quote => return bytes
       some(_) => bytes.extend(@input.text_since(at))
