@@ -1,0 +1,45 @@
+// Times the programs in histories/, whose values share long histories, and checks their output and
+// sources. Each limit is several times what its run should take. A run that goes over is stopped,
+// which fails this script.
+import codec
+import provenance { Machine, Range }
+import tasks { Limits }
+
+const hash: [u8] = embed "histories/hash.asm"
+const sha256: [u8] = embed "histories/sha256.asm"
+
+fn timed(name: Str, code: Str, input: [u8], limits: Limits) -> Machine {
+  start = Clock.monotonic()
+  machine = tasks.isolated(limits: limits, () => provenance.run(provenance.assemble(code), input))
+  seconds = (Clock.monotonic() - start).float_seconds()
+  Console.print("{name.pad_end(20)} {seconds.to_fixed(2).pad_start(6)} s")
+  machine
+}
+
+// Whether every output byte has just these sources.
+fn all_have(machine: Machine, sources: [Range]) -> Bool {
+  machine.sources(0) == sources and List
+    .filled_by(machine.output.size, at => at)
+    .all(at => { machine.label_set(at) == machine.label_set(0) })
+}
+
+fn is_hash_right() -> Bool {
+  machine = timed("hash", hash.utf8_lossy(), List.filled(16 << 20, 0), Limits { cpu: :total(12s) })
+  machine.output == [0] and all_have(machine, [Range { start: 0, end: 16 << 20 }])
+}
+
+fn is_sha256_right() -> Bool {
+  var input = List.filled(1_000_000, u8('a'))
+  input.push(0x80)
+  input.grow_by(55, 0)
+  input.put_be64(8_000_000)
+  machine = timed("SHA-256", sha256.utf8_lossy(), input, Limits { cpu: :total(4s) })
+  codec.hex(machine.output) == "cdc76e5c9914fb9281a1c7e284d73e67f1809a48a497200e046d39ccc7112cd0"
+    and all_have(machine, [Range { start: 0, end: 1_000_064 }])
+}
+
+fn main() -> u8 {
+  results = [is_hash_right(), is_sha256_right()]
+  Console.print("Right: {results}")
+  if results.has(false) { 1 } else { 0 }
+}
