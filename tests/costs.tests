@@ -121,3 +121,55 @@ test "asking for several bytes' sources doesn't go through what earlier answers 
 
   expect is_right
 }
+
+fn run_within(limit: Duration, text: Str, input: [u8]) -> provenance.Machine {
+  code = provenance.assemble(text)
+  tasks.isolated(limits: tasks.Limits { cpu: :total(limit) }, () => provenance.run(code, input))
+}
+
+// A hash that expands each block into a schedule, and mixes those words into its state in any
+// order, a dozen times over. It ends by writing each word of that state.
+fn scheduled_hash(edit rng: Rng, block_words: Int, state: Int) -> Text {
+  words = 2 * block_words
+  var text = """
+    space w {4 * words}  space h {4 * state}
+    next: move r1, 0
+    fill: read r0, end  store8 [r1], r0  add r1, r1, 1  jump_lt r1, {4 * block_words}, fill
+    grow: load32 r2, [r1 - {4 * block_words}]
+
+    """
+
+  for _ in 0..1 + rng.below(3) {
+    turn = rng.below(32)
+    text.add("load32 r3, [r1 - {4 + 4 * rng.below(block_words)}]\n")
+    text.add("shl r4, r3, {turn}  shr r3, r3, {32 - turn}  or r3, r3, r4\n")
+    text.add("{["add", "xor"][rng.below(2)]} r2, r2, r3\n")
+  }
+
+  text.add("store32 [r1], r2  add r1, r1, 4  jump_lt r1, {4 * words}, grow\n")
+  var order = List.filled_by(words, at => at)
+  if rng.chance(0.7) { rng.shuffle(edit order) }
+  text.add("move r1, 0  pass:\n")
+  for round in 0..words {
+    (word, last) = (4 * (round % state), 4 * ((round + state - 1) % state))
+    text.add("load32 r2, [h + {word}]  load32 r3, [h + {last}]  add r2, r2, r3\n")
+    text.add(
+      "load32 r3, [w + {4 * order[round % words]}]  add r2, r2, r3  store32 [h + {word}], r2\n"
+    )
+  }
+
+  text.add("add r1, r1, 1  jump_lt r1, 12, pass  jump next  end:\n")
+  for word in 0..state { text.add("load8 r0, [h + {4 * word}]  write r0\n") }
+  text
+}
+
+test "a hash whose state has no gaps takes little time for each byte" (seed: u32) {
+  var rng = random.new(seed)
+  (blocks, block_words, state) = (3, 16 + rng.below(27), 8 + rng.below(24))
+  (code, input) =
+    (scheduled_hash(edit rng, block_words, state), rng.bytes(blocks * 4 * block_words))
+  hashed = run_within(80us * input.size, code, input)
+  for at in 0..hashed.output.size {
+    expect hashed.sources(at) == [Range { start: 0, end: input.size }]
+  }
+}
