@@ -13,6 +13,7 @@ pub module
 part proofs/labels
 
 import ./src/pair_map { PairMap, Value }
+import ./src/ragged { Ragged }
 import ./src/spans { Collector, Span, Window }
 
 // Labels and ids have 32 bits.
@@ -412,6 +413,26 @@ fn LabelStore.each_stored_range(self, id: Id, visit: fn(Range)) {
   }
 
   visit(Range { start: open.start, end: open.end })
+}
+
+// Returns a set's labels, if it's a range or a leaf whose gaps are near its end.
+internal inline fn LabelStore.as_ragged(self, set: LabelSet) -> Ragged? {
+  claim if @knows(set) and result is some(found) {
+    every label: Int { found.has(label) == @has(set, label) }
+  }
+
+  if size_in(set.bits) > 0 { return ragged.of_span(span_in(set.bits)) }
+  entry = try @entries.get(Int(end_in(set.bits)) - 1)
+  :leaf(at) = entry.parts else return none
+  leaf = @spans[at..at + entry.count]
+  var found = ragged.of_span(leaf[0])
+  for next in 1..leaf.size {
+    invariant every label: Int { found.has(label) == spans.has(leaf[..next], label) }
+
+    if not found.add(leaf[next]) { return none }
+  }
+
+  found
 }
 
 inline fn LabelStore.entry(self, id: Id) -> Entry { @entries[id - 1] }
@@ -860,7 +881,7 @@ fn LabelStore.store_spans(edit self, loose: Window) -> LabelSet fails Full {
   @join(below, above)
 }
 
-fn as_range(first: u32, last: u32) -> LabelSet? {
+internal fn as_range(first: u32, last: u32) -> LabelSet? {
   LabelSet { bits: pack(try i32.of(Int(last) - first + 1), last + 1) }
 }
 

@@ -26,7 +26,7 @@ fn Machine.run_compiled(edit self, edit compiled: Compiled, input: [u8], steps: 
 
     engine.run(compiler.code, input, edit @memory, edit @memory_labels, edit @pending.words)
     op = compiler.code[engine.next]
-    if engine.finish(op, @memory, @memory_labels, edit @pending) { continue }
+    if engine.finish(op, @memory, @memory_labels, edit @pending, @store) { continue }
 
     @take_output(edit engine)
     match op {

@@ -1,6 +1,6 @@
 // Runs compiled code.
 
-import ../labels { LabelSet }
+import ../labels { LabelSet, LabelStore }
 import ./ops { Jump, Load, Op, Store, Sum, InWindow, slot_count, window_size, window_slot }
 import ./pending { Pending, Taint, clean }
 import ./term { Term }
@@ -311,20 +311,23 @@ pub fn Engine.finish(
   memory: [u8],
   memory_taints: [Taint],
   edit unions: Pending,
+  store: LabelStore,
 ) -> Bool {
   match op.unfused() {
-    :union(union) => @taints[union.target] = unions.union(@taints[union.left], @taints[union.right])
-    :add_input(add) => @taints[add.target] = unions.union(@taints[add.left], @taint_of(add.input))
+    :union(union) =>
+      @taints[union.target] = unions.union(@taints[union.left], @taints[union.right], store)
+    :add_input(add) =>
+      @taints[add.target] = unions.union(@taints[add.left], @taint_of(add.input), store)
     :load32_tainted(load) => {
       start = words.inside(memory, @term(load.address), 4) else return false
       lanes = words.by_lane(lane => memory_taints[start + lane])
-      @taints[load.taint] = words.whole(lanes, (a, b) => unions.union(a, b))
+      @taints[load.taint] = words.whole(lanes, (a, b) => unions.union(a, b, store))
       @last = @put(load.target, memory.load_le32(start))
     }
     :shift_lanes(shift) => {
       word = words.by_lane(lane => @taints[shift.lanes[lane]])
       distance = @term(shift.distance) % 32
-      lanes = words.shifted(shift.shift, word, distance, clean, (a, b) => unions.union(a, b))
+      lanes = words.shifted(shift.shift, word, distance, clean, (a, b) => unions.union(a, b, store))
       for lane, taint in lanes { @taints[shift.first + lane] = taint }
     }
     else => return false

@@ -34,11 +34,11 @@ test "it stops at a union that needs a note, at a write of one, and outside the 
   var engine = Engine { input_at: 5 }, unions = Pending.new()
   engine.taints[0] = pending.of_input(1, 1)
   engine.run_on(code, [], edit unions)
-  expect engine.next == 0 and engine.finish(code[0], [], [], edit unions)
+  expect engine.next == 0 and engine.finish(code[0], [], [], edit unions, LabelStore.new(0))
   engine.run_on(code, [], edit unions)
   expect engine.next == 1 and engine.written == 0
   engine.taints[70] = engine.taints[clean_slot]
   engine.run_on(code, [], edit unions)
   expect (engine.next, engine.written, engine.last) == (3, 1, 8)
-  expect not engine.finish(code[3], [], [], edit unions)
+  expect not engine.finish(code[3], [], [], edit unions, LabelStore.new(0))
 }

@@ -54,6 +54,8 @@ fn random_ops(edit rng: Rng) -> List<Op> {
   }
 }
 
+fn no_sets() -> labels.LabelStore { labels.LabelStore.new(0) }
+
 data State { engine: Engine, memory: List<u8>, taints: List<Taint>, unions: Pending }
 
 // Its taints are clean, ranges, and totals whose notes have room for more.
@@ -62,7 +64,7 @@ fn random_state(edit rng: Rng) -> State {
   for first in [u32(3), 4] {
     var total = pending.clean
     for half in 0..3 {
-      total = unions.union(total, pending.of_input(1, first + u32(2 * half)))
+      total = unions.union(total, pending.of_input(1, first + u32(2 * half)), no_sets())
     }
 
     choices.push(total)
@@ -82,7 +84,8 @@ fn State.after(self, code: [Op]) -> State {
   loop {
     state.engine.run(code, [], edit state.memory, edit state.taints, edit state.unions.words)
     op = code[state.engine.next]
-    if not state.engine.finish(op, state.memory, state.taints, edit state.unions) { return state }
+    is_finished = state.engine.finish(op, state.memory, state.taints, edit state.unions, no_sets())
+    if not is_finished { return state }
   }
 }
 

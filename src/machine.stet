@@ -391,7 +391,7 @@ inline fn Machine.sum_lanes(edit self, left: Lanes, right: Lanes) -> Lanes {
   }
 
   words.arithmetic(left, right, (a, b) => {
-    union = @pending.union(a, b)
+    union = @pending.union(a, b, @store)
     prove if (old self).can_unite(left, right) {
       @keeps_notes(old self) and @pending.is_union(a, b, union, @store)
     }
@@ -410,7 +410,7 @@ inline fn Machine.bytewise(edit self, left: Lanes, right: Lanes) -> Lanes {
     }
   }
 
-  words.bytewise(left, right, (a, b) => @pending.union(a, b))
+  words.bytewise(left, right, (a, b) => @pending.union(a, b, @store))
 }
 
 inline fn Machine.combine(edit self, instruction: Instruction, value: u32) {
@@ -470,7 +470,7 @@ inline fn Machine.shifted_lanes(
   prove @knows(clean) and every label: Int { not @has(clean, label) }
   words.shifted(shift, lanes, distance, clean, (a, b) => {
     prove if (old self).can_unite(lanes, lanes) { (old self).knows(a) and (old self).knows(b) }
-    union = @pending.union(a, b)
+    union = @pending.union(a, b, @store)
     prove if (old self).can_unite(lanes, lanes) {
       @keeps_notes(old self) and @knows(union) and every label: Int {
         @has(union, label) == ((old self).has(a, label) or (old self).has(b, label))
@@ -544,7 +544,7 @@ inline fn Machine.with_index(
   }
 
   if not @include_indexes { return lanes }
-  of_index = words.whole(@lanes[instruction.base], (a, b) => @pending.union(a, b))
+  of_index = words.whole(@lanes[instruction.base], (a, b) => @pending.union(a, b, @store))
   var indexed = lanes
   for lane in 0..width {
     invariant if (old self).can_unite(lanes, old @lanes[instruction.base]) {
@@ -563,7 +563,7 @@ inline fn Machine.with_index(
         }
     }
 
-    indexed[lane] = @pending.union(lanes[lane], of_index)
+    indexed[lane] = @pending.union(lanes[lane], of_index, @store)
   }
 
   indexed

@@ -5,10 +5,14 @@
 //
 // A note has two operands, and room for ranges that are added to them later, in rising order.
 // That's how a total grows as a program reads its input, and it takes two bytes for each label.
+//
+// A note whose gaps are all near its end also has an outline, which lists its labels. That shows
+// when a union's gaps have closed, and then it's just a range, with no history to go through.
 
 part proofs/pending, proofs/settling
 
 import ../labels { Full, LabelSet, LabelStore, end_in, pack, size_in }
+import ./ragged { Ragged }
 import ./spans { Collector, Span }
 
 // A LabelSet, or a pending union. That has a size below `labels.stored`, which is minus the
@@ -40,6 +44,10 @@ pub const max_words = 1 << 30
 
 const recent_count = 256
 
+// An outline is kept until about this many more words are made, which is time for a hash to mix in
+// a block.
+const outline_count = 8192
+
 // Storing a note's operands takes about as long as this many searches through it, and takes memory
 // for good. So it's put off until they've been made.
 const max_visits = 32
@@ -67,11 +75,15 @@ type Note {
 
 type Recent { left: Taint = clean, right: Taint = clean, union: Taint = clean }
 
+// The labels of a note's first union, before any of its words.
+type Outline { union: Taint, labels: Ragged }
+
 pub type Pending {
   pub words: List<u16> = [],
   notes: List<Note> = [],     // In the order of their words.
   positions: List<u32> = [],  // A copy of each note's position, which is quicker to search.
   recent: List<Recent> = [],
+  outlines: List<Outline?> = [],         // By position, modulo `outline_count`.
   blocks: Map<Taint, LabelSet> = Map(),  // The stored unions at the ends of blocks.
   searches: Size = 0,
 }
@@ -124,9 +136,14 @@ pub spec fn Pending.is_sound(self, store: LabelStore) -> Bool {
   @is_laid_out()
     and (every index in 0..@notes.size { @is_sound_note(@notes[index], store) })
     and @has_sound_blocks(store)
+    and @has_sound_outlines(store)
     and every slot in 0..@recent.size {
       @is_union(@recent[slot].left, @recent[slot].right, @recent[slot].union, store)
     }
+}
+
+spec fn Pending.can_unite(self, a: Taint, b: Taint, store: LabelStore) -> Bool {
+  @is_sound(store) and @knows(a, store) and @knows(b, store)
 }
 
 // Whether a stored set has just a taint's labels.
@@ -157,19 +174,18 @@ pub fn Pending.clear(edit self) {
   @notes.clear()
   @positions.clear()
   @recent.clear()
+  @outlines.clear()
   @blocks.clear()
 }
 
-pub inline fn Pending.union(edit self, a: Taint, b: Taint) -> Taint {
-  claim every store: LabelStore {
-    if (old self).is_sound(store) and (old self).knows(a, store) and (old self).knows(b, store) {
-      @is_sound(store) and @keeps(store, old self, store) and @is_union(a, b, result, store)
-    }
+pub inline fn Pending.union(edit self, a: Taint, b: Taint, store: LabelStore) -> Taint {
+  claim if (old self).can_unite(a, b, store) {
+    @is_sound(store) and @keeps(store, old self, store) and @is_union(a, b, result, store)
   }
 
   quick = quick_union(edit @words, a, b)
   proof quick_union_is_right(old self, self, a, b, quick)
-  quick else @recall_or_note(a, b)
+  quick else @recall_or_note(a, b, store)
 }
 
 // Returns a union if it needs no new note.
@@ -244,24 +260,29 @@ inline fn put(edit words: [u16], position: Int, word: u16) -> Bool {
   true
 }
 
-fn Pending.recall_or_note(edit self, a: Taint, b: Taint) -> Taint {
+fn Pending.recall_or_note(edit self, a: Taint, b: Taint, store: LabelStore) -> Taint {
   proved require a != clean and b != clean
-  claim every store: LabelStore {
-    if (old self).is_sound(store) and (old self).knows(a, store) and (old self).knows(b, store) {
-      @is_sound(store) and @keeps(store, old self, store) and @is_union(a, b, result, store)
-    }
-  }
-
-  if @notes.is_empty() {
-    @words.grow_to(2, wall)  // Positions 0 and 1 would look like LabelSets.
-    @recent.grow_to(recent_count, Recent {})
+  claim if (old self).can_unite(a, b, store) {
+    @is_sound(store) and @keeps(store, old self, store) and @is_union(a, b, result, store)
   }
 
   // If there's a range, it goes on the right. If there are two, the later one does.
   is_reversed = (size_in(a.bits) > 0, end_in(a.bits)) > (size_in(b.bits) > 0, end_in(b.bits))
   (left, right) = if is_reversed { (b, a) } else { (a, b) }
   slot = Int(((left.bits +% right.bits.rotate_left(17)) *% 0x9e37_79b9_7f4a_7c15) >> 56)
-  if @recent[slot].left == left and @recent[slot].right == right { return @recent[slot].union }
+  if @recent.get(slot) is some(known) and known.left == left and known.right == right {
+    return known.union
+  }
+
+  outline = @ragged_union(left, right, store)
+  if outline?.as_span() is some(span) and labels.as_range(span.start, span.end - 1) is some(set) {
+    return Taint { bits: set.bits }
+  }
+
+  if @notes.is_empty() {
+    @words.grow_to(2, wall)  // Positions 0 and 1 would look like LabelSets.
+    @recent.grow_to(recent_count, Recent {})
+  }
 
   position = @words.size
   origin = if size_in(right.bits) > 0 { end_in(right.bits) } else { 0 }
@@ -272,15 +293,70 @@ fn Pending.recall_or_note(edit self, a: Taint, b: Taint) -> Taint {
   if room > 0 { @words.grow_by(room, vacant) }
   union = Taint { bits: pack(i32(-position), origin) }
   @recent[slot] = Recent { left, right, union }
-  prove every store: LabelStore {
-    if (old self).is_sound(store) and (old self).knows(a, store) and (old self).knows(b, store) {
-      @is_sound(store) and @keeps(store, old self, store) and @is_union(left, right, union, store)
-    }
-  } by {
+  proof if (old self).can_unite(a, b, store) {
     new_note_is_right(old self, self, Recent { left, right, union }, store)
   }
 
+  if outline is some(found) {
+    @keep_outline(Outline { union, labels: found }, proof_only(store))
+  }
+
   union
+}
+
+inline fn Pending.keep_outline(edit self, outline: Outline, store: ProofOnly<LabelStore>) {
+  claim if (old self).is_sound(store) and (old self).is_sound_outline(outline, store) {
+    @is_sound(store) and @keeps(store, old self, store)
+  }
+
+  slot = outline.union.position() % outline_count
+  @outlines.grow_to(slot + 1, none)
+  @outlines[slot] = outline
+  proof if (old self).is_sound(store) { keeps_all(old self, store, self, store) }
+}
+
+inline fn Pending.ragged_union(self, a: Taint, b: Taint, store: LabelStore) -> Ragged? {
+  claim if @can_unite(a, b, store) and result is some(found) {
+    every label: Int {
+      found.has(label) == (@has(a, label, store) or @has(b, label, store))
+    }
+  }
+
+  ragged.union(try @as_ragged(a, store), try @as_ragged(b, store))
+}
+
+// Returns a taint's labels, if they're at hand and its gaps are near its end.
+inline fn Pending.as_ragged(self, taint: Taint, store: LabelStore) -> Ragged? {
+  spec is_right = @is_sound(store) and @knows(taint, store)
+
+  claim if is_right and result is some(found) {
+    every label: Int { found.has(label) == @has(taint, label, store) }
+  }
+
+  if not taint.is_pending() { return store.as_ragged(LabelSet { bits: taint.bits }) }
+  proof note_is_sound(self, taint, store)
+  last = taint.position()
+  first = if @words[last] == wall { last } else { Int(@positions[@note_of(taint)]) }
+  outline = try (try @outlines.get(first % outline_count))
+  if outline.union.position() != first { return none }
+
+  proof note_is_sound(self, outline.union, store)
+  var found = outline.labels, end = end_in(outline.union.bits)
+  spec origin = end
+  for position in first + 1..last + 1 {
+    invariant if is_right {
+      end == origin + distance(@words, position - 1) and every label: Int {
+        found.has(label)
+          == (outline.labels.has(label) or words_have(@words, position - 1, origin, label))
+      }
+    }
+
+    span = span_after(end, @words[position])
+    if not found.add(span) { return none }
+    end = span.end
+  }
+
+  found
 }
 
 // A total that's still growing gets twice the room that it used in its last note.

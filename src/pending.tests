@@ -20,10 +20,10 @@ test "a settled union is the set that the store would have made at once" (seed: 
         - 1
         + (if end > size and rng.chance(0.1) { 0 } else { size })
       range = of_input(i32(size), u32(end))
-      taints.push(pending.union(taints[a], range))
+      taints.push(pending.union(taints[a], range, store))
       sets.push(store.union(sets[a], LabelSet { bits: range.bits }))
     } else {
-      taints.push(pending.union(taints[a], taints[b]))
+      taints.push(pending.union(taints[a], taints[b], store))
       sets.push(store.union(sets[a], sets[b]))
     }
 
@@ -46,33 +46,45 @@ test "a settled union is the set that the store would have made at once" (seed: 
 test "a growing total takes a word for each label, and stores no subtotal" {
   var pending = Pending.new(), store = LabelStore.new(20_000), even = clean, odd = clean
   for half in 0..10_000 {
-    even = pending.union(even, single(2 * half))
-    odd = pending.union(single(2 * half + 1), odd)
+    even = pending.union(even, single(2 * half), store)
+    odd = pending.union(single(2 * half + 1), odd, store)
   }
 
   expect pending.words.size < 21_100 and pending.note_count() < 60
-  all = pending.settle(pending.union(even, odd), edit store)
+  all = pending.settle(pending.union(even, odd, store), edit store)
   expect store.ranges(all) == [Range { start: 0, end: 20_000 }] and store.entry_count() == 0
 }
 
+test "a union whose gaps close is a range, even if it's made from a stored set" {
+  var pending = Pending.new(), store = LabelStore.new(2000), total = of_input(1000, 1000)
+  for label in 1001..1100 by 2 { total = pending.union(total, single(label), store) }
+  if each(false, true) {
+    total = Taint { bits: pending.settle(total, edit store).bits }
+    pending.clear()
+  }
+
+  for label in reverse 500..550 { total = pending.union(total, single(2 * label), store) }
+  expect total == of_input(1100, 1100)
+}
+
 test "a union that's asked for again is remembered" {
-  var pending = Pending.new(), total = clean
+  var pending = Pending.new(), store = LabelStore.new(300), total = clean
   for label in 0..100 {
-    grown = pending.union(total, single(3 * label))
-    expect pending.union(single(3 * label), total) == grown
-    expect pending.union(grown, single(3 * label)) == grown
+    grown = pending.union(total, single(3 * label), store)
+    expect pending.union(single(3 * label), total, store) == grown
+    expect pending.union(grown, single(3 * label), store) == grown
     total = grown
   }
 }
 
 test "unions that share a long history go through it only so many times" {
   var pending = Pending.new(), store = LabelStore.new(1000), total = clean
-  for label in reverse 0..200 { total = pending.union(total, single(2 * label)) }
+  for label in reverse 0..200 { total = pending.union(total, single(2 * label), store) }
   for label in 500..=500 + Int(max_visits) {
-    _ = pending.settle(pending.union(total, single(label)), edit store)
+    _ = pending.settle(pending.union(total, single(label), store), edit store)
   }
 
-  found = pending.search(pending.union(total, single(600)), proof_only(store))
+  found = pending.search(pending.union(total, single(600), store), proof_only(store))
   expect found.notes.size + found.shared.size == 2
 }
 
@@ -88,11 +100,13 @@ test "settling a subtotal doesn't redo the ones before it, in whatever order" (s
   extras = List.filled_by(rng.below(3), at => 2 * even.size + 2 * (3 - at))
   for leaf in 0..1200 {
     label = 128 * leaf + 2 * rng.below(64) + 1
-    (total, set) = (pending.union(total, single(label)), store.union(set, store.single(label)))
+    (total, set) =
+      (pending.union(total, single(label), store), store.union(set, store.single(label)))
     unions.push(total)
     expected.push(set)
     for extra in extras {
-      unions[leaf] = pending.union(unions[leaf], pending.union(single(0), single(extra)))
+      unions[leaf] =
+        pending.union(unions[leaf], pending.union(single(0), single(extra), store), store)
       expected[leaf] = store.union(expected[leaf], store.single(extra))
     }
   }

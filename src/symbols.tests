@@ -25,7 +25,9 @@ test "a symbol's ops work out the union that it stands for" (seed: u32) {
   var memory = List<u8>(), memory_taints = List<pending.Taint>()
   loop {
     machine.run(code, [], edit memory, edit memory_taints, edit unions.words)
-    if not machine.finish(code[machine.next], [], [], edit unions) { break }
+    if not machine.finish(code[machine.next], [], [], edit unions, labels.LabelStore.new(0)) {
+      break
+    }
   }
 
   for (slot, set) in checks {

@@ -103,6 +103,18 @@ spec fn Pending.has_sound_blocks(self, store: LabelStore) -> Bool {
   every taint, set in @blocks { @knows(taint, store) and @comes_to(taint, store, set, store) }
 }
 
+spec fn Pending.is_sound_outline(self, outline: Outline, store: LabelStore) -> Bool {
+  @knows(outline.union, store) and every label: Int {
+    outline.labels.has(label) == @has(outline.union, label, store)
+  }
+}
+
+spec fn Pending.has_sound_outlines(self, store: LabelStore) -> Bool {
+  every slot in 0..@outlines.size {
+    if @outlines[slot] is some(outline) { @is_sound_outline(outline, store) }
+  }
+}
+
 // Whether only vacant words have changed.
 pub spec fn only_fills(before: [u16], after: [u16]) -> Bool {
   before.size == after.size and keeps_words(before, after)
@@ -248,6 +260,7 @@ proof fn keeps_all(earlier: Pending, earlier_store: LabelStore, later: Pending, 
   }
 
   claim if identical(later.blocks, earlier.blocks) { later.has_sound_blocks(store) }
+  claim if later.outlines == earlier.outlines { later.has_sound_outlines(store) }
   claim every index in 0..earlier.notes.size {
     if later.notes[index].settled_at == earlier.notes[index].settled_at
         and later.notes[index].settled == earlier.notes[index].settled {
@@ -363,6 +376,7 @@ spec fn adds_note(before: Pending, after: Pending, added: Recent) -> Bool {
         + [Note { left: added.left, right: added.right, position: u32(position), origin }]
     and after.positions == before.positions + [u32(position)]
     and after.searches == before.searches
+    and after.outlines == before.outlines
     and identical(after.blocks, before.blocks)
     and before.words.is_prefix_of(after.words)
     and position < after.words.size

@@ -48,6 +48,10 @@ spec fn Pending.has_same_words(self, earlier: Pending) -> Bool {
   @words == earlier.words and @positions == earlier.positions
 }
 
+spec fn Pending.remembers_as(self, earlier: Pending) -> Bool {
+  @recent == earlier.recent and @outlines == earlier.outlines
+}
+
 // Whether it differs only in how much of it has been stored.
 spec fn Pending.grew_from(
   self,
@@ -83,7 +87,7 @@ proof fn growth_adds_up(
 proof fn grows(before: Pending, before_store: LabelStore, after: Pending, store: LabelStore) {
   require before.is_sound(before_store), after.follows(store, before, before_store)
   require after.has_same_words(before),
-    after.recent == before.recent,
+    after.remembers_as(before),
     after.notes.size == before.notes.size
   require every index in 0..after.notes.size {
     (note, was) = (after.notes[index], before.notes[index])
@@ -124,7 +128,7 @@ proof fn replacing_is_sound(
     }
 
   require after.has_same_words(before),
-    after.recent == before.recent,
+    after.remembers_as(before),
     after.searches == before.searches,
     identical(after.blocks, before.blocks)
   require after.notes == before.notes.with_item_at(index, Note {
@@ -151,7 +155,7 @@ proof fn settling_is_sound(
     before.comes_to(taint, store, set, store)
   require only_fills(before.words, after.words),
     after.positions == before.positions,
-    after.recent == before.recent,
+    after.remembers_as(before),
     after.searches == before.searches,
     identical(after.blocks, before.blocks)
   require after.notes == before.notes.with_item_at(before.index_of(taint), Note {
@@ -177,7 +181,7 @@ spec fn Pending.is_ready(self, taint: Taint) -> Bool {
 // Whether its notes differ only in their marks.
 spec fn Pending.differs_by_marks(self, earlier: Pending) -> Bool {
   @has_same_words(earlier)
-    and @recent == earlier.recent
+    and @remembers_as(earlier)
     and @notes.size == earlier.notes.size
     and every index in 0..@notes.size {
       note = @notes[index]
