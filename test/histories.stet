@@ -7,6 +7,7 @@ import tasks { Limits }
 
 const hash: [u8] = embed "histories/hash.asm"
 const sha256: [u8] = embed "histories/sha256.asm"
+const expected_counts: [u8] = embed "histories/table.asm"
 
 fn timed(name: Str, code: Str, input: [u8], limits: Limits) -> Machine {
   start = Clock.monotonic()
@@ -38,8 +39,16 @@ fn is_sha256_right() -> Bool {
     and all_have(machine, [Range { start: 0, end: 1_000_064 }])
 }
 
+fn is_table_right() -> Bool {
+  input = ("1,".repeat(999) + "1\n").repeat(1000)
+  limits = Limits { cpu: :total(6s), memory: 200 << 20 }
+  machine = timed("table", expected_counts.utf8_lossy(), input, limits)
+  machine.output == List.filled(1_000_000, u8(1))
+    and all_have(machine, List.filled_by(1_000_000, at => Range { start: 2 * at, end: 2 * at + 1 }))
+}
+
 fn main() -> u8 {
-  results = [is_hash_right(), is_sha256_right()]
+  results = [is_hash_right(), is_sha256_right(), is_table_right()]
   Console.print("Right: {results}")
   if results.has(false) { 1 } else { 0 }
 }
