@@ -173,3 +173,46 @@ test "a hash whose state has no gaps takes little time for each byte" (seed: u32
     expect hashed.sources(at) == [Range { start: 0, end: input.size }]
   }
 }
+
+// Reads a table of digits with a byte after each, and writes each cell's expected count. Its grand
+// total is kept as it goes or is added up afterward, and it may keep the counts to write later.
+fn random_table(edit rng: Rng, rows: Int, columns: Int) -> Text {
+  (part, count) = [("rows", rows), ("columns", columns)][rng.below(2)]
+  add_up = "move r3, 0  add: load32 r4, [{part} + r6]  add r3, r3, r4  add r6, r6, 4"
+  expected = [
+    "mul r4, r4, r5  div r4, r4, r3",
+    "div r4, r4, r3  mul r4, r4, r5",
+    "div r5, r5, r3  mul r4, r4, r5",
+  ][rng.below(3)]
+
+  is_kept = rng.chance(0.3)
+  """
+    space rows {4 * rows}  space columns {4 * columns}  space kept {rows * columns}
+    next: read r0, sums  add r3, r3, r0
+          load32 r4, [rows + r1]  add r4, r4, r0  store32 [rows + r1], r4
+          load32 r4, [columns + r2]  add r4, r4, r0  store32 [columns + r2], r4
+          read r0, sums  add r2, r2, 4  jump_lt r2, {4 * columns}, next
+          move r2, 0  add r1, r1, 4  jump next
+    sums: {if rng.chance(0.5) { "{add_up}  jump_lt r6, {4 * count}, add" } else { "" }}
+          move r1, 0
+    row:  move r2, 0
+    cell: load32 r4, [rows + r1]  load32 r5, [columns + r2]  {expected}
+          {if is_kept { "store8 [kept + r7], r4  add r7, r7, 1" } else { "write r4" }}
+          add r2, r2, 4  jump_lt r2, {4 * columns}, cell
+          add r1, r1, 4  jump_lt r1, {4 * rows}, row
+    show: jump_eq r8, r7, end  load8 r4, [kept + r8]  write r4  add r8, r8, 1  jump show
+    end:
+    """
+}
+
+test "bytes whose sources are all a grand total's take little time each" (seed: u32) {
+  var rng = random.new(seed)
+  rows = 10 + rng.below(90)
+  columns = 2000 / rows
+  cells = rows * columns
+  counts =
+    run_within(30us * cells, random_table(edit rng, rows, columns), List.filled(2 * cells, '1'))
+  expect counts.output.size == cells
+  expect counts.sources(0) == List.filled_by(cells, at => Range { start: 2 * at, end: 2 * at + 1 })
+  for at in 0..cells { expect counts.label_set(at) == counts.label_set(0) }
+}
