@@ -22,6 +22,9 @@ pub const max_sets = 0xffff_ffff
 // A larger leaf is quicker to build and list, but is copied whenever a label is added to it.
 const leaf_size = 64
 
+// A union of at most this many stored sets may be a formula's, with a grand total among them.
+const max_terms = 8
+
 pub type Count = Int where 0 <= it <= max_sets
 
 // Two sets from the same store are == exactly when they have the same labels. Nothing ties a set to
@@ -129,6 +132,7 @@ pub type LabelStore {
   unions: Map<(u64, u64), LabelSet> = Map(),  // Those that callers have asked for.
   merges: Map<List<Id>, LabelSet> = Map(),  // Those of entries, whose ids are in order.
   listings: Map<List<Id>, List<Span>> = Map(),  // Short unions that were listed, and not stored.
+  widest_terms: [u32; 16] = [0; 16],  // The widest of each of some recent unions, by id modulo 16.
   contents: ProofOnly<List<List<Span>>> = proof_only([]),  // All the ranges of each entry.
 }
   // No set is stored twice.
@@ -254,6 +258,7 @@ fn LabelStore.recall_or_unite(edit self, a: LabelSet, b: LabelSet) -> LabelSet f
 }
 
 // Works out the union of two sets, and doesn't remember it.
+// allow(may-not-terminate): `union_all` only comes back here for more than two sets.
 internal fn LabelStore.unite(edit self, a: LabelSet, b: LabelSet) -> LabelSet fails Full {
   require @is_own(a) and @is_own(b)
   claim if succeeds { is_union(@contents, a, b, result) }
@@ -285,10 +290,93 @@ internal fn LabelStore.union_all(edit self, sets: [LabelSet], loose: [Span] = []
   }
 
   var (ids, ranges) = @sort_out(sets)
+  if 2 < ids.size <= max_terms { @drop_parts(edit ids) }
   if ranges.is_empty() { return @merge(ids, Window { spans: loose }) }
   ranges.extend(loose)
   spans.put_in_order(edit ranges)
   @merge(ids, Window { spans: ranges })
+}
+
+// Drops the entries that the widest one has all of, if that's a large set that keeps coming up.
+// Each is then compared with it once, where a merge would read it again with each choice of the
+// others.
+fn LabelStore.drop_parts(edit self, edit ids: List<Id>) fails Full {
+  proved require are_inside(@contents, ids, 0, max_sets)
+  claim if succeeds {
+    are_inside(@contents, ids, 0, max_sets) and every label: Int {
+      any_has(@contents, ids, label) == any_has(old @contents, old ids, label)
+    }
+  }
+
+  widest = copy (ids.max_by(id => @entry(id).last - @entry(id).first) else return)
+  if @entry(widest).count <= leaf_size { return }
+  if replace(edit @widest_terms[widest % 16], widest) != widest { return }
+
+  for at in reverse 0..ids.size {
+    invariant at <= ids.size and ids.has(widest) and are_inside(old @contents, ids, 0, max_sets)
+    invariant @extends(old self) and every label: Int {
+      any_has(old @contents, ids, label) == any_has(old @contents, old ids, label)
+    }
+
+    if ids[at] != widest and @is_part(ids[at], widest) { _ = ids.remove(at) }
+  }
+}
+
+// Whether `whole` has all of `part`'s labels. If it has the first and the last, this works out
+// their union, which is remembered, and usually stores nothing.
+inline fn LabelStore.is_part(edit self, part: Id, whole: Id) -> Bool fails Full {
+  proved require part <= @contents.size and whole <= @contents.size
+  claim if succeeds and result {
+    every label: Int {
+      if entry_has(old @contents, part, label) { entry_has(old @contents, whole, label) }
+    }
+  }
+
+  (of_part, of_whole) = (@set_of_entry(part), @set_of_entry(whole))
+  if @unions.get(union_key(of_whole, of_part)) is some(known) { return known == of_whole }
+  for label in [@entry(part).last, @entry(part).first] {
+    if not @has_all(whole, Window { spans: [Span { start: label, end: label + 1 }] }) {
+      return false
+    }
+  }
+
+  @recall_or_unite(of_whole, of_part) == of_whole
+}
+
+// Whether an entry has all of some loose spans' labels, which is quicker to find than their union.
+// allow(may-not-terminate): each level is within a block of labels half as large, so there are 32.
+fn LabelStore.has_all(self, id: Id, loose: Window) -> Bool {
+  proved require loose.is_tidy() and id <= @contents.size
+  claim if result {
+    every label: Int {
+      if loose.has(label) { entry_has(@contents, id, label) }
+    }
+  }
+
+  if loose.spans.is_empty() { return true }
+  (first, last) = (loose.first(), loose.last())
+  var inner = id
+
+  // allow(may-not-terminate): an entry's halves are older than it is.
+  loop {
+    invariant inner <= @contents.size and every label: Int {
+      if entry_has(@contents, inner, label) { entry_has(@contents, id, label) }
+    }
+
+    entry = @entry(inner)
+    if first < entry.first or entry.last < last { return false }
+    match entry.parts {
+      :leaf(at) => return loose.is_within(@spans[at..at + entry.count])
+      :halves(low, high) => {
+        middle = midpoint(entry.first, entry.last)
+        if first < middle <= last {
+          return @has_all(high, loose.from(middle)) and @has_all(low, loose.below(middle))
+        }
+
+        inner = if last < middle { low } else { high }
+      }
+    }
+  }
 }
 
 // Returns the entries of the sets that are stored, and the ranges of the others.
@@ -504,7 +592,10 @@ fn LabelStore.merge(edit self, take ids: List<Id>, loose: Window) -> LabelSet fa
 
   if ids.is_empty() { return @store_spans(loose) }
   @put_in_order(edit ids, loose)
-  if ids is [only] { return @add_spans(only, loose) }
+  if ids is [only] {
+    return if @has_all(only, loose) { @set_of_entry(only) } else { @add_spans(only, loose) }
+  }
+
   if not loose.spans.is_empty() { return @split_and_merge(ids, loose) }
   if @merges.get(ids) is some(known) { return known }
   union = @split_and_merge(ids, loose)

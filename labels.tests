@@ -113,6 +113,27 @@ test "large sets have one entry, however they're put together" (seed: u32) {
   store.expect_none_twice()
 }
 
+test "a union with a total that keeps coming up has every label, in the total or not" (seed: u32) {
+  var rng = random.new(seed), store = LabelStore.new(1000)
+  in_total = List.filled_by(1000, label => label).filter(label => label % 5 < 3)
+  total = store.set_of(in_total)
+
+  // Half of the parts have one label that may not be in the total, between two that are.
+  parts = List.filled_by(4, _ => {
+    List.filled_by(1 + rng.below(200), _ => in_total[rng.below(in_total.size)])
+      + if rng.chance(0.5) { [rng.below(1000)] } else { [1] }
+  })
+
+  sets = parts.map(part => store.set_of(part))
+  for _ in 0..8 {
+    (a, b, extra) = (rng.below(4), rng.below(4), rng.below(1000))
+    union = store.union_all([sets[a], total, sets[b], store.single(extra)])
+    expect store.ranges(union) == ranges_of(Set.of(in_total + parts[a] + parts[b] + [extra]))
+  }
+
+  store.expect_none_twice()
+}
+
 test "a set whose gaps are filled is a range again" {
   var store = LabelStore.new(1000)
   even = store.set_of(List.filled_by(500, i => 2 * i))

@@ -72,6 +72,20 @@ pub fn Window.covers(self, first: u32, last: u32) -> Bool {
   @spans.size == 1 and @first() <= first and last <= @last()
 }
 
+// Whether some tidy spans have all of its labels.
+pub fn Window.is_within(self, others: [Span]) -> Bool {
+  claim if result {
+    every label: Int { if @has(label) { has(others, label) } }
+  }
+
+  @spans.all(span => {
+    part = @clip(span)
+    others.get(others.partition_point(other => other.end < part.end)) is some(around)
+      and around.start <= part.start
+      and part.end <= around.end
+  })
+}
+
 pub fn Window.clip(self, span: Span) -> Span {
   Span { start: max(span.start, @start), end: min(span.end, @end) }
 }
