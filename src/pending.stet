@@ -57,6 +57,11 @@ const max_visits = 32
 const max_reads = max_visits + 4
 const block_size = 16
 
+// A union that new ones keep being made from, such as a grand total, is stored by itself once it
+// has been searched through again this many times, unless it has very few ranges and notes.
+const max_reuses = 2
+const small_search = 32
+
 type Note {
   left: Taint,
   right: Taint,   // Clean once the two have been replaced by their union.
@@ -71,6 +76,7 @@ type Note {
   search: Int = 0,
   needed: Taint = clean,
   visits: u8 = 0,  // How many times its words have been read, up to `max_reads`.
+  reuses: u8 = 0,  // How many times new notes have led back to `needed`, up to `max_reuses`.
 }
 
 type Recent { left: Taint = clean, right: Taint = clean, union: Taint = clean }
@@ -394,7 +400,8 @@ inline fn Pending.words_of(self, note: Note, union: Taint) -> [u16] {
 }
 
 // Works out a taint's labels, and stores them.
-pub fn Pending.settle(edit self, taint: Taint, edit store: LabelStore) -> LabelSet fails Full {
+pub inline fn Pending.settle(edit self, taint: Taint, edit store: LabelStore) -> LabelSet
+    fails Full {
   spec is_right = (old self).is_sound(old store) and (old self).knows(taint, old store)
 
   claim store.extends(old store)
@@ -404,11 +411,36 @@ pub fn Pending.settle(edit self, taint: Taint, edit store: LabelStore) -> LabelS
       and (old self).comes_to(taint, old store, result, store)
   }
 
+  var reused = clean
+  set = @settle_alone(taint, edit reused, edit store)
+  spec before_store = store
+  if reused != clean { _ = @settle_alone(copy reused, edit reused, edit store) }
+  proof labels.extending_keeps_sets(before_store, store)
+  set
+}
+
+// The same, but it only names any reused union that's worth storing too.
+fn Pending.settle_alone(
+  edit self,
+  taint: Taint,
+  edit reused: Taint,
+  edit store: LabelStore,
+) -> LabelSet fails Full {
+  spec is_right = (old self).is_sound(old store) and (old self).knows(taint, old store)
+
+  claim store.extends(old store)
+  claim if is_right and succeeds {
+    @is_sound(store)
+      and @keeps(store, old self, old store)
+      and (old self).comes_to(taint, old store, result, store)
+      and (reused == old reused or (old self).knows(reused, old store))
+  }
+
   if not taint.is_pending() { return LabelSet { bits: taint.bits } }
   index = @note_of(taint)
   if @notes[index].settled_at == taint.position() { return @notes[index].settled }
 
-  set = @work_out(taint, @notes[index], edit store)
+  set = @work_out(taint, @notes[index], edit reused, edit store)
   spec worked_out = self
   (@notes[index].settled_at, @notes[index].settled) = (u32(taint.position()), set)
 
@@ -418,8 +450,13 @@ pub fn Pending.settle(edit self, taint: Taint, edit store: LabelStore) -> LabelS
   set
 }
 
-fn Pending.work_out(edit self, taint: Taint, note: Note, edit store: LabelStore) -> LabelSet
-    fails Full {
+fn Pending.work_out(
+  edit self,
+  taint: Taint,
+  note: Note,
+  edit reused: Taint,
+  edit store: LabelStore,
+) -> LabelSet fails Full {
   spec is_right = (old self).is_sound(old store) and (old self).knows(taint, old store)
 
   proved require taint.is_pending()
@@ -430,6 +467,7 @@ fn Pending.work_out(edit self, taint: Taint, note: Note, edit store: LabelStore)
       and @keeps(store, old self, old store)
       and (old self).comes_to(taint, old store, result, store)
       and @has_same_words(old self)
+      and (reused == old reused or (old self).knows(reused, old store))
   }
 
   // There's nothing to search for if a program writes each union as soon as it has made it.
@@ -446,7 +484,10 @@ fn Pending.work_out(edit self, taint: Taint, note: Note, edit store: LabelStore)
   spec all = found
   var sets = take found.sets
   proof if is_right { marking_is_sound(old self, self, store) }
+  note_count = found.notes.size
   var loose = @spans_of(take found.notes, proof_only(store))
+  is_large = note_count + loose.size > small_search or not found.shared.is_empty()
+  if is_large and found.reused != clean { reused = found.reused }
   prove if is_right {
     every label: Int {
       spans.has(loose, label) == (old self).marked_have(searched.notes, all.notes, label)
@@ -514,6 +555,7 @@ pub fn Pending.settle_each(edit self, edit taints: [Taint], edit store: LabelSto
     }
   }
 
+  var reused = clean  // The notes are about to be dropped, so it's ignored.
   for done, edit taint in taints {
     invariant store.extends(old store)
       and every at in done..taints.size { taints[at] == (old taints)[at] }
@@ -524,15 +566,23 @@ pub fn Pending.settle_each(edit self, edit taints: [Taint], edit store: LabelSto
     }
 
     spec before_store = store
-    if taint.is_pending() { taint = Taint { bits: @settle(taint, edit store).bits } }
+    if taint.is_pending() {
+      taint = Taint { bits: @settle_alone(taint, edit reused, edit store).bits }
+    }
+
     proof labels.extending_keeps_sets(before_store, store)
   }
 }
 
 // What a union is made of: some sets, the ranges in some notes, and a union from each note that
 // many earlier searches have been through. A note's ranges are its words, and its right operand if
-// that's one.
-type Found { sets: List<LabelSet> = [], notes: List<Int> = [], shared: List<Int> = [] }
+// that's one. `reused` is a union on the way that has reached `max_reuses`, or is clean.
+type Found {
+  sets: List<LabelSet> = [],
+  notes: List<Int> = [],
+  shared: List<Int> = [],
+  reused: Taint = clean,
+}
 
 fn Pending.search(edit self, root: Taint, store: ProofOnly<LabelStore>) -> Found {
   spec is_right = (old self).is_sound(store) and (old self).knows(root, store)
@@ -541,8 +591,15 @@ fn Pending.search(edit self, root: Taint, store: ProofOnly<LabelStore>) -> Found
     @differs_by_marks(old self) and (old self).is_made_of(root, result, @notes, store)
   }
 
+  claim if is_right {
+    result.reused == clean or (old self).knows(result.reused, store)
+  }
+
   @searches += 1
   var found = Found {}, waiting: List<Taint> = [root]
+
+  // From this place in `waiting` on, it's among notes that an earlier search has been through.
+  var revisits_from = Int.max_value()
 
   // allow(may-not-terminate): a note's operands are only added the first time that it's reached.
   while waiting.pop() is some(taint) {
@@ -553,6 +610,11 @@ fn Pending.search(edit self, root: Taint, store: ProofOnly<LabelStore>) -> Found
       (old self).misses_nothing(root, found, waiting, @notes, store)
     }
 
+    invariant if is_right {
+      found.reused == clean or (old self).knows(found.reused, store)
+    }
+
+    if waiting.size < revisits_from { revisits_from = Int.max_value() }
     proof note_is_sound(old self, taint, store)
     if not taint.is_pending() {
       found.sets.push(LabelSet { bits: taint.bits })
@@ -567,6 +629,12 @@ fn Pending.search(edit self, root: Taint, store: ProofOnly<LabelStore>) -> Found
     } else if note.search == @searches {
       if position > note.needed.position() { note.needed = taint }
     } else {
+      if note.visits > 0 and waiting.size < revisits_from {
+        revisits_from = waiting.size
+        note.reuses = if note.needed == taint { min(note.reuses + 1, max_reuses) } else { 0 }
+        if note.reuses == max_reuses { found.reused = taint }
+      }
+
       // Going through the same notes for each of many unions would take quadratic time.
       if note.visits >= max_visits {
         found.shared.push(index)

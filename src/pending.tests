@@ -80,12 +80,23 @@ test "a union that's asked for again is remembered" {
 test "unions that share a long history go through it only so many times" {
   var pending = Pending.new(), store = LabelStore.new(1000), total = clean
   for label in reverse 0..200 { total = pending.union(total, single(2 * label), store) }
-  for label in 500..=500 + Int(max_visits) {
-    _ = pending.settle(pending.union(total, single(label), store), edit store)
-  }
+  var held = List.filled_by(max_visits + 1, at => pending.union(total, single(500 + at), store))
+  pending.settle_each(edit held, edit store)
 
   found = pending.search(pending.union(total, single(600), store), proof_only(store))
   expect found.notes.size + found.shared.size == 2
+}
+
+test "a large union that new ones keep being made from is stored, and a small one isn't" {
+  (size, is_stored) = each((200, true), (5, false))
+  var pending = Pending.new(), store = LabelStore.new(1000), total = clean
+  for label in 0..size { total = pending.union(total, single(2 * label), store) }
+  for label in 0..=Int(max_reuses) {
+    expect pending.settled(total) is none
+    _ = pending.settle(pending.union(total, single(2 * label + 1), store), edit store)
+  }
+
+  expect (pending.settled(total) is not none) == is_stored
 }
 
 // In a test, a limit on CPU time counts calls and loop passes, so it's the same on any machine.

@@ -75,7 +75,9 @@ pub fn Window.covers(self, first: u32, last: u32) -> Bool {
 // Whether some tidy spans have all of its labels.
 pub fn Window.is_within(self, others: [Span]) -> Bool {
   claim if result {
-    every label: Int { if @has(label) { has(others, label) } }
+    every label: Int {
+      if @has(label) { has(others, label) }
+    }
   }
 
   @spans.all(span => {

@@ -190,6 +190,7 @@ spec fn Pending.differs_by_marks(self, earlier: Pending) -> Bool {
         search: note.search,
         needed: note.needed,
         visits: note.visits,
+        reuses: note.reuses,
       } and 0 <= note.search <= @searches
     }
 }
