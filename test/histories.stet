@@ -8,6 +8,7 @@ import tasks { Limits }
 const hash: [u8] = embed "histories/hash.asm"
 const sha256: [u8] = embed "histories/sha256.asm"
 const expected_counts: [u8] = embed "histories/table.asm"
+const picture: [u8] = embed "histories/picture.asm"
 
 fn timed(name: Str, code: Str, input: [u8], limits: Limits) -> Machine {
   start = Clock.monotonic()
@@ -47,8 +48,21 @@ fn is_table_right() -> Bool {
     and all_have(machine, List.filled_by(1_000_000, at => Range { start: 2 * at, end: 2 * at + 1 }))
 }
 
+// One byte has the limits that all of them have, and mustn't store more sets.
+fn is_picture_right() -> Bool {
+  (code, input) = (picture.utf8_lossy(), List.filled(288_000, u8(0)))
+  limits = Limits { cpu: :total(10s), memory: 450 << 20 }
+  all = timed("picture's every byte", code.replace("add r1,", "write r2  add r1,"), input, limits)
+  last = timed("picture's last byte", code, input, limits)
+  sources = List.filled_by(96_000, at => Range { start: 3 * at + 2, end: 3 * at + 3 })
+  last.output == [0]
+    and all_have(last, sources)
+    and all.sources(288_000) == sources
+    and last.label_entry_count() <= all.label_entry_count()
+}
+
 fn main() -> u8 {
-  results = [is_hash_right(), is_sha256_right(), is_table_right()]
+  results = [is_hash_right(), is_sha256_right(), is_table_right(), is_picture_right()]
   Console.print("Right: {results}")
   if results.has(false) { 1 } else { 0 }
 }
