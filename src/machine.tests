@@ -487,3 +487,40 @@ test "a compiled return takes little longer for leading to many places" {
 
   expect written == input.size
 }
+
+// Undoes a filter that predicts each byte from the same channel of the pixels to its left and above
+// it, and perhaps of the one after that. It writes the last byte.
+fn random_filter(edit rng: Rng, row_size: Int, channels: Int) -> Text {
+  var terms = List.filled_by(2 + rng.below(2), at => "load8 r3, [r1 + {at * channels}]")
+  terms.push("move r3, r0")
+  rng.shuffle(edit terms)
+  """
+    space row {row_size + 2 * channels}
+    next: read r0, end  move r2, 0  {terms.map(term => "{term}  add r2, r2, r3").join("\n")}
+          store8 [r1 + {channels}], r2  add r1, r1, 1  jump_lt r1, {row_size}, next
+          move r1, 0  jump next
+    end:  write r2
+    """
+}
+
+// Stores the notes every few rows, as a large picture's run does.
+fn trace_picture(text: Str, input: [u8]) -> Machine {
+  tasks.isolated(limits: tasks.Limits { cpu: :total(11us * input.size) }, () => {
+    var machine = Machine.new(assemble(text), copy input)
+    machine.max_notes = 3000
+    while not machine.run_for(1000) {}
+    machine
+  })
+}
+
+test "one byte of a picture is traced within the limit that all of them are" (seed: u32) {
+  var rng = random.new(seed)
+  channels = 1 + rng.below(4)
+  row_size = channels * (40 + rng.below(200 / channels))
+  input = rng.bytes(row_size * (2000 / row_size))
+  one = random_filter(edit rng, row_size, channels)
+  all = trace_picture(one.replace("add r1,", "write r2  add r1,"), input)
+  last = trace_picture(one, input)
+  expect last.sources(0) == all.sources(input.size)
+  expect last.label_entry_count() <= all.label_entry_count() * 11 / 10
+}
