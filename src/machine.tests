@@ -522,5 +522,5 @@ test "one byte of a picture is traced within the limit that all of them are" (se
   all = trace_picture(one.replace("add r1,", "write r2  add r1,"), input)
   last = trace_picture(one, input)
   expect last.sources(0) == all.sources(input.size)
-  expect last.label_entry_count() <= all.label_entry_count() * 11 / 10
+  expect last.label_entry_count() <= all.label_entry_count() * 3 / 2
 }

@@ -9,7 +9,7 @@
 // A note whose gaps are all near its end also has an outline, which lists its labels. That shows
 // when a union's gaps have closed, and then it's just a range, with no history to go through.
 
-part proofs/pending, proofs/settling
+part crossings, proofs/pending, proofs/settling
 
 import ../labels { Full, LabelSet, LabelStore, end_in, pack, size_in }
 import ./ragged { Ragged }
@@ -556,6 +556,13 @@ pub fn Pending.settle_each(edit self, edit taints: [Taint], edit store: LabelSto
   }
 
   var reused = clean  // The notes are about to be dropped, so it's ignored.
+  for crossing in @crossings(taints, proof_only(store)) {
+    invariant store.extends(old store)
+    invariant if is_right { @is_sound(store) and @keeps(store, old self, old store) }
+
+    _ = @settle_alone(crossing, edit reused, edit store)
+  }
+
   for done, edit taint in taints {
     invariant store.extends(old store)
       and every at in done..taints.size { taints[at] == (old taints)[at] }

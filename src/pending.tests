@@ -80,8 +80,10 @@ test "a union that's asked for again is remembered" {
 test "unions that share a long history go through it only so many times" {
   var pending = Pending.new(), store = LabelStore.new(1000), total = clean
   for label in reverse 0..200 { total = pending.union(total, single(2 * label), store) }
-  var held = List.filled_by(max_visits + 1, at => pending.union(total, single(500 + at), store))
-  pending.settle_each(edit held, edit store)
+  var reused = clean
+  for label in 500..=500 + Int(max_visits) {
+    _ = pending.settle_alone(pending.union(total, single(label), store), edit reused, edit store)
+  }
 
   found = pending.search(pending.union(total, single(600), store), proof_only(store))
   expect found.notes.size + found.shared.size == 2
@@ -97,6 +99,23 @@ test "a large union that new ones keep being made from is stored, and a small on
   }
 
   expect (pending.settled(total) is not none) == is_stored
+}
+
+test "histories are stored where they cross only if many of them do" {
+  (width, is_crowded) = each((32, false), (40, true), (200, true))
+  var pending = Pending.new(), store = LabelStore.new(1 << 20), row = List.filled(width + 1, clean)
+  for pixel in 0..4 * width {
+    at = pixel % width + 1
+    row[at] = pending.union(pending.union(row[at - 1], row[at], store), single(3 * pixel), store)
+  }
+
+  expect pending.crossings(row, proof_only(store)).is_empty() != is_crowded
+  pending.settle_each(edit row, edit store)
+  for at in 1..=width {
+    pixels = List.filled_by(4 * width, pixel => pixel).filter(pixel => pixel % width < at)
+    expect store.ranges(LabelSet { bits: row[at].bits })
+      == pixels.map(pixel => Range { start: 3 * pixel, end: 3 * pixel + 1 })
+  }
 }
 
 // In a test, a limit on CPU time counts calls and loop passes, so it's the same on any machine.

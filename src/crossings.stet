@@ -1,0 +1,92 @@
+// Chooses subtotals to store first, when many unions with overlapping histories are to be settled.
+//
+// Each pixel of a picture's row has most of the history of the one before. Searching from each in
+// turn would go through every note `max_visits` times, and then store it anyway. It's far quicker
+// to store each union where their histories cross, oldest first, since that's then a union of just
+// a few stored sets.
+
+part of pending
+
+// Each of the unions to be settled has one of this many bits. It's a prime, so that those of one
+// channel of a picture get all of them.
+const holder_bits = 61
+
+// Crossings are stored if at least one in this many is in more than `max_visits` histories.
+const crowded_share = 64
+
+// What a note is wanted for: the longest of its unions, the bits of the histories that it's in, and
+// whether it's wanted more than once or is itself to be settled.
+type Use {
+  longest: Taint = clean,
+  holders: u64 = 0,
+  is_repeated: Bool = false,
+  is_held: Bool = false,
+}
+
+spec fn Pending.knows_uses(self, uses: [Use], store: LabelStore) -> Bool {
+  every at in 0..uses.size { uses[at].longest == clean or @knows(uses[at].longest, store) }
+}
+
+// Returns the unions where these taints' histories cross, oldest first. It returns none if few
+// would be searched through too often, since a search takes no memory.
+fn Pending.crossings(self, held: [Taint], store: ProofOnly<LabelStore>) -> List<Taint> {
+  spec is_right = @is_sound(store) and every taint in held { @knows(taint, store) }
+
+  claim if is_right {
+    every taint in result { @knows(taint, store) }
+  }
+
+  if held.count(taint => taint.is_pending()) <= max_visits { return [] }
+  var uses = List.filled(@notes.size, Use {}), held_count = 0
+  for taint in held {
+    invariant if is_right { @knows_uses(uses, store) }
+
+    if not taint.is_pending() { continue }
+    edit use = uses[@note_of(taint)]
+    if not use.is_held {
+      (use.holders, held_count) = (holder_bit(held_count), held_count + 1)
+    }
+
+    (use.is_held, use.longest) = (true, longer_of(use.longest, taint))
+  }
+
+  var found = List<Taint>(), crowded = 0
+  for index in reverse 0..@notes.size {
+    invariant if is_right {
+      @knows_uses(uses, store) and every taint in found { @knows(taint, store) }
+    }
+
+    (note, use) = (@notes[index], copy uses[index])
+    if use.longest == clean or note.settled_at == use.longest.position() { continue }
+    var holders = use.holders
+    if use.is_repeated and holders.count_ones() > 1 {
+      found.push(use.longest)
+      if holders.count_ones() > max_visits {
+        crowded += 1
+
+        // This one has to be stored anyway, and searches will stop there.
+        if use.is_held { holders = holder_bit(index) }
+      }
+    }
+
+    prove if is_right { @is_sound_note(note, store) }
+    @add_use(edit uses, note.left, holders)
+    @add_use(edit uses, note.right, holders)
+  }
+
+  if crowded * crowded_share < found.size { return [] }
+  found.reversed()
+}
+
+inline fn Pending.add_use(self, edit uses: [Use], operand: Taint, holders: u64) {
+  if not operand.is_pending() { return }
+  edit use = uses[@note_of(operand)]
+  use.is_repeated = use.longest != clean
+  (use.holders, use.longest) = (use.holders | holders, longer_of(use.longest, operand))
+}
+
+inline fn holder_bit(number: Size) -> u64 { u64(1) << (number % holder_bits) }
+
+inline fn longer_of(a: Taint, b: Taint) -> Taint {
+  if a.position() > b.position() { a } else { b }
+}
