@@ -385,6 +385,16 @@ inline fn Pending.note_of(self, taint: Taint) -> Int {
   start + @positions[start..].partition_point(wall_at => wall_at <= position) - 1
 }
 
+// The same, but it looks first among the notes around this one.
+inline fn Pending.note_near(self, taint: Taint, near: Int) -> Int {
+  claim if @is_laid_out() and @is_noted(taint) { result == @index_of(taint) }
+
+  position = taint.position()
+  (start, end) = (max(near - 64, 0), min(near + 64, @positions.size))
+  if @positions[start] > position or @positions[end - 1] < position { return @note_of(taint) }
+  start + @positions[start..end].partition_point(wall_at => wall_at <= position) - 1
+}
+
 // Returns the range that a word adds to a total that ends here.
 inline fn span_after(end: u32, word: u16) -> Span {
   if word <= longer {
@@ -603,7 +613,7 @@ fn Pending.search(edit self, root: Taint, store: ProofOnly<LabelStore>) -> Found
   }
 
   @searches += 1
-  var found = Found {}, waiting: List<Taint> = [root]
+  var found = Found {}, waiting: List<Taint> = [root], near = @notes.size
 
   // From this place in `waiting` on, it's among notes that an earlier search has been through.
   var revisits_from = Int.max_value()
@@ -628,7 +638,8 @@ fn Pending.search(edit self, root: Taint, store: ProofOnly<LabelStore>) -> Found
       continue
     }
 
-    (index, position) = (@note_of(taint), u32(taint.position()))
+    (index, position) = (@note_near(taint, near), u32(taint.position()))
+    near = index
     prove if is_right { index == (old self).index_of(taint) }
     edit note = @notes[index]
     if note.settled_at == position {
