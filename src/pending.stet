@@ -90,6 +90,7 @@ pub type Pending {
   positions: List<u32> = [],  // A copy of each note's position, which is quicker to search.
   recent: List<Recent> = [],
   outlines: List<Outline?> = [],         // By position, modulo `outline_count`.
+  last_outlined: Size = 0,               // The position of the newest.
   blocks: Map<Taint, LabelSet> = Map(),  // The stored unions at the ends of blocks.
   searches: Size = 0,
 }
@@ -181,6 +182,7 @@ pub fn Pending.clear(edit self) {
   @positions.clear()
   @recent.clear()
   @outlines.clear()
+  @last_outlined = 0
   @blocks.clear()
 }
 
@@ -318,14 +320,22 @@ inline fn Pending.keep_outline(edit self, outline: Outline, store: ProofOnly<Lab
   slot = outline.union.position() % outline_count
   @outlines.grow_to(slot + 1, none)
   @outlines[slot] = outline
+  @last_outlined = outline.union.position()
   proof if (old self).is_sound(store) { keeps_all(old self, store, self, store) }
 }
 
+// If `a` is a range, `b` is a later one.
 inline fn Pending.ragged_union(self, a: Taint, b: Taint, store: LabelStore) -> Ragged? {
   claim if @can_unite(a, b, store) and result is some(found) {
     every label: Int {
       found.has(label) == (@has(a, label, store) or @has(b, label, store))
     }
+  }
+
+  // Two ranges that are far apart are common, and this is quicker for them.
+  if size_in(a.bits) > 0
+      and Int(end_in(b.bits)) - size_in(b.bits) > Int(end_in(a.bits)) + ragged.reach {
+    return none
   }
 
   ragged.union(try @as_ragged(a, store), try @as_ragged(b, store))
@@ -342,6 +352,7 @@ inline fn Pending.as_ragged(self, taint: Taint, store: LabelStore) -> Ragged? {
   if not taint.is_pending() { return store.as_ragged(LabelSet { bits: taint.bits }) }
   proof note_is_sound(self, taint, store)
   last = taint.position()
+  if last > @last_outlined + max_room { return none }
   first = if @words[last] == wall { last } else { Int(@positions[@note_of(taint)]) }
   outline = try (try @outlines.get(first % outline_count))
   if outline.union.position() != first { return none }

@@ -8,6 +8,9 @@ import ./spans { Span }
 // This leaves room for the 193 labels from the first gap on, or more.
 const word_count = 4
 
+// No label is this far past the first gap.
+pub const reach = 64 * word_count
+
 // The labels from `start` up to `gap`, and those whose bits are set. The bits begin at the last
 // multiple of 64 that isn't past `gap`.
 pub type Ragged { start: u32, gap: u32, end: u32, bits: [u64; word_count] = [0; word_count] }
