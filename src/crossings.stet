@@ -27,27 +27,55 @@ spec fn Pending.knows_uses(self, uses: [Use], store: LabelStore) -> Bool {
   every at in 0..uses.size { uses[at].longest == clean or @knows(uses[at].longest, store) }
 }
 
+spec fn Pending.knows_held(
+  self,
+  registers: [[Taint; 4]],
+  memory: [Taint],
+  store: LabelStore,
+) -> Bool {
+  (every at in 0..registers.size {
+    every lane in 0..4 { @knows(registers[at][lane], store) }
+  }) and every taint in memory { @knows(taint, store) }
+}
+
+// Gets ready for all of a machine's taints to be settled.
+pub fn Pending.settle_crossings(
+  edit self,
+  registers: [[Taint; 4]],
+  memory: [Taint],
+  edit store: LabelStore,
+) fails Full {
+  spec is_right =
+    (old self).is_sound(old store) and (old self).knows_held(registers, memory, old store)
+
+  claim store.extends(old store)
+  claim if is_right and succeeds { @is_sound(store) and @keeps(store, old self, old store) }
+
+  var unions = @crossings(registers, memory, proof_only(store))
+  @settle_each(edit unions, edit store)
+}
+
 // Returns the unions where these taints' histories cross, oldest first. It returns none if few
 // would be searched through too often, since a search takes no memory.
-fn Pending.crossings(self, held: [Taint], store: ProofOnly<LabelStore>) -> List<Taint> {
-  spec is_right = @is_sound(store) and every taint in held { @knows(taint, store) }
+fn Pending.crossings(
+  self,
+  registers: [[Taint; 4]],
+  memory: [Taint],
+  store: ProofOnly<LabelStore>,
+) -> List<Taint> {
+  spec is_right = @is_sound(store) and @knows_held(registers, memory, store)
 
   claim if is_right {
     every taint in result { @knows(taint, store) }
   }
 
-  if held.count(taint => taint.is_pending()) <= max_visits { return [] }
-  var uses = List.filled(@notes.size, Use {}), held_count = 0
-  for taint in held {
+  if memory.count(taint => taint.is_pending()) <= max_visits { return [] }
+  var uses = List.filled(@notes.size, Use {}), held_count: Size = 0
+  @add_held(edit uses, edit held_count, memory, store)
+  for lanes in registers {
     invariant if is_right { @knows_uses(uses, store) }
 
-    if not taint.is_pending() { continue }
-    edit use = uses[@note_of(taint)]
-    if not use.is_held {
-      (use.holders, held_count) = (holder_bit(held_count), held_count + 1)
-    }
-
-    (use.is_held, use.longest) = (true, longer_of(use.longest, taint))
+    @add_held(edit uses, edit held_count, lanes, store)
   }
 
   var found = List<Taint>(), crowded = 0
@@ -76,6 +104,28 @@ fn Pending.crossings(self, held: [Taint], store: ProofOnly<LabelStore>) -> List<
 
   if crowded * crowded_share < found.size { return [] }
   found.reversed()
+}
+
+// Gives the next bit to each of these taints' notes that has none yet.
+fn Pending.add_held(
+  self,
+  edit uses: [Use],
+  edit count: Size,
+  held: [Taint],
+  store: ProofOnly<LabelStore>,
+) {
+  spec is_right = @knows_uses(old uses, store) and every taint in held { @knows(taint, store) }
+
+  claim if is_right { @knows_uses(uses, store) }
+
+  for taint in held {
+    invariant if is_right { @knows_uses(uses, store) }
+
+    if not taint.is_pending() { continue }
+    edit use = uses[@note_of(taint)]
+    if not use.is_held { (use.holders, count) = (holder_bit(count), count + 1) }
+    (use.is_held, use.longest) = (true, longer_of(use.longest, taint))
+  }
 }
 
 inline fn Pending.add_use(self, edit uses: [Use], operand: Taint, holders: u64) {

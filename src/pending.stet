@@ -577,13 +577,6 @@ pub fn Pending.settle_each(edit self, edit taints: [Taint], edit store: LabelSto
   }
 
   var reused = clean  // The notes are about to be dropped, so it's ignored.
-  for crossing in @crossings(taints, proof_only(store)) {
-    invariant store.extends(old store)
-    invariant if is_right { @is_sound(store) and @keeps(store, old self, old store) }
-
-    _ = @settle_alone(crossing, edit reused, edit store)
-  }
-
   for done, edit taint in taints {
     invariant store.extends(old store)
       and every at in done..taints.size { taints[at] == (old taints)[at] }

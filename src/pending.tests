@@ -109,7 +109,8 @@ test "histories are stored where they cross only if many of them do" {
     row[at] = pending.union(pending.union(row[at - 1], row[at], store), single(3 * pixel), store)
   }
 
-  expect pending.crossings(row, proof_only(store)).is_empty() != is_crowded
+  expect pending.crossings([], row, proof_only(store)).is_empty() != is_crowded
+  pending.settle_crossings([], row, edit store)
   pending.settle_each(edit row, edit store)
   for at in 1..=width {
     pixels = List.filled_by(4 * width, pixel => pixel).filter(pixel => pixel % width < at)
