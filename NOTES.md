@@ -26,6 +26,8 @@ None.
     as it would have. It takes no entry, and is never refused for want of one.
 15. A program means the same, and has the same line numbers, whichever of the three line ends it
     uses.
+16. Speed costs no exactness: however a union is put off or worked out, every byte has just the
+    sources that the rules give it.
 
 ## Other rules
 - Each byte of a sum has the sources of both operands. So a sum's low byte lists the operands' high
@@ -50,9 +52,13 @@ None.
 - `label_entry_count` and `max_label_entries` count only stored sets. A set with no gaps takes no
   entry, and nor does a union that's still a note, so the limit is usually reached at a `write`. It
   can also be reached at any other line, when the machine stores what its notes hold. Subtotals that
-  are stored on the way count too, even if what's written has no gaps. Remembered unions don't.
+  are stored on the way count too, even if what's written has no gaps, and so does a large total
+  that's stored because several writes had it. Remembered unions and answers don't.
 - The notes' memory has no option, but stays in proportion to the input and the declared memory,
   plus what about 130,000 instructions can add.
+- A hash with a schedule takes seconds for a few megabytes if its sources are one range, and so do a
+  table's expected counts. One byte of a picture costs about as much as all of them. README.md lists
+  the exceptions.
 - `run_for` doesn't count the final `halt` as a step.
 - A reach and a route are about what has been written so far, whether the machine has halted, paused
   or faulted. Input that hasn't been read, or is past the end, reaches nothing and has no route.

@@ -174,8 +174,29 @@ input, and the copy of it that `run` keeps for questions, which takes about 10 m
 | Histogram, and its sum | 140 | 0 | 0 | 57 |
 
 test/workloads.stet times other loads, in ns for each input byte. Simple loops take 3 to 10. Sets
-with gaps are what's slow. A hash that skips some bytes takes 200 to 2,000, and making a new set for
+with gaps are what's slow. A small hash that skips some bytes takes 200 to 2,000, and making a new set for
 every output byte takes 50 to 200 if it just adds a label to the last one.
+
+The programs in test/histories/ have values that share long histories. These are on random input,
+without indexes, and test/histories.stet times some of them on less.
+
+| Program | Seconds | Peak MB |
+|-|-:|-:|
+| SHA-256 of 4 MiB | 1.6 | 15 |
+| A cut-down SHA-256 of 16 MiB | 1.7 | 35 |
+| Expected counts of a table of 2,000 by 2,000 digits | 3 | 180 |
+| Every byte of a filtered picture of 1,920 by 400 RGB pixels | 15 | 2,200 |
+| Just its last byte | 16 | 2,200 |
+
+Others of those kinds cost about as much, but **these stay costly:**
+- **A hash with many rounds that skips bytes, or whose blocks are over 192 bytes.** SHA-256 takes
+  400 ns for each input byte, but 14,000 if it skips line ends, and 6,500 with blocks of 512.
+- **A table whose counts have no grand total in them,** since each cell then has its own set. With
+  300 by 300 digits, that's 3,000 ns and 1,000 bytes for each.
+- **Some rows of a picture.** Writing every tenth row takes three times as long as writing them all,
+  and twice the memory.
+- **One byte of a picture that's 20 to 32 pixels wide,** which takes up to twice as long as all of
+  them, though a third of the memory.
 
 **If every output byte has its own large set of scattered sources, that costs far more.** With
 indexes included, a counting sort takes 15 to 25 s and 1 GB for each MiB of input. Writing the sum
@@ -187,17 +208,23 @@ of two of a histogram's counters for each byte takes 25 s and 3 GB.
 - **A union with gaps is only noted** until a byte that has it is written. A total then takes two
   bytes for each label, and its subtotals are never stored. If too many notes pile up, the machine
   stores the sets that it still holds, and drops the rest. The exception is a history that more than
-  32 stored sets share, whose subtotals are stored too. So a hash with more than 32 bytes of state
-  may take 700 bytes of memory for each input byte, if it skips some. (src/pending.stet)
+  32 stored sets share, whose subtotals are stored too, oldest first. So a hash with more than 32
+  bytes of state may take from 60 to 6,500 bytes of memory for each input byte, if it skips some.
+  (src/pending.stet, src/crossings.stet)
+- **A union whose gaps close is a range again at once,** if they were all within 192 bytes of its
+  end. So a hash's state has no history from one block to the next. (src/ragged.stet)
+- **A large total that's in many written unions is stored,** and is compared just once with each of
+  the other sets in them.
 - **A program is interpreted at first, and compiled once it has run long enough to pay for that.**
   The compiler follows the likeliest paths, and works out most of their unions beforehand. It makes
   operations for a second, faster interpreter, and no machine code. (src/tracer.stet,
   src/engine.stet)
 
 An output byte's labels take 2 bytes, or 10 if they aren't a short range near its neighbors'. Each
-byte of the program's memory takes 9, and a stored set from 40 to 600.
+byte of the program's memory takes 9, and a stored set from 40 to 600. `sources_between` remembers
+the parts of its answers where large sets filled each other's gaps, which no limit counts.
 
-**A question runs the program again,** as far as the output that it's about, and takes 17 bytes for
+**A reach or a route runs the program again,** as far as the output that it's about, and takes 17 bytes for
 each byte of the program's memory while it does. On the four programs, a reach takes 1 to 2 s and
 a route 3 to 8 s. Listing all 46 million steps of CRC-32's takes 13 s.
 slow/questions.sh times a reach and a route of each.
@@ -232,7 +259,8 @@ labels with no warning,** or panic.
   constant.
 - Every other instruction follows the table above, and none changes the labels of a byte that it
   doesn't write.
-- Putting a union off, working it out later and packing the output's sets change no byte's labels.
+- Putting a union off, finding that its gaps have closed, working it out later and packing the
+  output's sets change no byte's labels.
 - `sources` and `sources_between` list exactly those labels, and two bytes have the same `label_set`
   exactly when they have the same sources.
 - `sources_between` takes no entry, and changes nothing but its own record of earlier answers.
@@ -295,7 +323,8 @@ it.
   while the notes are being stored.
 - A random program that's asked every kind of question at its pauses carries on as one that isn't.
 - A CRC and random hashes that skip line ends store few sets. A counting sort, subtotals that are
-  settled in any order, and returns with up to 2,000 places stay within a count of steps.
+  settled in any order, and returns with up to 2,000 places stay within a count of steps. So do
+  random hashes with a schedule, tables of expected counts, and one byte of random pictures.
 - For random programs that have halted, paused, faulted or filled their store, a range reaches just
   the bytes that have a source in it.
 - Their routes exist exactly for a byte's sources, and have the length and lines of a slow model
