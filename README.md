@@ -195,7 +195,7 @@ Others of those kinds cost about as much, but **these stay costly:**
   300 by 300 digits, that's 3,000 ns and 1,000 bytes for each.
 - **Some rows of a picture.** Writing every tenth row takes three times as long as writing them all,
   and twice the memory.
-- **One byte of a picture that's 20 to 32 pixels wide,** which takes up to twice as long as all of
+- **One byte of a picture that's about 20 to 35 pixels wide,** which takes up to twice as long as all of
   them, though a third of the memory.
 
 **If every output byte has its own large set of scattered sources, that costs far more.** With

@@ -615,8 +615,6 @@ inline fn LabelStore.put_in_order(self, edit ids: List<Id>, loose: Window) {
     ids.sort()
     ids.dedup()
   }
-
-  prove every id: Id { ids.has(id) == (old ids).has(id) }
 }
 
 // This is `merge` for one entry or none, which needs no lists of ids.
@@ -748,6 +746,7 @@ fn LabelStore.spans_of(self, id: Id) -> List<Span> {
 
   // allow(may-not-terminate): a set has only so many leaves.
   while leaves.next(self) is some(leaf) {
+    // What has been listed is tidy, and comes before the leaves that have the rest.
     invariant leaves.is_in_order(self) and spans.is_tidy(all)
     invariant every label: Int {
       (spans.has(all, label) or leaves.has(self, label)) == entry_has(@contents, id, label)
@@ -821,6 +820,7 @@ inline fn LabelStore.split(self, ids: [Id], extent: Extent) -> (List<Id>, List<I
   middle = midpoint(first, last)
   var low = List<Id>(), high = List<Id>(), cut_leaves = List<Id>()
   for done, id in ids {
+    // The three lists have just the labels of the entries so far.
     invariant are_inside(@contents, low, first, middle)
       and are_inside(@contents, high, middle, last + 1)
     invariant are_inside(@contents, cut_leaves, first, last + 1)

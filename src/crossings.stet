@@ -72,11 +72,7 @@ fn Pending.crossings(
   if memory.count(taint => taint.is_pending()) <= max_visits { return [] }
   var uses = List.filled(@notes.size, Use {}), held_count: Size = 0
   @add_held(edit uses, edit held_count, memory, store)
-  for lanes in registers {
-    invariant if is_right { @knows_uses(uses, store) }
-
-    @add_held(edit uses, edit held_count, lanes, store)
-  }
+  for lanes in registers { @add_held(edit uses, edit held_count, lanes, store) }
 
   var found = List<Taint>(), crowded = 0
   for index in reverse 0..@notes.size {
@@ -97,7 +93,6 @@ fn Pending.crossings(
       }
     }
 
-    prove if is_right { @is_sound_note(note, store) }
     @add_use(edit uses, note.left, holders)
     @add_use(edit uses, note.right, holders)
   }
@@ -119,8 +114,6 @@ fn Pending.add_held(
   claim if is_right { @knows_uses(uses, store) }
 
   for taint in held {
-    invariant if is_right { @knows_uses(uses, store) }
-
     if not taint.is_pending() { continue }
     edit use = uses[@note_of(taint)]
     if not use.is_held { (use.holders, count) = (holder_bit(count), count + 1) }

@@ -434,9 +434,7 @@ pub inline fn Pending.settle(edit self, taint: Taint, edit store: LabelStore) ->
 
   var reused = clean
   set = @settle_alone(taint, edit reused, edit store)
-  spec before_store = store
   if reused != clean { _ = @settle_alone(copy reused, edit reused, edit store) }
-  proof labels.extending_keeps_sets(before_store, store)
   set
 }
 

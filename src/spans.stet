@@ -169,6 +169,7 @@ pub fn chain(edit low: List<Span>, high: [Span]) {
     low.extend(high)
   }
 
+  // `chained` has the claim already, for spans whose ends are in order.
   prove low == chained(old low, high)
   prove if is_tidy(old low) and (old low).last() is some(last) { has(old low, last.end - 1) }
   prove if is_tidy(high) and high.first() is some(first) { has(high, first.start) }
