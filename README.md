@@ -138,8 +138,8 @@ has its own labels.
 Below, `d` and `a` are registers, and `v` is a register or a constant. A constant is `12`, `-1`,
 `0xff`, `'a'`, or the name of some data or space that's declared above. An address is a sum of
 constants and at most one register, such as `[digits + r1 - 48]`. `name:` labels the next
-instruction, and `;` starts a comment. A line ends with LF, CR LF or a bare CR, and a quote has to be
-closed before then. The escapes are `\n \r \t \0 \\ \' \"` and `\xff`.
+instruction, and `;` starts a comment. A line ends with LF, CR LF or a bare CR, and a quote has to
+be closed before then. The escapes are `\n \r \t \0 \\ \' \"` and `\xff`.
 
 | Write | To | The result's sources |
 |-|-|-|
@@ -174,8 +174,8 @@ input, and the copy of it that `run` keeps for questions, which takes about 10 m
 | Histogram, and its sum | 140 | 0 | 0 | 57 |
 
 test/workloads.stet times other loads, in ns for each input byte. Simple loops take 3 to 10. Sets
-with gaps are what's slow. A small hash that skips some bytes takes 200 to 2,000, and making a new set for
-every output byte takes 50 to 200 if it just adds a label to the last one.
+with gaps are what's slow. A small hash that skips some bytes takes 200 to 2,000, and making a new
+set for every output byte takes 50 to 200 if it just adds a label to the last one.
 
 The programs in test/histories/ have values that share long histories. These are on random input,
 without indexes, and test/histories.stet times some of them on less.
@@ -195,8 +195,8 @@ Others of those kinds cost about as much, but **these stay costly:**
   300 by 300 digits, that's 3,000 ns and 1,000 bytes for each.
 - **Some rows of a picture.** Writing every tenth row takes three times as long as writing them all,
   and twice the memory.
-- **One byte of a picture that's about 20 to 35 pixels wide,** which takes up to twice as long as all of
-  them, though a third of the memory.
+- **One byte of a picture that's about 20 to 35 pixels wide,** which takes up to twice as long as
+  all of them, though a third of the memory.
 
 **If every output byte has its own large set of scattered sources, that costs far more.** With
 indexes included, a counting sort takes 15 to 25 s and 1 GB for each MiB of input. Writing the sum
@@ -224,10 +224,10 @@ An output byte's labels take 2 bytes, or 10 if they aren't a short range near it
 byte of the program's memory takes 9, and a stored set from 40 to 600. `sources_between` remembers
 the parts of its answers where large sets filled each other's gaps, which no limit counts.
 
-**A reach or a route runs the program again,** as far as the output that it's about, and takes 17 bytes for
-each byte of the program's memory while it does. On the four programs, a reach takes 1 to 2 s and
-a route 3 to 8 s. Listing all 46 million steps of CRC-32's takes 13 s.
-slow/questions.sh times a reach and a route of each.
+**A reach or a route runs the program again,** as far as the output that it's about, and takes 17
+bytes for each byte of the program's memory while it does. On the four programs, a reach takes 1 to
+2 s and a route 3 to 8 s. Listing all 46 million steps of CRC-32's takes 13 s. slow/questions.sh
+times a reach and a route of each.
 
 A reach is one replay, and a route is usually three. It takes another for each further 64 lines that
 the label passes. If very many other routes start from the same byte, it takes one more for each
