@@ -1,5 +1,5 @@
 import random
-import ./looping { random_program }
+import ./testing/generators { random_program }
 
 fn error_in(text: Str) -> Text {
   _ = assemble(text) catch e { return "{e.line}:{e.column} {e.message}" }

@@ -1,8 +1,8 @@
 import random { Rng }
 import tasks
 import ./assembler { assemble }
-import ./looping { random_input, random_loop, random_patch, random_program }
-import ./plain { PlainMachine }
+import ./testing/generators { random_input, random_loop, random_patch, random_program }
+import ./testing/plain_machine { PlainMachine }
 
 const real_programs = embed "../test/programs/"
 
@@ -331,7 +331,7 @@ fn CrowdedRun.expect_traceable_when_full(self) -> Int {
     if @code.code[full.next].opcode != :output { while_storing += 1 }
 
     all = slow.output[..written].flat_map(byte => byte.sources.keys())
-    expect full.sources_between(0, written) == plain.ranges_of(Set.of(all))
+    expect full.sources_between(0, written) == plain_machine.ranges_of(Set.of(all))
     expect_plain_output(full, slow)
   }
 
@@ -362,7 +362,7 @@ fn Machine.ask_at_random(edit self, edit rng: Rng) {
     }
   }
 
-  expect @sources_between(start, end) == plain.ranges_of(offsets)
+  expect @sources_between(start, end) == plain_machine.ranges_of(offsets)
   if start == end { return }
   @each_source(start, _ => {})
   _ = (@label_set(start), @reach(0, rng.below(9)), @route(rng.below(9), start))

@@ -1,12 +1,12 @@
 import random { Rng }
 import ../labels
 import ./assembler { assemble }
-import ./history { History }
-import ./looping { random_input, random_loop, random_patch, random_program }
 import ./machine { Machine, Options }
-import ./plain { ranges_of }
 import ./program { Program }
 import ./replay { Patch }
+import ./testing/generators { random_input, random_loop, random_patch, random_program }
+import ./testing/plain_machine { ranges_of }
+import ./testing/route_model { RouteModel }
 
 fn random_code(edit rng: Rng) -> Program {
   assemble(if rng.chance(0.6) { random_program(edit rng) } else { random_loop(edit rng) })
@@ -95,7 +95,7 @@ fn expect_routes_as_modeled(
   patches = run_patched(edit machine, code.memory_size(), steps, patch_count, edit rng)
   if machine.output.is_empty() { return }
 
-  model = History.of(code, input, include_indexes, steps, patches)
+  model = RouteModel.of(code, input, include_indexes, steps, patches)
   for _ in 0..8 {
     at = rng.below(machine.output.size)
     sources = machine.sources(at)

@@ -2,7 +2,7 @@
 
 import provenance { Machine, Options }
 import random { Rng }
-import ./byte_model { Byte, model_compute, word_of }
+import ../src/testing/byte_model { Byte, model_compute, word_of }
 
 const register_count = 4
 const memory_size = 19  // An index is below 16, and an access has up to four bytes.

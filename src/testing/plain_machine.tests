@@ -1,10 +1,10 @@
 // The plain version of the machine, which runs one instruction at a time and works out every union
 // at once, as a Set.
 
-import ../labels { Range }
-import ../tests/byte_model { Byte, model_compute, sources_of, value_of, word_of }
-import ./machine { Fault, Problem }
-import ./program { Instruction, Program }
+import /labels { Range }
+import ../machine { Fault, Problem }
+import ../program { Instruction, Program }
+import ./byte_model { Byte, model_compute, sources_of, value_of, word_of }
 
 pub data PlainMachine {
   program: Program,

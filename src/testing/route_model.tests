@@ -3,13 +3,13 @@
 // It drives the plain machine, with each labeled byte's sources replaced by that byte's own id. So
 // after a step, a result's sources are the ids of just the bytes that handed it their labels.
 
-import ../tests/byte_model { Byte, sources_of, value_of }
-import ./plain { PlainMachine }
-import ./program { Program }
-import ./replay { Patch }
-import ./routes { Step }
+import ../program { Program }
+import ../replay { Patch }
+import ../routes { Step }
+import ./byte_model { Byte, sources_of, value_of }
+import ./plain_machine { PlainMachine }
 
-// One labeled byte of a step's result. Its id is its position in the history.
+// One labeled byte of a step's result. Its id is its position among the nodes.
 data Node {
   number: Int,
   line: Int,
@@ -21,21 +21,21 @@ data Node {
   from_data: Set<Int> = Set(),   // And those that were in the operands or the byte that was moved.
 }
 
-pub type History {
+pub type RouteModel {
   nodes: List<Node> = [],
   reads: List<Int> = [],    // The node of each input byte.
   writes: List<Int?> = [],  // The node of each output byte, if it has labels.
 }
 
 // Runs this many steps, or until the program halts or faults.
-pub fn History.of(
+pub fn RouteModel.of(
   code: Program,
   input: List<u8>,
   include_indexes: Bool,
   steps: Int,
   patches: [Patch],
-) -> History {
-  var history = History {}, plain = PlainMachine.new(code, input, include_indexes)
+) -> RouteModel {
+  var model = RouteModel {}, plain = PlainMachine.new(code, input, include_indexes)
   texts = code.listing.lines()
   for number in 1..=steps {
     for patch in patches {
@@ -58,28 +58,28 @@ pub fn History.of(
     edit target = plain.registers[instruction.target]
     match instruction.opcode {
       :input => if plain.input_at > input_at {
-        history.reads.push(history.nodes.size)
-        target[0].sources = Set.of([history.nodes.size])
-        history.nodes.push(Node { ..node, result: target[0].value })
+        model.reads.push(model.nodes.size)
+        target[0].sources = Set.of([model.nodes.size])
+        model.nodes.push(Node { ..node, result: target[0].value })
       }
       :output => {
         edit written = plain.output[plain.output.size - 1..]
-        history.add(edit written, source, node)
-        history.writes.push(written[0].sources.keys().first())
+        model.add(edit written, source, node)
+        model.writes.push(written[0].sources.keys().first())
       }
-      :store8 => history.add(edit plain.memory[address..address + 1], source, node)
-      :store16 => history.add(edit plain.memory[address..address + 2], source, node)
-      :store32 => history.add(edit plain.memory[address..address + 4], source, node)
-      :load8 | :load16 | :load32 => history.add(edit target, plain.memory[address..], node)
-      else => history.add(edit target, copy target, node)
+      :store8 => model.add(edit plain.memory[address..address + 1], source, node)
+      :store16 => model.add(edit plain.memory[address..address + 2], source, node)
+      :store32 => model.add(edit plain.memory[address..address + 4], source, node)
+      :load8 | :load16 | :load32 => model.add(edit target, plain.memory[address..], node)
+      else => model.add(edit target, copy target, node)
     }
   }
 
-  history
+  model
 }
 
 // Adds a step's result. `originals` are its bytes as they were before an index was added to them.
-fn History.add(edit self, edit bytes: [Byte], originals: [Byte], node: Node) {
+fn RouteModel.add(edit self, edit bytes: [Byte], originals: [Byte], node: Node) {
   var value = 0
   for lane, byte in bytes { value += byte.value << (8 * lane) }
   for lane, edit byte in bytes {
@@ -96,7 +96,7 @@ fn History.add(edit self, edit bytes: [Byte], originals: [Byte], node: Node) {
 }
 
 // The fewest steps from an input byte to each node that its label gets to.
-fn History.lengths(self, offset: Int) -> Map<Int, Int> {
+fn RouteModel.lengths(self, offset: Int) -> Map<Int, Int> {
   var lengths = Map<Int, Int>()
   for id, node in @nodes {
     if @reads.get(offset) == id { lengths[id] = 1 }
@@ -108,12 +108,12 @@ fn History.lengths(self, offset: Int) -> Map<Int, Int> {
   lengths
 }
 
-pub fn History.shortest(self, offset: Int, at: Int) -> Int? {
+pub fn RouteModel.shortest(self, offset: Int, at: Int) -> Int? {
   @lengths(offset).get(try @writes[at])
 }
 
 // The lines of the nodes that the input byte leads to, and that lead to the output byte.
-pub fn History.lines_between(self, offset: Int, at: Int) -> List<Int> {
+pub fn RouteModel.lines_between(self, offset: Int, at: Int) -> List<Int> {
   reached = @lengths(offset)
   var leading = Set<Int>(), lines = Set<Int>()
   for id, node in reverse @nodes {
@@ -126,7 +126,7 @@ pub fn History.lines_between(self, offset: Int, at: Int) -> List<Int> {
 }
 
 // Whether these steps ran as they say, and handed the label from byte to byte between these two.
-pub fn History.has_route(self, offset: Int, at: Int, steps: [Step]) -> Bool {
+pub fn RouteModel.has_route(self, offset: Int, at: Int, steps: [Step]) -> Bool {
   var holders = Set<Int>()
   for nth, step in steps {
     var next = Set<Int>()

@@ -1,4 +1,5 @@
-// Generates programs with loops, branches, calls and faults.
+// Generates random programs with loops, branches, calls and faults, and inputs and patches for
+// them.
 
 import random { Rng }
 
