@@ -1,17 +1,10 @@
 import random { Rng }
+import ./src/testing/offsets { ranges_of }
 
 fn LabelStore.set_of(edit self, labels: [Int]) -> LabelSet {
   var set = empty
   for label in labels { set = @union(set, @single(label)) }
   set
-}
-
-// The plain version of LabelStore.ranges.
-fn ranges_of(labels: Set<Int>) -> List<Range> {
-  sorted = labels.keys().sorted()
-  starts = sorted.filter(label => not labels.has(label - 1))
-  lasts = sorted.filter(label => not labels.has(label + 1))
-  List.filled_by(starts.size, i => Range { start: starts[i], end: lasts[i] + 1 })
 }
 
 test "labels are listed in order, as ranges that don't touch" {

@@ -2,6 +2,7 @@ import random { Rng }
 import tasks
 import ./assembler { assemble }
 import ./testing/generators { random_input, random_loop, random_patch, random_program }
+import ./testing/offsets { offsets_in, ranges_of }
 import ./testing/plain_machine { PlainMachine }
 
 const real_programs = embed "../test/programs/"
@@ -331,7 +332,7 @@ fn CrowdedRun.expect_traceable_when_full(self) -> Int {
     if @code.code[full.next].opcode != :output { while_storing += 1 }
 
     all = slow.output[..written].flat_map(byte => byte.sources.keys())
-    expect full.sources_between(0, written) == plain_machine.ranges_of(Set.of(all))
+    expect full.sources_between(0, written) == ranges_of(Set.of(all))
     expect_plain_output(full, slow)
   }
 
@@ -355,14 +356,9 @@ test "what a random program wrote before the store filled can still be traced" (
 fn Machine.ask_at_random(edit self, edit rng: Rng) {
   start = rng.below(@output.size + 1)
   end = start + rng.below(@output.size - start + 1)
-  var offsets = Set<Int>()
-  for at in start..end {
-    for range in @sources(at) {
-      for offset in range.start..range.end { offsets.add(offset) }
-    }
-  }
-
-  expect @sources_between(start, end) == plain_machine.ranges_of(offsets)
+  var together = List<Range>()
+  for at in start..end { together.append(@sources(at)) }
+  expect @sources_between(start, end) == ranges_of(offsets_in(together))
   if start == end { return }
   @each_source(start, _ => {})
   _ = (@label_set(start), @reach(0, rng.below(9)), @route(rng.below(9), start))

@@ -5,7 +5,7 @@ import ./machine { Machine, Options }
 import ./program { Program }
 import ./replay { Patch }
 import ./testing/generators { random_input, random_loop, random_patch, random_program }
-import ./testing/plain_machine { ranges_of }
+import ./testing/offsets { ranges_of }
 import ./testing/route_model { RouteModel }
 
 fn random_code(edit rng: Rng) -> Program {

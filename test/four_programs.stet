@@ -8,6 +8,7 @@
 import codec
 import provenance { Machine, Options, Range }
 import random
+import ../src/testing/offsets { add_offsets }
 
 type Kib = Int where 1 <= it < 1 << 22
 type Load = converter | base64 | crc32 | histogram
@@ -200,11 +201,8 @@ fn Load.ask(self, size: Size) -> Bool {
 fn reached_by_sources(machine: Machine, offset: Int) -> List<Range> {
   var reached = List<Range>()
   for at in 0..machine.output.size {
-    if not machine.sources(at).any(range => range.start <= offset < range.end) { continue }
-    if edit reached.last() is some(last) and last.end == at {
-      last.end += 1
-    } else {
-      reached.push(Range { start: at, end: at + 1 })
+    if machine.sources(at).any(range => range.start <= offset < range.end) {
+      add_offsets(edit reached, at, at + 1)
     }
   }
 

@@ -3,7 +3,7 @@
 import provenance { Options, Range }
 import random { Rng }
 import tasks
-import ../src/testing/plain_machine { ranges_of }
+import ../src/testing/offsets { ranges_of }
 
 const crc32: [u8] = embed "../test/programs/crc32.asm"
 

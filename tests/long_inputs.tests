@@ -3,6 +3,7 @@
 
 import provenance { Options, Range }
 import random { Rng }
+import ../src/testing/offsets { add_offsets }
 
 const counter_count = 8
 
@@ -28,16 +29,6 @@ fn Tally.code(self) -> Text {
           load{@bits} r1, [counts + r0]   add r1, r1, r2   store{@bits} [counts + r0], r1   jump next
     show: load8 r1, [counts + r3]   write r1   add r3, r3, 4   jump_lt r3, {4 * counter_count}, show
     """
-}
-
-// Adds offsets that come after all those that are there.
-fn add_offsets(edit ranges: List<Range>, start: Int, end: Int) {
-  if start == end { return }
-  if edit ranges.last() is some(last) and last.end == start {
-    last.end = end
-  } else {
-    ranges.push(Range { start, end })
-  }
 }
 
 // Works out the counters and their sources without the package, and expects it to agree.

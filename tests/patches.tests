@@ -1,19 +1,7 @@
 // Patches machines, as a caller would.
 
-import provenance { Fault, Machine, Options, PatchError, Program }
-
-// In these programs, " | " separates lines.
-fn assembled(text: Str) -> Program {
-  code = provenance.assemble(text.replace(" | ", "\n"))
-  expect code.memory_size() <= 64  // A damaged copy of the text may declare gigabytes.
-  code
-}
-
-fn paused(text: Str, input: [u8], steps: Int, options: Options = Options {}) -> Machine {
-  var machine = Machine.new(assembled(text), copy input, options)
-  expect not machine.run_for(steps)
-  machine
-}
+import provenance { Fault, Machine, Options, PatchError }
+import ../src/testing/one_line { assembled, paused, started }
 
 fn finish(edit machine: Machine) -> List<u8> {
   expect machine.run_for(10_000_000)
@@ -57,14 +45,14 @@ const four_bytes = "data a 1, 2 | data b 3, 4 | load32 r0, [a] | write r0 | shr 
   + "write r0 | shr r0, r0, 8 | write r0 | shr r0, r0, 8 | write r0"
 
 test "a patch may cross declarations, and the later of two wins" {
-  var machine = Machine.new(assembled(four_bytes), [])
+  var machine = started(four_bytes, [])
   machine.patch(1, [7, 8])
   machine.patch(2, [9])
   expect finish(edit machine) == [1, 7, 9, 4]
 }
 
 test "a patch outside the memory or after the halt is refused, and changes nothing" {
-  var machine = Machine.new(assembled(four_bytes), [])
+  var machine = started(four_bytes, [])
   expect machine.patch(3, [9, 9]) fails :past_memory
   expect machine.patch(-1, [9]) fails :negative_address
   expect machine.patch(5, []) fails :past_memory
@@ -82,7 +70,7 @@ test "a patch outside the memory or after the halt is refused, and changes nothi
 }
 
 test "a machine hasn't halted until it's run, even if it has no instructions" {
-  var machine = Machine.new(assembled("data a 1"), [])
+  var machine = started("data a 1", [])
   machine.patch(0, [2])
   expect machine.run_for(0)
   expect machine.patch(0, [2]) fails :halted
@@ -91,11 +79,11 @@ test "a machine hasn't halted until it's run, even if it has no instructions" {
 const divider = "data by 0 | load8 r1, [by] | div r0, r0, r1 | write 7"
 
 test "a patch can prevent a fault, but is refused after one" {
-  var mended = Machine.new(assembled(divider), [])
+  var mended = started(divider, [])
   mended.patch(0, [1])
   expect finish(edit mended) == [7]
 
-  var faulty = Machine.new(assembled(divider), [])
+  var faulty = started(divider, [])
   for _ in 0..2 {
     expect faulty.run_for(9) fails Fault { line: 3, problem: :division_by_zero }
     expect faulty.patch(0, [1]) fails :faulted
@@ -180,7 +168,7 @@ test "a patch is seen after a long run" {
 }
 
 test "a machine can be patched at every turn" {
-  var machine = Machine.new(assembled(lookup), List.filled(100_000, '9'))
+  var machine = started(lookup, List.filled(100_000, '9'))
   for turn in 0..100_000 {
     machine.patch(9, if turn % 2 == 0 { "a" } else { "b" })
     expect not machine.run_for(5)

@@ -3,6 +3,7 @@
 import provenance { Machine, Options }
 import random { Rng }
 import ../src/testing/byte_model { Byte, model_compute, word_of }
+import ../src/testing/offsets { offsets_in }
 
 const register_count = 4
 const memory_size = 19  // An index is below 16, and an access has up to four bytes.
@@ -97,15 +98,6 @@ fn run_steps(steps: [Step], input: [u8], include_indexes: Bool) -> Machine {
   provenance.run(provenance.assemble(text), input, Options { include_indexes })
 }
 
-fn source_set(machine: Machine, at: Int) -> Set<Int> {
-  var offsets = Set<Int>()
-  for range in machine.sources(at) {
-    for offset in range.start..range.end { offsets.add(offset) }
-  }
-
-  offsets
-}
-
 fn Operand.word(self, registers: [List<Byte>]) -> List<Byte> {
   match self {
     :register(number) => registers[number]
@@ -168,7 +160,7 @@ test "the machine agrees with a plain model" (seed: u32, include_indexes: Bool) 
   expected = run_model(steps, input, include_indexes)
   expect machine.output == expected.map(byte => u8(byte.value))
   for at, byte in expected {
-    expect source_set(machine, at) == byte.sources
+    expect offsets_in(machine.sources(at)) == byte.sources
     for other in 0..at {
       is_shared = machine.label_set(at) == machine.label_set(other)
       expect is_shared == (byte.sources == expected[other].sources)
@@ -185,7 +177,7 @@ test "an output byte doesn't change when all but its sources do" (seed: u32) {
   machine = run_steps(steps, input, true)
   for at, byte in machine.output {
     var changed = random_input(edit rng)
-    for offset in source_set(machine, at) { changed[offset] = input[offset] }
+    for offset in offsets_in(machine.sources(at)) { changed[offset] = input[offset] }
     expect run_steps(steps, changed, true).output[at] == byte
   }
 }

@@ -3,21 +3,9 @@
 import provenance { Fault, Machine, Options, Route }
 import sim
 import tasks
+import ../src/testing/one_line { halted, started }
 
 const converter: [u8] = embed "../demo/inches_to_mm.asm"
-
-// In these programs, " | " separates lines.
-fn started(text: Str, input: [u8], options: Options = Options {}) -> Machine {
-  code = provenance.assemble(text.replace(" | ", "\n"))
-  expect code.memory_size() <= 64  // A damaged copy of the text may declare gigabytes.
-  Machine.new(code, copy input, options)
-}
-
-fn halted(text: Str, input: [u8], options: Options = Options {}) -> Machine {
-  var machine = started(text, input, options)
-  expect machine.run_for(10_000)
-  machine
-}
 
 fn numbers(route: Route) -> List<Int> { route.steps.map(step => step.number) }
 fn results(route: Route) -> List<u32> { route.steps.map(step => step.result) }

@@ -1,5 +1,4 @@
-// Generates random programs with loops, branches, calls and faults, and inputs and patches for
-// them.
+// Generates programs with loops, branches, calls and faults, and inputs and patches for them.
 
 import random { Rng }
 

@@ -5,6 +5,7 @@ import /labels { Range }
 import ../machine { Fault, Problem }
 import ../program { Instruction, Program }
 import ./byte_model { Byte, model_compute, sources_of, value_of, word_of }
+import ./offsets { ranges_of }
 
 pub data PlainMachine {
   program: Program,
@@ -108,16 +109,3 @@ fn PlainMachine.access(self, instruction: Instruction) -> (Byte, Int) fails Prob
 }
 
 pub fn PlainMachine.sources(self, at: Int) -> List<Range> { ranges_of(@output[at].sources) }
-
-pub fn ranges_of(offsets: Set<Int>) -> List<Range> {
-  var ranges = List<Range>()
-  for offset in offsets.keys().sorted() {
-    if edit ranges.last() is some(last) and last.end == offset {
-      last.end += 1
-    } else {
-      ranges.push(Range { start: offset, end: offset + 1 })
-    }
-  }
-
-  ranges
-}
