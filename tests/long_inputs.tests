@@ -4,6 +4,7 @@
 import provenance { Options, Range }
 import random { Rng }
 import ../src/testing/offsets { add_offsets }
+import ../src/testing/one_line { assembled }
 
 const counter_count = 8
 
@@ -88,4 +89,27 @@ test "counters have the sources of the records that they counted, on long inputs
   }
 
   tally.expect_right_on(bursts(edit rng))
+}
+
+// Each of r1, r2 and r3 adds up every third byte.
+const thirds = "next: read r0, e | add r1, r1, r0 | read r0, e | add r2, r2, r0 | read r0, e | "
+  + "add r3, r3, r0 | jump next | e: | "
+
+test "large sets that leave gaps can be asked about together" {
+  code = assembled(thirds + "write r1 | write r2 | write r3 | add r1, r1, r2 | write r1")
+  var machine = provenance.run(code, List.filled(30_000, 1))
+  entry_count = machine.label_entry_count()
+  expect machine.output == [16, 16, 16, 32]
+
+  pairs = List.filled_by(10_000, at => Range { start: 3 * at, end: 3 * at + 2 })
+  expect machine.sources_between(0, 2) == pairs and machine.sources(3) == pairs
+  expect machine.sources_between(0, 3) == [Range { start: 0, end: 30_000 }]
+  expect machine.label_entry_count() == entry_count
+}
+
+test "totals whose gaps close need no entry" {
+  (size, written) = each((90, u8(90)), (90_000, u8(144)))
+  code = assembled(thirds + "add r1, r1, r2 | add r1, r1, r3 | write r1")
+  machine = provenance.run(code, List.filled(size, 1), Options { max_label_entries: 0 })
+  expect machine.output == [written] and machine.sources(0) == [Range { start: 0, end: size }]
 }

@@ -1,7 +1,7 @@
 // Patches machines, as a caller would.
 
 import provenance { Fault, Machine, Options, PatchError }
-import ../src/testing/one_line { assembled, paused, started }
+import ../src/testing/one_line { assembled, halted, paused, started }
 
 fn finish(edit machine: Machine) -> List<u8> {
   expect machine.run_for(10_000_000)
@@ -186,4 +186,38 @@ test "a route sees a patch at just the step where a compiled run was paused" {
   machine.patch(9, "9")
   expect finish(edit machine).find('9') == first_mended
   expect routed_byte(machine, first_mended - 1) == 48 and routed_byte(machine, first_mended) == 57
+}
+
+test "a copy of a paused machine is patched by itself" {
+  var original = paused(lookup, "99", 5, Options { include_indexes: true }), mended = copy original
+  mended.patch(9, "9")
+  expect finish(edit original) == "00" and finish(edit mended) == "09"
+  for machine in [original, mended] {
+    expect (try machine.route(1, 1)).steps.map(step => step.number) == [6, 7, 8, 9]
+  }
+
+  expect routed_byte(original, 1) == 48 and routed_byte(mended, 1) == 57
+}
+
+test "a patched mask is a constant" {
+  text = "space m 1 | read r0, e | read r1, e | store8 [m], r1 | load8 r2, [m] | "
+    + "and r3, r0, r2 | write r3 | e:"
+  unpatched = halted(text, [7, 0])
+  expect unpatched.output == [0] and all_sources(unpatched) == "[[0..2]]"
+  expect (try unpatched.route(0, 0)).steps.map(step => step.number) == [1, 5, 6]
+
+  var patched = paused(text, [7, 0], 3)
+  patched.patch(0, [0])
+  expect finish(edit patched) == [0] and all_sources(patched) == "[[]]"
+  expect patched.reach(0, 2).is_empty() and patched.route(0, 0) is none
+}
+
+test "a machine whose store has filled refuses a patch, and can still be asked" {
+  text = "space m 1 | read r0, e | read r1, e | read r2, e | write r0 | write r2 | "
+    + "add r0, r0, r2 | write r0 | e:"
+  var full = started(text, "abc", Options { max_label_entries: 0 })
+  expect full.run_for(99) fails Fault { line: 8, problem: :too_many_label_sets }
+  expect full.output == "ac"
+  expect full.patch(0, [1]) fails :faulted
+  expect "{full.sources_between(0, 2)}" == "[0..1, 2..3]" and "{full.reach(0, 3)}" == "[0..2]"
 }

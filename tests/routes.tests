@@ -146,6 +146,20 @@ test "a step prints a register's whole value unsigned, and only the bytes that a
     """
 }
 
+test "a route goes through a call, and by an address that wraps" {
+  text = "space m 2 | read r0, e | move r1, -1 | call r15, save | load8 r2, [1] | write r2 | "
+    + "e: halt | save: store8 [r1 + 2], r0 | return r15"
+  machine = halted(text, "a")
+  route = try machine.route(0, 0)
+  expect machine.output == "a" and route.lines == [2, 5, 6, 8]
+  expect "{route}" == """
+    step 1, line 2: read r0, e = 97
+    step 4, line 8: store8 [r1 + 2], r0 = 97 at address 1
+    step 6, line 5: load8 r2, [1] = 97 at address 1
+    step 7, line 6: write r2 = 97
+    """
+}
+
 test "a question takes the branches that the run did" {
   jump = each("jump_eq", "jump_ne", "jump_lt", "jump_le", "jump_gt", "jump_ge")
   text = "next: read r0, end | sub r1, r0, 1 | {jump} r1, 5, next | write r0 | jump next | end:"
