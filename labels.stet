@@ -10,7 +10,7 @@
 
 pub module
 
-part proofs/labels
+part proofs/labels, src/labels/packing
 
 import ./src/pair_map { PairMap, Value }
 import ./src/ragged { Ragged }
@@ -29,69 +29,11 @@ pub type Count = Int where 0 <= it <= max_sets
 
 // Two sets from the same store are == exactly when they have the same labels. Nothing ties a set to
 // its store, so use it only with the one that it came from.
-//
-// The high half of `bits` is a signed size. If that's positive, the set is a range and the low half
-// is its end. If it's `stored`, the low half is an entry's id.
 pub type LabelSet { internal bits: u64 }
 
 LabelSet is Equal
 
-internal const stored: i32 = -1
-
 pub const empty: LabelSet = LabelSet { bits: 0 }
-
-internal inline fn pack(size: i32, end: u32) -> u64 {
-  claim size_in(result) == size and end_in(result) == end
-
-  (u64(u32.wrap(size)) << 32) | u64(end)
-}
-
-internal inline fn size_in(bits: u64) -> i32 { i32.wrap(bits >> 32) }
-internal inline fn end_in(bits: u64) -> u32 { u32.wrap(bits) }
-
-internal spec fn start_in(bits: u64) -> Int { Int(end_in(bits)) - size_in(bits) }
-
-// Whether a set is a range that has this label.
-internal spec fn in_range(bits: u64, label: Int) -> Bool { start_in(bits) <= label < end_in(bits) }
-
-// Returns the labels of a set whose size is positive.
-internal inline fn span_in(bits: u64) -> Span {
-  claim if size_in(bits) > 0 {
-    every label: Int {
-      (result.start <= label < result.end) == in_range(bits, label)
-    }
-  }
-
-  Span { start: end_in(bits) - u32(size_in(bits)), end: end_in(bits) }
-}
-
-// Returns the union of two sets if both are ranges and so is it, which needs no store.
-internal inline fn joined_range(a: u64, b: u64) -> u64? {
-  spec first = min(start_in(a), start_in(b))
-  spec after = max(end_in(a), end_in(b))
-
-  claim if result is some(bits) {
-    every label: Int {
-      in_range(bits, label) == (in_range(a, label) or in_range(b, label))
-    }
-  }
-
-  claim if result is some(bits) { size_in(bits) == after - first and end_in(bits) == after }
-
-  // It never leaves a short enough range to the store, where it would have a second form.
-  claim (result is not none)
-    == (size_in(a) > 0
-      and size_in(b) > 0
-      and start_in(a) <= end_in(b)
-      and start_in(b) <= end_in(a)
-      and after - first <= i32.max_value())
-
-  if size_in(a) <= 0 or size_in(b) <= 0 { return none }
-  end = max(end_in(a), end_in(b))
-  size = Int(end) - min(Int(end_in(a)) - size_in(a), Int(end_in(b)) - size_in(b))
-  if size > Int(size_in(a)) + size_in(b) { return none }
-  pack(try i32.of(size), end)
-}
 
 // The labels from start up to end, which isn't included.
 pub data Range { start: Int, end: Int }
@@ -129,7 +71,7 @@ pub type LabelStore {
   rising_leaves: List<(u32, Id)> = [],
   leaf_ids: PairMap,  // The other leaves, by roughly where they end, and their hashes.
   branch_ids: PairMap,  // By the larger and the smaller id of the two halves.
-  unions: Map<(u64, u64), LabelSet> = Map(),  // Those that callers have asked for.
+  unions: Map<(LabelSet, LabelSet), LabelSet> = Map(),  // Those that callers have asked for.
   merges: Map<List<Id>, LabelSet> = Map(),  // Those of entries, whose ids are in order.
   listings: Map<List<Id>, List<Span>> = Map(),  // Short unions that were listed, and not stored.
   widest_terms: [u32; 16] = [0; 16],  // The widest of each of some recent unions, by id modulo 16.
@@ -144,9 +86,7 @@ pub type LabelStore {
   claim branches_are_listed(@entries, @branch_ids)
 
   // A union that's remembered is right.
-  claim every key, union in @unions {
-    is_union(@contents, LabelSet { bits: key.0 }, LabelSet { bits: key.1 }, union)
-  }
+  claim every key, union in @unions { is_union(@contents, key.0, key.1, union) }
   claim every ids, union in @merges { is_merger(@contents, ids, union) }
   claim every ids, listed in @listings { lists_merger(@contents, ids, listed) }
 
@@ -213,9 +153,8 @@ internal spec fn ranges_have(ranges: [Range], label: Int) -> Bool {
 fn LabelStore.is_own(self, set: LabelSet) -> Bool {
   claim result == @knows(set)
 
-  (size, end) = (size_in(set.bits), end_in(set.bits))
-  if size != stored { return set == empty or 0 < size <= Int(end) }
-  0 < end <= @entries.size and @set_of_entry(Id(end)) == set
+  if not set.is_stored() { return set == empty or (set.is_range() and set.start() >= 0) }
+  0 < set.id() <= @entries.size and @set_of_entry(Id(set.id())) == set
 }
 
 // Makes a store for the labels below label_count. It keeps every set that it has made, so
@@ -231,7 +170,7 @@ pub fn LabelStore.single(self, label: Int) -> LabelSet {
   require 0 <= label < @label_count
   claim @knows(result) and every other: Int { @has(result, other) == (other == label) }
 
-  LabelSet { bits: pack(1, u32(label + 1)) }
+  LabelSet.of_range(1, u32(label + 1))
 }
 
 // A union that has been asked for before, in either order, takes at most one lookup.
@@ -244,7 +183,7 @@ pub inline fn LabelStore.union(edit self, a: LabelSet, b: LabelSet) -> LabelSet 
 
   if a == b or b == empty { return a }
   if a == empty { return b }
-  if joined_range(a.bits, b.bits) is some(bits) { return LabelSet { bits } }
+  if joined_range(a, b) is some(range) { return range }
   @recall_or_unite(a, b)
 }
 
@@ -263,18 +202,16 @@ internal fn LabelStore.unite(edit self, a: LabelSet, b: LabelSet) -> LabelSet fa
   require @is_own(a) and @is_own(b)
   claim if succeeds { is_union(@contents, a, b, result) }
 
-  if size_in(a.bits) > 0 and size_in(b.bits) > 0 {
-    (x, y) = (span_in(a.bits), span_in(b.bits))
+  if a.is_range() and b.is_range() {
+    (x, y) = (a.span(), b.span())
     if x.end < y.start { return @store_spans(Window { spans: [x, y] }) }
     if y.end < x.start { return @store_spans(Window { spans: [y, x] }) }
-  } else if size_in(a.bits) == stored and size_in(b.bits) > 0 {
-    return @add_spans(Id(end_in(a.bits)), Window { spans: [span_in(b.bits)] })
+  } else if a.is_stored() and b.is_range() {
+    return @add_spans(Id(a.id()), Window { spans: [b.span()] })
   }
 
   @union_all([a, b])
 }
-
-fn union_key(a: LabelSet, b: LabelSet) -> (u64, u64) { (min(a.bits, b.bits), max(a.bits, b.bits)) }
 
 // Returns the union of any number of sets, and of some spans that are in order and don't touch. It
 // stores none of the subtotals that taking them two at a time would.
@@ -396,11 +333,7 @@ inline fn LabelStore.sort_out(self, sets: [LabelSet]) -> (List<Id>, List<Span>) 
         == any at in 0..done { @has(sets[at], label) }
     }
 
-    if size_in(set.bits) == stored {
-      ids.push(Id(end_in(set.bits)))
-    } else if set != empty {
-      ranges.push(span_in(set.bits))
-    }
+    if set.is_stored() { ids.push(Id(set.id())) } else if set != empty { ranges.push(set.span()) }
   }
 
   (ids, ranges)
@@ -431,10 +364,8 @@ fn as_ranges(all: [Span]) -> List<Range> {
 pub inline fn LabelStore.ranges(self, set: LabelSet) -> List<Range> {
   claim if @knows(set) { @is_listing(set, result) }
 
-  size = size_in(set.bits)
-  end = Int(end_in(set.bits))
-  if size > 0 { return [Range { start: end - size, end }] }
-  if size == 0 { [] } else { @stored_ranges(Id(end)) }
+  if set.is_range() { return [set.range()] }
+  if set == empty { [] } else { @stored_ranges(Id(set.id())) }
 }
 
 fn LabelStore.stored_ranges(self, id: Id) -> List<Range> {
@@ -454,12 +385,10 @@ fn LabelStore.stored_ranges(self, id: Id) -> List<Range> {
 
 // Visits what `ranges` would return, without making a list.
 pub inline fn LabelStore.each_range(self, set: LabelSet, visit: fn(Range)) {
-  size = size_in(set.bits)
-  end = Int(end_in(set.bits))
-  if size > 0 {
-    visit(Range { start: end - size, end })
-  } else if size != 0 {
-    @each_stored_range(Id(end), visit)
+  if set.is_range() {
+    visit(set.range())
+  } else if set != empty {
+    @each_stored_range(Id(set.id()), visit)
   }
 }
 
@@ -509,8 +438,8 @@ internal inline fn LabelStore.as_ragged(self, set: LabelSet) -> Ragged? {
     every label: Int { found.has(label) == @has(set, label) }
   }
 
-  if size_in(set.bits) > 0 { return ragged.of_span(span_in(set.bits)) }
-  entry = try @entries.get(Int(end_in(set.bits)) - 1)
+  if set.is_range() { return ragged.of_span(set.span()) }
+  entry = try @entries.get(Int(set.id()) - 1)
   :leaf(at) = entry.parts else return none
   leaf = @spans[at..at + entry.count]
   var found = ragged.of_span(leaf[0])
@@ -912,7 +841,7 @@ fn LabelStore.join(edit self, low: LabelSet, high: LabelSet) -> LabelSet fails F
 
   claim if succeeds { is_union(@contents, low, high, result) }
 
-  if joined_range(low.bits, high.bits) is some(bits) { return LabelSet { bits } }
+  if joined_range(low, high) is some(range) { return range }
   ids = [@id_of(low), @id_of(high)]
   (below, above) = (@entry(ids[0]), @entry(ids[1]))
   count = below.count + above.count - u32(below.last + 1 == above.first)
@@ -972,17 +901,13 @@ fn LabelStore.store_spans(edit self, loose: Window) -> LabelSet fails Full {
   @join(below, above)
 }
 
-internal fn as_range(first: u32, last: u32) -> LabelSet? {
-  LabelSet { bits: pack(try i32.of(Int(last) - first + 1), last + 1) }
-}
-
 fn LabelStore.set_of_entry(self, id: Id) -> LabelSet {
   claim @knows(result)
     and every label: Int { @has(result, label) == entry_has(@contents, id, label) }
 
   entry = @entry(id)
   if entry.count == 1 and as_range(entry.first, entry.last) is some(set) { return set }
-  LabelSet { bits: pack(stored, id) }
+  LabelSet.of_id(id)
 }
 
 // Returns the entry of a set that isn't empty, and makes one if it's a range.
@@ -994,8 +919,8 @@ fn LabelStore.id_of(edit self, set: LabelSet) -> Id fails Full {
     }
   }
 
-  if size_in(set.bits) == stored { return Id(end_in(set.bits)) }
-  @leaf(Window { spans: [span_in(set.bits)] })
+  if set.is_stored() { return Id(set.id()) }
+  @leaf(Window { spans: [set.span()] })
 }
 
 // Returns the leaf that has these ranges, which is a new one only if there's none yet.

@@ -11,20 +11,16 @@ spec fn any_has(contents: [List<Span>], ids: [Id], label: Int) -> Bool {
 }
 
 spec fn set_has(contents: [List<Span>], set: LabelSet, label: Int) -> Bool {
-  if size_in(set.bits) == stored {
-    entry_has(contents, end_in(set.bits), label)
-  } else {
-    in_range(set.bits, label)
-  }
+  if set.is_stored() { entry_has(contents, set.id(), label) } else { set.in_range(label) }
 }
 
 // A set is passed around as an id only if it can't be as a range.
 spec fn is_known(contents: [List<Span>], set: LabelSet) -> Bool {
-  (size, end) = (size_in(set.bits), end_in(set.bits))
-  if size != stored { return set == empty or 0 < size <= Int(end) }
-  0 < end <= contents.size
-    and not (contents[end - 1].size == 1
-      and contents[end - 1][0].end - contents[end - 1][0].start <= i32.max_value())
+  if not set.is_stored() { return set == empty or (set.is_range() and set.start() >= 0) }
+  at = set.id() - 1
+  0 <= at < contents.size
+    and not (contents[at].size == 1
+      and contents[at][0].end - contents[at][0].start <= i32.max_value())
 }
 
 spec fn is_union(contents: [List<Span>], a: LabelSet, b: LabelSet, union: LabelSet) -> Bool {
@@ -259,12 +255,8 @@ proof fn leaves_stay_listed(
 }
 
 spec fn spans_of(contents: [List<Span>], set: LabelSet) -> [Span] {
-  if size_in(set.bits) == stored { return contents.get(end_in(set.bits) - 1) else [] }
-  if 0 <= start_in(set.bits) < end_in(set.bits) {
-    [Span { start: u32(start_in(set.bits)), end: end_in(set.bits) }]
-  } else {
-    []
-  }
+  if set.is_stored() { return contents.get(set.id() - 1) else [] }
+  if 0 <= set.start() < set.end() { [Span { start: u32(set.start()), end: set.end() }] } else { [] }
 }
 
 spec fn are_ranges_of(ranges: [Range], all: [Span]) -> Bool {

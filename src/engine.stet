@@ -2,7 +2,8 @@
 
 import ../labels { LabelSet, LabelStore }
 import ./ops { Jump, Load, Op, Store, Sum, InWindow, slot_count, window_size, window_slot }
-import ./pending { Pending, Taint, clean }
+import ./pending { Pending }
+import ./taint { Taint, clean }
 import ./term { Term }
 import ./words { Width }
 
@@ -157,10 +158,10 @@ pub inline fn Engine.step(
       @taints[op.target] = if is_decided { clean } else { @taints[op.kept] }
     }
     :write(op) => {
-      if @taints[op.taint].is_pending() { return false }
-      written = @write(written, @sum(op.value), @taints[op.taint])
+      set = @taints[op.taint].as_set() else return false
+      written = @write(written, @sum(op.value), set)
     }
-    :write_input(op) => written = @write(written, @sum(op.value), @taint_of(op.input))
+    :write_input(op) => written = @write(written, @sum(op.value), @set_of(op.input))
     :if_within(op) => if @sum(op.value) <= op.limit {
       next = op.to
       return true
@@ -183,13 +184,14 @@ pub inline fn Engine.step(
     }
     :write_from_table(op) => {
       last = @load(op.load, @term(op.load.address), memory, 1) else return false
-      written = @write(written, last, @taint_of(op.input))
+      written = @write(written, last, @set_of(op.input))
       next += 1
     }
     :write_from_memory(op) => {
       last = @load_tainted(op, memory, memory_taints, 1) else return false
-      taint = @taints[op.taint]
-      if not taint.is_pending() { (written, next) = (@write(written, last, taint), next + 1) }
+      if @taints[op.taint].as_set() is some(set) {
+        (written, next) = (@write(written, last, set), next + 1)
+      }
     }
     :load8_indexed(op) => {
       last = @load_tainted(op.load, memory, memory_taints, 1) else return false
@@ -199,7 +201,7 @@ pub inline fn Engine.step(
     }
     :write_and_test(op) => {
       value = @values[op.tested.slot]
-      written = @write(written, value, @taint_of(op.input))
+      written = @write(written, value, @set_of(op.input))
       if value +% op.tested.offset > op.limit { next += 1 }
     }
     :count(op) => {
@@ -237,9 +239,8 @@ pub inline fn Engine.step(
 pub inline fn Engine.term(self, term: Term) -> u32 { term.apply(@values[term.slot]) }
 pub inline fn Engine.sum(self, sum: Sum) -> u32 { @values[sum.slot] +% sum.offset }
 
-inline fn Engine.taint_of(self, input: InWindow) -> Taint {
-  Taint { bits: input.bits + u64(@input_at) }
-}
+inline fn Engine.set_of(self, input: InWindow) -> LabelSet { input.range.moved_on(@input_at) }
+inline fn Engine.taint_of(self, input: InWindow) -> Taint { Taint.of(@set_of(input)) }
 
 inline fn Engine.put(edit self, target: term.Slot, value: u32) -> u32 {
   @values[target] = value
@@ -292,8 +293,8 @@ inline fn Engine.store_tainted(
   true
 }
 
-inline fn Engine.write(edit self, written: Size, value: u32, taint: Taint) -> Size {
-  (@bytes[written], @sets[written]) = (u8.wrap(value), LabelSet { bits: taint.bits })
+inline fn Engine.write(edit self, written: Size, value: u32, set: LabelSet) -> Size {
+  (@bytes[written], @sets[written]) = (u8.wrap(value), set)
   written + 1
 }
 

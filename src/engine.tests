@@ -6,7 +6,7 @@ fn Engine.run_on(edit self, code: [Op], input: [u8], edit unions: Pending) {
 }
 
 // The taint of the window's first byte.
-const first_byte = InWindow { bits: pending.of_input(1, 1).bits }
+const first_byte = InWindow { range: LabelSet.of_range(1, 1) }
 
 test "a loop stops when its steps, its input or its room for output run low" {
   code: List<Op> = [
@@ -20,7 +20,7 @@ test "a loop stops when its steps, its input or its room for output run low" {
   var engine = Engine { steps }, unions = Pending.new()
   engine.run_on(code, List.filled_by(size, at => u8.wrap(at)), edit unions)
   expect (engine.next, engine.written, engine.input_at) == (3, passes, passes)
-  expect engine.bytes[2] == 3 and engine.sets[2].bits == pending.of_input(1, 3).bits
+  expect engine.bytes[2] == 3 and engine.sets[2] == LabelSet.of_range(1, 3)
 }
 
 test "it stops at a union that needs a note, at a write of one, and outside the memory" {
@@ -32,7 +32,7 @@ test "it stops at a union that needs a note, at a write of one, and outside the 
   ]
 
   var engine = Engine { input_at: 5 }, unions = Pending.new()
-  engine.taints[0] = pending.of_input(1, 1)
+  engine.taints[0] = Taint.of_input(1, 1)
   engine.run_on(code, [], edit unions)
   expect engine.next == 0 and engine.finish(code[0], [], [], edit unions, LabelStore.new(0))
   engine.run_on(code, [], edit unions)

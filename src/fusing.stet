@@ -5,10 +5,10 @@
 
 part proofs/fusing
 
-import ../labels
 import ./engine { Engine }
 import ./ops { Op }
-import ./pending { Taint }
+import ./pending
+import ./taint { Taint }
 
 pub fn fuse(edit code: [Op]) {
   for at in 0..code.size {
@@ -33,8 +33,8 @@ fn fused(code: [Op]) -> Op? {
     [:load32_tainted(load), :add_input(add), :store32_tainted(store), ..] => {
       is_in_place = store.address == load.address and store.value.slot == load.target
       is_added_to = add.left == load.taint and store.taint == add.target
-      if not is_in_place or not is_added_to or labels.size_in(add.input.bits) != 1 { return none }
-      end = u8(labels.end_in(add.input.bits))
+      if not is_in_place or not is_added_to or add.input.range.size() != 1 { return none }
+      end = u8(add.input.range.end())
       :count(ops.Count { load, amount: store.value.offset, end, target: add.target })
     }
     else => none

@@ -1,10 +1,12 @@
 import random { Rng }
+import ../labels { LabelSet, LabelStore }
 import ./assembler { assemble }
 import ./engine { Engine }
 import ./liveness
 import ./ops { InWindow, Sum }
-import ./pending { Pending, Taint }
+import ./pending { Pending }
 import ./shape { Held, Shape }
+import ./taint { Taint, clean }
 import ./term { Slot, Term }
 import ./tracer { Tracer }
 
@@ -36,7 +38,7 @@ fn random_ops(edit rng: Rng) -> List<Op> {
   addresses = List.filled_by(2, _ => Term { slot: 1, offset: u32(rng.below(4) / 3 * 4) })
   load = ops.Load { target: 50, taint: taints[0], address: addresses[0], at: 0 }
   value = Sum { slot: Slot(50 + rng.below(4) / 3), offset: u32(rng.below(4) / 3) }
-  input = InWindow { bits: pending.of_input(i32(1 + rng.below(4) / 3), 3).bits }
+  input = InWindow { range: LabelSet.of_range(i32(1 + rng.below(4) / 3), 3) }
   write_input: Op = :write_input(ops.WriteInput { value, input })
   match rng.below(8) {
     0 => [if rng.chance(0.5) { :load8(load) } else { :then_load8(load) }, write_input]
@@ -54,17 +56,17 @@ fn random_ops(edit rng: Rng) -> List<Op> {
   }
 }
 
-fn no_sets() -> labels.LabelStore { labels.LabelStore.new(0) }
+fn no_sets() -> LabelStore { LabelStore.new(0) }
 
 data State { engine: Engine, memory: List<u8>, taints: List<Taint>, unions: Pending }
 
 // Its taints are clean, ranges, and totals whose notes have room for more.
 fn random_state(edit rng: Rng) -> State {
-  var unions = Pending.new(), choices: List<Taint> = [pending.clean, pending.of_input(1, 1)]
+  var unions = Pending.new(), choices: List<Taint> = [clean, Taint.of_input(1, 1)]
   for first in [u32(3), 4] {
-    var total = pending.clean
+    var total = clean
     for half in 0..3 {
-      total = unions.union(total, pending.of_input(1, first + u32(2 * half)), no_sets())
+      total = unions.union(total, Taint.of_input(1, first + u32(2 * half)), no_sets())
     }
 
     choices.push(total)

@@ -11,10 +11,11 @@ import ./liveness { Needs }
 import ./ops { Op }
 import ./shape { Held, Shape }
 import ../labels { Count, Full, LabelSet, LabelStore, Range }
-import ./pending { Pending, Taint, clean }
+import ./pending { Pending }
 import ./program { Instruction, Opcode, Program, spare_zero }
 import ./replay { Patch, Replay, Run, Tag }
 import ./routes { Route }
+import ./taint { Taint, clean }
 import ./trail { Trail }
 import ./words { Lane, Lanes, Shift, Width, unlabeled }
 
@@ -306,7 +307,7 @@ inline fn Machine.step(edit self, at: Size, input: [u8]) -> Size? fails Problem 
   match instruction.opcode {
     :move => @set(target, value, @lanes[source])
     :input => if input.get(@input_at) is some(byte) {
-      @set(target, byte, [pending.of_input(1, u32(@input_at + 1)), clean, clean, clean])
+      @set(target, byte, [Taint.of_input(1, u32(@input_at + 1)), clean, clean, clean])
       @input_at += 1
     } else {
       return instruction.place

@@ -5,6 +5,7 @@
 
 part meaning
 
+import ../labels { LabelSet }
 import ./term { Slot, Term, Values }
 import ./words { Lane, Shift }
 
@@ -23,8 +24,12 @@ pub const max_trace_steps = 128
 // A slot's value plus an offset, which is quicker than a whole term.
 pub data Sum { slot: Slot, offset: u32 = 0 }
 
-// The taint of some bytes in the window, as if that began at offset 0.
-pub data InWindow { bits: u64 }
+// Some bytes in a row of the window, with the labels that they'd have if it began at offset 0.
+pub data InWindow { range: LabelSet }
+
+InWindow is Shown {
+  fn text(self) -> Text { "{@range.start()}..{@range.end()}" }
+}
 
 // `at` is always the position of the instruction that a fault is reported for.
 pub data Binary { target: Slot, left: Sum, right: Term }

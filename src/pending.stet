@@ -11,23 +11,10 @@
 
 part crossings, proofs/pending, proofs/settling
 
-import ../labels { Full, LabelSet, LabelStore, end_in, pack, size_in }
+import ../labels { Full, LabelSet, LabelStore }
 import ./ragged { Ragged }
 import ./spans { Collector, Span }
-
-// A LabelSet, or a pending union. That has a size below `labels.stored`, which is minus the
-// position of its last word. Its end is its last range's, or 0 if it can't be added to.
-//
-// Equal taints have the same labels, but so may two that aren't equal, until they're settled.
-pub data Taint { bits: u64 }
-
-pub const clean: Taint = Taint { bits: 0 }
-
-pub inline fn Taint.is_pending(self) -> Bool { size_in(@bits) < labels.stored }
-inline fn Taint.position(self) -> Int { 0 - Int(size_in(@bits)) }
-
-// The taint of `size` input bytes that end at `end`.
-pub inline fn of_input(size: i32, end: u32) -> Taint { Taint { bits: pack(size, end) } }
+import ./taint { Taint, clean }
 
 // A word up to `longer` moves the end on by that much, and adds the label before it. One above that
 // makes the last range longer by the difference. A note's words begin with a wall.
@@ -101,7 +88,7 @@ pub spec fn Pending.has(self, taint: Taint, label: Int, store: LabelStore) -> Bo
 
   decreases depth(taint)
 
-  if not taint.is_pending() { return store.has(LabelSet { bits: taint.bits }, label) }
+  if not taint.is_pending() { return store.has(taint.set(), label) }
   note = @notes.get(@index_of(taint)) else return false
   words_have(@words, taint.position(), note.origin, label)
     or (depth(note.left) < depth(taint) and @has(note.left, label, store))
@@ -111,7 +98,7 @@ pub spec fn Pending.has(self, taint: Taint, label: Int, store: LabelStore) -> Bo
 // Whether a taint is one of the store's sets, or a union that's noted here.
 pub spec fn Pending.knows(self, taint: Taint, store: LabelStore) -> Bool {
   opaque
-  if taint.is_pending() { @is_noted(taint) } else { store.knows(LabelSet { bits: taint.bits }) }
+  if taint.is_pending() { @is_noted(taint) } else { store.knows(taint.set()) }
 }
 
 pub spec fn Pending.is_union(self, a: Taint, b: Taint, union: Taint, store: LabelStore) -> Bool {
@@ -206,28 +193,24 @@ pub inline fn quick_union(edit words: [u16], a: Taint, b: Taint) -> Taint? {
   }
 
   if a == b or b == clean { return a }
-  if size_in(b.bits) > 0 { return quick_add(edit words, a, b) }
-  if size_in(a.bits) > 0 { return quick_add(edit words, b, a) }
+  if b.is_range() { return quick_add(edit words, a, b) }
+  if a.is_range() { return quick_add(edit words, b, a) }
   if a == clean { b } else { none }
 }
 
 // The same, where the second operand is known to be a range.
 pub inline fn quick_add(edit words: [u16], total: Taint, range: Taint) -> Taint? {
   claim only_fills(old words, words)
-  claim if size_in(range.bits) > 0 and result is some(union) {
+  claim if range.is_range() and result is some(union) {
     is_quick_sum(old words, words, total, range, union)
   }
 
   if not total.is_pending() {
-    return if total == clean {
-      range
-    } else {
-      Taint { bits: try labels.joined_range(total.bits, range.bits) }
-    }
+    return if total == clean { range } else { total.joined_range(range) }
   }
 
-  extra = Int(size_in(range.bits)) - 1
-  step = Int(end_in(range.bits)) - extra - end_in(total.bits)
+  extra = Int(range.size()) - 1
+  step = Int(range.end()) - extra - total.end()
   if not 0 < step <= longer {
     return if step == 0 and extra == 0 { total } else { none }
   }
@@ -239,7 +222,7 @@ pub inline fn quick_add(edit words: [u16], total: Taint, range: Taint) -> Taint?
     if extra >= wall - longer or not put(edit words, position, u16(longer + extra)) { return none }
   }
 
-  Taint { bits: pack(i32(-position), end_in(range.bits)) }
+  Taint.pending_at(position, range.end())
 }
 
 // Returns a total with one more label, which ends at `end`, if its note has a vacant word for it.
@@ -247,16 +230,16 @@ pub inline fn quick_append(edit words: [u16], total: Taint, end: Int) -> Taint? 
   claim only_fills(old words, words)
   claim if starts_with_walls(old words) and result is some(union) {
     0 < end <= u32.max_value()
-      and is_quick_sum(old words, words, total, of_input(1, u32(end)), union)
+      and is_quick_sum(old words, words, total, Taint.of_input(1, u32(end)), union)
   }
 
   // For anything but a pending union, this is out of range or is one of the first three walls.
   edit word = words.get(total.position() + 1) else return none
-  step = end - end_in(total.bits)
+  step = end - total.end()
   if word != vacant or not 0 < step <= longer { return none }
   word = u16(step)
   proof filling_keeps_words(old words, words, total.position())
-  Taint { bits: pack(size_in(total.bits) - 1, u32(end)) }
+  Taint.pending_at(total.position() + 1, u32(end))
 }
 
 // Returns whether a word is now at this position. It may have been already, if this same union has
@@ -275,16 +258,16 @@ fn Pending.recall_or_note(edit self, a: Taint, b: Taint, store: LabelStore) -> T
   }
 
   // If there's a range, it goes on the right. If there are two, the later one does.
-  is_reversed = (size_in(a.bits) > 0, end_in(a.bits)) > (size_in(b.bits) > 0, end_in(b.bits))
+  is_reversed = (a.is_range(), a.end()) > (b.is_range(), b.end())
   (left, right) = if is_reversed { (b, a) } else { (a, b) }
-  slot = Int(((left.bits +% right.bits.rotate_left(17)) *% 0x9e37_79b9_7f4a_7c15) >> 56)
+  slot = left.hash_with(right)
   if @recent.get(slot) is some(known) and known.left == left and known.right == right {
     return known.union
   }
 
   outline = @ragged_union(left, right, store)
   if outline?.as_span() is some(span) and labels.as_range(span.start, span.end - 1) is some(set) {
-    return Taint { bits: set.bits }
+    return Taint.of(set)
   }
 
   if @notes.is_empty() {
@@ -293,13 +276,13 @@ fn Pending.recall_or_note(edit self, a: Taint, b: Taint, store: LabelStore) -> T
   }
 
   position = @words.size
-  origin = if size_in(right.bits) > 0 { end_in(right.bits) } else { 0 }
+  origin = if right.is_range() { right.end() } else { 0 }
   room = @room_after(left, origin)
   @notes.push(Note { left, right, position: u32(position), origin })
   @positions.push(u32(position))
   @words.push(wall)
   if room > 0 { @words.grow_by(room, vacant) }
-  union = Taint { bits: pack(i32(-position), origin) }
+  union = Taint.pending_at(position, origin)
   @recent[slot] = Recent { left, right, union }
   proof if (old self).can_unite(a, b, store) {
     new_note_is_right(old self, self, Recent { left, right, union }, store)
@@ -333,10 +316,7 @@ inline fn Pending.ragged_union(self, a: Taint, b: Taint, store: LabelStore) -> R
   }
 
   // Two ranges that are far apart are common, and this is quicker for them.
-  if size_in(a.bits) > 0
-      and Int(end_in(b.bits)) - size_in(b.bits) > Int(end_in(a.bits)) + ragged.reach {
-    return none
-  }
+  if a.is_range() and b.start() > Int(a.end()) + ragged.reach { return none }
 
   ragged.union(try @as_ragged(a, store), try @as_ragged(b, store))
 }
@@ -349,7 +329,7 @@ inline fn Pending.as_ragged(self, taint: Taint, store: LabelStore) -> Ragged? {
     every label: Int { found.has(label) == @has(taint, label, store) }
   }
 
-  if not taint.is_pending() { return store.as_ragged(LabelSet { bits: taint.bits }) }
+  if taint.as_set() is some(set) { return store.as_ragged(set) }
   proof note_is_sound(self, taint, store)
   last = taint.position()
   if last > @last_outlined + max_room { return none }
@@ -358,7 +338,7 @@ inline fn Pending.as_ragged(self, taint: Taint, store: LabelStore) -> Ragged? {
   if outline.union.position() != first { return none }
 
   proof note_is_sound(self, outline.union, store)
-  var found = outline.labels, end = end_in(outline.union.bits)
+  var found = outline.labels, end = outline.union.end()
   spec origin = end
   for position in first + 1..last + 1 {
     invariant if is_right {
@@ -380,7 +360,7 @@ inline fn Pending.as_ragged(self, taint: Taint, store: LabelStore) -> Ragged? {
 fn Pending.room_after(self, total: Taint, origin: u32) -> Size {
   claim if origin == 0 { result == 0 }
 
-  if not total.is_pending() or not 0 < Int(origin) - end_in(total.bits) <= longer { return 0 }
+  if not total.is_pending() or not 0 < Int(origin) - total.end() <= longer { return 0 }
   min(2 * (total.position() - @notes[@note_of(total)].position) + 3, max_room)
 }
 
@@ -455,7 +435,7 @@ fn Pending.settle_alone(
       and (reused == old reused or (old self).knows(reused, old store))
   }
 
-  if not taint.is_pending() { return LabelSet { bits: taint.bits } }
+  if taint.as_set() is some(set) { return set }
   index = @note_of(taint)
   if @notes[index].settled_at == taint.position() { return @notes[index].settled }
 
@@ -553,7 +533,7 @@ inline fn Pending.settled(self, taint: Taint) -> LabelSet? {
 
   claim if result is none { taint.is_pending() }
 
-  if not taint.is_pending() { return LabelSet { bits: taint.bits } }
+  if taint.as_set() is some(set) { return set }
   note = @notes[@note_of(taint)]
   if note.settled_at == taint.position() { note.settled } else { none }
 }
@@ -570,7 +550,7 @@ pub fn Pending.settle_each(edit self, edit taints: [Taint], edit store: LabelSto
 
   claim if is_right and succeeds {
     @is_sound(store) and @keeps(store, old self, old store) and every at in 0..taints.size {
-      (old self).comes_to((old taints)[at], old store, LabelSet { bits: taints[at].bits }, store)
+      (old self).comes_to((old taints)[at], old store, taints[at].set(), store)
     }
   }
 
@@ -580,13 +560,13 @@ pub fn Pending.settle_each(edit self, edit taints: [Taint], edit store: LabelSto
       and every at in done..taints.size { taints[at] == (old taints)[at] }
     invariant if is_right {
       @is_sound(store) and @keeps(store, old self, old store) and every at in 0..done {
-        (old self).comes_to((old taints)[at], old store, LabelSet { bits: taints[at].bits }, store)
+        (old self).comes_to((old taints)[at], old store, taints[at].set(), store)
       }
     }
 
     spec before_store = store
     if taint.is_pending() {
-      taint = Taint { bits: @settle_alone(taint, edit reused, edit store).bits }
+      taint = Taint.of(@settle_alone(taint, edit reused, edit store))
     }
 
     proof labels.extending_keeps_sets(before_store, store)
@@ -635,8 +615,8 @@ fn Pending.search(edit self, root: Taint, store: ProofOnly<LabelStore>) -> Found
 
     if waiting.size < revisits_from { revisits_from = Int.max_value() }
     proof note_is_sound(old self, taint, store)
-    if not taint.is_pending() {
-      found.sets.push(LabelSet { bits: taint.bits })
+    if taint.as_set() is some(set) {
+      found.sets.push(set)
       continue
     }
 
@@ -662,7 +642,7 @@ fn Pending.search(edit self, root: Taint, store: ProofOnly<LabelStore>) -> Found
         note.visits += 1
         found.notes.push(index)
         waiting.push(note.left)
-        if size_in(note.right.bits) <= 0 { waiting.push(note.right) }
+        if not note.right.is_range() { waiting.push(note.right) }
       }
 
       (note.search, note.needed) = (@searches, taint)
@@ -705,8 +685,8 @@ fn Pending.spans_of(self, take indexes: List<Int>, store: ProofOnly<LabelStore>)
     proof if is_right { note_is_sound(self, note.needed, store) }
     if note.origin == 0 { continue }
     count += note.needed.position() - note.position + 1
-    bounds.start = min(bounds.start, note.origin - u32(size_in(note.right.bits)))
-    bounds.end = max(bounds.end, end_in(note.needed.bits))
+    bounds.start = min(bounds.start, note.origin - u32(note.right.size()))
+    bounds.end = max(bounds.end, note.needed.end())
   }
 
   if count == 0 { return [] }
@@ -740,12 +720,11 @@ inline fn Pending.collect(self, note: Note, edit collector: Collector, bounds: P
     }
   }
 
-  prove if size_in(note.right.bits) > 0 {
-    @ranges_have(note, labels.start_in(note.right.bits))
-      and @ranges_have(note, end_in(note.right.bits) - 1)
+  prove if note.right.is_range() {
+    @ranges_have(note, note.right.start()) and @ranges_have(note, note.right.end() - 1)
   }
 
-  if size_in(note.right.bits) > 0 { collector.add(labels.span_in(note.right.bits)) }
+  if note.right.is_range() { collector.add(note.right.span()) }
   spec before = collector
   var end = note.origin
   for done, word in @words_of(note, note.needed) {
@@ -855,7 +834,7 @@ fn Pending.settle_operands(edit self, root: Int, edit store: LabelStore) fails F
     spec right_store = store
     spec read = self
     union = store.union(of_left, of_right)
-    (@notes[index].left, @notes[index].right) = (Taint { bits: union.bits }, clean)
+    (@notes[index].left, @notes[index].right) = (Taint.of(union), clean)
     proof if is_right {
       replacing_is_sound(read, right_store, self, store, index, union)
       growth_adds_up(old self, old store, read, right_store, self, store)
@@ -936,7 +915,8 @@ fn Pending.settle_most(
   if note.visits < max_reads { @notes[index].visits += 1 }
   proof if is_right { marking_is_sound(old self, self, store) }
 
-  var set = LabelSet { bits: note.left.bits }, rest = List<Span>(), end = note.origin
+  var set = note.left.as_set() else panic("the operands have been replaced by their union")
+  var rest = List<Span>(), end = note.origin
   for position in Int(note.position) + 1..taint.position() + 1 {
     invariant store.extends(old store)
     invariant if is_right {
@@ -958,7 +938,7 @@ fn Pending.settle_most(
     rest.push(span)
     end = span.end
     if note.visits >= max_reads and rest.size == block_size {
-      so_far = Taint { bits: pack(i32(-position), end) }
+      so_far = Taint.pending_at(position, end)
       proof note_is_sound(old self, so_far, old store)
       set = @settle_block(so_far, set, edit rest, edit store)
       rest.clear()

@@ -2,7 +2,7 @@ import random
 import tasks
 import ../labels { Range }
 
-fn single(label: Int) -> Taint { of_input(1, u32(label + 1)) }
+fn single(label: Int) -> Taint { Taint.of_input(1, u32(label + 1)) }
 
 test "a settled union is the set that the store would have made at once" (seed: u32) {
   var rng = random.new(seed), pending = Pending.new(), store = LabelStore.new(labels.max_sets)
@@ -19,9 +19,9 @@ test "a settled union is the set that the store would have made at once" (seed: 
       end += lengths[rng.below(choices)]
         - 1
         + (if end > size and rng.chance(0.1) { 0 } else { size })
-      range = of_input(i32(size), u32(end))
+      range = Taint.of_input(i32(size), u32(end))
       taints.push(pending.union(taints[a], range, store))
-      sets.push(store.union(sets[a], LabelSet { bits: range.bits }))
+      sets.push(store.union(sets[a], try range.as_set()))
     } else {
       taints.push(pending.union(taints[a], taints[b], store))
       sets.push(store.union(sets[a], sets[b]))
@@ -56,15 +56,15 @@ test "a growing total takes a word for each label, and stores no subtotal" {
 }
 
 test "a union whose gaps close is a range, even if it's made from a stored set" {
-  var pending = Pending.new(), store = LabelStore.new(2000), total = of_input(1000, 1000)
+  var pending = Pending.new(), store = LabelStore.new(2000), total = Taint.of_input(1000, 1000)
   for label in 1001..1100 by 2 { total = pending.union(total, single(label), store) }
   if each(false, true) {
-    total = Taint { bits: pending.settle(total, edit store).bits }
+    total = Taint.of(pending.settle(total, edit store))
     pending.clear()
   }
 
   for label in reverse 500..550 { total = pending.union(total, single(2 * label), store) }
-  expect total == of_input(1100, 1100)
+  expect total == Taint.of_input(1100, 1100)
 }
 
 test "a union that's asked for again is remembered" {
@@ -114,7 +114,7 @@ test "histories are stored where they cross only if many of them do" {
   pending.settle_each(edit row, edit store)
   for at in 1..=width {
     pixels = List.filled_by(4 * width, pixel => pixel).filter(pixel => pixel % width < at)
-    expect store.ranges(LabelSet { bits: row[at].bits })
+    expect store.ranges(try row[at].as_set())
       == pixels.map(pixel => Range { start: 3 * pixel, end: 3 * pixel + 1 })
   }
 }
@@ -124,8 +124,8 @@ test "settling a subtotal doesn't redo the ones before it, in whatever order" (s
   // The total starts as the even labels, and each that's added to it is in another of its leaves.
   var rng = random.new(seed), pending = Pending.new(), store = LabelStore.new(1 << 20)
   even = List.filled_by(64 * 1200, half => Span { start: u32(2 * half), end: u32(2 * half + 1) })
-  var total = Taint { bits: store.union_all([], even).bits }, unions = List<Taint>()
-  var expected = List<LabelSet>(), set = LabelSet { bits: total.bits }
+  var total = Taint.of(store.union_all([], even)), unions = List<Taint>()
+  var expected = List<LabelSet>(), set = try total.as_set()
 
   // A subtotal may be wanted for itself, or for a union that's made from it.
   extras = List.filled_by(rng.below(3), at => 2 * even.size + 2 * (3 - at))

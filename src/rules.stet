@@ -207,7 +207,7 @@ spec fn Machine.keeps_notes(self, before: Machine) -> Bool {
 
 spec fn Machine.are_stored(self, lanes: Lanes, settled: Lanes, store: LabelStore) -> Bool {
   every lane in 0..4 {
-    @pending.comes_to(lanes[lane], @store, LabelSet { bits: settled[lane].bits }, store)
+    @pending.comes_to(lanes[lane], @store, settled[lane].set(), store)
   }
 }
 

@@ -3,7 +3,7 @@
 // Uniting two symbols costs nothing when the trace runs. Ops are only made for a symbol that's
 // written, stored or kept past the trace's end, and most are none of those.
 
-import ../labels
+import ../labels { LabelSet }
 import ./ops { AddInput, InWindow, Op, Union, clean_slot }
 import ./term { Slot }
 
@@ -123,5 +123,5 @@ pub fn Symbol.as_input(self) -> InWindow? {
 fn lowest_run(bits: u16) -> u16 { bits & ~(bits +% (bits & (0 -% bits))) }
 
 fn in_window(run: u16) -> InWindow {
-  InWindow { bits: labels.pack(i32(run.count_ones()), u32(16 - run.leading_zeros())) }
+  InWindow { range: LabelSet.of_range(i32(run.count_ones()), u32(16 - run.leading_zeros())) }
 }

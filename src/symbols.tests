@@ -2,6 +2,7 @@ import random
 import ../labels { LabelSet, LabelStore }
 import ./engine { Engine }
 import ./pending { Pending }
+import ./taint { Taint }
 
 test "a symbol's ops work out the union that it stands for" (seed: u32) {
   var rng = random.new(seed), symbols = Symbols.new(), code = List<Op>()
@@ -9,7 +10,7 @@ test "a symbol's ops work out the union that it stands for" (seed: u32) {
   var known: List<(Symbol, LabelSet)> = [(blank, labels.empty)], checks = List<(Slot, LabelSet)>()
   for at in 0..ops.window_size {
     set = store.single(rng.below(20))
-    machine.taints[at] = pending.Taint { bits: set.bits }
+    machine.taints[at] = Taint.of(set)
     if at < 5 { known.push((symbols.of_slot(Slot(at)), set)) }
     known.push((Symbol { reads: u16(1) << at }, store.single(100 + at)))
   }
@@ -22,7 +23,7 @@ test "a symbol's ops work out the union that it stands for" (seed: u32) {
   }
 
   code.push(:unlinked(0))
-  var memory = List<u8>(), memory_taints = List<pending.Taint>()
+  var memory = List<u8>(), memory_taints = List<Taint>()
   loop {
     machine.run(code, [], edit memory, edit memory_taints, edit unions.words)
     if not machine.finish(code[machine.next], [], [], edit unions, labels.LabelStore.new(0)) {

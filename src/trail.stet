@@ -4,7 +4,7 @@
 // sets are packed in blocks, where such a range is a code for its size and its distance from the
 // block's base. Any other set is kept whole.
 
-import ../labels { LabelSet, Range, end_in, pack, size_in }
+import ../labels { LabelSet, Range }
 
 pub const block_size = 256
 
@@ -29,7 +29,7 @@ pub type Trail {
 
 spec fn stands_for(code: u16, block: Block, wholes: [LabelSet], set: LabelSet) -> Bool {
   if code % 16 != 0 {
-    size_in(set.bits) == code % 16 and end_in(set.bits) == block.base + code / 16
+    set.size() == code % 16 and set.end() == block.base + code / 16
   } else if code == 0 {
     set == labels.empty
   } else {
@@ -52,7 +52,7 @@ pub inline fn Trail.get(self, at: Size) -> LabelSet {
   code = @codes.get(at) else return @unpacked[at - @codes.size]
   block = @blocks[at / block_size]
   (distance, size) = (code / 16, code % 16)
-  if size != 0 { return LabelSet { bits: pack(size, block.base + distance) } }
+  if size != 0 { return LabelSet.of_range(size, block.base + distance) }
   if distance == 0 { labels.empty } else { @wholes[block.first_whole + distance - 1] }
 }
 
@@ -61,8 +61,8 @@ pub inline fn Trail.short_range(self, at: Size) -> Range? {
   claim if result is some(range) {
     @sets().get(at) is some(set)
       and range.start < range.end
-      and range.start == labels.start_in(set.bits)
-      and range.end == end_in(set.bits)
+      and range.start == set.start()
+      and range.end == set.end()
   }
 
   code = Int(try @codes.get(at))
@@ -115,25 +115,25 @@ simd fn Trail.pack_block(edit self, sets: [LabelSet]) {
 
   var top: u32 = 0
   for set in sets {
-    top = max(top, if is_short(set) { end_in(set.bits) } else { 0 })
+    top = max(top, if is_short(set) { set.end() } else { 0 })
   }
 
   block = Block { base: max(top, max_distance) - max_distance, first_whole: @wholes.size }
 
-  var codes = [u16(0); block_size], missed: u64 = 0
+  var codes = [u16(0); block_size], missed = false
   for at, set in sets {
     invariant every done in 0..at {
       (codes[done] % 16 != 0 and stands_for(codes[done], block, [], sets[done]))
-        or (codes[done] == 0 and (missed != 0 or sets[done] == labels.empty))
+        or (codes[done] == 0 and (missed or sets[done] == labels.empty))
     }
 
-    distance = end_in(set.bits) -% block.base
+    distance = set.end() -% block.base
     fits = is_short(set) & (distance <= max_distance)
-    codes[at] = if fits { u16.wrap((distance <<% 4) | u32.wrap(size_in(set.bits))) } else { 0 }
-    missed |= if fits { 0 } else { set.bits }
+    codes[at] = if fits { u16.wrap((distance <<% 4) | u32.wrap(set.size())) } else { 0 }
+    missed |= not fits & (set != labels.empty)
   }
 
-  if missed != 0 {
+  if missed {
     for at, set in sets {
       invariant every done in 0..at { stands_for(codes[done], block, @wholes, sets[done]) }
 
@@ -148,6 +148,4 @@ simd fn Trail.pack_block(edit self, sets: [LabelSet]) {
   @packed = proof_only(@packed + sets)
 }
 
-inline fn is_short(set: LabelSet) -> Bool {
-  (0 < size_in(set.bits)) & (size_in(set.bits) <= max_size)
-}
+inline fn is_short(set: LabelSet) -> Bool { set.is_range() & (set.size() <= max_size) }

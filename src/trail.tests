@@ -1,4 +1,5 @@
 import random
+import ../labels { pack }
 
 test "each set comes back as it was put in" (seed: u32) {
   var rng = random.new(seed), trail = Trail.new(), sets = List<LabelSet>()
@@ -19,16 +20,14 @@ test "each set comes back as it was put in" (seed: u32) {
   for at, set in sets {
     expect trail.get(at) == set
     if trail.short_range(at) is some(range) {
-      expect pack(i32(range.end - range.start), u32(range.end)) == set.bits
+      expect LabelSet.of_range(i32(range.end - range.start), u32(range.end)) == set
     }
   }
 }
 
 test "nearby ranges aren't kept whole, and a set that repeats is kept once" {
   var trail = Trail.new()
-  for at in 0..2 * block_size {
-    trail.push(LabelSet { bits: pack(2, u32(1_000_000 + 3 * at)) })
-  }
+  for at in 0..2 * block_size { trail.push(LabelSet.of_range(2, u32(1_000_000 + 3 * at))) }
 
   expect trail.wholes.is_empty()
   for _ in 0..block_size { trail.push(LabelSet { bits: pack(labels.stored, 7) }) }

@@ -3,7 +3,7 @@
 // The interpreter applies these rules to taints, and the compiler to symbols that stand for them.
 // So each rule is told how to unite two of its sets.
 
-import ./pending { Taint, clean }
+import ./taint { Taint, clean }
 
 // The labels of each of a word's bytes, lowest first. With only one set for a whole word, bytes
 // that were copied together would get each other's sources.

@@ -48,7 +48,7 @@ spec fn Pending.index_of(self, taint: Taint) -> Int {
 
 spec fn Pending.is_noted(self, taint: Taint) -> Bool {
   @notes.get(@index_of(taint)) is some(note)
-    and end_in(taint.bits) == note.origin + distance(@words, taint.position())
+    and taint.end() == note.origin + distance(@words, taint.position())
 }
 
 pub spec fn starts_with_walls(words: [u16]) -> Bool {
@@ -86,7 +86,7 @@ spec fn Pending.is_sound_note(self, note: Note, store: LabelStore) -> Bool {
     and (if note.right == clean {
       not note.left.is_pending()
     } else {
-      note.origin == if size_in(note.right.bits) > 0 { end_in(note.right.bits) } else { 0 }
+      note.origin == if note.right.is_range() { note.right.end() } else { 0 }
     })
     and (note.origin == 0 or @operands_have(note, note.origin - 1, store))
     and (note.settled_at == 0
@@ -135,23 +135,19 @@ pub spec fn is_quick_sum(
   union: Taint,
 ) -> Bool {
   if not total.is_pending() {
-    return if total == clean {
-      union == range
-    } else {
-      labels.joined_range(total.bits, range.bits) == union.bits
-    }
+    return if total == clean { union == range } else { total.joined_range(range) == union }
   }
 
   (from, to) = (total.position(), union.position())
-  origin = end_in(total.bits) - distance(before, from)
+  origin = total.end() - distance(before, from)
   if not is_in_note(before, from) { return true }
   union.is_pending()
     and wall_of(after, to) == wall_of(before, from)
-    and end_in(union.bits) == origin + distance(after, to)
+    and union.end() == origin + distance(after, to)
     and every label: Int {
       if label != origin - 1 {
         words_have(after, to, origin, label)
-          == (words_have(before, from, origin, label) or labels.in_range(range.bits, label))
+          == (words_have(before, from, origin, label) or range.in_range(label))
       }
     }
 }
@@ -159,8 +155,8 @@ pub spec fn is_quick_sum(
 pub spec fn is_quick_union(before: [u16], after: [u16], a: Taint, b: Taint, union: Taint) -> Bool {
   (union == a and (a == b or b == clean))
     or (union == b and a == clean)
-    or (size_in(b.bits) > 0 and is_quick_sum(before, after, a, b, union))
-    or (size_in(a.bits) > 0 and is_quick_sum(before, after, b, a, union))
+    or (b.is_range() and is_quick_sum(before, after, a, b, union))
+    or (a.is_range() and is_quick_sum(before, after, b, a, union))
 }
 
 // Whether the words up to here follow a wall, so that filling vacant ones can't change their
@@ -209,7 +205,7 @@ spec fn Pending.is_note_kept(
   store: LabelStore,
   later_store: LabelStore,
 ) -> Bool {
-  left = LabelSet { bits: later.left.bits }
+  left = later.left.set()
   later.origin == note.origin
     and later.position == note.position
     and ((later.left == note.left and later.right == note.right)
@@ -325,9 +321,9 @@ pub proof fn quick_union_is_right(
   } by {
     filling_is_sound(before, after, store)
     if quick is some(union) {
-      if size_in(b.bits) > 0 and is_quick_sum(before.words, after.words, a, b, union) {
+      if b.is_range() and is_quick_sum(before.words, after.words, a, b, union) {
         quick_sum_is_right(before, after, a, b, union, store)
-      } else if size_in(a.bits) > 0 and is_quick_sum(before.words, after.words, b, a, union) {
+      } else if a.is_range() and is_quick_sum(before.words, after.words, b, a, union) {
         quick_sum_is_right(before, after, b, a, union, store)
       }
     }
@@ -354,7 +350,7 @@ proof fn quick_sum_is_right(
   require identical(after, Pending { ..before, words: after.words }),
     after.keeps(store, before, store)
   require before.is_sound(store), before.knows(total, store), before.knows(range, store)
-  require size_in(range.bits) > 0, is_quick_sum(before.words, after.words, total, range, union)
+  require range.is_range(), is_quick_sum(before.words, after.words, total, range, union)
   claim after.is_union(total, range, union, store)
 
   if total.is_pending() {
@@ -367,10 +363,10 @@ proof fn quick_sum_is_right(
 // Whether `after` is `before` with one more note, for a union that it also remembers.
 spec fn adds_note(before: Pending, after: Pending, added: Recent) -> Bool {
   position = max(before.words.size, 2)
-  origin = if size_in(added.right.bits) > 0 { end_in(added.right.bits) } else { 0 }
+  origin = if added.right.is_range() { added.right.end() } else { 0 }
   added.right != clean
     and added.union.position() == position
-    and end_in(added.union.bits) == origin
+    and added.union.end() == origin
     and after.notes
       == before.notes
         + [Note { left: added.left, right: added.right, position: u32(position), origin }]

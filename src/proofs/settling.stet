@@ -133,7 +133,7 @@ proof fn replacing_is_sound(
     identical(after.blocks, before.blocks)
   require after.notes == before.notes.with_item_at(index, Note {
     ..before.notes[index],
-    left: Taint { bits: union.bits },
+    left: Taint.of(union),
     right: clean,
   })
 
@@ -235,8 +235,7 @@ spec fn Pending.is_marked(self, marked: [Note], index: Int) -> Bool {
 }
 
 spec fn Pending.ranges_have(self, note: Note, label: Int) -> Bool {
-  labels.in_range(note.right.bits, label)
-    or words_have(@words, note.needed.position(), note.origin, label)
+  note.right.in_range(label) or words_have(@words, note.needed.position(), note.origin, label)
 }
 
 spec fn Pending.marked_have(self, marked: [Note], indexes: [Int], label: Int) -> Bool {
@@ -355,7 +354,7 @@ spec fn Pending.misses_nothing(
       marked[index].search != @searches + 1
         or found.shared.has(index)
         or (@is_seen(note.left, found, waiting, marked, store)
-          and (size_in(note.right.bits) > 0 or @is_seen(note.right, found, waiting, marked, store)))
+          and (note.right.is_range() or @is_seen(note.right, found, waiting, marked, store)))
     }
 }
 
@@ -424,7 +423,7 @@ proof fn seen_is_found(
     words_grow(unions.words, taint.position(), marked[index].needed.position(), note.origin)
     if not found.shared.has(index) {
       seen_is_found(unions, root, found, marked, store, note.left)
-      if size_in(note.right.bits) <= 0 {
+      if not note.right.is_range() {
         seen_is_found(unions, root, found, marked, store, note.right)
       }
     }
