@@ -16,10 +16,10 @@ pub data Patch { after_steps: Int, address: Size, bytes: List<u8> }
 pub data Run { program: read Program, input: [u8], include_indexes: Bool, patches: [Patch] }
 
 // A byte that has a followed label is tagged with the length of that label's shortest route to it,
-// and with a note for the caller's own use.
+// and with a payload for the caller's own use.
 //
 // The rank is higher the shorter that route is, and is lowest for a byte that has no route.
-pub type Tag { rank: Int, pub readonly note: u64 = 0 }
+pub type Tag { rank: Int, pub readonly payload: u64 = 0 }
 
 // This is all zeros, so memory that's declared and never used takes no room.
 const unlabeled = Tag { rank: 0 }
@@ -36,13 +36,18 @@ pub inline fn Tag.is_labeled(self) -> Bool { @rank > unlabeled.rank }
 pub inline fn Tag.is_followed(self) -> Bool { @rank > not_followed.rank }
 pub inline fn Tag.length(self) -> Int { unread.rank - @rank }
 
-// What becomes of notes where routes meet: only the shortest one's is kept, or all of their bits.
-pub type Notes = shortest | merged
+// What becomes of payloads where routes meet: only the shortest one's is kept, or all of their
+// bits.
+pub type Payloads = shortest | merged
 
-// A tie goes to the first, whatever the notes are. So every replay picks the same routes.
-inline fn Notes.unite(self, first: Tag, second: Tag) -> Tag {
+// A tie goes to the first, whatever the payloads are. So every replay picks the same routes.
+inline fn Payloads.unite(self, first: Tag, second: Tag) -> Tag {
   best = if second.rank > first.rank { second } else { first }
-  if self == :merged { Tag { rank: best.rank, note: first.note | second.note } } else { best }
+  if self == :merged {
+    Tag { rank: best.rank, payload: first.payload | second.payload }
+  } else {
+    best
+  }
 }
 
 pub type Replay {
@@ -62,12 +67,12 @@ pub type Replay {
 // fault on the way.
 //
 // It calls `visit` for each byte that a step is about to give a followed label to. That's given the
-// byte's lane and its tag, whose length counts this step, and returns its new note.
+// byte's lane and its tag, whose length counts this step, and returns its new payload.
 pub inline fn follow(
   run: Run,
   offsets: Range,
   output_size: Size,
-  notes: Notes,
+  payloads: Payloads,
   visit: fn(Replay, Lane, Tag) -> u64,
 ) {
   memory = run.program.starting_memory()
@@ -77,7 +82,7 @@ pub inline fn follow(
     pause = patch?.after_steps else Int.max_value()
 
     // allow(may-not-terminate): the machine wrote that many.
-    while replay.written < output_size and replay.number <= pause { replay.step(notes, visit) }
+    while replay.written < output_size and replay.number <= pause { replay.step(payloads, visit) }
     if replay.written == output_size { return }
     if patch is some(due) { replay.apply(due) }
   }
@@ -114,11 +119,11 @@ pub fn Replay.effect(self, lane: Lane) -> Effect {
   Effect { result: value, address, is_index }
 }
 
-inline fn Replay.step(edit self, notes: Notes, visit: fn(Replay, Lane, Tag) -> u64) {
+inline fn Replay.step(edit self, payloads: Payloads, visit: fn(Replay, Lane, Tag) -> u64) {
   instruction = @instruction()
   next = @next_after(instruction)
   if @outcome(instruction) is some(value) {
-    incoming = @incoming(instruction, notes)
+    incoming = @incoming(instruction, payloads)
     tags = words.by_lane(lane => @handed_on(lane, incoming[lane], visit))
     @put(instruction, value, tags)
   }
@@ -128,8 +133,8 @@ inline fn Replay.step(edit self, notes: Notes, visit: fn(Replay, Lane, Tag) -> u
 
 inline fn Replay.handed_on(self, lane: Lane, tag: Tag, visit: fn(Replay, Lane, Tag) -> u64) -> Tag {
   if not tag.is_followed() { return tag }
-  longer = Tag { rank: tag.rank - 1, note: tag.note }
-  Tag { rank: longer.rank, note: visit(self, lane, longer) }
+  longer = Tag { rank: tag.rank - 1, payload: tag.payload }
+  Tag { rank: longer.rank, payload: visit(self, lane, longer) }
 }
 
 inline fn Replay.left(self, instruction: Instruction) -> u32 { @values[instruction.base] }
@@ -194,7 +199,7 @@ inline fn Replay.outcome(self, instruction: Instruction) -> u32? {
 }
 
 // Returns the tags that each byte of that result takes from the operands.
-pub inline fn Replay.incoming(self, instruction: Instruction, notes: Notes) -> Tags {
+pub inline fn Replay.incoming(self, instruction: Instruction, payloads: Payloads) -> Tags {
   (left, right) = (@tags[instruction.base], @tags[instruction.source])
   match instruction.opcode {
     :move => right
@@ -203,19 +208,20 @@ pub inline fn Replay.incoming(self, instruction: Instruction, notes: Notes) -> T
       [tag, unlabeled, unlabeled, unlabeled]
     }
     :output => [right[0], unlabeled, unlabeled, unlabeled]
-    :load8 => @moved(instruction, notes, 1, lane => @memory_tags[@address(instruction) + lane])
-    :load16 => @moved(instruction, notes, 2, lane => @memory_tags[@address(instruction) + lane])
-    :load32 => @moved(instruction, notes, 4, lane => @memory_tags[@address(instruction) + lane])
-    :store8 => @moved(instruction, notes, 1, lane => right[lane])
-    :store16 => @moved(instruction, notes, 2, lane => right[lane])
-    :store32 => @moved(instruction, notes, 4, lane => right[lane])
-    :add | :sub | :mul | :div | :rem => words.arithmetic(left, right, (a, b) => notes.unite(a, b))
-    :bit_and => @masked(instruction, notes, 0)
-    :bit_or => @masked(instruction, notes, 0xff)
-    :bit_xor => words.bytewise(left, right, (a, b) => notes.unite(a, b))
-    :shl => @shifted(instruction, notes, :left)
-    :shr => @shifted(instruction, notes, :right)
-    :sar => @shifted(instruction, notes, :signed_right)
+    :load8 => @moved(instruction, payloads, 1, lane => @memory_tags[@address(instruction) + lane])
+    :load16 => @moved(instruction, payloads, 2, lane => @memory_tags[@address(instruction) + lane])
+    :load32 => @moved(instruction, payloads, 4, lane => @memory_tags[@address(instruction) + lane])
+    :store8 => @moved(instruction, payloads, 1, lane => right[lane])
+    :store16 => @moved(instruction, payloads, 2, lane => right[lane])
+    :store32 => @moved(instruction, payloads, 4, lane => right[lane])
+    :add | :sub | :mul | :div | :rem =>
+      words.arithmetic(left, right, (a, b) => payloads.unite(a, b))
+    :bit_and => @masked(instruction, payloads, 0)
+    :bit_or => @masked(instruction, payloads, 0xff)
+    :bit_xor => words.bytewise(left, right, (a, b) => payloads.unite(a, b))
+    :shl => @shifted(instruction, payloads, :left)
+    :shr => @shifted(instruction, payloads, :right)
+    :sar => @shifted(instruction, payloads, :signed_right)
     :jump | :jump_eq | :jump_ne | :jump_lt | :jump_le | :jump_gt | :jump_ge => [unlabeled; 4]
     :call | :jump_back | :halt => [unlabeled; 4]
   }
@@ -224,37 +230,41 @@ pub inline fn Replay.incoming(self, instruction: Instruction, notes: Notes) -> T
 inline fn Replay.moved(
   self,
   instruction: Instruction,
-  notes: Notes,
+  payloads: Payloads,
   width: words.Width,
   original: fn(Lane) -> Tag,
 ) -> Tags {
   index = if @run.include_indexes {
-    words.whole(@tags[instruction.base], (a, b) => notes.unite(a, b))
+    words.whole(@tags[instruction.base], (a, b) => payloads.unite(a, b))
   } else {
     unlabeled
   }
 
-  words.by_lane(lane => if lane < width { notes.unite(original(lane), index) } else { unlabeled })
+  words.by_lane(lane => if lane < width {
+    payloads.unite(original(lane), index)
+  } else {
+    unlabeled
+  })
 }
 
-inline fn Replay.masked(self, instruction: Instruction, notes: Notes, deciding: u8) -> Tags {
+inline fn Replay.masked(self, instruction: Instruction, payloads: Payloads, deciding: u8) -> Tags {
   words.by_lane(lane => {
     (left, right) = (@tags[instruction.base][lane], @tags[instruction.source][lane])
     is_decided = (not left.is_labeled() and words.byte_of(@left(instruction), lane) == deciding)
       or (not right.is_labeled() and words.byte_of(@right(instruction), lane) == deciding)
-    if is_decided { unlabeled } else { notes.unite(left, right) }
+    if is_decided { unlabeled } else { payloads.unite(left, right) }
   })
 }
 
-inline fn Replay.shifted(self, instruction: Instruction, notes: Notes, shift: Shift) -> Tags {
+inline fn Replay.shifted(self, instruction: Instruction, payloads: Payloads, shift: Shift) -> Tags {
   tags = words.shifted(
     shift,
     @tags[instruction.base],
     @right(instruction) % 32,
     unlabeled,
-    (a, b) => notes.unite(a, b),
+    (a, b) => payloads.unite(a, b),
   )
-  words.bytewise(tags, [@tags[instruction.source][0]; 4], (a, b) => notes.unite(a, b))
+  words.bytewise(tags, [@tags[instruction.source][0]; 4], (a, b) => payloads.unite(a, b))
 }
 
 inline fn Replay.put(edit self, instruction: Instruction, value: u32, tags: Tags) {
@@ -270,7 +280,7 @@ inline fn Replay.put(edit self, instruction: Instruction, value: u32, tags: Tags
       // The tags were just written one at a time, and reading them as vectors would stall.
       edit kept = @tags[instruction.target]
       for lane in 0..4 {
-        (kept[lane].rank, kept[lane].note) = (tags[lane].rank, tags[lane].note)
+        (kept[lane].rank, kept[lane].payload) = (tags[lane].rank, tags[lane].payload)
       }
     }
   }

@@ -78,8 +78,8 @@ pub fn route(run: Run, offset: Size, at: Size, each_end: Int) -> Route? {
 // The two bytes that a route is asked for.
 type Ends { run: Run, offset: Size, at: Size }
 
-inline fn Ends.follow(self, notes: replay.Notes, visit: fn(Replay, Lane, replay.Tag) -> u64) {
-  replay.follow(@run, Range { start: @offset, end: @offset + 1 }, @at + 1, notes, visit)
+inline fn Ends.follow(self, payloads: replay.Payloads, visit: fn(Replay, Lane, replay.Tag) -> u64) {
+  replay.follow(@run, Range { start: @offset, end: @offset + 1 }, @at + 1, payloads, visit)
 }
 
 // Names one byte of one step's result.
@@ -91,7 +91,8 @@ inline fn mark_of(now: Replay, lane: Lane) -> Mark { u64(4 * now.number + lane) 
 fn Ends.measure(self) -> (Int, Mark, List<Int>)? {
   var length = 0, last: Mark = 0, lines = List<Int>()
 
-  // A note has a bit for each of 64 lines, so it takes a replay for every 64 that the label passes.
+  // A payload has a bit for each of 64 lines, so it takes a replay for every 64 that the label
+  // passes.
   var passed = PassedLines { indexes: List.filled(@run.program.lines.max() else 0, none) }
   var batch = 0
 
@@ -100,12 +101,17 @@ fn Ends.measure(self) -> (Int, Mark, List<Int>)? {
     var bits: u64 = 0
     @follow(:merged, (now, lane, tag) => {
       index = passed.index_of(@run.program.lines[now.next])
-      note = if index / 64 == batch { tag.note | (u64(1) << (index % 64)) } else { tag.note }
-      if now.writing() == @at {
-        (length, last, bits) = (tag.length(), mark_of(now, lane), note)
+      payload = if index / 64 == batch {
+        tag.payload | (u64(1) << (index % 64))
+      } else {
+        tag.payload
       }
 
-      note
+      if now.writing() == @at {
+        (length, last, bits) = (tag.length(), mark_of(now, lane), payload)
+      }
+
+      payload
     })
 
     if length == 0 { return none }
@@ -150,8 +156,8 @@ fn Ends.marks_by_log(self, listed: Listed, last: Mark) -> List<Mark>? {
   room = spare_log_entries + log_entries_per_step * listed.count
   var log = List<(Mark, u64)>()
   @follow(:shortest, (now, lane, tag) => {
-    if listed.place(tag.length()) is none or log.size == room { return tag.note }
-    log.push((mark_of(now, lane), tag.note))
+    if listed.place(tag.length()) is none or log.size == room { return tag.payload }
+    log.push((mark_of(now, lane), tag.payload))
     u64(log.size - 1)
   })
 
@@ -167,8 +173,8 @@ fn Ends.marks_by_log(self, listed: Listed, last: Mark) -> List<Mark>? {
 
 // Returns the same marks with no log, in a replay for each doubling of their number.
 //
-// A byte's note has just one step of its route, the latest whose place is a multiple of `stride`.
-// So a step that's already known tells which is `stride` places before it.
+// A byte's payload has just one step of its route, the latest whose place is a multiple of
+// `stride`. So a step that's already known tells which is `stride` places before it.
 fn Ends.marks_by_halves(self, listed: Listed, last: Mark) -> List<Mark> {
   var marks = List.filled(listed.count, last), stride = 1
   while 2 * stride < listed.count { stride *= 2 }
@@ -177,13 +183,13 @@ fn Ends.marks_by_halves(self, listed: Listed, last: Mark) -> List<Mark> {
     @follow(:shortest, (now, lane, tag) => {
       mark = mark_of(now, lane)
       if marks.get(known) == mark {
-        marks[known + stride] = tag.note
+        marks[known + stride] = tag.payload
         known -= 2 * stride
       }
 
       // The stride is a power of two, and a mask is much quicker than a remainder.
-      is_noted = listed.place(tag.length()) is some(place) and (place & (stride - 1)) == 0
-      if is_noted { mark } else { tag.note }
+      is_carried = listed.place(tag.length()) is some(place) and (place & (stride - 1)) == 0
+      if is_carried { mark } else { tag.payload }
     })
 
     stride /= 2

@@ -323,19 +323,19 @@ pub proof fn a_replay_follows_the_rules(
   machine: Machine,
   again: Replay,
   ran: Instruction,
-  notes: replay.Notes,
+  payloads: replay.Payloads,
   lane: Lane,
 ) {
   require machine.is_mirrored(again), not machine.should_fault(ran)
 
-  claim again.incoming(ran, notes)[lane].is_followed()
+  claim again.incoming(ran, payloads)[lane].is_followed()
       == any label in again.offsets.start..again.offsets.end {
         machine.hands_on(ran, lane, label)
       } by {
     cases ran.opcode
   }
 
-  claim again.incoming(ran, notes)[lane].is_labeled()
+  claim again.incoming(ran, payloads)[lane].is_labeled()
       == any label: Int { machine.hands_on(ran, lane, label) } by {
     cases ran.opcode
   }
