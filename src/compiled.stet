@@ -24,7 +24,7 @@ fn Machine.run_compiled(edit self, edit compiled: Compiled, input: [u8], steps: 
   loop {
     invariant @has_written(old self)
 
-    engine.run(compiler.code, input, edit @memory, edit @memory_labels, edit @pending.words)
+    engine.run(compiler.code, input, edit @memory, edit @memory_labels, edit @pending.deltas)
     op = compiler.code[engine.next]
     if engine.finish(op, @memory, @memory_labels, edit @pending, @store) { continue }
 

@@ -37,7 +37,7 @@ pub simd fn Engine.run(
   input: [u8],
   edit memory: [u8],
   edit memory_taints: [Taint],
-  edit pending_words: [u16],
+  edit deltas: [u16],
 ) {
   require memory_taints.size == memory.size
 
@@ -52,7 +52,7 @@ pub simd fn Engine.run(
     input,
     edit memory,
     edit memory_taints,
-    edit pending_words,
+    edit deltas,
   ) {}
 
   (@next, @last, @written) = (next, last, written)
@@ -69,7 +69,7 @@ pub inline fn Engine.step(
   input: [u8],
   edit memory: [u8],
   edit memory_taints: [Taint],
-  edit pending_words: [u16],
+  edit deltas: [u16],
 ) -> Bool {
   claim if current.result(old @values, old last) is some(value) and current.target() is some(slot) {
     result and last == value and @values[..] == (old @values)[..].with_item_at(slot, value)
@@ -145,11 +145,11 @@ pub inline fn Engine.step(
     :copy_taint(op) => @taints[op.target] = @taints[op.left]
     :input_taint(op) => @taints[op.target] = @taint_of(op.input)
     :union(op) => {
-      union = pending.quick_union(edit pending_words, @taints[op.left], @taints[op.right])
+      union = pending.quick_union(edit deltas, @taints[op.left], @taints[op.right])
       @taints[op.target] = union else return false
     }
     :add_input(op) => {
-      union = pending.quick_add(edit pending_words, @taints[op.left], @taint_of(op.input))
+      union = pending.quick_add(edit deltas, @taints[op.left], @taint_of(op.input))
       @taints[op.target] = union else return false
     }
     :mask(op) => {
@@ -207,7 +207,7 @@ pub inline fn Engine.step(
     :count(op) => {
       start = Int(@term(op.load.address))
       last = @load_tainted(op.load, memory, memory_taints, 4) else return false
-      if pending.quick_append(edit pending_words, memory_taints[start], @input_at + op.end)
+      if pending.quick_append(edit deltas, memory_taints[start], @input_at + op.end)
           is some(total) {
         memory.store_le32(start, last +% op.amount)
         for lane in 0..4 { memory_taints[start + lane] = total }

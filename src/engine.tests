@@ -2,7 +2,7 @@ import ./ops { AddInput, Chained, Write, clean_slot }
 
 fn Engine.run_on(edit self, code: [Op], input: [u8], edit unions: Pending) {
   var memory: List<u8> = [7, 8], taints = List.filled(2, clean)
-  @run(code, input, edit memory, edit taints, edit unions.words)
+  @run(code, input, edit memory, edit taints, edit unions.deltas)
 }
 
 // The taint of the window's first byte.

@@ -84,7 +84,7 @@ fn random_state(edit rng: Rng) -> State {
 fn State.after(self, code: [Op]) -> State {
   var state = self
   loop {
-    state.engine.run(code, [], edit state.memory, edit state.taints, edit state.unions.words)
+    state.engine.run(code, [], edit state.memory, edit state.taints, edit state.unions.deltas)
     op = code[state.engine.next]
     is_finished = state.engine.finish(op, state.memory, state.taints, edit state.unions, no_sets())
     if not is_finished { return state }

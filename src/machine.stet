@@ -229,7 +229,7 @@ fn Machine.can_afford(self, work: Int, steps_since: Int) -> Bool {
 // Whether the pending unions take more memory than this input and this program call for.
 fn Machine.is_crowded(self) -> Bool {
   @pending.note_count() > @max_notes
-    or @pending.words.size > min(512 * @max_notes, pending.max_words)
+    or @pending.deltas.size > min(512 * @max_notes, pending.max_deltas)
 }
 
 // Stores the pending unions that the registers and memory still have, and forgets the others.

@@ -435,11 +435,11 @@ test "unions that are never written don't pile up" {
   expect machine.label_entry_count() <= 3 * compiled_burst / burst + 1
 }
 
-test "the notes' words don't pile up, even in few notes" {
+test "the notes' deltas don't pile up, even in few notes" {
   var machine = Machine.new(assemble("halt"), [])
   machine.max_notes = 10
-  machine.pending.words.grow_to(512 * 10 + each(0, 1), 0)
-  expect machine.is_crowded() == (machine.pending.words.size > 512 * 10)
+  machine.pending.deltas.grow_to(512 * 10 + each(0, 1), 0)
+  expect machine.is_crowded() == (machine.pending.deltas.size > 512 * 10)
 }
 
 // A loop whose one return leads to any of some places, which its input chooses among. Each place

@@ -16,22 +16,23 @@ import ./ragged { Ragged }
 import ./spans { Collector, Span }
 import ./taint { Taint, clean }
 
-// A word up to `longer` moves the end on by that much, and adds the label before it. One above that
-// makes the last range longer by the difference. A note's words begin with a wall.
+// A delta says in 16 bits how a total grew. One up to `longer` moves the end on by that much, and
+// adds the label before it. One above that makes the last range longer by the difference. A note's
+// deltas begin with a wall.
 const vacant: u16 = 0
 const longer: u16 = 0x8000
 const wall: u16 = 0xffff
 
-// Settling a union from the middle of a note reads its earlier words again, so a note is kept
+// Settling a union from the middle of a note reads its earlier deltas again, so a note is kept
 // short.
 const max_room = 511
 
 // A position has 31 bits. This leaves room for a burst of instructions to go over the limit.
-pub const max_words = 1 << 30
+pub const max_deltas = 1 << 30
 
 const recent_count = 256
 
-// An outline is kept until about this many more words are made, which is time for a hash to mix in
+// An outline is kept until about this many more deltas are made, which is time for a hash to mix in
 // a block.
 const outline_count = 8192
 
@@ -39,7 +40,7 @@ const outline_count = 8192
 // for good. So it's put off until they've been made.
 const max_visits = 32
 
-// Each of a note's words may change another leaf of a large set. So once they've been read a few
+// Each of a note's deltas may change another leaf of a large set. So once they've been read a few
 // times more than that, the union at the end of each block of them is stored, and is started from.
 const max_reads = max_visits + 4
 const block_size = 16
@@ -53,7 +54,7 @@ type Note {
   left: Taint,
   right: Taint,   // Clean once the two have been replaced by their union.
   position: u32,  // Where its wall is.
-  origin: u32,    // The end that its first word counts from.
+  origin: u32,    // The end that its first delta counts from.
 
   // The last of its unions to be settled, by position, and what that came to.
   settled_at: u32 = 0,
@@ -62,18 +63,18 @@ type Note {
   // The last search that came here, and the longest of its unions that it needed.
   search: Int = 0,
   needed: Taint = clean,
-  visits: u8 = 0,  // How many times its words have been read, up to `max_reads`.
+  visits: u8 = 0,  // How many times its deltas have been read, up to `max_reads`.
   reuses: u8 = 0,  // How many times new notes have led back to `needed`, up to `max_reuses`.
 }
 
 type Recent { left: Taint = clean, right: Taint = clean, union: Taint = clean }
 
-// The labels of a note's first union, before any of its words.
+// The labels of a note's first union, before any of its deltas.
 type Outline { union: Taint, labels: Ragged }
 
 pub type Pending {
-  pub words: List<u16> = [],
-  notes: List<Note> = [],     // In the order of their words.
+  pub deltas: List<u16> = [],
+  notes: List<Note> = [],     // In the order of their deltas.
   positions: List<u32> = [],  // A copy of each note's position, which is quicker to search.
   recent: List<Recent> = [],
   outlines: List<Outline?> = [],         // By position, modulo `outline_count`.
@@ -90,7 +91,7 @@ pub spec fn Pending.has(self, taint: Taint, label: Int, store: LabelStore) -> Bo
 
   if not taint.is_pending() { return store.has(taint.set(), label) }
   note = @notes.get(@index_of(taint)) else return false
-  words_have(@words, taint.position(), note.origin, label)
+  deltas_have(@deltas, taint.position(), note.origin, label)
     or (depth(note.left) < depth(taint) and @has(note.left, label, store))
     or (depth(note.right) < depth(taint) and @has(note.right, label, store))
 }
@@ -124,7 +125,7 @@ pub spec fn Pending.keeps(
 }
 
 // What the claims below assume, and keep true. It can't be a claim on the type, since compiled code
-// writes to `words` too, and isn't proved to keep it.
+// writes to `deltas` too, and isn't proved to keep it.
 pub spec fn Pending.is_sound(self, store: LabelStore) -> Bool {
   opaque
   @is_laid_out()
@@ -164,7 +165,7 @@ pub fn Pending.note_count(self) -> Size { @notes.size }
 pub fn Pending.clear(edit self) {
   claim every store: LabelStore { @is_sound(store) }
 
-  @words.clear()
+  @deltas.clear()
   @notes.clear()
   @positions.clear()
   @recent.clear()
@@ -178,31 +179,31 @@ pub inline fn Pending.union(edit self, a: Taint, b: Taint, store: LabelStore) ->
     @is_sound(store) and @keeps(store, old self, store) and @is_union(a, b, result, store)
   }
 
-  quick = quick_union(edit @words, a, b)
+  quick = quick_union(edit @deltas, a, b)
   proof quick_union_is_right(old self, self, a, b, quick)
   quick else @recall_or_note(a, b, store)
 }
 
 // Returns a union if it needs no new note.
-pub inline fn quick_union(edit words: [u16], a: Taint, b: Taint) -> Taint? {
-  claim only_fills(old words, words)
+pub inline fn quick_union(edit deltas: [u16], a: Taint, b: Taint) -> Taint? {
+  claim only_fills(old deltas, deltas)
   claim if result is some(union) {
-    is_quick_union(old words, words, a, b, union)
+    is_quick_union(old deltas, deltas, a, b, union)
   } else {
     a != clean and b != clean
   }
 
   if a == b or b == clean { return a }
-  if b.is_range() { return quick_add(edit words, a, b) }
-  if a.is_range() { return quick_add(edit words, b, a) }
+  if b.is_range() { return quick_add(edit deltas, a, b) }
+  if a.is_range() { return quick_add(edit deltas, b, a) }
   if a == clean { b } else { none }
 }
 
 // The same, where the second operand is known to be a range.
-pub inline fn quick_add(edit words: [u16], total: Taint, range: Taint) -> Taint? {
-  claim only_fills(old words, words)
+pub inline fn quick_add(edit deltas: [u16], total: Taint, range: Taint) -> Taint? {
+  claim only_fills(old deltas, deltas)
   claim if range.is_range() and result is some(union) {
-    is_quick_sum(old words, words, total, range, union)
+    is_quick_sum(old deltas, deltas, total, range, union)
   }
 
   if not total.is_pending() {
@@ -216,38 +217,38 @@ pub inline fn quick_add(edit words: [u16], total: Taint, range: Taint) -> Taint?
   }
 
   var position = total.position() + 1
-  if not put(edit words, position, u16(step)) { return none }
+  if not put(edit deltas, position, u16(step)) { return none }
   if extra != 0 {
     position += 1
-    if extra >= wall - longer or not put(edit words, position, u16(longer + extra)) { return none }
+    if extra >= wall - longer or not put(edit deltas, position, u16(longer + extra)) { return none }
   }
 
   Taint.pending_at(position, range.end())
 }
 
-// Returns a total with one more label, which ends at `end`, if its note has a vacant word for it.
-pub inline fn quick_append(edit words: [u16], total: Taint, end: Int) -> Taint? {
-  claim only_fills(old words, words)
-  claim if starts_with_walls(old words) and result is some(union) {
+// Returns a total with one more label, which ends at `end`, if its note has a vacant delta for it.
+pub inline fn quick_append(edit deltas: [u16], total: Taint, end: Int) -> Taint? {
+  claim only_fills(old deltas, deltas)
+  claim if starts_with_walls(old deltas) and result is some(union) {
     0 < end <= u32.max_value()
-      and is_quick_sum(old words, words, total, Taint.of_input(1, u32(end)), union)
+      and is_quick_sum(old deltas, deltas, total, Taint.of_input(1, u32(end)), union)
   }
 
   // For anything but a pending union, this is out of range or is one of the first three walls.
-  edit word = words.get(total.position() + 1) else return none
+  edit delta = deltas.get(total.position() + 1) else return none
   step = end - total.end()
-  if word != vacant or not 0 < step <= longer { return none }
-  word = u16(step)
-  proof filling_keeps_words(old words, words, total.position())
+  if delta != vacant or not 0 < step <= longer { return none }
+  delta = u16(step)
+  proof filling_keeps_deltas(old deltas, deltas, total.position())
   Taint.pending_at(total.position() + 1, u32(end))
 }
 
-// Returns whether a word is now at this position. It may have been already, if this same union has
+// Returns whether a delta is now at this position. It may have been already, if this same union has
 // been asked for before.
-inline fn put(edit words: [u16], position: Int, word: u16) -> Bool {
-  edit there = words.get(position) else return false
-  if there != vacant { return there == word }
-  there = word
+inline fn put(edit deltas: [u16], position: Int, delta: u16) -> Bool {
+  edit there = deltas.get(position) else return false
+  if there != vacant { return there == delta }
+  there = delta
   true
 }
 
@@ -271,17 +272,17 @@ fn Pending.recall_or_note(edit self, a: Taint, b: Taint, store: LabelStore) -> T
   }
 
   if @notes.is_empty() {
-    @words.grow_to(2, wall)  // Positions 0 and 1 would look like LabelSets.
+    @deltas.grow_to(2, wall)  // Positions 0 and 1 would look like LabelSets.
     @recent.grow_to(recent_count, Recent {})
   }
 
-  position = @words.size
+  position = @deltas.size
   origin = if right.is_range() { right.end() } else { 0 }
   room = @room_after(left, origin)
   @notes.push(Note { left, right, position: u32(position), origin })
   @positions.push(u32(position))
-  @words.push(wall)
-  if room > 0 { @words.grow_by(room, vacant) }
+  @deltas.push(wall)
+  if room > 0 { @deltas.grow_by(room, vacant) }
   union = Taint.pending_at(position, origin)
   @recent[slot] = Recent { left, right, union }
   proof if (old self).can_unite(a, b, store) {
@@ -333,7 +334,7 @@ inline fn Pending.as_ragged(self, taint: Taint, store: LabelStore) -> Ragged? {
   proof note_is_sound(self, taint, store)
   last = taint.position()
   if last > @last_outlined + max_room { return none }
-  first = if @words[last] == wall { last } else { Int(@positions[@note_of(taint)]) }
+  first = if @deltas[last] == wall { last } else { Int(@positions[@note_of(taint)]) }
   outline = try (try @outlines.get(first % outline_count))
   if outline.union.position() != first { return none }
 
@@ -342,13 +343,13 @@ inline fn Pending.as_ragged(self, taint: Taint, store: LabelStore) -> Ragged? {
   spec origin = end
   for position in first + 1..last + 1 {
     invariant if is_right {
-      end == origin + distance(@words, position - 1) and every label: Int {
+      end == origin + distance(@deltas, position - 1) and every label: Int {
         found.has(label)
-          == (outline.labels.has(label) or words_have(@words, position - 1, origin, label))
+          == (outline.labels.has(label) or deltas_have(@deltas, position - 1, origin, label))
       }
     }
 
-    span = span_after(end, @words[position])
+    span = span_after(end, @deltas[position])
     if not found.add(span) { return none }
     end = span.end
   }
@@ -386,18 +387,18 @@ inline fn Pending.note_near(self, taint: Taint, near: Int) -> Int {
   start + @positions[start..end].partition_point(wall_at => wall_at <= position) - 1
 }
 
-// Returns the range that a word adds to a total that ends here.
-inline fn span_after(end: u32, word: u16) -> Span {
-  if word <= longer {
-    Span { start: end + word - 1, end: end + word }
+// Returns the range that a delta adds to a total that ends here.
+inline fn span_after(end: u32, delta: u16) -> Span {
+  if delta <= longer {
+    Span { start: end + delta - 1, end: end + delta }
   } else {
-    Span { start: end, end: end + (word - longer) }
+    Span { start: end, end: end + (delta - longer) }
   }
 }
 
-// A note's words, as far as one of its unions goes.
-inline fn Pending.words_of(self, note: Note, union: Taint) -> [u16] {
-  @words[note.position + 1..union.position() + 1]
+// A note's deltas, as far as one of its unions goes.
+inline fn Pending.deltas_of(self, note: Note, union: Taint) -> [u16] {
+  @deltas[note.position + 1..union.position() + 1]
 }
 
 // Works out a taint's labels, and stores them.
@@ -444,7 +445,7 @@ fn Pending.settle_alone(
   (@notes[index].settled_at, @notes[index].settled) = (u32(taint.position()), set)
 
   // If this total grows again, it will do so in a new note, which can start from the stored set.
-  if edit @words.get(taint.position() + 1) is some(next) and next == vacant { next = wall }
+  if edit @deltas.get(taint.position() + 1) is some(next) and next == vacant { next = wall }
   proof if is_right { settling_is_sound(worked_out, self, taint, set, store) }
   set
 }
@@ -465,7 +466,7 @@ fn Pending.work_out(
     @is_sound(store)
       and @keeps(store, old self, old store)
       and (old self).comes_to(taint, old store, result, store)
-      and @has_same_words(old self)
+      and @has_same_deltas(old self)
       and (reused == old reused or (old self).knows(reused, old store))
   }
 
@@ -574,7 +575,7 @@ pub fn Pending.settle_each(edit self, edit taints: [Taint], edit store: LabelSto
 }
 
 // What a union is made of: some sets, the ranges in some notes, and a union from each note that
-// many earlier searches have been through. A note's ranges are its words, and its right operand if
+// many earlier searches have been through. A note's ranges are its deltas, and its right operand if
 // that's one. `reused` is a union on the way that has reached `max_reuses`, or is clean.
 type Found {
   sets: List<LabelSet> = [],
@@ -709,7 +710,7 @@ fn Pending.spans_of(self, take indexes: List<Int>, store: ProofOnly<LabelStore>)
 
 inline fn Pending.collect(self, note: Note, edit collector: Collector, bounds: ProofOnly<Span>) {
   spec is_right = (old collector).is_for(bounds)
-    and wall_of(@words, note.needed.position()) == note.position
+    and wall_of(@deltas, note.needed.position()) == note.position
     and every label: Int {
       if @ranges_have(note, label) { bounds.start <= label < bounds.end }
     }
@@ -727,23 +728,23 @@ inline fn Pending.collect(self, note: Note, edit collector: Collector, bounds: P
   if note.right.is_range() { collector.add(note.right.span()) }
   spec before = collector
   var end = note.origin
-  for done, word in @words_of(note, note.needed) {
+  for done, delta in @deltas_of(note, note.needed) {
     invariant if is_right {
       collector.is_for(bounds)
-        and end == note.origin + distance(@words, note.position + done)
+        and end == note.origin + distance(@deltas, note.position + done)
         and every label: Int {
           collector.has(label)
-            == (before.has(label) or words_have(@words, note.position + done, note.origin, label))
+            == (before.has(label) or deltas_have(@deltas, note.position + done, note.origin, label))
         }
     }
 
-    span = span_after(end, word)
+    span = span_after(end, delta)
     proof if is_right {
-      word_adds_span(@words, note.position + done + 1, note.needed.position(), note.origin, span)
+      delta_adds_span(@deltas, note.position + done + 1, note.needed.position(), note.origin, span)
     }
 
-    // Most words add one label, and the inlined `add` is quicker where it can see that.
-    if word <= longer {
+    // Most deltas add one label, and the inlined `add` is quicker where it can see that.
+    if delta <= longer {
       collector.add(Span { start: span.end - 1, end: span.end })
     } else {
       collector.add(span)
@@ -926,15 +927,15 @@ fn Pending.settle_most(
     invariant if is_right {
       store.knows(set)
         and spans.none_is_empty(rest)
-        and end == note.origin + distance(old @words, position - 1)
+        and end == note.origin + distance(old @deltas, position - 1)
         and every label: Int {
           (store.has(set, label) or spans.has(rest, label))
-            == (words_have(old @words, position - 1, note.origin, label)
+            == (deltas_have(old @deltas, position - 1, note.origin, label)
               or (old self).operands_have(note, label, old store))
         }
     }
 
-    span = span_after(end, @words[position])
+    span = span_after(end, @deltas[position])
     rest.push(span)
     end = span.end
     if note.visits >= max_reads and rest.size == block_size {

@@ -9,7 +9,7 @@ test "a settled union is the set that the store would have made at once" (seed: 
   var taints: List<Taint> = [clean], sets: List<LabelSet> = [labels.empty]
   var end = if rng.chance(0.2) { labels.max_sets - 20_000_000 } else { 0 }
   for _ in 0..rng.below(150) {
-    // Most steps add a later range to a recent union. Some are too far or too long for a word.
+    // Most steps add a later range to a recent union. Some are too far or too long for a delta.
     a = max(taints.size - 1 - rng.below(1 << rng.below(7)), 0)
     b = rng.below(taints.size)
     if rng.chance(0.8) {
@@ -43,14 +43,14 @@ test "a settled union is the set that the store would have made at once" (seed: 
   for at in order { expect pending.settle(taints[at], edit store) == sets[at] }
 }
 
-test "a growing total takes a word for each label, and stores no subtotal" {
+test "a growing total takes a delta for each label, and stores no subtotal" {
   var pending = Pending.new(), store = LabelStore.new(20_000), even = clean, odd = clean
   for half in 0..10_000 {
     even = pending.union(even, single(2 * half), store)
     odd = pending.union(single(2 * half + 1), odd, store)
   }
 
-  expect pending.words.size < 21_100 and pending.note_count() < 60
+  expect pending.deltas.size < 21_100 and pending.note_count() < 60
   all = pending.settle(pending.union(even, odd, store), edit store)
   expect store.ranges(all) == [Range { start: 0, end: 20_000 }] and store.entry_count() == 0
 }

@@ -25,7 +25,7 @@ test "a symbol's ops work out the union that it stands for" (seed: u32) {
   code.push(:unlinked(0))
   var memory = List<u8>(), memory_taints = List<Taint>()
   loop {
-    machine.run(code, [], edit memory, edit memory_taints, edit unions.words)
+    machine.run(code, [], edit memory, edit memory_taints, edit unions.deltas)
     if not machine.finish(code[machine.next], [], [], edit unions, labels.LabelStore.new(0)) {
       break
     }

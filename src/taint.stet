@@ -18,7 +18,7 @@ pub inline fn Taint.of(set: LabelSet) -> Taint { Taint { bits: set.bits } }
 // The taint of `size` input bytes that end at `end`.
 pub inline fn Taint.of_input(size: i32, end: u32) -> Taint { Taint { bits: pack(size, end) } }
 
-// The pending union whose last word is at this position, which is at least 2.
+// The pending union whose last delta is at this position, which is at least 2.
 pub inline fn Taint.pending_at(position: Int, end: u32) -> Taint {
   Taint { bits: pack(i32(-position), end) }
 }
@@ -37,7 +37,7 @@ pub spec fn Taint.set(self) -> LabelSet { @unchecked_set() }
 // doesn't look like one. It mustn't be given to a store.
 inline fn Taint.unchecked_set(self) -> LabelSet { LabelSet { bits: @bits } }
 
-// Where a pending union's last word is. For any other taint, it's below 2.
+// Where a pending union's last delta is. For any other taint, it's below 2.
 pub inline fn Taint.position(self) -> Int { 0 - Int(size_in(@bits)) }
 
 // The end of a range. For a pending union it's that of its last range, or 0 if it can't be added

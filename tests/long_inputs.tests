@@ -1,5 +1,5 @@
 // Runs programs that keep totals on inputs long enough for compiled code's shortcuts to be taken,
-// and for a total's labels to lie further apart than one of a note's words can say.
+// and for a total's labels to lie further apart than one of a note's deltas can say.
 
 import provenance { Options, Range }
 import random { Rng }
@@ -63,7 +63,7 @@ test "a counter has a byte that comes long after its others" {
   Tally {}.expect_right_on(input)
 }
 
-// Returns zeros with bursts of other bytes, some as far apart as a note's word can just say.
+// Returns zeros with bursts of other bytes, some as far apart as a note's delta can just say.
 fn bursts(edit rng: Rng) -> List<u8> {
   var input = List<u8>()
   for _ in 0..2 {

@@ -10,7 +10,7 @@ pub data Running {
   written: Size,
   memory: List<u8>,
   taints: List<Taint>,
-  words: List<u16>,
+  deltas: List<u16>,
 }
 
 fn Running.step(edit self, op: Op) -> Bool {
@@ -22,7 +22,7 @@ fn Running.step(edit self, op: Op) -> Bool {
     [],
     edit @memory,
     edit @taints,
-    edit @words,
+    edit @deltas,
   )
 }
 
@@ -30,7 +30,7 @@ fn Running.step(edit self, op: Op) -> Bool {
 spec fn Running.suits(self, first: Op) -> Bool {
   match first {
     :then_load8(load) => @last == @engine.values[load.address.slot]
-    :load32_tainted(load) => load.address.slot != load.target and pending.starts_with_walls(@words)
+    :load32_tainted(load) => load.address.slot != load.target and pending.starts_with_walls(@deltas)
     else => true
   }
 }

@@ -1,39 +1,40 @@
-// What a note's words mean, and why noting a union changes no other.
+// What a note's deltas mean, and why noting a union changes no other.
 
 part of pending
 
-// Whether there's a word here that adds labels.
-spec fn is_filled(words: [u16], at: Int) -> Bool {
-  0 <= at < words.size and words[at] != vacant and words[at] != wall
+// Whether there's a delta here that adds labels.
+spec fn is_filled(deltas: [u16], at: Int) -> Bool {
+  0 <= at < deltas.size and deltas[at] != vacant and deltas[at] != wall
 }
 
-// The position just before the run of filled words that ends here.
-spec fn wall_of(words: [u16], at: Int) -> Int {
-  claim result <= at and not is_filled(words, result)
-  claim every between in result + 1..at + 1 { is_filled(words, between) }
+// The position just before the run of filled deltas that ends here.
+spec fn wall_of(deltas: [u16], at: Int) -> Int {
+  claim result <= at and not is_filled(deltas, result)
+  claim every between in result + 1..at + 1 { is_filled(deltas, between) }
   decreases at + 1
 
-  if is_filled(words, at) { wall_of(words, at - 1) } else { at }
+  if is_filled(deltas, at) { wall_of(deltas, at - 1) } else { at }
 }
 
-// How far those words move the end on.
-spec fn distance(words: [u16], at: Int) -> Int {
+// How far those deltas move the end on.
+spec fn distance(deltas: [u16], at: Int) -> Int {
   claim result >= 0
   decreases at + 1
 
-  if not is_filled(words, at) { return 0 }
-  distance(words, at - 1) + if words[at] <= longer { Int(words[at]) } else { words[at] - longer }
+  if not is_filled(deltas, at) { return 0 }
+  distance(deltas, at - 1)
+    + if deltas[at] <= longer { Int(deltas[at]) } else { deltas[at] - longer }
 }
 
-// Whether those words add a label, if they count from `origin`.
-spec fn words_have(words: [u16], at: Int, origin: Int, label: Int) -> Bool {
-  claim if result { origin <= label < origin + distance(words, at) }
+// Whether those deltas add a label, if they count from `origin`.
+spec fn deltas_have(deltas: [u16], at: Int, origin: Int, label: Int) -> Bool {
+  claim if result { origin <= label < origin + distance(deltas, at) }
   decreases at + 1
 
-  if not is_filled(words, at) { return false }
-  end = origin + distance(words, at)
-  size = if words[at] <= longer { 1 } else { words[at] - longer }
-  end - size <= label < end or words_have(words, at - 1, origin, label)
+  if not is_filled(deltas, at) { return false }
+  end = origin + distance(deltas, at)
+  size = if deltas[at] <= longer { 1 } else { deltas[at] - longer }
+  end - size <= label < end or deltas_have(deltas, at - 1, origin, label)
 }
 
 // A note's operands have less of this than its unions do.
@@ -43,32 +44,32 @@ spec fn depth(taint: Taint) -> Int {
 
 // The position of a union's note, or -1.
 spec fn Pending.index_of(self, taint: Taint) -> Int {
-  @positions.find_where(position => position == wall_of(@words, taint.position())) else -1
+  @positions.find_where(position => position == wall_of(@deltas, taint.position())) else -1
 }
 
 spec fn Pending.is_noted(self, taint: Taint) -> Bool {
   @notes.get(@index_of(taint)) is some(note)
-    and taint.end() == note.origin + distance(@words, taint.position())
+    and taint.end() == note.origin + distance(@deltas, taint.position())
 }
 
-pub spec fn starts_with_walls(words: [u16]) -> Bool {
-  every at in 0..min(words.size, 3) { words[at] == wall }
+pub spec fn starts_with_walls(deltas: [u16]) -> Bool {
+  every at in 0..min(deltas.size, 3) { deltas[at] == wall }
 }
 
 spec fn Pending.is_laid_out(self) -> Bool {
   @positions.size == @notes.size
-    and starts_with_walls(@words)
-    and (if @notes.is_empty() { @words.is_empty() and @recent.is_empty() })
+    and starts_with_walls(@deltas)
+    and (if @notes.is_empty() { @deltas.is_empty() and @recent.is_empty() })
     and (every later in 0..@positions.size {
       every earlier in 0..later { @positions[earlier] < @positions[later] }
     })
     and every index in 0..@notes.size {
       position = @positions[index]
       @notes[index].position == position
-        and 2 <= position < @words.size
-        and @words[position] == wall
-        and (if @notes[index].origin == 0 and position + 1 < @words.size {
-          @words[position + 1] == wall
+        and 2 <= position < @deltas.size
+        and @deltas[position] == wall
+        and (if @notes[index].origin == 0 and position + 1 < @deltas.size {
+          @deltas[position + 1] == wall
         })
         and 0 <= @notes[index].search <= @searches
     }
@@ -90,11 +91,11 @@ spec fn Pending.is_sound_note(self, note: Note, store: LabelStore) -> Bool {
     })
     and (note.origin == 0 or @operands_have(note, note.origin - 1, store))
     and (note.settled_at == 0
-      or (wall_of(@words, note.settled_at) == note.position
+      or (wall_of(@deltas, note.settled_at) == note.position
         and store.knows(note.settled)
         and every label: Int {
           store.has(note.settled, label)
-            == (words_have(@words, note.settled_at, note.origin, label)
+            == (deltas_have(@deltas, note.settled_at, note.origin, label)
               or @operands_have(note, label, store))
         }))
 }
@@ -115,18 +116,18 @@ spec fn Pending.has_sound_outlines(self, store: LabelStore) -> Bool {
   }
 }
 
-// Whether only vacant words have changed.
+// Whether only vacant deltas have changed.
 pub spec fn only_fills(before: [u16], after: [u16]) -> Bool {
-  before.size == after.size and keeps_words(before, after)
+  before.size == after.size and keeps_deltas(before, after)
 }
 
-spec fn keeps_words(before: [u16], after: [u16]) -> Bool {
+spec fn keeps_deltas(before: [u16], after: [u16]) -> Bool {
   before.size <= after.size
     and every at in 0..before.size { before[at] == vacant or after[at] == before[at] }
 }
 
 // Whether `union` is `total` with a range added, either as one range or by more of its note's
-// words.
+// deltas.
 pub spec fn is_quick_sum(
   before: [u16],
   after: [u16],
@@ -146,8 +147,8 @@ pub spec fn is_quick_sum(
     and union.end() == origin + distance(after, to)
     and every label: Int {
       if label != origin - 1 {
-        words_have(after, to, origin, label)
-          == (words_have(before, from, origin, label) or range.in_range(label))
+        deltas_have(after, to, origin, label)
+          == (deltas_have(before, from, origin, label) or range.in_range(label))
       }
     }
 }
@@ -159,28 +160,28 @@ pub spec fn is_quick_union(before: [u16], after: [u16], a: Taint, b: Taint, unio
     or (a.is_range() and is_quick_sum(before, after, b, a, union))
 }
 
-// Whether the words up to here follow a wall, so that filling vacant ones can't change their
+// Whether the deltas up to here follow a wall, so that filling vacant ones can't change their
 // meaning.
-spec fn is_in_note(words: [u16], at: Int) -> Bool { words.get(wall_of(words, at)) == wall }
+spec fn is_in_note(deltas: [u16], at: Int) -> Bool { deltas.get(wall_of(deltas, at)) == wall }
 
-proof fn filling_keeps_words(before: [u16], after: [u16], at: Int) {
-  require keeps_words(before, after)
+proof fn filling_keeps_deltas(before: [u16], after: [u16], at: Int) {
+  require keeps_deltas(before, after)
   claim if is_in_note(before, at) {
     wall_of(after, at) == wall_of(before, at)
       and distance(after, at) == distance(before, at)
       and every origin: Int {
         every label: Int {
-          words_have(after, at, origin, label) == words_have(before, at, origin, label)
+          deltas_have(after, at, origin, label) == deltas_have(before, at, origin, label)
         }
       }
   }
 
   decreases at + 1
 
-  if is_filled(before, at) { filling_keeps_words(before, after, at - 1) }
+  if is_filled(before, at) { filling_keeps_deltas(before, after, at - 1) }
 }
 
-// Whether it has the notes and words that it had earlier, though a note's operands may have been
+// Whether it has the notes and deltas that it had earlier, though a note's operands may have been
 // replaced by their union.
 spec fn Pending.follows(
   self,
@@ -189,7 +190,7 @@ spec fn Pending.follows(
   earlier_store: LabelStore,
 ) -> Bool {
   store.extends(earlier_store)
-    and keeps_words(earlier.words, @words)
+    and keeps_deltas(earlier.deltas, @deltas)
     and earlier.positions.is_prefix_of(@positions)
     and @notes.size == @positions.size
     and every index in 0..earlier.notes.size {
@@ -234,7 +235,7 @@ proof fn keeps_taint(
   if taint.is_pending() {
     index = earlier.index_of(taint)
     note = earlier.notes[index]
-    filling_keeps_words(earlier.words, later.words, taint.position())
+    filling_keeps_deltas(earlier.deltas, later.deltas, taint.position())
     prove later.index_of(taint) == index
     prove earlier.is_sound_note(note, earlier_store)
     keeps_taint(earlier, earlier_store, later, store, note.left)
@@ -286,9 +287,9 @@ proof fn keeps_note(
   kept: Note,
 ) {
   require store.extends(earlier_store),
-    keeps_words(earlier.words, later.words),
+    keeps_deltas(earlier.deltas, later.deltas),
     later.keeps(store, earlier, earlier_store)
-  require earlier.is_sound_note(note, earlier_store), earlier.words.get(note.position) == wall
+  require earlier.is_sound_note(note, earlier_store), earlier.deltas.get(note.position) == wall
   require earlier.is_note_kept(note, kept, earlier_store, store)
   claim every label: Int {
     later.operands_have(kept, label, store) == earlier.operands_have(note, label, earlier_store)
@@ -298,7 +299,7 @@ proof fn keeps_note(
     later.is_sound_note(kept, store)
   }
 
-  filling_keeps_words(earlier.words, later.words, note.settled_at)
+  filling_keeps_deltas(earlier.deltas, later.deltas, note.settled_at)
 }
 
 // This is what ties the claims of `quick_union`, `quick_add` and `quick_append` to labels.
@@ -309,9 +310,9 @@ pub proof fn quick_union_is_right(
   b: Taint,
   quick: Taint?,
 ) {
-  require only_fills(before.words, after.words),
-    identical(after, Pending { ..before, words: after.words })
-  require if quick is some(union) { is_quick_union(before.words, after.words, a, b, union) }
+  require only_fills(before.deltas, after.deltas),
+    identical(after, Pending { ..before, deltas: after.deltas })
+  require if quick is some(union) { is_quick_union(before.deltas, after.deltas, a, b, union) }
   claim every store: LabelStore {
     if before.is_sound(store) and before.knows(a, store) and before.knows(b, store) {
       after.is_sound(store)
@@ -321,9 +322,9 @@ pub proof fn quick_union_is_right(
   } by {
     filling_is_sound(before, after, store)
     if quick is some(union) {
-      if b.is_range() and is_quick_sum(before.words, after.words, a, b, union) {
+      if b.is_range() and is_quick_sum(before.deltas, after.deltas, a, b, union) {
         quick_sum_is_right(before, after, a, b, union, store)
-      } else if a.is_range() and is_quick_sum(before.words, after.words, b, a, union) {
+      } else if a.is_range() and is_quick_sum(before.deltas, after.deltas, b, a, union) {
         quick_sum_is_right(before, after, b, a, union, store)
       }
     }
@@ -331,8 +332,8 @@ pub proof fn quick_union_is_right(
 }
 
 proof fn filling_is_sound(before: Pending, after: Pending, store: LabelStore) {
-  require only_fills(before.words, after.words),
-    identical(after, Pending { ..before, words: after.words })
+  require only_fills(before.deltas, after.deltas),
+    identical(after, Pending { ..before, deltas: after.deltas })
   require before.is_sound(store)
   claim after.is_sound(store) and after.keeps(store, before, store)
 
@@ -347,22 +348,22 @@ proof fn quick_sum_is_right(
   union: Taint,
   store: LabelStore,
 ) {
-  require identical(after, Pending { ..before, words: after.words }),
+  require identical(after, Pending { ..before, deltas: after.deltas }),
     after.keeps(store, before, store)
   require before.is_sound(store), before.knows(total, store), before.knows(range, store)
-  require range.is_range(), is_quick_sum(before.words, after.words, total, range, union)
+  require range.is_range(), is_quick_sum(before.deltas, after.deltas, total, range, union)
   claim after.is_union(total, range, union, store)
 
   if total.is_pending() {
     note = before.notes[before.index_of(total)]
-    prove before.is_sound_note(note, store) and is_in_note(before.words, total.position())
+    prove before.is_sound_note(note, store) and is_in_note(before.deltas, total.position())
     prove after.index_of(union) == before.index_of(total)
   }
 }
 
 // Whether `after` is `before` with one more note, for a union that it also remembers.
 spec fn adds_note(before: Pending, after: Pending, added: Recent) -> Bool {
-  position = max(before.words.size, 2)
+  position = max(before.deltas.size, 2)
   origin = if added.right.is_range() { added.right.end() } else { 0 }
   added.right != clean
     and added.union.position() == position
@@ -374,10 +375,10 @@ spec fn adds_note(before: Pending, after: Pending, added: Recent) -> Bool {
     and after.searches == before.searches
     and after.outlines == before.outlines
     and identical(after.blocks, before.blocks)
-    and before.words.is_prefix_of(after.words)
-    and position < after.words.size
-    and (every at in before.words.size..position + 1 { after.words[at] == wall })
-    and (if origin == 0 { after.words.size == position + 1 })
+    and before.deltas.is_prefix_of(after.deltas)
+    and position < after.deltas.size
+    and (every at in before.deltas.size..position + 1 { after.deltas[at] == wall })
+    and (if origin == 0 { after.deltas.size == position + 1 })
     and every slot in 0..after.recent.size {
       after.recent[slot] == added or after.recent[slot] == (before.recent.get(slot) else Recent {})
     }

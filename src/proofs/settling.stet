@@ -8,44 +8,44 @@ proof fn note_is_sound(unions: Pending, taint: Taint, store: LabelStore) {
   claim if unions.is_sound(store) and taint.is_pending() and unions.is_noted(taint) {
     note = unions.notes[unions.index_of(taint)]
     unions.is_sound_note(note, store)
-      and wall_of(unions.words, taint.position()) == note.position
+      and wall_of(unions.deltas, taint.position()) == note.position
       and (if note.origin == 0 { taint.position() == note.position })
       and every label: Int {
         unions.has(taint, label, store)
-          == (words_have(unions.words, taint.position(), note.origin, label)
+          == (deltas_have(unions.deltas, taint.position(), note.origin, label)
             or unions.operands_have(note, label, store))
       }
   }
 }
 
 // A union has the labels of the earlier ones in its note.
-proof fn words_grow(words: [u16], from: Int, to: Int, origin: Int) {
-  claim if wall_of(words, to) <= from <= to {
+proof fn deltas_grow(deltas: [u16], from: Int, to: Int, origin: Int) {
+  claim if wall_of(deltas, to) <= from <= to {
     every label: Int {
-      if words_have(words, from, origin, label) { words_have(words, to, origin, label) }
+      if deltas_have(deltas, from, origin, label) { deltas_have(deltas, to, origin, label) }
     }
   }
 
   decreases to - from
 
-  if from < to { words_grow(words, from, to - 1, origin) }
+  if from < to { deltas_grow(deltas, from, to - 1, origin) }
 }
 
-proof fn word_adds_span(words: [u16], at: Int, last: Int, origin: Int, span: Span) {
-  require wall_of(words, last) < at <= last
-  require span.end == origin + distance(words, at),
-    span.end - span.start == if words[at] <= longer { 1 } else { words[at] - longer }
+proof fn delta_adds_span(deltas: [u16], at: Int, last: Int, origin: Int, span: Span) {
+  require wall_of(deltas, last) < at <= last
+  require span.end == origin + distance(deltas, at),
+    span.end - span.start == if deltas[at] <= longer { 1 } else { deltas[at] - longer }
   claim span.start < span.end
-    and words_have(words, last, origin, span.start)
-    and words_have(words, last, origin, span.end - 1)
+    and deltas_have(deltas, last, origin, span.start)
+    and deltas_have(deltas, last, origin, span.end - 1)
   claim every label: Int {
-    words_have(words, at, origin, label)
-      == (words_have(words, at - 1, origin, label) or span.start <= label < span.end)
+    deltas_have(deltas, at, origin, label)
+      == (deltas_have(deltas, at - 1, origin, label) or span.start <= label < span.end)
   }
 }
 
-spec fn Pending.has_same_words(self, earlier: Pending) -> Bool {
-  @words == earlier.words and @positions == earlier.positions
+spec fn Pending.has_same_deltas(self, earlier: Pending) -> Bool {
+  @deltas == earlier.deltas and @positions == earlier.positions
 }
 
 spec fn Pending.remembers_as(self, earlier: Pending) -> Bool {
@@ -61,7 +61,7 @@ spec fn Pending.grew_from(
 ) -> Bool {
   @is_sound(store)
     and @keeps(store, earlier, earlier_store)
-    and @has_same_words(earlier)
+    and @has_same_deltas(earlier)
     and @notes.size == earlier.notes.size
     and every index in 0..@notes.size {
       every label: Int {
@@ -86,7 +86,7 @@ proof fn growth_adds_up(
 
 proof fn grows(before: Pending, before_store: LabelStore, after: Pending, store: LabelStore) {
   require before.is_sound(before_store), after.follows(store, before, before_store)
-  require after.has_same_words(before),
+  require after.has_same_deltas(before),
     after.remembers_as(before),
     after.notes.size == before.notes.size
   require every index in 0..after.notes.size {
@@ -127,7 +127,7 @@ proof fn replacing_is_sound(
       store.has(union, label) == before.operands_have(before.notes[index], label, before_store)
     }
 
-  require after.has_same_words(before),
+  require after.has_same_deltas(before),
     after.remembers_as(before),
     after.searches == before.searches,
     identical(after.blocks, before.blocks)
@@ -153,7 +153,7 @@ proof fn settling_is_sound(
     taint.is_pending(),
     before.is_noted(taint),
     before.comes_to(taint, store, set, store)
-  require only_fills(before.words, after.words),
+  require only_fills(before.deltas, after.deltas),
     after.positions == before.positions,
     after.remembers_as(before),
     after.searches == before.searches,
@@ -168,7 +168,7 @@ proof fn settling_is_sound(
 
   note_is_sound(before, taint, store)
   keeps_all(before, store, after, store)
-  filling_keeps_words(before.words, after.words, taint.position())
+  filling_keeps_deltas(before.deltas, after.deltas, taint.position())
 }
 
 // Whether `settle_ready` can work out a taint from its own note.
@@ -180,7 +180,7 @@ spec fn Pending.is_ready(self, taint: Taint) -> Bool {
 
 // Whether its notes differ only in their marks.
 spec fn Pending.differs_by_marks(self, earlier: Pending) -> Bool {
-  @has_same_words(earlier)
+  @has_same_deltas(earlier)
     and @remembers_as(earlier)
     and @notes.size == earlier.notes.size
     and every index in 0..@notes.size {
@@ -235,7 +235,7 @@ spec fn Pending.is_marked(self, marked: [Note], index: Int) -> Bool {
 }
 
 spec fn Pending.ranges_have(self, note: Note, label: Int) -> Bool {
-  note.right.in_range(label) or words_have(@words, note.needed.position(), note.origin, label)
+  note.right.in_range(label) or deltas_have(@deltas, note.needed.position(), note.origin, label)
 }
 
 spec fn Pending.marked_have(self, marked: [Note], indexes: [Int], label: Int) -> Bool {
@@ -420,7 +420,7 @@ proof fn seen_is_found(
     prove (found.notes.has(index) or found.shared.has(index)) and unions.is_marked(marked, index)
     note_is_sound(unions, taint, store)
     note_is_sound(unions, marked[index].needed, store)
-    words_grow(unions.words, taint.position(), marked[index].needed.position(), note.origin)
+    deltas_grow(unions.deltas, taint.position(), marked[index].needed.position(), note.origin)
     if not found.shared.has(index) {
       seen_is_found(unions, root, found, marked, store, note.left)
       if not note.right.is_range() {
