@@ -126,6 +126,20 @@ pub spec fn Pending.comes_to(
     and every label: Int { later_store.has(set, label) == @has(taint, label, store) }
 }
 
+// Whether it has found the set that a taint came to, and has changed no taint's labels.
+pub spec fn Pending.has_settled(
+  self,
+  store: LabelStore,
+  earlier: Pending,
+  earlier_store: LabelStore,
+  taint: Taint,
+  set: LabelSet,
+) -> Bool {
+  @is_sound(store)
+    and @keeps(store, earlier, earlier_store)
+    and earlier.comes_to(taint, earlier_store, set, store)
+}
+
 pub fn Pending.new() -> Pending {
   claim every store: LabelStore { result.is_sound(store) }
 

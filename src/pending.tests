@@ -80,9 +80,8 @@ test "a union that's asked for again is remembered" {
 test "unions that share a long history go through it only so many times" {
   var pending = Pending.new(), store = LabelStore.new(1000), total = clean
   for label in reverse 0..200 { total = pending.union(total, single(2 * label), store) }
-  var reused = clean
   for label in 500..=500 + Int(max_visits) {
-    _ = pending.settle_alone(pending.union(total, single(label), store), edit reused, edit store)
+    _ = pending.store_union(pending.union(total, single(label), store), edit store)
   }
 
   found = pending.search(pending.union(total, single(600), store), proof_only(store))

@@ -2,14 +2,54 @@
 
 part of pending
 
-// What a union is made of: some sets, the ranges in some notes, and a union from each note that
-// many earlier searches have been through. A note's ranges are its deltas, and its right operand if
-// that's one. `reused` is a union on the way that has reached `max_reuses`, or is clean.
+// A union that new ones keep being made from, such as a grand total, is stored by itself once it
+// has been searched through again this many times, unless it has very few ranges and notes.
+const max_reuses = 2
+const small_search = 32
+
+// What a union is made of: some sets, some loose spans, and some pending unions whose notes have
+// been searched too often. `reused` is a union behind it that's worth storing by itself.
+type Pieces { sets: List<LabelSet>, loose: List<Span>, shared: List<Taint>, reused: Taint? }
+
+inline fn Pending.pieces_of(edit self, union: Taint, store: ProofOnly<LabelStore>) -> Pieces {
+  spec is_right = (old self).is_sound(store) and (old self).knows(union, store)
+
+  claim if is_right {
+    @grew_from(store, old self, store) and @are_pieces(result, union, store)
+  }
+
+  claim if is_right and result.reused is some(reused) {
+    reused.is_pending() and (old self).knows(reused, store)
+  }
+
+  found = @search(union, store)
+  spec searched = found
+  proof if is_right { marking_is_sound(old self, self, store) }
+
+  note_count = found.notes.size
+  loose = @spans_of(take found.notes, store)
+  shared = found.shared.map(index => @notes[index].needed)
+  proof if is_right {
+    found_is_in_pieces(old self, self, union, searched, loose, shared, store)
+  }
+
+  is_large = note_count + loose.size > small_search or not shared.is_empty()
+  Pieces {
+    sets: take found.sets,
+    loose,
+    shared,
+    reused: if is_large { found.reused } else { none },
+  }
+}
+
+// The same pieces, as a search finds them. It has the notes whose ranges are to be loose spans, and
+// those that are shared, by index. A note's ranges are its deltas, and its right operand if that's
+// one. `reused` is a union on the way that has reached `max_reuses`.
 type Found {
   sets: List<LabelSet> = [],
   notes: List<Int> = [],
   shared: List<Int> = [],
-  reused: Taint = clean,
+  reused: Taint? = none,
 }
 
 fn Pending.search(edit self, root: Taint, store: ProofOnly<LabelStore>) -> Found {
@@ -19,8 +59,8 @@ fn Pending.search(edit self, root: Taint, store: ProofOnly<LabelStore>) -> Found
     @differs_by_marks(old self) and (old self).is_made_of(root, result, @notes, store)
   }
 
-  claim if is_right {
-    result.reused == clean or (old self).knows(result.reused, store)
+  claim if is_right and result.reused is some(reused) {
+    reused.is_pending() and (old self).knows(reused, store)
   }
 
   @searches += 1
@@ -38,8 +78,8 @@ fn Pending.search(edit self, root: Taint, store: ProofOnly<LabelStore>) -> Found
       (old self).misses_nothing(root, found, waiting, @notes, store)
     }
 
-    invariant if is_right {
-      found.reused == clean or (old self).knows(found.reused, store)
+    invariant if is_right and found.reused is some(reused) {
+      reused.is_pending() and (old self).knows(reused, store)
     }
 
     if waiting.size < revisits_from { revisits_from = Int.max_value() }

@@ -224,6 +224,22 @@ proof fn sets_are_kept(sets: [LabelSet], earlier: LabelStore, later: LabelStore)
   }
 }
 
+spec fn Pending.is_noted_at(self, union: Taint, index: Int, store: LabelStore) -> Bool {
+  @is_sound(store) and union.is_pending() and @knows(union, store) and @index_of(union) == index
+}
+
+spec fn Pending.are_pieces(self, pieces: Pieces, whole: Taint, store: LabelStore) -> Bool {
+  are_known(pieces.sets, store)
+    and spans.none_is_empty(pieces.loose)
+    and (every union in pieces.shared { union.is_pending() and @knows(union, store) })
+    and every label: Int {
+      @has(whole, label, store)
+        == (sets_have(pieces.sets, label, store)
+          or spans.has(pieces.loose, label)
+          or @any_has(pieces.shared, label, store))
+    }
+}
+
 // From here on, `marked` is a copy of the notes that a search has written to.
 
 // Whether a note's `needed` is one of its own unions.
@@ -427,5 +443,33 @@ proof fn seen_is_found(
         seen_is_found(unions, root, found, marked, store, note.right)
       }
     }
+  }
+}
+
+// The notes that a search found have the same labels as the pieces that are made from them.
+proof fn found_is_in_pieces(
+  before: Pending,
+  after: Pending,
+  root: Taint,
+  found: Found,
+  loose: [Span],
+  shared: [Taint],
+  store: LabelStore,
+) {
+  require before.is_sound(store), after.grew_from(store, before, store)
+  require before.is_made_of(root, found, after.notes, store)
+  require every label: Int {
+    spans.has(loose, label) == after.marked_have(after.notes, found.notes, label)
+  }
+
+  require shared == found.shared.map(index => after.notes[index].needed)
+  claim every union in shared { union.is_pending() and after.knows(union, store) }
+  claim every label: Int {
+    spans.has(loose, label) == before.marked_have(after.notes, found.notes, label)
+  }
+
+  claim every label: Int {
+    after.any_has(shared, label, store)
+      == before.shared_have(after.notes, found.shared, label, store)
   }
 }
