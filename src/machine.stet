@@ -241,7 +241,7 @@ fn Machine.settle_all(edit self) fails Full {
     @is_sound() and @keeps_registers(before, -1) and @keeps_memory(before, 0, 0)
   }
 
-  @pending.settle_crossings(@lanes, @memory_labels, edit @store)
+  @pending.store_crossings(@lanes, @memory_labels, edit @store)
   for done, edit lanes in @lanes {
     invariant if before.is_sound() {
       @lanes[program.zero] == unlabeled and @keeps_notes(before) and every register in 0..done {

@@ -8,6 +8,23 @@
 //
 // This file has the notes and what they mean. The three jobs are in pending/: noting a union,
 // outlining it, and settling it.
+//
+// A union is settled when a byte that has it is written, or when the machine has too many notes and
+// keeps only the unions that it holds. That takes a search through the notes behind it, which
+// stores none of the subtotals on the way. But searching the same notes for each of many unions
+// would take quadratic time, so four rules store a subtotal, where later searches then stop:
+//
+// 1. Reused. New unions keep being made from one large union, such as a grand total. It's stored
+//    after a write, once `max_reuses` more searches have come back to it. (searching.stet)
+// 2. Shared. A note has been searched through `max_visits` times. Its operands are replaced by
+//    their stored union, and so are those of all the notes behind it. (sharing.stet)
+// 3. Blocks. A shared note's deltas have been read `max_reads` times. Its union at the end of each
+//    block of them is stored. (sharing.stet)
+// 4. Crossings. A machine is about to settle all that it holds, and many of those unions have
+//    histories that overlap. The unions where they cross are stored first. (crossings.stet)
+//
+// No rule changes any byte's labels. But a caller can see each one in `label_entry_count`, and in
+// the line where a full store faults.
 
 part pending/noting, pending/outlining
 part pending/settling, pending/searching, pending/sharing, pending/crossings

@@ -109,7 +109,7 @@ test "histories are stored where they cross only if many of them do" {
   }
 
   expect pending.crossings([], row, proof_only(store)).is_empty() != is_crowded
-  pending.settle_crossings([], row, edit store)
+  pending.store_crossings([], row, edit store)
   pending.settle_each(edit row, edit store)
   for at in 1..=width {
     pixels = List.filled_by(4 * width, pixel => pixel).filter(pixel => pixel % width < at)

@@ -38,8 +38,8 @@ spec fn Pending.knows_held(
   }) and every taint in memory { @knows(taint, store) }
 }
 
-// Gets ready for all of a machine's taints to be settled.
-pub fn Pending.settle_crossings(
+// Stores the crossings, if there are enough, before all of a machine's taints are settled.
+pub fn Pending.store_crossings(
   edit self,
   registers: [[Taint; 4]],
   memory: [Taint],

@@ -52,6 +52,7 @@ type Found {
   reused: Taint? = none,
 }
 
+// Marks each note that a union needs, and counts the visit.
 fn Pending.search(edit self, root: Taint, store: ProofOnly<LabelStore>) -> Found {
   spec is_right = (old self).is_sound(store) and (old self).knows(root, store)
 
@@ -98,6 +99,7 @@ fn Pending.search(edit self, root: Taint, store: ProofOnly<LabelStore>) -> Found
     } else if note.search == @searches {
       if position > note.needed.position() { note.needed = taint }
     } else {
+      // This is where the search goes from new notes into old ones, which is a reuse.
       if note.visits > 0 and waiting.size < revisits_from {
         revisits_from = waiting.size
         note.reuses = if note.needed == taint { min(note.reuses + 1, max_reuses) } else { 0 }

@@ -114,7 +114,7 @@ fn Pending.store_pieces(
 
   var sets = take pieces.sets, loose = take pieces.loose
   if not pieces.shared.is_empty() {
-    @settle_shared(pieces.shared, edit sets, edit loose, edit store)
+    @add_shared(pieces.shared, edit sets, edit loose, edit store)
   }
 
   spec before_store = store

@@ -11,8 +11,8 @@ const max_visits = 32
 const max_reads = max_visits + 4
 const block_size = 16
 
-// Adds some pending unions to `sets` and `loose`, without searching through their notes.
-fn Pending.settle_shared(
+// Adds some shared unions to `sets` and `loose`, without searching through their notes.
+fn Pending.add_shared(
   edit self,
   unions: [Taint],
   edit sets: List<LabelSet>,
@@ -51,8 +51,8 @@ fn Pending.settle_shared(
     }
 
     spec (before_store, before_sets) = (store, sets)
-    @settle_operands(@note_of(union), edit store)
-    set = @settle_most(union, edit loose, edit store)
+    @replace_operands(@note_of(union), edit store)
+    set = @stored_part(union, edit loose, edit store)
     sets.push(set)
 
     proof sets_are_kept(before_sets, before_store, store)
@@ -62,7 +62,7 @@ fn Pending.settle_shared(
 }
 
 // Replaces a note's operands with their stored union, and does so for all the notes behind it.
-fn Pending.settle_operands(edit self, root: Int, edit store: LabelStore) fails Full {
+fn Pending.replace_operands(edit self, root: Int, edit store: LabelStore) fails Full {
   spec is_right = (old self).is_sound(old store) and 0 <= root < old @notes.size
 
   claim store.extends(old store)
@@ -80,14 +80,14 @@ fn Pending.settle_operands(edit self, root: Int, edit store: LabelStore) fails F
     spec (before, before_store) = (self, store)
     (left, right) = (@notes[index].left, @notes[index].right)
     prove if is_right { @is_laid_out() and @is_sound_note(@notes[index], store) }
-    if (@unready_note(left) else @unready_note(right)) is some(earlier) {
+    if (@note_to_replace(left) else @note_to_replace(right)) is some(earlier) {
       waiting.push(earlier)
       continue
     }
 
-    of_left = @settle_ready(left, edit store)
+    of_left = @store_operand(left, edit store)
     spec left_store = store
-    of_right = @settle_ready(right, edit store)
+    of_right = @store_operand(right, edit store)
     proof labels.extending_keeps_sets(left_store, store)
     spec right_store = store
     spec read = self
@@ -102,8 +102,8 @@ fn Pending.settle_operands(edit self, root: Int, edit store: LabelStore) fails F
   }
 }
 
-// Returns a taint's note, if its operands are needed and haven't been replaced.
-fn Pending.unready_note(self, taint: Taint) -> Int? {
+// Returns a taint's note, if its operands have to be replaced before the taint can be stored.
+fn Pending.note_to_replace(self, taint: Taint) -> Int? {
   claim if @is_laid_out() and (not taint.is_pending() or @is_noted(taint)) and result is none {
     @is_ready(taint)
   }
@@ -117,7 +117,8 @@ fn Pending.unready_note(self, taint: Taint) -> Int? {
   }
 }
 
-fn Pending.settle_ready(edit self, taint: Taint, edit store: LabelStore) -> LabelSet fails Full {
+// Returns the set of a note's operand, once `note_to_replace` has found nothing to do for it.
+fn Pending.store_operand(edit self, taint: Taint, edit store: LabelStore) -> LabelSet fails Full {
   spec is_right = (old self).is_sound(old store)
     and (old self).knows(taint, old store)
     and (old self).is_ready(taint)
@@ -132,7 +133,7 @@ fn Pending.settle_ready(edit self, taint: Taint, edit store: LabelStore) -> Labe
   if @settled(taint) is some(set) { return set }
 
   var loose = List<Span>()
-  most = @settle_most(taint, edit loose, edit store)
+  most = @stored_part(taint, edit loose, edit store)
   if loose.is_empty() { return most }
   spans.put_in_order(edit loose)
   spec before_store = store
@@ -143,7 +144,7 @@ fn Pending.settle_ready(edit self, taint: Taint, edit store: LabelStore) -> Labe
 
 // Returns a stored part of a union whose note's operands have been replaced, and adds the rest of
 // it to `loose`.
-fn Pending.settle_most(
+fn Pending.stored_part(
   edit self,
   taint: Taint,
   edit loose: List<Span>,
@@ -198,7 +199,7 @@ fn Pending.settle_most(
     if note.visits >= max_reads and rest.size == block_size {
       so_far = Taint.pending_at(position, end)
       proof note_is_sound(old self, so_far, old store)
-      set = @settle_block(so_far, set, edit rest, edit store)
+      set = @store_block(so_far, set, edit rest, edit store)
       rest.clear()
     }
   }
@@ -208,7 +209,7 @@ fn Pending.settle_most(
 }
 
 // Returns the set of the union at a block's end, given the set before that block and its ranges.
-fn Pending.settle_block(
+fn Pending.store_block(
   edit self,
   taint: Taint,
   earlier: LabelSet,

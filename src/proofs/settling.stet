@@ -171,7 +171,7 @@ proof fn settling_is_sound(
   filling_keeps_deltas(before.deltas, after.deltas, taint.position())
 }
 
-// Whether `settle_ready` can work out a taint from its own note.
+// Whether `store_operand` can work out a taint from its own note.
 spec fn Pending.is_ready(self, taint: Taint) -> Bool {
   not taint.is_pending()
     or (@notes.get(@index_of(taint)) is some(note)
