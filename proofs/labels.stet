@@ -291,3 +291,11 @@ proof fn first_span_follows(all: [Span], at: Int, open: Span, leaf: [Span]) {
     prove spans.has(all, all[at + 1].start) and not spans.has(all, all[at + 1].end)
   }
 }
+
+// This is why `split_and_merge` can use the halves that a set already has.
+pub proof fn midpoints_agree(first: u32, inner_first: u32, inner_last: u32, last: u32) {
+  require first <= inner_first < inner_last <= last
+  claim if inner_first < midpoint(first, last) <= inner_last {
+    midpoint(inner_first, inner_last) == midpoint(first, last)
+  } by bits
+}
