@@ -50,7 +50,7 @@ pub type LabelStore {
   spans: List<Span> = [],
 
   // A program that reads its input in order mostly makes leaves that end later than any before.
-  // Those are listed in order with their last labels, which is quicker than hashing them.
+  // Those are indexed in order, by their last labels, which is quicker than hashing them.
   rising_leaves: List<(u32, Id)> = [],
   leaf_ids: PairMap,  // The other leaves, by roughly where they end, and their hashes.
   branch_ids: PairMap,  // By the larger and the smaller id of the two halves.
@@ -65,8 +65,8 @@ pub type LabelStore {
 
   claim are_described(@entries, @contents)
   claim have_their_parts(@entries, @contents, @spans)
-  claim leaves_are_listed(@entries, @contents, @rising_leaves, @leaf_ids)
-  claim branches_are_listed(@entries, @branch_ids)
+  claim leaves_are_indexed(@entries, @contents, @rising_leaves, @leaf_ids)
+  claim branches_are_indexed(@entries, @branch_ids)
 
   // A union that's remembered is right.
   claim every key, union in @unions { is_union(@contents, key.0, key.1, union) }

@@ -156,7 +156,7 @@ spec fn is_reached(leaf_ids: PairMap, region: u32, home: u32, hash: u32) -> Bool
   }
 }
 
-spec fn is_listed(id: Int, last: u32, home: u32, rising: [(u32, Id)], leaf_ids: PairMap) -> Bool {
+spec fn is_indexed(id: Int, last: u32, home: u32, rising: [(u32, Id)], leaf_ids: PairMap) -> Bool {
   rising.last() is some((top, _))
     and last <= top
     and ((any at in 0..rising.size { rising[at].0 == last and rising[at].1 == id })
@@ -167,7 +167,7 @@ spec fn is_listed(id: Int, last: u32, home: u32, rising: [(u32, Id)], leaf_ids: 
 }
 
 // Whether `find_leaf` would come to each leaf.
-spec fn leaves_are_listed(
+spec fn leaves_are_indexed(
   entries: [Entry],
   contents: [List<Span>],
   rising: [(u32, Id)],
@@ -180,12 +180,12 @@ spec fn leaves_are_listed(
     })
     and every at in 0..entries.size {
       entries[at].parts is not :leaf(_)
-        or is_listed(at + 1, entries[at].last, home_of(contents[at]), rising, leaf_ids)
+        or is_indexed(at + 1, entries[at].last, home_of(contents[at]), rising, leaf_ids)
     }
 }
 
 // Whether the map has every branch, and nothing else.
-spec fn branches_are_listed(entries: [Entry], branch_ids: PairMap) -> Bool {
+spec fn branches_are_indexed(entries: [Entry], branch_ids: PairMap) -> Bool {
   opaque
   (every at in 0..entries.size {
     if entries[at].parts is :halves(low, high) {
@@ -242,7 +242,7 @@ proof fn entries_are_unique(store: LabelStore, a: Id, b: Id) {
   spans.tidy_is_unique(store.contents[a - 1], store.contents[b - 1])
 }
 
-proof fn leaves_stay_listed(
+proof fn leaves_stay_indexed(
   entries: [Entry],
   contents: [List<Span>],
   rising: [(u32, Id)],
@@ -250,8 +250,8 @@ proof fn leaves_stay_listed(
   branch: Entry,
   all: List<Span>,
 ) {
-  require leaves_are_listed(entries, contents, rising, leaf_ids), branch.parts is :halves(_, _)
-  claim leaves_are_listed(entries + [branch], contents + [all], rising, leaf_ids)
+  require leaves_are_indexed(entries, contents, rising, leaf_ids), branch.parts is :halves(_, _)
+  claim leaves_are_indexed(entries + [branch], contents + [all], rising, leaf_ids)
 }
 
 spec fn spans_of(contents: [List<Span>], set: LabelSet) -> [Span] {

@@ -177,20 +177,20 @@ pub fn chain(edit low: List<Span>, high: [Span]) {
 
 // Collects spans that come in any order, and may overlap. Sorting them takes much longer than
 // marking their bits, so it's only for those that are long or far apart.
-pub type Collector { base: u32, bits: List<u64>, listed: List<Span> }
+pub type Collector { base: u32, bits: List<u64>, unmarked: List<Span> }
 
 spec fn is_marked(bits: [u64], at: Int) -> Bool {
   0 <= at < 64 * bits.size and has_bit(bits[at / 64], at % 64)
 }
 
 pub spec fn Collector.has(self, label: Int) -> Bool {
-  has(@listed, label) or is_marked(@bits, label - @base)
+  has(@unmarked, label) or is_marked(@bits, label - @base)
 }
 
 // Whether it was made for these bounds, and all that it has been given was inside them.
 pub spec fn Collector.is_for(self, bounds: Span) -> Bool {
   @base == bounds.start
-    and none_is_empty(@listed)
+    and none_is_empty(@unmarked)
     and (@bits.is_empty() or bounds.end - @base < 64 * @bits.size)
     and not is_marked(@bits, 64 * @bits.size - 1)
 }
@@ -201,9 +201,9 @@ pub fn Collector.new(bounds: Span, count: Size) -> Collector {
 
   words = Int(bounds.end - bounds.start) / 64 + 2
   is_dense = count > 16 and words <= 2 * count
-  var listed = List<Span>()
-  if not is_dense { listed.reserve_exact(count) }
-  Collector { base: bounds.start, bits: List.filled(if is_dense { words } else { 0 }, 0), listed }
+  var unmarked = List<Span>()
+  if not is_dense { unmarked.reserve_exact(count) }
+  Collector { base: bounds.start, bits: List.filled(if is_dense { words } else { 0 }, 0), unmarked }
 }
 
 pub inline fn Collector.add(edit self, span: Span) {
@@ -213,20 +213,20 @@ pub inline fn Collector.add(edit self, span: Span) {
     }
   }
 
-  claim if none_is_empty(old @listed) and span.start < span.end {
-    none_is_empty(@listed) and every label: Int {
+  claim if none_is_empty(old @unmarked) and span.start < span.end {
+    none_is_empty(@unmarked) and every label: Int {
       @has(label) == ((old self).has(label) or span.start <= label < span.end)
     }
   }
 
   size = span.end - span.start
-  if @bits.is_empty() or size >= 64 { return @list(span) }
+  if @bits.is_empty() or size >= 64 { return @keep_unmarked(span) }
 
   mark(edit @bits, span.start - @base, size)
 }
 
 pub inline fn Collector.add_all(edit self, window: Window) {
-  spec is_sound = window.is_tidy() and none_is_empty(old @listed)
+  spec is_sound = window.is_tidy() and none_is_empty(old @unmarked)
   claim every bounds: Span {
     if window.is_tidy()
         and (old self).is_for(bounds)
@@ -243,7 +243,7 @@ pub inline fn Collector.add_all(edit self, window: Window) {
 
   for done, span in window.spans {
     invariant if is_sound {
-      none_is_empty(@listed) and every label: Int {
+      none_is_empty(@unmarked) and every label: Int {
         @has(label) == ((old self).has(label) or has(window.clipped()[..done], label))
       }
     }
@@ -268,18 +268,18 @@ inline fn mark(edit bits: [u64], at: u32, size: u32) {
   if size > 1 and at % 64 + size > 64 { bits[at / 64 + 1] |= ones >> (64 - at % 64) }
 }
 
-inline fn Collector.list(edit self, span: Span) {
+inline fn Collector.keep_unmarked(edit self, span: Span) {
   claim @base == old @base and @bits == old @bits
-  claim if none_is_empty(old @listed) and span.start < span.end {
-    none_is_empty(@listed) and every label: Int {
-      has(@listed, label) == (has(old @listed, label) or span.start <= label < span.end)
+  claim if none_is_empty(old @unmarked) and span.start < span.end {
+    none_is_empty(@unmarked) and every label: Int {
+      has(@unmarked, label) == (has(old @unmarked, label) or span.start <= label < span.end)
     }
   }
 
-  if edit @listed.last() is some(last) and last.end == span.start {
+  if edit @unmarked.last() is some(last) and last.end == span.start {
     last.end = span.end
   } else {
-    @listed.push(span)
+    @unmarked.push(span)
   }
 }
 
@@ -289,7 +289,7 @@ pub fn Collector.finish(take self) -> List<Span> {
     is_tidy(result) and every label: Int { has(result, label) == (old self).has(label) }
   }
 
-  var spans = take @listed
+  var spans = take @unmarked
   is_ordered = spans.is_empty()
   add_runs(@bits, @base, edit spans)
   if not is_ordered { put_in_order(edit spans) }

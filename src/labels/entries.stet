@@ -127,7 +127,7 @@ inline fn LabelStore.branch(
   @branch_ids.put(newer, older, id)
   @contents = proof_only(@contents + [all])
   proof sets_are_kept(old @contents, @contents)
-  proof leaves_stay_listed(old @entries, old @contents, @rising_leaves, @leaf_ids, entry, all)
+  proof leaves_stay_indexed(old @entries, old @contents, @rising_leaves, @leaf_ids, entry, all)
   id
 }
 
@@ -164,7 +164,7 @@ fn LabelStore.leaf(edit self, loose: Window) -> Id fails Full {
   id
 }
 
-// The entry that a leaf has, or else where a new one is to be listed.
+// The entry that a leaf has, or else where a new one is to be indexed.
 type Place = taken(Id) | rising | hashed(u32)
 
 inline fn LabelStore.find_leaf(self, leaf: [Span], last: u32) -> Place {
