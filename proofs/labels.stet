@@ -70,6 +70,24 @@ spec fn is_extent(contents: [List<Span>], ids: [Id], loose: Window, first: u32, 
     and last < loose.end
 }
 
+// Whether some entries and spans have just the labels of a union that are from start up to end.
+spec fn is_half(
+  contents: [List<Span>],
+  half_ids: [Id],
+  half_loose: Window,
+  ids: [Id],
+  loose: Window,
+  start: Int,
+  end: Int,
+) -> Bool {
+  half_loose.is_tidy()
+    and are_inside(contents, half_ids, half_loose.start, half_loose.end)
+    and every label: Int {
+      (any_has(contents, half_ids, label) or half_loose.has(label))
+        == (start <= label < end and (any_has(contents, ids, label) or loose.has(label)))
+    }
+}
+
 spec fn middle_of(first: u32, last: u32) -> Int {
   claim if first < last { first < result <= last }
 
@@ -292,7 +310,7 @@ proof fn first_span_follows(all: [Span], at: Int, open: Span, leaf: [Span]) {
   }
 }
 
-// This is why `split_and_merge` can use the halves that a set already has.
+// This is why `split` can use the halves that a set already has.
 pub proof fn midpoints_agree(first: u32, inner_first: u32, inner_last: u32, last: u32) {
   require first <= inner_first < inner_last <= last
   claim if inner_first < midpoint(first, last) <= inner_last {

@@ -45,17 +45,9 @@ fn LabelStore.list(edit self, take ids: List<Id>, loose: Window) -> List<Span> {
   if extent.is_small { return @flatten(ids, loose, extent.bounds()) }
 
   if loose.spans.is_empty() and @listings.get(ids) is some(known) { return known }
-  middle = midpoint(extent.first, extent.last)
-  (low, high, cut_leaves) = @split(ids, extent)
-  widened = if cut_leaves.is_empty() {
-    List<Span>()
-  } else {
-    @flatten(cut_leaves, loose, extent.bounds())
-  }
-
-  rest = if cut_leaves.is_empty() { loose } else { Window { spans: widened } }
-  var listed = @list(low, rest.below(middle))
-  above = @list(high, rest.from(middle))
+  (low, high, rest) = @split(ids, loose, extent)
+  var listed = @list(low, rest.low(loose))
+  above = @list(high, rest.high(loose))
   prove spans.all_precede(listed, above)
   spans.chain(edit listed, above)
   if loose.spans.is_empty() and listed.size <= leaf_size { @listings[ids] = listed }

@@ -86,17 +86,9 @@ fn LabelStore.split_and_merge(edit self, ids: [Id], loose: Window) -> LabelSet f
     return @store_spans(Window { spans: @flatten(ids, loose, extent.bounds()) })
   }
 
-  middle = midpoint(extent.first, extent.last)
-  (low, high, cut_leaves) = @split(ids, extent)
-  widened = if cut_leaves.is_empty() {
-    List<Span>()
-  } else {
-    @flatten(cut_leaves, loose, extent.bounds())
-  }
-
-  rest = if cut_leaves.is_empty() { loose } else { Window { spans: widened } }
-  below = @merge(low, rest.below(middle))
-  above = @merge(high, rest.from(middle))
+  (low, high, rest) = @split(ids, loose, extent)
+  below = @merge(low, rest.low(loose))
+  above = @merge(high, rest.high(loose))
   prove are_halves(@contents, below, above, extent.first, extent.last)
   @join(below, above)
 }

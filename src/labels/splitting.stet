@@ -78,8 +78,48 @@ inline fn LabelStore.extent_of(self, ids: [Id], loose: Window) -> Extent? {
   Extent { first, last, is_small: count <= leaf_size * (2 * ids.size - 1) }
 }
 
+// Splits a union at its midpoint. Returns the entries of its low half, those of its high half, and
+// the rest of both.
+inline fn LabelStore.split(
+  self,
+  ids: [Id],
+  loose: Window,
+  extent: Extent,
+) -> (List<Id>, List<Id>, Rest) {
+  spec middle = middle_of(extent.first, extent.last)
+
+  proved require loose.is_tidy() and is_extent(@contents, ids, loose, extent.first, extent.last)
+  claim extent.first < extent.last
+  claim is_half(@contents, result.0, result.2.low(loose), ids, loose, extent.first, middle)
+  claim is_half(@contents, result.1, result.2.high(loose), ids, loose, middle, extent.last + 1)
+
+  (low, high, cut_leaves) = @sort_by_half(ids, extent)
+  widened = if cut_leaves.is_empty() {
+    List<Span>()
+  } else {
+    @flatten(cut_leaves, loose, extent.bounds())
+  }
+
+  (low, high, Rest { middle: midpoint(extent.first, extent.last), widened })
+}
+
+// What's in neither half's entries. A leaf that the midpoint cuts has no halves, so its ranges join
+// the loose spans in `widened`. Usually none is cut, and then that's empty, to save copying them.
+type Rest { middle: u32, widened: List<Span> }
+
+inline fn Rest.low(self, loose: Window) -> Window { @all(loose).below(@middle) }
+inline fn Rest.high(self, loose: Window) -> Window { @all(loose).from(@middle) }
+
+inline fn Rest.all(self, loose: Window) -> Window {
+  if @widened.is_empty() { loose } else { Window { spans: @widened } }
+}
+
 // Returns the entries below a union's midpoint, those above it, and the leaves that it cuts.
-inline fn LabelStore.split(self, ids: [Id], extent: Extent) -> (List<Id>, List<Id>, List<Id>) {
+inline fn LabelStore.sort_by_half(
+  self,
+  ids: [Id],
+  extent: Extent,
+) -> (List<Id>, List<Id>, List<Id>) {
   proved require are_inside(@contents, ids, extent.first, extent.last + 1)
   claim extent.first < extent.last
     and are_inside(@contents, result.0, extent.first, middle_of(extent.first, extent.last))
