@@ -317,3 +317,36 @@ pub proof fn midpoints_agree(first: u32, inner_first: u32, inner_last: u32, last
     midpoint(inner_first, inner_last) == midpoint(first, last)
   } by bits
 }
+
+// A leaf finishes the span that's open, if it has more, and then has those that come next. The last
+// of them is left open.
+proof fn leaf_follows(all: [Span], at: Int, open: Span, leaf: [Span]) {
+  spec is_cut = leaf[0].start == open.end
+  spec rest = if is_cut { leaf[1..] } else { leaf }
+  spec finished = if is_cut { Span { start: open.start, end: leaf[0].end } } else { open }
+
+  require spans.is_tidy(all), is_partway(all, at, open), spans.is_tidy(leaf), leaf.size > 0
+  require every label: Int {
+    spans.has(leaf, label)
+      == (spans.has(all, label) and open.end <= label < leaf[leaf.size - 1].end)
+  }
+
+  claim if rest.is_empty() {
+    is_partway(all, at, finished)
+  } else {
+    finished == all[at]
+      and is_partway(all, at + rest.size, rest[rest.size - 1])
+      and every next in 0..rest.size - 1 { rest[next] == all[at + 1 + next] }
+  }
+
+  decreases leaf.size
+
+  first_span_follows(all, at, open, leaf)
+  if leaf.size > 1 {
+    if is_cut {
+      leaf_follows(all, at, finished, leaf[1..])
+    } else {
+      leaf_follows(all, at + 1, leaf[0], leaf[1..])
+    }
+  }
+}

@@ -28,9 +28,7 @@ fn as_ranges(all: [Span]) -> List<Range> {
   all.map(span => Range { start: span.start, end: span.end })
 }
 
-// This is `merge` for a union that's only to be listed. Large sets may fill each other's gaps, so a
-// short list is remembered, and the parts that later unions share aren't read again.
-// allow(may-not-terminate): each level is within a block of labels half as large, so there are 32.
+// Lists the union of some entries and some loose spans.
 fn LabelStore.list(edit self, take ids: List<Id>, loose: Window) -> List<Span> {
   proved require loose.is_tidy() and are_inside(@contents, ids, loose.start, loose.end)
   claim @has_only_listed(old self) and spans.is_tidy(result)
@@ -40,7 +38,32 @@ fn LabelStore.list(edit self, take ids: List<Id>, loose: Window) -> List<Span> {
 
   if ids.is_empty() { return loose.listed() }
   @put_in_order(edit ids, loose)
-  if loose.spans.is_empty() and ids is [only] { return @spans_of(only) }
+  if loose.spans.is_empty() and ids is [only] {
+    var all = List<Span>()
+    all.reserve(@entry(only).count)
+    @each_batch(only, batch => {
+      invariant all.is_prefix_of(@contents[only - 1])
+
+      all.extend(batch)
+    })
+
+    return all
+  }
+
+  @split_and_list(ids, loose)
+}
+
+// Large sets may fill each other's gaps, so a short list is remembered, and the parts that later
+// unions share aren't read again.
+// allow(may-not-terminate): each level is within a block of labels half as large, so there are 32.
+fn LabelStore.split_and_list(edit self, take ids: List<Id>, loose: Window) -> List<Span> {
+  proved require not ids.is_empty()
+  proved require loose.is_tidy() and are_inside(@contents, ids, loose.start, loose.end)
+  claim @has_only_listed(old self) and spans.is_tidy(result)
+  claim every label: Int {
+    spans.has(result, label) == (any_has(old @contents, old ids, label) or loose.has(label))
+  }
+
   extent = @extent_of(ids, loose) else return loose.listed()
   if extent.is_small { return @flatten(ids, loose, extent.bounds()) }
 
@@ -52,34 +75,6 @@ fn LabelStore.list(edit self, take ids: List<Id>, loose: Window) -> List<Span> {
   spans.chain(edit listed, above)
   if loose.spans.is_empty() and listed.size <= leaf_size { @listings[ids] = listed }
   listed
-}
-
-fn LabelStore.spans_of(self, id: Id) -> List<Span> {
-  proved require id <= @contents.size
-  claim spans.is_tidy(result)
-  claim every label: Int { spans.has(result, label) == entry_has(@contents, id, label) }
-
-  var all = List<Span>(), leaves = Leaves.of(id)
-  all.reserve(@entry(id).count)
-
-  // allow(may-not-terminate): a set has only so many leaves.
-  while leaves.next(self) is some(leaf) {
-    // What has been listed is tidy, and comes before the leaves that have the rest.
-    invariant leaves.is_in_order(self) and spans.is_tidy(all)
-    invariant every label: Int {
-      (spans.has(all, label) or leaves.has(self, label)) == entry_has(@contents, id, label)
-    }
-
-    invariant every done: Int {
-      every label: Int {
-        if spans.has(all, done) and leaves.has(self, label) { done < label }
-      }
-    }
-
-    spans.chain(edit all, leaf)
-  }
-
-  all
 }
 
 fn LabelStore.stored_ranges(self, id: Id) -> List<Range> {
@@ -98,9 +93,19 @@ fn LabelStore.stored_ranges(self, id: Id) -> List<Range> {
 }
 
 fn LabelStore.each_stored_range(self, id: Id, visit: fn(Range)) {
-  // A midpoint may have cut a range in two, so a leaf's last range waits for the next leaf.
-  var open = Span { start: @entry(id).first, end: @entry(id).first }
-  var leaves = Leaves.of(id)
+  @each_batch(id, batch => {
+    for span in batch { visit(Range { start: span.start, end: span.end }) }
+  })
+}
+
+// Visits an entry's spans in order. They come up to a leaf at a time, so that they can be copied
+// together.
+inline fn LabelStore.each_batch(self, id: Id, visit: fn([Span])) {
+  entry = @entry(id)
+  if entry.parts is :leaf(at) { return visit(@spans[at..at + entry.count]) }
+
+  // A midpoint may have cut a span in two, so a leaf's last span waits for the next leaf.
+  var open = Span { start: entry.first, end: entry.first }, leaves = Leaves.of(id)
   spec all = @contents[id - 1]
   spec var visited = 0
 
@@ -111,30 +116,18 @@ fn LabelStore.each_stored_range(self, id: Id, visit: fn(Range)) {
       leaves.has(self, label) == (spans.has(all, label) and label >= open.end)
     }
 
-    spec after = leaf[leaf.size - 1].end
-    prove every label: Int {
-      spans.has(leaf, label) == (spans.has(all, label) and open.end <= label < after)
-    }
-
-    proof first_span_follows(all, visited, open, leaf)
+    proof leaf_follows(all, visited, open, leaf)
     is_cut = leaf[0].start == open.end
     if is_cut { open.end = leaf[0].end }
-    spec from = if is_cut { 1 } else { 0 }
-    for at, span in leaf[Int(is_cut)..] {
-      invariant if at + from > 0 {
-        open.end == leaf[at + from - 1].end
-      } else {
-        open.end < leaf[0].start
-      }
-
-      proof first_span_follows(all, visited, open, leaf[at + from..])
-      visit(Range { start: open.start, end: open.end })
-      spec visited += 1
-      open = copy span
-    }
+    rest = leaf[Int(is_cut)..]
+    if rest.is_empty() { continue }
+    visit([open])
+    visit(rest[..rest.size - 1])
+    spec visited += rest.size
+    open = copy rest[rest.size - 1]
   }
 
-  visit(Range { start: open.start, end: open.end })
+  visit([open])
 }
 
 // Returns a set's labels, if it's a range or a leaf whose gaps are near its end.
