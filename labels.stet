@@ -57,7 +57,7 @@ pub type LabelStore {
   unions: Map<(LabelSet, LabelSet), LabelSet> = Map(),  // Those that callers have asked for.
   merges: Map<List<Id>, LabelSet> = Map(),  // Those of entries, whose ids are in order.
   listings: Map<List<Id>, List<Span>> = Map(),  // Short unions that were listed, and not stored.
-  widest_terms: [u32; 16] = [0; 16],  // The widest of each of some recent unions, by id modulo 16.
+  candidates: [u32; candidate_count] = [0; candidate_count],  // Ids that may be grand totals.
   contents: ProofOnly<List<List<Span>>> = proof_only([]),  // All the ranges of each entry.
 }
   // No set is stored twice.

@@ -1,32 +1,50 @@
 // A shortcut for unions that have a grand total in them.
+//
+// A table's expected count is a row's total times a column's, over the grand total, which has all
+// the labels of the other two. Merging the three would read each row again with every column. So
+// each of them is compared with the grand total just once, and is then left out of such unions.
 
 part of labels
 
-// A union of at most this many stored sets may be a formula's, with a grand total among them.
+// A union of more stored sets than this isn't taken to be a formula's.
 const max_terms = 8
 
-// Drops the entries that the widest one has all of, if that's a large set that keeps coming up.
-// Each is then compared with it once, where a merge would read it again with each choice of the
-// others.
-fn LabelStore.drop_parts(edit self, edit ids: List<Id>) fails Full {
-  proved require are_inside(@contents, ids, 0, max_sets)
+// How many candidates for a grand total are remembered, each in the slot that its id comes to.
+const candidate_count = 16
+
+// Returns the widest of a formula's sets, if it's large and was the widest of an earlier one's too.
+// The first time, it only remembers that set as a candidate.
+inline fn LabelStore.find_grand_total(edit self, ids: [Id]) -> Id? {
+  claim identical(self, LabelStore { ..old self, candidates: @candidates })
+  claim if result is some(total) { ids.has(total) }
+
+  // The union of two is remembered anyway.
+  if not 2 < ids.size <= max_terms { return none }
+  widest = copy (try ids.max_by(id => @entry(id).last - @entry(id).first))
+  if @entry(widest).count <= leaf_size { return none }
+
+  edit candidate = @candidates[widest % candidate_count]
+  if candidate == widest { return widest }
+  candidate = widest
+  none
+}
+
+// Drops the other entries that `total` has all the labels of.
+fn LabelStore.drop_parts_of(edit self, total: Id, edit ids: List<Id>) fails Full {
+  proved require ids.has(total) and are_inside(@contents, ids, 0, max_sets)
   claim if succeeds {
     are_inside(@contents, ids, 0, max_sets) and every label: Int {
       any_has(@contents, ids, label) == any_has(old @contents, old ids, label)
     }
   }
 
-  widest = copy (ids.max_by(id => @entry(id).last - @entry(id).first) else return)
-  if @entry(widest).count <= leaf_size { return }
-  if replace(edit @widest_terms[widest % 16], widest) != widest { return }
-
   for at in reverse 0..ids.size {
-    invariant at <= ids.size and ids.has(widest) and are_inside(old @contents, ids, 0, max_sets)
+    invariant at <= ids.size and ids.has(total) and are_inside(old @contents, ids, 0, max_sets)
     invariant @extends(old self) and every label: Int {
       any_has(old @contents, ids, label) == any_has(old @contents, old ids, label)
     }
 
-    if ids[at] != widest and @is_part(ids[at], widest) { _ = ids.remove(at) }
+    if ids[at] != total and @is_part(ids[at], total) { _ = ids.remove(at) }
   }
 }
 

@@ -42,7 +42,7 @@ internal fn LabelStore.union_all(edit self, sets: [LabelSet], loose: [Span] = []
   }
 
   var (ids, ranges) = @sort_out(sets)
-  if 2 < ids.size <= max_terms { @drop_parts(edit ids) }
+  if @find_grand_total(ids) is some(total) { @drop_parts_of(total, edit ids) }
   if ranges.is_empty() { return @merge(ids, Window { spans: loose }) }
   ranges.extend(loose)
   spans.put_in_order(edit ranges)
