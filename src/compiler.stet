@@ -96,9 +96,10 @@ fn Compiler.compile(edit self, entry: u32, instructions: [Instruction]) {
     branch: tracer.exits[number],
   })
 
+  // A return's place isn't known until it runs, so it's an exit that's always taken.
   if instructions[tracer.at].opcode == :jump_back and tracer.steps < ops.max_trace_steps {
     exits.push(Exit { entry, number: none, branch: tracer.code.size })
-    tracer.code.push(:if_within(ops.Within { value: ops.Sum { slot: term.zero_slot }, limit: 0 }))
+    tracer.code.push(:always(ops.Always {}))
   } else {
     @end_with_jump(edit tracer)
   }

@@ -142,7 +142,7 @@ pub inline fn Engine.step(
       for lane in 0..op.width { @taints[op.first + lane] = memory_taints[address + lane] }
     }
     :store_lane(op) => memory_taints[@term(op.address)] = @taints[op.taint]
-    :copy_taint(op) => @taints[op.target] = @taints[op.left]
+    :copy_taint(op) => @taints[op.target] = @taints[op.source]
     :input_taint(op) => @taints[op.target] = @taint_of(op.input)
     :union(op) => {
       union = pending.quick_union(edit deltas, @taints[op.left], @taints[op.right])
@@ -179,6 +179,10 @@ pub inline fn Engine.step(
       return true
     }
     :if_at_most(op) => if @sum(op.left) <= @sum(op.right) {
+      next = op.to
+      return true
+    }
+    :always(op) => {
       next = op.to
       return true
     }

@@ -121,7 +121,7 @@ pub fn Tracer.hand_over(edit self, next: Shape) {
     if taints[at + 1..].any(((_, later)) => @symbols.depends_on(later, target)) {
       spare = @symbols.new_slots(1)
       @symbols.compute(symbol, spare, edit @code)
-      delayed.push(:copy_taint(ops.Union { target, left: spare, right: clean_slot }))
+      delayed.push(:copy_taint(ops.CopyTaint { target, source: spare }))
     } else {
       @symbols.compute(symbol, target, edit @code)
     }

@@ -39,6 +39,9 @@ pub data ByConstant { target: Slot, left: Term, divisor: u32, reciprocal: u64 }
 pub data Load { target: Slot, taint: Slot = clean_slot, address: Term, at: u32 }
 pub data LoadLanes { first: Slot, width: u8, address: Term }
 pub data Store { taint: Slot, address: Term, value: Sum, at: u32 }
+pub data StoreLane { taint: Slot, address: Term }
+pub data CopyTaint { target: Slot, source: Slot }
+pub data InputTaint { target: Slot, input: InWindow }
 pub data Union { target: Slot, left: Slot, right: Slot }
 pub data AddInput { target: Slot, left: Slot, input: InWindow }
 pub data Mask { target: Slot, kept: Slot, of_mask: Slot, deciding: u8, lane: Lane, mask: Term }
@@ -49,6 +52,7 @@ pub data WriteInput { value: Sum, input: InWindow }
 // A branch goes to the op at `to`. This one does if its value is at most `limit`.
 pub data Within { value: Sum, limit: u32, to: u32 = 0 }
 pub data Comparison { left: Sum, right: Sum, to: u32 = 0 }
+pub data Always { to: u32 = 0 }
 
 // These are for joined ops. `target` is that of the union, and `end` is that of the byte in the
 // window.
@@ -106,9 +110,9 @@ pub type Op =
 
   // These work on taints alone. An op before them has checked any address.
   | load_lanes(LoadLanes)
-  | store_lane(Store)
-  | copy_taint(Union)
-  | input_taint(AddInput)
+  | store_lane(StoreLane)
+  | copy_taint(CopyTaint)
+  | input_taint(InputTaint)
   | union(Union)
   | add_input(AddInput)
   | mask(Mask)
@@ -122,6 +126,7 @@ pub type Op =
   | if_unequal(Comparison)
   | if_less(Comparison)
   | if_at_most(Comparison)
+  | always(Always)
 
   // These stand for the ops that follow them too. fusing.stet says which.
   | write_from_table(WriteFromTable)
@@ -183,6 +188,7 @@ proof fn reciprocal_is_exact(divisor: u32, reciprocal: u64, value: u32) {
 pub fn Op.lead_to(edit self, to: u32) {
   match edit self {
     :if_within(branch) => branch.to = to
+    :always(branch) => branch.to = to
     :if_equal(branch) | :if_unequal(branch) | :if_less(branch) | :if_at_most(branch) =>
       branch.to = to
     else => panic("only a branch leads to an exit")

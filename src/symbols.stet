@@ -4,7 +4,7 @@
 // written, stored or kept past the trace's end, and most are none of those.
 
 import ../labels { LabelSet }
-import ./ops { AddInput, InWindow, Op, Union, clean_slot }
+import ./ops { AddInput, CopyTaint, InWindow, InputTaint, Op, Union, clean_slot }
 import ./term { Slot }
 
 // The union of a node's taints, and of some bytes of the window, which have a bit each in `reads`.
@@ -101,15 +101,18 @@ pub fn Symbols.compute(edit self, symbol: Symbol, target: Slot, edit code: List<
   }
 
   var reads = symbol.reads & ~so_far.reads
-  if reads == 0 and left != target {
-    code.push(:copy_taint(Union { target, left, right: clean_slot }))
-  }
+  if reads == 0 and left != target { code.push(:copy_taint(CopyTaint { target, source: left })) }
 
   // allow(may-not-terminate): each pass clears at least one bit.
   while reads != 0 {
     run = lowest_run(reads)
-    op = AddInput { target, left, input: in_window(run) }
-    code.push(if left == clean_slot { :input_taint(op) } else { :add_input(op) })
+    input = in_window(run)
+    if left == clean_slot {
+      code.push(:input_taint(InputTaint { target, input }))
+    } else {
+      code.push(:add_input(AddInput { target, left, input }))
+    }
+
     (reads, left) = (reads & ~run, target)
   }
 }

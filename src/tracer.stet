@@ -319,10 +319,6 @@ fn Tracer.store(edit self, instruction: Instruction, width: Width, at: u32) {
     invariant ops.is_quiet(stored, @code)
 
     if taints[lane] == taints[0] { continue }
-    @code.push(:store_lane(Store {
-      ..store,
-      taint: taints[lane],
-      address: address.plus(u32(lane)),
-    }))
+    @code.push(:store_lane(ops.StoreLane { taint: taints[lane], address: address.plus(u32(lane)) }))
   }
 }
