@@ -240,7 +240,7 @@ fn Assembler.eat_register(edit self) -> Register? {
 
 fn register_named(word: Str) -> Register? {
   number = try (try word.strip_prefix("r")).to_u64()
-  if number < program.zero { Register(number) } else { none }
+  if number < program.named_register_count { Register(number) } else { none }
 }
 
 fn Assembler.constant(edit self) -> u32 fails ParseError {

@@ -13,9 +13,10 @@ fn Machine.run_compiled(edit self, edit compiled: Compiled, input: [u8], steps: 
   edit compiler = compiled.compiler
   edit engine = compiled.engine
   entry = compiler.entry_for(@next, @shape(compiler.needs[@next]))
-  engine.values[..16].copy_from(@values[..16])
-  for register in 0..16 {
-    engine.taints[4 * register..4 * register + 4].copy_from(@lanes[register])
+  engine.values[..named_register_count].copy_from(@values[..named_register_count])
+  for register in 0..named_register_count {
+    first = Int(ops.lane_slot(register, 0))
+    engine.taints[first..first + 4].copy_from(@lanes[register])
   }
 
   (engine.next, engine.input_at, engine.steps) = (compiler.entries[entry].door, @input_at, steps)
@@ -97,7 +98,7 @@ fn Machine.take_output(edit self, edit engine: Engine) {
 // Everything is known of the state that the machine is in now.
 fn Machine.shape(self, needs: Needs) -> Shape {
   var known = Shape { is_memory_tainted: @is_memory_tainted }
-  for register in 0..16 {
+  for register in 0..named_register_count {
     if not needs.has(program.Register(register)) { continue }
     known.registers[register] = Held {
       bits: @values[register],
@@ -118,7 +119,7 @@ fn Machine.leave(edit self, engine: Engine, entry: Entry) {
       @lanes[register][lane] = if holder == shape.no_lane {
         clean
       } else {
-        engine.taints[4 * register + holder]
+        engine.taints[ops.lane_slot(register, holder)]
       }
     }
   }

@@ -81,7 +81,7 @@ pub fn Tracer.return_to(edit self, link: Register, place: u32) {
 // Returns what's known now of the registers that are still needed.
 pub fn Tracer.shape(self, needs: Needs) -> Shape {
   var known = Shape { is_memory_tainted: @is_memory_tainted }
-  for register in 0..16 {
+  for register in 0..named_register_count {
     if not needs.has(Register(register)) { continue }
     word = @registers[register]
     known.registers[register] = Held {
@@ -103,7 +103,9 @@ pub fn Tracer.hand_over(edit self, next: Shape) {
     (home, word) = (Slot(register), @registers[register])
     if not held.is_constant and word.term != Term { slot: home } { values.push((home, word.term)) }
     for lane, holder in held.layout {
-      if holder == lane { taints.push((Slot(4 * register + lane), word.lanes[lane])) }
+      if holder == lane {
+        taints.push((ops.lane_slot(register, lane), word.lanes[lane]))
+      }
     }
   }
 

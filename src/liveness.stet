@@ -10,7 +10,8 @@ pub data Needs {
   by_byte: u32 = 0,
 }
 
-const everything = Needs { live: 0xffff, by_byte: 0xffff }
+const all_registers: u32 = (1 << program.named_register_count) - 1
+const everything = Needs { live: all_registers, by_byte: all_registers }
 
 pub fn Needs.has(self, register: Register) -> Bool { @live & bit(register) != 0 }
 pub fn Needs.has_bytes_of(self, register: Register) -> Bool { @by_byte & bit(register) != 0 }

@@ -12,14 +12,12 @@ import ./ops { Op }
 import ./shape { Held, Shape }
 import ../labels { Count, Full, LabelSet, LabelStore, Range }
 import ./pending { Pending }
-import ./program { Instruction, Opcode, Program, spare_zero }
+import ./program { Instruction, Opcode, Program, named_register_count, register_count, spare_zero }
 import ./replay { Patch, Replay, Run, Tag }
 import ./routes { Route }
 import ./taint { Taint, clean }
 import ./trail { Trail }
 import ./words { Lane, Lanes, Shift, Width, unlabeled }
-
-const register_count = program.zero + 1
 
 // The machine runs in bursts of this many instructions, and tidies up between them.
 const interpreted_burst = 1 << 10

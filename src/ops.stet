@@ -6,6 +6,7 @@
 part meaning
 
 import ../labels { LabelSet }
+import ./program
 import ./term { Slot, Term, Values }
 import ./words { Lane, Shift }
 
@@ -16,7 +17,10 @@ pub const window_size = 16
 pub const window_slot = 32
 
 // The taint in this slot is always clean. It's a lane of the register that's always 0.
-pub const clean_slot: Slot = 64
+pub const clean_slot: Slot = 4 * program.zero
+
+// The slot that holds one of a register's taints between traces.
+pub inline fn lane_slot(register: Int, lane: Int) -> Slot { Slot(4 * register + lane) }
 
 // The most instructions that one trace stands for.
 pub const max_trace_steps = 128

@@ -1,7 +1,12 @@
 // The invented machine's instructions, in the form that the assembler hands to the machine.
 
-// A program can name r0 to r15. One more register always holds 0, with no labels.
-pub const zero = 16
+// A program can name r0 to r15.
+pub const named_register_count = 16
+
+// One more register always holds 0, with no labels. Since it never changes, compiled code needn't
+// pass it from one trace to the next.
+pub const zero = named_register_count
+pub const register_count = named_register_count + 1
 
 pub type Register = u8 where it <= zero
 

@@ -4,10 +4,8 @@
 // sets, and its memory doesn't grow as it runs.
 
 import ../labels { Range }
-import ./program { Instruction, Program }
+import ./program { Instruction, Program, register_count }
 import ./words { Lane, Shift }
-
-const register_count = program.zero + 1
 
 // Bytes that a caller put in a machine's memory, once it had taken this many steps.
 pub data Patch { after_steps: Int, address: Size, bytes: List<u8> }

@@ -1,5 +1,6 @@
 // What compiled code may assume about the machine's state where a trace starts.
 
+import ./program { named_register_count }
 import ./words
 
 // A lane that's clean has this in place of the lane that holds its taint.
@@ -13,7 +14,10 @@ pub type Layout = [u8; 4]
 pub data Held { is_constant: Bool = true, bits: u32 = 0, layout: Layout = [no_lane; 4] }
 
 // A register that's never read again counts as a clean 0.
-pub data Shape { registers: [Held; 16] = [Held {}; 16], is_memory_tainted: Bool }
+pub data Shape {
+  registers: [Held; named_register_count] = [Held {}; named_register_count],
+  is_memory_tainted: Bool,
+}
 
 pub inline fn layout_of<T: Plain + Equal>(lanes: [T; 4], blank: T) -> Layout {
   words.by_lane(lane => {
@@ -24,7 +28,7 @@ pub inline fn layout_of<T: Plain + Equal>(lanes: [T; 4], blank: T) -> Layout {
 // Returns the most that can be assumed of a state that may have either shape.
 pub fn Shape.join(self, other: Shape) -> Shape {
   var joined = Shape { is_memory_tainted: @is_memory_tainted or other.is_memory_tainted }
-  for at in 0..16 {
+  for at in 0..named_register_count {
     joined.registers[at] = @registers[at].join(other.registers[at])
   }
 

@@ -3,12 +3,14 @@
 // Shifts, masks and added constants mostly just prepare an operand for some other instruction. So
 // compiled code doesn't run them by themselves, but gives that instruction a term.
 
+import ./program
+
 // A position in the engine's values, or in its taints.
 pub type Slot = u8
 pub type Values = [u32; 256]
 
-// The value in this slot is always 0.
-pub const zero_slot: Slot = 16
+// The value in this slot is always 0. A register's own slot has the same number as it does.
+pub const zero_slot: Slot = program.zero
 
 const all_bits = u32.max_value()
 

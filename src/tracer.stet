@@ -10,15 +10,15 @@ import ./liveness { Needs }
 import ./ops {
   Binary, Chained, Comparison, Load, Op, Store, Sum, Within, clean_slot, window_size, window_slot,
 }
-import ./program { Instruction, Opcode, Register }
+import ./program { Instruction, Opcode, Register, named_register_count, register_count }
 import ./shape { Held, Shape, no_lane }
 import ./symbols { Symbol, Symbols, blank }
 import ./term { Slot, Term, Values, constant }
 import ./words { Shift, Width }
 
 // A trace ends while it still has the slots for one more instruction, and then for an exit.
-const value_reserve = 4 + 16
-const taint_reserve = 32 + 64
+const value_reserve = 4 + named_register_count
+const taint_reserve = 32 + 4 * named_register_count
 
 type Word { term: Term, lanes: [Symbol; 4] = [blank; 4] }
 
@@ -29,7 +29,7 @@ pub type Tracer {
   pub code: List<Op> = [],
   pub readonly exits: List<Size> = [],  // The position in `code` of each exit's branch.
 
-  registers: [Word; program.zero + 1] = [Word { term: constant(0) }; program.zero + 1],
+  registers: [Word; register_count] = [Word { term: constant(0) }; register_count],
   is_memory_tainted: Bool,
   include_indexes: Bool,
   symbols: Symbols = Symbols.new(),
@@ -57,7 +57,7 @@ spec fn Tracer.adds(self, earlier: Tracer, added: [ops.Access], values: Values) 
 }
 
 spec fn Tracer.keeps_registers(self, earlier: Tracer, apart_from: Int, values: Values) -> Bool {
-  every register in 0..=program.zero {
+  every register in 0..register_count {
     register == apart_from
       or @value(Register(register), values) == earlier.value(Register(register), values)
   }
@@ -103,7 +103,7 @@ pub fn Tracer.new(at: Size, start: Shape, include_indexes: Bool) -> Tracer {
     tracer.possible[register] = held.bits
     for lane, holder in held.layout {
       if holder == lane {
-        word.lanes[lane] = tracer.symbols.of_slot(Slot(4 * register + lane))
+        word.lanes[lane] = tracer.symbols.of_slot(ops.lane_slot(register, lane))
       } else if holder != no_lane {
         word.lanes[lane] = word.lanes[holder]
       }

@@ -28,7 +28,7 @@ pub fn PlainMachine.new(
     for at, byte in segment.bytes { memory[segment.address + at].value = byte }
   }
 
-  registers = List.filled(program.zero + 1, word_of(0))
+  registers = List.filled(program.register_count, word_of(0))
   PlainMachine { program: code, input, include_indexes, registers, memory }
 }
 
