@@ -56,7 +56,7 @@ fn LabelStore.list(edit self, take ids: List<Id>, loose: Window) -> List<Span> {
 // Large sets may fill each other's gaps, so a short list is remembered, and the parts that later
 // unions share aren't read again.
 // allow(may-not-terminate): each level is within a block of labels half as large, so there are 32.
-fn LabelStore.split_and_list(edit self, take ids: List<Id>, loose: Window) -> List<Span> {
+inline fn LabelStore.split_and_list(edit self, take ids: List<Id>, loose: Window) -> List<Span> {
   proved require not ids.is_empty()
   proved require loose.is_tidy() and are_inside(@contents, ids, loose.start, loose.end)
   claim @has_only_listed(old self) and spans.is_tidy(result)
