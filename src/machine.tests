@@ -3,6 +3,7 @@ import tasks
 import ./assembler { assemble }
 import ./testing/generators { random_input, random_loop, random_patch, random_program }
 import ./testing/offsets { offsets_in, ranges_of }
+import ./testing/outcomes { run_both }
 import ./testing/plain_machine { PlainMachine }
 
 const real_programs = embed "../test/programs/"
@@ -17,8 +18,7 @@ fn expect_as_plain(text: Str, input: List<u8>, steps: Int, edit rng: Rng) {
   while left > 0 {
     count = rng.below(min(left, if rng.chance(0.5) { 10 } else { 1000 }) + 1)
     left -= count
-    expected = "{slow.run_for(count)}" catch fault { "{fault}" }
-    expect ("{fast.run_for(count)}" catch fault { "{fault}" }) == expected
+    _ = run_both(edit fast, edit slow, count)
     expect fast.output.size == slow.output.size
   }
 
@@ -77,14 +77,10 @@ test "patched programs run as on the plain machine, interpreted or compiled" (se
     expect fast.steps_taken == taken
     count = rng.below(if rng.chance(0.3) { 10 } else { 400 })
     taken += count
-    expected = "{slow.run_for(count)}" catch fault { "{fault}" }
-    expect ("{fast.run_for(count)}" catch fault { "{fault}" }) == expected
-    if expected == "false" { continue }
-
-    if expected == "true" {
-      expect fast.patch(0, [1]) fails :halted
-    } else {
-      expect fast.patch(0, [1]) fails :faulted
+    match run_both(edit fast, edit slow, count) {
+      :paused => continue
+      :halted => expect fast.patch(0, [1]) fails :halted
+      :faulted(_) => expect fast.patch(0, [1]) fails :faulted
     }
 
     break
@@ -107,8 +103,7 @@ test "compiled code agrees with the interpreter on long inputs" (seed: u32) {
   var fast = Machine.new(code, input, options), slow = Machine.new(code, input, options)
   slow.compile_price = 1 << 40
   steps = 2 * compiled_burst
-  expected = "{slow.run_for(steps)}" catch fault { "{fault}" }
-  expect ("{fast.run_for(steps)}" catch fault { "{fault}" }) == expected
+  _ = run_both(edit fast, edit slow, steps)
   expect slow.compiled is none and fast.output == slow.output
 
   // Listing every byte's sources could take quadratic time, so this takes 100 and the last 16.
@@ -135,11 +130,7 @@ fn expect_compiled_as_plain(text: Str, input: List<u8>) {
   var fast = Machine.new(assemble(text), input, Options { include_indexes: true })
   var slow = PlainMachine.new(assemble(text), input, true)
   fast.compile_price = 0
-  for _ in 0..2 {
-    expected = "{slow.run_for(3000)}" catch fault { "{fault}" }
-    expect ("{fast.run_for(3000)}" catch fault { "{fault}" }) == expected
-  }
-
+  for _ in 0..2 { _ = run_both(edit fast, edit slow, 3000) }
   expect fast.output == slow.output.map(byte => u8(byte.value))
   for at in 0..fast.output.size { expect fast.sources(at) == slow.sources(at) }
 }
@@ -377,8 +368,7 @@ test "a machine that's asked questions carries on as one that isn't" (seed: u32)
   var unasked = copy asked
   for _ in 0..8 {
     steps = rng.below([10, 500][rng.below(2)])
-    expected = "{unasked.run_for(steps)}" catch fault { "{fault}" }
-    expect ("{asked.run_for(steps)}" catch fault { "{fault}" }) == expected
+    _ = run_both(edit asked, edit unasked, steps)
     asked.ask_at_random(edit rng)
     expect asked.label_entry_count() == unasked.label_entry_count()
   }
