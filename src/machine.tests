@@ -8,12 +8,23 @@ import ./testing/plain_machine { PlainMachine }
 
 const real_programs = embed "../test/programs/"
 
+// Values for a machine's `compile_price`, beside the usual one. At the first it compiles as soon as
+// it starts, at the second after a few hundred steps, and at the third not in any test.
+const compile_always = 0
+const compile_early = 1
+const compile_never = 1 << 40
+
 // Runs both machines, pausing them at the same random places, and expects them to agree at each.
 fn expect_as_plain(text: Str, input: List<u8>, steps: Int, edit rng: Rng) {
   include_indexes = rng.chance(0.7)
   var fast = Machine.new(assemble(text), input, Options { include_indexes })
   if rng.chance(0.3) { fast.max_notes = rng.below(5) }
-  fast.compile_price = [0, 0, 0, 1, compile_price][rng.below(5)]
+  fast.compile_price = if rng.chance(0.6) {
+    compile_always
+  } else {
+    [compile_early, compile_price][rng.below(2)]
+  }
+
   var slow = PlainMachine.new(assemble(text), input, include_indexes), left = steps
   while left > 0 {
     count = rng.below(min(left, if rng.chance(0.5) { 10 } else { 1000 }) + 1)
@@ -63,7 +74,7 @@ test "patched programs run as on the plain machine, interpreted or compiled" (se
   (input, include_indexes) = (random_input(edit rng, 40 + rng.below(100)), rng.chance(0.7))
   var fast = Machine.new(code, input, Options { include_indexes })
   var slow = PlainMachine.new(code, input, include_indexes), taken = 0
-  fast.compile_price = [0, 0, compile_price][rng.below(3)]
+  fast.compile_price = [compile_always, compile_always, compile_price][rng.below(3)]
   if rng.chance(0.3) { fast.max_notes = rng.below(5) }
   for _ in 0..10 {
     for _ in 0..rng.below(3) {
@@ -101,7 +112,7 @@ test "compiled code agrees with the interpreter on long inputs" (seed: u32) {
 
   options = Options { include_indexes: rng.chance(0.7) }
   var fast = Machine.new(code, input, options), slow = Machine.new(code, input, options)
-  slow.compile_price = 1 << 40
+  slow.compile_price = compile_never
   steps = 2 * compiled_burst
   _ = run_both(edit fast, edit slow, steps)
   expect slow.compiled is none and fast.output == slow.output
@@ -129,7 +140,7 @@ test "real programs run as on the plain machine" {
 fn expect_compiled_as_plain(text: Str, input: List<u8>) {
   var fast = Machine.new(assemble(text), input, Options { include_indexes: true })
   var slow = PlainMachine.new(assemble(text), input, true)
-  fast.compile_price = 0
+  fast.compile_price = compile_always
   for _ in 0..2 { _ = run_both(edit fast, edit slow, 3000) }
   expect fast.output == slow.output.map(byte => u8(byte.value))
   for at in 0..fast.output.size { expect fast.sources(at) == slow.sources(at) }
@@ -242,7 +253,7 @@ test "compiled code takes no more steps than it was given, even where a trace en
   text = "read r1, end  {"write 1 ".repeat(writes)} return r1  end:"
   var fast = Machine.new(assemble(text), List.filled(40, 0))
   var slow = PlainMachine.new(assemble(text), List.filled(40, 0), false)
-  fast.compile_price = 0
+  fast.compile_price = compile_always
   for _ in 0..3 {
     expect fast.run_for(steps) == slow.run_for(steps) and fast.next == slow.next
   }
@@ -269,7 +280,7 @@ test "compiled code stops at the write that needs one set too many" {
   adder =
     assemble("next: read r0, end  add r1, r1, r0 \n write r1 \n read r0, end  jump next  end:")
   var machine = Machine.new(adder, List.filled(99, 1), Options { max_label_entries: 9 })
-  machine.compile_price = each(0, compile_price)
+  machine.compile_price = each(compile_always, compile_price)
   for _ in 0..2 {
     expect machine.run() fails Fault { line: 2, problem: :too_many_label_sets }
     expect machine.output.size == 10 and machine.sources(9).size == 10
@@ -336,7 +347,7 @@ test "what a random program wrote before the store filled can still be traced" (
     code: assemble(random_program(edit rng)),
     input: random_input(edit rng, rng.below(100)),
     max_notes: [0, 0, 3, 1000][rng.below(4)],
-    compile_price: [0, compile_price][rng.below(2)],
+    compile_price: [compile_always, compile_price][rng.below(2)],
     pauses: List.filled_by(6, _ => rng.below([10, 300][rng.below(2)])),
   }
 
@@ -364,7 +375,7 @@ test "a machine that's asked questions carries on as one that isn't" (seed: u32)
   }
 
   var asked = Machine.new(code, random_input(edit rng, rng.below(300)), options)
-  asked.compile_price = [0, compile_price][rng.below(2)]
+  asked.compile_price = [compile_always, compile_price][rng.below(2)]
   var unasked = copy asked
   for _ in 0..8 {
     steps = rng.below([10, 500][rng.below(2)])
@@ -400,7 +411,7 @@ test "the store may fill while totals of many leaves are being stored" {
     code: assemble(totals),
     input: rng.bytes(600),
     max_notes: 0,
-    compile_price: each(0, 1 << 40),
+    compile_price: each(compile_always, compile_never),
     pauses: List.filled(10, 400),
   }
 
@@ -416,7 +427,7 @@ test "unions that are never written don't pile up" {
     """
 
   var machine = Machine.new(assemble(churner), List.filled(400, 1))
-  (price, burst) = each((0, compiled_burst), (1_000_000, interpreted_burst))
+  (price, burst) = each((compile_always, compiled_burst), (compile_never, interpreted_burst))
   (machine.max_notes, machine.compile_price) = (100, price)
   expect not machine.run_for(3 * compiled_burst)
 
@@ -466,7 +477,7 @@ test "a compiled return takes little longer for leading to many places" {
   input = rng.bytes(1_000_000)
   written = tasks.isolated(limits: tasks.Limits { cpu: :total(4s) }, () => {
     var machine = Machine.new(code, input)
-    machine.compile_price = 0
+    machine.compile_price = compile_always
     machine.run()
     machine.output.size
   })
