@@ -1,7 +1,7 @@
 import random { Rng }
 import tasks
 import ./assembler { assemble }
-import ./testing/generators { random_input, random_loop, random_patch, random_program }
+import ./testing/generators { random_code, random_input, random_loop, random_patch, random_program }
 import ./testing/offsets { offsets_in, ranges_of }
 import ./testing/outcomes { run_both }
 import ./testing/plain_machine { PlainMachine }
@@ -70,7 +70,7 @@ test "loops that write every byte at the end run as on the plain machine" (seed:
 
 test "patched programs run as on the plain machine, interpreted or compiled" (seed: u32) {
   var rng = random.new(seed)
-  code = assemble(if rng.chance(0.5) { random_program(edit rng) } else { random_loop(edit rng) })
+  code = random_code(edit rng)
   (input, include_indexes) = (random_input(edit rng, 40 + rng.below(100)), rng.chance(0.7))
   var fast = Machine.new(code, input, Options { include_indexes })
   var slow = PlainMachine.new(code, input, include_indexes), taken = 0
@@ -366,27 +366,37 @@ fn Machine.ask_at_random(edit self, edit rng: Rng) {
   _ = (@label_set(start), @reach(0, rng.below(9)), @route(rng.below(9), start))
 }
 
-test "a machine that's asked questions carries on as one that isn't" (seed: u32) {
-  var rng = random.new(seed)
-  code = assemble(if rng.chance(0.5) { random_program(edit rng) } else { random_loop(edit rng) })
+// Expects a caller to see no difference between two machines.
+fn expect_alike(asked: Machine, unasked: Machine) {
+  expect asked.output == unasked.output
+  expect asked.label_entry_count() == unasked.label_entry_count()
+  for at in 0..asked.output.size {
+    expect asked.label_set(at) == unasked.label_set(at) and asked.sources(at) == unasked.sources(at)
+  }
+}
+
+test "asking changes nothing, and running on doesn't change a route" (seed: u32) {
+  var rng = random.new(seed), answers = List<(Int, Int, Route?)>()
   options = Options {
-    include_indexes: true,
+    include_indexes: each(false, true),
     max_label_entries: Count(rng.below(1 << rng.below(9))),
   }
 
-  var asked = Machine.new(code, random_input(edit rng, rng.below(300)), options)
+  var asked = Machine.new(random_code(edit rng), random_input(edit rng, rng.below(300)), options)
   asked.compile_price = [compile_always, compile_price][rng.below(2)]
   var unasked = copy asked
   for _ in 0..8 {
-    steps = rng.below([10, 500][rng.below(2)])
-    _ = run_both(edit asked, edit unasked, steps)
+    _ = run_both(edit asked, edit unasked, rng.below([10, 500][rng.below(2)]))
+    for (offset, at, answer) in answers { expect asked.route(offset, at) == answer }
     asked.ask_at_random(edit rng)
-    expect asked.label_entry_count() == unasked.label_entry_count()
-  }
+    if not asked.output.is_empty() {
+      at = rng.below(asked.output.size)
+      offset = asked.sources(at).first()?.start else 0
+      answers.push((offset, at, asked.route(offset, at)))
+      _ = asked.reach(0, offset + 1)
+    }
 
-  expect asked.output == unasked.output
-  for at in 0..asked.output.size {
-    expect asked.label_set(at) == unasked.label_set(at) and asked.sources(at) == unasked.sources(at)
+    expect_alike(asked, unasked)
   }
 }
 

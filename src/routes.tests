@@ -4,13 +4,9 @@ import ./assembler { assemble }
 import ./machine { Machine, Options }
 import ./program { Program }
 import ./replay { Patch }
-import ./testing/generators { random_input, random_loop, random_patch, random_program }
+import ./testing/generators { random_code, random_input, random_patch }
 import ./testing/offsets { ranges_of }
 import ./testing/route_model { RouteModel }
-
-fn random_code(edit rng: Rng) -> Program {
-  assemble(if rng.chance(0.6) { random_program(edit rng) } else { random_loop(edit rng) })
-}
 
 fn has_source_in(machine: Machine, at: Int, start: Int, end: Int) -> Bool {
   machine.sources(at).any(range => max(range.start, start) < min(range.end, end))
@@ -167,31 +163,4 @@ test "a route is found when a great many others start out from the same byte" {
 
   found = try machine.run(code, [5], Options {}).route(0, 0)
   expect found.steps.map(step => step.number) == [1, 79_998, 79_999, 80_002, 80_003]
-}
-
-// Everything that a caller can see of a machine, once it has run on.
-fn outcome(edit machine: Machine, steps: Int) -> Text {
-  ending = "{machine.run_for(steps)}" catch fault { "{fault}" }
-  sources = List.filled_by(machine.output.size, at => machine.sources(at))
-  "{ending} {machine.output.map(byte => Int(byte))} {sources} {machine.label_entry_count()}"
-}
-
-test "asking changes nothing, and running on doesn't change an answer" (seed: u32) {
-  var rng = random.new(seed)
-  options = Options { include_indexes: rng.chance(0.7), max_label_entries: rng.below(20) }
-  (code, input) = (random_code(edit rng), random_input(edit rng, 60))
-  var asked = Machine.new(code, input, options), unasked = Machine.new(code, input, options)
-  var answers = List<(Int, Int, Route?)>()
-  for _ in 0..4 {
-    steps = rng.below(200)
-    expect outcome(edit asked, steps) == outcome(edit unasked, steps)
-    for (offset, at, answer) in answers { expect asked.route(offset, at) == answer }
-    if asked.output.is_empty() { continue }
-
-    at = rng.below(asked.output.size)
-    offset = asked.sources(at).first()?.start else 0
-    answers.push((offset, at, asked.route(offset, at)))
-    _ = asked.reach(0, offset + 1)
-    expect asked.label_entry_count() == unasked.label_entry_count()
-  }
 }

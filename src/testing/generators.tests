@@ -1,6 +1,8 @@
 // Generates programs with loops, branches, calls and faults, and inputs and patches for them.
 
 import random { Rng }
+import ../assembler { assemble }
+import ../program { Program }
 
 const operators: List<Text> = ["add", "sub", "mul", "and", "or", "xor", "shl", "shr", "sar"]
 const jumps: List<Text> = ["jump_eq", "jump_ne", "jump_lt", "jump_le", "jump_gt", "jump_ge"]
@@ -131,4 +133,9 @@ fn Writer.loop_line(edit self, registers: [Text]) -> Text {
     4 => "shr r0, {other}, {8 * @rng.below(4)}  write r0"
     else => "{@pick(operators + ["and", "or", "xor"])} {target}, {left}, {value}"
   }
+}
+
+// Assembles a program of either kind.
+pub fn random_code(edit rng: Rng) -> Program {
+  assemble(if rng.chance(0.6) { random_program(edit rng) } else { random_loop(edit rng) })
 }
