@@ -1,7 +1,8 @@
 import random { Rng }
-import tasks
 import ./assembler { assemble }
-import ./testing/generators { random_code, random_input, random_loop, random_patch, random_program }
+import ./testing/generators {
+  random_code, random_dispatcher, random_input, random_loop, random_patch, random_program,
+}
 import ./testing/offsets { offsets_in, ranges_of }
 import ./testing/outcomes { run_both }
 import ./testing/plain_machine { PlainMachine }
@@ -13,6 +14,10 @@ const real_programs = embed "../test/programs/"
 const compile_always = 0
 const compile_early = 1
 const compile_never = 1 << 40
+
+// These let tests/costs.tests see, on a small input, what a machine does on a large one.
+pub fn compile_at_once(edit machine: Machine) { machine.compile_price = compile_always }
+pub fn limit_notes(edit machine: Machine, max_notes: Int) { machine.max_notes = max_notes }
 
 // Runs both machines, pausing them at the same random places, and expects them to agree at each.
 fn expect_as_plain(text: Str, input: List<u8>, steps: Int, edit rng: Rng) {
@@ -428,6 +433,16 @@ test "the store may fill while totals of many leaves are being stored" {
   expect 0 < crowded.expect_traceable_when_full() < 20
 }
 
+test "a return that leads to many places runs as on the plain machine" (seed: u32) {
+  var rng = random.new(seed)
+  text = random_dispatcher(edit rng, 1 + rng.below(40), seed % 2 == 0)
+
+  // Now and then it goes somewhere else, which may be outside the code.
+  risky =
+    text.replace("return r1", "jump_ne r0, 255, go  add r1, r1, {rng.below(400)}  go: return r1")
+  expect_compiled_as_plain(risky, rng.bytes(rng.below(600)))
+}
+
 test "unions that are never written don't pile up" {
   churner = """
     space cells 400
@@ -451,83 +466,4 @@ test "the notes' deltas don't pile up, even in few notes" {
   machine.max_notes = 10
   machine.pending.deltas.grow_to(512 * 10 + each(0, 1), 0)
   expect machine.is_crowded() == (machine.pending.deltas.size > 512 * 10)
-}
-
-// A loop whose one return leads to any of some places, which its input chooses among. Each place
-// writes its own number and a register. Their addresses come from a table or a sum.
-fn random_dispatcher(edit rng: Rng, places: Int, has_table: Bool) -> Text {
-  address = if has_table { "load32 r1, [table + r1]" } else { "add r1, r1, 1" }
-  var text = "space table {4 * places}  jump start\n"
-  for place in 0..places {
-    text.add("write {place}  move r{2 + rng.below(3)}, r0  write r{2 + rng.below(3)}  jump next\n")
-  }
-
-  text + """
-    start: add r1, r5, 1   store32 [table + r5], r1   add r5, r5, 4   jump_lt r5, {4 * places}, start
-    next:  read r0, end   read r1, end   shl r1, r1, 8   or r1, r1, r0   rem r1, r1, {places}
-           shl r1, r1, 2   {address}   return r1
-    end:
-    """
-}
-
-test "a return that leads to many places runs as on the plain machine" (seed: u32) {
-  var rng = random.new(seed)
-  text = random_dispatcher(edit rng, 1 + rng.below(40), seed % 2 == 0)
-
-  // Now and then it goes somewhere else, which may be outside the code.
-  risky =
-    text.replace("return r1", "jump_ne r0, 255, go  add r1, r1, {rng.below(400)}  go: return r1")
-  expect_compiled_as_plain(risky, rng.bytes(rng.below(600)))
-}
-
-// In a test, a limit on CPU time counts calls and loop passes, so it's the same on any machine.
-test "a compiled return takes little longer for leading to many places" {
-  var rng = random.new(1)
-  code = assemble(random_dispatcher(edit rng, each(1, 20, 2000), each(false, true)))
-  input = rng.bytes(1_000_000)
-  written = tasks.isolated(limits: tasks.Limits { cpu: :total(4s) }, () => {
-    var machine = Machine.new(code, input)
-    machine.compile_price = compile_always
-    machine.run()
-    machine.output.size
-  })
-
-  expect written == input.size
-}
-
-// Undoes a filter that predicts each byte from the same channel of the pixels to its left and above
-// it, and perhaps of the one after that. It writes the last byte.
-fn random_filter(edit rng: Rng, row_size: Int, channels: Int) -> Text {
-  var terms = List.filled_by(2 + rng.below(2), at => "load8 r3, [r1 + {at * channels}]")
-  terms.push("move r3, r0")
-  rng.shuffle(edit terms)
-  """
-    space row {row_size + 2 * channels}
-    next: read r0, end  move r2, 0  {terms.map(term => "{term}  add r2, r2, r3").join("\n")}
-          store8 [r1 + {channels}], r2  add r1, r1, 1  jump_lt r1, {row_size}, next
-          move r1, 0  jump next
-    end:  write r2
-    """
-}
-
-// Stores the notes every few rows, as a large picture's run does.
-fn trace_picture(text: Str, input: [u8]) -> Machine {
-  tasks.isolated(limits: tasks.Limits { cpu: :total(11us * input.size) }, () => {
-    var machine = Machine.new(assemble(text), copy input)
-    machine.max_notes = 3000
-    while not machine.run_for(1000) {}
-    machine
-  })
-}
-
-test "one byte of a picture is traced within the limit that all of them are" (seed: u32) {
-  var rng = random.new(seed)
-  channels = 1 + rng.below(4)
-  row_size = channels * (40 + rng.below(200 / channels))
-  input = rng.bytes(row_size * (2000 / row_size))
-  one = random_filter(edit rng, row_size, channels)
-  all = trace_picture(one.replace("add r1,", "write r2  add r1,"), input)
-  last = trace_picture(one, input)
-  expect last.sources(0) == all.sources(input.size)
-  expect last.label_entry_count() <= all.label_entry_count() * 3 / 2
 }

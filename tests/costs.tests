@@ -1,8 +1,12 @@
-// Checks what it costs to trace programs whose values share a long history.
+// Checks what it costs to trace whole programs, most of which have values that share a long
+// history. In a test, a limit on CPU time counts calls and loop passes, so it's the same on any
+// machine.
 
-import provenance { Options, Range }
+import provenance { Machine, Options, Range }
 import random { Rng }
 import tasks
+import ../src/machine as internals { compile_at_once, limit_notes }
+import ../src/testing/generators { random_dispatcher }
 import ../src/testing/offsets { ranges_of }
 
 const crc32: [u8] = embed "../test/programs/crc32.asm"
@@ -73,7 +77,6 @@ fn counting_sort(size: Size) -> Text {
     """
 }
 
-// In a test, a limit on CPU time counts calls and loop passes, so it's the same on any machine.
 test "a counting sort doesn't go through hundreds of labels for each byte that it writes" {
   var rng = random.new(1)
   input = List.filled_by(32_000, _ => u8(rng.below(32)))
@@ -103,6 +106,20 @@ test "a routine that's called from a thousand places returns without trying each
   expect tasks.isolated(limits: limits, () => provenance.run(code, [])).output == [7]
 }
 
+test "a compiled return takes little longer for leading to many places" {
+  var rng = random.new(1)
+  code = provenance.assemble(random_dispatcher(edit rng, each(1, 20, 2000), each(false, true)))
+  input = rng.bytes(1_000_000)
+  written = tasks.isolated(limits: tasks.Limits { cpu: :total(4s) }, () => {
+    var machine = Machine.new(code, input)
+    compile_at_once(edit machine)
+    machine.run()
+    machine.output.size
+  })
+
+  expect written == input.size
+}
+
 test "asking for several bytes' sources doesn't go through what earlier answers shared" {
   // Each of two running totals has half of the input so far, and together they have all of it.
   code = provenance.assemble("""
@@ -122,7 +139,7 @@ test "asking for several bytes' sources doesn't go through what earlier answers 
   expect is_right
 }
 
-fn run_within(limit: Duration, text: Str, input: [u8]) -> provenance.Machine {
+fn run_within(limit: Duration, text: Str, input: [u8]) -> Machine {
   code = provenance.assemble(text)
   tasks.isolated(limits: tasks.Limits { cpu: :total(limit) }, () => provenance.run(code, input))
 }
@@ -215,4 +232,41 @@ test "bytes whose sources are all a grand total's take little time each" (seed: 
   expect counts.output.size == cells
   expect counts.sources(0) == List.filled_by(cells, at => Range { start: 2 * at, end: 2 * at + 1 })
   for at in 0..cells { expect counts.label_set(at) == counts.label_set(0) }
+}
+
+// Undoes a filter that predicts each byte from the same channel of the pixels to its left and above
+// it, and perhaps of the one after that. It writes the last byte.
+fn random_filter(edit rng: Rng, row_size: Int, channels: Int) -> Text {
+  var terms = List.filled_by(2 + rng.below(2), at => "load8 r3, [r1 + {at * channels}]")
+  terms.push("move r3, r0")
+  rng.shuffle(edit terms)
+  """
+    space row {row_size + 2 * channels}
+    next: read r0, end  move r2, 0  {terms.map(term => "{term}  add r2, r2, r3").join("\n")}
+          store8 [r1 + {channels}], r2  add r1, r1, 1  jump_lt r1, {row_size}, next
+          move r1, 0  jump next
+    end:  write r2
+    """
+}
+
+// Stores the notes every few rows, as a large picture's run does.
+fn trace_picture(text: Str, input: [u8]) -> Machine {
+  tasks.isolated(limits: tasks.Limits { cpu: :total(11us * input.size) }, () => {
+    var machine = Machine.new(provenance.assemble(text), copy input)
+    limit_notes(edit machine, 3000)
+    while not machine.run_for(1000) {}
+    machine
+  })
+}
+
+test "one byte of a picture is traced within the limit that all of them are" (seed: u32) {
+  var rng = random.new(seed)
+  channels = 1 + rng.below(4)
+  row_size = channels * (40 + rng.below(200 / channels))
+  input = rng.bytes(row_size * (2000 / row_size))
+  one = random_filter(edit rng, row_size, channels)
+  all = trace_picture(one.replace("add r1,", "write r2  add r1,"), input)
+  last = trace_picture(one, input)
+  expect last.sources(0) == all.sources(input.size)
+  expect last.label_entry_count() <= all.label_entry_count() * 3 / 2
 }

@@ -139,3 +139,20 @@ fn Writer.loop_line(edit self, registers: [Text]) -> Text {
 pub fn random_code(edit rng: Rng) -> Program {
   assemble(if rng.chance(0.6) { random_program(edit rng) } else { random_loop(edit rng) })
 }
+
+// A loop whose one return leads to any of some places, which its input chooses among. Each place
+// writes its own number and a register. Their addresses come from a table or a sum.
+pub fn random_dispatcher(edit rng: Rng, places: Int, has_table: Bool) -> Text {
+  address = if has_table { "load32 r1, [table + r1]" } else { "add r1, r1, 1" }
+  var text = "space table {4 * places}  jump start\n"
+  for place in 0..places {
+    text.add("write {place}  move r{2 + rng.below(3)}, r0  write r{2 + rng.below(3)}  jump next\n")
+  }
+
+  text + """
+    start: add r1, r5, 1   store32 [table + r5], r1   add r5, r5, 4   jump_lt r5, {4 * places}, start
+    next:  read r0, end   read r1, end   shl r1, r1, 8   or r1, r1, r0   rem r1, r1, {places}
+           shl r1, r1, 2   {address}   return r1
+    end:
+    """
+}
