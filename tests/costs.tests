@@ -1,6 +1,7 @@
 // Checks what it costs to trace whole programs, most of which have values that share a long
-// history. In a test, a limit on CPU time counts calls and loop passes, so it's the same on any
-// machine.
+// history.
+//
+// In a test, a limit on CPU time counts calls and loop passes, so it's the same on any machine.
 
 import provenance { Machine, Options, Range }
 import random { Rng }
