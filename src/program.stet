@@ -115,7 +115,8 @@ pub type Program {
 }
 
 // How many bytes the `data` and `space` lines declare. A machine takes nine times that, with
-// labels.
+// labels, but each byte also lets it put off one more union. So on a long input, even a byte that's
+// never used can cost 50 or more.
 pub fn Program.memory_size(self) -> Size { @declared_bytes }
 
 internal fn Program.starting_memory(self) -> List<u8> {
