@@ -276,3 +276,5 @@ It's only tested of compiled code, and of the switching between the two.
 
 Tests also hold hashes, tables, pictures, a sort, long routes and many patches to limits on their
 cost. The figures under "What it costs" were measured by hand.
+
+To work on the package itself, start with [DEVELOPING.md](DEVELOPING.md).
