@@ -17,7 +17,7 @@ Callers import provenance.stet and labels.stet. Each file begins by saying what 
 | Routes and reach | src/routes.stet | replay |
 | What the claims mean | src/rules.stet, src/meaning.stet | proofs/, src/proofs/ |
 
-These words each have one meaning:
+The code uses these terms:
 - A **set** is a LabelSet, which is a range or the id of a stored **entry**.
 - A **taint** is what a running machine keeps beside a byte. It's a set, or a union that's put off.
 - A **note** records a union that's put off, and its 16-bit **deltas** say how that union grew.

@@ -49,7 +49,6 @@ None.
 - On the four programs in test/programs/, with 16 MiB, a reach or a route takes under a minute.
 - A route's memory may grow with the program, its declared memory and the steps listed, but not with
   the length of the run or the route.
-- A patch is never a step of a route.
-- A patch of no bytes does nothing, but is refused for the same reasons as any other.
+- A patch of no bytes is refused for the same reasons as any other.
 - A machine has halted once `run_for` has said so. So a new one can be patched even if its program
   has nothing to run, and so can one that's paused just before an instruction that would fault.
