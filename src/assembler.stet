@@ -27,11 +27,7 @@ pub fn assemble(source: Str) -> Program fails ParseError {
 
   text = without_bare_returns(source)
   var assembler = Assembler { input: scan.new(text, comments) }
-  while assembler.input.skip_to_token() is not none {
-    invariant spare_zero(assembler.code)
-
-    assembler.statement()
-  }
+  while assembler.input.skip_to_token() is not none { assembler.statement() }
 
   assembler.emit(Instruction { opcode: :halt }, text.size)
   assembler.resolve_jumps()
@@ -172,7 +168,6 @@ fn Assembler.operands(edit self, opcode: Opcode) -> Instruction fails ParseError
 
   var instruction = Instruction { opcode }
   for index, operand in opcode.operands {
-    invariant instruction.opcode == opcode
     invariant if opcode.operands[..index].has(:target) { instruction.target != program.zero }
 
     if index > 0 { @input.expect_token(",") }

@@ -310,7 +310,6 @@ fn add_runs(bits: [u64], base: u32, edit spans: List<Span>) {
   for index, word in bits {
     invariant inside == if is_marked(bits, 64 * index - 1) { 1 } else { 0 }
     invariant spans == old spans + runs
-    invariant are_runs(bits, base, 64 * index, runs, start)
 
     // These are the bits that differ from the one before.
     var edges = word ^ ((word <<% 1) | inside)

@@ -13,13 +13,7 @@ inline fn LabelStore.sort_out(self, sets: [LabelSet]) -> (List<Id>, List<Span>) 
   }
 
   var ids = List<Id>(), ranges = List<Span>()
-  for done, set in sets {
-    invariant are_inside(@contents, ids, 0, max_sets) and spans.none_is_empty(ranges)
-    invariant every label: Int {
-      (any_has(@contents, ids, label) or spans.has(ranges, label))
-        == any at in 0..done { @has(sets[at], label) }
-    }
-
+  for set in sets {
     if set.is_stored() { ids.push(Id(set.id())) } else if set != empty { ranges.push(set.span()) }
   }
 
@@ -136,10 +130,10 @@ inline fn LabelStore.sort_by_half(
   middle = midpoint(first, last)
   var low = List<Id>(), high = List<Id>(), cut_leaves = List<Id>()
   for done, id in ids {
-    // The three lists have just the labels of the entries so far.
     invariant are_inside(@contents, low, first, middle)
       and are_inside(@contents, high, middle, last + 1)
-    invariant are_inside(@contents, cut_leaves, first, last + 1)
+
+    // The three lists have just the labels of the entries so far.
     invariant every label: Int {
       any_has(@contents, ids[..done], label)
         == (any_has(@contents, low, label)

@@ -77,7 +77,6 @@ pub inline fn quick_append(edit deltas: [u16], total: Taint, end: Int) -> Taint?
   step = end - total.end()
   if delta != vacant or not 0 < step <= longer { return none }
   delta = u16(step)
-  proof filling_keeps_deltas(old deltas, deltas, total.position())
   Taint.pending_at(total.position() + 1, u32(end))
 }
 

@@ -237,7 +237,6 @@ proof fn keeps_taint(
     note = earlier.notes[index]
     filling_keeps_deltas(earlier.deltas, later.deltas, taint.position())
     prove later.index_of(taint) == index
-    prove earlier.is_sound_note(note, earlier_store)
     keeps_taint(earlier, earlier_store, later, store, note.left)
     keeps_taint(earlier, earlier_store, later, store, note.right)
   }

@@ -409,8 +409,6 @@ proof fn search_is_complete(
         unions.has(root, label, store)
       }
     }
-  } by {
-    note_is_sound(unions, marked[index].needed, store)
   }
 }
 
